@@ -1,0 +1,127 @@
+// The pipework: a tree of pipes that starts at the supply. A pipe either branches or ends in an
+// outlet, and an outlet goes by the id of its pipe.
+import json { Json }
+import time
+import ./measures { Bore, Flow, Meters }
+
+pub type Id = Int
+pub type Day = time.DayNumber
+pub type Name = Text where not it.is_blank(), "Give it a name."
+
+pub table Fixture | label: Str          | usual_flow: Flow {
+  basin           | "Basin tap"         | 5.0
+  sink            | "Sink tap"          | 8.0
+  shower          | "Shower"            | 9.0
+  fountain        | "Drinking fountain" | 2.0
+  toilet          | "Toilet"            | 6.0
+  hose            | "Hose tap"          | 15.0
+}
+
+// An outlet that has never been flushed is due on the day that it was added.
+pub data Outlet { fixture: Fixture, flow: Flow, added: Day }
+
+// What a person says about a pipe.
+pub data Details { name: Name, length: Meters, bore: Bore, outlet: Outlet? = none }
+
+// `upstream` lists the pipes that water passes through to get here, from the supply on.
+pub data Pipe { key id: Id, upstream: List<Id>, details: Details }
+
+pub fn Pipe.parent(self) -> Id? { @upstream.last() }
+
+pub fn Pipe.path(self) -> List<Id> { @upstream + [@id] }
+
+// Whether water that leaves the end of this pipe has passed through `other`.
+pub fn Pipe.draws_through(self, other: Id) -> Bool { other == @id or @upstream.has(other) }
+
+pub fn Pipe.capacity(self) -> Int { measures.capacity(@details.length, @details.bore) }
+
+pub type Refusal = no_such_pipe | ends_in_outlet | feeds_itself
+
+pub Refusal is Shown {
+  fn text(self) -> LogLine {
+    match self {
+      :no_such_pipe => "That pipe or outlet has been removed."
+      :ends_in_outlet => "Nothing can branch off an outlet."
+      :feeds_itself => "A pipe can't be fed from one of its own branches."
+    }
+  }
+}
+
+pub type Network { pub readonly pipes: Map<Id, Pipe> = Map(), next_id: Id = 1 }
+  claim every id, pipe in @pipes { pipe.id == id and id < @next_id }
+  // Each pipe's path is its parent's and one more step, so every path leads back to the supply.
+  claim every _, pipe in @pipes { is_connected(@pipes, pipe) }
+
+pub Network is Json
+
+fn is_connected(pipes: Map<Id, Pipe>, pipe: Pipe) -> Bool {
+  parent_id = pipe.parent() else return true
+  parent = pipes.get(parent_id) else return false
+  parent.details.outlet is none and pipe.upstream == parent.path()
+}
+
+pub fn Network.new() -> Network { Network {} }
+
+// The milliliters between the supply and the start of this pipe.
+pub fn Network.volume_before(self, pipe: Pipe) -> Int {
+  claim result >= 0
+
+  pipe.upstream.sum(id => @pipes[id].capacity())
+}
+
+// The milliliters that a run has to draw to bring fresh water to the end of this pipe.
+pub fn Network.volume_to_clear(self, pipe: Pipe) -> Int {
+  claim result > 0
+
+  @volume_before(pipe) + pipe.capacity()
+}
+
+// The pipes that branch off `parent`, or off the supply if that's none.
+pub fn Network.branches(self, parent: Id?) -> List<Pipe> {
+  @pipes.filter((_, pipe) => pipe.parent() == parent).values()
+}
+
+// A dead leg leads to no outlet, so no run can ever refresh it.
+pub fn Network.is_dead_leg(self, id: Id) -> Bool {
+  not @pipes.any((_, pipe) => pipe.details.outlet is not none and pipe.draws_through(id))
+}
+
+// The `upstream` of a pipe that's joined on to `parent`.
+fn Network.path_through(self, parent: Id?) -> List<Id> {
+  id = parent else return []
+  pipe = @pipes.get(id) else fail Refusal.no_such_pipe
+  if pipe.details.outlet is not none { fail Refusal.ends_in_outlet }
+  pipe.path()
+}
+
+pub fn Network.add(edit self, parent: Id?, details: Details) -> Id {
+  claim if succeeds {
+    @pipes[result].parent() == parent and @pipes[result].details == details
+  }
+
+  claim every id, pipe in old @pipes { @pipes.get(id) == pipe }
+
+  id = @next_id
+  upstream = @path_through(parent)
+  @pipes[id] = Pipe { id, upstream, details }
+  @next_id += 1
+  id
+}
+
+pub fn Network.describe(edit self, id: Id, details: Details) {
+  if not @pipes.has(id) { fail Refusal.no_such_pipe }
+  if details.outlet is not none and @pipes.any((_, pipe) => pipe.parent() == id) {
+    fail Refusal.ends_in_outlet
+  }
+
+  @pipes[id].details = details
+}
+
+// Removes a pipe with everything that it feeds.
+pub fn Network.remove(edit self, id: Id) {
+  claim every other, pipe in old @pipes {
+    if pipe.draws_through(id) { not @pipes.has(other) } else { @pipes.get(other) == pipe }
+  }
+
+  @pipes.retain((_, pipe) => not pipe.draws_through(id))
+}
