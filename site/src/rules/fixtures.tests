@@ -4,6 +4,7 @@
 //                        │             └ Basin (5 m, 3 L/min)
 //                        ├ Sink (10 m, 6 L/min)
 //                        └ Stub (5 m, capped)
+import ./logbook { Logbook }
 import ./measures { Flow, Meters }
 import ./network { Day, Details, Fixture, Network, Outlet }
 
@@ -29,4 +30,9 @@ pub fn small_network(added: Day = 0) -> Network {
   _ = pipework.add(main_pipe, outlet("Sink", 10.0, :sink, 6.0, added: added))
   _ = pipework.add(main_pipe, pipe("Stub", 5.0))
   pipework
+}
+
+// The shower takes 79 s to clear, the basin 158 s and the sink 63 s.
+pub fn small_logbook(added: Day = 0) -> Logbook {
+  Logbook { building: "Annex", network: small_network(added: added) }
 }

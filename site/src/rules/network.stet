@@ -49,16 +49,17 @@ pub Refusal is Shown {
 
 pub type Network { pub readonly pipes: Map<Id, Pipe> = Map(), next_id: Id = 1 }
   claim every id, pipe in @pipes { pipe.id == id and id < @next_id }
-  // Each pipe's path is its parent's and one more step, so every path leads back to the supply.
-  claim every _, pipe in @pipes { is_connected(@pipes, pipe) }
+  // Each step of a path is a pipe that branches, and is reached by the steps before it. So every
+  // path leads back to the supply, and none has a loop.
+  claim every _, pipe in @pipes {
+    every step, id in pipe.upstream {
+      @pipes.get(id) is some(feeder)
+        and feeder.details.outlet is none
+        and feeder.upstream == pipe.upstream[..step]
+    }
+  }
 
 pub Network is Json
-
-fn is_connected(pipes: Map<Id, Pipe>, pipe: Pipe) -> Bool {
-  parent_id = pipe.parent() else return true
-  parent = pipes.get(parent_id) else return false
-  parent.details.outlet is none and pipe.upstream == parent.path()
-}
 
 pub fn Network.new() -> Network { Network {} }
 
@@ -110,7 +111,7 @@ pub fn Network.add(edit self, parent: Id?, details: Details) -> Id {
 
 pub fn Network.describe(edit self, id: Id, details: Details) {
   if not @pipes.has(id) { fail Refusal.no_such_pipe }
-  if details.outlet is not none and @pipes.any((_, pipe) => pipe.parent() == id) {
+  if details.outlet is not none and @pipes.any((_, pipe) => pipe.upstream.has(id)) {
     fail Refusal.ends_in_outlet
   }
 

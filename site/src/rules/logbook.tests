@@ -1,0 +1,77 @@
+import ./fixtures { basin, main_pipe, shower, sink, small_logbook, wing }
+
+fn due_day(book: Logbook, id: Id, today: Day) -> Int {
+  book.due(book.network.pipes[id], book.outlet(id), today)
+}
+
+test "an outlet that has never been flushed is due on the day that it was added" {
+  expect due_day(small_logbook(added: 3), shower, 10) == 3
+}
+
+test "a run that's one second short leaves the due date, and a full one resets it" {
+  var book = small_logbook()
+  book.log_run(shower, 5, 78, "")
+  expect due_day(book, shower, 5) == 0
+  book.log_run(shower, 5, 79, "")
+  expect due_day(book, shower, 5) == 12
+  expect due_day(book, basin, 5) == 0
+}
+
+test "short runs don't add up, even just after a neighbor has cleared the shared pipes" {
+  var book = small_logbook()
+  book.log_run(basin, 5, 600, "")
+  for _ in 0..10 { book.log_run(shower, 5, 78, "") }
+  expect due_day(book, shower, 5) == 0
+}
+
+test "a run that's entered late doesn't replace a newer one, and a future one doesn't count yet" {
+  var book = small_logbook()
+  for day in [9, 4, 500] { book.log_run(sink, day, 63, "") }
+  expect due_day(book, sink, 10) == 16
+  expect due_day(book, sink, 8) == 11
+}
+
+test "raising an outlet's flow doesn't make an old short run count" {
+  var book = small_logbook()
+  book.log_run(sink, 5, 40, "")
+  book.network.describe(sink, fixtures.outlet("Sink", 10.0, :sink, 60.0))
+  expect due_day(book, sink, 5) == 0
+}
+
+test "a run stops counting if its pipes turn out to be longer" {
+  var book = small_logbook()
+  book.log_run(sink, 5, 63, "")
+  book.network.describe(main_pipe, fixtures.pipe("Main", 11.0))
+  expect due_day(book, sink, 5) == 0
+}
+
+test "deleting a run puts the due date back" {
+  var book = small_logbook()
+  for day in [2, 5] { book.log_run(sink, day, 63, "") }
+  book.delete_run(sink, 2)
+  expect due_day(book, sink, 5) == 9
+}
+
+test "only an outlet can be run or marked" {
+  var book = small_logbook()
+  expect book.log_run(wing, 5, 60, "") fails :no_such_pipe
+  expect book.mark_inaccessible(99, 5, "Locked") fails :no_such_pipe
+}
+
+test "a closure is remembered for the days that it lasted" {
+  var book = small_logbook()
+  book.mark_inaccessible(sink, 5, "Locked")
+  book.mark_inaccessible(sink, 7, "Key lost")
+  book.mark_accessible(sink, 9)
+  past = book.history(sink)
+  expect [4, 5, 6, 7, 8, 9].filter(day => not past.closures_during(day, day).is_empty())
+    == [5, 6, 7, 8]
+  expect past.closures_during(0, 20) == [Closure { since: 5, reason: "Key lost" }]
+}
+
+test "a removed branch takes its runs with it" {
+  var book = small_logbook()
+  for id in [shower, sink] { book.log_run(id, 5, 200, "") }
+  book.remove_pipe(wing)
+  expect book.histories.keys() == [sink]
+}
