@@ -1,0 +1,62 @@
+import ./fixtures { basin, main_pipe, shower, sink, small_logbook, stub, wing }
+import ./network { Id }
+
+fn water_in(book: Logbook, id: Id, today: Day) -> List<(Int, Day?)> {
+  stretches(book, book.network.pipes[id], today).map(it => (it.to - it.from, it.refreshed))
+}
+
+test "a full run refreshes its own path and no other pipe" {
+  var book = small_logbook()
+  book.log_run(shower, 5, 3600, "")
+  expect water_in(book, main_pipe, 5) == [(3142, 5)]
+  expect water_in(book, wing, 5) == [(3142, 5)]
+  expect water_in(book, shower, 5) == [(1571, 5)]
+  expect water_in(book, basin, 5) == [(1571, none)]
+  expect water_in(book, sink, 5) == [(3142, none)]
+  expect water_in(book, stub, 5) == [(1571, none)]
+}
+
+test "a short run refreshes only as far as its volume reaches" {
+  var book = small_logbook()
+  book.log_run(shower, 1, 79, "")
+  book.log_run(shower, 3, 50, "")
+  book.log_run(basin, 5, 80, "")
+  expect water_in(book, main_pipe, 5) == [(3142, 5)]
+  expect water_in(book, wing, 5) == [(858, 5), (1000, 3), (1284, 1)]
+  expect water_in(book, shower, 5) == [(1571, 1)]
+  expect water_in(book, wing, 2) == [(3142, 1)]
+}
+
+test "a week's ages fall into five bands" {
+  expect [0, 2, 3, 4, 5, 7, 8, 14, 15].map(days => age_of(20 - days, 20, 7))
+    == [:fresh, :fresh, :aging, :aging, :nearly_stale, :nearly_stale, :stale, :stale, :very_stale]
+}
+
+type Tap = Int where shower <= it <= sink
+type Brief = Int where 1 <= it <= 170
+
+// This model moves the water itself: each pipe is a queue, with a day for each milliliter.
+test "no water is called fresher than it would be if it really flowed" (runs: List<(Tap, Brief)>) {
+  var book = small_logbook()
+  var queues =
+    Map.of(book.network.pipes.values(), pipe => (pipe.id, List.filled(pipe.capacity(), -1)))
+  for day, (tap, seconds) in runs[..min(runs.size, 6)] {
+    book.log_run(tap, day, seconds, "")
+    var moving = List.filled(book.history(tap).runs.last()?.volume() else 0, Int(day))
+    for id in book.network.pipes[tap].path() {
+      joined = moving + queues[id]
+      size = queues[id].size
+      queues[id] = joined[..size]
+      moving = joined[size..]
+    }
+  }
+
+  for id, pipe in book.network.pipes {
+    start = book.network.volume_before(pipe)
+    for stretch in stretches(book, pipe, 10) {
+      oldest =
+        queues[id][stretch.from - start..stretch.to - start].min() else panic("it isn't empty")
+      expect (stretch.refreshed else -1) <= oldest
+    }
+  }
+}
