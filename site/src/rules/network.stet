@@ -77,9 +77,12 @@ pub fn Network.volume_to_clear(self, pipe: Pipe) -> Int {
   @volume_before(pipe) + pipe.capacity()
 }
 
-// The pipes that branch off `parent`, or off the supply if that's none.
-pub fn Network.branches(self, parent: Id?) -> List<Pipe> {
-  @pipes.filter((_, pipe) => pipe.parent() == parent).values()
+// Every pipe, with each one followed by all that it feeds. That's the order in which they're drawn,
+// and in which a round is walked.
+pub fn Network.in_order(self) -> List<Pipe> {
+  claim is_permutation(result, @pipes.values())
+
+  @pipes.values().sorted_by(pipe => pipe.path())
 }
 
 // A dead leg leads to no outlet, so no run can ever refresh it.

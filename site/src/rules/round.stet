@@ -1,0 +1,55 @@
+// Plans the next flushing round.
+import ./logbook { Interval, Logbook }
+import ./measures
+import ./network { Day }
+import ./status { Status }
+
+// `blocked` has the outlets that nobody can get to, which stay listed but aren't part of the walk.
+pub data Round { day: Int, stops: List<Status>, blocked: List<Status> }
+
+pub fn Round.seconds(self) -> Int { @stops.sum(stop => stop.planned_seconds()) }
+
+pub fn Round.volume(self) -> Int {
+  @stops.sum(stop => measures.volume_drawn(stop.outlet.flow, stop.planned_seconds()))
+}
+
+// A round also takes in the outlets that fall due within this many days, to save a second walk.
+pub fn days_ahead(interval: Interval) -> Int { interval / 3 }
+
+pub fn plan(book: Logbook, today: Day) -> Round {
+  claim result.day >= today
+
+  // Following the plan lets no outlet go past its date, and leaves none out that's due by then.
+  claim every outlet in status.all(book, today) {
+    if outlet.closure is none {
+      result.day <= max(outlet.due, today) and (outlet.due > result.day or result.stops.has(outlet))
+    } else {
+      result.blocked.has(outlet)
+    }
+  }
+
+  // Nobody is sent to a locked door, and each time that's listed is long enough to count.
+  claim every stop in result.stops {
+    stop.closure is none
+      and measures.volume_drawn(stop.outlet.flow, stop.planned_seconds()) >= stop.volume
+  }
+
+  outlets = status.all(book, today)
+  reachable = outlets.filter(outlet => outlet.closure is none)
+  ahead = days_ahead(book.interval)
+  day = next_day(reachable, today, ahead)
+  Round {
+    day,
+    stops: reachable.filter(outlet => outlet.due <= day + ahead),
+    blocked: outlets.filter(outlet => outlet.closure is not none),
+  }
+}
+
+// A round that was begun today stays today's until the last of its stops is done.
+fn next_day(outlets: [Status], today: Day, ahead: Int) -> Int {
+  claim result >= today and every outlet in outlets { result <= max(outlet.due, today) }
+
+  first_due = outlets.map(outlet => outlet.due).min() else return today
+  is_under_way = outlets.any(outlet => outlet.last_flush == today)
+  if is_under_way and first_due <= today + ahead { today } else { max(first_due, today) }
+}

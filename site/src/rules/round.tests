@@ -1,0 +1,58 @@
+import ./fixtures { basin, shower, sink, small_logbook, wing }
+
+fn names(outlets: [Status]) -> List<Text> { outlets.map(outlet => outlet.name) }
+
+// The shower, the basin and the sink were last flushed on these days.
+fn flushed_on(days: [Day]) -> Logbook {
+  var book = small_logbook()
+  for i, id in [shower, basin, sink] { book.log_run(id, days[i], 200, "") }
+  book
+}
+
+test "a first round visits every outlet, branch by branch" {
+  var book = small_logbook()
+  _ = book.network.add(wing, fixtures.outlet("Fountain", 5.0, :fountain, 2.0))
+  round = plan(book, 0)
+  expect names(round.stops) == ["Shower", "Basin", "Fountain", "Sink"]
+  expect round.stops.map(stop => stop.planned_seconds()) == [105, 195, 285, 90]
+  expect round.seconds() == 675 and round.volume() == 10_500 + 9750 + 9500 + 9000
+}
+
+test "the round is on the first due date, and takes in the next two days" {
+  round = plan(flushed_on([1, 3, 4]), 5)
+  expect round.day == 8 and names(round.stops) == ["Shower", "Basin"]
+}
+
+test "a round that's under way stays on today, and then moves on" {
+  var book = flushed_on([1, 3, 4])
+  book.log_run(shower, 8, 105, "")
+  expect plan(book, 8).day == 8 and names(plan(book, 8).stops) == ["Basin"]
+  book.log_run(basin, 8, 195, "")
+  expect plan(book, 8).day == 11 and names(plan(book, 8).stops) == ["Sink"]
+}
+
+test "a daily round doesn't ask twice for the same outlet" {
+  var book = Logbook { ..flushed_on([1, 1, 1]), interval: 1 }
+  book.log_run(shower, 2, 105, "")
+  expect names(plan(book, 2).stops) == ["Basin", "Sink"]
+}
+
+test "an inaccessible outlet is overdue, even after a full run, until its mark is lifted" {
+  var book = flushed_on([5, 5, 5])
+  book.mark_inaccessible(basin, 5, "Locked")
+  book.log_run(basin, 6, 600, "")
+  expect names(status.overdue(book, 6)) == ["Basin"]
+  expect names(plan(book, 6).blocked) == ["Basin"]
+  expect names(plan(book, 6).stops) == ["Shower", "Sink"]
+  book.mark_accessible(basin, 6)
+  expect status.overdue(book, 6).is_empty()
+}
+
+test "an outlet is overdue from the day after it's due" {
+  book = flushed_on([1, 2, 3])
+  expect names(status.overdue(book, 9)) == ["Shower"]
+}
+
+test "a building with no outlets has an empty round" {
+  expect plan(Logbook {}, 4) == Round { day: 4, stops: [], blocked: [] }
+}

@@ -1,0 +1,77 @@
+// Where each outlet stands on a given day.
+import ./history { Closure, Run }
+import ./logbook { Logbook }
+import ./measures
+import ./network { Day, Id, Outlet, Pipe }
+
+// `volume` is the milliliters between the supply and the outlet.
+pub data Status {
+  key id: Id,
+  name: Text,
+  outlet: Outlet,
+  volume: Int,
+  last_flush: Day?,
+  due: Int,
+  closure: Closure?,
+  // The latest run since the last flush, which was too short to count.
+  short_run: Run?,
+} where volume > 0
+
+// Nobody can vouch for an outlet that they can't reach, so it's overdue whatever its date.
+pub fn Status.is_overdue(self, today: Day) -> Bool { @closure is not none or @due < today }
+
+pub fn Status.planned_seconds(self) -> Int { measures.planned_seconds(@volume, @outlet.flow) }
+
+// It's none for a pipe that doesn't end in an outlet.
+pub fn of(book: Logbook, pipe: Pipe, today: Day) -> Status? {
+  claim (result is none) == (pipe.details.outlet is none)
+  claim if result is some(status) {
+    status.id == pipe.id
+      and pipe.details.outlet == status.outlet
+      and status.closure == book.history(pipe.id).closure
+      and status.due == book.due(pipe, status.outlet, today)
+      and status.volume == book.network.volume_to_clear(pipe)
+  }
+
+  outlet = try pipe.details.outlet
+  last_flush = book.last_flush(pipe, today)
+  past = book.history(pipe.id)
+  Status {
+    id: pipe.id,
+    name: pipe.details.name,
+    outlet,
+    volume: book.network.volume_to_clear(pipe),
+    last_flush,
+    due: book.due(pipe, outlet, today),
+    closure: past.closure,
+    short_run: latest_after(past.runs, last_flush, today),
+  }
+}
+
+fn latest_after(runs: [Run], after: Day?, today: Day) -> Run? {
+  runs
+    .filter(run => run.day <= today and run.day > (after else Int.min_value()))
+    .max_by(run => (run.day, run.id))
+}
+
+// Every outlet, in walking order.
+pub fn all(book: Logbook, today: Day) -> List<Status> {
+  claim every _, pipe in book.network.pipes {
+    if of(book, pipe, today) returns some(status) { result.has(status) }
+  }
+
+  book.network.in_order().filter_map(pipe => of(book, pipe, today))
+}
+
+pub fn overdue(book: Logbook, today: Day) -> List<Status> {
+  // An outlet that's marked as inaccessible is listed, whatever has been logged for it.
+  claim every id, pipe in book.network.pipes {
+    if pipe.details.outlet is not none and book.history(id).closure is not none {
+      any status in result { status.id == id }
+    }
+  }
+
+  claim every status in result { status.closure is not none or status.due < today }
+
+  all(book, today).filter(status => status.is_overdue(today))
+}
