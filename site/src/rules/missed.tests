@@ -1,0 +1,64 @@
+import ./fixtures { basin, shower, sink, small_logbook }
+
+fn sink_gaps(days: [Day], today: Day) -> List<Gap> {
+  var book = small_logbook(added: 10)
+  for day in days { book.log_run(sink, day, 63, "") }
+  lapses(book, 0, today).filter(lapse => lapse.id == sink).map(lapse => lapse.gap)
+}
+
+test "a flush on the due date is in time, and one on the next day isn't" {
+  expect sink_gaps([10, 17, 24], 31).is_empty()
+  expect sink_gaps([10, 18], 20) == [Gap { due: 17, end: 18, is_open: false }]
+}
+
+test "an outlet that's never flushed is late from the day after it was added" {
+  expect sink_gaps([], 10).is_empty()
+  expect sink_gaps([], 13) == [Gap { due: 10, end: 13, is_open: true }]
+}
+
+test "runs may be out of order, on the same day, in the future or older than the outlet's entry" {
+  expect sink_gaps([30, 2, 30, 900, 12], 40) == [
+    Gap { due: 37, end: 40, is_open: true },
+    Gap { due: 19, end: 30, is_open: false },
+    Gap { due: 9, end: 12, is_open: false },
+  ]
+}
+
+test "a long gap misses several intervals" {
+  expect [1, 7, 8, 14, 15].map(late => Gap { due: 0, end: late, is_open: true }.intervals(7))
+    == [1, 1, 2, 2, 3]
+}
+
+test "a lapse says which short runs and closures fell in it" {
+  var book = small_logbook()
+  for id in [shower, basin, sink] { book.log_run(id, 0, 200, "") }
+  for id in [shower, basin] { book.log_run(id, 7, 200, "") }
+  book.mark_inaccessible(sink, 1, "Painting")
+  book.mark_accessible(sink, 3)
+  book.log_run(sink, 6, 20, "")
+  book.mark_inaccessible(sink, 8, "Locked")
+  expect lapses(book, 0, 12).map(it => (it.name, it.short_runs, it.closures))
+    == [("Sink", 1, [Closure { since: 8, reason: "Locked" }])]
+}
+
+test "a period has the lapses that reach into it" {
+  var book = small_logbook()
+  for id in [shower, basin] { book.log_run(id, 5, 200, "") }
+  book.log_run(sink, 4, 200, "")
+  expect lapses(book, 5, 6).map(lapse => lapse.name) == ["Shower", "Basin"]
+}
+
+type Early = Int where 0 <= it <= 40
+type Brief = Int where 55 <= it <= 70
+
+test "the record agrees with the due date that each morning showed" (runs: List<(Early, Brief)>) {
+  var book = small_logbook(added: 10)
+  for (day, seconds) in runs { book.log_run(sink, day, seconds, "") }
+  pipe = book.network.pipes[sink]
+  outlet = pipe.details.outlet else panic("the sink is an outlet")
+  found = gaps(book, pipe, outlet, 35)
+  for day in 1..=35 {
+    was_late = book.due(pipe, outlet, day - 1) < day
+    expect found.count(gap => gap.due < day <= gap.end) == if was_late { 1 } else { 0 }
+  }
+}
