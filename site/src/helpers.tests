@@ -1,0 +1,32 @@
+// What the page tests share. Their building is the small one in rules/fixtures.tests.
+import json
+import test_tabs { BrowserTab, css, open_blank_tab }
+import ./rules/fixtures { basin, shower, sink, small_logbook }
+import ./rules/logbook { Logbook }
+import ./rules/network { Day, Id }
+
+// A test's clock starts on Monday, March 1, 2027.
+pub const today: Day = 20_878
+
+// The shower, the basin and the sink were each flushed once, this many days ago.
+pub fn flushed(days_ago: [Int]) -> Logbook {
+  var book = small_logbook(added: today)
+  for i, id in [shower, basin, sink] { book.log_run(id, today - days_ago[i], 200, "Ines") }
+  book
+}
+
+pub fn open_with(book: Logbook, address: Str = "/") -> BrowserTab {
+  tab = open_blank_tab()
+  tab.store(:local, "logbook", json.encode(book))
+  tab.visit(address)
+  tab
+}
+
+// The color of each stretch of a pipe on the map.
+pub fn colors(tab: BrowserTab, id: Id) -> List<Text> {
+  stretch = "[data-pipe='{id}'] .water > span"
+  List.filled_by(
+    tab.count(css(stretch)),
+    i => tab.attribute(css("{stretch}:nth-child({i + 1})"), "data-age") else "",
+  )
+}

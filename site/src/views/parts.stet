@@ -1,0 +1,31 @@
+// Small pieces that several screens draw.
+import icons { Icon }
+import ../rules/network { Day, Fixture }
+import ../rules/status { Status }
+import ../words
+
+pub view FixtureIcon(fixture: Fixture) {
+  drawing = match fixture {
+    :basin => icons.droplet
+    :sink => icons.utensils
+    :shower => icons.shower_head
+    :fountain => icons.glass_water
+    :toilet => icons.toilet
+    :hose => icons.sprout
+  }
+
+  <Icon name={drawing}/>
+}
+
+// When an outlet is due, or how late it is.
+pub view Standing(outlet: Status, today: Day) {
+  is_overdue = outlet.is_overdue(today)
+
+  <span
+    class="standing"
+    class.overdue={is_overdue}
+    class.due={not is_overdue and outlet.due == today}
+  >
+    {words.standing(outlet, today)}
+  </span>
+}

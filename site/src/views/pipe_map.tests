@@ -1,0 +1,38 @@
+import test_tabs { css }
+import ../helpers { colors, flushed, open_with, today }
+import ../rules/fixtures { basin, main_pipe, shower, sink, stub, wing }
+
+with test_tabs
+
+test "each pipe shows the age of its own water" {
+  tab = open_with(flushed([9, 6, 1]))
+  expect [main_pipe, wing, shower, basin, sink, stub].map(id => colors(tab, id))
+    == [["fresh"], ["nearly_stale"], ["stale"], ["nearly_stale"], ["fresh"], ["unknown"]]
+  expect tab.texts(css(".water-age")) == ["1 day", "6 days", "9 days", "6 days", "1 day", "unknown"]
+  expect tab.texts(css(".caption"))
+    == ["Shower 2 days overdue", "Basin Due tomorrow", "Sink Due Sun, Mar 7", "Stub Dead leg"]
+}
+
+test "a short run colors just the part of a pipe that it reached" {
+  var book = flushed([15, 15, 15])
+  book.log_run(shower, today, 40, "")
+  tab = open_with(book)
+  expect colors(tab, wing) == ["fresh", "very_stale"]
+  widths = tab.bounding_boxes(css("[data-pipe='{wing}'] .water > span")).map(box => box.width)
+  expect (widths[0] / (widths[0] + widths[1]) - 858.0 / 3142.0).abs() < 0.01
+}
+
+test "pointing at an outlet fades every pipe that's off its path" {
+  tab = open_with(flushed([1, 1, 1]))
+  tab.hover(css("[data-pipe='{basin}']"))
+  expect tab.texts(css(".faded b")) == ["Shower", "Sink", "Stub"]
+  tab.hover(css("h1"))
+  expect tab.count(css(".faded")) == 0
+}
+
+test "the legend follows the interval" {
+  expect open_with(flushed([1, 1, 1])).texts(css(".legend li"))
+    == ["0–2 days", "3–4 days", "5–7 days", "8–14 days", "Over 14 days", "Never refreshed"]
+  expect open_with(Logbook { ..flushed([1, 1, 1]), interval: 1 }).texts(css(".legend li"))
+    == ["0 days", "1 day", "2 days", "Over 2 days", "Never refreshed"]
+}

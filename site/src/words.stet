@@ -1,0 +1,49 @@
+// How figures and dates are put into words.
+import locale
+import time
+import ./rules/network { Day }
+import ./rules/status { Status }
+
+pub fn days(count: Int) -> Text { count.with_noun("day", "days") }
+
+pub fn liters(milliliters: Int) -> Text {
+  "{locale.number(F64(milliliters) / 1000.0, decimals: if milliliters < 1000 { 2 } else { 1 })} L"
+}
+
+pub fn duration(seconds: Int) -> Text {
+  parts = [(seconds / 3600, "h"), (seconds / 60 % 60, "min"), (seconds % 60, "s")]
+  if seconds == 0 { return "0 s" }
+  parts.filter(part => part.0 > 0).map(((count, unit)) => "{count} {unit}").join(" ")
+}
+
+pub fn to_date(day: Int) -> time.Date {
+  time.Date.from_day_number(Day.of(day) else panic("it's within the calendar"))
+}
+
+pub fn date(day: Int) -> Text { locale.date(to_date(day)) }
+
+pub fn short_date(day: Int) -> Text { locale.date(to_date(day), :month_and_day) }
+
+// A day as it's said in the middle of a sentence.
+pub fn when(day: Int, today: Day) -> Text {
+  match day - today {
+    0 => "today"
+    1 => "tomorrow"
+    -1 => "yesterday"
+    else => "{locale.date(to_date(day), :short_weekday)}, {short_date(day)}"
+  }
+}
+
+pub fn standing(outlet: Status, today: Day) -> Text {
+  if outlet.closure is not none { return "Overdue, no access" }
+  if outlet.is_overdue(today) { return "{days(today - outlet.due)} overdue" }
+  "Due {when(outlet.due, today)}"
+}
+
+pub fn water_age(refreshed: Day?, today: Day) -> Text {
+  day = refreshed else return "unknown"
+  if day == today { "fresh today" } else { days(today - day) }
+}
+
+expect [0, 45, 60, 135, 3600, 3725].map(duration)
+  == ["0 s", "45 s", "1 min", "2 min 15 s", "1 h", "1 h 2 min 5 s"]
