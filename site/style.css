@@ -29,3 +29,8 @@
 .standing { color: var(--muted-foreground); font-size: .78rem; font-weight: 400; }
 .standing.due { color: var(--due-text); font-weight: 600; }
 .standing.overdue { color: var(--late-text); font-weight: 600; }
+
+.screen { display: grid; grid-template-columns: minmax(0, 1fr); gap: 1rem; align-content: start; width: 100%; max-width: 90rem; margin-inline: auto; padding: 1rem clamp(.75rem, 2vw, 1.5rem) 3rem; }
+.shell > header { padding-inline: max(clamp(.75rem, 2vw, 1.5rem), (100% - 90rem) / 2 + 1.5rem); }
+
+.hint { margin: 0; color: var(--muted-foreground); font-size: .8rem; }

@@ -1,13 +1,53 @@
 // Quiet Taps: a log of flushing little-used outlets. The rules are in rules/, and the screens are
 // in views/.
-import ./calendar
+import icons { Icon }
+import site
+import widgets/toasts
 import ./store
-import ./views/pipe_map { Legend, PipeMap }
+import ./views/overview { Overview }
 
-view Page() {
-  <main class="flow">
-    <h1>{store.book.building}</h1>
-    <PipeMap book={store.book} day={calendar.today}/>
-    <Legend interval={store.book.interval}/>
-  </main>
+// The screens differ only in their query, so any host can serve the page from any folder.
+const config = site.Config { base: "./" }
+
+table Screen | label: Str {
+  round      | "Round"
+}
+
+view Page(screen: Screen = :round) at "/" {
+  <div class="shell">
+    <header>
+      <a class="brand" href="?screen=round"><Icon name={icons.droplets}/>"Quiet Taps"</a>
+      <nav>
+        for choice in Screen.all {
+          <a href="?screen={choice.name}" aria-current={if choice == screen { "page" }}>
+            <ScreenIcon screen={choice}/>{choice.label}
+          </a>
+        }
+      </nav>
+      <div class="row">
+        <button
+          class="ghost"
+          aria-label="Undo last change"
+          disabled={not store.can_undo}
+          on.click={store.undo_last()}
+        >
+          <Icon name={icons.undo_2}/>"Undo"
+        </button>
+      </div>
+    </header>
+    <main class="screen">
+      match screen {
+        :round => <Overview/>
+      }
+    </main>
+  </div>
+  <toasts.ToastList/>
+}
+
+view ScreenIcon(screen: Screen) {
+  drawing = match screen {
+    :round => icons.list_checks
+  }
+
+  <Icon name={drawing}/>
 }

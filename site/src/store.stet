@@ -1,9 +1,73 @@
 // The logbook, which is saved in the browser. Until something is saved, it's the sample building.
+// Every change to it goes through here, and can be undone.
 import storage
+import extra/undo
+import widgets/toasts
 import ./calendar
 import ./rules/logbook { Logbook }
+import ./rules/measures { Seconds }
+import ./rules/network { Day, Id, Refusal }
 import ./sample
 
-live slot = storage.slot("logbook", sample.building(calendar.today))
+// Each step is a whole copy of the logbook, so only a few are kept.
+const undo_steps = 20
+
+live slot =
+  storage.slot("logbook", sample.building(calendar.today), on.outside_change: forget_steps())
+
+live person_slot = storage.slot("person", "")
+var steps = undo.History<Logbook>.new(max_steps: undo_steps)
 
 pub live book: Logbook = @slot.value
+pub live can_undo = @steps.can_undo()
+
+// Who is doing the flushing. Their name goes on each run.
+pub live person: Text = @person_slot.value
+
+pub fn set_person(name: Str) { @person_slot.set(name) }
+
+pub fn log_run(id: Id, day: Day, seconds: Seconds, summary: Str) {
+  by = @person.trim()
+  change(summary, it => it.log_run(id, day, seconds, by))
+}
+
+// Returns false, and says why, if the change is refused. That can happen when another tab has
+// changed the pipework.
+fn change(summary: Str, make_change: pure fn(edit Logbook) fails Refusal) -> ignorable Bool {
+  before = @slot.change(it => {
+    earlier = copy it
+    make_change(edit it)
+    earlier
+  }) catch refusal {
+    toasts.show("{refusal}", kind: :error)
+    return false
+  }
+
+  @steps.record(before)
+  offer_undo(summary)
+  true
+}
+
+// Only the latest change has a toast, so its button can't take back a different one.
+action offer_undo(summary: Text) {
+  restart if running
+
+  if await toasts.show_with_button(summary, "Undo", duration: 6s) { take_back() }
+}
+
+pub fn undo_last() {
+  offer_undo.stop()
+  take_back()
+}
+
+fn take_back() {
+  @slot.read_again()
+  var earlier = copy @slot.value
+  if @steps.undo(edit earlier) { @slot.set(earlier) }
+}
+
+// Going back past another tab's change would erase it.
+fn forget_steps() {
+  offer_undo.stop()
+  @steps.clear()
+}

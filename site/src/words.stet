@@ -34,6 +34,11 @@ pub fn when(day: Int, today: Day) -> Text {
   }
 }
 
+// The same, for something that happened on that day.
+pub fn on_day(day: Int, today: Day) -> Text {
+  if (day - today).abs() <= 1 { when(day, today) } else { "on {short_date(day)}" }
+}
+
 pub fn standing(outlet: Status, today: Day) -> Text {
   if outlet.closure is not none { return "Overdue, no access" }
   if outlet.is_overdue(today) { return "{days(today - outlet.due)} overdue" }

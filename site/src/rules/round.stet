@@ -13,6 +13,19 @@ pub fn Round.volume(self) -> Int {
   @stops.sum(stop => measures.volume_drawn(stop.outlet.flow, stop.planned_seconds()))
 }
 
+// The stops, and in their places the outlets that have already been flushed on the round's day.
+// A line that's ticked off stays put, so a second click can't land on the next outlet.
+pub fn Round.checklist(self, outlets: [Status]) -> List<Status> {
+  outlets.filter(
+    outlet => @stops.any(stop => stop.id == outlet.id)
+      or (outlet.closure is none and @has_done(outlet))
+  )
+}
+
+pub fn Round.has_done(self, outlet: Status) -> Bool {
+  outlet.last_flush is some(day) and day == @day
+}
+
 // A round also takes in the outlets that fall due within this many days, to save a second walk.
 pub fn days_ahead(interval: Interval) -> Int { interval / 3 }
 

@@ -1,0 +1,35 @@
+// The first screen: how the building stands, its map, and the next round.
+import ../calendar
+import ../rules/round
+import ../rules/status
+import ../store
+import ./pipe_map { Legend, PipeMap }
+import ./round_list { RoundList }
+
+pub view Overview() {
+  live outlets = status.all(store.book, calendar.today)
+  live overdue = status.overdue(store.book, calendar.today)
+  live next = round.plan(store.book, calendar.today)
+
+  <title>"Quiet Taps"</title>
+  <div class="overview">
+    <header>
+      <h1>{store.book.building}</h1>
+      <p class="headline">
+        if @overdue.is_empty() {
+          "No outlet is overdue."
+        } else {
+          <strong>
+            "{@overdue.size} of {@outlets.size.with_noun("outlet", "outlets")} overdue"
+          </strong>
+          ": {@overdue.map(outlet => outlet.name).join(", ")}"
+        }
+      </p>
+    </header>
+    <section class="card map-card" aria-label="Age of the water">
+      <PipeMap book={store.book} day={calendar.today}/>
+      <Legend interval={store.book.interval}/>
+    </section>
+    <div class="side-column"><RoundList next={@next} outlets={@outlets}/></div>
+  </div>
+}
