@@ -34,3 +34,4 @@
 .shell > header { padding-inline: max(clamp(.75rem, 2vw, 1.5rem), (100% - 90rem) / 2 + 1.5rem); }
 
 .hint { margin: 0; color: var(--muted-foreground); font-size: .8rem; }
+.problem { margin: 0; color: var(--late-text); font-weight: 600; }

@@ -5,6 +5,7 @@ import site
 import widgets/toasts
 import ./store
 import ./views/overview { Overview }
+import ./views/pipe_dialog { PipeDialog }
 
 // The screens differ only in their query, so any host can serve the page from any folder.
 const config = site.Config { base: "./" }
@@ -41,6 +42,7 @@ view Page(screen: Screen = :round) at "/" {
       }
     </main>
   </div>
+  <PipeDialog/>
   <toasts.ToastList/>
 }
 

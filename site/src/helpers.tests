@@ -30,3 +30,9 @@ pub fn colors(tab: BrowserTab, id: Id) -> List<Text> {
     i => tab.attribute(css("{stretch}:nth-child({i + 1})"), "data-age") else "",
   )
 }
+
+pub fn open_pipe(tab: BrowserTab, id: Id) { tab.click(css("[data-pipe='{id}']")) }
+
+pub fn standing(tab: BrowserTab, id: Id) -> Text {
+  tab.texts(css("[data-pipe='{id}'] .standing")).join("")
+}

@@ -6,8 +6,10 @@ import widgets/toasts
 import ./calendar
 import ./rules/logbook { Logbook }
 import ./rules/measures { Seconds }
-import ./rules/network { Day, Id, Refusal }
+import ./rules/network { Day, Refusal }
+import ./rules/status { Status }
 import ./sample
+import ./words
 
 // Each step is a whole copy of the logbook, so only a few are kept.
 const undo_steps = 20
@@ -26,9 +28,12 @@ pub live person: Text = @person_slot.value
 
 pub fn set_person(name: Str) { @person_slot.set(name) }
 
-pub fn log_run(id: Id, day: Day, seconds: Seconds, summary: Str) {
+pub fn log_run(outlet: Status, day: Day, seconds: Seconds) {
   by = @person.trim()
-  change(summary, it => it.log_run(id, day, seconds, by))
+  is_short = measures.volume_drawn(outlet.outlet.flow, seconds) < outlet.volume
+  warning = if is_short { " That's too short to reset its due date." } else { "" }
+  summary = "Logged {words.duration(seconds)} at {outlet.name}.{warning}"
+  change(summary, it => it.log_run(outlet.id, day, seconds, by))
 }
 
 // Returns false, and says why, if the change is refused. That can happen when another tab has

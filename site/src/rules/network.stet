@@ -77,6 +77,11 @@ pub fn Network.volume_to_clear(self, pipe: Pipe) -> Int {
   @volume_before(pipe) + pipe.capacity()
 }
 
+// The pipe in which a run's fresh water ends, or none if it gets all the way to the end of `end`.
+pub fn Network.stops_in(self, end: Pipe, drawn: Int) -> Pipe? {
+  end.path().map(id => @pipes[id]).first_where(pipe => drawn < @volume_to_clear(pipe))
+}
+
 // Every pipe, with each one followed by all that it feeds. That's the order in which they're drawn,
 // and in which a round is walked.
 pub fn Network.in_order(self) -> List<Pipe> {

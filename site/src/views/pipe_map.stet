@@ -1,6 +1,7 @@
 // The pipework as a tree that grows from left to right, with its water colored by age. It's nested
 // lists, which pipe_map.css draws as pipes, so it has no coordinates to work out.
 import icons { Icon }
+import ../inspector
 import ../rules/logbook { Logbook }
 import ../rules/network { Day, Id, Pipe }
 import ../rules/status
@@ -44,6 +45,7 @@ view Branch(book: Logbook, pipes: [Pipe], pipe: Pipe, day: Day) {
       class.last={@branches.is_empty()}
       data-pipe={pipe.id}
       data-age={@age.name}
+      on.click={inspector.open(pipe.id)}
       on.pointerenter={trace_path(pipe.id)}
       on.pointerleave={trace_path(none)}
     >

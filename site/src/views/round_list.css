@@ -23,7 +23,7 @@
 .what small { font-size: .75rem; }
 .done b { color: var(--muted-foreground); font-weight: 400; }
 
-.time { font-weight: 600; font-variant-numeric: tabular-nums; white-space: nowrap; }
+.time { gap: .2rem; margin-inline-end: -.5rem; padding-inline: .5rem .25rem; font-weight: 600; font-variant-numeric: tabular-nums; white-space: nowrap; }
 
 .tick {
   flex: none;

@@ -1,6 +1,7 @@
 // The next round, as a checklist with running times.
 import icons { Icon }
 import ../calendar
+import ../inspector
 import ../rules/measures { Seconds }
 import ../rules/round { Round }
 import ../rules/status { Status }
@@ -51,15 +52,12 @@ pub view RoundList(next: Round, outlets: [Status]) {
 view Stop(stop: Status, is_today: Bool, is_done: Bool) {
   live seconds = stop.planned_seconds()
 
+  // The second half of a double click is ignored, as it may have been meant for a dialog that the
+  // first half closed.
   fn tick_off() {
     if is_done { return }
     planned = Seconds.of(@seconds) else return
-    store.log_run(
-      stop.id,
-      calendar.today,
-      planned,
-      "Logged {words.duration(planned)} at {stop.name}.",
-    )
+    store.log_run(stop, calendar.today, planned)
   }
 
   <li
@@ -74,7 +72,7 @@ view Stop(stop: Status, is_today: Bool, is_done: Bool) {
         aria-label="Ran {stop.name} for {words.duration(@seconds)}"
         aria-pressed={is_done}
         disabled={Seconds.of(@seconds) is none}
-        on.click={tick_off()}
+        on.click={if event.click_count < 2 { tick_off() }}
       >
         <Icon name={icons.check}/>
       </button>
@@ -92,6 +90,9 @@ view Stop(stop: Status, is_today: Bool, is_done: Bool) {
         </small>
       }
     </div>
-    if not is_done { <span class="time">{words.duration(@seconds)}</span> }
+    <button class="ghost time" aria-label="Open {stop.name}" on.click={inspector.open(stop.id)}>
+      if not is_done { {words.duration(@seconds)} }
+      <Icon name={icons.chevron_right}/>
+    </button>
   </li>
 }

@@ -1,0 +1,37 @@
+// One path from the supply, laid out in a line, with each pipe as wide as its share of the water.
+import ../calendar
+import ../rules/network { Pipe }
+import ../rules/water
+import ../store
+import ../words
+import ./pipe_map { Water }
+
+// `drawn` is the milliliters of a run that's being entered or timed, which is shown flowing in.
+pub view PathStrip(end: Pipe, drawn: Int = 0) {
+  <ol class="path" aria-label="Path from the supply">
+    for id in end.path() {
+      pipe = store.book.network.pipes.get(id) else continue
+      <Step pipe={pipe} drawn={drawn}/>
+    }
+  </ol>
+}
+
+view Step(pipe: Pipe, drawn: Int) {
+  live stretches = water.stretches(store.book, pipe, calendar.today)
+  live start = store.book.network.volume_before(pipe)
+  live percent = (drawn - @start).clamp(0, pipe.capacity()) * 100 / pipe.capacity()
+
+  <li style.flex-grow={pipe.capacity()}>
+    <span class="tube">
+      <Water
+        stretches={@stretches}
+        bore={pipe.details.bore}
+        day={calendar.today}
+        interval={store.book.interval}
+      />
+      <span class="inflow" data-percent={@percent} style.width="{@percent}%"></span>
+    </span>
+    <b>{pipe.details.name}</b>
+    <small>{words.liters(pipe.capacity())}</small>
+  </li>
+}

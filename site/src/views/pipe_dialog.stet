@@ -1,0 +1,71 @@
+// The dialog for whichever pipe or outlet has been opened.
+import icons { Icon }
+import widgets/dialog
+import ../calendar
+import ../inspector
+import ../rules/network { Pipe }
+import ../rules/status { Status }
+import ../rules/water
+import ../store
+import ../words
+import ./parts { Standing }
+import ./path_strip { PathStrip }
+import ./run_form { RunForm }
+
+pub view PipeDialog() {
+  if inspector.opened is some(id) and store.book.network.pipes.get(id) is some(pipe) {
+    <dialog.Dialog
+      class="pipe-dialog"
+      key={id}
+      aria-label={pipe.details.name}
+      on.close={inspector.close()}
+    >
+      <div class="title">
+        <h2>{pipe.details.name}</h2>
+        <button type="button" class="ghost icon" aria-label="Close" on.click={inspector.close()}>
+          <Icon name={icons.x}/>
+        </button>
+      </div>
+      if status.of(store.book, pipe, calendar.today) is some(outlet) {
+        <AboutOutlet pipe={pipe} outlet={outlet}/>
+      } else {
+        <AboutPipe pipe={pipe}/>
+      }
+    </dialog.Dialog>
+  }
+}
+
+view AboutOutlet(pipe: Pipe, outlet: Status) {
+  <p class="subtitle">
+    <Standing outlet={outlet} today={calendar.today}/>
+    " · {outlet.outlet.fixture.label} · "
+    if outlet.last_flush is some(day) {
+      "last flushed {words.on_day(day, calendar.today)}"
+    } else {
+      "never flushed"
+    }
+  </p>
+  <RunForm pipe={pipe} outlet={outlet} on.close={inspector.close()}/>
+}
+
+view AboutPipe(pipe: Pipe) {
+  <p class="subtitle">"{pipe.details.length} m long, {pipe.details.bore} mm inside"</p>
+  <PathStrip end={pipe}/>
+  <ul class="stretches" aria-label="Its water, from the supply's end">
+    for stretch in water.stretches(store.book, pipe, calendar.today) key stretch.from {
+      <li>
+        <b>{words.liters(stretch.to - stretch.from)}</b>
+        if stretch.refreshed is some(day) {
+          " refreshed {words.on_day(day, calendar.today)}"
+        } else {
+          " never refreshed"
+        }
+      </li>
+    }
+  </ul>
+  if store.book.network.is_dead_leg(pipe.id) {
+    <p class="alert warning">
+      "This is a dead leg. It leads to no outlet, so no run can refresh it."
+    </p>
+  }
+}

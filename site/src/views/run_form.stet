@@ -1,0 +1,91 @@
+// Logs a run of any length on any past day, and shows beforehand how far its water will reach.
+import icons { Icon }
+import time
+import ../calendar
+import ../rules/measures { Seconds }
+import ../rules/network { Pipe }
+import ../rules/status { Status }
+import ../store
+import ../words
+import ./path_strip { PathStrip }
+
+// A year that's mistyped would otherwise put decades of missed intervals on the record.
+const most_days_back = 3650
+
+type Minutes = Int where 0 <= it < 24 * 60, "Give a whole number of minutes, under 24 hours."
+type SecondsPart = Int where 0 <= it < 60, "Give a whole number from 0 to 59."
+
+pub view RunForm(pipe: Pipe, outlet: Status, on.close) {
+  var minutes: Minutes? = none
+  var seconds: SecondsPart? = none
+  var date: time.Date? = words.to_date(calendar.today)
+  var problem: Text? = none
+
+  live total = (@minutes else 0) * 60 + (@seconds else 0)
+  live drawn = measures.volume_drawn(outlet.outlet.flow, @total)
+
+  fn fill_in(length: Int) {
+    @minutes = Minutes.of(length / 60)
+    @seconds = length % 60
+    @problem = none
+  }
+
+  fn refuse(why: Str) { @problem = why }
+
+  fn submit() {
+    length = Seconds.of(@total) else return refuse("Say how long it ran.")
+    day = @date?.day_number() else return refuse("Say which day it ran.")
+    if day > calendar.today {
+      return refuse("A run can't be logged before it has happened.")
+    }
+
+    if day < calendar.today - most_days_back {
+      return refuse("That's over ten years ago. Check the year.")
+    }
+
+    store.log_run(outlet, day, length)
+    on.close()
+  }
+
+  <form class="run-form" on.submit={submit()} on.input={@problem = none}>
+    <PathStrip end={pipe} drawn={@drawn}/>
+    <Verdict pipe={pipe} outlet={outlet} seconds={@total}/>
+    <div class="row">
+      <button type="button" on.click={fill_in(outlet.planned_seconds())}>
+        <Icon name={icons.clock}/>"Use {words.duration(outlet.planned_seconds())}"
+      </button>
+    </div>
+    <div class="fields">
+      <label>
+        "Minutes" <input inputmode="numeric" placeholder="0" autofocus value={edit @minutes}/>
+      </label>
+      <label>"Seconds" <input inputmode="numeric" placeholder="0" value={edit @seconds}/></label>
+      <label>"Day" <input type="date" value={edit @date}/></label>
+      <label>"Run by" <input value={store.person} on.input={store.set_person(value)}/></label>
+    </div>
+    if @problem is some(message) { <p class="problem" role="alert">{message}</p> }
+    <footer>
+      <button type="button" on.click={on.close()}>"Cancel"</button>
+      <button class="primary">"Log run"</button>
+    </footer>
+  </form>
+}
+
+view Verdict(pipe: Pipe, outlet: Status, seconds: Int) {
+  drawn = measures.volume_drawn(outlet.outlet.flow, seconds)
+  least = words.duration(measures.least_seconds(outlet.volume, outlet.outlet.flow))
+  held = words.liters(outlet.volume)
+
+  <p class="verdict" class.enough={drawn >= outlet.volume} class.short={0 < drawn < outlet.volume}>
+    if seconds == 0 {
+      <b>"Its path holds {held}."</b>
+      " At {outlet.outlet.flow} L/min, fresh water arrives after {least}."
+    } else if store.book.network.stops_in(pipe, drawn) is some(last) {
+      <b>"Too short to reset the due date."</b>
+      " {words.liters(drawn)} of {held} only gets fresh water as far as {last.details.name}. It needs {least}."
+    } else {
+      <b>"Long enough."</b>
+      " {words.liters(drawn)} clears the {held} between the supply and the outlet."
+    }
+  </p>
+}
