@@ -2,6 +2,7 @@
 // in views/.
 import icons { Icon }
 import site
+import widgets/dialog
 import widgets/toasts
 import ./store
 import ./views/overview { Overview }
@@ -43,6 +44,7 @@ view Page(screen: Screen = :round) at "/" {
     </main>
   </div>
   <PipeDialog/>
+  <dialog.ConfirmDialog/>
   <toasts.ToastList/>
 }
 

@@ -15,3 +15,8 @@
   box-shadow: 0 0 7px #35b8f5aa;
   transition: width .25s linear;
 }
+
+@media (prefers-reduced-motion: no-preference) {
+  .flowing .inflow { animation: flow .6s linear infinite; }
+}
+@keyframes flow { to { background-position-x: 18px; } }

@@ -1,5 +1,6 @@
 // One path from the supply, laid out in a line, with each pipe as wide as its share of the water.
 import ../calendar
+import ../inspector
 import ../rules/network { Pipe }
 import ../rules/water
 import ../store
@@ -8,7 +9,7 @@ import ./pipe_map { Water }
 
 // `drawn` is the milliliters of a run that's being entered or timed, which is shown flowing in.
 pub view PathStrip(end: Pipe, drawn: Int = 0) {
-  <ol class="path" aria-label="Path from the supply">
+  <ol class="path" class.flowing={inspector.is_timing} aria-label="Path from the supply">
     for id in end.path() {
       pipe = store.book.network.pipes.get(id) else continue
       <Step pipe={pipe} drawn={drawn}/>

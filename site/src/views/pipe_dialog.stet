@@ -18,11 +18,16 @@ pub view PipeDialog() {
       class="pipe-dialog"
       key={id}
       aria-label={pipe.details.name}
-      on.close={inspector.close()}
+      on.close={inspector.ask_to_close()}
     >
       <div class="title">
         <h2>{pipe.details.name}</h2>
-        <button type="button" class="ghost icon" aria-label="Close" on.click={inspector.close()}>
+        <button
+          type="button"
+          class="ghost icon"
+          aria-label="Close"
+          on.click={inspector.ask_to_close()}
+        >
           <Icon name={icons.x}/>
         </button>
       </div>
@@ -45,7 +50,7 @@ view AboutOutlet(pipe: Pipe, outlet: Status) {
       "never flushed"
     }
   </p>
-  <RunForm pipe={pipe} outlet={outlet} on.close={inspector.close()}/>
+  <RunForm pipe={pipe} outlet={outlet}/>
 }
 
 view AboutPipe(pipe: Pipe) {

@@ -19,3 +19,10 @@
   .fields { grid-template-columns: 1fr 1fr; }
   .verdict { min-height: 5.4rem; }
 }
+
+.stopwatch { display: grid; justify-items: center; gap: .3rem; }
+.stopwatch p { margin: 0; }
+.stopwatch [role="timer"] { font-size: 3.6rem; font-weight: 700; font-variant-numeric: tabular-nums; line-height: 1.1; }
+.stopwatch button { min-width: 10rem; min-height: 2.8rem; margin-top: .5rem; }
+.remaining { color: var(--muted-foreground); }
+.finished p { color: var(--primary-text); font-weight: 700; }

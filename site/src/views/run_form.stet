@@ -2,6 +2,7 @@
 import icons { Icon }
 import time
 import ../calendar
+import ../inspector
 import ../rules/measures { Seconds }
 import ../rules/network { Pipe }
 import ../rules/status { Status }
@@ -15,19 +16,40 @@ const most_days_back = 3650
 type Minutes = Int where 0 <= it < 24 * 60, "Give a whole number of minutes, under 24 hours."
 type SecondsPart = Int where 0 <= it < 60, "Give a whole number from 0 to 59."
 
-pub view RunForm(pipe: Pipe, outlet: Status, on.close) {
+pub view RunForm(pipe: Pipe, outlet: Status) {
   var minutes: Minutes? = none
   var seconds: SecondsPart? = none
   var date: time.Date? = words.to_date(calendar.today)
   var problem: Text? = none
+  var elapsed = 0
 
-  live total = (@minutes else 0) * 60 + (@seconds else 0)
+  live total = if inspector.is_timing {
+    @elapsed
+  } else {
+    (@minutes else 0) * 60 + (@seconds else 0)
+  }
+
   live drawn = measures.volume_drawn(outlet.outlet.flow, @total)
+
+  task follow_stopwatch {
+    run while inspector.is_timing
+
+    loop {
+      @elapsed = inspector.elapsed_seconds()
+      await sleep(250ms)
+    }
+  }
 
   fn fill_in(length: Int) {
     @minutes = Minutes.of(length / 60)
-    @seconds = length % 60
-    @problem = none
+    @seconds = if @minutes is none { none } else { length % 60 }
+    @problem = if @minutes is none { "That's over a day, which is too long to log." } else { none }
+  }
+
+  fn stop_timing() {
+    fill_in(inspector.stop_stopwatch())
+    @date = words.to_date(calendar.day_of(Clock.now()))
+    Window.focus("log-run")
   }
 
   fn refuse(why: Str) { @problem = why }
@@ -44,31 +66,57 @@ pub view RunForm(pipe: Pipe, outlet: Status, on.close) {
     }
 
     store.log_run(outlet, day, length)
-    on.close()
+    inspector.close()
   }
 
   <form class="run-form" on.submit={submit()} on.input={@problem = none}>
     <PathStrip end={pipe} drawn={@drawn}/>
     <Verdict pipe={pipe} outlet={outlet} seconds={@total}/>
-    <div class="row">
-      <button type="button" on.click={fill_in(outlet.planned_seconds())}>
-        <Icon name={icons.clock}/>"Use {words.duration(outlet.planned_seconds())}"
-      </button>
-    </div>
-    <div class="fields">
-      <label>
-        "Minutes" <input inputmode="numeric" placeholder="0" autofocus value={edit @minutes}/>
-      </label>
-      <label>"Seconds" <input inputmode="numeric" placeholder="0" value={edit @seconds}/></label>
-      <label>"Day" <input type="date" value={edit @date}/></label>
-      <label>"Run by" <input value={store.person} on.input={store.set_person(value)}/></label>
-    </div>
-    if @problem is some(message) { <p class="problem" role="alert">{message}</p> }
-    <footer>
-      <button type="button" on.click={on.close()}>"Cancel"</button>
-      <button class="primary">"Log run"</button>
-    </footer>
+    if inspector.is_timing {
+      <Stopwatch elapsed={@elapsed} planned={outlet.planned_seconds()} on.stop={stop_timing()}/>
+    } else {
+      <div class="row">
+        <button type="button" autofocus on.click={inspector.start_stopwatch(outlet.id)}>
+          <Icon name={icons.timer}/>"Start stopwatch"
+        </button>
+        <button type="button" on.click={fill_in(outlet.planned_seconds())}>
+          "Use {words.duration(outlet.planned_seconds())}"
+        </button>
+      </div>
+      <div class="fields">
+        <label>"Minutes" <input inputmode="numeric" placeholder="0" value={edit @minutes}/></label>
+        <label>"Seconds" <input inputmode="numeric" placeholder="0" value={edit @seconds}/></label>
+        <label>"Day" <input type="date" value={edit @date}/></label>
+        <label>"Run by" <input value={store.person} on.input={store.set_person(value)}/></label>
+      </div>
+      if @problem is some(message) { <p class="problem" role="alert">{message}</p> }
+      <footer>
+        <button type="button" on.click={inspector.close()}>"Cancel"</button>
+        <button class="primary" id="log-run">"Log run"</button>
+      </footer>
+    }
   </form>
+}
+
+view Stopwatch(elapsed: Int, planned: Int, on.stop) {
+  <div class="stopwatch" class.finished={elapsed >= planned}>
+    <p role="timer">"{elapsed / 60}:{(elapsed % 60).zero_pad(2)}"</p>
+    <p class="remaining">
+      if elapsed >= planned {
+        "That's the planned time. Turn it off."
+      } else {
+        "{words.duration(planned - elapsed)} to go"
+      }
+    </p>
+    <button
+      type="button"
+      class="primary"
+      autofocus
+      on.click={if event.click_count < 2 { on.stop() }}
+    >
+      "Stop"
+    </button>
+  </div>
 }
 
 view Verdict(pipe: Pipe, outlet: Status, seconds: Int) {
@@ -81,8 +129,13 @@ view Verdict(pipe: Pipe, outlet: Status, seconds: Int) {
       <b>"Its path holds {held}."</b>
       " At {outlet.outlet.flow} L/min, fresh water arrives after {least}."
     } else if store.book.network.stops_in(pipe, drawn) is some(last) {
-      <b>"Too short to reset the due date."</b>
-      " {words.liters(drawn)} of {held} only gets fresh water as far as {last.details.name}. It needs {least}."
+      if inspector.is_timing {
+        <b>"Keep it running."</b>
+        " Fresh water has reached {last.details.name}, with {words.liters(drawn)} of {held} drawn."
+      } else {
+        <b>"Too short to reset the due date."</b>
+        " {words.liters(drawn)} of {held} only gets fresh water as far as {last.details.name}. It needs {least}."
+      }
     } else {
       <b>"Long enough."</b>
       " {words.liters(drawn)} clears the {held} between the supply and the outlet."

@@ -1,0 +1,64 @@
+import test_tabs { BrowserTab, css, role, wait }
+import ./helpers { flushed, open_pipe, open_with, standing }
+import ./rules/fixtures { shower, sink }
+
+with test_tabs
+
+fn time_the_shower() -> BrowserTab {
+  tab = open_with(flushed([9, 9, 9]))
+  open_pipe(tab, shower)
+  tab.click("Start stopwatch")
+  tab
+}
+
+test "the stopwatch follows the water to the outlet, and its time is logged" {
+  tab = time_the_shower()
+  wait(40.5s)
+  expect tab.texts(css(".stopwatch p")) == ["0:40", "1 min 5 s to go"]
+  expect tab.texts(css(".verdict b")) == ["Keep it running."]
+  wait(70s)
+  expect tab.texts(css(".stopwatch p")) == ["1:50", "That's the planned time. Turn it off."]
+  tab.click("Stop")
+  expect (tab.value("Minutes"), tab.value("Seconds")) == ("1", "50")
+  expect tab.is_focused("Log run")
+  tab.click("Log run")
+  expect standing(tab, shower) == "Due Mon, Mar 8"
+}
+
+test "the stopwatch keeps time through a reload" {
+  tab = time_the_shower()
+  wait(30s)
+  tab.reload()
+  wait(20.2s)
+  tab.click("Stop")
+  tab.click("Log run")
+  expect tab.is_visible("Logged 50 s at Shower. That's too short to reset its due date.")
+  tab.reload()
+  expect not tab.is_visible(role(:dialog))
+}
+
+test "closing the dialog asks before it discards a timed run" {
+  tab = time_the_shower()
+  wait(10.5s)
+  tab.press("escape")
+  tab.click("Keep it")
+  expect tab.texts(css("[role=timer]")) == ["0:10"]
+  tab.click("Stop")
+  tab.click("Close")
+  tab.click("Discard the run")
+  open_pipe(tab, sink)
+  expect tab.is_visible("Start stopwatch") and tab.is_disabled("Undo last change")
+}
+
+test "a stopwatch that was forgotten for a day logs nothing" {
+  tab = open_with(flushed([9, 9, 9]))
+  tab.store(
+    :session,
+    "stopwatch",
+    json.fill(`{"stopwatch": {"outlet": ?, "started": "2027-02-27T09:00:00Z"}}`, shower),
+  )
+  tab.reload()
+  tab.click("Stop")
+  expect tab.is_visible("That's over a day, which is too long to log.")
+  expect (tab.value("Minutes"), tab.value("Seconds")) == ("", "")
+}
