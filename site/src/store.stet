@@ -36,6 +36,19 @@ pub fn log_run(outlet: Status, day: Day, seconds: Seconds) {
   change(summary, it => it.log_run(outlet.id, day, seconds, by))
 }
 
+pub fn mark_inaccessible(outlet: Status, reason: Str) {
+  today = calendar.today
+  change(
+    "{outlet.name} is marked as inaccessible.",
+    it => it.mark_inaccessible(outlet.id, today, reason),
+  )
+}
+
+pub fn mark_accessible(outlet: Status) {
+  today = calendar.today
+  change("{outlet.name} is open again.", it => it.mark_accessible(outlet.id, today))
+}
+
 // Returns false, and says why, if the change is refused. That can happen when another tab has
 // changed the pipework.
 fn change(summary: Str, make_change: pure fn(edit Logbook) fails Refusal) -> ignorable Bool {

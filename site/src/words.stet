@@ -45,6 +45,11 @@ pub fn standing(outlet: Status, today: Day) -> Text {
   "Due {when(outlet.due, today)}"
 }
 
+pub fn last_flushed(outlet: Status, today: Day) -> Text {
+  day = outlet.last_flush else return "never flushed"
+  "last flushed {on_day(day, today)}"
+}
+
 pub fn water_age(refreshed: Day?, today: Day) -> Text {
   day = refreshed else return "unknown"
   if day == today { "fresh today" } else { days(today - day) }

@@ -3,6 +3,7 @@ import ../calendar
 import ../rules/round
 import ../rules/status
 import ../store
+import ./access { BlockedList }
 import ./pipe_map { Legend, PipeMap }
 import ./round_list { RoundList }
 
@@ -30,6 +31,9 @@ pub view Overview() {
       <PipeMap book={store.book} day={calendar.today}/>
       <Legend interval={store.book.interval}/>
     </section>
-    <div class="side-column"><RoundList next={@next} outlets={@outlets}/></div>
+    <div class="side-column">
+      <RoundList next={@next} outlets={@outlets}/>
+      if not @next.blocked.is_empty() { <BlockedList outlets={@next.blocked}/> }
+    </div>
   </div>
 }

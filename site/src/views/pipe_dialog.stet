@@ -8,6 +8,7 @@ import ../rules/status { Status }
 import ../rules/water
 import ../store
 import ../words
+import ./access { ClosureForm, ClosureNotice }
 import ./parts { Standing }
 import ./path_strip { PathStrip }
 import ./run_form { RunForm }
@@ -41,16 +42,18 @@ pub view PipeDialog() {
 }
 
 view AboutOutlet(pipe: Pipe, outlet: Status) {
+  var is_marking = false
+
   <p class="subtitle">
     <Standing outlet={outlet} today={calendar.today}/>
-    " · {outlet.outlet.fixture.label} · "
-    if outlet.last_flush is some(day) {
-      "last flushed {words.on_day(day, calendar.today)}"
-    } else {
-      "never flushed"
-    }
+    " · {outlet.outlet.fixture.label} · {words.last_flushed(outlet, calendar.today)}"
   </p>
-  <RunForm pipe={pipe} outlet={outlet}/>
+  if outlet.closure is some(closure) { <ClosureNotice outlet={outlet} closure={closure}/> }
+  if @is_marking {
+    <ClosureForm outlet={outlet} on.cancel={@is_marking = false}/>
+  } else {
+    <RunForm pipe={pipe} outlet={outlet} on.blocked={@is_marking = true}/>
+  }
 }
 
 view AboutPipe(pipe: Pipe) {

@@ -1,5 +1,6 @@
 .run-form { display: grid; grid-template-columns: minmax(0, 1fr); gap: .9rem; }
 .fields { display: grid; grid-template-columns: 1fr 1fr 2fr 1.6fr; gap: .6rem; align-items: start; }
+.no-access { margin-inline-end: auto; }
 .fields input { width: 100%; min-width: 0; }
 
 /* It has room for two lines, so that the buttons below stay still as the words change. */

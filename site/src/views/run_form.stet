@@ -16,7 +16,7 @@ const most_days_back = 3650
 type Minutes = Int where 0 <= it < 24 * 60, "Give a whole number of minutes, under 24 hours."
 type SecondsPart = Int where 0 <= it < 60, "Give a whole number from 0 to 59."
 
-pub view RunForm(pipe: Pipe, outlet: Status) {
+pub view RunForm(pipe: Pipe, outlet: Status, on.blocked) {
   var minutes: Minutes? = none
   var seconds: SecondsPart? = none
   var date: time.Date? = words.to_date(calendar.today)
@@ -91,6 +91,11 @@ pub view RunForm(pipe: Pipe, outlet: Status) {
       </div>
       if @problem is some(message) { <p class="problem" role="alert">{message}</p> }
       <footer>
+        if outlet.closure is none {
+          <button type="button" class="ghost no-access" on.click={on.blocked()}>
+            <Icon name={icons.lock}/>"No access"
+          </button>
+        }
         <button type="button" on.click={inspector.close()}>"Cancel"</button>
         <button class="primary" id="log-run">"Log run"</button>
       </footer>

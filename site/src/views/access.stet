@@ -1,0 +1,78 @@
+// Outlets that nobody can get to.
+import icons { Icon }
+import ../calendar
+import ../inspector
+import ../rules/history { Closure }
+import ../rules/status { Status }
+import ../store
+import ../words
+import ./pipe_map { trace_path }
+
+// They're listed beside every round until their marks are lifted.
+pub view BlockedList(outlets: [Status]) {
+  <section class="card blocked" aria-labelledby="blocked-title">
+    <h2 id="blocked-title"><Icon name={icons.lock}/>"Overdue, no access"</h2>
+    <ul>
+      for outlet in outlets {
+        closure = outlet.closure else continue
+        <li on.pointerenter={trace_path(outlet.id)} on.pointerleave={trace_path(none)}>
+          <div>
+            <b>{outlet.name}</b>
+            <small>{describe(closure)}</small>
+            <small>"It was {words.last_flushed(outlet, calendar.today)}."</small>
+          </div>
+          <Reopen outlet={outlet}/>
+        </li>
+      }
+    </ul>
+  </section>
+}
+
+fn describe(closure: Closure) -> Text {
+  since = "No access since {words.short_date(closure.since)}"
+  if closure.reason.is_empty() { since } else { "{since}: {closure.reason}" }
+}
+
+view Reopen(outlet: Status) {
+  <button
+    type="button"
+    class="small"
+    aria-label="{outlet.name} is open again"
+    on.click={if event.click_count < 2 { store.mark_accessible(outlet) }}
+  >
+    "Open again"
+  </button>
+}
+
+pub view ClosureNotice(outlet: Status, closure: Closure) {
+  <div class="closure">
+    <div>
+      <b>{describe(closure)}</b>
+      <small>"It stays overdue until it's open again, even if you log a run."</small>
+    </div>
+    <Reopen outlet={outlet}/>
+  </div>
+}
+
+pub view ClosureForm(outlet: Status, on.cancel) {
+  var reason = ""
+
+  fn submit() {
+    store.mark_inaccessible(outlet, @reason.trim())
+    inspector.close()
+  }
+
+  <form on.submit={submit()}>
+    <label>
+      "What's in the way?"
+      <input autofocus placeholder="Locked, under repair…" value={edit @reason}/>
+    </label>
+    <p class="hint">
+      "It leaves the round, and stays listed as overdue. The reason goes on the record."
+    </p>
+    <footer>
+      <button type="button" on.click={on.cancel()}>"Back"</button>
+      <button class="primary">"Mark as inaccessible"</button>
+    </footer>
+  </form>
+}

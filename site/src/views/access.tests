@@ -1,0 +1,57 @@
+import test_tabs { BrowserTab, css, role }
+import ../helpers { flushed, open_pipe, open_with, standing }
+import ../rules/fixtures { basin, shower, sink }
+import ../rules/network { Id }
+
+with test_tabs
+
+fn lock(tab: BrowserTab, id: Id, reason: Str) {
+  open_pipe(tab, id)
+  tab.click("No access")
+  tab.type("What's in the way?", reason)
+  tab.click("Mark as inaccessible")
+}
+
+test "an inaccessible outlet leaves the walk, but stays listed as overdue" {
+  tab = open_with(flushed([9, 7, 1]))
+  lock(tab, shower, "Retiling")
+  tab.reload()
+  expect tab.texts(css(".stop b")) == ["Basin"]
+  expect tab.texts(css(".blocked li div"))
+    == ["Shower No access since Mar 1: Retiling It was last flushed on Feb 20."]
+  expect tab.texts(css(".headline")) == ["1 of 3 outlets overdue: Shower"]
+
+  tab.click("Shower is open again")
+  expect tab.texts(css(".stop b")) == ["Shower", "Basin"]
+  expect standing(tab, shower) == "2 days overdue" and not tab.is_visible(css(".blocked"))
+}
+
+test "a full run doesn't clear an outlet while it's marked" {
+  tab = open_with(flushed([1, 1, 1]))
+  lock(tab, sink, "")
+  open_pipe(tab, sink)
+  expect tab.texts(css(".closure b")) == ["No access since Mar 1"]
+  tab.click("Use 1 min 30 s")
+  tab.click("Log run")
+  expect standing(tab, sink) == "Overdue, no access"
+  expect tab.texts(css(".headline")) == ["1 of 3 outlets overdue: Sink"]
+  tab.click("Sink is open again")
+  expect standing(tab, sink) == "Due Mon, Mar 8"
+}
+
+test "with every outlet locked there's no round, and all are overdue" {
+  tab = open_with(flushed([1, 1, 1]))
+  for id in [shower, basin, sink] { lock(tab, id, "Closed") }
+  expect tab.is_visible("There's no outlet that can be run.")
+  expect tab.texts(css(".blocked li b")) == ["Shower", "Basin", "Sink"]
+}
+
+test "backing out of the form marks nothing" {
+  tab = open_with(flushed([1, 1, 1]))
+  open_pipe(tab, sink)
+  tab.click("No access")
+  tab.click("Back")
+  expect tab.is_visible("Log run")
+  tab.press("escape")
+  expect not tab.is_visible(role(:dialog)) and standing(tab, sink) == "Due Sun, Mar 7"
+}
