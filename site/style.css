@@ -35,3 +35,7 @@
 
 .hint { margin: 0; color: var(--muted-foreground); font-size: .8rem; }
 .problem { margin: 0; color: var(--late-text); font-weight: 600; }
+
+.screen-title { display: flex; flex-wrap: wrap; align-items: baseline; gap: .1rem 1.2rem; }
+.screen-title h1 { margin: 0; overflow-wrap: anywhere; }
+.screen-title p { margin: 0; color: var(--muted-foreground); }

@@ -7,12 +7,14 @@ import widgets/toasts
 import ./store
 import ./views/overview { Overview }
 import ./views/pipe_dialog { PipeDialog }
+import ./views/pipework { Pipework }
 
 // The screens differ only in their query, so any host can serve the page from any folder.
 const config = site.Config { base: "./" }
 
 table Screen | label: Str {
   round      | "Round"
+  pipework   | "Pipework"
 }
 
 view Page(screen: Screen = :round) at "/" {
@@ -40,6 +42,7 @@ view Page(screen: Screen = :round) at "/" {
     <main class="screen">
       match screen {
         :round => <Overview/>
+        :pipework => <Pipework/>
       }
     </main>
   </div>
@@ -51,6 +54,7 @@ view Page(screen: Screen = :round) at "/" {
 view ScreenIcon(screen: Screen) {
   drawing = match screen {
     :round => icons.list_checks
+    :pipework => icons.git_fork
   }
 
   <Icon name={drawing}/>

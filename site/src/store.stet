@@ -6,7 +6,7 @@ import widgets/toasts
 import ./calendar
 import ./rules/logbook { Logbook }
 import ./rules/measures { Seconds }
-import ./rules/network { Day, Refusal }
+import ./rules/network { Day, Details, Id, Pipe, Refusal }
 import ./rules/status { Status }
 import ./sample
 import ./words
@@ -47,6 +47,23 @@ pub fn mark_inaccessible(outlet: Status, reason: Str) {
 pub fn mark_accessible(outlet: Status) {
   today = calendar.today
   change("{outlet.name} is open again.", it => it.mark_accessible(outlet.id, today))
+}
+
+// Returns the new pipe's id.
+pub fn add_pipe(parent: Id?, details: Details) -> Id? {
+  if not change("Added {details.name}.", it => { _ = it.network.add(parent, details) }) {
+    return none
+  }
+
+  @book.network.pipes.keys().max()
+}
+
+pub fn describe_pipe(id: Id, details: Details) {
+  change("Saved {details.name}.", it => it.network.describe(id, details))
+}
+
+pub fn remove_pipe(pipe: Pipe) {
+  change("Removed {pipe.details.name}.", it => it.remove_pipe(pipe.id))
 }
 
 // Returns false, and says why, if the change is refused. That can happen when another tab has

@@ -1,8 +1,6 @@
 .overview { display: grid; grid-template-columns: minmax(0, 1fr) 23rem; gap: 1rem; align-items: start; }
-.overview > header { grid-column: 1 / -1; display: flex; flex-wrap: wrap; align-items: baseline; gap: .1rem 1.2rem; }
-.overview h1 { margin: 0; overflow-wrap: anywhere; }
+.overview > header { grid-column: 1 / -1; }
 
-.headline { margin: 0; color: var(--muted-foreground); }
 .headline strong { color: var(--late-text); }
 
 .map-card { display: grid; grid-template-columns: minmax(0, 1fr); gap: .75rem; }

@@ -1,5 +1,6 @@
 // The first screen: how the building stands, its map, and the next round.
 import ../calendar
+import ../inspector
 import ../rules/round
 import ../rules/status
 import ../store
@@ -14,7 +15,7 @@ pub view Overview() {
 
   <title>"Quiet Taps"</title>
   <div class="overview">
-    <header>
+    <header class="screen-title">
       <h1>{store.book.building}</h1>
       <p class="headline">
         if @overdue.is_empty() {
@@ -28,7 +29,7 @@ pub view Overview() {
       </p>
     </header>
     <section class="card map-card" aria-label="Age of the water">
-      <PipeMap book={store.book} day={calendar.today}/>
+      <PipeMap book={store.book} day={calendar.today} on.pick={inspector.open(value)}/>
       <Legend interval={store.book.interval}/>
     </section>
     <div class="side-column">

@@ -1,7 +1,6 @@
 // The pipework as a tree that grows from left to right, with its water colored by age. It's nested
 // lists, which pipe_map.css draws as pipes, so it has no coordinates to work out.
 import icons { Icon }
-import ../inspector
 import ../rules/logbook { Logbook }
 import ../rules/network { Day, Id, Pipe }
 import ../rules/status
@@ -14,7 +13,7 @@ pub var traced: Id? = none
 
 pub fn trace_path(id: Id?) { @traced = id }
 
-pub view PipeMap(book: Logbook, day: Day) {
+pub view PipeMap(book: Logbook, day: Day, on.pick: Id) {
   live pipes = book.network.in_order()
   live columns = @pipes.map(pipe => pipe.upstream.size + 1).max() else 1
 
@@ -23,14 +22,14 @@ pub view PipeMap(book: Logbook, day: Day) {
       <div class="supply"><Icon name={icons.droplets}/><small>"Supply"</small></div>
       <ul class="branches" aria-label="Pipes from the supply" data-age="fresh">
         for pipe in @pipes if pipe.parent() is none {
-          <Branch book={book} pipes={@pipes} pipe={pipe} day={day}/>
+          <Branch book={book} pipes={@pipes} pipe={pipe} day={day} on.pick={on.pick(value)}/>
         }
       </ul>
     </div>
   </div>
 }
 
-view Branch(book: Logbook, pipes: [Pipe], pipe: Pipe, day: Day) {
+view Branch(book: Logbook, pipes: [Pipe], pipe: Pipe, day: Day, on.pick: Id) {
   live stretches = water.stretches(book, pipe, day)
   live oldest = @stretches.last()?.refreshed else none
   live age = water.age_of(@oldest, day, book.interval)
@@ -45,7 +44,7 @@ view Branch(book: Logbook, pipes: [Pipe], pipe: Pipe, day: Day) {
       class.last={@branches.is_empty()}
       data-pipe={pipe.id}
       data-age={@age.name}
-      on.click={inspector.open(pipe.id)}
+      on.click={on.pick(pipe.id)}
       on.pointerenter={trace_path(pipe.id)}
       on.pointerleave={trace_path(none)}
     >
@@ -59,7 +58,7 @@ view Branch(book: Logbook, pipes: [Pipe], pipe: Pipe, day: Day) {
     if not @branches.is_empty() {
       <ul class="branches" data-age={@age.name}>
         for branch in @branches {
-          <Branch book={book} pipes={pipes} pipe={branch} day={day}/>
+          <Branch book={book} pipes={pipes} pipe={branch} day={day} on.pick={on.pick(value)}/>
         }
       </ul>
     }

@@ -1,0 +1,14 @@
+.pipework { display: grid; grid-template-columns: minmax(0, 1fr) minmax(0, 30rem); gap: 1rem; align-items: start; }
+.outline, .editor { display: grid; grid-template-columns: minmax(0, 1fr); gap: .75rem; }
+.editor { scroll-margin-top: 4.5rem; }
+.editor :is(h2, p) { margin: 0; overflow-wrap: anywhere; }
+
+.supply { display: flex; align-items: center; justify-content: start; gap: .5rem; margin-bottom: -.6rem; padding: .35rem .5rem; border-radius: .4rem; font-weight: 600; }
+.supply[aria-pressed="true"] { background: var(--accent); }
+.pipe-tree { max-height: 38rem; }
+.remove { margin-inline-end: auto; }
+
+@media (max-width: 56rem) {
+  .pipework { grid-template-columns: minmax(0, 1fr); }
+  .pipe-tree { max-height: 17rem; }
+}

@@ -1,0 +1,97 @@
+import test_tabs { BrowserTab, css, open_tab, role }
+import ../helpers { flushed, open_pipe, open_with, standing }
+import ../rules/fixtures { main_pipe, shower, sink, wing }
+import ../rules/logbook { Logbook }
+
+with test_tabs
+
+const address = "/?screen=pipework"
+
+fn fill(tab: BrowserTab, name: Str, length: Str) {
+  tab.type("Name", name)
+  tab.type("Pipe length (m)", length)
+}
+
+test "a building is described from nothing, and its outlets join today's round" {
+  tab = open_with(Logbook {}, address: address)
+  tab.click("Add pipe")
+  fill(tab, "Main", "10")
+  tab.click("Add")
+  expect tab.is_visible("No outlet")
+
+  tab.click("Add outlet")
+  expect tab.is_visible("New outlet from Main")
+  fill(tab, "Gym shower", "6.5")
+  tab.type("Kind", "Shower")
+  expect tab.texts(css(".estimate dd")) == ["1.0 L", "4.1 L", "45 s"]
+  tab.click("Add")
+  expect not tab.is_visible("No outlet")
+
+  tab.click("Add outlet")
+  expect tab.is_visible("New outlet from Main")
+  tab.click("Round")
+  expect tab.texts(css(".stop")) == ["Gym shower Due today 45 s"]
+}
+
+test "a pipe needs a name of its own and a size" {
+  tab = open_with(flushed([1, 1, 1]), address: address)
+  tab.click("Add pipe")
+  for (name, length, problem) in [
+    (" ", "3", "Give it a name."),
+    ("SINK", "3", "Something else has that name. Try adding its floor or room."),
+    ("Spur", "", "Say roughly how long the pipe is."),
+  ] {
+    fill(tab, name, length)
+    tab.click("Add")
+    expect tab.is_visible(problem)
+  }
+
+  fill(tab, "Spur", "0")
+  tab.click("Add")
+  expect tab.count(css("[data-pipe]")) == 6
+}
+
+test "a measured flow is kept when the kind changes" {
+  tab = open_with(flushed([1, 1, 1]), address: address)
+  open_pipe(tab, shower)
+  tab.type("Kind", "Hose tap")
+  expect tab.value("Flow (L/min)") == "6.0"
+}
+
+test "a longer main makes past runs too short, and Undo puts the form back" {
+  tab = open_with(flushed([1, 1, 1]), address: address)
+  open_pipe(tab, main_pipe)
+  tab.type("Pipe length (m)", "50")
+  tab.click("Save")
+  expect [shower, sink].map(id => standing(tab, id)) == ["Due today", "Due Sun, Mar 7"]
+  tab.click("Undo last change")
+  expect tab.value("Pipe length (m)") == "10.0" and standing(tab, shower) == "Due Sun, Mar 7"
+}
+
+test "removing a branch says what goes with it" {
+  tab = open_with(flushed([1, 1, 1]), address: address)
+  tab.click(css("[role=treeitem]", showing: "Wing"))
+  tab.click("Remove")
+  expect tab.has_text(css("dialog"), "This takes 2 outlets and 2 logged runs off the record")
+  tab.click("Cancel")
+  expect tab.count(css("[data-pipe]")) == 6
+  tab.click("Remove")
+  tab.click("Remove it")
+  expect tab.texts(css(".caption b")) == ["Sink", "Stub"]
+  tab.click("Undo")
+  expect standing(tab, shower) == "Due Sun, Mar 7"
+}
+
+test "a form closes when another tab removes what it's about" {
+  first = open_with(flushed([1, 1, 1]))
+  open_pipe(first, shower)
+  second = open_tab(address)
+  third = open_tab(address)
+  open_pipe(third, wing)
+  third.click("Add outlet")
+  open_pipe(second, wing)
+  second.click("Remove")
+  second.click("Remove it")
+  expect not first.is_visible(role(:dialog))
+  expect third.is_visible("New outlet from the supply")
+}
