@@ -62,6 +62,10 @@ pub fn describe_pipe(id: Id, details: Details) {
   change("Saved {details.name}.", it => it.network.describe(id, details))
 }
 
+pub fn move_pipe(pipe: Pipe, parent: Id?, before: Id?) {
+  change("Moved {pipe.details.name}.", it => it.network.move(pipe.id, parent, before))
+}
+
 pub fn remove_pipe(pipe: Pipe) {
   change("Removed {pipe.details.name}.", it => it.remove_pipe(pipe.id))
 }

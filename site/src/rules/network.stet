@@ -3,6 +3,7 @@
 import json { Json }
 import time
 import ./measures { Bore, Flow, Meters }
+import ./rejoin { rejoin }
 
 pub type Id = Int
 pub type Day = time.DayNumber
@@ -47,19 +48,26 @@ pub Refusal is Shown {
   }
 }
 
-pub type Network { pub readonly pipes: Map<Id, Pipe> = Map(), next_id: Id = 1 }
+// `order` says which of a pipe's branches comes first.
+pub type Network {
+  pub readonly pipes: Map<Id, Pipe> = Map(),
+  order: List<Id> = [],
+  next_id: Id = 1,
+}
   claim every id, pipe in @pipes { pipe.id == id and id < @next_id }
-  // Each step of a path is a pipe that branches, and is reached by the steps before it. So every
-  // path leads back to the supply, and none has a loop.
-  claim every _, pipe in @pipes {
-    every step, id in pipe.upstream {
-      @pipes.get(id) is some(feeder)
-        and feeder.details.outlet is none
-        and feeder.upstream == pipe.upstream[..step]
-    }
-  }
+  claim every _, pipe in @pipes { is_sound(@pipes, pipe.upstream) }
 
 pub Network is Json
+
+// Each step of a path is a pipe that branches, and is reached by the steps before it. So the path
+// leads back to the supply, and has no loop.
+pub fn is_sound(pipes: Map<Id, Pipe>, path: [Id]) -> Bool {
+  every step, id in path {
+    pipes.get(id) is some(feeder)
+      and feeder.details.outlet is none
+      and feeder.upstream == path[..step]
+  }
+}
 
 pub fn Network.new() -> Network { Network {} }
 
@@ -87,7 +95,9 @@ pub fn Network.stops_in(self, end: Pipe, drawn: Int) -> Pipe? {
 pub fn Network.in_order(self) -> List<Pipe> {
   claim is_permutation(result, @pipes.values())
 
-  @pipes.values().sorted_by(pipe => pipe.path())
+  places = Map.of_pairs(List.filled_by(@order.size, i => (@order[i], Int(i))))
+  keyed = @pipes.values().map(pipe => (pipe.path().map(id => (places.get(id) else 0, id)), pipe))
+  keyed.sorted_by(entry => entry.0).map(entry => entry.1)
 }
 
 // A dead leg leads to no outlet, so no run can ever refresh it.
@@ -113,6 +123,7 @@ pub fn Network.add(edit self, parent: Id?, details: Details) -> Id {
   id = @next_id
   upstream = @path_through(parent)
   @pipes[id] = Pipe { id, upstream, details }
+  @order.push(id)
   @next_id += 1
   id
 }
@@ -126,11 +137,31 @@ pub fn Network.describe(edit self, id: Id, details: Details) {
   @pipes[id].details = details
 }
 
+// Joins a pipe, with everything that it feeds, on to `parent`. It goes just ahead of the branch
+// `before`, or else last.
+pub fn Network.move(edit self, id: Id, parent: Id?, before: Id?) {
+  claim if succeeds { @pipes[id].parent() == parent }
+  claim every other, pipe in old @pipes { @pipes.get(other)?.details == pipe.details }
+
+  if not @pipes.has(id) { fail Refusal.no_such_pipe }
+  upstream = @path_through(parent)
+  if upstream.has(id) { fail Refusal.feeds_itself }
+  @pipes = rejoin(@pipes, id, upstream)
+  @order.retain(other => other != id)
+  @order.insert(@order.find_where(other => other == before) else @order.size, id)
+}
+
 // Removes a pipe with everything that it feeds.
 pub fn Network.remove(edit self, id: Id) {
   claim every other, pipe in old @pipes {
     if pipe.draws_through(id) { not @pipes.has(other) } else { @pipes.get(other) == pipe }
   }
 
+  // A pipe that stays keeps all of its feeders.
+  prove every _, pipe in @pipes {
+    pipe.draws_through(id) or every step in pipe.upstream { not @pipes[step].draws_through(id) }
+  }
+
   @pipes.retain((_, pipe) => not pipe.draws_through(id))
+  @order.retain(other => @pipes.has(other))
 }

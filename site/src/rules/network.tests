@@ -33,6 +33,17 @@ test "removing a pipe removes what it feeds, and their ids aren't used again" {
   expect network.add(none, fixtures.pipe("Second main", 1.0)) == 7
 }
 
+test "a pipe is moved with all that it feeds, but never into itself or an outlet" {
+  var network = small_network()
+  expect network.move(main_pipe, wing, none) fails :feeds_itself
+  expect network.move(wing, wing, none) fails :feeds_itself
+  expect network.move(wing, sink, none) fails :ends_in_outlet
+  network.move(wing, stub, none)
+  expect network.pipes[basin].path() == [main_pipe, stub, wing, basin]
+  network.move(stub, none, main_pipe)
+  expect network.in_order().map(pipe => pipe.id) == [stub, wing, shower, basin, main_pipe, sink]
+}
+
 test "saved pipework reads back, unless a path has been broken" {
   text = json.encode(small_network())
   expect json.try_decode<Network>(text) == small_network()

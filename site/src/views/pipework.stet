@@ -1,6 +1,7 @@
 // The screen where the pipework is described.
 import icons { Icon }
 import extra/tree_view
+import extra/tree_view/movable
 import extra/viewers/trees
 import widgets/dialog
 import ../calendar
@@ -97,11 +98,22 @@ view Outline() {
     on.open: @closed = @ids.filter(id => not value.has(id)),
   )
 
-  <tree_view.Rows tree={@tree} label="Pipework" class="pipe-tree">
-    view row(it) {
-      <tree_view.TreeRow tree={@tree} row={it}><RowText row={it}/></tree_view.TreeRow>
-    }
-  </tree_view.Rows>
+  <movable.Movable
+    tree={@tree}
+    label="Pipework"
+    class="pipe-tree"
+    into_leaves
+    text={RowText}
+    on.move={move(value)}
+  />
+  <p class="hint">
+    "Drag a row to join it on somewhere else, or to change the order of the round."
+  </p>
+}
+
+fn move(to: movable.Move) {
+  pipe = store.book.network.pipes.get(to.id.to_int() else return) else return
+  store.move_pipe(pipe, (to.parent else "").to_int(), (to.before else "").to_int())
 }
 
 fn item_of(pipe: Pipe) -> trees.Item {
@@ -137,7 +149,19 @@ view NewPipe(kind: Kind) {
 }
 
 view EditPipe(pipe: Pipe) {
-  <h2>{pipe.details.name}</h2>
+  live feeders = store.book.network.in_order()
+    .filter(other => other.details.outlet is none and not other.draws_through(pipe.id))
+
+  <div class="heading">
+    <h2>{pipe.details.name}</h2>
+    <label>
+      "Fed from"
+      <select value={pipe.parent()} on.change={store.move_pipe(pipe, value, none)}>
+        <option value="">"Supply"</option>
+        for other in @feeders { <option value="{other.id}">{other.details.name}</option> }
+      </select>
+    </label>
+  </div>
   <PipeForm
     id={pipe.id}
     parent={pipe.parent()}
@@ -149,7 +173,7 @@ view EditPipe(pipe: Pipe) {
     </button>
     <button class="primary">"Save"</button>
   </PipeForm>
-  <p class="hint">"Past runs are judged again when a pipe's size changes."</p>
+  <p class="hint">"Past runs are judged again when a pipe is resized or moved."</p>
 }
 
 action ask_to_remove(pipe: Pipe) {

@@ -68,6 +68,30 @@ test "a longer main makes past runs too short, and Undo puts the form back" {
   expect tab.value("Pipe length (m)") == "10.0" and standing(tab, shower) == "Due Sun, Mar 7"
 }
 
+test "an outlet is joined on somewhere else, and its running time follows" {
+  tab = open_with(flushed([9, 1, 9]), address: address)
+  open_pipe(tab, sink)
+  expect tab.texts(css(".heading option")) == ["Supply", "Main", "Wing", "Stub"]
+  tab.type("Fed from", "Wing")
+  tab.click("Round")
+  expect tab.texts(css(".stop .time")) == ["1 min 45 s", "2 min"]
+}
+
+test "moving a row changes the order of the round" {
+  tab = open_with(flushed([9, 9, 9]), address: address)
+  tab.click(css("[role=treeitem]", showing: "Sink"))
+  tab.press("alt+shift+up")
+  tab.click("Round")
+  expect tab.texts(css(".stop b")) == ["Sink", "Shower", "Basin"]
+}
+
+test "a row that's dropped on an outlet stays where it was" {
+  tab = open_with(flushed([9, 9, 9]), address: address)
+  tab.drag(css("[role=treeitem]", showing: "Shower"), css("[role=treeitem]", showing: "Sink"))
+  expect tab.is_visible("Nothing can branch off an outlet.")
+  expect tab.texts(css(".caption b")) == ["Shower", "Basin", "Sink", "Stub"]
+}
+
 test "removing a branch says what goes with it" {
   tab = open_with(flushed([1, 1, 1]), address: address)
   tab.click(css("[role=treeitem]", showing: "Wing"))
