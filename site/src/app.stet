@@ -8,6 +8,7 @@ import ./store
 import ./views/overview { Overview }
 import ./views/pipe_dialog { PipeDialog }
 import ./views/pipework { Pipework }
+import ./views/record { Record }
 
 // The screens differ only in their query, so any host can serve the page from any folder.
 const config = site.Config { base: "./" }
@@ -15,6 +16,7 @@ const config = site.Config { base: "./" }
 table Screen | label: Str {
   round      | "Round"
   pipework   | "Pipework"
+  record     | "Record"
 }
 
 view Page(screen: Screen = :round) at "/" {
@@ -43,6 +45,7 @@ view Page(screen: Screen = :round) at "/" {
       match screen {
         :round => <Overview/>
         :pipework => <Pipework/>
+        :record => <Record/>
       }
     </main>
   </div>
@@ -55,6 +58,7 @@ view ScreenIcon(screen: Screen) {
   drawing = match screen {
     :round => icons.list_checks
     :pipework => icons.git_fork
+    :record => icons.file_text
   }
 
   <Icon name={drawing}/>

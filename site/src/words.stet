@@ -1,6 +1,7 @@
 // How figures and dates are put into words.
 import locale
 import time
+import ./rules/history { Closure }
 import ./rules/network { Day }
 import ./rules/status { Status }
 
@@ -48,6 +49,11 @@ pub fn standing(outlet: Status, today: Day) -> Text {
 pub fn last_flushed(outlet: Status, today: Day) -> Text {
   day = outlet.last_flush else return "never flushed"
   "last flushed {on_day(day, today)}"
+}
+
+pub fn closure(mark: Closure) -> Text {
+  since = "No access since {short_date(mark.since)}"
+  if mark.reason.is_empty() { since } else { "{since}: {mark.reason}" }
 }
 
 pub fn water_age(refreshed: Day?, today: Day) -> Text {

@@ -31,6 +31,17 @@ pub fn Logbook.due(self, pipe: Pipe, outlet: Outlet, today: Day) -> Int {
   flushed + @interval
 }
 
+// The day on which the log begins, which is `today` if it's empty.
+pub fn Logbook.first_day(self, today: Day) -> Day {
+  var first = today
+  for id, pipe in @network.pipes {
+    first = min(first, pipe.details.outlet?.added else first)
+    for run in @history(id).runs { first = min(first, run.day) }
+  }
+
+  first
+}
+
 fn Logbook.outlet(self, id: Id) -> Outlet {
   pipe = @network.pipes.get(id) else fail Refusal.no_such_pipe
   pipe.details.outlet else fail Refusal.no_such_pipe

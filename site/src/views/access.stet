@@ -18,7 +18,7 @@ pub view BlockedList(outlets: [Status]) {
         <li on.pointerenter={trace_path(outlet.id)} on.pointerleave={trace_path(none)}>
           <div>
             <b>{outlet.name}</b>
-            <small>{describe(closure)}</small>
+            <small>{words.closure(closure)}</small>
             <small>"It was {words.last_flushed(outlet, calendar.today)}."</small>
           </div>
           <Reopen outlet={outlet}/>
@@ -26,11 +26,6 @@ pub view BlockedList(outlets: [Status]) {
       }
     </ul>
   </section>
-}
-
-fn describe(closure: Closure) -> Text {
-  since = "No access since {words.short_date(closure.since)}"
-  if closure.reason.is_empty() { since } else { "{since}: {closure.reason}" }
 }
 
 view Reopen(outlet: Status) {
@@ -47,7 +42,7 @@ view Reopen(outlet: Status) {
 pub view ClosureNotice(outlet: Status, closure: Closure) {
   <div class="closure">
     <div>
-      <b>{describe(closure)}</b>
+      <b>{words.closure(closure)}</b>
       <small>"It stays overdue until it's open again, even if you log a run."</small>
     </div>
     <Reopen outlet={outlet}/>

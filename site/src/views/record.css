@@ -1,0 +1,25 @@
+.record-tools, .record { width: 100%; max-width: 62rem; margin-inline: auto; }
+.record-tools { display: flex; justify-content: end; gap: .5rem; }
+.record-tools select { width: auto; }
+
+.record { display: grid; grid-template-columns: minmax(0, 1fr); gap: 1.6rem; padding: clamp(1rem, 3vw, 2.25rem); }
+.record h1 { margin: 0 0 .2rem; }
+.record h2 { margin: 0 0 .6rem; break-after: avoid; }
+.record p { margin: 0; }
+
+.totals { display: grid; grid-template-columns: repeat(auto-fit, minmax(8rem, 1fr)); gap: .75rem; margin: 0; }
+.totals div { display: block; padding-inline-start: .8rem; border-inline-start: 3px solid var(--border); }
+.totals dt { color: var(--muted-foreground); font-size: .8rem; }
+.totals dd { margin: 0; font-size: 1.6rem; font-weight: 700; line-height: 1.2; }
+
+.no-access { margin: 0; }
+.record .standing { font-size: inherit; }
+.signatures { display: none; }
+
+@media print {
+  .record-tools { display: none; }
+  .record { display: block; max-width: none; padding: 0; border: 0; box-shadow: none; }
+  .record > * + *, .record > p { margin-top: 1.4rem; }
+  .signatures { display: grid; grid-template-columns: 2fr 2fr 1fr; gap: 1.5rem; padding-top: 2.5rem; break-inside: avoid; }
+  .signatures span { padding-top: .25rem; border-top: 1px solid; font-size: .8rem; }
+}

@@ -1,0 +1,151 @@
+// The record of missed intervals, which is laid out to be printed and signed.
+import fields
+import icons { Icon }
+import locale
+import time
+import extra/data_table
+import ../calendar
+import ../rules/logbook
+import ../rules/missed { Lapse }
+import ../rules/status
+import ../store
+import ../words
+
+table Period | label: Str       | days: Int? {
+  month      | "Last 4 weeks"   | 28
+  quarter    | "Last 12 weeks"  | 84
+  year       | "Last 12 months" | 365
+  whole      | "The whole log"  | none
+}
+
+data Line {
+  id: Text,
+  outlet: Text,
+  due: time.Date,
+  flushed: time.Date?,
+  days_late: Int,
+  missed: Int,
+  notes: Text,
+}
+
+Line is fields.Fields
+
+pub view Record() {
+  var period = Period.quarter
+
+  live today = calendar.today
+  live since = if @period.days is some(days) {
+    @today - days + 1
+  } else {
+    store.book.first_day(@today)
+  }
+
+  live lapses = missed.lapses(store.book, @since, @today)
+  live blocked = status.overdue(store.book, @today).filter(outlet => outlet.closure is not none)
+
+  <title>"Missed intervals · Quiet Taps"</title>
+  <div class="record-tools">
+    <select aria-label="Period" value={edit @period}>
+      for choice in Period.all { <option value={choice.name}>{choice.label}</option> }
+    </select>
+    <button class="primary" on.click={Window.print()}><Icon name={icons.printer}/>"Print"</button>
+  </div>
+  <article class="card record">
+    <hgroup>
+      <h1>"Record of missed intervals"</h1>
+      <p>
+        "{store.book.building} · {words.date(@since)} to {words.date(@today)} · each outlet to be flushed every {words.days(store.book.interval)}"
+      </p>
+    </hgroup>
+    <Totals lapses={@lapses}/>
+    <section>
+      <h2>"Missed intervals"</h2>
+      if @lapses.is_empty() {
+        <p class="muted">"No interval was missed in this period."</p>
+      } else {
+        <LapseTable lapses={@lapses}/>
+      }
+    </section>
+    if not @blocked.is_empty() {
+      <section>
+        <h2>"Overdue with no access"</h2>
+        <ul class="no-access">
+          for outlet in @blocked {
+            closure = outlet.closure else continue
+            <li>
+              <b>{outlet.name}</b>", {words.last_flushed(outlet, @today)}. {words.closure(closure)}"
+            </li>
+          }
+        </ul>
+      </section>
+    }
+    <p class="hint">
+      "A flush is one run that draws at least the volume of the pipes from the supply to its outlet. Volumes are estimated from the pipework as it's described today. A lapse that reaches into the period is counted in full."
+    </p>
+    <div class="signatures">
+      <span>"Checked by"</span><span>"Signature"</span><span>"Date"</span>
+    </div>
+  </article>
+}
+
+view Totals(lapses: [Lapse]) {
+  <dl class="totals">
+    <div>
+      <dt>"Intervals missed"</dt>
+      <dd>{lapses.sum(lapse => lapse.gap.intervals(store.book.interval))}</dd>
+    </div>
+    <div><dt>"Outlets affected"</dt><dd>{Set.of(lapses.map(lapse => lapse.id)).size}</dd></div>
+    <div>
+      <dt>"Longest lapse"</dt>
+      <dd>{words.days(lapses.map(lapse => lapse.gap.days_late()).max() else 0)}</dd>
+    </div>
+    <div><dt>"Overdue now"</dt><dd>{status.overdue(store.book, calendar.today).size}</dd></div>
+  </dl>
+}
+
+view LapseTable(lapses: [Lapse]) {
+  live lines = lapses.map(lapse => line_for(lapse, store.book.interval))
+  live columns = [
+    data_table.column("outlet", "Outlet"),
+    data_table.column("due", "Was due"),
+    data_table.column("flushed", "Flushed"),
+    data_table.column("days_late", "Days late"),
+    data_table.column("missed", "Missed"),
+    data_table.column("notes", "Notes", sortable: false, cell_class: "wrap"),
+  ]
+
+  // With pages, only one of them would be printed.
+  live table = data_table.table(@lines, line => line.id, @columns, is_paged: false)
+
+  <data_table.Table table={@table} label="Missed intervals">
+    view cell(line, field) {
+      match field {
+        "due" => "{locale.date(line.due)}"
+        "flushed" => if line.flushed is some(day) {
+          {locale.date(day)}
+        } else {
+          <span class="standing overdue">"Not yet"</span>
+        }
+        else => "{@table.cell_text(line, field)}"
+      }
+    }
+  </data_table.Table>
+}
+
+fn line_for(lapse: Lapse, interval: logbook.Interval) -> Line {
+  gap = lapse.gap
+  var notes = lapse.closures.map(words.closure)
+  if lapse.short_runs > 0 {
+    notes.push("{lapse.short_runs.with_noun("run was", "runs were")} too short")
+  }
+
+  Line {
+    id: "{lapse.id} {gap.due}",
+    outlet: lapse.name,
+    due: words.to_date(gap.due),
+    flushed: if gap.is_open { none } else { words.to_date(gap.end) },
+    days_late: gap.days_late(),
+    missed: gap.intervals(interval),
+    notes: notes.join(". "),
+  }
+}
