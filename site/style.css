@@ -39,3 +39,9 @@
 .screen-title { display: flex; flex-wrap: wrap; align-items: baseline; gap: .1rem 1.2rem; }
 .screen-title h1 { margin: 0; overflow-wrap: anywhere; }
 .screen-title p { margin: 0; color: var(--muted-foreground); }
+
+@media print {
+  .shell > header, .toasts { display: none; }
+  html, body, .shell { background: white; }
+  .screen { display: block; padding: 0; }
+}

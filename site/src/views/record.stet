@@ -10,6 +10,7 @@ import ../rules/missed { Lapse }
 import ../rules/status
 import ../store
 import ../words
+import ./timeline { Timeline }
 
 table Period | label: Str       | days: Int? {
   month      | "Last 4 weeks"   | 28
@@ -59,6 +60,10 @@ pub view Record() {
     </hgroup>
     <Totals lapses={@lapses}/>
     <section>
+      <h2>"Each outlet's runs"</h2>
+      <Timeline since={@since} lapses={@lapses}/>
+    </section>
+    <section>
       <h2>"Missed intervals"</h2>
       if @lapses.is_empty() {
         <p class="muted">"No interval was missed in this period."</p>
@@ -107,11 +112,11 @@ view LapseTable(lapses: [Lapse]) {
   live lines = lapses.map(lapse => line_for(lapse, store.book.interval))
   live columns = [
     data_table.column("outlet", "Outlet"),
-    data_table.column("due", "Was due"),
-    data_table.column("flushed", "Flushed"),
-    data_table.column("days_late", "Days late"),
-    data_table.column("missed", "Missed"),
-    data_table.column("notes", "Notes", sortable: false, cell_class: "wrap"),
+    data_table.column("due", "Was due", width: 125, cell_class: "date"),
+    data_table.column("flushed", "Flushed", width: 125, cell_class: "date"),
+    data_table.column("days_late", "Days late", width: 100),
+    data_table.column("missed", "Missed", width: 90),
+    data_table.column("notes", "Notes", sortable: false, width: 290, cell_class: "wrap"),
   ]
 
   // With pages, only one of them would be printed.

@@ -1,4 +1,4 @@
-import test_tabs { css }
+import test_tabs { BoundingBox, BrowserTab, css }
 import ../helpers { flushed, open_with, today }
 import ../rules/fixtures { basin, shower, sink }
 import ../rules/logbook { Logbook }
@@ -36,6 +36,27 @@ test "a shorter period leaves out older lapses" {
   expect tab.texts(css(".totals dd")) == ["3", "2", "9 days", "2"]
   tab.type("Period", "The whole log")
   expect tab.has_text(css("hgroup p"), "Jan 10, 2027 to Mar 1, 2027")
+}
+
+test "the timeline puts each run and lapse on its day" {
+  tab = open_with(troubled(), address: address)
+  tab.type("Period", "Last 4 weeks")
+  expect tab.name_of(css("[data-outlet='{shower}']")) == "Shower: 4 flushes, 0 lapses"
+  expect tab.name_of(css("[data-outlet='{sink}']")) == "Sink: 1 flush, 1 lapse"
+  expect days_ago(tab, shower, ".mark") == [(26, 26), (19, 19), (12, 12), (5, 5)]
+  expect days_ago(tab, basin, ".late") == [(9, 0)]
+  expect days_ago(tab, sink, ".short") == [(2, 2)]
+}
+
+// Where each shape begins and ends on a line of four weeks. A dot is narrower than a day.
+fn days_ago(tab: BrowserTab, id: Int, shape: Str) -> List<(Int, Int)> {
+  line = tab.bounding_box(css("[data-outlet='{id}']"))
+  tab.bounding_boxes(css("[data-outlet='{id}'] {shape}"))
+    .map(box => (day_at(line, box.x), day_at(line, box.x + box.width)))
+}
+
+fn day_at(line: BoundingBox, x: F64) -> Int {
+  27 - ((x - line.x) / line.width * 27.0).round().to_int_clamped(0, 27)
 }
 
 test "catching up doesn't take a lapse off the record" {

@@ -1,0 +1,46 @@
+// A line for each outlet across the record's period, with its runs and the days that it was late.
+import ../calendar
+import ../rules/missed { Lapse }
+import ../rules/status { Status }
+import ../store
+import ../words
+
+pub view Timeline(since: Int, lapses: [Lapse]) {
+  <div class="timeline">
+    for outlet in status.all(store.book, calendar.today) {
+      <Line outlet={outlet} since={since} lapses={lapses.filter(lapse => lapse.id == outlet.id)}/>
+    }
+    <div class="axis">
+      <span>{words.date(since)}</span>
+      <span>{words.date(calendar.today)}</span>
+    </div>
+  </div>
+  <p class="key">
+    <span><i class="mark"></i>"Flushed"</span>
+    <span><i class="mark short"></i>"Too short"</span>
+    <span><i class="late"></i>"Late"</span>
+  </p>
+}
+
+view Line(outlet: Status, since: Int, lapses: [Lapse]) {
+  today = calendar.today
+  runs = store.book.history(outlet.id).runs.filter(run => since <= run.day <= today)
+  flushes = runs.count(run => run.volume() >= outlet.volume)
+  summary = "{flushes.with_noun("flush", "flushes")}, {lapses.size.with_noun("lapse", "lapses")}"
+
+  <span class="name">{outlet.name}</span>
+  <div class="line" role="img" aria-label="{outlet.name}: {summary}" data-outlet={outlet.id}>
+    for lapse in lapses key lapse.gap.due {
+      start = percent_at(lapse.gap.due, since, today)
+      <i class="late" style.left="{start}%" style.width="{percent_at(lapse.gap.end, since, today) - start}%"></i>
+    }
+    for run in runs {
+      <i class="mark" class.short={run.volume() < outlet.volume} style.left="{percent_at(run.day, since, today)}%"></i>
+    }
+  </div>
+}
+
+// How far along the line a day is. A lapse that began before the period starts at its edge.
+fn percent_at(day: Int, since: Int, today: Int) -> F64 {
+  100.0 * F64(max(day - since, 0)) / F64(max(today - since, 1))
+}
