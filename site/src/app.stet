@@ -9,12 +9,14 @@ import ./views/overview { Overview }
 import ./views/pipe_dialog { PipeDialog }
 import ./views/pipework { Pipework }
 import ./views/record { Record }
+import ./views/run_log { RunLog }
 
 // The screens differ only in their query, so any host can serve the page from any folder.
 const config = site.Config { base: "./" }
 
 table Screen | label: Str {
   round      | "Round"
+  runs       | "Runs"
   pipework   | "Pipework"
   record     | "Record"
 }
@@ -44,6 +46,7 @@ view Page(screen: Screen = :round) at "/" {
     <main class="screen">
       match screen {
         :round => <Overview/>
+        :runs => <RunLog/>
         :pipework => <Pipework/>
         :record => <Record/>
       }
@@ -57,6 +60,7 @@ view Page(screen: Screen = :round) at "/" {
 view ScreenIcon(screen: Screen) {
   drawing = match screen {
     :round => icons.list_checks
+    :runs => icons.history
     :pipework => icons.git_fork
     :record => icons.file_text
   }

@@ -36,6 +36,10 @@ pub fn log_run(outlet: Status, day: Day, seconds: Seconds) {
   change(summary, it => it.log_run(outlet.id, day, seconds, by))
 }
 
+pub fn delete_run(outlet: Id, run: Int, name: Str) {
+  change("Deleted a run at {name}.", it => it.delete_run(outlet, run))
+}
+
 pub fn mark_inaccessible(outlet: Status, reason: Str) {
   today = calendar.today
   change(

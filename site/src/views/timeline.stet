@@ -32,10 +32,18 @@ view Line(outlet: Status, since: Int, lapses: [Lapse]) {
   <div class="line" role="img" aria-label="{outlet.name}: {summary}" data-outlet={outlet.id}>
     for lapse in lapses key lapse.gap.due {
       start = percent_at(lapse.gap.due, since, today)
-      <i class="late" style.left="{start}%" style.width="{percent_at(lapse.gap.end, since, today) - start}%"></i>
+      <i
+        class="late"
+        style.left="{start}%"
+        style.width="{percent_at(lapse.gap.end, since, today) - start}%"
+      ></i>
     }
     for run in runs {
-      <i class="mark" class.short={run.volume() < outlet.volume} style.left="{percent_at(run.day, since, today)}%"></i>
+      <i
+        class="mark"
+        class.short={run.volume() < outlet.volume}
+        style.left="{percent_at(run.day, since, today)}%"
+      ></i>
     }
   </div>
 }

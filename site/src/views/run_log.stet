@@ -1,0 +1,145 @@
+// Every run that has been logged, to search, correct and export.
+import browser
+import csv
+import fields
+import icons { Icon }
+import locale
+import time
+import extra/data_table { DataTable }
+import widgets/menus
+import ../calendar
+import ../inspector
+import ../rules/logbook { Logbook }
+import ../rules/network { Id }
+import ../rules/status
+import ../store
+import ../words
+
+// Volumes are in milliliters.
+data Entry {
+  id: Int,
+  outlet_id: Id,
+  day: time.Date,
+  outlet: Text,
+  seconds: Int,
+  drawn: Int,
+  needed: Int,
+  outcome: Text,
+  by: Text,
+}
+
+Entry is fields.Fields
+
+const too_short = "Too short"
+
+// The newest come first.
+fn entries(book: Logbook) -> List<Entry> {
+  var found = List<Entry>()
+  for id, pipe in book.network.pipes {
+    needed = book.network.volume_to_clear(pipe)
+    for run in book.history(id).runs {
+      found.push(Entry {
+        id: run.id,
+        outlet_id: id,
+        day: words.to_date(run.day),
+        outlet: pipe.details.name,
+        seconds: run.seconds,
+        drawn: run.volume(),
+        needed,
+        outcome: if run.volume() >= needed { "Flushed" } else { too_short },
+        by: run.by,
+      })
+    }
+  }
+
+  found.sorted_by(entry => (-entry.day.day_number(), -entry.id))
+}
+
+pub view RunLog() {
+  live rows = entries(store.book)
+  live columns = [
+    data_table.column("day", "Day"),
+    data_table.column("outlet", "Outlet", filter: true),
+    data_table.column("seconds", "Ran for", searchable: false),
+    data_table.column("drawn", "Drawn", searchable: false),
+    data_table.column("needed", "Needed", searchable: false),
+    data_table.column("outcome", "Result", filter: true),
+    data_table.column("by", "Run by"),
+    data_table.actions_column("Delete"),
+  ]
+  live table = data_table.table(@rows, entry => "{entry.id}", @columns)
+
+  <title>"Runs · Quiet Taps"</title>
+  <header class="screen-title">
+    <h1>"Runs"</h1>
+    <p>"A run counts as a flush if it draws all that stands between the supply and its outlet."</p>
+  </header>
+  <section class="card" aria-label="Runs">
+    <DataTable table={@table} label="Runs" empty="No runs have been logged yet.">
+      view cell(entry, field) { <Cell entry={entry} field={field}/> }
+      view buttons() {
+        <button disabled={@rows.is_empty()} on.click={download(@table.matching_rows())}>
+          <Icon name={icons.download}/>"Export CSV"
+        </button>
+        <NewRun/>
+      }
+    </DataTable>
+  </section>
+}
+
+view Cell(entry: Entry, field: Str) {
+  match field {
+    "day" => "{locale.date(entry.day)}"
+    "outlet" => "{entry.outlet}"
+    "seconds" => "{words.duration(entry.seconds)}"
+    "drawn" => "{words.liters(entry.drawn)}"
+    "needed" => "{words.liters(entry.needed)}"
+    "outcome" => <span class="badge" class.warning={entry.outcome == too_short}>
+      {entry.outcome}
+    </span>
+    "by" => "{entry.by}"
+    else => <Delete entry={entry}/>
+  }
+}
+
+// The next row moves up under the pointer, so a double click has to count as one.
+view Delete(entry: Entry) {
+  <button
+    class="ghost icon small"
+    aria-label="Delete the run at {entry.outlet} on {locale.date(entry.day)}"
+    on.click={
+      if event.click_count < 2 { store.delete_run(entry.outlet_id, entry.id, entry.outlet) }
+    }
+  >
+    <Icon name={icons.trash_2}/>
+  </button>
+}
+
+view NewRun() {
+  live outlets = status.all(store.book, calendar.today)
+
+  <menus.Menu class="primary" disabled={@outlets.is_empty()} popup_label="Outlets">
+    view label() { <Icon name={icons.plus}/>"Log a run" }
+    for outlet in @outlets {
+      <menus.MenuItem on.click={inspector.open(outlet.id)}>{outlet.name}</menus.MenuItem>
+    }
+  </menus.Menu>
+}
+
+fn download(rows: [Entry]) {
+  var out = csv.Writer.for_people(',')
+  out.write_row(["Day", "Outlet", "Seconds", "Drawn (mL)", "Needed (mL)", "Result", "Run by"])
+  for row in rows {
+    out.write_row([
+      "{row.day}",
+      row.outlet,
+      "{row.seconds}",
+      "{row.drawn}",
+      "{row.needed}",
+      row.outcome,
+      row.by,
+    ])
+  }
+
+  Files.download(File([out.take_text()], "flushing-runs.csv"))
+}
