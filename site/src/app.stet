@@ -10,6 +10,7 @@ import ./views/pipe_dialog { PipeDialog }
 import ./views/pipework { Pipework }
 import ./views/record { Record }
 import ./views/run_log { RunLog }
+import ./views/settings { Notices, SettingsDialog, show_settings }
 
 // The screens differ only in their query, so any host can serve the page from any folder.
 const config = site.Config { base: "./" }
@@ -41,9 +42,13 @@ view Page(screen: Screen = :round) at "/" {
         >
           <Icon name={icons.undo_2}/>"Undo"
         </button>
+        <button class="ghost icon" aria-label="Settings" on.click={show_settings()}>
+          <Icon name={icons.settings}/>
+        </button>
       </div>
     </header>
     <main class="screen">
+      <Notices/>
       match screen {
         :round => <Overview/>
         :runs => <RunLog/>
@@ -53,6 +58,7 @@ view Page(screen: Screen = :round) at "/" {
     </main>
   </div>
   <PipeDialog/>
+  <SettingsDialog/>
   <dialog.ConfirmDialog/>
   <toasts.ToastList/>
 }

@@ -7,7 +7,7 @@ import ./rules/network { Day, Details, Fixture, Id, Outlet }
 const days_logged = 84
 
 pub fn building(today: Day) -> Logbook {
-  var site = Builder { book: Logbook { building: "Harbor House" }, today }
+  var site = Builder { book: Logbook { building: "Harbor House", is_sample: true }, today }
   site.build() catch e { panic("the sample's pipework is sound: {e}") }
   site.book
 }

@@ -4,7 +4,7 @@ import storage
 import extra/undo
 import widgets/toasts
 import ./calendar
-import ./rules/logbook { Logbook }
+import ./rules/logbook { Interval, Logbook }
 import ./rules/measures { Seconds }
 import ./rules/network { Day, Details, Id, Pipe, Refusal }
 import ./rules/status { Status }
@@ -14,13 +14,19 @@ import ./words
 // Each step is a whole copy of the logbook, so only a few are kept.
 const undo_steps = 20
 
-live slot =
-  storage.slot("logbook", sample.building(calendar.today), on.outside_change: forget_steps())
+live slot = storage.slot(
+  "logbook",
+  sample.building(calendar.today),
+  shows_notice: false,
+  on.outside_change: forget_steps(),
+)
 
 live person_slot = storage.slot("person", "")
 var steps = undo.History<Logbook>.new(max_steps: undo_steps)
 
 pub live book: Logbook = @slot.value
+pub live has_save_failed = @slot.has_failed
+pub live is_unreadable = @slot.is_unreadable
 pub live can_undo = @steps.can_undo()
 
 // Who is doing the flushing. Their name goes on each run.
@@ -73,6 +79,17 @@ pub fn move_pipe(pipe: Pipe, parent: Id?, before: Id?) {
 pub fn remove_pipe(pipe: Pipe) {
   change("Removed {pipe.details.name}.", it => it.remove_pipe(pipe.id))
 }
+
+// Someone who renames the sample has made it their own.
+pub fn set_building(name: Str, interval: Interval) {
+  change("Saved the settings.", it => {
+    it.is_sample = it.is_sample and name == it.building
+    it.building = name
+    it.interval = interval
+  })
+}
+
+pub fn replace_book(other: Logbook, summary: Str) { change(summary, it => it = other) }
 
 // Returns false, and says why, if the change is refused. That can happen when another tab has
 // changed the pipework.

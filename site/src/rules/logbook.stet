@@ -12,6 +12,7 @@ pub data Logbook {
   network: Network = Network(),
   histories: Map<Id, History> = Map(),
   next_run_id: Int = 1,
+  is_sample: Bool = false,
 }
 
 pub Logbook is Json
@@ -30,6 +31,8 @@ pub fn Logbook.due(self, pipe: Pipe, outlet: Outlet, today: Day) -> Int {
   flushed = @last_flush(pipe, today) else return outlet.added
   flushed + @interval
 }
+
+pub fn Logbook.run_count(self) -> Int { @histories.map((_, past) => past.runs.size).sum() }
 
 // The day on which the log begins, which is `today` if it's empty.
 pub fn Logbook.first_day(self, today: Day) -> Day {

@@ -9,11 +9,23 @@ import ./pipe_map { Legend, PipeMap }
 import ./round_list { RoundList }
 
 pub view Overview() {
+  <title>"Quiet Taps"</title>
+  if store.book.network.pipes.is_empty() {
+    <div class="empty">
+      <h1>{store.book.building}</h1>
+      <p>"Describe the pipework, and the first round will be planned here."</p>
+      <a class="button primary" href="?screen=pipework">"Describe the pipework"</a>
+    </div>
+  } else {
+    <Building/>
+  }
+}
+
+view Building() {
   live outlets = status.all(store.book, calendar.today)
   live overdue = status.overdue(store.book, calendar.today)
   live next = round.plan(store.book, calendar.today)
 
-  <title>"Quiet Taps"</title>
   <div class="overview">
     <header class="screen-title">
       <h1>{store.book.building}</h1>

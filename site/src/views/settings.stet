@@ -1,0 +1,151 @@
+// The building's name and interval, backups, and starting afresh.
+import browser
+import icons { Icon }
+import json
+import router
+import uploads
+import widgets/dialog
+import widgets/toasts
+import ../calendar
+import ../rules/logbook { Interval, Logbook }
+import ../store
+import ../words
+
+type Panel = settings | new_building
+
+var shown: Panel? = none
+
+pub fn show_settings() { @shown = :settings }
+
+pub fn show_new_building() { @shown = :new_building }
+
+pub view SettingsDialog() {
+  if @shown is some(panel) {
+    title = if panel == :settings { "Settings" } else { "Your building" }
+    <dialog.Dialog class="settings" key={panel} aria-label={title} on.close={@shown = none}>
+      <h2>{title}</h2>
+      if panel == :settings { <Settings/> } else { <NewBuilding/> }
+    </dialog.Dialog>
+  }
+}
+
+view Settings() {
+  fn save(name: Str, interval: Interval) {
+    store.set_building(name, interval)
+    @shown = none
+  }
+
+  <BuildingForm
+    key={(store.book.building, store.book.interval)}
+    name={store.book.building}
+    interval={store.book.interval}
+    accept="Save"
+    on.save={save(value.0, value.1)}
+  >
+    "The interval applies to the whole log, so changing it also changes which past intervals count as missed."
+  </BuildingForm>
+  <h3>"Your data"</h3>
+  <p class="hint">
+    "The log is kept in this browser and nowhere else, so download a backup now and then."
+  </p>
+  <div class="row">
+    <button on.click={download_backup()}><Icon name={icons.download}/>"Download backup"</button>
+    <uploads.FileButton
+      accept=".json"
+      multiple={false}
+      on.files={for file in value { restore(file) }}
+    >
+      <Icon name={icons.upload}/>"Restore backup"
+    </uploads.FileButton>
+    <button on.click={show_new_building()}>"Start a new building"</button>
+  </div>
+}
+
+view NewBuilding() {
+  fn start(name: Str, interval: Interval) {
+    if not await may_replace("Start again with {name}?") { return }
+    store.replace_book(Logbook { building: name, interval }, "Started {name}.")
+    @shown = none
+    router.push("?screen=pipework")
+  }
+
+  <BuildingForm name="" interval={7} accept="Start" on.save={await start(value.0, value.1)}>
+    "Weekly is usual. Use what your water safety plan says."
+  </BuildingForm>
+}
+
+// The children are a hint about the interval.
+view BuildingForm(
+  name: Str,
+  interval: Interval,
+  accept: Str,
+  children: view(),
+  on.save: (Text, Interval),
+) {
+  var typed_name: Text = name
+  var days: Interval? = interval
+
+  <form on.submit={if @days is some(chosen) { on.save((@typed_name.trim(), chosen)) }}>
+    <label>"Building" <input value={edit @typed_name}/></label>
+    <label>"Days between flushes" <input inputmode="numeric" required value={edit @days}/></label>
+    <p class="hint">children()</p>
+    <footer>
+      <button type="button" on.click={@shown = none}>"Cancel"</button>
+      <button class="primary" disabled={@typed_name.is_blank()}>{accept}</button>
+    </footer>
+  </form>
+}
+
+pub fn download_backup() {
+  Files.download(File([json.encode(store.book)], "quiet-taps-{words.to_date(calendar.today)}.json"))
+}
+
+action restore(file: File) {
+  queue if running
+
+  text = await Files.read_text(file) else ""
+
+  // Every field has a default, so only a strict reading can tell a backup from other JSON.
+  backup = json.decode_strict<Logbook>(text) catch _ { return refuse_backup() }
+  if backup.building.is_blank() { return refuse_backup() }
+  if await may_replace(
+    "Restore {backup.building}, with {backup.run_count().with_noun("run", "runs")}?"
+  ) {
+    store.replace_book(backup, "Restored {backup.building}.")
+    @shown = none
+  }
+}
+
+fn refuse_backup() {
+  toasts.show("That file isn't a Quiet Taps backup, or it's damaged.", kind: :error)
+}
+
+// Nothing is asked if only the sample would be lost.
+fn may_replace(question: Str) -> Bool {
+  if store.book.is_sample { return true }
+  detail = "This replaces {store.book.building} and its {store.book.run_count().with_noun("run", "runs")}. Download a backup first if you may need them."
+  await dialog.confirm(question, detail: detail, accept: "Replace it", is_destructive: true)
+}
+
+// What a person has to know about their data, on every screen.
+pub view Notices() {
+  if store.has_save_failed {
+    <div class="notice trouble" role="alert">
+      <p>
+        "This browser couldn't save your latest changes, and they'll be lost when the page is closed."
+      </p>
+      <button class="small" on.click={download_backup()}>"Download a backup"</button>
+    </div>
+  }
+  if store.is_unreadable {
+    <div class="notice trouble" role="alert">
+      <p>"The log that's saved in this browser can't be read, so this is the sample building."</p>
+      <button class="small" on.click={show_settings()}>"Restore a backup"</button>
+    </div>
+  } else if store.book.is_sample {
+    <div class="notice">
+      <p>"This is a sample building. Tick off an outlet, or pick one on the map and time a run."</p>
+      <button class="small primary" on.click={show_new_building()}>"Start your own"</button>
+    </div>
+  }
+}

@@ -1,0 +1,86 @@
+import test_tabs { css, open_blank_tab, open_tab }
+import ../helpers { flushed, open_with, standing }
+import ../rules/fixtures { shower }
+
+with test_tabs
+
+test "someone leaves the sample, and starts their own building" {
+  tab = open_tab("/")
+  tab.click("Start your own")
+  expect tab.is_disabled("Start")
+  tab.type("Building", "Mill Street")
+  tab.click("Start")
+  expect tab.is_visible("Add pipe") and not tab.is_visible("Start your own")
+  tab.click("Round")
+  tab.reload()
+  expect tab.texts(css("h1")) == ["Mill Street"] and tab.is_visible("Describe the pipework")
+}
+
+test "a real log isn't replaced without a yes" {
+  tab = open_with(flushed([1, 1, 1]))
+  tab.click("Settings")
+  tab.click("Start a new building")
+  tab.type("Building", "Mill Street")
+  tab.click("Start")
+  expect tab.has_text(css("dialog.confirm"), "This replaces Annex and its 3 runs.")
+  tab.press("escape")
+  tab.reload()
+  expect tab.texts(css("h1")) == ["Annex"]
+}
+
+test "a shorter interval brings due dates forward, and one of no days is refused" {
+  tab = open_with(flushed([5, 1, 1]))
+  tab.click("Settings")
+  for days in ["0", "", "3"] {
+    expect standing(tab, shower) == "Due Wed, Mar 3"
+    tab.type("Days between flushes", days)
+    tab.click("Save")
+  }
+
+  expect standing(tab, shower) == "2 days overdue"
+}
+
+test "a backup carries the whole log to another browser" {
+  var book = flushed([9, 1, 1])
+  book.mark_inaccessible(shower, 20_870, "Locked")
+  tab = open_with(book)
+  tab.click("Settings")
+  tab.click("Download backup")
+  backup = tab.downloads()[0]
+  expect backup.name == "quiet-taps-2027-03-01.json"
+
+  phone = open_tab("/", browser: "phone")
+  phone.add_file(backup.name, "application/json", backup.body)
+  phone.click("Settings")
+  phone.type(css("input[type=file]"), backup.name)
+  expect phone.is_visible("Restored Annex.")
+  expect json.try_decode<Logbook>(phone.stored(:local, "logbook") else "") == book
+}
+
+test "a file that isn't a sound backup changes nothing" {
+  text = each("", "\{}", `{"building": "X", "rooms": 4}`, `{"building": "X", "interval": 0}`)
+  tab = open_with(flushed([1, 1, 1]))
+  tab.add_file("other.json", "application/json", text.bytes)
+  tab.click("Settings")
+  tab.type(css("input[type=file]"), "other.json")
+  expect tab.is_visible("That file isn't a Quiet Taps backup, or it's damaged.")
+  expect tab.is_disabled("Undo last change")
+}
+
+test "the page says when it can't save" {
+  tab = open_with(flushed([9, 9, 9]))
+  tab.set_storage_full(true)
+  tab.click("Ran Shower for 1 min 45 s")
+  expect tab.has_text(css(".trouble"), "couldn't save")
+  tab.click("Download a backup")
+  expect json.decode<Logbook>(tab.downloads()[0].body).run_count() == 4
+}
+
+test "a damaged log is reported, and isn't erased by the next change" {
+  tab = open_blank_tab()
+  tab.store(:local, "logbook", "\{broken")
+  tab.visit("/")
+  expect tab.has_text(css(".trouble"), "can't be read")
+  tab.click(css(".stop:first-child .tick"))
+  expect tab.stored(:local, "logbook.unread") == "\{broken"
+}
