@@ -48,6 +48,14 @@ pub fn of(book: Logbook, pipe: Pipe, today: Day) -> Status? {
   }
 }
 
+// The same for an earlier day, with the mark of no access that the outlet had then.
+pub fn back_on(book: Logbook, pipe: Pipe, day: Day) -> Status? {
+  Status {
+    ..try of(book, pipe, day),
+    closure: book.history(pipe.id).closures_during(day, day).last(),
+  }
+}
+
 fn latest_after(runs: [Run], after: Day?, today: Day) -> Run? {
   runs
     .filter(run => run.day <= today and run.day > (after else Int.min_value()))

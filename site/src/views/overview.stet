@@ -4,6 +4,7 @@ import ../inspector
 import ../rules/round
 import ../rules/status
 import ../store
+import ../words
 import ./access { BlockedList }
 import ./pipe_map { Legend, PipeMap }
 import ./round_list { RoundList }
@@ -40,13 +41,43 @@ view Building() {
         }
       </p>
     </header>
-    <section class="card map-card" aria-label="Age of the water">
-      <PipeMap book={store.book} day={calendar.today} on.pick={inspector.open(value)}/>
-      <Legend interval={store.book.interval}/>
-    </section>
+    <MapCard/>
     <div class="side-column">
       <RoundList next={@next} outlets={@outlets}/>
       if not @next.blocked.is_empty() { <BlockedList outlets={@next.blocked}/> }
     </div>
   </div>
+}
+
+// The slider replays the last four weeks, and looks two ahead.
+view MapCard() {
+  var offset = 0
+
+  live day = calendar.today + @offset
+
+  // Whoever has just logged a run wants to see what it did.
+  task return_to_today {
+    restart on store.book
+
+    @offset = 0
+  }
+
+  <section class="card map-card" aria-label="Age of the water">
+    <div class="map-heading">
+      <h2>
+        "Water age {words.on_day(@day, calendar.today)}"
+        if @offset > 0 { ", if nothing is run" }
+      </h2>
+      <button class="ghost small" class.unneeded={@offset == 0} on.click={@offset = 0}>
+        "Back to today"
+      </button>
+      <label>
+        <small>"4 weeks ago"</small>
+        <input type="range" aria-label="Days from today" min="-28" max="14" value={edit @offset}/>
+        <small>"In 2 weeks"</small>
+      </label>
+    </div>
+    <PipeMap book={store.book} day={@day} on.pick={inspector.open(value)}/>
+    <Legend interval={store.book.interval}/>
+  </section>
 }

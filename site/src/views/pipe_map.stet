@@ -1,6 +1,7 @@
 // The pipework as a tree that grows from left to right, with its water colored by age. It's nested
 // lists, which pipe_map.css draws as pipes, so it has no coordinates to work out.
 import icons { Icon }
+import ../calendar
 import ../rules/logbook { Logbook }
 import ../rules/network { Day, Id, Pipe }
 import ../rules/status
@@ -9,13 +10,20 @@ import ../words
 import ./parts { FixtureIcon, Standing }
 
 // The pipe whose path from the supply is picked out, while the rest of the map fades.
-pub var traced: Id? = none
+var traced: Id? = none
 
 pub fn trace_path(id: Id?) { @traced = id }
 
 pub view PipeMap(book: Logbook, day: Day, on.pick: Id) {
   live pipes = book.network.in_order()
   live columns = @pipes.map(pipe => pipe.upstream.size + 1).max() else 1
+
+  // A row that's removed from under the pointer never hears it leave.
+  task clear_trace {
+    restart on book
+
+    @traced = none
+  }
 
   <div class="map-frame">
     <div class="map" style.--columns={@columns}>
@@ -78,8 +86,14 @@ pub view Water(stretches: [Stretch], bore: Int, day: Day, interval: Int) {
 }
 
 view Ending(book: Logbook, pipe: Pipe, day: Day) {
+  found = if day < calendar.today {
+    status.back_on(book, pipe, day)
+  } else {
+    status.of(book, pipe, day)
+  }
+
   <span class="ending">
-    if status.of(book, pipe, day) is some(outlet) {
+    if found is some(outlet) {
       <span class="fitting">
         if outlet.closure is none {
           <FixtureIcon fixture={outlet.outlet.fixture}/>
