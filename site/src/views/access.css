@@ -16,6 +16,5 @@ small { color: var(--muted-foreground); font-size: .78rem; }
 }
 
 @media print {
-  .blocked { margin-top: 1rem; }
   button { display: none; }
 }

@@ -3,7 +3,7 @@
 
 .headline strong { color: var(--late-text); }
 
-.map-card { display: grid; grid-template-columns: minmax(0, 1fr); gap: .75rem; }
+.map-card { display: grid; grid-template-columns: minmax(0, 1fr); gap: .5rem; }
 .map-heading { display: flex; flex-wrap: wrap; align-items: center; gap: .25rem .6rem; }
 .map-heading h2 { flex: 1 1 12rem; margin: 0; }
 .map-heading label { flex: 0 1 20rem; display: flex; align-items: center; gap: .5rem; white-space: nowrap; }
@@ -24,5 +24,6 @@
 /* On paper, this screen is the round's checklist. */
 @media print {
   .overview { display: block; }
+  .side-column { margin-top: 1rem; }
   .map-card { display: none; }
 }

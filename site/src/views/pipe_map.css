@@ -4,7 +4,8 @@
   --supply: 3rem;
   --ending: 11.5rem;
   --header: 6px;
-  --column: max(4.75rem, (100cqw - var(--supply) - var(--ending)) / var(--columns));
+  --least-column: 4.75rem;
+  --column: max(var(--least-column), (100cqw - var(--supply) - var(--ending)) / var(--columns));
   display: flex;
   align-items: center;
   min-width: calc(var(--supply) + var(--ending) + var(--columns) * var(--column));
@@ -53,7 +54,7 @@
   transition: opacity .2s;
 }
 .section.last { flex: 1; }
-.faded > .section, .faded .branch::before { opacity: .25; }
+.faded > .section, .faded .branch::before { opacity: .35; transition-delay: .15s; }
 
 .run { position: relative; flex: 1; min-width: 0; }
 .pipe-name, .water-age {
@@ -98,3 +99,11 @@
 .legend { display: flex; flex-wrap: wrap; gap: .3rem 1rem; margin: 0; padding: 0; list-style: none; }
 .legend li { display: flex; align-items: center; gap: .4rem; margin: 0; color: var(--muted-foreground); font-size: .78rem; }
 .swatch { width: 1.4rem; height: .55rem; border-radius: 2px; background: var(--water); }
+
+/* A phone has room for the outlets' names or the pipes', and the outlets matter more. */
+@container (width < 34rem) {
+  .map { --supply: 1.6rem; --ending: 10.25rem; --header: 4px; --least-column: 1.1rem; }
+  .supply { border-radius: .45rem; }
+  .supply small, .pipe-name, .water-age { position: absolute; width: 1px; overflow: hidden; clip-path: inset(50%); }
+  .ending { gap: .4rem; }
+}

@@ -21,6 +21,7 @@
   .record { display: block; max-width: none; padding: 0; border: 0; box-shadow: none; }
   .record > * + *, .record > p { margin-top: 1.4rem; }
   .record :global(:is(th, th *, td.date)) { white-space: nowrap; }
+  .record :global(td:first-child) { min-width: 9rem; }
   .record :global(table) { font-size: .82rem; }
   .signatures { display: grid; grid-template-columns: 2fr 2fr 1fr; gap: 1.5rem; padding-top: 2.5rem; break-inside: avoid; }
   .signatures span { padding-top: .25rem; border-top: 1px solid; font-size: .8rem; }

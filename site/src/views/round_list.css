@@ -1,5 +1,7 @@
 .round { display: grid; gap: .6rem; outline: none; }
 .round h2, .round p { margin: 0; }
+.heading { display: flex; align-items: center; justify-content: space-between; margin-bottom: -.5rem; }
+.printed-date { display: none; }
 .summary { color: var(--muted-foreground); font-size: .88rem; }
 .round progress { width: 100%; }
 
@@ -41,9 +43,12 @@
 .tick:hover { border-color: var(--fresh); color: var(--fresh); }
 .tick[aria-pressed="true"] { border-color: var(--fresh); background: var(--fresh); color: white; cursor: default; }
 
-.person { display: grid; grid-template-columns: auto 1fr; align-items: center; gap: .7rem; font-size: .85rem; }
+.round .person { display: flex; align-items: center; gap: .7rem; font-size: .85rem; white-space: nowrap; }
+.person input { flex: 1; min-width: 0; }
 
 @media print {
-  .round progress { display: none; }
+  .round progress, .heading button, .time :global(svg) { display: none; }
+  .printed-date { display: block; }
+  .person input::placeholder { color: transparent; }
   .tick:not([aria-pressed="true"]) { color: transparent; }
 }

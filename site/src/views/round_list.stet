@@ -23,9 +23,19 @@ pub view RoundList(next: Round, outlets: [Status]) {
         "{@flushed_today.with_noun("outlet", "outlets")} flushed today."
       </p>
     }
-    <h2 id="round-title">
-      if @is_today { "Today's round" } else { "Next round: {words.when(next.day, calendar.today)}" }
-    </h2>
+    <div class="heading">
+      <h2 id="round-title">
+        if @is_today {
+          "Today's round"
+        } else {
+          "Next round: {words.when(next.day, calendar.today)}"
+        }
+      </h2>
+      <span class="printed-date">{words.date(next.day)}</span>
+      <button class="ghost icon small" aria-label="Print the round" on.click={Window.print()}>
+        <Icon name={icons.printer}/>
+      </button>
+    </div>
     if next.stops.is_empty() {
       <p class="summary">"There's no outlet that can be run."</p>
     } else {
@@ -34,6 +44,10 @@ pub view RoundList(next: Round, outlets: [Status]) {
       </p>
       if @is_today {
         <progress aria-label="Outlets done" max={@checklist.size} value={@done}></progress>
+        <label class="person">
+          "Flushed by"
+          <input placeholder="Your name" value={store.person} on.input={store.set_person(value)}/>
+        </label>
         <p class="hint">"Run each one fully open for its time, and then tick it off."</p>
       }
       <ol class="stops">
@@ -41,10 +55,6 @@ pub view RoundList(next: Round, outlets: [Status]) {
           <Stop stop={stop} is_today={@is_today} is_done={next.has_done(stop)}/>
         }
       </ol>
-      <label class="person">
-        "Flushed by"
-        <input placeholder="Your name" value={store.person} on.input={store.set_person(value)}/>
-      </label>
     }
   </section>
 }

@@ -144,7 +144,7 @@ pub view Notices() {
     </div>
   } else if store.book.is_sample {
     <div class="notice">
-      <p>"This is a sample building. Tick off an outlet, or pick one on the map and time a run."</p>
+      <p>"This is a sample building, so try anything you like."</p>
       <button class="small primary" on.click={show_new_building()}>"Start your own"</button>
     </div>
   }
