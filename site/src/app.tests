@@ -1,4 +1,7 @@
 import test_tabs { css, open_tab }
+import ./helpers { open_with, today }
+import ./rules/fixtures
+import ./rules/logbook { Logbook }
 
 with test_tabs
 
@@ -34,4 +37,36 @@ test "random use never breaks the page" {
   set_time_limit(3m)
   tab = open_tab("/?screen={each("round", "runs", "pipework", "record")}")
   tab.run_random_steps(40)
+}
+
+// Ten floors of fifteen outlets, each flushed weekly for two years and now due.
+fn tower() -> Logbook {
+  var book = Logbook { building: "Tower" }
+  var riser = book.network.add(none, fixtures.pipe("Main", 10.0))
+  for floor in 1..=10 {
+    riser = book.network.add(riser, fixtures.pipe("Riser {floor}", 4.0))
+    corridor = book.network.add(riser, fixtures.pipe("Floor {floor}", 20.0))
+    for room in 1..=15 {
+      id = book.network.add(
+        corridor,
+        fixtures.outlet("Room {floor}.{room}", 5.0, :basin, 6.0, added: today),
+      )
+      for week in reverse 1..=104 { book.log_run(id, today - 7 * week, 400, "Ines") }
+    }
+  }
+
+  book
+}
+
+test "a tower with 15,600 runs is planned, ticked off and recorded" {
+  set_time_limit(5m)
+  tab = open_with(tower())
+  expect tab.count(css(".stop")) == 150
+  tab.click(css(".stop:first-child .tick"))
+  expect tab.texts(css(".stop.done b")) == ["Room 1.1"]
+  tab.type("Days from today", "1")
+  expect tab.count(css(".map .overdue")) == 149
+  tab.click("Runs")
+  tab.click("Record")
+  expect tab.texts(css(".totals dd")) == ["0", "0", "0 days", "0"]
 }
