@@ -70,3 +70,13 @@ test "a tower with 15,600 runs is planned, ticked off and recorded" {
   tab.click("Record")
   expect tab.texts(css(".totals dd")) == ["0", "0", "0 days", "0"]
 }
+
+test "the headline names the first five of many overdue outlets" {
+  var book = fixtures.small_logbook()
+  for n in 1..=4 {
+    _ = book.network.add(none, fixtures.outlet("Tap {n}", 1.0, :hose, 9.0))
+  }
+
+  expect open_with(book).texts(css(".headline"))
+    == ["7 of 7 outlets overdue: Shower, Basin, Sink, Tap 1, Tap 2 and 2 more"]
+}

@@ -23,7 +23,10 @@ pub fn to_date(day: Int) -> time.Date {
 
 pub fn date(day: Int) -> Text { locale.date(to_date(day)) }
 
-pub fn short_date(day: Int) -> Text { locale.date(to_date(day), :month_and_day) }
+// The year is left out, unless the day is far enough off to be taken for another year's.
+fn short_date(day: Int, today: Day) -> Text {
+  if (day - today).abs() > 180 { date(day) } else { locale.date(to_date(day), :month_and_day) }
+}
 
 // A day as it's said in the middle of a sentence.
 pub fn when(day: Int, today: Day) -> Text {
@@ -31,13 +34,13 @@ pub fn when(day: Int, today: Day) -> Text {
     0 => "today"
     1 => "tomorrow"
     -1 => "yesterday"
-    else => "{locale.date(to_date(day), :short_weekday)}, {short_date(day)}"
+    else => "{locale.date(to_date(day), :short_weekday)}, {short_date(day, today)}"
   }
 }
 
 // The same, for something that happened on that day.
 pub fn on_day(day: Int, today: Day) -> Text {
-  if (day - today).abs() <= 1 { when(day, today) } else { "on {short_date(day)}" }
+  if (day - today).abs() <= 1 { when(day, today) } else { "on {short_date(day, today)}" }
 }
 
 pub fn standing(outlet: Status, today: Day) -> Text {
@@ -51,9 +54,15 @@ pub fn last_flushed(outlet: Status, today: Day) -> Text {
   "last flushed {on_day(day, today)}"
 }
 
-pub fn closure(mark: Closure) -> Text {
-  since = "No access since {short_date(mark.since)}"
-  if mark.reason.is_empty() { since } else { "{since}: {mark.reason}" }
+pub fn closure(mark: Closure, today: Day) -> Text {
+  lost = "Access lost {on_day(mark.since, today)}"
+  if mark.reason.is_empty() { lost } else { "{lost}: {mark.reason}" }
+}
+
+// A long list of names is cut short.
+pub fn names(outlets: [Status]) -> Text {
+  shown = outlets[..min(outlets.size, 5)].map(outlet => outlet.name).join(", ")
+  if outlets.size > 5 { "{shown} and {outlets.size - 5} more" } else { shown }
 }
 
 pub fn water_age(refreshed: Day?, today: Day) -> Text {

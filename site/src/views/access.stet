@@ -18,7 +18,7 @@ pub view BlockedList(outlets: [Status]) {
         <li on.pointerenter={trace_path(outlet.id)} on.pointerleave={trace_path(none)}>
           <div>
             <b>{outlet.name}</b>
-            <small>{words.closure(closure)}</small>
+            <small>{words.closure(closure, calendar.today)}</small>
             <small>"It was {words.last_flushed(outlet, calendar.today)}."</small>
           </div>
           <Reopen outlet={outlet}/>
@@ -42,7 +42,7 @@ view Reopen(outlet: Status) {
 pub view ClosureNotice(outlet: Status, closure: Closure) {
   <div class="closure">
     <div>
-      <b>{words.closure(closure)}</b>
+      <b>{words.closure(closure, calendar.today)}</b>
       <small>"It stays overdue until it's open again, even if you log a run."</small>
     </div>
     <Reopen outlet={outlet}/>

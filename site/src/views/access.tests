@@ -18,7 +18,7 @@ test "an inaccessible outlet leaves the walk, but stays listed as overdue" {
   tab.reload()
   expect tab.texts(css(".stop b")) == ["Basin"]
   expect tab.texts(css(".blocked li div"))
-    == ["Shower No access since Mar 1: Retiling It was last flushed on Feb 20."]
+    == ["Shower Access lost today: Retiling It was last flushed on Feb 20."]
   expect tab.texts(css(".headline")) == ["1 of 3 outlets overdue: Shower"]
 
   tab.click("Shower is open again")
@@ -30,7 +30,7 @@ test "a full run doesn't clear an outlet while it's marked" {
   tab = open_with(flushed([1, 1, 1]))
   lock(tab, sink, "")
   open_pipe(tab, sink)
-  expect tab.texts(css(".closure b")) == ["No access since Mar 1"]
+  expect tab.texts(css(".closure b")) == ["Access lost today"]
   tab.click("Use 1 min 30 s")
   tab.click("Log run")
   expect standing(tab, sink) == "Overdue, no access"
@@ -44,6 +44,12 @@ test "with every outlet locked there's no round, and all are overdue" {
   for id in [shower, basin, sink] { lock(tab, id, "Closed") }
   expect tab.is_visible("There's no outlet that can be run.")
   expect tab.texts(css(".blocked li b")) == ["Shower", "Basin", "Sink"]
+}
+
+test "a flush from long ago is shown with its year" {
+  tab = open_with(flushed([370, 1, 1]))
+  lock(tab, shower, "")
+  expect tab.has_text(css(".blocked li"), "It was last flushed on Feb 24, 2026.")
 }
 
 test "backing out of the form marks nothing" {

@@ -37,7 +37,7 @@ view Building() {
           <strong>
             "{@overdue.size} of {@outlets.size.with_noun("outlet", "outlets")} overdue"
           </strong>
-          ": {@overdue.map(outlet => outlet.name).join(", ")}"
+          ": {words.names(@overdue)}"
         }
       </p>
     </header>

@@ -78,7 +78,8 @@ pub view Record() {
           for outlet in @blocked {
             closure = outlet.closure else continue
             <li>
-              <b>{outlet.name}</b>", {words.last_flushed(outlet, @today)}. {words.closure(closure)}"
+              <b>{outlet.name}</b>
+              ", {words.last_flushed(outlet, @today)}. {words.closure(closure, calendar.today)}"
             </li>
           }
         </ul>
@@ -139,7 +140,7 @@ view LapseTable(lapses: [Lapse]) {
 
 fn line_for(lapse: Lapse, interval: logbook.Interval) -> Line {
   gap = lapse.gap
-  var notes = lapse.closures.map(words.closure)
+  var notes = lapse.closures.map(closure => words.closure(closure, calendar.today))
   if lapse.short_runs > 0 {
     notes.push("{lapse.short_runs.with_noun("run was", "runs were")} too short")
   }

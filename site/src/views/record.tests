@@ -20,12 +20,12 @@ test "the record lists each lapse, with what's known about it" {
   tab = open_with(troubled(), address: address)
   expect tab.texts(css("tbody td")).chunks(6).map(cells => cells.join("|")) == [
     "Sink|Feb 27, 2027|Not yet|2|1|1 run was too short",
-    "Basin|Feb 20, 2027|Not yet|9|2|No access since Feb 19: Locked",
+    "Basin|Feb 20, 2027|Not yet|9|2|Access lost on Feb 19: Locked",
     "Shower|Jan 17, 2027|Jan 20, 2027|3|1|",
   ]
   expect tab.texts(css(".totals dd")) == ["4", "3", "9 days", "2"]
   expect tab.texts(css(".no-access li"))
-    == ["Basin, last flushed on Feb 13. No access since Feb 19: Locked"]
+    == ["Basin, last flushed on Feb 13. Access lost on Feb 19: Locked"]
 }
 
 test "a shorter period leaves out older lapses" {
