@@ -2,17 +2,23 @@
 import locale
 import ./rules/network { Day }
 
-pub var today = day_of(Clock.now())
+pub var today = current_day()
 
-pub fn day_of(moment: Moment) -> Day {
-  date = locale.local_date(moment) else panic("the clock is within the calendar")
+fn current_day() -> Day {
+  date = locale.local_date(Clock.now()) else panic("the clock is within the calendar")
   date.day_number()
+}
+
+// Runs and marks take their day from here, so that it's right even just after midnight.
+pub fn refresh() -> ignorable Day {
+  @today = current_day()
+  @today
 }
 
 task follow_clock {
   loop {
     await sleep(30s)
-    @today = day_of(Clock.now())
+    refresh()
   }
 }
 
@@ -20,6 +26,6 @@ task follow_clock {
 task catch_up {
   loop {
     await Window.wait_for(["focus", "visibilitychange"])
-    @today = day_of(Clock.now())
+    refresh()
   }
 }

@@ -47,7 +47,7 @@ pub fn delete_run(outlet: Id, run: Int, name: Str) {
 }
 
 pub fn mark_inaccessible(outlet: Status, reason: Str) {
-  today = calendar.today
+  today = calendar.refresh()
   change(
     "{outlet.name} is marked as inaccessible.",
     it => it.mark_inaccessible(outlet.id, today, reason),
@@ -55,7 +55,7 @@ pub fn mark_inaccessible(outlet: Status, reason: Str) {
 }
 
 pub fn mark_accessible(outlet: Status) {
-  today = calendar.today
+  today = calendar.refresh()
   change("{outlet.name} is open again.", it => it.mark_accessible(outlet.id, today))
 }
 

@@ -67,7 +67,7 @@ view Stop(stop: Status, is_today: Bool, is_done: Bool) {
   fn tick_off() {
     if is_done { return }
     planned = Seconds.of(@seconds) else return
-    store.log_run(stop, calendar.today, planned)
+    store.log_run(stop, calendar.refresh(), planned)
   }
 
   <li

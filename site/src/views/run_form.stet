@@ -48,7 +48,7 @@ pub view RunForm(pipe: Pipe, outlet: Status, on.blocked) {
 
   fn stop_timing() {
     fill_in(inspector.stop_stopwatch())
-    @date = words.to_date(calendar.day_of(Clock.now()))
+    @date = words.to_date(calendar.refresh())
     Window.focus("log-run")
   }
 
@@ -57,7 +57,7 @@ pub view RunForm(pipe: Pipe, outlet: Status, on.blocked) {
   fn submit() {
     length = Seconds.of(@total) else return refuse("Say how long it ran.")
     day = @date?.day_number() else return refuse("Say which day it ran.")
-    if day > calendar.today {
+    if day > calendar.refresh() {
       return refuse("A run can't be logged before it has happened.")
     }
 

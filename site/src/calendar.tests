@@ -1,0 +1,28 @@
+import json
+import test_tabs { css, open_blank_tab, wait }
+import time
+import ./helpers { flushed, open_pipe, open_with, standing }
+import ./rules/fixtures { shower }
+
+with test_tabs
+
+test "today is the person's own date, and not the one in UTC" {
+  tab = open_blank_tab()
+  tab.set_time_zone("Pacific/Honolulu")
+  tab.store(:local, "logbook", json.encode(flushed([7, 1, 1])))
+  tab.visit("/")
+
+  // It's still February 28 there.
+  expect tab.texts(css(".stop .standing")) == ["Due tomorrow", "Flushed today", "Flushed today"]
+}
+
+test "a run that's timed across midnight is logged on the new day" {
+  wait(time.date(Clock.now()).start_of_day() + 24h - 80s - Clock.now())
+  tab = open_with(flushed([7, 1, 1]))
+  open_pipe(tab, shower)
+  tab.click("Start stopwatch")
+  wait(85s)
+  tab.click("Stop")
+  tab.click("Log run")
+  expect standing(tab, shower) == "Due Tue, Mar 9"
+}
