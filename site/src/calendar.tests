@@ -9,8 +9,8 @@ with test_tabs
 test "today is the person's own date, and not the one in UTC" {
   tab = open_blank_tab()
   tab.set_time_zone("Pacific/Honolulu")
-  tab.store(:local, "logbook", json.encode(flushed([7, 1, 1])))
   tab.visit("/")
+  tab.store(:unsent, "logbook", json.encode(flushed([7, 1, 1])))
 
   // It's still February 28 there.
   expect tab.texts(css(".stop .standing")) == ["Due tomorrow", "Flushed today", "Flushed today"]

@@ -1,6 +1,6 @@
 // What the page tests share. Their building is the small one in rules/fixtures.tests.
 import json
-import test_tabs { BrowserTab, css, open_blank_tab }
+import test_tabs { BrowserTab, css, open_tab }
 import ./rules/fixtures { basin, shower, sink, small_logbook }
 import ./rules/logbook { Logbook }
 import ./rules/network { Day, Id }
@@ -16,9 +16,9 @@ pub fn flushed(days_ago: [Int]) -> Logbook {
 }
 
 pub fn open_with(book: Logbook, address: Str = "/") -> BrowserTab {
-  tab = open_blank_tab()
-  tab.store(:local, "logbook", json.encode(book))
-  tab.visit(address)
+  tab = open_tab(address)
+  tab.store(:unsent, "logbook", json.encode(book))
+  tab.reload()
   tab
 }
 

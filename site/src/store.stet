@@ -14,9 +14,11 @@ import ./words
 // Each step is a whole copy of the logbook, so only a few are kept.
 const undo_steps = 20
 
+// This area outlasts a browser that crashes or is killed, as a phone's often is.
 live slot = storage.slot(
   "logbook",
   sample.building(calendar.today),
+  area: :unsent,
   shows_notice: false,
   on.outside_change: forget_steps(),
 )
@@ -27,6 +29,7 @@ var steps = undo.History<Logbook>.new(max_steps: undo_steps)
 pub live book: Logbook = @slot.value
 pub live has_save_failed = @slot.has_failed
 pub live is_unreadable = @slot.is_unreadable
+pub live is_untouched = @slot.found is none
 pub live can_undo = @steps.can_undo()
 
 // Who is doing the flushing. Their name goes on each run.

@@ -120,9 +120,9 @@ fn refuse_backup() {
   toasts.show("That file isn't a Quiet Taps backup, or it's damaged.", kind: :error)
 }
 
-// Nothing is asked if only the sample would be lost.
+// Nothing is asked if only the untouched sample would be lost.
 fn may_replace(question: Str) -> Bool {
-  if store.book.is_sample { return true }
+  if store.is_untouched { return true }
   detail = "This replaces {store.book.building} and its {store.book.run_count().with_noun("run", "runs")}. Download a backup first if you may need them."
   await dialog.confirm(question, detail: detail, accept: "Replace it", is_destructive: true)
 }

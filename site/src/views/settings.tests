@@ -1,4 +1,4 @@
-import test_tabs { css, open_blank_tab, open_tab }
+import test_tabs { css, open_tab }
 import ../helpers { flushed, open_with, standing }
 import ../rules/fixtures { shower }
 
@@ -28,6 +28,16 @@ test "a real log isn't replaced without a yes" {
   expect tab.texts(css("h1")) == ["Annex"]
 }
 
+test "nor is a sample that someone has been logging in" {
+  tab = open_tab("/")
+  tab.click(css(".stop:first-child .tick"))
+  tab.click("Start your own")
+  tab.type("Building", "Mill Street")
+  tab.click("Start")
+  tab.click("Replace it")
+  expect tab.is_visible("Started Mill Street.")
+}
+
 test "a shorter interval brings due dates forward, and one of no days is refused" {
   tab = open_with(flushed([5, 1, 1]))
   tab.click("Settings")
@@ -54,7 +64,7 @@ test "a backup carries the whole log to another browser" {
   phone.click("Settings")
   phone.type(css("input[type=file]"), backup.name)
   expect phone.is_visible("Restored Annex.")
-  expect json.try_decode<Logbook>(phone.stored(:local, "logbook") else "") == book
+  expect json.try_decode<Logbook>(phone.stored(:unsent, "logbook") else "") == book
 }
 
 test "a file that isn't a sound backup changes nothing" {
@@ -77,10 +87,10 @@ test "the page says when it can't save" {
 }
 
 test "a damaged log is reported, and isn't erased by the next change" {
-  tab = open_blank_tab()
-  tab.store(:local, "logbook", "\{broken")
-  tab.visit("/")
+  tab = open_tab("/")
+  tab.store(:unsent, "logbook", "\{broken")
+  tab.reload()
   expect tab.has_text(css(".trouble"), "can't be read")
   tab.click(css(".stop:first-child .tick"))
-  expect tab.stored(:local, "logbook.unread") == "\{broken"
+  expect tab.stored(:unsent, "logbook.unread") == "\{broken"
 }
