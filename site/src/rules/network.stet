@@ -81,6 +81,7 @@ pub fn Network.volume_before(self, pipe: Pipe) -> Int {
 // The milliliters that a run has to draw to bring fresh water to the end of this pipe.
 pub fn Network.volume_to_clear(self, pipe: Pipe) -> Int {
   claim result > 0
+  claim result == pipe.upstream.sum(id => @pipes[id].capacity()) + pipe.capacity()
 
   @volume_before(pipe) + pipe.capacity()
 }

@@ -47,6 +47,9 @@ pub fn plan(book: Logbook, today: Day) -> Round {
       and measures.volume_drawn(stop.outlet.flow, stop.planned_seconds()) >= stop.volume
   }
 
+  // No water is wasted on an outlet that isn't nearly due.
+  claim every stop in result.stops { 3 * (stop.due - result.day) <= book.interval }
+
   outlets = status.all(book, today)
   reachable = outlets.filter(outlet => outlet.closure is none)
   ahead = days_ahead(book.interval)

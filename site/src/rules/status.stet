@@ -79,6 +79,11 @@ pub fn overdue(book: Logbook, today: Day) -> List<Status> {
     }
   }
 
+  // So is one that's past its date, and no other.
+  claim every _, pipe in book.network.pipes {
+    if of(book, pipe, today) returns some(status) { status.due >= today or result.has(status) }
+  }
+
   claim every status in result { status.closure is not none or status.due < today }
 
   all(book, today).filter(status => status.is_overdue(today))
