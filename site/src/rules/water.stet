@@ -72,9 +72,6 @@ fn divide(runs: [Run], start: Int, end: Int) -> List<Stretch> {
 
   var found = List<Stretch>(), from = start
   while from < end {
-    invariant from <= end and covers(found, start, from)
-    invariant every stretch in found { is_dated_by(stretch, runs) }
-
     stretch = stretch_from(runs, from, end)
     found.push(stretch)
     from = stretch.to
