@@ -13,8 +13,9 @@ test "the form says how far a run's water gets" {
   tab = open_with(flushed([9, 1, 1]))
   tab.click("Open Shower")
   expect tab.texts(css(".path li")) == ["Main 3.1 L", "Wing 3.1 L", "Shower 1.6 L"]
-  expect tab.texts(css(".verdict"))
-    == ["Its path holds 7.9 L. At 6.0 L/min, fresh water arrives after 1 min 19 s."]
+  expect tab.texts(css(".verdict")) == [
+    "Its path holds 7.9 L. At 6.0 L/min, fresh water arrives after 1 min 19 s. The planned time is a little longer, to be safe.",
+  ]
 
   enter(tab, "", "40")
   expect tab.has_text(

@@ -5,6 +5,7 @@
 
 .supply { display: flex; align-items: center; justify-content: start; gap: .5rem; margin-bottom: -.6rem; padding: .35rem .5rem; border-radius: .4rem; font-weight: 600; }
 .supply[aria-pressed="true"] { background: var(--accent); }
+.supply:last-child { margin-bottom: 0; }
 .pipe-tree { max-height: 38rem; }
 .heading { display: flex; flex-wrap: wrap; align-items: center; justify-content: space-between; gap: .5rem 1rem; }
 .heading label { display: flex; align-items: center; gap: .5rem; color: var(--muted-foreground); white-space: nowrap; }

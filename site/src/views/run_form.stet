@@ -132,7 +132,7 @@ view Verdict(pipe: Pipe, outlet: Status, seconds: Int) {
   <p class="verdict" class.enough={drawn >= outlet.volume} class.short={0 < drawn < outlet.volume}>
     if seconds == 0 {
       <b>"Its path holds {held}."</b>
-      " At {outlet.outlet.flow} L/min, fresh water arrives after {least}."
+      " At {outlet.outlet.flow} L/min, fresh water arrives after {least}. The planned time is a little longer, to be safe."
     } else if store.book.network.stops_in(pipe, drawn) is some(last) {
       if inspector.is_timing {
         <b>"Keep it running."</b>
