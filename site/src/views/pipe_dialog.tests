@@ -95,3 +95,21 @@ test "a pipe lists its stretches, and a dead leg is explained" {
   open_pipe(tab, stub)
   expect tab.has_text(role(:dialog), "dead leg")
 }
+
+test "a run that draws exactly the path's volume counts on every screen" {
+  // Three seconds at this flow is 7,855 mL.
+  var book = flushed([9, 1, 1])
+  book.network.describe(shower, fixtures.outlet("Shower", 5.0, :shower, 157.1, added: today))
+  tab = open_with(book)
+  open_pipe(tab, shower)
+  enter(tab, "", "3")
+  expect tab.texts(css(".verdict.enough b")) == ["Long enough."]
+  tab.click("Log run")
+  expect tab.is_visible("Logged 3 s at Shower.")
+  expect standing(tab, shower) == "Due Mon, Mar 8" and colors(tab, shower) == ["fresh"]
+  tab.click("Runs")
+  expect tab.texts(css(".badge")) == ["Flushed", "Flushed", "Flushed", "Flushed"]
+  tab.click("Record")
+  expect tab.name_of(css("[data-outlet='{shower}']")) == "Shower: 2 flushes, 1 lapse"
+  expect tab.texts(css("tbody td")) == ["Shower", "Feb 27, 2027", "Mar 1, 2027", "2", "1", ""]
+}

@@ -18,6 +18,7 @@ test "a short run colors just the part of a pipe that it reached" {
   book.log_run(shower, today, 40, "")
   tab = open_with(book)
   expect colors(tab, wing) == ["fresh", "very_stale"]
+  expect tab.texts(css("[data-pipe='{wing}'] .water-age")) == ["15 days"]
   widths = tab.bounding_boxes(css("[data-pipe='{wing}'] .water > span")).map(box => box.width)
   expect (widths[0] / (widths[0] + widths[1]) - 858.0 / 3142.0).abs() < 0.01
 }

@@ -66,6 +66,17 @@ test "catching up doesn't take a lapse off the record" {
   expect tab.texts(css("tbody td")) == ["Shower", "Feb 27, 2027", "Mar 1, 2027", "2", "1", ""]
 }
 
+test "an outlet with two lapses is counted once, and an old lapse starts at the timeline's edge" {
+  var book = flushed([50, 1, 1])
+  book.log_run(shower, today - 20, 100, "")
+  tab = open_with(book, address: address)
+  tab.type("Period", "Last 4 weeks")
+  expect tab.texts(css(".totals dd")) == ["6", "1", "23 days", "1"]
+  line = tab.bounding_box(css("[data-outlet='{shower}']"))
+  expect tab.bounding_boxes(css(".line .late")).all(box => box.x >= line.x)
+  expect days_ago(tab, shower, ".late") == [(13, 0), (27, 20)]
+}
+
 test "a clean record says so" {
   tab = open_with(flushed([7, 1, 1]), address: address)
   expect tab.is_visible("No interval was missed in this period.")

@@ -30,6 +30,8 @@ test "ticking off a stop refreshes its path, and the last one ends the round" {
 test "a double click logs one run" {
   tab = open_with(flushed([9, 9, 9]))
   tab.double_click("Ran Shower for 1 min 45 s")
+  expect tab.attribute(css("progress"), "value") == "1"
+    and tab.attribute(css("progress"), "max") == "3"
   tab.click("Undo")
   expect tab.count(css(".stop.done")) == 0 and tab.is_disabled("Undo last change")
 }

@@ -38,6 +38,15 @@ test "nor is a sample that someone has been logging in" {
   expect tab.is_visible("Started Mill Street.")
 }
 
+test "the sample stops being called one once it's renamed" {
+  tab = open_tab("/")
+  expect tab.is_visible("Start your own")
+  tab.click("Settings")
+  tab.type("Building", "Mill Street")
+  tab.click("Save")
+  expect tab.texts(css("h1")) == ["Mill Street"] and not tab.is_visible("Start your own")
+}
+
 test "a shorter interval brings due dates forward, and one of no days is refused" {
   tab = open_with(flushed([5, 1, 1]))
   tab.click("Settings")
