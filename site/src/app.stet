@@ -1,6 +1,7 @@
 // Quiet Taps: a log of flushing little-used outlets. The rules are in rules/, and the screens are
 // in views/.
 import icons { Icon }
+import router
 import site
 import widgets/dialog
 import widgets/toasts
@@ -22,13 +23,15 @@ table Screen | label: Str {
   record     | "Record"
 }
 
-view Page(screen: Screen = :round) at "/" {
+view Page() {
+  live screen = Screen.from_name(router.query("screen") else "") else Screen.round
+
   <div class="shell">
     <header>
       <a class="brand" href="?screen=round"><Icon name={icons.droplets}/>"Quiet Taps"</a>
       <nav>
         for choice in Screen.all {
-          <a href="?screen={choice.name}" aria-current={if choice == screen { "page" }}>
+          <a href="?screen={choice.name}" aria-current={if choice == @screen { "page" }}>
             <ScreenIcon screen={choice}/>{choice.label}
           </a>
         }
@@ -49,7 +52,7 @@ view Page(screen: Screen = :round) at "/" {
     </header>
     <main class="screen">
       <Notices/>
-      match screen {
+      match @screen {
         :round => <Overview/>
         :runs => <RunLog/>
         :pipework => <Pipework/>

@@ -13,6 +13,14 @@ test "a first visit shows the sample building, with a round to do" {
   expect tab.count(css(".stop")) == 5
 }
 
+test "Back returns to the screen before, and an unknown screen is the round" {
+  tab = open_tab("/?screen=nothing")
+  tab.click("Record")
+  expect tab.title() == "Missed intervals · Quiet Taps"
+  tab.back()
+  expect tab.is_visible("Today's round")
+}
+
 test "every screen fits a phone, and so does the whole map" {
   tab = open_tab("/")
   tab.resize(360, 740)

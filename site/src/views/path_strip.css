@@ -10,13 +10,19 @@
   position: absolute;
   inset-block: -2px;
   left: 0;
-  background: repeating-linear-gradient(90deg, #fff0 0 10px, #fff7 14px, #fff0 18px) #35b8f5;
-  background-size: 18px;
+  overflow: hidden;
+  background: #35b8f5;
   box-shadow: 0 0 7px #35b8f5aa;
   transition: width .25s linear;
 }
+.inflow::before {
+  content: "";
+  position: absolute;
+  inset: 0 0 0 -18px;
+  background: repeating-linear-gradient(90deg, #fff0 0 10px, #fff7 14px, #fff0 18px);
+}
 
 @media (prefers-reduced-motion: no-preference) {
-  .flowing .inflow { animation: flow .6s linear infinite; }
+  .flowing .inflow::before { animation: flow .6s linear infinite; }
 }
-@keyframes flow { to { background-position-x: 18px; } }
+@keyframes flow { to { transform: translateX(18px); } }
