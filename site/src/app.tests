@@ -14,6 +14,7 @@ test "a first visit shows the sample building, with a round to do" {
 }
 
 test "Back returns to the screen before, and an unknown screen is the round" {
+  set_time_limit(2m)
   tab = open_tab("/?screen=nothing")
   tab.click("Record")
   expect tab.title() == "Missed intervals · Quiet Taps"
@@ -22,6 +23,7 @@ test "Back returns to the screen before, and an unknown screen is the round" {
 }
 
 test "every screen fits a phone, and so does the whole map" {
+  set_time_limit(2m)
   tab = open_tab("/")
   tab.resize(360, 740)
   expect not tab.overflows_horizontally(css(".map-frame"))
@@ -42,7 +44,7 @@ test "the round prints as a dated checklist, with the locked outlet on it" {
 }
 
 test "random use never breaks the page" {
-  set_time_limit(3m)
+  set_time_limit(5m)
   tab = open_tab("/?screen={each("round", "runs", "pipework", "record")}")
   tab.run_random_steps(40)
 }

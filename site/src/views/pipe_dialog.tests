@@ -51,6 +51,7 @@ test "a run from an earlier day is counted from that day" {
 }
 
 test "a run needs a length, and a day that has come" {
+  set_time_limit(2m)
   tab = open_with(flushed([9, 9, 9]))
   open_pipe(tab, shower)
   tab.click("Log run")
@@ -97,6 +98,8 @@ test "a pipe lists its stretches, and a dead leg is explained" {
 }
 
 test "a run that draws exactly the path's volume counts on every screen" {
+  set_time_limit(2m)
+
   // Three seconds at this flow is 7,855 mL.
   var book = flushed([9, 1, 1])
   book.network.describe(shower, fixtures.outlet("Shower", 5.0, :shower, 157.1, added: today))

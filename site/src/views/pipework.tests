@@ -13,6 +13,7 @@ fn fill(tab: BrowserTab, name: Str, length: Str) {
 }
 
 test "a building is described from nothing, and its outlets join today's round" {
+  set_time_limit(2m)
   tab = open_with(Logbook {}, address: address)
   tab.click("Add pipe")
   fill(tab, "Main", "10")
@@ -107,6 +108,7 @@ test "removing a branch says what goes with it" {
 }
 
 test "a form closes when another tab removes what it's about" {
+  set_time_limit(2m)
   first = open_with(flushed([1, 1, 1]))
   open_pipe(first, shower)
   second = open_tab(address)

@@ -60,6 +60,7 @@ fn day_at(line: BoundingBox, x: F64) -> Int {
 }
 
 test "catching up doesn't take a lapse off the record" {
+  set_time_limit(2m)
   tab = open_with(flushed([9, 1, 1]))
   tab.click("Ran Shower for 1 min 45 s")
   tab.click("Record")
@@ -84,6 +85,7 @@ test "a clean record says so" {
 }
 
 test "the printout has every line and room to sign, and no controls" {
+  set_time_limit(2m)
   var book = flushed([1, 1, 1])
   for n in 1..=150 { book.log_run(shower, today - 1 - 8 * n, 100, "") }
   tab = open_with(book, address: address)

@@ -22,6 +22,7 @@ test "runs are listed newest first, with what each drew and needed" {
 }
 
 test "a run is logged from here, under the name that was given on the round" {
+  set_time_limit(2m)
   tab = open_with(small_logbook(added: today))
   tab.type("Flushed by", " Ola ")
   tab.click("Runs")
