@@ -51,13 +51,13 @@ test "random use never breaks the page" {
 
 // Ten floors of fifteen outlets, each flushed weekly for two years and now due.
 fn tower() -> Logbook {
-  var book = Logbook { building: "Tower" }
-  var riser = book.network.add(none, fixtures.pipe("Main", 10.0))
+  var book = Logbook("Tower")
+  var riser = book.add_pipe(none, fixtures.pipe("Main", 10.0))
   for floor in 1..=10 {
-    riser = book.network.add(riser, fixtures.pipe("Riser {floor}", 4.0))
-    corridor = book.network.add(riser, fixtures.pipe("Floor {floor}", 20.0))
+    riser = book.add_pipe(riser, fixtures.pipe("Riser {floor}", 4.0))
+    corridor = book.add_pipe(riser, fixtures.pipe("Floor {floor}", 20.0))
     for room in 1..=15 {
-      id = book.network.add(
+      id = book.add_pipe(
         corridor,
         fixtures.outlet("Room {floor}.{room}", 5.0, :basin, 6.0, added: today),
       )
@@ -84,7 +84,7 @@ test "a tower with 15,600 runs is planned, ticked off and recorded" {
 test "the headline names the first five of many overdue outlets" {
   var book = fixtures.small_logbook()
   for n in 1..=4 {
-    _ = book.network.add(none, fixtures.outlet("Tap {n}", 1.0, :hose, 9.0))
+    _ = book.add_pipe(none, fixtures.outlet("Tap {n}", 1.0, :hose, 9.0))
   }
 
   expect open_with(book).texts(css(".headline"))

@@ -7,7 +7,7 @@ import ./rules/network { Day, Details, Fixture, Id, Outlet }
 const days_logged = 84
 
 pub fn building(today: Day) -> Logbook {
-  var site = Builder { book: Logbook { building: "Harbor House", is_sample: true }, today }
+  var site = Builder { book: Logbook("Harbor House", is_sample: true), today }
   site.build() catch e { panic("the sample's pipework is sound: {e}") }
   site.book
 }
@@ -47,12 +47,12 @@ fn Builder.build_upper_floors(edit self, riser: Id) {
 }
 
 fn Builder.pipe(edit self, parent: Id?, name: Str, length: Meters, bore: Bore) -> Id {
-  @book.network.add(parent, Details { name, length, bore })
+  @book.add_pipe(parent, Details { name, length, bore })
 }
 
 fn Builder.outlet(edit self, parent: Id, name: Str, fixture: Fixture, length: Meters) -> Id {
   outlet = Outlet { fixture, flow: fixture.usual_flow, added: @today - days_logged + 7 }
-  @book.network.add(parent, Details { name, length, bore: 14, outlet })
+  @book.add_pipe(parent, Details { name, length, bore: 14, outlet })
 }
 
 // Logs a full run every week up to `days_ago`. Weeks are counted back from that one.

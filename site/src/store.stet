@@ -64,32 +64,25 @@ pub fn mark_accessible(outlet: Status) {
 
 // Returns the new pipe's id.
 pub fn add_pipe(parent: Id?, details: Details) -> Id? {
-  if not change("Added {details.name}.", it => { _ = it.network.add(parent, details) }) {
-    return none
-  }
+  if not change("Added {details.name}.", it => { _ = it.add_pipe(parent, details) }) { return none }
 
   @book.network.pipes.keys().max()
 }
 
 pub fn describe_pipe(id: Id, details: Details) {
-  change("Saved {details.name}.", it => it.network.describe(id, details))
+  change("Saved {details.name}.", it => it.describe_pipe(id, details))
 }
 
 pub fn move_pipe(pipe: Pipe, parent: Id?, before: Id?) {
-  change("Moved {pipe.details.name}.", it => it.network.move(pipe.id, parent, before))
+  change("Moved {pipe.details.name}.", it => it.move_pipe(pipe.id, parent, before))
 }
 
 pub fn remove_pipe(pipe: Pipe) {
   change("Removed {pipe.details.name}.", it => it.remove_pipe(pipe.id))
 }
 
-// Someone who renames the sample has made it their own.
 pub fn set_building(name: Str, interval: Interval) {
-  change("Saved the settings.", it => {
-    it.is_sample = it.is_sample and name == it.building
-    it.building = name
-    it.interval = interval
-  })
+  change("Saved the settings.", it => it.set_building(name, interval))
 }
 
 pub fn replace_book(other: Logbook, summary: Str) { change(summary, it => it = other) }

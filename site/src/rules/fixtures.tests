@@ -21,18 +21,16 @@ pub fn outlet(name: Str, length: Meters, fixture: Fixture, flow: Flow, added: Da
   Details { ..pipe(name, length), outlet: Outlet { fixture, flow, added } }
 }
 
-pub fn small_network(added: Day = 0) -> Network {
-  var pipework = Network()
-  _ = pipework.add(none, pipe("Main", 10.0))
-  _ = pipework.add(main_pipe, pipe("Wing", 10.0))
-  _ = pipework.add(wing, outlet("Shower", 5.0, :shower, 6.0, added: added))
-  _ = pipework.add(wing, outlet("Basin", 5.0, :basin, 3.0, added: added))
-  _ = pipework.add(main_pipe, outlet("Sink", 10.0, :sink, 6.0, added: added))
-  _ = pipework.add(main_pipe, pipe("Stub", 5.0))
-  pipework
-}
-
 // The shower takes 79 s to clear, the basin 158 s and the sink 63 s.
 pub fn small_logbook(added: Day = 0) -> Logbook {
-  Logbook { building: "Annex", network: small_network(added: added) }
+  var book = Logbook("Annex")
+  _ = book.add_pipe(none, pipe("Main", 10.0))
+  _ = book.add_pipe(main_pipe, pipe("Wing", 10.0))
+  _ = book.add_pipe(wing, outlet("Shower", 5.0, :shower, 6.0, added: added))
+  _ = book.add_pipe(wing, outlet("Basin", 5.0, :basin, 3.0, added: added))
+  _ = book.add_pipe(main_pipe, outlet("Sink", 10.0, :sink, 6.0, added: added))
+  _ = book.add_pipe(main_pipe, pipe("Stub", 5.0))
+  book
 }
+
+pub fn small_network() -> Network { small_logbook().network }

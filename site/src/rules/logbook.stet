@@ -2,20 +2,59 @@
 import json { Json }
 import ./history { Closure, History, PastClosure, Run }
 import ./measures { Seconds }
-import ./network { Day, Id, Network, Outlet, Pipe, Refusal }
+import ./network { Day, Details, Id, Network, Outlet, Pipe, Refusal }
 
 pub type Interval = Int where 1 <= it <= 90, "Give a whole number from 1 to 90 days."
 
-pub data Logbook {
-  building: Text = "",
-  interval: Interval = 7,
-  network: Network = Network(),
+// Only the methods in this file can change a logbook. A claim on `every method` also holds for any
+// that's added later, and the methods that it excepts have narrower claims of their own.
+pub type Logbook {
+  pub readonly building: Text = "",
+  pub readonly interval: Interval = 7,
+  pub readonly network: Network = Network(),
   histories: Map<Id, History> = Map(),
   next_run_id: Int = 1,
-  is_sample: Bool = false,
+  pub readonly is_sample: Bool = false,
 }
+  // An outlet stays one until it's removed.
+  claim every method except [remove_pipe] {
+    every id: Id {
+      if has_outlet(old @network, id) { has_outlet(@network, id) }
+    }
+  }
+  // Nothing else makes, changes or lifts a mark of no access.
+  claim every method except [mark_inaccessible, mark_accessible] {
+    every id, _ in @network.pipes { has_same_marks(@history(id), (old self).history(id)) }
+  }
+  // Nothing else adds, changes or drops a run.
+  claim every method except [log_run, delete_run] {
+    every id, _ in @network.pipes { @history(id).runs == (old self).history(id).runs }
+  }
+  claim every method except [set_building] { @interval == old @interval }
+  claim every method except [add_pipe, describe_pipe, move_pipe, remove_pipe] {
+    identical(@network, old @network)
+  }
 
 pub Logbook is Json
+
+spec fn has_outlet(pipework: Network, id: Id) -> Bool {
+  pipework.pipes.get(id) is some(pipe) and pipe.details.outlet is not none
+}
+
+spec fn has_same_marks(now: History, before: History) -> Bool {
+  now.closure == before.closure and now.past_closures == before.past_closures
+}
+
+// Whether every history but this outlet's is as it was.
+spec fn differs_only_at(now: Logbook, before: Logbook, id: Id) -> Bool {
+  every other: Id {
+    other == id or identical(now.history(other), before.history(other))
+  }
+}
+
+pub fn Logbook.new(building: Str, interval: Interval = 7, is_sample: Bool = false) -> Logbook {
+  Logbook { building, interval, is_sample }
+}
 
 const no_history = History {}
 
@@ -57,13 +96,15 @@ spec fn is_short(pipework: Network, pipe: Pipe, outlet: Outlet, seconds: Seconds
 }
 
 pub fn Logbook.log_run(edit self, id: Id, day: Day, seconds: Seconds, by: Str) {
-  claim succeeds == (@network.pipes.get(id) is some(pipe) and pipe.details.outlet is not none)
+  claim succeeds == has_outlet(@network, id)
   claim if fails { identical(self, old self) }
 
-  // A run leaves the pipework and every other outlet's history as they were.
-  claim identical(@network, old @network) and @interval == old @interval
-  claim every other: Id {
-    other == id or identical(@history(other), (old self).history(other))
+  // The run is kept as it was given, under its own outlet and no other.
+  claim differs_only_at(self, old self, id)
+  claim if @network.pipes.get(id) is some(pipe) and pipe.details.outlet is some(outlet) {
+    @history(id).runs.last() is some(run)
+      and @history(id).runs == (old self).history(id).runs + [run]
+      and (run.day == day and run.seconds == seconds and run.flow == outlet.flow and run.by == by)
   }
 
   // A run that's too short doesn't move its outlet's due date, as seen from any day.
@@ -82,22 +123,29 @@ pub fn Logbook.log_run(edit self, id: Id, day: Day, seconds: Seconds, by: Str) {
     }
   }
 
-  // Not even a full run lifts a mark of no access.
-  claim every other: Id { @history(other).closure == (old self).history(other).closure }
-
   run = Run { id: @next_run_id, day, seconds, flow: @outlet(id).flow, by }
   @histories.get_or_insert(id, History {}).add(run)
   @next_run_id += 1
 }
 
 pub fn Logbook.delete_run(edit self, id: Id, run_id: Int) {
+  claim differs_only_at(self, old self, id)
+  claim @history(id).runs == (old self).history(id).runs.filter(run => run.id != run_id)
+
   if edit @histories.get(id) is some(past) { past.runs.retain(run => run.id != run_id) }
 }
 
 // Marking an outlet again changes the reason, and keeps the day on which access was lost.
 pub fn Logbook.mark_inaccessible(edit self, id: Id, today: Day, reason: Str) {
-  claim if succeeds { @history(id).closure is not none }
-  claim every other: Id { @history(other).runs == (old self).history(other).runs }
+  spec before = (old self).history(id)
+  claim succeeds == has_outlet(@network, id)
+  claim if fails { identical(self, old self) }
+  claim differs_only_at(self, old self, id) and @history(id).past_closures == before.past_closures
+  claim if succeeds {
+    @history(id).closure is some(mark)
+      and mark.since == (before.closure?.since else today)
+      and mark.reason == reason
+  }
 
   _ = @outlet(id)
   edit past = @histories.get_or_insert(id, History {})
@@ -105,16 +153,51 @@ pub fn Logbook.mark_inaccessible(edit self, id: Id, today: Day, reason: Str) {
 }
 
 pub fn Logbook.mark_accessible(edit self, id: Id, today: Day) {
-  claim @history(id).closure is none
-  claim every other: Id { @history(other).runs == (old self).history(other).runs }
+  spec before = (old self).history(id)
+
+  // It opens that very outlet, and no other.
+  claim @history(id).closure is none and differs_only_at(self, old self, id)
+
+  // The mark is kept for the record.
+  claim @history(id).past_closures
+    == if before.closure is some(closure) {
+      before.past_closures + [PastClosure { closure, reopened: today }]
+    } else {
+      before.past_closures
+    }
 
   edit past = @histories.get(id) else return
   closure = past.closure.take() else return
   past.past_closures.push(PastClosure { closure, reopened: today })
 }
 
+// Someone who renames the sample has made it their own.
+pub fn Logbook.set_building(edit self, name: Str, interval: Interval) {
+  @is_sample = @is_sample and name == @building
+  @building = name
+  @interval = interval
+}
+
+pub fn Logbook.add_pipe(edit self, parent: Id?, details: Details) -> Id {
+  @network.add(parent, details)
+}
+
+pub fn Logbook.describe_pipe(edit self, id: Id, details: Details) { @network.describe(id, details) }
+
+pub fn Logbook.move_pipe(edit self, id: Id, parent: Id?, before: Id?) {
+  @network.move(id, parent, before)
+}
+
 // Removes a pipe, everything that it feeds, and their runs.
 pub fn Logbook.remove_pipe(edit self, id: Id) {
+  claim every other, pipe in old @network.pipes {
+    if pipe.path().has(id) {
+      not @network.pipes.has(other)
+    } else {
+      @network.pipes.get(other) == pipe
+    }
+  }
+
   @network.remove(id)
   @histories.retain((outlet, _) => @network.pipes.has(outlet))
 }

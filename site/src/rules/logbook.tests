@@ -1,4 +1,4 @@
-import ./fixtures { basin, main_pipe, shower, sink, small_logbook, wing }
+import ./fixtures { basin, main_pipe, shower, sink, small_logbook, stub, wing }
 
 fn due_day(book: Logbook, id: Id, today: Day) -> Int {
   book.due(book.network.pipes[id], book.outlet(id), today)
@@ -34,14 +34,14 @@ test "a run that's entered late doesn't replace a newer one, and a future one do
 test "raising an outlet's flow doesn't make an old short run count" {
   var book = small_logbook()
   book.log_run(sink, 5, 40, "")
-  book.network.describe(sink, fixtures.outlet("Sink", 10.0, :sink, 60.0))
+  book.describe_pipe(sink, fixtures.outlet("Sink", 10.0, :sink, 60.0))
   expect due_day(book, sink, 5) == 0
 }
 
 test "a run stops counting if its pipes turn out to be longer" {
   var book = small_logbook()
   book.log_run(sink, 5, 63, "")
-  book.network.describe(main_pipe, fixtures.pipe("Main", 11.0))
+  book.describe_pipe(main_pipe, fixtures.pipe("Main", 11.0))
   expect due_day(book, sink, 5) == 0
 }
 
@@ -74,4 +74,13 @@ test "a removed branch takes its runs with it" {
   for id in [shower, sink] { book.log_run(id, 5, 200, "") }
   book.remove_pipe(wing)
   expect book.histories.keys() == [sink]
+}
+
+test "an outlet can't shed its mark by being described as a plain pipe" {
+  var book = small_logbook()
+  book.mark_inaccessible(sink, 5, "Locked")
+  before = copy book
+  expect book.describe_pipe(sink, fixtures.pipe("Sink", 10.0)) fails :changes_kind
+  expect book.describe_pipe(stub, fixtures.outlet("Stub", 5.0, :hose, 9.0)) fails :changes_kind
+  expect book == before
 }

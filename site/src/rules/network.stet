@@ -36,7 +36,7 @@ pub fn Pipe.draws_through(self, other: Id) -> Bool { other == @id or @upstream.h
 
 pub fn Pipe.capacity(self) -> Int { measures.capacity(@details.length, @details.bore) }
 
-pub type Refusal = no_such_pipe | ends_in_outlet | feeds_itself
+pub type Refusal = no_such_pipe | ends_in_outlet | feeds_itself | changes_kind
 
 pub Refusal is Shown {
   fn text(self) -> LogLine {
@@ -44,6 +44,7 @@ pub Refusal is Shown {
       :no_such_pipe => "That pipe or outlet has been removed."
       :ends_in_outlet => "Nothing can branch off an outlet."
       :feeds_itself => "A pipe can't be fed from one of its own branches."
+      :changes_kind => "A pipe can't become an outlet, or an outlet a pipe."
     }
   }
 }
@@ -130,11 +131,12 @@ pub fn Network.add(edit self, parent: Id?, details: Details) -> Id {
 }
 
 pub fn Network.describe(edit self, id: Id, details: Details) {
-  if not @pipes.has(id) { fail Refusal.no_such_pipe }
-  if details.outlet is not none and @pipes.any((_, pipe) => pipe.upstream.has(id)) {
+  pipe = @pipes.get(id) else fail Refusal.no_such_pipe
+  if details.outlet is not none and @pipes.any((_, other) => other.upstream.has(id)) {
     fail Refusal.ends_in_outlet
   }
 
+  if (details.outlet is none) != (pipe.details.outlet is none) { fail Refusal.changes_kind }
   @pipes[id].details = details
 }
 

@@ -11,7 +11,7 @@ fn flushed_on(days: [Day]) -> Logbook {
 
 test "a first round visits every outlet, branch by branch" {
   var book = small_logbook()
-  _ = book.network.add(wing, fixtures.outlet("Fountain", 5.0, :fountain, 2.0))
+  _ = book.add_pipe(wing, fixtures.outlet("Fountain", 5.0, :fountain, 2.0))
   round = plan(book, 0)
   expect names(round.stops) == ["Shower", "Basin", "Fountain", "Sink"]
   expect round.stops.map(stop => stop.planned_seconds()) == [105, 195, 285, 90]
@@ -32,7 +32,8 @@ test "a round that's under way stays on today, and then moves on" {
 }
 
 test "a daily round doesn't ask twice for the same outlet" {
-  var book = Logbook { ..flushed_on([1, 1, 1]), interval: 1 }
+  var book = flushed_on([1, 1, 1])
+  book.set_building("Annex", 1)
   book.log_run(shower, 2, 105, "")
   expect names(plan(book, 2).stops) == ["Basin", "Sink"]
 }
@@ -54,5 +55,5 @@ test "an outlet is overdue from the day after it's due" {
 }
 
 test "a building with no outlets has an empty round" {
-  expect plan(Logbook {}, 4) == Round { day: 4, stops: [], blocked: [] }
+  expect plan(Logbook("Annex"), 4) == Round { day: 4, stops: [], blocked: [] }
 }

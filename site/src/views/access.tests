@@ -1,6 +1,7 @@
 import test_tabs { BrowserTab, css, role }
-import ../helpers { flushed, open_pipe, open_with, standing }
-import ../rules/fixtures { basin, shower, sink }
+import ../helpers { flushed, open_pipe, open_with, standing, today }
+import ../rules/fixtures { basin, shower, sink, small_logbook, stub }
+import ../rules/logbook { Logbook }
 import ../rules/network { Id }
 
 with test_tabs
@@ -60,4 +61,44 @@ test "backing out of the form marks nothing" {
   expect tab.is_visible("Log run")
   tab.press("escape")
   expect not tab.is_visible(role(:dialog)) and standing(tab, sink) == "Due Sun, Mar 7"
+}
+
+// The shower is locked and has a run. The sink is locked, and has never been run.
+fn two_locked() -> Logbook {
+  var book = small_logbook(added: today)
+  book.log_run(shower, today, 200, "")
+  for id in [shower, sink] { book.mark_inaccessible(id, today, "Locked") }
+  book
+}
+
+fn listed(tab: BrowserTab) -> List<Text> {
+  tab.click("Round")
+  tab.texts(css(".blocked li b"))
+}
+
+test "opening one outlet leaves the others marked" {
+  tab = open_with(two_locked())
+  tab.click("Sink is open again")
+  expect listed(tab) == ["Shower"]
+}
+
+test "deleting a run leaves its outlet marked" {
+  tab = open_with(two_locked(), address: "/?screen=runs")
+  tab.click("Delete the run at Shower on Mar 1, 2027")
+  expect tab.is_visible("No runs have been logged yet.")
+  expect listed(tab) == ["Shower", "Sink"]
+}
+
+test "a mark outlasts moving and renaming its outlet, and removing another pipe" {
+  set_time_limit(2m)
+  tab = open_with(two_locked(), address: "/?screen=pipework")
+  open_pipe(tab, sink)
+  tab.type("Fed from", "Supply")
+  tab.type("Name", "Kitchen")
+  tab.click("Save")
+  open_pipe(tab, stub)
+  tab.click("Remove")
+  tab.click("Remove it")
+  expect tab.texts(css(".caption b")) == ["Shower", "Basin", "Kitchen"]
+  expect listed(tab) == ["Shower", "Kitchen"]
 }

@@ -102,7 +102,7 @@ test "a run that draws exactly the path's volume counts on every screen" {
 
   // Three seconds at this flow is 7,855 mL.
   var book = flushed([9, 1, 1])
-  book.network.describe(shower, fixtures.outlet("Shower", 5.0, :shower, 157.1, added: today))
+  book.describe_pipe(shower, fixtures.outlet("Shower", 5.0, :shower, 157.1, added: today))
   tab = open_with(book)
   open_pipe(tab, shower)
   enter(tab, "", "3")

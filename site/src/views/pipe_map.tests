@@ -34,6 +34,8 @@ test "pointing at an outlet fades every pipe that's off its path" {
 test "the legend follows the interval" {
   expect open_with(flushed([1, 1, 1])).texts(css(".legend li"))
     == ["0–2 days", "3–4 days", "5–7 days", "8–14 days", "Over 14 days", "Never refreshed"]
-  expect open_with(Logbook { ..flushed([1, 1, 1]), interval: 1 }).texts(css(".legend li"))
+  var daily = flushed([1, 1, 1])
+  daily.set_building("Annex", 1)
+  expect open_with(daily).texts(css(".legend li"))
     == ["0 days", "1 day", "2 days", "Over 2 days", "Never refreshed"]
 }

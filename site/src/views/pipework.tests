@@ -14,7 +14,7 @@ fn fill(tab: BrowserTab, name: Str, length: Str) {
 
 test "a building is described from nothing, and its outlets join today's round" {
   set_time_limit(2m)
-  tab = open_with(Logbook {}, address: address)
+  tab = open_with(Logbook(""), address: address)
   tab.click("Add pipe")
   fill(tab, "Main", "10")
   tab.click("Add")

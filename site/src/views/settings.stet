@@ -64,7 +64,7 @@ view Settings() {
 view NewBuilding() {
   fn start(name: Str, interval: Interval) {
     if not await may_replace("Start again with {name}?") { return }
-    store.replace_book(Logbook { building: name, interval }, "Started {name}.")
+    store.replace_book(Logbook(name, interval: interval), "Started {name}.")
     @shown = none
     router.push("?screen=pipework")
   }
