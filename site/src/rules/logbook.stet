@@ -16,10 +16,11 @@ pub type Logbook {
   next_run_id: Int = 1,
   pub readonly is_sample: Bool = false,
 }
-  // An outlet stays one until it's removed.
+  // An outlet stays one until it's removed, and keeps the day on which it was added.
   claim every method except [remove_pipe] {
-    every id: Id {
-      if has_outlet(old @network, id) { has_outlet(@network, id) }
+    every id, pipe in old @network.pipes {
+      @network.pipes.get(id) is some(now)
+        and now.details.outlet?.added == pipe.details.outlet?.added
     }
   }
   // Nothing else makes, changes or lifts a mark of no access.
@@ -179,6 +180,11 @@ pub fn Logbook.set_building(edit self, name: Str, interval: Interval) {
 }
 
 pub fn Logbook.add_pipe(edit self, parent: Id?, details: Details) -> Id {
+  claim every id, pipe in old @network.pipes { @network.pipes.get(id) == pipe }
+  claim if succeeds {
+    @network.pipes[result].parent() == parent and @network.pipes[result].details == details
+  }
+
   @network.add(parent, details)
 }
 

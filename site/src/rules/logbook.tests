@@ -84,3 +84,10 @@ test "an outlet can't shed its mark by being described as a plain pipe" {
   expect book.describe_pipe(stub, fixtures.outlet("Stub", 5.0, :hose, 9.0)) fails :changes_kind
   expect book == before
 }
+
+test "describing an outlet again keeps the day on which it was added" {
+  var book = small_logbook(added: 3)
+  book.describe_pipe(sink, fixtures.outlet("Kitchen", 4.0, :hose, 9.0, added: 10))
+  expect book.network.pipes[sink].details == fixtures.outlet("Kitchen", 4.0, :hose, 9.0, added: 3)
+  expect due_day(book, sink, 10) == 3
+}

@@ -130,14 +130,34 @@ pub fn Network.add(edit self, parent: Id?, details: Details) -> Id {
   id
 }
 
+// An outlet keeps the day on which it was added, whatever `details` says. A later day would clear
+// the standing and the lapse of one that has never been flushed.
 pub fn Network.describe(edit self, id: Id, details: Details) {
+  claim succeeds
+    == ((old @pipes).get(id) is some(was)
+      and (was.details.outlet is none) == (details.outlet is none))
+  claim if fails { identical(self, old self) }
+  claim every other: Id { other == id or @pipes.get(other) == (old @pipes).get(other) }
+  claim if succeeds {
+    @pipes[id].upstream == (old @pipes)[id].upstream
+      and @pipes[id].details == Details { ..details, outlet: @pipes[id].details.outlet }
+      and @pipes[id].details.outlet?.fixture == details.outlet?.fixture
+      and @pipes[id].details.outlet?.flow == details.outlet?.flow
+      and @pipes[id].details.outlet?.added == (old @pipes)[id].details.outlet?.added
+  }
+
   pipe = @pipes.get(id) else fail Refusal.no_such_pipe
   if details.outlet is not none and @pipes.any((_, other) => other.upstream.has(id)) {
     fail Refusal.ends_in_outlet
   }
 
   if (details.outlet is none) != (pipe.details.outlet is none) { fail Refusal.changes_kind }
-  @pipes[id].details = details
+  var saved = copy details
+  if pipe.details.outlet is some(before) and edit saved.outlet is some(outlet) {
+    outlet.added = before.added
+  }
+
+  @pipes[id].details = saved
 }
 
 // Joins a pipe, with everything that it feeds, on to `parent`. It goes just ahead of the branch
@@ -145,6 +165,9 @@ pub fn Network.describe(edit self, id: Id, details: Details) {
 pub fn Network.move(edit self, id: Id, parent: Id?, before: Id?) {
   claim if succeeds { @pipes[id].parent() == parent }
   claim every other, pipe in old @pipes { @pipes.get(other)?.details == pipe.details }
+  claim every other, pipe in @pipes {
+    (old @pipes).get(other) is some(was) and (other == id or pipe.parent() == was.parent())
+  }
 
   if not @pipes.has(id) { fail Refusal.no_such_pipe }
   upstream = @path_through(parent)

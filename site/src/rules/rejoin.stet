@@ -8,6 +8,7 @@ pub fn rejoin(pipes: Map<Id, Pipe>, id: Id, upstream: [Id]) -> Map<Id, Pipe> {
   claim every key: Id { result.has(key) == pipes.has(key) }
   claim every key, pipe in result { pipe.id == key and pipe.details == pipes[key].details }
   claim result[id].upstream == upstream
+  claim every key, pipe in result { key == id or pipe.parent() == pipes[key].parent() }
   claim every _, pipe in result { is_sound(result, pipe.upstream) }
 
   depth = pipes[id].upstream.size

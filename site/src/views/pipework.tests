@@ -1,6 +1,6 @@
 import test_tabs { BrowserTab, css, open_tab, role }
-import ../helpers { flushed, open_pipe, open_with, standing }
-import ../rules/fixtures { main_pipe, shower, sink, wing }
+import ../helpers { flushed, open_pipe, open_with, standing, today }
+import ../rules/fixtures { main_pipe, shower, sink, small_logbook, wing }
 import ../rules/logbook { Logbook }
 
 with test_tabs
@@ -67,6 +67,21 @@ test "a longer main makes past runs too short, and Undo puts the form back" {
   expect [shower, sink].map(id => standing(tab, id)) == ["Due today", "Due Sun, Mar 7"]
   tab.click("Undo last change")
   expect tab.value("Pipe length (m)") == "10.0" and standing(tab, shower) == "Due Sun, Mar 7"
+}
+
+test "saving an outlet that has never been flushed leaves it overdue, and on the record" {
+  set_time_limit(2m)
+  tab = open_with(small_logbook(added: today - 10), address: address)
+  open_pipe(tab, sink)
+  tab.type("Name", "Kitchen")
+  tab.click("Save")
+  expect standing(tab, sink) == "10 days overdue"
+  tab.click("Record")
+  expect tab.texts(css("tbody td")).chunks(6).map(cells => cells.join("|")) == [
+    "Shower|Feb 19, 2027|Not yet|10|2|",
+    "Basin|Feb 19, 2027|Not yet|10|2|",
+    "Kitchen|Feb 19, 2027|Not yet|10|2|",
+  ]
 }
 
 test "an outlet is joined on somewhere else, and its running time follows" {
