@@ -34,3 +34,33 @@ pub fn small_logbook(added: Day = 0) -> Logbook {
 }
 
 pub fn small_network() -> Network { small_logbook().network }
+
+// What the first release wrote for a main (1), a shower (2) with two runs, and a locked sink (3).
+pub const backup: Text = [
+  `{"building":"Annex","interval":7,"network":{"pipes":[`,
+  `[1,{"id":1,"upstream":[],"details":{"name":"Main","length":10.0,"bore":20}}],`,
+  `[2,{"id":2,"upstream":[1],"details":{"name":"Shower","length":5.0,"bore":20,`,
+  `"outlet":{"fixture":"shower","flow":6.0,"added":20870}}}],`,
+  `[3,{"id":3,"upstream":[1],"details":{"name":"Sink","length":10.0,"bore":20,`,
+  `"outlet":{"fixture":"sink","flow":6.0,"added":20870}}}]],"order":[1,2,3],"next_id":4},`,
+  `"histories":[[2,{"runs":[{"id":1,"day":20870,"seconds":90,"flow":6.0,"by":"Ines"},`,
+  `{"id":3,"day":20877,"seconds":20,"flow":6.0,"by":""}],"past_closures":[]}],`,
+  `[3,{"runs":[{"id":2,"day":20871,"seconds":90,"flow":6.0,"by":""}],`,
+  `"closure":{"since":20875,"reason":"Locked"},`,
+  `"past_closures":[{"closure":{"since":20872,"reason":"Painting"},"reopened":20873}]}]],`,
+  `"next_run_id":4,"is_sample":false}`,
+].join("")
+
+// The shower's runs are under the main, or under the next outlet to be added.
+pub fn with_stray_runs() -> List<Text> {
+  [1, 4].map(id => backup.replace(`[2,{"runs"`, "[{id},\{\"runs\""))
+}
+
+// A number is repeated at one outlet or at two, is below 1, or is yet to be given out.
+pub fn with_bad_numbers() -> List<Text> {
+  var found = [1, 2, 0, 4].map(id => backup.replace(`"id":3,"day"`, "\"id\":{id},\"day\""))
+  found.push(backup.replace(`"next_run_id":4,`, ""))
+  found
+}
+
+pub fn unsound_backups() -> List<Text> { with_stray_runs() + with_bad_numbers() }

@@ -4,6 +4,8 @@ import ./history { Closure, History, PastClosure, Run }
 import ./measures { Seconds }
 import ./network { Day, Details, Id, Network, Outlet, Pipe, Refusal }
 
+part saving
+
 pub type Interval = Int where 1 <= it <= 90, "Give a whole number from 1 to 90 days."
 
 // Only the methods in this file can change a logbook. A claim on `every method` also holds for any
@@ -16,6 +18,10 @@ pub type Logbook {
   next_run_id: Int = 1,
   pub readonly is_sample: Bool = false,
 }
+  // Only an outlet has runs or a mark.
+  claim every id, _ in @histories { has_outlet(@network, id) }
+  // No two runs have the same number, and the next number is unused.
+  claim are_numbered(@histories, @next_run_id)
   // An outlet stays one until it's removed, and keeps the day on which it was added.
   claim every method except [remove_pipe] {
     every id, pipe in old @network.pipes {
@@ -38,7 +44,17 @@ pub type Logbook {
 
 pub Logbook is Json
 
-spec fn has_outlet(pipework: Network, id: Id) -> Bool {
+spec fn are_numbered(histories: Map<Id, History>, next: Int) -> Bool {
+  next > 0 and every id, past in histories {
+    every i, run in past.runs {
+      0 < run.id < next and every other_id, other in histories {
+        every j, rival in other.runs { rival.id != run.id or (other_id == id and j == i) }
+      }
+    }
+  }
+}
+
+fn has_outlet(pipework: Network, id: Id) -> Bool {
   pipework.pipes.get(id) is some(pipe) and pipe.details.outlet is not none
 }
 

@@ -1,4 +1,4 @@
-import ./fixtures { basin, main_pipe, shower, sink, small_logbook, stub, wing }
+import ./fixtures { backup, basin, main_pipe, shower, sink, small_logbook, stub, wing }
 
 fn due_day(book: Logbook, id: Id, today: Day) -> Int {
   book.due(book.network.pipes[id], book.outlet(id), today)
@@ -90,4 +90,26 @@ test "describing an outlet again keeps the day on which it was added" {
   book.describe_pipe(sink, fixtures.outlet("Kitchen", 4.0, :hose, 9.0, added: 10))
   expect book.network.pipes[sink].details == fixtures.outlet("Kitchen", 4.0, :hose, 9.0, added: 3)
   expect due_day(book, sink, 10) == 3
+}
+
+test "a log from the first release is sound, and is written back as it was" {
+  expect json.decode_strict<Saved>(backup).is_sound()
+  expect json.encode(json.decode<Logbook>(backup)) == backup
+}
+
+test "runs that aren't an outlet's are dropped when a saved log is read" {
+  text = fixtures.with_stray_runs()[each(0..2)]
+  expect not json.decode<Saved>(text).is_sound()
+  book = json.decode<Logbook>(text)
+  expect book.histories.keys() == [3]
+  expect book.history(3) == json.decode<Logbook>(backup).history(3)
+}
+
+test "runs whose numbers clash get new ones when a saved log is read, and nothing else changes" {
+  text = fixtures.with_bad_numbers()[each(0..5)]
+  expect not json.decode<Saved>(text).is_sound()
+  expect json.encode(json.decode<Logbook>(text))
+    == backup
+      .replace(`"id":2,"day"`, `"id":3,"day"`)
+      .replace(`"id":3,"day":20877`, `"id":2,"day":20877`)
 }

@@ -7,7 +7,7 @@ import uploads
 import widgets/dialog
 import widgets/toasts
 import ../calendar
-import ../rules/logbook { Interval, Logbook }
+import ../rules/logbook { Interval, Logbook, Saved }
 import ../store
 import ../words
 
@@ -106,8 +106,9 @@ action restore(file: File) {
   text = await Files.read_text(file) else ""
 
   // Every field has a default, so only a strict reading can tell a backup from other JSON.
-  backup = json.decode_strict<Logbook>(text) catch _ { return refuse_backup() }
-  if backup.building.is_blank() { return refuse_backup() }
+  saved = json.decode_strict<Saved>(text) catch _ { return refuse_backup() }
+  if saved.building.is_blank() or not saved.is_sound() { return refuse_backup() }
+  backup = saved.mended()
   if await may_replace(
     "Restore {backup.building}, with {backup.run_count().with_noun("run", "runs")}?"
   ) {

@@ -1,6 +1,6 @@
 import test_tabs { css, open_tab }
 import ../helpers { flushed, open_with, standing }
-import ../rules/fixtures { shower }
+import ../rules/fixtures { backup, shower, unsound_backups }
 
 with test_tabs
 
@@ -65,13 +65,13 @@ test "a backup carries the whole log to another browser" {
   tab = open_with(book)
   tab.click("Settings")
   tab.click("Download backup")
-  backup = tab.downloads()[0]
-  expect backup.name == "quiet-taps-2027-03-01.json"
+  file = tab.downloads()[0]
+  expect file.name == "quiet-taps-2027-03-01.json"
 
   phone = open_tab("/", browser: "phone")
-  phone.add_file(backup.name, "application/json", backup.body)
+  phone.add_file(file.name, "application/json", file.body)
   phone.click("Settings")
-  phone.type(css("input[type=file]"), backup.name)
+  phone.type(css("input[type=file]"), file.name)
   expect phone.is_visible("Restored Annex.")
   expect json.try_decode<Logbook>(phone.stored(:unsent, "logbook") else "") == book
 }
@@ -84,6 +84,25 @@ test "a file that isn't a sound backup changes nothing" {
   tab.type(css("input[type=file]"), "other.json")
   expect tab.is_visible("That file isn't a Quiet Taps backup, or it's damaged.")
   expect tab.is_disabled("Undo last change")
+}
+
+test "a backup is refused if a run isn't an outlet's, or its number may be another's" {
+  set_time_limit(2m)
+  tab = open_with(flushed([1, 1, 1]))
+  tab.add_file("edited.json", "application/json", unsound_backups()[each(0..7)].bytes)
+  tab.click("Settings")
+  tab.type(css("input[type=file]"), "edited.json")
+  expect tab.is_visible("That file isn't a Quiet Taps backup, or it's damaged.")
+  expect tab.is_disabled("Undo last change")
+}
+
+test "a log that was restored from such a backup still opens, without its stray runs" {
+  tab = open_tab("/")
+  tab.store(:unsent, "logbook", backup.replace(`[2,{"runs"`, `[1,{"runs"`))
+  tab.reload()
+  expect tab.texts(css("h1")) == ["Annex"] and not tab.is_visible(css(".trouble"))
+  expect tab.texts(css(".water-age")) == ["7 days", "unknown", "7 days"]
+  expect tab.texts(css(".blocked li b")) == ["Sink"]
 }
 
 test "the page says when it can't save" {

@@ -1,0 +1,131 @@
+// How a logbook is saved, and how one is checked when it's read back or restored.
+part of logbook
+
+// A logbook as it's written down, which may have been edited by hand.
+pub data Saved {
+  building: Text = "",
+  interval: Interval = 7,
+  network: Network = Network(),
+  histories: Map<Id, History> = Map(),
+  next_run_id: Int = 1,
+  is_sample: Bool = false,
+}
+
+pub Saved is Json
+
+pub Logbook is StandIn {
+  fn stand_in(self) -> Saved {
+    Saved {
+      building: @building,
+      interval: @interval,
+      network: @network,
+      histories: @histories,
+      next_run_id: @next_run_id,
+      is_sample: @is_sample,
+    }
+  }
+
+  fn from_stand_in(take saved: Saved) -> Logbook? { saved.mended() }
+}
+
+// Nothing is lost or changed between saving a logbook and reading it back.
+pub proof fn reads_back(book: Logbook) {
+  claim book.stand_in().is_sound() and book.stand_in().mended() == book
+}
+
+// Whether it keeps a logbook's claims as it is, which a backup has to.
+pub fn Saved.is_sound(self) -> Bool {
+  claim result
+    == (are_numbered(@histories, @next_run_id)
+      and every id, _ in @histories { has_outlet(@network, id) })
+
+  has_sound_numbers(@histories, @next_run_id)
+    and @histories.all((id, _) => has_outlet(@network, id))
+}
+
+// Earlier versions restored unsound backups, so a browser may have one saved. Its owner keeps all
+// that was logged at an outlet.
+pub fn Saved.mended(take self) -> Logbook {
+  Saved { building, interval, network, histories, next_run_id, is_sample } = take self
+  var kept = histories, next = next_run_id
+  kept.retain((id, _) => has_outlet(network, id))
+  if not has_sound_numbers(kept, next) { next = renumber(edit kept) }
+  Logbook { building, interval, network, histories: kept, next_run_id: next, is_sample }
+}
+
+// This says what `are_numbered` does, without comparing every pair of runs.
+fn has_sound_numbers(histories: Map<Id, History>, next: Int) -> Bool {
+  claim result == are_numbered(histories, next)
+
+  places = last_places(histories)
+  proof places_tell_runs_apart(histories, places, next)
+  are_in_place(histories, places, next)
+}
+
+fn are_in_place(histories: Map<Id, History>, places: Map<Int, (Id, Int)>, next: Int) -> Bool {
+  next > 0 and every id, past in histories {
+    every i, run in past.runs { 0 < run.id < next and places.get(run.id) == (id, Int(i)) }
+  }
+}
+
+proof fn places_tell_runs_apart(
+  histories: Map<Id, History>,
+  places: Map<Int, (Id, Int)>,
+  next: Int,
+) {
+  claim if are_in_place(histories, places, next) { are_numbered(histories, next) }
+}
+
+// For each number, the outlet and the position of the last run that has it.
+fn last_places(histories: Map<Id, History>) -> Map<Int, (Id, Int)> {
+  claim has_true_places(result, histories)
+  claim every _, past in histories {
+    every run in past.runs { result.has(run.id) }
+  }
+
+  var places = Map<Int, (Id, Int)>()
+  for id, past in histories {
+    invariant has_true_places(places, histories)
+    invariant every other, done in histories {
+      _rest.has(other) or every run in done.runs { places.has(run.id) }
+    }
+
+    spec earlier = places
+    for i, run in past.runs {
+      invariant has_true_places(places, histories)
+      invariant every number, _ in earlier { places.has(number) }
+      invariant every j in 0..i { places.has(past.runs[j].id) }
+
+      places[run.id] = (id, Int(i))
+    }
+  }
+
+  places
+}
+
+spec fn has_true_places(places: Map<Int, (Id, Int)>, histories: Map<Id, History>) -> Bool {
+  every number, place in places {
+    histories.get(place.0) is some(past) and past.runs.get(place.1)?.id == number
+  }
+}
+
+// Returns the next number.
+fn renumber(edit histories: Map<Id, History>) -> Int {
+  claim are_numbered(histories, result)
+  claim every id: Id { histories.has(id) == (old histories).has(id) }
+
+  var renumbered = Map<Id, History>(), next = 1
+  for id, past in histories {
+    invariant are_numbered(renumbered, next)
+    invariant every other: Id {
+      renumbered.has(other) == (histories.has(other) and not _rest.has(other))
+    }
+
+    runs = List.filled_by(past.runs.size, i => Run { ..past.runs[i], id: next + i })
+    renumbered[id] = History { ..past, runs }
+    next += past.runs.size
+  }
+
+  histories = renumbered
+  next
+}
