@@ -96,6 +96,7 @@ pub fn Network.stops_in(self, end: Pipe, drawn: Int) -> Pipe? {
 // and in which a round is walked.
 pub fn Network.in_order(self) -> List<Pipe> {
   claim is_permutation(result, @pipes.values())
+  claim result.all_distinct(pipe => pipe.id)
 
   places = Map.of_pairs(List.filled_by(@order.size, i => (@order[i], Int(i))))
   keyed = @pipes.values().map(pipe => (pipe.path().map(id => (places.get(id) else 0, id)), pipe))

@@ -2,7 +2,7 @@
 import ./logbook { Interval, Logbook }
 import ./measures
 import ./network { Day }
-import ./status { Status }
+import ./status { Status, are_outlets_of }
 
 // `blocked` has the outlets that nobody can get to, which stay listed but aren't part of the walk.
 pub data Round { day: Int, stops: List<Status>, blocked: List<Status> }
@@ -16,6 +16,18 @@ pub fn Round.volume(self) -> Int {
 // The stops, and in their places the outlets that have already been flushed on the round's day.
 // A line that's ticked off stays put, so a second click can't land on the next outlet.
 pub fn Round.checklist(self, outlets: [Status]) -> List<Status> {
+  claim every outlet in outlets {
+    if @stops.has(outlet) { result.has(outlet) }
+  }
+
+  claim every line in result {
+    outlets.has(line)
+      and ((any stop in @stops { stop.id == line.id })
+        or (line.closure is none and line.last_flush is some(day) and day == @day))
+  }
+
+  claim if outlets.all_distinct(outlet => outlet.id) { result.all_distinct(line => line.id) }
+
   outlets.filter(
     outlet => @stops.any(stop => stop.id == outlet.id)
       or (outlet.closure is none and @has_done(outlet))
@@ -31,6 +43,11 @@ pub fn days_ahead(interval: Interval) -> Int { interval / 3 }
 
 pub fn plan(book: Logbook, today: Day) -> Round {
   claim result.day >= today
+  claim are_outlets_of(result.stops, book, today) and are_outlets_of(result.blocked, book, today)
+  claim every outlet in result.blocked { outlet.closure is not none }
+
+  // It's on a later day only if that's when an outlet falls due.
+  claim result.day == today or any stop in result.stops { stop.due == result.day }
 
   // Following the plan lets no outlet go past its date, and leaves none out that's due by then.
   claim every outlet in status.all(book, today) {
@@ -64,6 +81,7 @@ pub fn plan(book: Logbook, today: Day) -> Round {
 // A round that was begun today stays today's until the last of its stops is done.
 fn next_day(outlets: [Status], today: Day, ahead: Int) -> Int {
   claim result >= today and every outlet in outlets { result <= max(outlet.due, today) }
+  claim result == today or any outlet in outlets { outlet.due == result }
 
   first_due = outlets.map(outlet => outlet.due).min() else return today
   is_under_way = outlets.any(outlet => outlet.last_flush == today)

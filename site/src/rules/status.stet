@@ -22,16 +22,27 @@ pub fn Status.is_overdue(self, today: Day) -> Bool { @closure is not none or @du
 
 pub fn Status.planned_seconds(self) -> Int { measures.planned_seconds(@volume, @outlet.flow) }
 
+spec fn describes(status: Status, book: Logbook, pipe: Pipe, today: Day) -> Bool {
+  status.id == pipe.id
+    and status.name == pipe.details.name
+    and pipe.details.outlet == status.outlet
+    and status.closure == book.history(pipe.id).closure
+    and status.last_flush == book.last_flush(pipe, today)
+    and status.due == book.due(pipe, status.outlet, today)
+    and status.volume == book.network.volume_to_clear(pipe)
+}
+
+// Whether each line is one of this logbook's outlets, as it stands, and no outlet has two.
+pub spec fn are_outlets_of(lines: [Status], book: Logbook, today: Day) -> Bool {
+  lines.all_distinct(line => line.id) and every line in lines {
+    book.network.pipes.get(line.id) is some(pipe) and describes(line, book, pipe, today)
+  }
+}
+
 // It's none for a pipe that doesn't end in an outlet.
 pub fn of(book: Logbook, pipe: Pipe, today: Day) -> Status? {
   claim (result is none) == (pipe.details.outlet is none)
-  claim if result is some(status) {
-    status.id == pipe.id
-      and pipe.details.outlet == status.outlet
-      and status.closure == book.history(pipe.id).closure
-      and status.due == book.due(pipe, status.outlet, today)
-      and status.volume == book.network.volume_to_clear(pipe)
-  }
+  claim if result is some(status) { describes(status, book, pipe, today) }
 
   outlet = try pipe.details.outlet
   last_flush = book.last_flush(pipe, today)
@@ -64,6 +75,11 @@ fn latest_after(runs: [Run], after: Day?, today: Day) -> Run? {
 
 // Every outlet, in walking order.
 pub fn all(book: Logbook, today: Day) -> List<Status> {
+  claim are_outlets_of(result, book, today)
+  claim every id, pipe in book.network.pipes {
+    pipe.details.outlet is none or any status in result { status.id == id }
+  }
+
   claim every _, pipe in book.network.pipes {
     if of(book, pipe, today) returns some(status) { result.has(status) }
   }
@@ -72,6 +88,8 @@ pub fn all(book: Logbook, today: Day) -> List<Status> {
 }
 
 pub fn overdue(book: Logbook, today: Day) -> List<Status> {
+  claim are_outlets_of(result, book, today)
+
   // An outlet that's marked as inaccessible is listed, whatever has been logged for it.
   claim every id, pipe in book.network.pipes {
     if pipe.details.outlet is not none and book.history(id).closure is not none {
