@@ -7,10 +7,18 @@ import ./network { Day, Id, Outlet, Pipe }
 // or today if it's still waiting.
 pub data Gap { due: Int, end: Int, is_open: Bool }
 
-pub fn Gap.days_late(self) -> Int { @end - @due }
+pub fn Gap.days_late(self) -> Int {
+  claim @due + result == @end
+
+  @end - @due
+}
 
 // Each further interval that goes by without a flush is one more that's missed.
-pub fn Gap.intervals(self, interval: Interval) -> Int { @days_late().ceil_div(interval) }
+pub fn Gap.intervals(self, interval: Interval) -> Int {
+  claim @due + (result - 1) * interval < @end <= @due + result * interval
+
+  @days_late().ceil_div(interval)
+}
 
 // Whether an outlet that was flushed on these days was past its date when `day` began.
 spec fn is_late(flushes: [Day], added: Day, interval: Interval, day: Int) -> Bool {
@@ -22,6 +30,22 @@ spec fn is_recorded(found: [Gap], day: Int) -> Bool {
   any gap in found { gap.due < day <= gap.end }
 }
 
+// Whether a gap is one whole spell of late days. It began with the outlet in time, and either
+// ended with a flush, or is open and runs up to today.
+spec fn is_whole(gap: Gap, flushes: [Day], added: Day, interval: Interval, today: Day) -> Bool {
+  gap.due < gap.end <= today
+    and not is_late(flushes, added, interval, gap.due)
+    and gap.is_open == (every flush in flushes { flush != gap.end })
+    and (gap.end == today or not gap.is_open)
+}
+
+// Oldest first, with at least a day in time between each and the next.
+spec fn are_apart(found: [Gap]) -> Bool {
+  every j in 0..found.size {
+    every i in 0..j { found[i].end < found[j].due }
+  }
+}
+
 // The gaps of one outlet, oldest first.
 pub fn gaps(book: Logbook, pipe: Pipe, outlet: Outlet, today: Day) -> List<Gap> {
   // The record has every day on which the outlet was late, and no other.
@@ -30,6 +54,12 @@ pub fn gaps(book: Logbook, pipe: Pipe, outlet: Outlet, today: Day) -> List<Gap> 
       is_recorded(result, day)
         == (day <= today and is_late(flushes, outlet.added, book.interval, day))
     }
+  }
+
+  // No two overlap, and none is split in two.
+  claim are_apart(result)
+  claim if flush_days(book, pipe, today) returns flushes {
+    every gap in result { is_whole(gap, flushes, outlet.added, book.interval, today) }
   }
 
   gaps_between(flush_days(book, pipe, today), outlet.added, book.interval, today)
@@ -58,12 +88,20 @@ fn gaps_between(flushes: [Day], added: Day, interval: Interval, today: Day) -> L
     is_recorded(result, day) == (day <= today and is_late(flushes, added, interval, day))
   }
 
+  claim are_apart(result)
+  claim every gap in result { is_whole(gap, flushes, added, interval, today) }
+
   var found = List<Gap>(), due: Int = added
   for i, flush in flushes {
     invariant due == if i == 0 { added } else { flushes[i - 1] + interval }
     invariant every day: Int {
       is_recorded(found, day)
         == (i > 0 and day <= flushes[i - 1] and is_late(flushes, added, interval, day))
+    }
+
+    invariant are_apart(found)
+    invariant every gap in found {
+      gap.end < due and is_whole(gap, flushes, added, interval, today)
     }
 
     if flush > due { found.push(Gap { due, end: flush, is_open: false }) }
