@@ -30,8 +30,7 @@ spec fn is_recorded(found: [Gap], day: Int) -> Bool {
   any gap in found { gap.due < day <= gap.end }
 }
 
-// Whether a gap is one whole spell of late days. It began with the outlet in time, and either
-// ended with a flush, or is open and runs up to today.
+// Whether a gap begins and ends where `is_spell` asks, going by the days of the flushes.
 spec fn is_whole(gap: Gap, flushes: [Day], added: Day, interval: Interval, today: Day) -> Bool {
   gap.due < gap.end <= today
     and not is_late(flushes, added, interval, gap.due)
@@ -46,23 +45,61 @@ spec fn are_apart(found: [Gap]) -> Bool {
   }
 }
 
+// Whether a run drew fresh water all the way to its outlet.
+spec fn is_full(run: Run, book: Logbook, pipe: Pipe) -> Bool {
+  run.volume() >= book.network.volume_to_clear(pipe)
+}
+
+// Whether an outlet was past its date when `day` began, going by its runs.
+spec fn was_late(book: Logbook, pipe: Pipe, outlet: Outlet, day: Int) -> Bool {
+  runs = book.history(pipe.id).runs
+  if every run in runs { run.day >= day or not is_full(run, book, pipe) } {
+    return outlet.added < day
+  }
+
+  every run in runs {
+    run.day >= day or not is_full(run, book, pipe) or run.day + book.interval < day
+  }
+}
+
+// Whether a gap is one whole spell of late days. It began with the outlet in time, and either
+// ended with a flush, or is open and runs up to today.
+spec fn is_spell(gap: Gap, book: Logbook, pipe: Pipe, outlet: Outlet, today: Day) -> Bool {
+  gap.due < gap.end <= today
+    and not was_late(book, pipe, outlet, gap.due)
+    and (every day: Int {
+      if gap.due < day <= gap.end { was_late(book, pipe, outlet, day) }
+    })
+    and gap.is_open == (every run in book.history(pipe.id).runs {
+      run.day != gap.end or not is_full(run, book, pipe)
+    })
+    and (gap.end == today or not gap.is_open)
+}
+
 // The gaps of one outlet, oldest first.
 pub fn gaps(book: Logbook, pipe: Pipe, outlet: Outlet, today: Day) -> List<Gap> {
   // The record has every day on which the outlet was late, and no other.
-  claim if flush_days(book, pipe, today) returns flushes {
-    every day: Int {
-      is_recorded(result, day)
-        == (day <= today and is_late(flushes, outlet.added, book.interval, day))
-    }
+  claim every day: Int {
+    is_recorded(result, day) == (day <= today and was_late(book, pipe, outlet, day))
   }
 
   // No two overlap, and none is split in two.
-  claim are_apart(result)
-  claim if flush_days(book, pipe, today) returns flushes {
-    every gap in result { is_whole(gap, flushes, outlet.added, book.interval, today) }
+  claim are_apart(result) and every gap in result { is_spell(gap, book, pipe, outlet, today) }
+
+  // The record and the round agree: a gap is open just when the outlet is past its date.
+  claim (any gap in result { gap.is_open }) == (book.due(pipe, outlet, today) < today)
+  claim every gap in result {
+    if gap.is_open { gap.due == book.due(pipe, outlet, today) }
   }
 
-  gaps_between(flush_days(book, pipe, today), outlet.added, book.interval, today)
+  flushes = flush_days(book, pipe, today)
+  prove every day: Int {
+    if day <= today {
+      is_late(flushes, outlet.added, book.interval, day) == was_late(book, pipe, outlet, day)
+    }
+  }
+
+  gaps_between(flushes, outlet.added, book.interval, today)
 }
 
 // The days on which a run cleared the outlet, in order.
@@ -115,20 +152,104 @@ fn gaps_between(flushes: [Day], added: Day, interval: Interval, today: Day) -> L
 // A gap, with what the log can say about why it happened.
 pub data Lapse { id: Id, name: Text, gap: Gap, short_runs: Int, closures: List<Closure> }
 
-// Every lapse that was still going on `since` or later, with the newest first.
-pub fn lapses(book: Logbook, since: Int, today: Day) -> List<Lapse> {
-  var found = List<Lapse>()
-  for pipe in book.network.in_order() {
-    outlet = pipe.details.outlet else continue
-    for gap in gaps(book, pipe, outlet, today) {
-      if gap.end >= since { found.push(explain(book, pipe, gap)) }
+spec fn is_true(lapse: Lapse, book: Logbook, today: Day) -> Bool {
+  book.network.pipes.get(lapse.id) is some(pipe)
+    and pipe.details.outlet is some(outlet)
+    and lapse.name == pipe.details.name
+    and is_spell(lapse.gap, book, pipe, outlet, today)
+}
+
+spec fn is_covered(found: [Lapse], book: Logbook, pipe: Pipe, since: Int, today: Day) -> Bool {
+  outlet = pipe.details.outlet else return true
+  every day: Int {
+    if since <= day <= today and was_late(book, pipe, outlet, day) {
+      any lapse in found { lapse.id == pipe.id and lapse.gap.due < day <= lapse.gap.end }
     }
   }
+}
 
-  found.sorted_by(lapse => -lapse.gap.due)
+spec fn are_separate(found: [Lapse]) -> Bool {
+  every j in 0..found.size {
+    every i in 0..j {
+      found[i].id != found[j].id
+        or found[i].gap.end < found[j].gap.due
+        or found[j].gap.end < found[i].gap.due
+    }
+  }
+}
+
+// Every lapse that was still going on `since` or later, with the newest first.
+pub fn lapses(book: Logbook, since: Int, today: Day) -> List<Lapse> {
+  // Each is one whole spell of late days, at an outlet of this logbook.
+  claim every lapse in result { is_true(lapse, book, today) and lapse.gap.end >= since }
+
+  // No late day in the period is left off, and none is counted twice.
+  claim every _, pipe in book.network.pipes { is_covered(result, book, pipe, since, today) }
+  claim are_separate(result)
+  claim every i in 1..result.size { result[i - 1].gap.due >= result[i].gap.due }
+
+  pipes = book.network.in_order()
+  var found = List<Lapse>()
+  for at, pipe in pipes {
+    invariant are_separate(found)
+    invariant every lapse in found { is_true(lapse, book, today) and lapse.gap.end >= since }
+    invariant every lapse in found {
+      every k in at..pipes.size { pipes[k].id != lapse.id }
+    }
+
+    invariant every k in 0..at { is_covered(found, book, pipes[k], since, today) }
+
+    own = lapses_at(book, pipe, since, today)
+    proof joining(found, own, book, since, today)
+    found.append(own)
+  }
+
+  spec unsorted = found
+  found.sort_by(lapse => -lapse.gap.due)
+  proof reordering(unsorted, found, book, since, today)
+  found
+}
+
+fn lapses_at(book: Logbook, pipe: Pipe, since: Int, today: Day) -> List<Lapse> {
+  proved require book.network.pipes.get(pipe.id) == pipe
+  claim every lapse in result {
+    lapse.id == pipe.id and is_true(lapse, book, today) and lapse.gap.end >= since
+  }
+
+  claim is_covered(result, book, pipe, since, today)
+  claim are_separate(result)
+
+  outlet = pipe.details.outlet else return []
+  gaps(book, pipe, outlet, today)
+    .filter(gap => gap.end >= since)
+    .map(gap => explain(book, pipe, gap))
+}
+
+proof fn joining(a: [Lapse], b: [Lapse], book: Logbook, since: Int, today: Day) {
+  require are_separate(a) and are_separate(b)
+  require every x in a {
+    every y in b { x.id != y.id }
+  }
+
+  claim are_separate(a + b)
+  claim every pipe: Pipe {
+    if is_covered(a, book, pipe, since, today) or is_covered(b, book, pipe, since, today) {
+      is_covered(a + b, book, pipe, since, today)
+    }
+  }
+}
+
+proof fn reordering(a: [Lapse], b: [Lapse], book: Logbook, since: Int, today: Day) {
+  require is_permutation(a, b) and are_separate(a)
+  claim are_separate(b)
+  claim every pipe: Pipe {
+    if is_covered(a, book, pipe, since, today) { is_covered(b, book, pipe, since, today) }
+  }
 }
 
 fn explain(book: Logbook, pipe: Pipe, gap: Gap) -> Lapse {
+  claim result.id == pipe.id and result.name == pipe.details.name and result.gap == gap
+
   past = book.history(pipe.id)
   needed = book.network.volume_to_clear(pipe)
 

@@ -24,6 +24,15 @@ test "runs may be out of order, on the same day, in the future or older than the
   ]
 }
 
+test "each of an outlet's lapses is listed, even with just a day in time between them" {
+  var book = small_logbook(added: 10)
+  book.set_building("Annex", 1)
+  for day in [11, 13, 15, 15, 17] { book.log_run(sink, day, 63, "") }
+  found = lapses(book, 0, 19).filter(lapse => lapse.id == sink).map(lapse => lapse.gap)
+  expect found.map(gap => (gap.due, gap.end, gap.is_open))
+    == [(18, 19, true), (16, 17, false), (14, 15, false), (12, 13, false), (10, 11, false)]
+}
+
 test "a long gap misses several intervals" {
   expect [1, 7, 8, 14, 15].map(late => Gap { due: 0, end: late, is_open: true }.intervals(7))
     == [1, 1, 2, 2, 3]
