@@ -5,7 +5,11 @@ import ./network { Day }
 // A run keeps the flow that its outlet had then, so a later change can't make it look longer.
 pub data Run { key id: Int, day: Day, seconds: Seconds, flow: Flow, by: Text = "" }
 
-pub fn Run.volume(self) -> Int { measures.volume_drawn(@flow, @seconds) }
+pub fn Run.volume(self) -> Int {
+  claim result * 60 <= @flow.units * 100 * @seconds < (result + 1) * 60
+
+  measures.volume_drawn(@flow, @seconds)
+}
 
 pub data Closure { since: Day, reason: Text }
 pub data PastClosure { closure: Closure, reopened: Day }

@@ -79,11 +79,23 @@ pub fn Logbook.history(self, id: Id) -> read History { @histories.get(id) else n
 
 // The latest day, up to `today`, on which a run drew fresh water all the way to this outlet.
 pub fn Logbook.last_flush(self, pipe: Pipe, today: Day) -> Day? {
+  spec runs = @history(pipe.id).runs
+  spec needed = @network.volume_to_clear(pipe)
+  claim every run in runs {
+    if run.day <= today and run.volume() >= needed { result is some(day) and run.day <= day }
+  }
+
+  claim if result is some(day) {
+    day <= today and any run in runs { run.day == day and run.volume() >= needed }
+  }
+
   history.last_flush(@history(pipe.id).runs, @network.volume_to_clear(pipe), today)
 }
 
 // The last day on which this outlet can be flushed in time, as things stand on `today`.
 pub fn Logbook.due(self, pipe: Pipe, outlet: Outlet, today: Day) -> Int {
+  claim result == if @last_flush(pipe, today) is some(day) { day + @interval } else { outlet.added }
+
   flushed = @last_flush(pipe, today) else return outlet.added
   flushed + @interval
 }

@@ -34,7 +34,14 @@ pub fn Pipe.path(self) -> List<Id> { @upstream + [@id] }
 // Whether water that leaves the end of this pipe has passed through `other`.
 pub fn Pipe.draws_through(self, other: Id) -> Bool { other == @id or @upstream.has(other) }
 
-pub fn Pipe.capacity(self) -> Int { measures.capacity(@details.length, @details.bore) }
+pub fn Pipe.capacity(self) -> Int {
+  // It's this pipe's own cylinder, rounded up.
+  spec size = @details.bore * @details.bore * @details.length.units
+  claim result * 40 * 100_000_000 >= 314_159_266 * size
+  claim result > 0 and (result - 1) * 40 * 1_000_000 < 3_141_593 * size
+
+  measures.capacity(@details.length, @details.bore)
+}
 
 pub type Refusal = no_such_pipe | ends_in_outlet | feeds_itself | changes_kind
 
@@ -87,8 +94,30 @@ pub fn Network.volume_to_clear(self, pipe: Pipe) -> Int {
   @volume_before(pipe) + pipe.capacity()
 }
 
+// The other claims go by `draws_through` and by these volumes. This ties them to what a person
+// described, which is just the pipe that each one is fed from.
+pub proof fn paths_follow_feeders(network: Network, id: Id, other: Id) {
+  require network.pipes.has(id)
+
+  spec pipe = network.pipes[id]
+  claim if pipe.parent() is some(parent) {
+    network.pipes.get(parent) is some(feeder)
+      and feeder.details.outlet is none
+      and feeder.upstream.size < pipe.upstream.size
+      and pipe.draws_through(other) == (other == id or feeder.draws_through(other))
+      and if network.volume_before(pipe) returns before {
+        if network.volume_to_clear(feeder) returns fed { before == fed }
+      }
+  } else {
+    pipe.draws_through(other) == (other == id) and network.volume_before(pipe) == 0
+  }
+}
+
 // The pipe in which a run's fresh water ends, or none if it gets all the way to the end of `end`.
 pub fn Network.stops_in(self, end: Pipe, drawn: Int) -> Pipe? {
+  // The form never says "Long enough" of a run that won't count.
+  claim if @pipes.get(end.id) == end and result is none { drawn >= @volume_to_clear(end) }
+
   end.path().map(id => @pipes[id]).first_where(pipe => drawn < @volume_to_clear(pipe))
 }
 

@@ -71,11 +71,12 @@ pub fn plan(book: Logbook, today: Day) -> Round {
   reachable = outlets.filter(outlet => outlet.closure is none)
   ahead = days_ahead(book.interval)
   day = next_day(reachable, today, ahead)
-  Round {
-    day,
-    stops: reachable.filter(outlet => outlet.due <= day + ahead),
-    blocked: outlets.filter(outlet => outlet.closure is not none),
-  }
+  stops = reachable.filter(outlet => outlet.due <= day + ahead)
+
+  // These two steps keep the search for the first claims short.
+  prove reachable.all_distinct(outlet => outlet.id) and stops.all_distinct(outlet => outlet.id)
+  prove every stop in stops { outlets.has(stop) }
+  Round { day, stops, blocked: outlets.filter(outlet => outlet.closure is not none) }
 }
 
 // A round that was begun today stays today's until the last of its stops is done.

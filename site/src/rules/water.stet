@@ -15,7 +15,8 @@ pub fn stretches(book: Logbook, pipe: Pipe, today: Day) -> List<Stretch> {
   claim every stretch in result {
     if stretch.refreshed is some(day) {
       day <= today and any id, end in book.network.pipes {
-        end.draws_through(pipe.id)
+        end.details.outlet is not none
+          and end.draws_through(pipe.id)
           and any run in book.history(id).runs { run.day == day and run.volume() >= stretch.to }
       }
     }
@@ -33,6 +34,15 @@ pub fn stretches(book: Logbook, pipe: Pipe, today: Day) -> List<Stretch> {
   }
 
   claim covers(result, book.network.volume_before(pipe), book.network.volume_to_clear(pipe))
+
+  // A dead leg never looks refreshed, and the water at a tap is never newer than its last flush.
+  claim if book.network.is_dead_leg(pipe.id) {
+    every stretch in result { stretch.refreshed is none }
+  }
+
+  claim if book.network.pipes.get(pipe.id) == pipe and pipe.details.outlet is not none {
+    result.last() is some(at_tap) and at_tap.refreshed == book.last_flush(pipe, today)
+  }
 
   start = book.network.volume_before(pipe)
   divide(runs_through(book, pipe, today), start, start + pipe.capacity())
