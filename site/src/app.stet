@@ -5,16 +5,25 @@ import router
 import site
 import widgets/dialog
 import widgets/toasts
+import ./rules/logbook { Logbook }
 import ./store
+import ./views/access
 import ./views/overview { Overview }
 import ./views/pipe_dialog { PipeDialog }
 import ./views/pipework { Pipework }
 import ./views/record { Record }
 import ./views/run_log { RunLog }
-import ./views/settings { Notices, SettingsDialog, show_settings }
+import ./views/settings { Notices, may_replace, SettingsDialog, show_settings }
 
 // The screens differ only in their query, so any host can serve the page from any folder.
 const config = site.Config { base: "./" }
+
+// A logbook's claims say what each of its methods may change. These say when the page calls the
+// ones that take something off the overdue list or the record.
+claim never uses Logbook.mark_accessible except [access.Reopen]
+claim never uses Logbook.delete_run except [run_log.Delete]
+claim before Logbook.remove_pipe(_, _) { dialog.confirm returned true }
+claim before store.replace_book(_, _) { may_replace returned true }
 
 table Screen | label: Str {
   round      | "Round"

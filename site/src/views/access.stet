@@ -28,7 +28,7 @@ pub view BlockedList(outlets: [Status]) {
   </section>
 }
 
-view Reopen(outlet: Status) {
+pub view Reopen(outlet: Status) {
   <button
     type="button"
     class="small"

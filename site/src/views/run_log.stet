@@ -103,7 +103,7 @@ view Cell(entry: Entry, field: Str) {
 }
 
 // The next row moves up under the pointer, so a double click has to count as one.
-view Delete(entry: Entry) {
+pub view Delete(entry: Entry) {
   <button
     class="ghost icon small"
     aria-label="Delete the run at {entry.outlet} on {locale.date(entry.day)}"

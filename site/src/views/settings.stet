@@ -122,7 +122,9 @@ fn refuse_backup() {
 }
 
 // Nothing is asked if only the untouched sample would be lost.
-fn may_replace(question: Str) -> Bool {
+pub fn may_replace(question: Str) -> Bool {
+  claim if result { old store.is_untouched or dialog.confirm returned true }
+
   if store.is_untouched { return true }
   detail = "This replaces {store.book.building} and its {store.book.run_count().with_noun("run", "runs")}. Download a backup first if you may need them."
   await dialog.confirm(question, detail: detail, accept: "Replace it", is_destructive: true)
