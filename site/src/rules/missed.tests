@@ -50,6 +50,14 @@ test "a lapse says which short runs and closures fell in it" {
     == [("Sink", 1, [Closure { since: 8, reason: "Locked" }])]
 }
 
+test "a short run is noted only on the lapse that it could have prevented or ended" {
+  var book = small_logbook()
+  for day in [0, 10, 20] { book.log_run(sink, day, 63, "") }
+  for day in [1, 10, 11, 15, 20, 21] { book.log_run(sink, day, 62, "") }
+  found = lapses(book, 0, 22).filter(lapse => lapse.id == sink)
+  expect found.map(lapse => (lapse.gap.end, lapse.short_runs)) == [(20, 3), (10, 2)]
+}
+
 test "a period has the lapses that reach into it" {
   var book = small_logbook()
   for id in [shower, basin] { book.log_run(id, 5, 200, "") }

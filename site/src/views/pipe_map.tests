@@ -31,6 +31,17 @@ test "pointing at an outlet fades every pipe that's off its path" {
   expect tab.count(css(".faded")) == 0
 }
 
+test "the colors follow the interval" {
+  var book = flushed([7, 4, 3])
+  book.set_building("Annex", 3)
+  tab = open_with(book)
+  expect [shower, basin, sink].map(id => colors(tab, id))
+    == [["very_stale"], ["stale"], ["nearly_stale"]]
+  expect [shower, basin, sink].map(
+    id => tab.attribute(css("[data-pipe='{id}']"), "data-age") else ""
+  ) == ["very_stale", "stale", "nearly_stale"]
+}
+
 test "the legend follows the interval" {
   expect open_with(flushed([1, 1, 1])).texts(css(".legend li"))
     == ["0–2 days", "3–4 days", "5–7 days", "8–14 days", "Over 14 days", "Never refreshed"]

@@ -59,6 +59,15 @@ test "a measured flow is kept when the kind changes" {
   expect tab.value("Flow (L/min)") == "6.0"
 }
 
+test "a new flow changes the planned time, but not what past runs drew" {
+  tab = open_with(flushed([9, 1, 1]), address: address)
+  open_pipe(tab, shower)
+  tab.type("Flow (L/min)", "2")
+  tab.click("Save")
+  tab.click("Round")
+  expect tab.texts(css(".stop")) == ["Shower 2 days overdue 4 min 45 s"]
+}
+
 test "a longer main makes past runs too short, and Undo puts the form back" {
   tab = open_with(flushed([1, 1, 1]), address: address)
   open_pipe(tab, main_pipe)

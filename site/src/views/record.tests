@@ -1,6 +1,6 @@
 import test_tabs { BoundingBox, BrowserTab, css }
 import ../helpers { flushed, open_with, today }
-import ../rules/fixtures { basin, shower, sink }
+import ../rules/fixtures { basin, shower, sink, small_logbook }
 import ../rules/logbook { Logbook }
 
 with test_tabs
@@ -16,9 +16,13 @@ fn troubled() -> Logbook {
   book
 }
 
+fn rows(tab: BrowserTab) -> List<Text> {
+  tab.texts(css("tbody td")).chunks(6).map(cells => cells.join("|"))
+}
+
 test "the record lists each lapse, with what's known about it" {
   tab = open_with(troubled(), address: address)
-  expect tab.texts(css("tbody td")).chunks(6).map(cells => cells.join("|")) == [
+  expect rows(tab) == [
     "Sink|Feb 27, 2027|Not yet|2|1|1 run was too short",
     "Basin|Feb 20, 2027|Not yet|9|2|Access lost on Feb 19: Locked",
     "Shower|Jan 17, 2027|Jan 20, 2027|3|1|",
@@ -76,6 +80,44 @@ test "an outlet with two lapses is counted once, and an old lapse starts at the 
   line = tab.bounding_box(css("[data-outlet='{shower}']"))
   expect tab.bounding_boxes(css(".line .late")).all(box => box.x >= line.x)
   expect days_ago(tab, shower, ".late") == [(13, 0), (27, 20)]
+}
+
+test "missed intervals are counted by the building's own interval" {
+  var book = flushed([10, 3, 4])
+  book.set_building("Annex", 3)
+  tab = open_with(book, address: address)
+  expect tab.texts(css("hgroup p"))
+    == ["Annex · Dec 8, 2026 to Mar 1, 2027 · each outlet to be flushed every 3 days"]
+  expect rows(tab) == ["Sink|Feb 28, 2027|Not yet|1|1|", "Shower|Feb 22, 2027|Not yet|7|3|"]
+  expect tab.texts(css(".totals dd")) == ["4", "2", "7 days", "2"]
+}
+
+test "an inaccessible outlet is overdue on the record before it has missed an interval" {
+  var book = flushed([1, 1, 1])
+  book.mark_inaccessible(basin, today, "Locked")
+  tab = open_with(book, address: address)
+  expect tab.texts(css(".no-access li"))
+    == ["Basin, last flushed yesterday. Access lost today: Locked"]
+  expect tab.texts(css(".totals dd")) == ["0", "0", "0 days", "1"]
+}
+
+test "opening an outlet again leaves the reason for its lapse on the record" {
+  var book = flushed([1, 9, 1])
+  book.mark_inaccessible(basin, today - 1, "Locked")
+  tab = open_with(book)
+  tab.click("Basin is open again")
+  tab.click("Record")
+  expect rows(tab) == ["Basin|Feb 27, 2027|Not yet|2|1|Access lost yesterday: Locked"]
+}
+
+test "the whole log begins when an outlet was added, if that's before any run" {
+  var book = small_logbook(added: today - 400)
+  book.log_run(sink, today - 1, 100, "")
+  tab = open_with(book, address: address)
+  tab.type("Period", "The whole log")
+  expect tab.has_text(css("hgroup p"), "Jan 25, 2026 to Mar 1, 2027")
+  tab.type("Period", "Last 12 months")
+  expect tab.has_text(css("hgroup p"), "Mar 2, 2026 to Mar 1, 2027")
 }
 
 test "a clean record says so" {

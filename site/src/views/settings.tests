@@ -16,6 +16,16 @@ test "someone leaves the sample, and starts their own building" {
   expect tab.texts(css("h1")) == ["Mill Street"] and tab.is_visible("Describe the pipework")
 }
 
+test "a new building has the interval that was given for it" {
+  tab = open_tab("/")
+  tab.click("Start your own")
+  tab.type("Building", "Mill Street")
+  tab.type("Days between flushes", "3")
+  tab.click("Start")
+  tab.click("Settings")
+  expect tab.value("Days between flushes") == "3"
+}
+
 test "a real log isn't replaced without a yes" {
   tab = open_with(flushed([1, 1, 1]))
   tab.click("Settings")
