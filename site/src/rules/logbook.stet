@@ -8,8 +8,9 @@ part saving
 
 pub type Interval = Int where 1 <= it <= 90, "Give a whole number from 1 to 90 days."
 
-// Only the methods in this file can change a logbook. A claim on `every method` also holds for any
-// that's added later, and the methods that it excepts have narrower claims of their own.
+// Only its methods can change a logbook. A claim on `every method` also holds for any that's added
+// later. What the excepted ones may do is claimed on them, or on the Network methods that they
+// call.
 pub type Logbook {
   pub readonly building: Text = "",
   pub readonly interval: Interval = 7,

@@ -99,6 +99,8 @@ pub fn gaps(book: Logbook, pipe: Pipe, outlet: Outlet, today: Day) -> List<Gap> 
     }
   }
 
+  // The due date comes from the last of the same flushes.
+  prove book.last_flush(pipe, today) == flushes.last()
   gaps_between(flushes, outlet.added, book.interval, today)
 }
 
@@ -127,6 +129,11 @@ fn gaps_between(flushes: [Day], added: Day, interval: Interval, today: Day) -> L
 
   claim are_apart(result)
   claim every gap in result { is_whole(gap, flushes, added, interval, today) }
+  claim every gap in result {
+    if gap.is_open {
+      gap.due == if flushes.last() is some(last) { last + interval } else { added }
+    }
+  }
 
   var found = List<Gap>(), due: Int = added
   for i, flush in flushes {
@@ -191,7 +198,6 @@ pub fn lapses(book: Logbook, since: Int, today: Day) -> List<Lapse> {
   pipes = book.network.in_order()
   var found = List<Lapse>()
   for at, pipe in pipes {
-    invariant are_separate(found)
     invariant every lapse in found { is_true(lapse, book, today) and lapse.gap.end >= since }
     invariant every lapse in found {
       every k in at..pipes.size { pipes[k].id != lapse.id }

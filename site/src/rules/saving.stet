@@ -86,13 +86,9 @@ fn last_places(histories: Map<Id, History>) -> Map<Int, (Id, Int)> {
   var places = Map<Int, (Id, Int)>()
   for id, past in histories {
     invariant has_true_places(places, histories)
-    invariant every other, done in histories {
-      _rest.has(other) or every run in done.runs { places.has(run.id) }
-    }
 
     spec earlier = places
     for i, run in past.runs {
-      invariant has_true_places(places, histories)
       invariant every number, _ in earlier { places.has(number) }
       invariant every j in 0..i { places.has(past.runs[j].id) }
 
@@ -116,11 +112,6 @@ fn renumber(edit histories: Map<Id, History>) -> Int {
 
   var renumbered = Map<Id, History>(), next = 1
   for id, past in histories {
-    invariant are_numbered(renumbered, next)
-    invariant every other: Id {
-      renumbered.has(other) == (histories.has(other) and not _rest.has(other))
-    }
-
     runs = List.filled_by(past.runs.size, i => Run { ..past.runs[i], id: next + i })
     renumbered[id] = History { ..past, runs }
     next += past.runs.size

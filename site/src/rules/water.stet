@@ -44,8 +44,15 @@ pub fn stretches(book: Logbook, pipe: Pipe, today: Day) -> List<Stretch> {
     result.last() is some(at_tap) and at_tap.refreshed == book.last_flush(pipe, today)
   }
 
+  runs = runs_through(book, pipe, today)
+
+  // Nothing branches off an outlet, so only its own runs go through its pipe.
+  prove if book.network.pipes.get(pipe.id) == pipe and pipe.details.outlet is not none {
+    every run in runs { book.history(pipe.id).runs.has(run) }
+  }
+
   start = book.network.volume_before(pipe)
-  divide(runs_through(book, pipe, today), start, start + pipe.capacity())
+  divide(runs, start, start + pipe.capacity())
 }
 
 // Whether the stretches join up, with no gap or overlap, from `start` to `end`.
