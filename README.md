@@ -27,26 +27,39 @@ The rules are in site/src/rules/, which has no page in it. These are proved for 
 
 | Rule | Where |
 |-|-|
-| **Running a tap refreshes only its own path.** A stretch of pipe is dated by the newest run that went through that pipe and drew enough to reach it, and by nothing else. | water.stet |
+| **Running a tap refreshes only its own path.** A stretch of pipe is dated by the newest run of an outlet that it leads to which drew enough to reach it, and by nothing else. A dead leg never looks refreshed, and the water at a tap is dated by its last flush. | water.stet |
 | **A short run never moves a due date.** A full one gives its outlet a whole interval. Neither touches another outlet's history. | logbook.stet |
-| **An inaccessible outlet is listed as overdue,** and no run lifts its mark. The only other outlets on that list are those past their dates, and all of those are on it. | status.stet, logbook.stet |
-| The round is no later than the first reachable outlet's due date, or is today if that has passed. It has every reachable outlet that's due by then, and each time that it lists is long enough to count. | round.stet |
-| An outlet's lapses cover every day on which it was late, and no other. | missed.stet |
+| **An inaccessible outlet is listed as overdue.** The only other outlets on that list are those past their dates, and all of those are on it. | status.stet |
+| **A mark of no access stays until that very outlet is opened again,** or is removed by itself or with a pipe that feeds it. No other change to the log lifts it. | logbook.stet |
+| No change to the log moves the day on which an outlet was added, or turns it into a plain pipe. An outlet's runs change only when one is logged or deleted there, or the outlet is removed. | logbook.stet |
+| Only outlets have runs or marks, and no two runs share a number. The check on a backup passes just when both hold, with every number from 1 to below the next to be given out. | logbook.stet, saving.stet |
+| The round is no later than the first reachable outlet's due date, or is today if that has passed. It has every reachable outlet that's due by then, and each time that it lists is long enough to count. Every inaccessible outlet is listed beside it, and none is a stop. | round.stet |
+| Each line in the list of outlets, the overdue list and the round is an outlet of this log, with its own name, date and mark, and is listed once. | status.stet, round.stet |
+| The record's lapses cover every day of the period on which an outlet was late. Each is one whole spell of late days at a real outlet, so none overlap or are split. A lapse is open until a flush ends it, and counts one missed interval for each that it lasts, or part of one. | missed.stet |
 | A pipe's capacity is never underestimated, and a volume drawn is never overestimated, from the sizes and flows that were given. | measures.stet |
 | After any adding, moving or removing, every path leads back to the supply, and nothing branches off an outlet. | network.stet, rejoin.stet |
 
-All the rest is only tested. That includes what the screens draw and print, the record's period, totals and notes, the order of the round, the stopwatch, today's date, saving, backups and Undo. A test also compares the ages with a model that moves the water a milliliter at a time, to check that none is called fresher than it would be.
+The claims in site/src/app.stet cover every handler on the page, and rest on Stet's experimental model of pages. Only the Open again button asks the log to lift a mark, and only the Delete button asks it to delete a run. A pipe is removed only after a yes, and so is a log that's in use replaced by a backup or a new building.
+
+**Where the proofs stop**
+- Undo, restoring a backup, starting a new building and another tab's save each put a whole log in this one's place. That log's marks and runs then apply, so undoing a mark lifts it.
+- The rules are proved for what they're given. That a screen passes them the right outlet, day, time and interval, and draws their answers, is only tested.
+- A log is checked at run time whenever it's read from storage or a file. That the page refuses a backup which fails the check, and what it keeps of a saved log that fails it, are only tested.
+
+All the rest is only tested. That includes the record's period, totals and notes, the marks that the slider shows for earlier days, the order of the round, the stopwatch, today's date, saving and Undo. One test compares the ages with a model that moves the water a milliliter at a time, to check that none is called fresher than it would be. Another compares the overdue list and the record with a plain model, through any series of changes.
 
 ## What else it does
 - One interval covers the whole building, and is 7 days at first. Time is counted in whole local days, and a flush on the due date is in time.
-- An outlet that has never been flushed is due on the day that it was added.
+- An outlet that has never been flushed is due on the day that it was added, which editing it doesn't change.
 - A planned run is 20% longer than the least that would do, rounded up to 15 seconds.
 - A round also takes in the outlets that fall due within a third of the interval.
 - A lapse counts as one missed interval for each interval, or part of one, that it lasts.
 - The record is worked out afresh each time. Changing the interval, or resizing or moving a pipe, judges past runs again. A run keeps the flow that its outlet had when it was logged.
 - Removing an outlet removes its runs and lapses, after a warning.
 - A run can't be dated in the future or over ten years back, or be entered as a day or longer.
-- Pipes and outlets need names of their own. Loops, tanks and mixing of hot and cold aren't modeled.
+- A backup is refused if it has runs or a mark under anything but an outlet, or run numbers that clash. If an earlier version has already restored one, the saved log still opens. Those runs and marks are dropped, and clashing numbers are given out again.
+- The form asks for a name that no other pipe or outlet has, but a backup's names aren't compared.
+- Loops, tanks and mixing of hot and cold aren't modeled.
 - The last 20 changes can be undone, until the page is reloaded or another tab changes the log.
 
 ## Stet's parts
