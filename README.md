@@ -32,7 +32,7 @@ The rules are in site/src/rules/, which has no page in it. These are proved for 
 | **An inaccessible outlet is listed as overdue.** The only other outlets on that list are those past their dates, and all of those are on it. | status.stet |
 | **A mark of no access stays until that very outlet is opened again,** or is removed by itself or with a pipe that feeds it. No other change to the log lifts it. | logbook.stet |
 | No change to the log moves the day on which an outlet was added, or turns it into a plain pipe. An outlet's runs change only when one is logged or deleted there, or the outlet is removed. | logbook.stet |
-| Only outlets have runs or marks, and no two runs share a number. The check on a backup passes just when both hold, with every number from 1 to below the next to be given out. | logbook.stet, saving.stet |
+| Only outlets have runs or marks, and no two runs share a number. The check on a backup passes just when both hold, and each run has a number that has already been given out. | logbook.stet, saving.stet |
 | The round is no later than the first reachable outlet's due date, or is today if that has passed. It has every reachable outlet that's due by then, and each time that it lists is long enough to count. Every inaccessible outlet is listed beside it, and none is a stop. | round.stet |
 | Each line in the list of outlets, the overdue list and the round is an outlet of this log, with its own name, date and mark, and is listed once. | status.stet, round.stet |
 | The record's lapses cover every day of the period on which an outlet was late. Each is one whole spell of late days at a real outlet, so none overlap or are split. A lapse is open until a flush ends it, and counts one missed interval for each that it lasts, or part of one. | missed.stet |
