@@ -22,6 +22,11 @@ pub fn open_with(book: Logbook, address: Str = "/") -> BrowserTab {
   tab
 }
 
+// What the next visit would find, whatever this tab shows.
+pub fn saved_log(tab: BrowserTab) -> Logbook {
+  json.decode<Logbook>(tab.stored(:unsent, "logbook") else "")
+}
+
 // The color of each stretch of a pipe on the map.
 pub fn colors(tab: BrowserTab, id: Id) -> List<Text> {
   stretch = "[data-pipe='{id}'] .water > span"

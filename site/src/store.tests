@@ -1,5 +1,6 @@
-import test_tabs { css, open_tab }
-import ./helpers { flushed, open_with }
+import test_tabs { BrowserTab, css, open_tab }
+import ./helpers { flushed, open_with, saved_log }
+import ./rules/fixtures { basin, shower }
 
 with test_tabs
 
@@ -13,4 +14,39 @@ test "Undo in a tab that couldn't save leaves another tab's run in the log" {
   first.click("Undo last change")
   second.reload()
   expect second.texts(css(".stop.done b")) == ["Basin"]
+}
+
+type Step = tick | tick_unsaved | undo | undo_unsaved | reload
+type Turn = Int where 0 <= it <= 1
+type Turns = List<(Turn, Step)> where it.size <= 8
+
+// The first tab only runs the shower, and the second only the basin. The sink keeps the round open.
+const own_outlet = [shower, basin]
+const own_tick = ["Ran Shower for 1 min 45 s", "Ran Basin for 3 min 15 s"]
+
+fn take_step(tab: BrowserTab, turn: Turn, step: Step) {
+  tab.set_storage_full(step is :tick_unsaved | :undo_unsaved)
+  match step {
+    :tick | :tick_unsaved => tab.click(own_tick[turn])
+    :undo | :undo_unsaved => if tab.is_enabled("Undo last change") { tab.click("Undo last change") }
+    :reload => tab.reload()
+  }
+
+  tab.set_storage_full(false)
+}
+
+test "nothing that one tab does changes the runs that another has saved" (turns: Turns) {
+  set_time_limit(2m)
+  tabs = [open_with(flushed([9, 9, 9])), open_tab("/")]
+
+  // Every series begins with a tick in each tab, so that both have something to lose.
+  first = each(Step.tick, Step.tick_unsaved)
+  var series: List<(Turn, Step)> = [(0, first), (1, :tick)]
+  series.extend(turns)
+  for (turn, step) in series {
+    other = own_outlet[1 - turn]
+    before = saved_log(tabs[turn])
+    take_step(tabs[turn], turn, step)
+    expect saved_log(tabs[turn]).history(other) == before.history(other)
+  }
 }
