@@ -119,7 +119,9 @@ pub fn undo_last() {
 fn take_back() {
   @slot.read_again()
   var earlier = copy @slot.value
-  if @steps.undo(edit earlier) { @slot.set(earlier) }
+
+  // After a failed save, this tab doesn't hear of other tabs' saves. `set` would erase them.
+  if @steps.undo(edit earlier) { @slot.change(it => it = copy earlier) }
 }
 
 // Going back past another tab's change would erase it.

@@ -1,3 +1,4 @@
+import random
 import test_tabs { BrowserTab, css, open_tab }
 import ./helpers { flushed, open_with, saved_log }
 import ./rules/fixtures { basin, shower }
@@ -16,9 +17,20 @@ test "Undo in a tab that couldn't save leaves another tab's run in the log" {
   expect second.texts(css(".stop.done b")) == ["Basin"]
 }
 
+test "Undo is saved once there's room again" {
+  tab = open_with(flushed([9, 9, 9]))
+  tab.set_storage_full(true)
+  tab.click("Ran Shower for 1 min 45 s")
+  tab.click("Ran Basin for 3 min 15 s")
+  tab.set_storage_full(false)
+  tab.click("Undo last change")
+  expect not tab.is_visible(css(".trouble"))
+  tab.reload()
+  expect tab.texts(css(".stop.done b")) == ["Shower"]
+}
+
 type Step = tick | tick_unsaved | undo | undo_unsaved | reload
 type Turn = Int where 0 <= it <= 1
-type Turns = List<(Turn, Step)> where it.size <= 8
 
 // The first tab only runs the shower, and the second only the basin. The sink keeps the round open.
 const own_outlet = [shower, basin]
@@ -35,14 +47,18 @@ fn take_step(tab: BrowserTab, turn: Turn, step: Step) {
   tab.set_storage_full(false)
 }
 
-test "nothing that one tab does changes the runs that another has saved" (turns: Turns) {
+test "nothing that one tab does changes the runs that another has saved" {
   set_time_limit(2m)
   tabs = [open_with(flushed([9, 9, 9])), open_tab("/")]
 
-  // Every series begins with a tick in each tab, so that both have something to lose.
-  first = each(Step.tick, Step.tick_unsaved)
-  var series: List<(Turn, Step)> = [(0, first), (1, :tick)]
-  series.extend(turns)
+  // A tick in each tab gives both something to lose. Each possible step follows, and six more.
+  (first, next, whose) = (each(Step.tick, Step.tick_unsaved), each(Step.all), Turn(each(0..2)))
+  var series: List<(Turn, Step)> = [(0, first), (1, :tick), (whose, next)]
+  var rng = random.new(100 * Int(first) + 10 * Int(next) + whose)
+  for _ in 0..6 {
+    series.push((Turn(rng.below(2)), Step.all[rng.below(Step.all.size)]))
+  }
+
   for (turn, step) in series {
     other = own_outlet[1 - turn]
     before = saved_log(tabs[turn])
