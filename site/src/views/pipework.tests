@@ -1,6 +1,6 @@
 import test_tabs { BrowserTab, css, open_tab, role }
 import ../helpers { flushed, open_pipe, open_with, standing, today }
-import ../rules/fixtures { main_pipe, shower, sink, small_logbook, wing }
+import ../rules/fixtures { main_pipe, shower, sink, small_logbook, stub, wing }
 import ../rules/logbook { Logbook }
 
 with test_tabs
@@ -144,4 +144,16 @@ test "a form closes when another tab removes what it's about" {
   second.click("Remove it")
   expect not first.is_visible(role(:dialog))
   expect third.is_visible("New outlet from the supply")
+}
+
+test "a yes to removing a bare pipe doesn't remove the outlets that were put on it meanwhile" {
+  set_time_limit(2m)
+  first = open_with(flushed([1, 1, 1]), address: address)
+  open_pipe(first, stub)
+  first.click("Remove")
+  second = open_tab(address)
+  open_pipe(second, wing)
+  second.type("Fed from", "Stub")
+  first.click("Remove it")
+  expect first.texts(css(".caption b")) == ["Sink", "Shower", "Basin"]
 }
