@@ -1,7 +1,8 @@
+import json
 import random
 import test_tabs { BrowserTab, css, open_tab }
-import ./helpers { flushed, open_with, saved_log }
-import ./rules/fixtures { basin, shower }
+import ./helpers { flushed, open_pipe, open_with, saved_log, today }
+import ./rules/fixtures { backup, basin, shower, sink, wing }
 
 with test_tabs
 
@@ -65,4 +66,76 @@ test "nothing that one tab does changes the runs that another has saved" {
     take_step(tabs[turn], turn, step)
     expect saved_log(tabs[turn]).history(other) == before.history(other)
   }
+}
+
+type Question = remove_pipe | restore | start_again
+
+// Leaves the question open, and returns the button that answers yes.
+fn ask(tab: BrowserTab, question: Question) -> Text {
+  match question {
+    :remove_pipe => {
+      tab.click("Pipework")
+      open_pipe(tab, wing)
+      tab.click("Remove")
+      return "Remove it"
+    }
+    :restore => {
+      tab.add_file("annex.json", "application/json", backup.bytes)
+      tab.click("Settings")
+      tab.type(css("input[type=file]"), "annex.json")
+    }
+    :start_again => {
+      tab.click("Settings")
+      tab.click("Start a new building")
+      tab.type("Building", "Mill Street")
+      tab.click("Start")
+    }
+  }
+
+  "Replace it"
+}
+
+type Meanwhile = run | mark | move | new_outlet | other_log
+
+fn changed(take log: Logbook, meanwhile: Meanwhile) -> Logbook {
+  match meanwhile {
+    :run => log.log_run(shower, today, 200, "Sam")
+    :mark => log.mark_inaccessible(basin, today, "Locked")
+    :move => log.move_pipe(sink, wing, none)
+    :new_outlet => _ = log.add_pipe(wing, fixtures.outlet("Tap", 1.0, :hose, 9.0))
+    :other_log => return json.decode<Logbook>(backup.replace("Annex", "Depot"))
+  }
+
+  log
+}
+
+test "a yes destroys nothing that was saved after its question was asked" {
+  set_time_limit(3m)
+  question = each(Question.all)
+  asked_about = flushed([1, 1, 1])
+  tab = open_with(asked_about)
+  for meanwhile in Meanwhile.all {
+    for is_heard in [true, false] {
+      yes = ask(tab, question)
+      newer = changed(asked_about, meanwhile)
+      tab.store(:unsent, "logbook", json.encode(newer), is_heard: is_heard)
+      tab.click(yes)
+      expect saved_log(tab) == newer
+      tab.store(:unsent, "logbook", json.encode(asked_about))
+      tab.reload()
+    }
+  }
+
+  // With nothing in between, it does go ahead.
+  tab.click(ask(tab, question))
+  expect saved_log(tab) != asked_about
+}
+
+test "leaving the sample doesn't replace a log that was saved a moment before" {
+  tab = open_tab("/")
+  tab.click("Start your own")
+  tab.type("Building", "Mill Street")
+  tab.store(:unsent, "logbook", backup, is_heard: false)
+  tab.click("Start")
+  expect saved_log(tab).building == "Annex"
 }
