@@ -23,7 +23,7 @@ const config = site.Config { base: "./" }
 claim never uses Logbook.mark_accessible except [access.Reopen]
 claim never uses Logbook.delete_run except [run_log.Delete]
 claim before Logbook.remove_pipe(_, _) { dialog.confirm returned true }
-claim before store.replace_book(_, _) { may_replace returned true }
+claim before store.replace_book(_, _, _) { may_replace returned true }
 
 table Screen | label: Str {
   round      | "Round"

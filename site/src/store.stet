@@ -77,19 +77,40 @@ pub fn move_pipe(pipe: Pipe, parent: Id?, before: Id?) {
   change("Moved {pipe.details.name}.", it => it.move_pipe(pipe.id, parent, before))
 }
 
-pub fn remove_pipe(pipe: Pipe) {
-  change("Removed {pipe.details.name}.", it => it.remove_pipe(pipe.id))
-}
-
 pub fn set_building(name: Str, interval: Interval) {
   change("Saved the settings.", it => it.set_building(name, interval))
 }
 
-pub fn replace_book(other: Logbook, summary: Str) { change(summary, it => it = other) }
+// These two follow a question about what will be lost. The answer only holds for `seen`, which is
+// the log that the question described, so they return false if it has changed since.
+pub fn remove_pipe(pipe: Pipe, seen: Logbook) -> Bool {
+  change("Removed {pipe.details.name}.", it => {
+    if it != seen { fail OutOfDate {} }
+    it.remove_pipe(pipe.id)
+  })
+}
+
+pub fn replace_book(other: Logbook, seen: Logbook, summary: Str) -> Bool {
+  change(summary, it => {
+    if it != seen { fail OutOfDate {} }
+    it = other
+  })
+}
+
+type OutOfDate {}
+
+OutOfDate is Shown {
+  fn text(self) -> LogLine {
+    "The log has just changed, so nothing was done. Check it and try again."
+  }
+}
 
 // Returns false, and says why, if the change is refused. That can happen when another tab has
 // changed the pipework.
-fn change(summary: Str, make_change: pure fn(edit Logbook) fails Refusal) -> ignorable Bool {
+fn change(
+  summary: Str,
+  make_change: pure fn(edit Logbook) fails Refusal | OutOfDate,
+) -> ignorable Bool {
   before = @slot.change(it => {
     earlier = copy it
     make_change(edit it)

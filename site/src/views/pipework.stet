@@ -179,9 +179,10 @@ view EditPipe(pipe: Pipe) {
 action ask_to_remove(pipe: Pipe) {
   skip if running
 
-  lost = store.book.network.in_order().filter(other => other.draws_through(pipe.id))
+  seen = copy store.book
+  lost = seen.network.in_order().filter(other => other.draws_through(pipe.id))
   outlets = lost.count(other => other.details.outlet is not none)
-  runs = lost.sum(other => store.book.history(other.id).runs.size)
+  runs = lost.sum(other => seen.history(other.id).runs.size)
   detail = if outlets == 0 {
     ""
   } else {
@@ -194,7 +195,6 @@ action ask_to_remove(pipe: Pipe) {
     accept: "Remove it",
     is_destructive: true,
   ) {
-    store.remove_pipe(pipe)
-    select(pipe.parent())
+    if store.remove_pipe(pipe, seen) { select(pipe.parent()) }
   }
 }

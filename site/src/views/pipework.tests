@@ -156,4 +156,5 @@ test "a yes to removing a bare pipe doesn't remove the outlets that were put on 
   second.type("Fed from", "Stub")
   first.click("Remove it")
   expect first.texts(css(".caption b")) == ["Sink", "Shower", "Basin"]
+  expect first.is_visible("The log has just changed, so nothing was done. Check it and try again.")
 }

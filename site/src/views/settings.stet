@@ -63,8 +63,8 @@ view Settings() {
 
 view NewBuilding() {
   fn start(name: Str, interval: Interval) {
-    if not await may_replace("Start again with {name}?") { return }
-    store.replace_book(Logbook(name, interval: interval), "Started {name}.")
+    fresh = Logbook(name, interval: interval)
+    if not await replace_log(fresh, "Start again with {name}?", "Started {name}.") { return }
     @shown = none
     router.push("?screen=pipework")
   }
@@ -109,16 +109,18 @@ action restore(file: File) {
   saved = json.decode_strict<Saved>(text) catch _ { return refuse_backup() }
   if saved.building.is_blank() or not saved.is_sound() { return refuse_backup() }
   backup = saved.mended()
-  if await may_replace(
-    "Restore {backup.building}, with {backup.run_count().with_noun("run", "runs")}?"
-  ) {
-    store.replace_book(backup, "Restored {backup.building}.")
-    @shown = none
-  }
+  question = "Restore {backup.building}, with {backup.run_count().with_noun("run", "runs")}?"
+  if await replace_log(backup, question, "Restored {backup.building}.") { @shown = none }
 }
 
 fn refuse_backup() {
   toasts.show("That file isn't a Quiet Taps backup, or it's damaged.", kind: :error)
+}
+
+fn replace_log(other: Logbook, question: Str, summary: Str) -> Bool {
+  seen = copy store.book
+  if not await may_replace(question) { return false }
+  store.replace_book(other, seen, summary)
 }
 
 // Nothing is asked if only the untouched sample would be lost.
