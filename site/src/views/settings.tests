@@ -1,4 +1,4 @@
-import test_tabs { css, open_tab }
+import test_tabs { BrowserTab, css, open_tab }
 import ../helpers { flushed, open_with, standing }
 import ../rules/fixtures { backup, shower, unsound_backups }
 
@@ -131,4 +131,42 @@ test "a damaged log is reported, and isn't erased by the next change" {
   expect tab.has_text(css(".trouble"), "can't be read")
   tab.click(css(".stop:first-child .tick"))
   expect tab.stored(:unsent, "logbook.unread") == "\{broken"
+}
+
+// A real log that has lost its last character.
+fn open_damaged() -> BrowserTab {
+  tab = open_tab("/")
+  tab.store(:unsent, "logbook", damaged)
+  tab.reload()
+  tab
+}
+
+const damaged: Text = backup[..backup.size - 1]
+
+test "a log that can't be read isn't replaced without a yes" {
+  set_time_limit(2m)
+  tab = open_damaged()
+  tab.click("Settings")
+  tab.click("Start a new building")
+  tab.type("Building", "Mill Street")
+  tab.click("Start")
+  expect tab.stored(:unsent, "logbook") == damaged
+  expect tab.has_text(css("dialog.confirm"), "This replaces the saved log that can't be read.")
+  tab.click("Replace it")
+  expect tab.is_visible("Started Mill Street.")
+}
+
+test "a log that can't be read can be downloaded, even after something else has been saved" {
+  tab = open_damaged()
+  if each(false, true) {
+    tab.click(css(".stop:first-child .tick"))
+    tab.reload()
+  }
+
+  tab.click("Settings")
+  tab.click("Download the unreadable log")
+  expect tab.downloads()[0].text() == damaged
+  healthy = open_tab("/", browser: "phone")
+  healthy.click("Settings")
+  expect not healthy.is_visible("Download the unreadable log")
 }
