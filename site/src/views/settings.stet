@@ -126,6 +126,9 @@ fn replace_log(other: Logbook, question: Str, summary: Str) -> Bool {
 // Nothing is asked if only the untouched sample would be lost.
 pub fn may_replace(question: Str) -> Bool {
   claim if result { old store.is_untouched or dialog.confirm returned true }
+  claim if result {
+    Storage.get(:unsent, "logbook") returned none or dialog.confirm returned true
+  }
 
   if store.is_untouched { return true }
   detail = "This replaces {store.book.building} and its {store.book.run_count().with_noun("run", "runs")}. Download a backup first if you may need them."
