@@ -14,9 +14,11 @@ import ./words
 // Each step is a whole copy of the logbook, so only a few are kept.
 const undo_steps = 20
 
+const log_key = "logbook"
+
 // This area outlasts a browser that crashes or is killed, as a phone's often is.
 live slot = storage.slot(
-  "logbook",
+  log_key,
   sample.building(calendar.today),
   area: :unsent,
   shows_notice: false,
@@ -29,11 +31,19 @@ var steps = undo.History<Logbook>.new(max_steps: undo_steps)
 pub live book: Logbook = @slot.value
 pub live has_save_failed = @slot.has_failed
 pub live is_unreadable = @slot.is_unreadable
-pub live is_untouched = @slot.found is none
+pub live is_default = @slot.found is none
 pub live can_undo = @steps.can_undo()
 
 // Who is doing the flushing. Their name goes on each run.
 pub live person: Text = @person_slot.value
+
+// What's saved, whether or not it can be read.
+pub fn saved_text() -> Text? { Storage.get(:unsent, log_key) }
+
+// The text of a saved log that couldn't be read. The slot moves it aside at the next save.
+pub fn unreadable_text() -> Text? {
+  if @is_unreadable { saved_text() } else { Storage.get(:unsent, "{log_key}.unread") }
+}
 
 pub fn set_person(name: Str) { @person_slot.set(name) }
 

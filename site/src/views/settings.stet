@@ -30,6 +30,8 @@ pub view SettingsDialog() {
 }
 
 view Settings() {
+  var unreadable = store.unreadable_text()
+
   fn save(name: Str, interval: Interval) {
     store.set_building(name, interval)
     @shown = none
@@ -58,6 +60,11 @@ view Settings() {
       <Icon name={icons.upload}/>"Restore backup"
     </uploads.FileButton>
     <button on.click={show_new_building()}>"Start a new building"</button>
+    if @unreadable is some(text) {
+      <button on.click={Files.download(File([text], "quiet-taps-unreadable.json"))}>
+        <Icon name={icons.download}/>"Download the unreadable log"
+      </button>
+    }
   </div>
 }
 
@@ -119,19 +126,24 @@ fn refuse_backup() {
 
 fn replace_log(other: Logbook, question: Str, summary: Str) -> Bool {
   seen = copy store.book
-  if not await may_replace(question) { return false }
+  detail = if store.is_unreadable {
+    "This replaces the saved log that can't be read. Download it from Settings first, in case it can be mended."
+  } else {
+    "This replaces {seen.building} and its {seen.run_count().with_noun("run", "runs")}. Download a backup first if you may need them."
+  }
+
+  if not await may_replace(question, detail) { return false }
   store.replace_book(other, seen, summary)
 }
 
 // Nothing is asked if only the untouched sample would be lost.
-pub fn may_replace(question: Str) -> Bool {
-  claim if result { old store.is_untouched or dialog.confirm returned true }
+pub fn may_replace(question: Str, detail: Str) -> Bool {
+  claim if result { old store.is_default or dialog.confirm returned true }
   claim if result {
     Storage.get(:unsent, "logbook") returned none or dialog.confirm returned true
   }
 
-  if store.is_untouched { return true }
-  detail = "This replaces {store.book.building} and its {store.book.run_count().with_noun("run", "runs")}. Download a backup first if you may need them."
+  if store.is_default and store.saved_text() is none { return true }
   await dialog.confirm(question, detail: detail, accept: "Replace it", is_destructive: true)
 }
 
