@@ -62,3 +62,14 @@ test "a stopwatch that was forgotten for a day logs nothing" {
   expect tab.is_visible("That's over a day, which is too long to log.")
   expect (tab.value("Minutes"), tab.value("Seconds")) == ("", "")
 }
+
+test "a time that has been stopped is still there after a reload" {
+  tab = time_the_shower()
+  wait(90.5s)
+  tab.click("Stop")
+  wait(10m)
+  tab.reload()
+  expect tab.is_visible(role(:dialog))
+  tab.click("Log run")
+  expect tab.is_visible("Logged 1 min 30 s at Shower.")
+}
