@@ -73,3 +73,41 @@ test "a time that has been stopped is still there after a reload" {
   tab.click("Log run")
   expect tab.is_visible("Logged 1 min 30 s at Shower.")
 }
+
+// Every way out of the run's form, apart from logging the run.
+type Slip = reload | escape | close | cancel | start_again | no_access_and_back | mark
+
+fn make_slip(tab: BrowserTab, slip: Slip) {
+  match slip {
+    :reload => tab.reload()
+    :escape => tab.press("escape")
+    :close => tab.click("Close")
+    :cancel => tab.click("Cancel")
+    :start_again => tab.click("Start stopwatch")
+    :no_access_and_back | :mark => if tab.is_visible("No access") {
+      tab.click("No access")
+      tab.click(if slip == :mark { "Mark as inaccessible" } else { "Back" })
+    }
+  }
+
+  if tab.is_visible("Keep it") { tab.click("Keep it") }
+}
+
+test "a timed run keeps its time and its day until it's logged, or someone agrees to discard it" {
+  set_time_limit(2m)
+  tab = time_the_shower()
+  wait(90.5s)
+  tab.click("Stop")
+  var slips: List<Slip> = [each(Slip.all)]
+  slips.extend(Slip.all)
+  for slip in slips {
+    make_slip(tab, slip)
+    expect tab.is_visible("Log run")
+    expect ["Minutes", "Seconds", "Day"].map(field => tab.value(field)) == ["1", "30", "2027-03-01"]
+  }
+
+  tab.click("Log run")
+  expect tab.is_visible("Logged 1 min 30 s at Shower.")
+  tab.reload()
+  expect not tab.is_visible(role(:dialog))
+}
