@@ -2,16 +2,16 @@
 import locale
 import ./rules/network { Day }
 
-pub var today = current_day()
+pub var today = day_of(Clock.now())
 
-fn current_day() -> Day {
-  date = locale.local_date(Clock.now()) else panic("the clock is within the calendar")
+pub fn day_of(moment: Moment) -> Day {
+  date = locale.local_date(moment) else panic("the clock is within the calendar")
   date.day_number()
 }
 
 // Runs and marks take their day from here, so that it's right even just after midnight.
 pub fn refresh() -> ignorable Day {
-  @today = current_day()
+  @today = day_of(Clock.now())
   @today
 }
 

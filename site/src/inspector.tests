@@ -111,3 +111,18 @@ test "a timed run keeps its time and its day until it's logged, or someone agree
   tab.reload()
   expect not tab.is_visible(role(:dialog))
 }
+
+test "a stopped run keeps its own day after midnight, and a yes starts the stopwatch afresh" {
+  set_time_limit(2m)
+  tab = time_the_shower()
+  wait(90.5s)
+  tab.click("Stop")
+  wait(24h)
+  tab.reload()
+  expect tab.value("Day") == "2027-03-01"
+  tab.click("Start stopwatch")
+  tab.click("Discard the run")
+  wait(5.5s)
+  tab.click("Stop")
+  expect ["Minutes", "Seconds", "Day"].map(field => tab.value(field)) == ["0", "5", "2027-03-02"]
+}

@@ -49,12 +49,15 @@ pub view ClosureNotice(outlet: Status, closure: Closure) {
   </div>
 }
 
-pub view ClosureForm(outlet: Status, on.cancel) {
+pub view ClosureForm(outlet: Status, on.back) {
   var reason = ""
 
   fn submit() {
     store.mark_inaccessible(outlet, @reason.trim())
-    inspector.close()
+
+    // Someone who keeps a timed run has its form to go back to.
+    on.back()
+    inspector.ask_to_close()
   }
 
   <form on.submit={submit()}>
@@ -66,7 +69,7 @@ pub view ClosureForm(outlet: Status, on.cancel) {
       "It leaves the round, and stays listed as overdue. The reason goes on the record."
     </p>
     <footer>
-      <button type="button" on.click={on.cancel()}>"Back"</button>
+      <button type="button" on.click={on.back()}>"Back"</button>
       <button class="primary">"Mark as inaccessible"</button>
     </footer>
   </form>

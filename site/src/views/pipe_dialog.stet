@@ -50,7 +50,7 @@ view AboutOutlet(pipe: Pipe, outlet: Status) {
   </p>
   if outlet.closure is some(closure) { <ClosureNotice outlet={outlet} closure={closure}/> }
   if @is_marking {
-    <ClosureForm outlet={outlet} on.cancel={@is_marking = false}/>
+    <ClosureForm outlet={outlet} on.back={@is_marking = false}/>
   } else {
     <RunForm pipe={pipe} outlet={outlet} on.blocked={@is_marking = true}/>
   }

@@ -40,6 +40,14 @@ pub view RunForm(pipe: Pipe, outlet: Status, on.blocked) {
     }
   }
 
+  task show_stopped_time {
+    restart on inspector.stopped
+
+    stopped = inspector.stopped else return
+    fill_in(inspector.elapsed_seconds())
+    @date = words.to_date(calendar.day_of(stopped))
+  }
+
   fn fill_in(length: Int) {
     @minutes = Minutes.of(length / 60)
     @seconds = if @minutes is none { none } else { length % 60 }
@@ -47,8 +55,7 @@ pub view RunForm(pipe: Pipe, outlet: Status, on.blocked) {
   }
 
   fn stop_timing() {
-    fill_in(inspector.stop_stopwatch())
-    @date = words.to_date(calendar.refresh())
+    inspector.stop_stopwatch()
     Window.focus("log-run")
   }
 
@@ -96,7 +103,7 @@ pub view RunForm(pipe: Pipe, outlet: Status, on.blocked) {
             <Icon name={icons.lock}/>"No access"
           </button>
         }
-        <button type="button" on.click={inspector.close()}>"Cancel"</button>
+        <button type="button" on.click={inspector.ask_to_close()}>"Cancel"</button>
         <button class="primary" id="log-run">"Log run"</button>
       </footer>
     }
