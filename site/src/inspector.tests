@@ -1,6 +1,6 @@
-import test_tabs { BrowserTab, css, role, wait }
+import test_tabs { BrowserTab, css, open_tab, role, wait }
 import ./helpers { flushed, open_pipe, open_with, standing }
-import ./rules/fixtures { shower, sink }
+import ./rules/fixtures { backup, shower, sink }
 
 with test_tabs
 
@@ -125,4 +125,22 @@ test "a stopped run keeps its own day after midnight, and a yes starts the stopw
   wait(5.5s)
   tab.click("Stop")
   expect ["Minutes", "Seconds", "Day"].map(field => tab.value(field)) == ["0", "5", "2027-03-02"]
+}
+
+// In the backup, the sink has the id that the shower has here.
+test "a run that was timed at the shower isn't offered to the sink after a restore elsewhere" {
+  first = time_the_shower()
+  wait(100.5s)
+  first.click("Stop")
+  second = open_tab("/")
+  second.add_file("annex.json", "application/json", backup.bytes)
+  second.click("Settings")
+  second.type(css("input[type=file]"), "annex.json")
+  second.click("Replace it")
+  expect not first.is_visible("Log run")
+  expect first.texts(css("dialog h2")) == ["Shower in Annex"]
+  expect first.texts(css("[role=timer]")) == ["1 min 40 s"]
+  first.click("Close")
+  first.click("Discard the run")
+  expect not first.is_visible(role(:dialog))
 }
