@@ -1,6 +1,8 @@
+import json
 import test_tabs { BrowserTab, css, open_tab, role, wait }
 import ./helpers { flushed, open_pipe, open_with, standing }
 import ./rules/fixtures { backup, shower, sink }
+import ./rules/logbook { Logbook }
 
 with test_tabs
 
@@ -143,4 +145,50 @@ test "a run that was timed at the shower isn't offered to the sink after a resto
   first.click("Close")
   first.click("Discard the run")
   expect not first.is_visible(role(:dialog))
+}
+
+type Stage = typing | marking | timing | stopped | reloaded
+
+// Logs in which the shower's id belongs to some other outlet, to a plain pipe or to nothing.
+fn other_logs() -> List<Text> {
+  annex = json.encode(flushed([9, 9, 9]))
+  var without = flushed([9, 9, 9])
+  without.remove_pipe(shower)
+  var all_pipes = Logbook("Annex")
+  for name in ["Main", "Wing", "Shower"] { _ = all_pipes.add_pipe(none, fixtures.pipe(name, 5.0)) }
+  [
+    backup,
+    annex.replace("Annex", "Depot"),
+    annex.replace("\"Shower\"", "\"Yard tap\""),
+    json.encode(without),
+    json.encode(all_pipes),
+  ]
+}
+
+test "what's entered for one outlet can be saved for no other, and a timed run is still shown" {
+  set_time_limit(2m)
+  stage = each(Stage.all)
+  tab = open_with(flushed([9, 9, 9]))
+  open_pipe(tab, shower)
+  match stage {
+    :typing => tab.type("Minutes", "2")
+    :marking => tab.click("No access")
+    else => tab.click("Start stopwatch")
+  }
+
+  wait(5.5s)
+  if stage is :stopped | :reloaded { tab.click("Stop") }
+  for log in other_logs() {
+    tab.store(:unsent, "logbook", log)
+    if stage == :reloaded { tab.reload() }
+    expect not tab.is_visible(css("dialog form"))
+    expect tab.texts(css("[role=timer]")).join("")
+      == if stage is :typing | :marking { "" } else { "5 s" }
+  }
+
+  // The outlet itself may change in other ways.
+  var same = flushed([1, 2, 3])
+  same.move_pipe(shower, none, none)
+  tab.store(:unsent, "logbook", json.encode(same))
+  expect tab.is_visible(css("dialog form"))
 }

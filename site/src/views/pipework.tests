@@ -1,3 +1,4 @@
+import json
 import test_tabs { BrowserTab, css, open_tab, role }
 import ../helpers { flushed, open_pipe, open_with, standing, today }
 import ../rules/fixtures { main_pipe, shower, sink, small_logbook, stub, wing }
@@ -157,4 +158,24 @@ test "a yes to removing a bare pipe doesn't remove the outlets that were put on 
   first.click("Remove it")
   expect first.texts(css(".caption b")) == ["Sink", "Shower", "Basin"]
   expect first.is_visible("The log has just changed, so nothing was done. Check it and try again.")
+}
+
+test "a half-described outlet isn't joined to another pipe than the one it was begun on" {
+  set_time_limit(2m)
+  tab = open_with(flushed([1, 1, 1]), address: address)
+  var without = flushed([1, 1, 1])
+  without.remove_pipe(wing)
+  annex = json.encode(flushed([1, 1, 1]))
+  for log in [
+    json.encode(without),
+    annex.replace("Wing", "Roof"),
+    annex.replace("Annex", "Depot"),
+  ] {
+    tab.store(:unsent, "logbook", annex)
+    open_pipe(tab, wing)
+    tab.click("Add outlet")
+    fill(tab, "Tap", "3")
+    tab.store(:unsent, "logbook", log)
+    expect tab.value("Name") == ""
+  }
 }
