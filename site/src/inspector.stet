@@ -2,25 +2,58 @@
 import json { Json }
 import storage
 import widgets/dialog
-import ./rules/network { Id }
+import ./rules/network { Id, Pipe }
+import ./store
 
 // The stopwatch is saved as the moments that it started and stopped, so it keeps time while a phone
-// is locked, and comes back with its dialog if the page is reloaded.
-data Stopwatch { outlet: Id, started: Moment, stopped: Moment? = none }
+// is locked, and comes back with its dialog if the page is reloaded. One that an earlier version
+// saved has no name.
+data Stopwatch { outlet: Id, full_name: Text? = none, started: Moment, stopped: Moment? = none }
 data Timing { stopwatch: Stopwatch? = none }
 Timing is Json
 
+data Choice { id: Id, full_name: Text? }
+
 live timing = storage.slot("stopwatch", Timing {}, area: :session)
-var chosen: Id? = none
+var chosen: Choice? = none
+pub var elapsed = 0
 
 live stopwatch: Stopwatch? = @timing.value.stopwatch
-pub live opened: Id? = if @chosen is none { @stopwatch?.outlet } else { @chosen }
 pub live stopped: Moment? = @stopwatch?.stopped else none
 pub live is_timing = @stopwatch is not none and @stopped is none
 
+pub live opened: Pipe? = if @stopwatch is some(watch) {
+  find(Choice { id: watch.outlet, full_name: watch.full_name })
+} else {
+  find(@chosen)
+}
+
+// The outlet at which a run has been timed, if it's no longer in the log.
+pub live missing: Text? = if @opened is none and @stopwatch is some(watch) {
+  watch.full_name else "A removed outlet"
+} else {
+  none
+}
+
+fn find(wanted: Choice?) -> Pipe? {
+  choice = try wanted
+  if choice.full_name is not none and choice.full_name != store.full_name(choice.id) { return none }
+  store.book.network.pipes.get(choice.id)
+}
+
+task follow_stopwatch {
+  restart on @stopwatch
+
+  loop {
+    @elapsed = elapsed_seconds()
+    if not @is_timing { return }
+    await sleep(250ms)
+  }
+}
+
 pub fn open(id: Id) {
   close()
-  @chosen = id
+  @chosen = Choice { id, full_name: store.full_name(id) }
 }
 
 // This drops a timed run, so it's for after that's logged. Otherwise use `ask_to_close`.
@@ -38,8 +71,9 @@ pub action ask_to_close() {
 pub action start_stopwatch(outlet: Id) {
   skip if running
 
+  full_name = store.full_name(outlet)
   if await may_discard("Start again without logging this run?") {
-    @timing.set(Timing { stopwatch: Stopwatch { outlet, started: Clock.now() } })
+    @timing.set(Timing { stopwatch: Stopwatch { outlet, full_name, started: Clock.now() } })
   }
 }
 

@@ -37,6 +37,14 @@ pub live can_undo = @steps.can_undo()
 // Who is doing the flushing. Their name goes on each run.
 pub live person: Text = @person_slot.value
 
+// After a restore, a new building or an Undo, an id may belong to something else. So whatever holds
+// on to an id also checks that this is still the same.
+pub fn full_name(id: Id) -> Text? {
+  details = (try @book.network.pipes.get(id)).details
+  kind = if details.outlet is none { " (pipe)" } else { "" }
+  "{details.name}{kind} in {@book.building}"
+}
+
 // What's saved, whether or not it can be read.
 pub fn saved_text() -> Text? { Storage.get(:unsent, log_key) }
 

@@ -14,10 +14,10 @@ import ./path_strip { PathStrip }
 import ./run_form { RunForm }
 
 pub view PipeDialog() {
-  if inspector.opened is some(id) and store.book.network.pipes.get(id) is some(pipe) {
+  if inspector.opened is some(pipe) {
     <dialog.Dialog
       class="pipe-dialog"
-      key={id}
+      key={pipe.id}
       aria-label={pipe.details.name}
       on.close={inspector.ask_to_close()}
     >
@@ -38,7 +38,21 @@ pub view PipeDialog() {
         <AboutPipe pipe={pipe}/>
       }
     </dialog.Dialog>
+  } else if inspector.missing is some(name) {
+    <MissingOutlet name={name}/>
   }
+}
+
+// The run can't be logged, but its time is shown so that it can be entered where it belongs.
+view MissingOutlet(name: Str) {
+  <dialog.Dialog aria-label={name} on.close={inspector.ask_to_close()}>
+    <h2>{name}</h2>
+    <p>
+      "This outlet has just been renamed, removed or replaced, so its run hasn't been logged. Note the time, and enter it at the right outlet."
+    </p>
+    <p role="timer"><b>{words.duration(inspector.elapsed)}</b></p>
+    <footer><button on.click={inspector.ask_to_close()}>"Close"</button></footer>
+  </dialog.Dialog>
 }
 
 view AboutOutlet(pipe: Pipe, outlet: Status) {

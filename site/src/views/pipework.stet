@@ -56,7 +56,8 @@ pub view Pipework() {
     </section>
     <section class="card editor" id="editor" aria-label="Details">
       if @adding is some(kind) {
-        <NewPipe key={kind} kind={kind}/>
+        // The form starts over if Undo or another tab takes away the pipe that it was begun on.
+        <NewPipe key={(kind, @feeder.map(pipe => store.full_name(pipe.id)))} kind={kind}/>
       } else if @selected is some(pipe) {
         // The form starts over if Undo or another tab changes what it describes.
         <EditPipe key={(pipe.id, pipe.details)} pipe={pipe}/>

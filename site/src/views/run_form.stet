@@ -21,24 +21,14 @@ pub view RunForm(pipe: Pipe, outlet: Status, on.blocked) {
   var seconds: SecondsPart? = none
   var date: time.Date? = words.to_date(calendar.today)
   var problem: Text? = none
-  var elapsed = 0
 
   live total = if inspector.is_timing {
-    @elapsed
+    inspector.elapsed
   } else {
     (@minutes else 0) * 60 + (@seconds else 0)
   }
 
   live drawn = measures.volume_drawn(outlet.outlet.flow, @total)
-
-  task follow_stopwatch {
-    run while inspector.is_timing
-
-    loop {
-      @elapsed = inspector.elapsed_seconds()
-      await sleep(250ms)
-    }
-  }
 
   task show_stopped_time {
     restart on inspector.stopped
@@ -80,7 +70,11 @@ pub view RunForm(pipe: Pipe, outlet: Status, on.blocked) {
     <PathStrip end={pipe} drawn={@drawn}/>
     <Verdict pipe={pipe} outlet={outlet} seconds={@total}/>
     if inspector.is_timing {
-      <Stopwatch elapsed={@elapsed} planned={outlet.planned_seconds()} on.stop={stop_timing()}/>
+      <Stopwatch
+        elapsed={inspector.elapsed}
+        planned={outlet.planned_seconds()}
+        on.stop={stop_timing()}
+      />
     } else {
       <div class="row">
         <button type="button" autofocus on.click={inspector.start_stopwatch(outlet.id)}>
