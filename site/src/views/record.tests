@@ -120,6 +120,14 @@ test "the whole log begins when an outlet was added, if that's before any run" {
   expect tab.has_text(css("hgroup p"), "Mar 2, 2026 to Mar 1, 2027")
 }
 
+test "the record doesn't vouch for the months before the log began" {
+  tab = open_with(flushed([2, 1, 1]), address: address)
+  tab.type("Period", "Last 12 months")
+  expect tab.is_visible("No interval was missed in this period.")
+  expect tab.texts(css("hgroup p"))
+    == ["Annex · Feb 27, 2027 to Mar 1, 2027 · each outlet to be flushed every 7 days"]
+}
+
 test "a clean record says so" {
   tab = open_with(flushed([7, 1, 1]), address: address)
   expect tab.is_visible("No interval was missed in this period.")
