@@ -103,8 +103,19 @@ pub fn Logbook.due(self, pipe: Pipe, outlet: Outlet, today: Day) -> Int {
 
 pub fn Logbook.run_count(self) -> Int { @histories.map((_, past) => past.runs.size).sum() }
 
+// Whether an outlet had been added or run by the end of this day.
+pub spec fn has_begun(book: Logbook, day: Int) -> Bool {
+  any id, pipe in book.network.pipes {
+    (pipe.details.outlet is some(outlet) and outlet.added <= day)
+      or any run in book.history(id).runs { run.day <= day }
+  }
+}
+
 // The day on which the log begins, which is `today` if it's empty.
 pub fn Logbook.first_day(self, today: Day) -> Day {
+  claim result <= today and not has_begun(self, result - 1)
+  claim result == today or has_begun(self, result)
+
   var first = today
   for id, pipe in @network.pipes {
     first = min(first, pipe.details.outlet?.added else first)

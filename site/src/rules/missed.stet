@@ -1,6 +1,6 @@
 // The record of missed intervals, which is worked out afresh from the runs.
 import ./history { Closure, Run }
-import ./logbook { Interval, Logbook }
+import ./logbook { Interval, Logbook, has_begun }
 import ./network { Day, Id, Outlet, Pipe }
 
 // An outlet was late from the day after `due` up to `end`. That's the day on which it was flushed,
@@ -183,6 +183,20 @@ spec fn are_separate(found: [Lapse]) -> Bool {
         or found[j].gap.end < found[i].gap.due
     }
   }
+}
+
+// The first day of a record of the last so many days, or else of the whole log.
+pub fn period_start(book: Logbook, days: Int?, today: Day) -> Int {
+  // A record vouches for no day before the log began.
+  claim result >= today or has_begun(book, result)
+
+  // It's as long as was asked for, unless there's nothing earlier in the log.
+  claim if days is some(count) { result >= today - count + 1 }
+  claim (days is some(count) and result == today - count + 1)
+    or (result <= today and not has_begun(book, result - 1))
+
+  count = days else return book.first_day(today)
+  today - count + 1
 }
 
 // Every lapse that was still going on `since` or later, with the newest first.

@@ -35,12 +35,7 @@ pub view Record() {
   var period = Period.quarter
 
   live today = calendar.today
-  live since = if @period.days is some(days) {
-    @today - days + 1
-  } else {
-    store.book.first_day(@today)
-  }
-
+  live since = missed.period_start(store.book, @period.days, @today)
   live lapses = missed.lapses(store.book, @since, @today)
   live blocked = status.overdue(store.book, @today).filter(outlet => outlet.closure is not none)
 
