@@ -116,13 +116,10 @@ pub fn Logbook.first_day(self, today: Day) -> Day {
   claim result <= today and not has_begun(self, result - 1)
   claim result == today or has_begun(self, result)
 
-  var first = today
-  for id, pipe in @network.pipes {
-    first = min(first, pipe.details.outlet?.added else first)
-    for run in @history(id).runs { first = min(first, run.day) }
-  }
-
-  first
+  pipes = @network.pipes.values()
+  added = pipes.filter_map(pipe => pipe.details.outlet?.added).min() else today
+  run = pipes.filter_map(pipe => @history(pipe.id).runs.map(it => it.day).min()).min() else today
+  min(today, min(added, run))
 }
 
 fn Logbook.outlet(self, id: Id) -> Outlet {

@@ -195,8 +195,9 @@ pub fn period_start(book: Logbook, days: Int?, today: Day) -> Int {
   claim (days is some(count) and result == today - count + 1)
     or (result <= today and not has_begun(book, result - 1))
 
-  count = days else return book.first_day(today)
-  today - count + 1
+  first = book.first_day(today)
+  count = days else return first
+  max(today - count + 1, first)
 }
 
 // Every lapse that was still going on `since` or later, with the newest first.

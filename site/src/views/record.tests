@@ -87,7 +87,7 @@ test "missed intervals are counted by the building's own interval" {
   book.set_building("Annex", 3)
   tab = open_with(book, address: address)
   expect tab.texts(css("hgroup p"))
-    == ["Annex · Dec 8, 2026 to Mar 1, 2027 · each outlet to be flushed every 3 days"]
+    == ["Annex · Feb 19, 2027 to Mar 1, 2027 · each outlet to be flushed every 3 days"]
   expect rows(tab) == ["Sink|Feb 28, 2027|Not yet|1|1|", "Shower|Feb 22, 2027|Not yet|7|3|"]
   expect tab.texts(css(".totals dd")) == ["4", "2", "7 days", "2"]
 }
@@ -114,6 +114,7 @@ test "the whole log begins when an outlet was added, if that's before any run" {
   var book = small_logbook(added: today - 400)
   book.log_run(sink, today - 1, 100, "")
   tab = open_with(book, address: address)
+  expect tab.has_text(css("hgroup p"), "Dec 8, 2026 to Mar 1, 2027")
   tab.type("Period", "The whole log")
   expect tab.has_text(css("hgroup p"), "Jan 25, 2026 to Mar 1, 2027")
   tab.type("Period", "Last 12 months")
