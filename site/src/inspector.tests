@@ -27,6 +27,13 @@ test "the stopwatch follows the water to the outlet, and its time is logged" {
   expect standing(tab, shower) == "Due Mon, Mar 8"
 }
 
+test "the stopwatch doesn't say that fresh water has reached the outlet before it has" {
+  tab = time_the_shower()
+  wait(70.5s)
+  expect tab.texts(css(".verdict"))
+    == ["Keep it running. Fresh water has reached the last pipe, with 7.0 L of 7.9 L drawn."]
+}
+
 test "the stopwatch keeps time through a reload" {
   tab = time_the_shower()
   wait(30s)
