@@ -34,6 +34,28 @@ test "the stopwatch doesn't say that fresh water has reached the outlet before i
     == ["Keep it running. Fresh water has reached the last pipe, with 7.0 L of 7.9 L drawn."]
 }
 
+test "no run that's too short is said to have got to its outlet, whether it's timed or typed" {
+  set_time_limit(2m)
+  tab = time_the_shower()
+  wait(0.5s)
+  for _ in 1..79 {
+    wait(1s)
+    expect tab.has_text(css(".verdict"), "Keep it running.")
+      and not tab.has_text(css(".verdict"), "Shower")
+  }
+
+  tab.click("Stop")
+  for seconds in 1..79 {
+    tab.type("Minutes", "{seconds / 60}")
+    tab.type("Seconds", "{seconds % 60}")
+    expect tab.has_text(css(".verdict"), "Too short")
+      and not tab.has_text(css(".verdict"), "Shower")
+  }
+
+  tab.type("Seconds", "19")
+  expect tab.texts(css(".verdict b")) == ["Long enough."]
+}
+
 test "the stopwatch keeps time through a reload" {
   tab = time_the_shower()
   wait(30s)
