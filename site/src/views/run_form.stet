@@ -135,12 +135,14 @@ view Verdict(pipe: Pipe, outlet: Status, seconds: Int) {
       <b>"Its path holds {held}."</b>
       " At {outlet.outlet.flow} L/min, fresh water arrives after {least}. The planned time is a little longer, to be safe."
     } else if store.book.network.stops_in(pipe, drawn) is some(last) {
+      // An outlet's own pipe has the outlet's name, and the water hasn't got there yet.
+      reached = if last.id == pipe.id { "the last pipe" } else { last.details.name }
       if inspector.is_timing {
         <b>"Keep it running."</b>
-        " Fresh water has reached {last.details.name}, with {words.liters(drawn)} of {held} drawn."
+        " Fresh water has reached {reached}, with {words.liters(drawn)} of {held} drawn."
       } else {
         <b>"Too short to reset the due date."</b>
-        " {words.liters(drawn)} of {held} only gets fresh water as far as {last.details.name}. It needs {least}."
+        " {words.liters(drawn)} of {held} only gets fresh water as far as {reached}. It needs {least}."
       }
     } else {
       <b>"Long enough."</b>
