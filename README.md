@@ -22,13 +22,21 @@ The brief leaves these open, and the page takes the more cautious answer to each
 - **Do short runs add up?** Not here. Each run is judged alone, against all the water between the supply and its outlet, even if a neighbor has just cleared the pipes that they share. That uses more water than it might.
 - **Is an inaccessible outlet overdue before its date?** It is here, from the moment that it's marked until someone says that it's open again. The record only counts a missed interval once the date has really passed.
 
+In these, the page may show things as better than they were, or lose something. They need the owner's decision.
+
+- **Should changing the pipework or the interval rewrite the past?** It does, which suits correcting a rough description, but not real plumbing work or a new policy. A shorter pipe can turn an old short run into a flush, and so reset a due date. An outlet that's moved on to a dead leg makes that look refreshed. A longer interval takes lapses off the record. The alternative is to date each change, and judge a run by what applied on its day.
+- **Should a lower flow judge past runs again?** It doesn't. If a tap turns out to be slower than was guessed, its old runs still count as flushes. The alternative is to use the lower of the two flows.
+- **Should a removed outlet stay on the record?** Its runs, lapses and mark go with it, after a warning, and the printed record doesn't show that it was there. The alternative is to retire it from a date.
+- **Should Undo say what it took back, or have a Redo?** It has neither, so it can lift a mark or drop a run that isn't on the screen.
+- **Should the sample's made-up runs outlast renaming it?** They do, and no printout says that they're made up. The alternative is to keep only its pipework.
+
 ## The rules, and what's proved
 The rules are in site/src/rules/, which has no page in it. These are proved for every building and log, for calls that don't overflow a number.
 
 | Rule | Where |
 |-|-|
 | **Running a tap refreshes only its own path.** A stretch of pipe is dated by the newest run of an outlet that it leads to which drew enough to reach it, and by nothing else. A dead leg never looks refreshed, and the water at a tap is dated by its last flush. | water.stet |
-| **A short run never moves a due date.** A full one gives its outlet a whole interval. Neither touches another outlet's history. | logbook.stet |
+| **Logging a short run never moves a due date.** A full one gives its outlet a whole interval. Neither touches another outlet's history. | logbook.stet |
 | **An inaccessible outlet is listed as overdue.** The only other outlets on that list are those past their dates, and all of those are on it. | status.stet |
 | **A mark of no access stays until that very outlet is opened again,** or is removed by itself or with a pipe that feeds it. No other change to the log lifts it. | logbook.stet |
 | No change to the log moves the day on which an outlet was added, or turns it into a plain pipe. An outlet's runs change only when one is logged or deleted there, or the outlet is removed. | logbook.stet |
@@ -36,26 +44,32 @@ The rules are in site/src/rules/, which has no page in it. These are proved for 
 | The round is no later than the first reachable outlet's due date, or is today if that has passed. It has every reachable outlet that's due by then, and each time that it lists is long enough to count. Every inaccessible outlet is listed beside it, and none is a stop. | round.stet |
 | Each line in the list of outlets, the overdue list and the round is an outlet of this log, with its own name, date and mark, and is listed once. | status.stet, round.stet |
 | The record's lapses cover every day of the period on which an outlet was late. Each is one whole spell of late days at a real outlet, so none overlap or are split. A lapse is open until a flush ends it, and counts one missed interval for each that it lasts, or part of one. | missed.stet |
+| The record's period is as long as was asked for, but never begins before the log does. | missed.stet |
 | A pipe's capacity is never underestimated, and a volume drawn is never overestimated, from the sizes and flows that were given. | measures.stet |
 | After any adding, moving or removing, every path leads back to the supply, and nothing branches off an outlet. | network.stet, rejoin.stet |
 
-The claims in site/src/app.stet cover every handler on the page, and rest on Stet's experimental model of pages. Only the Open again button asks the log to lift a mark, and only the Delete button asks it to delete a run. A pipe is removed only after a yes, and so is a log that's in use replaced by a backup or a new building.
+The claims in site/src/app.stet cover every handler on the page, and rest on Stet's experimental model of pages. Only the Open again button asks the log to lift a mark, and only the Delete button asks it to delete a run. A pipe is removed only after a yes. A backup or a new building needs one too, unless nothing has been saved yet. That the yes was to the right question, and that the log hasn't changed since, are only tested.
 
 **Where the proofs stop**
 - Undo, restoring a backup, starting a new building and another tab's save each put a whole log in this one's place. That log's marks and runs then apply, so undoing a mark lifts it.
 - The rules are proved for what they're given. That a screen passes them the right outlet, day, time and interval, and draws their answers, is only tested.
 - A log is checked at run time whenever it's read from storage or a file. That the page refuses a backup which fails the check, and what it keeps of a saved log that fails it, are only tested.
 
-All the rest is only tested. That includes the record's period, totals and notes, the marks that the slider shows for earlier days, the order of the round, the stopwatch, today's date, saving and Undo. One test compares the ages with a model that moves the water a milliliter at a time, to check that none is called fresher than it would be. Another compares the overdue list and the record with a plain model, through any series of changes.
+All the rest is only tested. That includes the record's totals and notes, the marks that the slider shows for earlier days, the order of the round, the stopwatch, today's date, saving and Undo. One test compares the ages with a model that moves the water a milliliter at a time, to check that none is called fresher than it would be. Another compares the overdue list and the record with a plain model, through any series of changes.
 
 ## What else it does
 - One interval covers the whole building, and is 7 days at first. Time is counted in whole local days, and a flush on the due date is in time.
 - An outlet that has never been flushed is due on the day that it was added, which editing it doesn't change.
 - A planned run is 20% longer than the least that would do, rounded up to 15 seconds.
 - A round also takes in the outlets that fall due within a third of the interval.
+- The log begins when its first outlet was added, or with its earliest run.
 - A lapse counts as one missed interval for each interval, or part of one, that it lasts.
 - The record is worked out afresh each time. Changing the interval, or resizing or moving a pipe, judges past runs again. A run keeps the flow that its outlet had when it was logged.
 - Removing an outlet removes its runs and lapses, after a warning.
+- If the log changes while a question about removing or replacing is open, a yes does nothing, and the page says so.
+- A timed run is kept, even through a reload, until it's logged or someone agrees to discard it. Closing the tab loses it.
+- An outlet's dialog closes if another tab removes it, or renames it or the building. If a run was being timed, the time is shown, to be entered by hand.
+- If the saved log can't be read, the page shows the sample. Settings can download the unreadable text, even after something else has been saved.
 - A run can't be dated in the future or over ten years back, or be entered as a day or longer.
 - A backup is refused if it has runs or a mark under anything but an outlet, or run numbers that clash. If an earlier version has already restored one, the saved log still opens. Those runs and marks are dropped, and clashing numbers are given out again.
 - The form asks for a name that no other pipe or outlet has, but a backup's names aren't compared.
