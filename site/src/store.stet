@@ -31,8 +31,10 @@ var steps = undo.History<Logbook>.new(max_steps: undo_steps)
 pub live book: Logbook = @slot.value
 pub live has_save_failed = @slot.has_failed
 pub live is_unreadable = @slot.is_unreadable
-pub live is_default = @slot.found is none
 pub live can_undo = @steps.can_undo()
+
+// Whether the sample is standing in, because nothing is saved or what's saved can't be read.
+pub live is_default = @slot.found is none
 
 // Who is doing the flushing. Their name goes on each run.
 pub live person: Text = @person_slot.value
@@ -124,7 +126,7 @@ OutOfDate is Shown {
 }
 
 // Returns false, and says why, if the change is refused. That can happen when another tab has
-// changed the pipework.
+// changed the log.
 fn change(
   summary: Str,
   make_change: pure fn(edit Logbook) fails Refusal | OutOfDate,
