@@ -1,0 +1,130 @@
+// What the page shows after the building has changed. Today is Monday, March 1, 2027.
+//
+//   supply ─ Main (10 m) ┬ Shower (10 m, 6 L/min), 23 days overdue
+//                        ├ Sink (5 m, 6 L/min), due on March 3
+//                        └ Stub (2 m, capped)
+import test_tabs { BrowserTab, css, open_tab }
+import ./helpers { open_pipe, standing }
+
+with test_tabs
+
+const shower = 2
+const sink = 3
+const stub = 4
+
+// As an earlier version saved it. The shower was added on January 30, and ran for 90 s that day and
+// for 55 s on February 27. The sink was added on February 24, and ran for 90 s that day.
+const older_log: Text = [
+  `{"building":"Depot","interval":7,"network":{"pipes":[`,
+  `[1,{"id":1,"upstream":[],"details":{"name":"Main","length":10.0,"bore":20}}],`,
+  `[2,{"id":2,"upstream":[1],"details":{"name":"Shower","length":10.0,"bore":20,`,
+  `"outlet":{"fixture":"shower","flow":6.0,"added":20848}}}],`,
+  `[3,{"id":3,"upstream":[1],"details":{"name":"Sink","length":5.0,"bore":20,`,
+  `"outlet":{"fixture":"sink","flow":6.0,"added":20873}}}],`,
+  `[4,{"id":4,"upstream":[1],"details":{"name":"Stub","length":2.0,"bore":20}}]],`,
+  `"order":[1,2,3,4],"next_id":5},`,
+  `"histories":[[2,{"runs":[{"id":1,"day":20848,"seconds":90,"flow":6.0,"by":""},`,
+  `{"id":3,"day":20876,"seconds":55,"flow":6.0,"by":""}],"past_closures":[]}],`,
+  `[3,{"runs":[{"id":2,"day":20873,"seconds":90,"flow":6.0,"by":""}],"past_closures":[]}]],`,
+  `"next_run_id":4,"is_sample":false}`,
+].join("")
+
+fn open_depot() -> BrowserTab {
+  tab = open_tab("/")
+  tab.store(:unsent, "logbook", older_log)
+  tab.reload()
+  tab
+}
+
+// Each case gives the same answers in all three.
+type Way = same_page | reloaded | restored
+
+fn carried(tab: BrowserTab, way: Way) -> BrowserTab {
+  if way == :reloaded { tab.reload() }
+  if way != :restored { return tab }
+  tab.click("Settings")
+  tab.click("Download backup")
+  file = tab.downloads().last() else panic("a backup was downloaded")
+  phone = open_tab("/", browser: "phone")
+  phone.add_file(file.name, "application/json", file.body)
+  phone.click("Settings")
+  phone.type(css("input[type=file]"), file.name)
+  phone
+}
+
+fn select(tab: BrowserTab, id: Int) {
+  tab.click("Pipework")
+  open_pipe(tab, id)
+}
+
+fn describe(tab: BrowserTab, id: Int, field: Str, value: Str) {
+  select(tab, id)
+  tab.type(field, value)
+  tab.click("Save")
+}
+
+fn log_run(tab: BrowserTab, id: Int, seconds: Int) {
+  tab.click("Round")
+  open_pipe(tab, id)
+  tab.type("Minutes", "{seconds / 60}")
+  tab.type("Seconds", "{seconds % 60}")
+  tab.click("Log run")
+}
+
+fn standings(tab: BrowserTab) -> List<Text> {
+  tab.click("Round")
+  [shower, sink].map(id => standing(tab, id))
+}
+
+fn lapses(tab: BrowserTab) -> List<Text> {
+  tab.click("Record")
+  tab.texts(css("tbody td")).chunks(6).map(cells => cells.join("|"))
+}
+
+fn runs(tab: BrowserTab) -> List<Text> {
+  tab.click("Runs")
+  tab.texts(css("tbody td")).chunks(8).map(cells => cells[..6].join("|"))
+}
+
+const open_lapse = "Shower|Feb 6, 2027|Not yet|23|4|1 run was too short"
+
+test "a shorter pipe doesn't turn a short run into a flush, but a new run of that length is one" {
+  set_time_limit(2m)
+  first = open_depot()
+  describe(first, shower, "Pipe length (m)", "7")
+  tab = carried(first, each(Way.all))
+  expect standings(tab) == ["23 days overdue", "Due Wed, Mar 3"]
+  expect tab.texts(css("[data-pipe='{shower}'] .water-age")) == ["30 days"]
+  expect lapses(tab) == [open_lapse]
+  expect tab.name_of(css("[data-outlet='{shower}']")) == "Shower: 1 flush, 1 lapse"
+
+  log_run(tab, shower, 55)
+  expect standings(tab) == ["Due Mon, Mar 8", "Due Wed, Mar 3"]
+  expect runs(tab)[..2] == [
+    "Mar 1, 2027|Shower|55 s|5.5 L|5.3 L|Flushed",
+    "Feb 27, 2027|Shower|55 s|5.5 L|6.3 L|Too short",
+  ]
+}
+
+test "an outlet that's moved on to a dead leg refreshes it only with its next run" {
+  set_time_limit(2m)
+  first = open_depot()
+  select(first, sink)
+  first.type("Fed from", "Stub")
+  tab = carried(first, each(Way.all))
+  expect standings(tab) == ["23 days overdue", "Due Wed, Mar 3"]
+  expect tab.texts(css("[data-pipe='{stub}'] .water-age")) == ["unknown"]
+  log_run(tab, sink, 60)
+  expect tab.texts(css("[data-pipe='{stub}'] .water-age")) == ["fresh today"]
+}
+
+test "a flush stops counting while its outlet's flow is too low for it" {
+  set_time_limit(2m)
+  first = open_depot()
+  describe(first, sink, "Flow (L/min)", "3")
+  tab = carried(first, each(Way.all))
+  expect standings(tab) == ["23 days overdue", "5 days overdue"]
+  expect runs(tab)[1] == "Feb 24, 2027|Sink|1 min 30 s|4.5 L|4.7 L|Too short"
+  describe(tab, sink, "Flow (L/min)", "6")
+  expect standings(tab) == ["23 days overdue", "Due Wed, Mar 3"]
+}
