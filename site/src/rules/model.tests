@@ -4,11 +4,16 @@ import json
 import ./fixtures { basin, main_pipe, shower, sink, small_logbook, stub, wing }
 import ./logbook { Logbook }
 import ./missed
+import ./measures { Flow, Meters }
 import ./network { Day, Details, Outlet }
 import ./round
 import ./status
+import ./water
 
 type Tap = Int where shower <= it <= sink
+type AnyPipe = Int where main_pipe <= it <= stub
+type Feeder = on_main | on_wing | on_stub
+type Times = Int where 1 <= it <= 3
 type Days = Int where 0 <= it <= 9
 type Length = Int where 50 <= it <= 170
 
@@ -17,7 +22,10 @@ type Step =
   | delete_last_run
   | mark(Tap)
   | open(Tap)
-  | move(Tap, Bool)
+  | move(Tap, Feeder)
+  | move_wing(Bool)
+  | resize(AnyPipe, Times)
+  | set_flow(Tap, Times)
   | save(Tap)
   | remove_stub
   | remove_basin
@@ -27,18 +35,15 @@ type Step =
 
 type Steps = List<Step> where it.size <= 40
 
-// Volumes are in milliliters, as fixtures.tests gives them.
-data ModelTap {
-  id: Int,
-  meters: Int,
-  liters_a_minute: Int,
-  is_on_wing: Bool,
-  is_marked: Bool = false,
-}
+// Only a tap has a flow. The main is fed from 0.
+data ModelPipe { feeder: Int, meters: Int, liters_a_minute: Int = 0 }
+type Pipework = Map<Int, ModelPipe>
 
-data ModelRun { number: Int, tap: Int, day: Int, seconds: Int }
+data ModelTap { id: Int, is_marked: Bool = false }
+data ModelRun { number: Int, tap: Int, day: Int, seconds: Int, pipework: Pipework }
 
 data Model {
+  pipework: Pipework,
   taps: List<ModelTap>,
   runs: List<ModelRun> = [],
   logged: Int = 0,
@@ -46,18 +51,44 @@ data Model {
   today: Int = 10,
 }
 
+fn passes(pipework: Pipework, tap: Int, id: Int) -> Bool {
+  tap == id or (pipework.get(tap) is some(pipe) and passes(pipework, pipe.feeder, id))
+}
+
+// The milliliters from the supply to the end of a pipe, as fixtures.tests gives them.
+fn held(pipework: Pipework, id: Int) -> Int {
+  pipe = pipework.get(id) else return 0
+  held(pipework, pipe.feeder) + pipe.meters / 5 * 1571
+}
+
+type End = near | far
+
+// Whether a run's fresh water would get into a pipe, or all the way through it.
+fn gets_to(pipework: Pipework, run: ModelRun, id: Int, end: End) -> Bool {
+  if not passes(pipework, run.tap, id) { return false }
+  drawn = run.seconds * pipework[run.tap].liters_a_minute * 1000 / 60
+  if end == :far {
+    drawn >= held(pipework, id)
+  } else {
+    drawn > held(pipework, pipework[id].feeder)
+  }
+}
+
+// The day of the water at one end of a pipe, on the evening of `day`.
+fn Model.refreshed(self, id: Int, end: End, day: Int) -> Int? {
+  @runs
+    .filter(
+      run => run.day <= day
+        and gets_to(run.pipework, run, id, end)
+        and gets_to(@pipework, run, id, end)
+    )
+    .map(run => run.day)
+    .max()
+}
+
 // The date by which a tap had to be flushed, on the evening of `day`.
 fn Model.due(self, tap: ModelTap, day: Int) -> Int {
-  held = (if tap.is_on_wing { 6284 } else { 3142 }) + tap.meters / 5 * 1571
-  flushed = @runs
-      .filter(
-        run => run.tap == tap.id
-          and run.day <= day
-          and run.seconds * tap.liters_a_minute * 1000 >= held * 60
-      )
-      .map(run => run.day)
-      .max()
-    else return 10
+  flushed = @refreshed(tap.id, :far, day) else return 10
   flushed + @interval
 }
 
@@ -80,7 +111,13 @@ fn take_step(edit book: Logbook, edit model: Model, step: Step) {
     :run(id, ago, seconds) => if model.taps.any(tap => tap.id == id) {
       book.log_run(id, today - ago, seconds, "")
       model.logged += 1
-      model.runs.push(ModelRun { number: model.logged, tap: id, day: today - ago, seconds })
+      model.runs.push(ModelRun {
+        number: model.logged,
+        tap: id,
+        day: today - ago,
+        seconds,
+        pipework: model.pipework,
+      })
     }
     :delete_last_run => if model.runs.pop() is some(run) { book.delete_run(run.tap, run.number) }
     :mark(id) => if model.taps.find_where(tap => tap.id == id) is some(at) {
@@ -91,19 +128,25 @@ fn take_step(edit book: Logbook, edit model: Model, step: Step) {
       book.mark_accessible(id, today)
       if model.taps.find_where(tap => tap.id == id) is some(at) { model.taps[at].is_marked = false }
     }
-    :move(id, to_wing) => if model.taps.find_where(tap => tap.id == id) is some(at) {
-      book.move_pipe(id, if to_wing { wing } else { main_pipe }, none)
-      model.taps[at].is_on_wing = to_wing
+    :move(id, feeder) => move(edit book, edit model, id, [main_pipe, wing, stub][Int(feeder)])
+    :move_wing(to_stub) => move(edit book, edit model, wing, if to_stub { stub } else { main_pipe })
+    :resize(id, times) => if edit model.pipework.get(id) is some(pipe) {
+      pipe.meters = 5 * times
+      details = Details { ..book.network.pipes[id].details, length: Meters.units(50 * times) }
+      book.describe_pipe(id, details)
+    }
+    :set_flow(id, times) => if edit model.pipework.get(id) is some(pipe) {
+      pipe.liters_a_minute = 3 * times
+      var details = copy book.network.pipes[id].details
+      if edit details.outlet is some(outlet) { outlet.flow = Flow.units(30 * times) }
+      book.describe_pipe(id, details)
     }
     :save(id) => if book.network.pipes.get(id) is some(pipe)
         and pipe.details.outlet is some(outlet) {
       book.describe_pipe(id, Details { ..pipe.details, outlet: Outlet { ..outlet, added: today } })
     }
-    :remove_stub => book.remove_pipe(stub)
-    :remove_basin => {
-      book.remove_pipe(basin)
-      model.taps.retain(tap => tap.id != basin)
-    }
+    :remove_stub => remove(edit book, edit model, stub)
+    :remove_basin => remove(edit book, edit model, basin)
     :set_interval(days) => {
       book.set_building("Annex", days + 1)
       model.interval = days + 1
@@ -113,14 +156,31 @@ fn take_step(edit book: Logbook, edit model: Model, step: Step) {
   }
 }
 
-test "the overdue list, the round and the record agree with a plain model" (steps: Steps) {
+fn move(edit book: Logbook, edit model: Model, id: Int, feeder: Int) {
+  if not (model.pipework.has(id) and model.pipework.has(feeder)) { return }
+  book.move_pipe(id, feeder, none)
+  model.pipework[id].feeder = feeder
+}
+
+fn remove(edit book: Logbook, edit model: Model, id: Int) {
+  book.remove_pipe(id)
+  before = copy model.pipework
+  model.pipework.retain((other, _) => not passes(before, other, id))
+  model.taps.retain(tap => not passes(before, tap.id, id))
+}
+
+test "the overdue list, the round, the map and the record agree with a plain model" (steps: Steps) {
   var book = small_logbook(added: 10)
   var model = Model {
-    taps: [
-      ModelTap { id: shower, meters: 5, liters_a_minute: 6, is_on_wing: true },
-      ModelTap { id: basin, meters: 5, liters_a_minute: 3, is_on_wing: true },
-      ModelTap { id: sink, meters: 10, liters_a_minute: 6, is_on_wing: false },
-    ],
+    pipework: Map.of_pairs([
+      (main_pipe, ModelPipe { feeder: 0, meters: 10 }),
+      (wing, ModelPipe { feeder: main_pipe, meters: 10 }),
+      (shower, ModelPipe { feeder: wing, meters: 5, liters_a_minute: 6 }),
+      (basin, ModelPipe { feeder: wing, meters: 5, liters_a_minute: 3 }),
+      (sink, ModelPipe { feeder: main_pipe, meters: 10, liters_a_minute: 6 }),
+      (stub, ModelPipe { feeder: main_pipe, meters: 5 }),
+    ]),
+    taps: [shower, basin, sink].map(id => ModelTap { id }),
   }
 
   for step in steps {
@@ -136,5 +196,10 @@ test "the overdue list, the round and the record agree with a plain model" (step
         .map(it => (it.id, (it.gap.due, it.gap.end, it.gap.is_open)))
         .sorted()
       == model.taps.flat_map(tap => model.lapses(tap).map(lapse => (tap.id, lapse)))
+    for id, pipe in book.network.pipes {
+      days = water.stretches(book, pipe, today).map(it => it.refreshed.map(day => Int(day)))
+      expect days[0] == model.refreshed(id, :near, today)
+      expect days[days.size - 1] == model.refreshed(id, :far, today)
+    }
   }
 }
