@@ -24,8 +24,7 @@ The brief leaves these open, and the page takes the more cautious answer to each
 
 In these, the page may show things as better than they were, or lose something. They need the owner's decision.
 
-- **Should changing the pipework or the interval rewrite the past?** It does, which suits correcting a rough description, but not real plumbing work or a new policy. A shorter pipe can turn an old short run into a flush, and so reset a due date. An outlet that's moved on to a dead leg makes that look refreshed. A longer interval takes lapses off the record. The alternative is to date each change, and judge a run by what applied on its day.
-- **Should a lower flow judge past runs again?** It doesn't. If a tap turns out to be slower than was guessed, its old runs still count as flushes. The alternative is to use the lower of the two flows.
+- **Should changing the interval rewrite the past?** It does. A longer interval takes lapses off the record.
 - **Should a removed outlet stay on the record?** Its runs, lapses and mark go with it, after a warning, and the printed record doesn't show that it was there. The alternative is to retire it from a date.
 - **Should Undo say what it took back, or have a Redo?** It has neither, so it can lift a mark or drop a run that isn't on the screen.
 - **Should the sample's made-up runs outlast renaming it?** They do, and no printout says that they're made up. The alternative is to keep only its pipework.
@@ -64,7 +63,10 @@ All the rest is only tested. That includes the record's totals and notes, the ma
 - A round also takes in the outlets that fall due within a third of the interval.
 - The log begins when its first outlet was added, or with its earliest run.
 - A lapse counts as one missed interval for each interval, or part of one, that it lasts.
-- The record is worked out afresh each time. Changing the interval, or resizing or moving a pipe, judges past runs again. A run keeps the flow that its outlet had when it was logged.
+- A run counts as a flush, or as having reached or cleared a pipe, only if it did so both by the pipework and flow when it was logged, and by today's. An edit that stops flushes from counting says how many, and changing it back restores them.
+- A run that stopped partway along a pipe fills the lesser of its two shares of that pipe.
+- Runs shows what a run drew and needed when it was logged, or today's figures if it's only those that make it too short.
+- Runs in an older log or backup are taken as logged under the pipework saved with them.
 - Removing an outlet removes its runs and lapses, after a warning.
 - If the log changes while a question about removing or replacing is open, a yes does nothing, and the page says so.
 - A timed run is kept, even through a reload, until it's logged or someone agrees to discard it. Closing the tab loses it.

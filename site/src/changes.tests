@@ -122,9 +122,11 @@ test "a flush stops counting while its outlet's flow is too low for it" {
   set_time_limit(2m)
   first = open_depot()
   describe(first, sink, "Flow (L/min)", "3")
+  expect first.is_visible("Saved Sink. 1 flush no longer counts.")
   tab = carried(first, each(Way.all))
   expect standings(tab) == ["23 days overdue", "5 days overdue"]
   expect runs(tab)[1] == "Feb 24, 2027|Sink|1 min 30 s|4.5 L|4.7 L|Too short"
   describe(tab, sink, "Flow (L/min)", "6")
+  expect tab.is_visible("Saved Sink.")
   expect standings(tab) == ["23 days overdue", "Due Wed, Mar 3"]
 }

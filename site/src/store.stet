@@ -90,11 +90,11 @@ pub fn add_pipe(parent: Id?, details: Details) -> Id? {
 }
 
 pub fn describe_pipe(id: Id, details: Details) {
-  change("Saved {details.name}.", it => it.describe_pipe(id, details))
+  change_pipework("Saved {details.name}.", it => it.describe_pipe(id, details))
 }
 
 pub fn move_pipe(pipe: Pipe, parent: Id?, before: Id?) {
-  change("Moved {pipe.details.name}.", it => it.move_pipe(pipe.id, parent, before))
+  change_pipework("Moved {pipe.details.name}.", it => it.move_pipe(pipe.id, parent, before))
 }
 
 pub fn set_building(name: Str, interval: Interval) {
@@ -131,10 +131,31 @@ fn change(
   summary: Str,
   make_change: pure fn(edit Logbook) fails Refusal | OutOfDate,
 ) -> ignorable Bool {
-  before = @slot.change(it => {
-    earlier = copy it
+  change_and_say(it => {
     make_change(edit it)
-    earlier
+    summary
+  })
+}
+
+fn change_pipework(summary: Str, make_change: pure fn(edit Logbook) fails Refusal) {
+  change_and_say(it => {
+    before = copy it
+    make_change(edit it)
+    match it.flushes_lost_since(before) {
+      0 => summary
+      1 => "{summary} 1 flush no longer counts."
+      lost => "{summary} {lost.with_commas()} flushes no longer count."
+    }
+  })
+}
+
+// `make_change` returns what to tell the person.
+fn change_and_say(
+  make_change: pure fn(edit Logbook) -> Text fails Refusal | OutOfDate,
+) -> ignorable Bool {
+  (before, summary) = @slot.change(it => {
+    earlier = copy it
+    (earlier, make_change(edit it))
   }) catch refusal {
     toasts.show("{refusal}", kind: :error)
     return false

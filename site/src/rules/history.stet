@@ -1,9 +1,10 @@
 // What has happened at one outlet: its runs, and the times when nobody could get to it.
 import ./measures { Flow, Seconds }
-import ./network { Day }
+import ./network { Day, Id, Route, Span, Tap }
 
-// A run keeps the flow that its outlet had then, so a later change can't make it look longer.
-pub data Run { key id: Int, day: Day, seconds: Seconds, flow: Flow, by: Text = "" }
+// A run keeps the flow and the route that its outlet had then, so a later change can't make it look
+// longer. `route` is a position in its history's `routes`, which saves a copy with every run.
+pub data Run { key id: Int, day: Day, seconds: Seconds, flow: Flow, by: Text = "", route: Int = 0 }
 
 pub fn Run.volume(self) -> Int {
   claim result * 60 <= @flow.units * 100 * @seconds < (result + 1) * 60
@@ -17,33 +18,66 @@ pub data PastClosure { closure: Closure, reopened: Day }
 // Runs are in the order that they were logged, which needn't be the order of their days.
 pub data History {
   runs: List<Run> = [],
+  routes: List<Route> = [],
   closure: Closure? = none,
   past_closures: List<PastClosure> = [],
 }
 
-// The latest day, up to `today`, on which a single run drew at least `needed` milliliters.
-pub fn last_flush(runs: [Run], needed: Int, today: Day) -> Day? {
-  claim every run in runs {
-    if run.day <= today and run.volume() >= needed { result is some(day) and run.day <= day }
+// Where a pipe lay when a run was logged. It's none if the pipe was off the run's path then.
+pub fn History.span(self, run: Run, pipe: Id) -> Span? {
+  if not (0 <= run.route < @routes.size) { return none }
+  @routes[run.route].get(pipe)
+}
+
+// Whether every run has a route that leads to this outlet.
+pub fn History.is_routed(self, outlet: Id) -> Bool {
+  @runs.all(run => @span(run, outlet) is not none)
+}
+
+// Whether a run drew fresh water all the way to its outlet, both by the pipework and flow when it
+// was logged, and by those of `tap`.
+pub fn History.is_flush(self, run: Run, tap: Tap) -> Bool {
+  claim result
+    == (@span(run, tap.id) is some(logged)
+      and run.flow.units * 100 * run.seconds >= logged.to * 60
+      and tap.outlet.flow.units * 100 * run.seconds >= tap.volume * 60)
+
+  @span(run, tap.id) is some(logged)
+    and run.volume() >= logged.to
+    and measures.volume_drawn(tap.outlet.flow, run.seconds) >= tap.volume
+}
+
+// The milliliters that a run drew, and those that it needed. They're as it was logged, unless it's
+// only a change since then that has made it too short.
+pub fn History.figures(self, run: Run, tap: Tap) -> (Int, Int) {
+  claim (result.0 >= result.1) == @is_flush(run, tap)
+
+  logged = @span(run, tap.id) else panic("every run in a logbook has its route")
+  if run.volume() < logged.to or @is_flush(run, tap) { return (run.volume(), logged.to) }
+  (measures.volume_drawn(tap.outlet.flow, run.seconds), tap.volume)
+}
+
+// The latest day with a flush, up to `today`.
+pub fn History.last_flush(self, tap: Tap, today: Day) -> Day? {
+  claim every run in @runs {
+    if run.day <= today and @is_flush(run, tap) { result is some(day) and run.day <= day }
   }
 
   claim if result is some(day) {
-    day <= today and any run in runs { run.day == day and run.volume() >= needed }
+    day <= today and any run in @runs { run.day == day and @is_flush(run, tap) }
   }
 
-  runs.filter(run => run.day <= today and run.volume() >= needed).map(run => run.day).max()
+  @runs.filter(run => run.day <= today and @is_flush(run, tap)).map(run => run.day).max()
 }
 
-pub fn History.add(edit self, run: Run) {
-  claim identical(self, History { ..old self, runs: @runs }) and @runs == old @runs + [run]
-  claim every needed: Int {
-    every today: Day {
-      run.volume() >= needed
-        or last_flush(@runs, needed, today) == last_flush(old @runs, needed, today)
-    }
-  }
+// Returns the route's position, for a run that's about to be added.
+pub fn History.add_route(edit self, route: Route) -> Int {
+  claim 0 <= result < @routes.size and @routes[result] == route
+  claim identical(self, old self)
+    or identical(self, History { ..old self, routes: old @routes + [route] })
 
-  @runs.push(run)
+  if @routes.last() != route { @routes.push(route) }
+  @routes.size - 1
 }
 
 // The closures that overlap the days from `first` to `last`, oldest first.

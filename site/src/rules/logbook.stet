@@ -2,7 +2,7 @@
 import json { Json }
 import ./history { Closure, History, PastClosure, Run }
 import ./measures { Seconds }
-import ./network { Day, Details, Id, Network, Outlet, Pipe, Refusal }
+import ./network { Day, Details, Id, Network, Outlet, Pipe, Refusal, Tap }
 
 part saving
 
@@ -21,6 +21,8 @@ pub type Logbook {
 }
   // Only an outlet has runs or a mark.
   claim every id, _ in @histories { has_outlet(@network, id) }
+  // Every run has the route that it was logged on.
+  claim every id, past in @histories { past.is_routed(id) }
   // No two runs have the same number, and the next number is unused.
   claim are_numbered(@histories, @next_run_id)
   // An outlet stays one until it's removed, and keeps the day on which it was added.
@@ -37,6 +39,10 @@ pub type Logbook {
   // Nothing else adds, changes or drops a run.
   claim every method except [log_run, delete_run] {
     every id, _ in @network.pipes { @history(id).runs == (old self).history(id).runs }
+  }
+  // Nor does anything change the route that a run was logged on.
+  claim every method {
+    every id, _ in @network.pipes { has_same_routes(@history(id), (old self).history(id)) }
   }
   claim every method except [set_building] { @interval == old @interval }
   claim every method except [add_pipe, describe_pipe, move_pipe, remove_pipe] {
@@ -63,6 +69,12 @@ spec fn has_same_marks(now: History, before: History) -> Bool {
   now.closure == before.closure and now.past_closures == before.past_closures
 }
 
+spec fn has_same_routes(now: History, before: History) -> Bool {
+  every run in before.runs {
+    every pipe: Id { now.span(run, pipe) == before.span(run, pipe) }
+  }
+}
+
 // Whether every history but this outlet's is as it was.
 spec fn differs_only_at(now: Logbook, before: Logbook, id: Id) -> Bool {
   every other: Id {
@@ -78,27 +90,33 @@ const no_history = History {}
 
 pub fn Logbook.history(self, id: Id) -> read History { @histories.get(id) else no_history }
 
+// Every outlet, in walking order.
+pub fn Logbook.taps(self) -> List<Tap> {
+  @network.in_order().filter_map(pipe => @network.tap(pipe))
+}
+
+pub fn Logbook.is_flush(self, run: Run, tap: Tap) -> Bool { @history(tap.id).is_flush(run, tap) }
+
 // The latest day, up to `today`, on which a run drew fresh water all the way to this outlet.
-pub fn Logbook.last_flush(self, pipe: Pipe, today: Day) -> Day? {
-  spec runs = @history(pipe.id).runs
-  spec needed = @network.volume_to_clear(pipe)
-  claim every run in runs {
-    if run.day <= today and run.volume() >= needed { result is some(day) and run.day <= day }
-  }
-
-  claim if result is some(day) {
-    day <= today and any run in runs { run.day == day and run.volume() >= needed }
-  }
-
-  history.last_flush(@history(pipe.id).runs, @network.volume_to_clear(pipe), today)
+pub fn Logbook.last_flush(self, tap: Tap, today: Day) -> Day? {
+  @history(tap.id).last_flush(tap, today)
 }
 
 // The last day on which this outlet can be flushed in time, as things stand on `today`.
-pub fn Logbook.due(self, pipe: Pipe, outlet: Outlet, today: Day) -> Int {
-  claim result == if @last_flush(pipe, today) is some(day) { day + @interval } else { outlet.added }
+pub fn Logbook.due(self, tap: Tap, today: Day) -> Int {
+  claim result
+    == if @last_flush(tap, today) is some(day) { day + @interval } else { tap.outlet.added }
 
-  flushed = @last_flush(pipe, today) else return outlet.added
+  flushed = @last_flush(tap, today) else return tap.outlet.added
   flushed + @interval
+}
+
+// How many runs that were flushes before an edit to the pipework aren't now.
+pub fn Logbook.flushes_lost_since(self, before: Logbook) -> Int {
+  before.taps().sum(was => {
+    now = @network.tap(@network.pipes[was.id]) else panic("an outlet stays one")
+    @history(was.id).runs.count(run => before.is_flush(run, was) and not @is_flush(run, now))
+  })
 }
 
 pub fn Logbook.run_count(self) -> Int { @histories.map((_, past) => past.runs.size).sum() }
@@ -122,9 +140,9 @@ pub fn Logbook.first_day(self, today: Day) -> Day {
   min(today, min(added, run))
 }
 
-fn Logbook.outlet(self, id: Id) -> Outlet {
+fn Logbook.tap(self, id: Id) -> Tap {
   pipe = @network.pipes.get(id) else fail Refusal.no_such_pipe
-  pipe.details.outlet else fail Refusal.no_such_pipe
+  @network.tap(pipe) else fail Refusal.no_such_pipe
 }
 
 // Whether a run draws less than the pipes hold from the supply to this outlet.
@@ -143,26 +161,37 @@ pub fn Logbook.log_run(edit self, id: Id, day: Day, seconds: Seconds, by: Str) {
     @history(id).runs.last() is some(run)
       and @history(id).runs == (old self).history(id).runs + [run]
       and (run.day == day and run.seconds == seconds and run.flow == outlet.flow and run.by == by)
+      and every other: Id {
+        @history(id).span(run, other)
+          == if pipe.draws_through(other) {
+            some(@network.span(@network.pipes[other]))
+          } else {
+            none
+          }
+      }
   }
 
-  // A run that's too short doesn't move its outlet's due date, as seen from any day.
+  // A run that's too short doesn't move its outlet's due date, as seen from any day, and however
+  // its pipes and flow are described later.
   claim if @network.pipes.get(id) is some(pipe) and pipe.details.outlet is some(outlet) {
     if is_short(@network, pipe, outlet, seconds) {
-      every today: Day {
-        @due(pipe, outlet, today) == (old self).due(pipe, outlet, today)
+      every tap: Tap {
+        every today: Day { @due(tap, today) == (old self).due(tap, today) }
       }
     }
   }
 
   // A run that's long enough gives its outlet a whole interval.
-  claim if @network.pipes.get(id) is some(pipe) and pipe.details.outlet is some(outlet) {
-    if @due(pipe, outlet, day) returns due {
-      is_short(@network, pipe, outlet, seconds) or due == day + @interval
+  claim if @network.pipes.get(id) is some(pipe) and @network.tap(pipe) is some(tap) {
+    if @due(tap, day) returns due {
+      is_short(@network, pipe, tap.outlet, seconds) or due == day + @interval
     }
   }
 
-  run = Run { id: @next_run_id, day, seconds, flow: @outlet(id).flow, by }
-  @histories.get_or_insert(id, History {}).add(run)
+  flow = @tap(id).outlet.flow
+  edit past = @histories.get_or_insert(id, History {})
+  route = past.add_route(@network.route(@network.pipes[id]))
+  past.runs.push(Run { id: @next_run_id, day, seconds, flow, by, route })
   @next_run_id += 1
 }
 
@@ -185,7 +214,7 @@ pub fn Logbook.mark_inaccessible(edit self, id: Id, today: Day, reason: Str) {
       and mark.reason == reason
   }
 
-  _ = @outlet(id)
+  _ = @tap(id)
   edit past = @histories.get_or_insert(id, History {})
   past.closure = Closure { since: past.closure?.since else today, reason }
 }

@@ -1,8 +1,6 @@
 import ./fixtures { backup, basin, main_pipe, shower, sink, small_logbook, stub, wing }
 
-fn due_day(book: Logbook, id: Id, today: Day) -> Int {
-  book.due(book.network.pipes[id], book.outlet(id), today)
-}
+fn due_day(book: Logbook, id: Id, today: Day) -> Int { book.due(book.tap(id), today) }
 
 test "an outlet that has never been flushed is due on the day that it was added" {
   expect due_day(small_logbook(added: 3), shower, 10) == 3
@@ -43,6 +41,29 @@ test "a run stops counting if its pipes turn out to be longer" {
   book.log_run(sink, 5, 63, "")
   book.describe_pipe(main_pipe, fixtures.pipe("Main", 11.0))
   expect due_day(book, sink, 5) == 0
+}
+
+test "an edit loses the flushes that it makes too short, whatever others it brings back" {
+  var book = small_logbook()
+  for seconds in [62, 63, 64, 200] { book.log_run(sink, 5, seconds, "") }
+  book.log_run(shower, 5, 79, "")
+  first = copy book
+  book.describe_pipe(main_pipe, fixtures.pipe("Main", 11.0))
+  expect book.flushes_lost_since(first) == 3 and first.flushes_lost_since(book) == 0
+
+  second = copy book
+  book.describe_pipe(main_pipe, fixtures.pipe("Main", 10.0))
+  book.describe_pipe(sink, fixtures.outlet("Sink", 10.0, :sink, 1.0))
+  expect book.flushes_lost_since(second) == 1
+}
+
+test "an outlet's runs share a route until its pipes change" {
+  var book = small_logbook()
+  for day in [1, 2] { book.log_run(sink, day, 63, "") }
+  book.move_pipe(sink, stub, none)
+  book.log_run(sink, 3, 63, "")
+  expect book.history(sink).routes.map(route => route.keys())
+    == [[main_pipe, sink], [main_pipe, stub, sink]]
 }
 
 test "deleting a run puts the due date back" {
@@ -92,9 +113,19 @@ test "describing an outlet again keeps the day on which it was added" {
   expect due_day(book, sink, 10) == 3
 }
 
-test "a log from the first release is sound, and is written back as it was" {
+test "a log from the first release is sound, and only gains the routes of its own pipework" {
   expect json.decode_strict<Saved>(backup).is_sound()
-  expect json.encode(json.decode<Logbook>(backup)) == backup
+  expect json.encode(json.decode<Logbook>(backup)) == written_back()
+}
+
+fn written_back() -> Text {
+  main = `[1,{"from":0,"to":3142}]`
+  (to_shower, to_sink) = (`[2,{"from":3142,"to":4713}]`, `[3,{"from":3142,"to":6284}]`)
+  backup
+    .replace(`"by":"Ines"`, `"by":"Ines","route":0`)
+    .replace(`"by":""`, `"by":"","route":0`)
+    .replace(`"past_closures":[]`, "\"routes\":[[{main},{to_shower}]],\"past_closures\":[]")
+    .replace(`],"closure"`, "],\"routes\":[[{main},{to_sink}]],\"closure\"")
 }
 
 test "runs that aren't an outlet's are dropped when a saved log is read" {
@@ -109,7 +140,7 @@ test "runs whose numbers clash get new ones when a saved log is read, and nothin
   text = fixtures.with_bad_numbers()[each(0..5)]
   expect not json.decode<Saved>(text).is_sound()
   expect json.encode(json.decode<Logbook>(text))
-    == backup
+    == written_back()
       .replace(`"id":2,"day"`, `"id":3,"day"`)
       .replace(`"id":3,"day":20877`, `"id":2,"day":20877`)
 }

@@ -1,7 +1,7 @@
 // The record of missed intervals, which is worked out afresh from the runs.
 import ./history { Closure, Run }
 import ./logbook { Interval, Logbook, has_begun }
-import ./network { Day, Id, Outlet, Pipe }
+import ./network { Day, Id, Pipe, Tap }
 
 // An outlet was late from the day after `due` up to `end`. That's the day on which it was flushed,
 // or today if it's still waiting.
@@ -45,76 +45,70 @@ spec fn are_apart(found: [Gap]) -> Bool {
   }
 }
 
-// Whether a run drew fresh water all the way to its outlet.
-spec fn is_full(run: Run, book: Logbook, pipe: Pipe) -> Bool {
-  run.volume() >= book.network.volume_to_clear(pipe)
-}
-
 // Whether an outlet was past its date when `day` began, going by its runs.
-spec fn was_late(book: Logbook, pipe: Pipe, outlet: Outlet, day: Int) -> Bool {
-  runs = book.history(pipe.id).runs
-  if every run in runs { run.day >= day or not is_full(run, book, pipe) } {
-    return outlet.added < day
+spec fn was_late(book: Logbook, tap: Tap, day: Int) -> Bool {
+  runs = book.history(tap.id).runs
+  if every run in runs { run.day >= day or not book.is_flush(run, tap) } {
+    return tap.outlet.added < day
   }
 
   every run in runs {
-    run.day >= day or not is_full(run, book, pipe) or run.day + book.interval < day
+    run.day >= day or not book.is_flush(run, tap) or run.day + book.interval < day
   }
 }
 
 // Whether a gap is one whole spell of late days. It began with the outlet in time, and either
 // ended with a flush, or is open and runs up to today.
-spec fn is_spell(gap: Gap, book: Logbook, pipe: Pipe, outlet: Outlet, today: Day) -> Bool {
+spec fn is_spell(gap: Gap, book: Logbook, tap: Tap, today: Day) -> Bool {
   gap.due < gap.end <= today
-    and not was_late(book, pipe, outlet, gap.due)
+    and not was_late(book, tap, gap.due)
     and (every day: Int {
-      if gap.due < day <= gap.end { was_late(book, pipe, outlet, day) }
+      if gap.due < day <= gap.end { was_late(book, tap, day) }
     })
-    and gap.is_open == (every run in book.history(pipe.id).runs {
-      run.day != gap.end or not is_full(run, book, pipe)
+    and gap.is_open == (every run in book.history(tap.id).runs {
+      run.day != gap.end or not book.is_flush(run, tap)
     })
     and (gap.end == today or not gap.is_open)
 }
 
 // The gaps of one outlet, oldest first.
-pub fn gaps(book: Logbook, pipe: Pipe, outlet: Outlet, today: Day) -> List<Gap> {
+pub fn gaps(book: Logbook, tap: Tap, today: Day) -> List<Gap> {
   // The record has every day on which the outlet was late, and no other.
   claim every day: Int {
-    is_recorded(result, day) == (day <= today and was_late(book, pipe, outlet, day))
+    is_recorded(result, day) == (day <= today and was_late(book, tap, day))
   }
 
   // No two overlap, and none is split in two.
-  claim are_apart(result) and every gap in result { is_spell(gap, book, pipe, outlet, today) }
+  claim are_apart(result) and every gap in result { is_spell(gap, book, tap, today) }
 
   // The record and the round agree: a gap is open just when the outlet is past its date.
-  claim (any gap in result { gap.is_open }) == (book.due(pipe, outlet, today) < today)
+  claim (any gap in result { gap.is_open }) == (book.due(tap, today) < today)
   claim every gap in result {
-    if gap.is_open { gap.due == book.due(pipe, outlet, today) }
+    if gap.is_open { gap.due == book.due(tap, today) }
   }
 
-  flushes = flush_days(book, pipe, today)
+  flushes = flush_days(book, tap, today)
   prove every day: Int {
     if day <= today {
-      is_late(flushes, outlet.added, book.interval, day) == was_late(book, pipe, outlet, day)
+      is_late(flushes, tap.outlet.added, book.interval, day) == was_late(book, tap, day)
     }
   }
 
   // The due date comes from the last of the same flushes.
-  prove book.last_flush(pipe, today) == flushes.last()
-  gaps_between(flushes, outlet.added, book.interval, today)
+  prove book.last_flush(tap, today) == flushes.last()
+  gaps_between(flushes, tap.outlet.added, book.interval, today)
 }
 
 // The days on which a run cleared the outlet, in order.
-fn flush_days(book: Logbook, pipe: Pipe, today: Day) -> List<Day> {
+fn flush_days(book: Logbook, tap: Tap, today: Day) -> List<Day> {
   claim every day: Day {
     result.has(day)
-      == (day <= today and any run in book.history(pipe.id).runs {
-        run.day == day and run.volume() >= book.network.volume_to_clear(pipe)
-      })
+      == (day <= today
+        and any run in book.history(tap.id).runs { run.day == day and book.is_flush(run, tap) })
   }
 
-  needed = book.network.volume_to_clear(pipe)
-  full_runs = book.history(pipe.id).runs.filter(run => run.day <= today and run.volume() >= needed)
+  past = book.history(tap.id)
+  full_runs = past.runs.filter(run => run.day <= today and past.is_flush(run, tap))
   full_runs.map(run => run.day).sorted()
 }
 
@@ -161,15 +155,15 @@ pub data Lapse { id: Id, name: Text, gap: Gap, short_runs: Int, closures: List<C
 
 spec fn is_true(lapse: Lapse, book: Logbook, today: Day) -> Bool {
   book.network.pipes.get(lapse.id) is some(pipe)
-    and pipe.details.outlet is some(outlet)
+    and book.network.tap(pipe) is some(tap)
     and lapse.name == pipe.details.name
-    and is_spell(lapse.gap, book, pipe, outlet, today)
+    and is_spell(lapse.gap, book, tap, today)
 }
 
 spec fn is_covered(found: [Lapse], book: Logbook, pipe: Pipe, since: Int, today: Day) -> Bool {
-  outlet = pipe.details.outlet else return true
+  tap = book.network.tap(pipe) else return true
   every day: Int {
-    if since <= day <= today and was_late(book, pipe, outlet, day) {
+    if since <= day <= today and was_late(book, tap, day) {
       any lapse in found { lapse.id == pipe.id and lapse.gap.due < day <= lapse.gap.end }
     }
   }
@@ -240,10 +234,8 @@ fn lapses_at(book: Logbook, pipe: Pipe, since: Int, today: Day) -> List<Lapse> {
   claim is_covered(result, book, pipe, since, today)
   claim are_separate(result)
 
-  outlet = pipe.details.outlet else return []
-  gaps(book, pipe, outlet, today)
-    .filter(gap => gap.end >= since)
-    .map(gap => explain(book, pipe, gap))
+  tap = book.network.tap(pipe) else return []
+  gaps(book, tap, today).filter(gap => gap.end >= since).map(gap => explain(book, tap, gap))
 }
 
 proof fn joining(a: [Lapse], b: [Lapse], book: Logbook, since: Int, today: Day) {
@@ -268,19 +260,18 @@ proof fn reordering(a: [Lapse], b: [Lapse], book: Logbook, since: Int, today: Da
   }
 }
 
-fn explain(book: Logbook, pipe: Pipe, gap: Gap) -> Lapse {
-  claim result.id == pipe.id and result.name == pipe.details.name and result.gap == gap
+fn explain(book: Logbook, tap: Tap, gap: Gap) -> Lapse {
+  claim result.id == tap.id and result.name == tap.name and result.gap == gap
 
-  past = book.history(pipe.id)
-  needed = book.network.volume_to_clear(pipe)
+  past = book.history(tap.id)
 
   // A short run counts as an attempt if it was made since the flush before this gap.
   attempts = past.runs.filter(run => gap.due - book.interval < run.day <= gap.end)
   Lapse {
-    id: pipe.id,
-    name: pipe.details.name,
+    id: tap.id,
+    name: tap.name,
     gap,
-    short_runs: attempts.count(run => run.volume() < needed),
+    short_runs: attempts.count(run => not past.is_flush(run, tap)),
     closures: past.closures_during(gap.due, gap.end),
   }
 }

@@ -71,11 +71,10 @@ type Brief = Int where 55 <= it <= 70
 test "the record agrees with the due date that each morning showed" (runs: List<(Early, Brief)>) {
   var book = small_logbook(added: 10)
   for (day, seconds) in runs { book.log_run(sink, day, seconds, "") }
-  pipe = book.network.pipes[sink]
-  outlet = pipe.details.outlet else panic("the sink is an outlet")
-  found = gaps(book, pipe, outlet, 35)
+  tap = book.network.tap(book.network.pipes[sink]) else panic("the sink is an outlet")
+  found = gaps(book, tap, 35)
   for day in 1..=35 {
-    was_late = book.due(pipe, outlet, day - 1) < day
+    was_late = book.due(tap, day - 1) < day
     expect found.count(gap => gap.due < day <= gap.end) == if was_late { 1 } else { 0 }
   }
 }

@@ -43,6 +43,15 @@ pub fn Pipe.capacity(self) -> Int {
   measures.capacity(@details.length, @details.bore)
 }
 
+// Where a pipe starts and ends, in milliliters from the supply.
+pub data Span { from: Int, to: Int } where 0 <= from < to
+
+// The pipes between the supply and an outlet, with the outlet's own.
+pub type Route = Map<Id, Span>
+
+// An outlet as its runs are judged. `volume` is the milliliters between it and the supply.
+pub data Tap { key id: Id, name: Text, outlet: Outlet, volume: Int }
+
 pub type Refusal = no_such_pipe | ends_in_outlet | feeds_itself | changes_kind
 
 pub Refusal is Shown {
@@ -92,6 +101,26 @@ pub fn Network.volume_to_clear(self, pipe: Pipe) -> Int {
   claim result == pipe.upstream.sum(id => @pipes[id].capacity()) + pipe.capacity()
 
   @volume_before(pipe) + pipe.capacity()
+}
+
+pub fn Network.span(self, pipe: Pipe) -> Span {
+  claim result.from == @volume_before(pipe) and result.to == @volume_to_clear(pipe)
+
+  from = @volume_before(pipe)
+  Span { from, to: from + pipe.capacity() }
+}
+
+pub fn Network.route(self, end: Pipe) -> Route {
+  claim every id: Id { result.has(id) == end.draws_through(id) }
+  claim every id, span in result { span == @span(@pipes[id]) }
+
+  Map.of(end.path(), id => (id, @span(@pipes[id])))
+}
+
+// It's none for a pipe that doesn't end in an outlet.
+pub fn Network.tap(self, pipe: Pipe) -> Tap? {
+  outlet = try pipe.details.outlet
+  Tap { id: pipe.id, name: pipe.details.name, outlet, volume: @volume_to_clear(pipe) }
 }
 
 // The other claims go by `draws_through` and by these volumes. This ties them to what a person

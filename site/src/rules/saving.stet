@@ -33,7 +33,7 @@ pub proof fn reads_back(book: Logbook) {
   claim book.stand_in().is_sound() and book.stand_in().mended() == book
 }
 
-// Whether it keeps a logbook's claims as it is, which a backup has to.
+// Whether it keeps a logbook's claims, which a backup has to. An older one has no routes yet.
 pub fn Saved.is_sound(self) -> Bool {
   claim result
     == (are_numbered(@histories, @next_run_id)
@@ -49,8 +49,32 @@ pub fn Saved.mended(take self) -> Logbook {
   Saved { building, interval, network, histories, next_run_id, is_sample } = take self
   var kept = histories, next = next_run_id
   kept.retain((id, _) => has_outlet(network, id))
+  if not kept.all((id, past) => past.is_routed(id)) { give_routes(edit kept, network) }
   if not has_sound_numbers(kept, next) { next = renumber(edit kept) }
   Logbook { building, interval, network, histories: kept, next_run_id: next, is_sample }
+}
+
+// Earlier versions kept no routes, so their runs are taken as logged on the pipework saved with
+// them.
+fn give_routes(edit histories: Map<Id, History>, pipework: Network) {
+  claim every id, past in histories { (old histories).has(id) and past.is_routed(id) }
+
+  var routed = Map<Id, History>()
+  for id, past in histories {
+    runs = past.runs.map(run => if past.span(run, id) is none {
+      Run { ..run, route: past.routes.size }
+    } else {
+      run
+    })
+
+    routed[id] = History {
+      ..past,
+      runs,
+      routes: past.routes + [pipework.route(pipework.pipes[id])],
+    }
+  }
+
+  histories = routed
 }
 
 // This says what `are_numbered` does, without comparing every pair of runs.
@@ -109,6 +133,7 @@ spec fn has_true_places(places: Map<Int, (Id, Int)>, histories: Map<Id, History>
 fn renumber(edit histories: Map<Id, History>) -> Int {
   claim are_numbered(histories, result)
   claim every id: Id { histories.has(id) == (old histories).has(id) }
+  claim every id, past in histories { past.is_routed(id) == (old histories)[id].is_routed(id) }
 
   var renumbered = Map<Id, History>(), next = 1
   for id, past in histories {

@@ -27,8 +27,9 @@ spec fn describes(status: Status, book: Logbook, pipe: Pipe, today: Day) -> Bool
     and status.name == pipe.details.name
     and pipe.details.outlet == status.outlet
     and status.closure == book.history(pipe.id).closure
-    and status.last_flush == book.last_flush(pipe, today)
-    and status.due == book.due(pipe, status.outlet, today)
+    and book.network.tap(pipe) is some(tap)
+    and status.last_flush == book.last_flush(tap, today)
+    and status.due == book.due(tap, today)
     and status.volume == book.network.volume_to_clear(pipe)
 }
 
@@ -44,16 +45,16 @@ pub fn of(book: Logbook, pipe: Pipe, today: Day) -> Status? {
   claim (result is none) == (pipe.details.outlet is none)
   claim if result is some(status) { describes(status, book, pipe, today) }
 
-  outlet = try pipe.details.outlet
-  last_flush = book.last_flush(pipe, today)
+  tap = try book.network.tap(pipe)
+  last_flush = book.last_flush(tap, today)
   past = book.history(pipe.id)
   Status {
-    id: pipe.id,
-    name: pipe.details.name,
-    outlet,
-    volume: book.network.volume_to_clear(pipe),
+    id: tap.id,
+    name: tap.name,
+    outlet: tap.outlet,
+    volume: tap.volume,
     last_flush,
-    due: book.due(pipe, outlet, today),
+    due: book.due(tap, today),
     closure: past.closure,
     short_run: latest_after(past.runs, last_flush, today),
   }

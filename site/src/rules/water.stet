@@ -3,21 +3,32 @@
 // than it is.
 import ./history { Run }
 import ./logbook { Logbook }
-import ./network { Day, Pipe }
+import ./measures
+import ./network { Day, Outlet, Pipe, Span }
 
 // A stretch of pipe that was last refreshed on one day, or never. `from` and `to` are the
 // milliliters between it and the supply.
 pub data Stretch { from: Int, to: Int, refreshed: Day? }
 
+// How far along a pipe one run's fresh water got, in today's milliliters from the supply.
+data Reach { day: Day, to: Int }
+
 // The stretches of one pipe on `today`, from its start to its end.
 pub fn stretches(book: Logbook, pipe: Pipe, today: Day) -> List<Stretch> {
-  // Water is only refreshed by a run of an outlet that this pipe leads to, and that drew enough.
+  spec span = book.network.span(pipe)
+
+  // Water is only refreshed by a run of an outlet that this pipe leads to, and led to when the run
+  // was logged, and that drew enough by the pipework and flow of both times.
   claim every stretch in result {
     if stretch.refreshed is some(day) {
       day <= today and any id, end in book.network.pipes {
-        end.details.outlet is not none
+        end.details.outlet is some(outlet)
           and end.draws_through(pipe.id)
-          and any run in book.history(id).runs { run.day == day and run.volume() >= stretch.to }
+          and any run in book.history(id).runs {
+            run.day == day
+              and book.history(id).span(run, pipe.id) is some(logged)
+              and reach(run, logged, span, outlet) >= stretch.to
+          }
       }
     }
   }
@@ -26,7 +37,11 @@ pub fn stretches(book: Logbook, pipe: Pipe, today: Day) -> List<Stretch> {
   claim every stretch in result {
     every id, end in book.network.pipes {
       every run in book.history(id).runs {
-        if end.draws_through(pipe.id) and run.day <= today and run.volume() > stretch.from {
+        if end.details.outlet is some(outlet)
+            and end.draws_through(pipe.id)
+            and run.day <= today
+            and book.history(id).span(run, pipe.id) is some(logged)
+            and reach(run, logged, span, outlet) > stretch.from {
           stretch.refreshed is some(day) and day >= run.day
         }
       }
@@ -40,19 +55,30 @@ pub fn stretches(book: Logbook, pipe: Pipe, today: Day) -> List<Stretch> {
     every stretch in result { stretch.refreshed is none }
   }
 
-  claim if book.network.pipes.get(pipe.id) == pipe and pipe.details.outlet is not none {
-    result.last() is some(at_tap) and at_tap.refreshed == book.last_flush(pipe, today)
+  claim if book.network.pipes.get(pipe.id) == pipe and book.network.tap(pipe) is some(tap) {
+    result.last() is some(at_tap) and at_tap.refreshed == book.last_flush(tap, today)
   }
 
-  runs = runs_through(book, pipe, today)
+  now = book.network.span(pipe)
+  divide(reaches_in(book, pipe, now, today), now.from, now.to)
+}
 
-  // Nothing branches off an outlet, so only its own runs go through its pipe.
-  prove if book.network.pipes.get(pipe.id) == pipe and pipe.details.outlet is not none {
-    every run in runs { book.history(pipe.id).runs.has(run) }
-  }
+// How far a run got along a pipe that lay at `logged` then, and lies at `now` today. It's the
+// lesser of the two shares of the pipe.
+fn reach(run: Run, logged: Span, now: Span, outlet: Outlet) -> Int {
+  spec drawn_now = measures.volume_drawn(outlet.flow, run.seconds)
 
-  start = book.network.volume_before(pipe)
-  divide(runs, start, start + pipe.capacity())
+  // It clears the pipe just if it does so both ways, and gets into it only if it does both ways.
+  claim (result >= now.to) == (run.volume() >= logged.to and drawn_now >= now.to)
+  claim if result > now.from { run.volume() > logged.from and drawn_now > now.from }
+  claim result <= drawn_now
+
+  // If nothing has changed, it gets as far as the volume that it drew.
+  claim if logged == now and run.flow == outlet.flow { result == min(run.volume(), now.to) }
+
+  filled = run.volume().clamp(logged.from, logged.to) - logged.from
+  as_logged = now.from + filled * (now.to - now.from) / (logged.to - logged.from)
+  min(as_logged, measures.volume_drawn(outlet.flow, run.seconds))
 }
 
 // Whether the stretches join up, with no gap or overlap, from `start` to `end`.
@@ -64,25 +90,22 @@ spec fn covers(parts: [Stretch], start: Int, end: Int) -> Bool {
     and every i in 1..parts.size { parts[i - 1].to == parts[i].from }
 }
 
-fn runs_through(book: Logbook, pipe: Pipe, today: Day) -> List<Run> {
-  claim every id, end in book.network.pipes {
-    every run in book.history(id).runs {
-      if end.draws_through(pipe.id) and run.day <= today { result.has(run) }
-    }
-  }
-
-  claim every run in result {
-    run.day <= today and any id, end in book.network.pipes {
-      end.draws_through(pipe.id) and book.history(id).runs.has(run)
-    }
-  }
-
+fn reaches_in(book: Logbook, pipe: Pipe, now: Span, today: Day) -> List<Reach> {
   book.network.pipes.values()
     .filter(end => end.draws_through(pipe.id))
-    .flat_map(end => book.history(end.id).runs.filter(run => run.day <= today))
+    .flat_map(end => reaches_from(book, end, pipe, now, today))
 }
 
-fn divide(runs: [Run], start: Int, end: Int) -> List<Stretch> {
+fn reaches_from(book: Logbook, end: Pipe, pipe: Pipe, now: Span, today: Day) -> List<Reach> {
+  outlet = end.details.outlet else return []
+  past = book.history(end.id)
+  past.runs.filter_map(run => {
+    if run.day > today { return none }
+    Reach { day: run.day, to: reach(run, try past.span(run, pipe.id), now, outlet) }
+  })
+}
+
+fn divide(runs: [Reach], start: Int, end: Int) -> List<Stretch> {
   require start <= end
   claim covers(result, start, end)
   claim every stretch in result { is_dated_by(stretch, runs) }
@@ -98,19 +121,19 @@ fn divide(runs: [Run], start: Int, end: Int) -> List<Stretch> {
 }
 
 // The stretch that begins at `from` goes as far as the newest run that got past there.
-fn stretch_from(runs: [Run], from: Int, end: Int) -> Stretch {
+fn stretch_from(runs: [Reach], from: Int, end: Int) -> Stretch {
   require from < end
   claim result.from == from < result.to <= end and is_dated_by(result, runs)
 
-  newest = runs.filter(run => run.volume() > from).max_by(run => (run.day, run.volume()))
+  newest = runs.filter(run => run.to > from).max_by(run => (run.day, run.to))
     else return Stretch { from, to: end, refreshed: none }
-  Stretch { from, to: min(newest.volume(), end), refreshed: newest.day }
+  Stretch { from, to: min(newest.to, end), refreshed: newest.day }
 }
 
-spec fn is_dated_by(stretch: Stretch, runs: [Run]) -> Bool {
-  day = stretch.refreshed else return every run in runs { run.volume() <= stretch.from }
-  (any run in runs { run.day == day and run.volume() >= stretch.to })
-    and every run in runs { run.volume() <= stretch.from or run.day <= day }
+spec fn is_dated_by(stretch: Stretch, runs: [Reach]) -> Bool {
+  day = stretch.refreshed else return every run in runs { run.to <= stretch.from }
+  (any run in runs { run.day == day and run.to >= stretch.to })
+    and every run in runs { run.to <= stretch.from or run.day <= day }
 }
 
 // The bands of age that the map has a color for.

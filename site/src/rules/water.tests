@@ -27,16 +27,37 @@ test "a short run refreshes only as far as its volume reaches" {
   expect water_in(book, wing, 2) == [(3142, 1)]
 }
 
+test "a run fills the same share of a pipe that's shortened, and no more of one that's lengthened" {
+  var book = small_logbook()
+  book.log_run(sink, 5, 47, "")
+  expect water_in(book, sink, 5) == [(1558, 5), (1584, none)]
+  book.describe_pipe(sink, fixtures.outlet("Sink", 1.0, :sink, 6.0))
+  expect water_in(book, sink, 5) == [(156, 5), (159, none)]
+  book.describe_pipe(sink, fixtures.outlet("Sink", 20.0, :sink, 6.0))
+  expect water_in(book, sink, 5) == [(1558, 5), (4726, none)]
+}
+
+test "a pipe that an outlet is moved off loses its runs, until the outlet is moved back" {
+  var book = small_logbook()
+  book.log_run(shower, 5, 200, "")
+  book.move_pipe(shower, stub, none)
+  expect [main_pipe, wing, stub, shower].map(id => water_in(book, id, 5)[0].1) == [5, none, none, 5]
+  book.move_pipe(shower, wing, none)
+  expect water_in(book, wing, 5) == [(3142, 5)]
+}
+
 test "a week's ages fall into five bands" {
   expect [0, 2, 3, 4, 5, 7, 8, 14, 15].map(days => age_of(20 - days, 20, 7))
     == [:fresh, :fresh, :aging, :aging, :nearly_stale, :nearly_stale, :stale, :stale, :very_stale]
 }
 
-type Tap = Int where shower <= it <= sink
+type Fitting = Int where shower <= it <= sink
 type Brief = Int where 1 <= it <= 170
 
 // This model moves the water itself: each pipe is a queue, with a day for each milliliter.
-test "no water is called fresher than it would be if it really flowed" (runs: List<(Tap, Brief)>) {
+test "no water is called fresher than it would be if it really flowed" (
+  runs: List<(Fitting, Brief)>,
+) {
   var book = small_logbook()
   var queues =
     Map.of(book.network.pipes.values(), pipe => (pipe.id, List.filled(pipe.capacity(), -1)))

@@ -174,7 +174,9 @@ view EditPipe(pipe: Pipe) {
     </button>
     <button class="primary">"Save"</button>
   </PipeForm>
-  <p class="hint">"Past runs are judged again when a pipe is resized or moved."</p>
+  <p class="hint">
+    "A change can stop past flushes from counting, but never makes a short run count."
+  </p>
 }
 
 action ask_to_remove(pipe: Pipe) {

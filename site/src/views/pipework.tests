@@ -60,13 +60,17 @@ test "a measured flow is kept when the kind changes" {
   expect tab.value("Flow (L/min)") == "6.0"
 }
 
-test "a new flow changes the planned time, but not what past runs drew" {
+test "a lower flow changes the planned time, and keeps a past flush only if that would still do" {
+  (flow, line) = each(
+    ("3", "Shower 2 days overdue 3 min 15 s"),
+    ("2", "Shower Due today 3 min 20 s on Feb 20 was too short. 4 min 45 s"),
+  )
   tab = open_with(flushed([9, 1, 1]), address: address)
   open_pipe(tab, shower)
-  tab.type("Flow (L/min)", "2")
+  tab.type("Flow (L/min)", flow)
   tab.click("Save")
   tab.click("Round")
-  expect tab.texts(css(".stop")) == ["Shower 2 days overdue 4 min 45 s"]
+  expect tab.texts(css(".stop")) == [line]
 }
 
 test "a longer main makes past runs too short, and Undo puts the form back" {
@@ -74,6 +78,7 @@ test "a longer main makes past runs too short, and Undo puts the form back" {
   open_pipe(tab, main_pipe)
   tab.type("Pipe length (m)", "50")
   tab.click("Save")
+  expect tab.is_visible("Saved Main. 2 flushes no longer count.")
   expect [shower, sink].map(id => standing(tab, id)) == ["Due today", "Due Sun, Mar 7"]
   tab.click("Undo last change")
   expect tab.value("Pipe length (m)") == "10.0" and standing(tab, shower) == "Due Sun, Mar 7"
@@ -101,6 +106,16 @@ test "an outlet is joined on somewhere else, and its running time follows" {
   tab.type("Fed from", "Wing")
   tab.click("Round")
   expect tab.texts(css(".stop .time")) == ["1 min 45 s", "2 min"]
+}
+
+test "a move says how many flushes it has made too short" {
+  var book = flushed([1, 1, 9])
+  book.log_run(sink, today, 63, "")
+  tab = open_with(book, address: address)
+  open_pipe(tab, sink)
+  tab.type("Fed from", "Wing")
+  expect tab.is_visible("Moved Sink. 1 flush no longer counts.")
+  expect standing(tab, sink) == "2 days overdue"
 }
 
 test "moving a row changes the order of the round" {

@@ -81,7 +81,7 @@ pub view Record() {
       </section>
     }
     <p class="hint">
-      "A flush is one run that draws at least the volume of the pipes from the supply to its outlet. Volumes are estimated from the pipework as it's described today. A lapse that reaches into the period is counted in full."
+      "A flush is one run that draws at least the volume of the pipes from the supply to its outlet. It has to do so both by the pipework and flow that were described when it was logged, and by today's. Volumes are estimates. A lapse that reaches into the period is counted in full."
     </p>
     <div class="signatures">
       <span>"Checked by"</span><span>"Signature"</span><span>"Date"</span>

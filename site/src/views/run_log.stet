@@ -35,18 +35,19 @@ const too_short = "Too short"
 // The newest come first.
 fn entries(book: Logbook) -> List<Entry> {
   var found = List<Entry>()
-  for id, pipe in book.network.pipes {
-    needed = book.network.volume_to_clear(pipe)
-    for run in book.history(id).runs {
+  for tap in book.taps() {
+    past = book.history(tap.id)
+    for run in past.runs {
+      (drawn, needed) = past.figures(run, tap)
       found.push(Entry {
         id: run.id,
-        outlet_id: id,
+        outlet_id: tap.id,
         day: words.to_date(run.day),
-        outlet: pipe.details.name,
+        outlet: tap.name,
         seconds: run.seconds,
-        drawn: run.volume(),
+        drawn,
         needed,
-        outcome: if run.volume() >= needed { "Flushed" } else { too_short },
+        outcome: if drawn >= needed { "Flushed" } else { too_short },
         by: run.by,
       })
     }
@@ -72,7 +73,9 @@ pub view RunLog() {
   <title>"Runs · Quiet Taps"</title>
   <header class="screen-title">
     <h1>"Runs"</h1>
-    <p>"A run counts as a flush if it draws all that stands between the supply and its outlet."</p>
+    <p>
+      "A run counts as a flush if it draws all that stands between the supply and its outlet, both by the pipework and flow when it was logged, and by today's."
+    </p>
   </header>
   <section class="card" aria-label="Runs">
     <DataTable table={@table} label="Runs" empty="No runs have been logged yet.">

@@ -1,13 +1,13 @@
 // A line for each outlet across the record's period, with its runs and the days that it was late.
 import ../calendar
 import ../rules/missed { Lapse }
-import ../rules/status { Status }
+import ../rules/network { Tap }
 import ../store
 import ../words
 
 pub view Timeline(since: Int, lapses: [Lapse]) {
   <div class="timeline">
-    for outlet in status.all(store.book, calendar.today) {
+    for outlet in store.book.taps() {
       <Line outlet={outlet} since={since} lapses={lapses.filter(lapse => lapse.id == outlet.id)}/>
     }
     <div class="axis">
@@ -22,10 +22,10 @@ pub view Timeline(since: Int, lapses: [Lapse]) {
   </p>
 }
 
-view Line(outlet: Status, since: Int, lapses: [Lapse]) {
+view Line(outlet: Tap, since: Int, lapses: [Lapse]) {
   today = calendar.today
   runs = store.book.history(outlet.id).runs.filter(run => since <= run.day <= today)
-  flushes = runs.count(run => run.volume() >= outlet.volume)
+  flushes = runs.count(run => store.book.is_flush(run, outlet))
   summary = "{flushes.with_noun("flush", "flushes")}, {lapses.size.with_noun("lapse", "lapses")}"
 
   <span class="name">{outlet.name}</span>
@@ -41,7 +41,7 @@ view Line(outlet: Status, since: Int, lapses: [Lapse]) {
     for run in runs {
       <i
         class="mark"
-        class.short={run.volume() < outlet.volume}
+        class.short={not store.book.is_flush(run, outlet)}
         style.left="{percent_at(run.day, since, today)}%"
       ></i>
     }
