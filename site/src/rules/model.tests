@@ -47,7 +47,7 @@ data Model {
   taps: List<ModelTap>,
   runs: List<ModelRun> = [],
   logged: Int = 0,
-  interval: Int = 7,
+  settings: Map<Int, Int> = Map(),
   today: Int = 10,
 }
 
@@ -86,23 +86,43 @@ fn Model.refreshed(self, id: Int, end: End, day: Int) -> Int? {
     .max()
 }
 
+// `settings` has the last interval that was set on each day.
+fn Model.interval(self, day: Int) -> Int {
+  for earlier in reverse 0..=day {
+    if @settings.get(earlier) is some(days) { return days }
+  }
+
+  7
+}
+
 // The date by which a tap had to be flushed, on the evening of `day`.
 fn Model.due(self, tap: ModelTap, day: Int) -> Int {
   flushed = @refreshed(tap.id, :far, day) else return 10
-  flushed + @interval
+  var due = flushed + @interval(flushed)
+  for later in flushed + 1..=day {
+    if @settings.get(later) is some(days) { due = min(due, max(later, flushed + days)) }
+  }
+
+  due
 }
 
-// Each lapse as its date, its last day and whether it's open, found by going through the days.
-fn Model.lapses(self, tap: ModelTap) -> List<(Int, Int, Bool)> {
-  var found = List<(Int, Int, Bool)>()
+// Each lapse as its date, its last day, whether it's open and its missed intervals, found by going
+// through the days.
+fn Model.lapses(self, tap: ModelTap) -> List<(Int, Int, Bool, Int)> {
+  var found = List<(Int, Int, Bool, Int)>()
   for day in 1..=@today {
     due = @due(tap, day - 1)
     if due >= day { continue }
     if due < day - 1 { _ = found.pop() }
-    found.push((due, day, @due(tap, day) < day))
+    found.push((due, day, @due(tap, day) < day, 1 + (day - due - 1) / @interval(due)))
   }
 
   found
+}
+
+// The days that the record shows as late at each outlet.
+fn late_spells(book: Logbook, today: Day) -> List<(Int, Int, Int)> {
+  missed.lapses(book, 0, today).map(it => (it.id, it.gap.due, it.gap.end)).sorted()
 }
 
 fn take_step(edit book: Logbook, edit model: Model, step: Step) {
@@ -149,7 +169,7 @@ fn take_step(edit book: Logbook, edit model: Model, step: Step) {
     :remove_basin => remove(edit book, edit model, basin)
     :set_interval(days) => {
       book.set_building("Annex", days + 1)
-      model.interval = days + 1
+      model.settings[model.today] = days + 1
     }
     :wait(days) => model.today += days
     :reload => book = json.decode<Logbook>(json.encode(book))
@@ -184,8 +204,10 @@ test "the overdue list, the round, the map and the record agree with a plain mod
   }
 
   for step in steps {
+    before = late_spells(book, Day(model.today))
     take_step(edit book, edit model, step)
     today = Day(model.today)
+    if step is :set_interval(_) { expect late_spells(book, today) == before }
     expect status.all(book, today).map(it => (it.id, it.due)).sorted()
       == model.taps.map(tap => (tap.id, model.due(tap, today)))
     expect status.overdue(book, today).map(it => it.id).sorted()
@@ -193,7 +215,9 @@ test "the overdue list, the round, the map and the record agree with a plain mod
     expect round.plan(book, today).blocked.map(it => it.id).sorted()
       == model.taps.filter(tap => tap.is_marked).map(tap => tap.id)
     expect missed.lapses(book, 0, today)
-        .map(it => (it.id, (it.gap.due, it.gap.end, it.gap.is_open)))
+        .map(
+          it => (it.id, (it.gap.due, it.gap.end, it.gap.is_open, it.gap.intervals(book.interval)))
+        )
         .sorted()
       == model.taps.flat_map(tap => model.lapses(tap).map(lapse => (tap.id, lapse)))
     for id, pipe in book.network.pipes {
