@@ -24,7 +24,6 @@ The brief leaves these open, and the page takes the more cautious answer to each
 
 In these, the page may show things as better than they were, or lose something. They need the owner's decision.
 
-- **Should changing the interval rewrite the past?** It does. A longer interval takes lapses off the record.
 - **Should a removed outlet stay on the record?** Its runs, lapses and mark go with it, after a warning, and the printed record doesn't show that it was there. The alternative is to retire it from a date.
 - **Should Undo say what it took back, or have a Redo?** It has neither, so it can lift a mark or drop a run that isn't on the screen.
 - **Should the sample's made-up runs outlast renaming it?** They do, and no printout says that they're made up. The alternative is to keep only its pipework.
@@ -58,11 +57,13 @@ All the rest is only tested. That includes the record's totals and notes, the ma
 
 ## What else it does
 - One interval covers the whole building, and is 7 days at first. Time is counted in whole local days, and a flush on the due date is in time.
+- An interval applies from the day that it's set, and only a day's last setting counts. Days before the first change keep the original interval. The record names each interval of its period, with its dates.
+- A flush earns the interval in force on its day. A later, shorter interval brings that due date forward, but not to before the day that it's set. A later, longer one never puts it back.
 - An outlet that has never been flushed is due on the day that it was added, which editing it doesn't change.
 - A planned run is 20% longer than the least that would do, rounded up to 15 seconds.
-- A round also takes in the outlets that fall due within a third of the interval.
+- A round also takes in the outlets that fall due within a third of today's interval. The colors go by today's interval too, even on the slider's other days.
 - The log begins when its first outlet was added, or with its earliest run.
-- A lapse counts as one missed interval for each interval, or part of one, that it lasts.
+- A lapse counts as one missed interval for each interval, or part of one, that it lasts, going by the interval in force on its due date.
 - A run counts as a flush, or as having reached or cleared a pipe, only if it did so both by the pipework and flow when it was logged, and by today's. An edit that stops flushes from counting says how many, and changing it back restores them.
 - A run that stopped partway along a pipe fills the lesser of its two shares of that pipe.
 - Runs shows what a run drew and needed when it was logged, or today's figures if it's only those that make it too short.

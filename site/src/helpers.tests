@@ -4,13 +4,14 @@ import test_tabs { BrowserTab, css, open_tab }
 import ./rules/fixtures { basin, shower, sink, small_logbook }
 import ./rules/logbook { Logbook }
 import ./rules/network { Day, Id }
+import ./rules/schedule { Interval }
 
 // A test's clock starts on Monday, March 1, 2027.
 pub const today: Day = 20_878
 
 // The shower, the basin and the sink were each flushed once, this many days ago.
-pub fn flushed(days_ago: [Int]) -> Logbook {
-  var book = small_logbook(added: today)
+pub fn flushed(days_ago: [Int], interval: Interval = 7) -> Logbook {
+  var book = small_logbook(added: today, interval: interval)
   for i, id in [shower, basin, sink] { book.log_run(id, today - days_ago[i], 200, "Ines") }
   book
 }

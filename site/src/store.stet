@@ -4,9 +4,10 @@ import storage
 import extra/undo
 import widgets/toasts
 import ./calendar
-import ./rules/logbook { Interval, Logbook }
+import ./rules/logbook { Logbook }
 import ./rules/measures { Seconds }
 import ./rules/network { Day, Details, Id, Pipe, Refusal }
+import ./rules/schedule { Interval }
 import ./rules/status { Status }
 import ./sample
 import ./words
@@ -29,6 +30,7 @@ live person_slot = storage.slot("person", "")
 var steps = undo.History<Logbook>.new(max_steps: undo_steps)
 
 pub live book: Logbook = @slot.value
+pub live interval = @book.schedule.on(calendar.today)
 pub live has_save_failed = @slot.has_failed
 pub live is_unreadable = @slot.is_unreadable
 pub live can_undo = @steps.can_undo()
@@ -97,8 +99,9 @@ pub fn move_pipe(pipe: Pipe, parent: Id?, before: Id?) {
   change_pipework("Moved {pipe.details.name}.", it => it.move_pipe(pipe.id, parent, before))
 }
 
-pub fn set_building(name: Str, interval: Interval) {
-  change("Saved the settings.", it => it.set_building(name, interval))
+pub fn set_building(name: Str, days: Interval) {
+  today = calendar.refresh()
+  change("Saved the settings.", it => it.set_building(name, days, today))
 }
 
 // These two follow a question about what will be lost. The answer only holds for `seen`, which is

@@ -3,6 +3,7 @@ import locale
 import time
 import ./rules/history { Closure }
 import ./rules/network { Day }
+import ./rules/schedule { Term }
 import ./rules/status { Status }
 
 pub fn days(count: Int) -> Text { count.with_noun("day", "days") }
@@ -57,6 +58,19 @@ pub fn last_flushed(outlet: Status, today: Day) -> Text {
 pub fn closure(mark: Closure, today: Day) -> Text {
   lost = "Access lost {on_day(mark.since, today)}"
   if mark.reason.is_empty() { lost } else { "{lost}: {mark.reason}" }
+}
+
+// A period's intervals, without the dates on which the period itself begins and ends.
+pub fn intervals(terms: [Term]) -> Text {
+  var parts = List<Text>()
+  for i, term in terms {
+    from = if i > 0 { " from {date(term.first)}" } else { "" }
+    until = if i < terms.size - 1 { " until {date(term.last)}" } else { "" }
+    joining = if i > 0 and i == terms.size - 1 { "and " } else { "" }
+    parts.push("{joining}every {days(term.interval)}{from}{until}")
+  }
+
+  parts.join(", ")
 }
 
 // A long list of names is cut short.

@@ -7,6 +7,7 @@
 import ./logbook { Logbook }
 import ./measures { Flow, Meters }
 import ./network { Day, Details, Fixture, Network, Outlet }
+import ./schedule { Interval }
 
 pub const main_pipe = 1
 pub const wing = 2
@@ -22,8 +23,8 @@ pub fn outlet(name: Str, length: Meters, fixture: Fixture, flow: Flow, added: Da
 }
 
 // The shower takes 79 s to clear, the basin 158 s and the sink 63 s.
-pub fn small_logbook(added: Day = 0) -> Logbook {
-  var book = Logbook("Annex")
+pub fn small_logbook(added: Day = 0, interval: Interval = 7) -> Logbook {
+  var book = Logbook("Annex", interval: interval)
   _ = book.add_pipe(none, pipe("Main", 10.0))
   _ = book.add_pipe(main_pipe, pipe("Wing", 10.0))
   _ = book.add_pipe(wing, outlet("Shower", 5.0, :shower, 6.0, added: added))

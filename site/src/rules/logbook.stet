@@ -3,17 +3,16 @@ import json { Json }
 import ./history { Closure, History, PastClosure, Run }
 import ./measures { Seconds }
 import ./network { Day, Details, Id, Network, Outlet, Pipe, Refusal, Tap }
+import ./schedule { Changes, Interval, Schedule }
 
 part saving
-
-pub type Interval = Int where 1 <= it <= 90, "Give a whole number from 1 to 90 days."
 
 // Only its methods can change a logbook. A claim on `every method` also holds for any that's added
 // later. What the excepted ones may do is claimed on them, or on the Network methods that they
 // call.
 pub type Logbook {
   pub readonly building: Text = "",
-  pub readonly interval: Interval = 7,
+  pub readonly schedule: Schedule = Schedule { original: 7 },
   pub readonly network: Network = Network(),
   histories: Map<Id, History> = Map(),
   next_run_id: Int = 1,
@@ -44,7 +43,7 @@ pub type Logbook {
   claim every method {
     every id, _ in @network.pipes { has_same_routes(@history(id), (old self).history(id)) }
   }
-  claim every method except [set_building] { @interval == old @interval }
+  claim every method except [set_building] { @schedule == old @schedule }
   claim every method except [add_pipe, describe_pipe, move_pipe, remove_pipe] {
     identical(@network, old @network)
   }
@@ -83,7 +82,7 @@ spec fn differs_only_at(now: Logbook, before: Logbook, id: Id) -> Bool {
 }
 
 pub fn Logbook.new(building: Str, interval: Interval = 7, is_sample: Bool = false) -> Logbook {
-  Logbook { building, interval, is_sample }
+  Logbook { building, schedule: Schedule { original: interval }, is_sample }
 }
 
 const no_history = History {}
@@ -105,10 +104,14 @@ pub fn Logbook.last_flush(self, tap: Tap, today: Day) -> Day? {
 // The last day on which this outlet can be flushed in time, as things stand on `today`.
 pub fn Logbook.due(self, tap: Tap, today: Day) -> Int {
   claim result
-    == if @last_flush(tap, today) is some(day) { day + @interval } else { tap.outlet.added }
+    == if @last_flush(tap, today) is some(day) {
+      @schedule.due(day, today)
+    } else {
+      tap.outlet.added
+    }
 
   flushed = @last_flush(tap, today) else return tap.outlet.added
-  flushed + @interval
+  @schedule.due(flushed, today)
 }
 
 // How many runs that were flushes before an edit to the pipework aren't now.
@@ -184,7 +187,7 @@ pub fn Logbook.log_run(edit self, id: Id, day: Day, seconds: Seconds, by: Str) {
   // A run that's long enough gives its outlet a whole interval.
   claim if @network.pipes.get(id) is some(pipe) and @network.tap(pipe) is some(tap) {
     if @due(tap, day) returns due {
-      is_short(@network, pipe, tap.outlet, seconds) or due == day + @interval
+      is_short(@network, pipe, tap.outlet, seconds) or due == day + @schedule.on(day)
     }
   }
 
@@ -239,10 +242,14 @@ pub fn Logbook.mark_accessible(edit self, id: Id, today: Day) {
 }
 
 // Someone who renames the sample has made it their own.
-pub fn Logbook.set_building(edit self, name: Str, interval: Interval) {
+pub fn Logbook.set_building(edit self, name: Str, interval: Interval, today: Day) {
+  claim every day: Int {
+    @schedule.on(day) == if day < today { (old @schedule).on(day) } else { interval }
+  }
+
   @is_sample = @is_sample and name == @building
   @building = name
-  @interval = interval
+  @schedule.set(interval, today)
 }
 
 pub fn Logbook.add_pipe(edit self, parent: Id?, details: Details) -> Id {

@@ -113,7 +113,7 @@ test "describing an outlet again keeps the day on which it was added" {
   expect due_day(book, sink, 10) == 3
 }
 
-test "a log from the first release is sound, and only gains the routes of its own pipework" {
+test "a log from the first release is sound, and keeps all that it had, with its own pipework's routes" {
   expect json.decode_strict<Saved>(backup).is_sound()
   expect json.encode(json.decode<Logbook>(backup)) == written_back()
 }
@@ -122,6 +122,7 @@ fn written_back() -> Text {
   main = `[1,{"from":0,"to":3142}]`
   (to_shower, to_sink) = (`[2,{"from":3142,"to":4713}]`, `[3,{"from":3142,"to":6284}]`)
   backup
+    .replace(`"interval":7`, `"interval":7,"interval_changes":[]`)
     .replace(`"by":"Ines"`, `"by":"Ines","route":0`)
     .replace(`"by":""`, `"by":"","route":0`)
     .replace(`"past_closures":[]`, "\"routes\":[[{main},{to_shower}]],\"past_closures\":[]")

@@ -1,7 +1,8 @@
 // The record of missed intervals, which is worked out afresh from the runs.
 import ./history { Closure, Run }
-import ./logbook { Interval, Logbook, has_begun }
+import ./logbook { Logbook, has_begun }
 import ./network { Day, Id, Pipe, Tap }
+import ./schedule { Schedule, has_run_out }
 
 // An outlet was late from the day after `due` up to `end`. That's the day on which it was flushed,
 // or today if it's still waiting.
@@ -13,17 +14,19 @@ pub fn Gap.days_late(self) -> Int {
   @end - @due
 }
 
-// Each further interval that goes by without a flush is one more that's missed.
-pub fn Gap.intervals(self, interval: Interval) -> Int {
+// Each further interval that goes by without a flush is one more that's missed. They're all as long
+// as the one that was in force on the due date.
+pub fn Gap.intervals(self, schedule: Schedule) -> Int {
+  spec interval = schedule.on(@due)
   claim @due + (result - 1) * interval < @end <= @due + result * interval
 
-  @days_late().ceil_div(interval)
+  @days_late().ceil_div(schedule.on(@due))
 }
 
 // Whether an outlet that was flushed on these days was past its date when `day` began.
-spec fn is_late(flushes: [Day], added: Day, interval: Interval, day: Int) -> Bool {
+spec fn is_late(flushes: [Day], added: Day, schedule: Schedule, day: Int) -> Bool {
   if every flush in flushes { flush >= day } { return added < day }
-  every flush in flushes { flush >= day or flush + interval < day }
+  every flush in flushes { flush >= day or has_run_out(schedule, flush, day) }
 }
 
 spec fn is_recorded(found: [Gap], day: Int) -> Bool {
@@ -31,9 +34,9 @@ spec fn is_recorded(found: [Gap], day: Int) -> Bool {
 }
 
 // Whether a gap begins and ends where `is_spell` asks, going by the days of the flushes.
-spec fn is_whole(gap: Gap, flushes: [Day], added: Day, interval: Interval, today: Day) -> Bool {
+spec fn is_whole(gap: Gap, flushes: [Day], added: Day, schedule: Schedule, today: Day) -> Bool {
   gap.due < gap.end <= today
-    and not is_late(flushes, added, interval, gap.due)
+    and not is_late(flushes, added, schedule, gap.due)
     and gap.is_open == (every flush in flushes { flush != gap.end })
     and (gap.end == today or not gap.is_open)
 }
@@ -53,7 +56,7 @@ spec fn was_late(book: Logbook, tap: Tap, day: Int) -> Bool {
   }
 
   every run in runs {
-    run.day >= day or not book.is_flush(run, tap) or run.day + book.interval < day
+    run.day >= day or not book.is_flush(run, tap) or has_run_out(book.schedule, run.day, day)
   }
 }
 
@@ -90,13 +93,13 @@ pub fn gaps(book: Logbook, tap: Tap, today: Day) -> List<Gap> {
   flushes = flush_days(book, tap, today)
   prove every day: Int {
     if day <= today {
-      is_late(flushes, tap.outlet.added, book.interval, day) == was_late(book, tap, day)
+      is_late(flushes, tap.outlet.added, book.schedule, day) == was_late(book, tap, day)
     }
   }
 
   // The due date comes from the last of the same flushes.
   prove book.last_flush(tap, today) == flushes.last()
-  gaps_between(flushes, tap.outlet.added, book.interval, today)
+  gaps_between(flushes, tap.outlet.added, book.schedule, today)
 }
 
 // The days on which a run cleared the outlet, in order.
@@ -112,38 +115,38 @@ fn flush_days(book: Logbook, tap: Tap, today: Day) -> List<Day> {
   full_runs.map(run => run.day).sorted()
 }
 
-fn gaps_between(flushes: [Day], added: Day, interval: Interval, today: Day) -> List<Gap> {
+fn gaps_between(flushes: [Day], added: Day, schedule: Schedule, today: Day) -> List<Gap> {
   proved require every j in 0..flushes.size {
     flushes[j] <= today and every i in 0..j { flushes[i] <= flushes[j] }
   }
 
   claim every day: Int {
-    is_recorded(result, day) == (day <= today and is_late(flushes, added, interval, day))
+    is_recorded(result, day) == (day <= today and is_late(flushes, added, schedule, day))
   }
 
   claim are_apart(result)
-  claim every gap in result { is_whole(gap, flushes, added, interval, today) }
+  claim every gap in result { is_whole(gap, flushes, added, schedule, today) }
   claim every gap in result {
     if gap.is_open {
-      gap.due == if flushes.last() is some(last) { last + interval } else { added }
+      gap.due == if flushes.last() is some(last) { schedule.due(last, today) } else { added }
     }
   }
 
   var found = List<Gap>(), due: Int = added
   for i, flush in flushes {
-    invariant due == if i == 0 { added } else { flushes[i - 1] + interval }
+    invariant due == if i == 0 { added } else { schedule.due(flushes[i - 1], today) }
     invariant every day: Int {
       is_recorded(found, day)
-        == (i > 0 and day <= flushes[i - 1] and is_late(flushes, added, interval, day))
+        == (i > 0 and day <= flushes[i - 1] and is_late(flushes, added, schedule, day))
     }
 
     invariant are_apart(found)
     invariant every gap in found {
-      gap.end < due and is_whole(gap, flushes, added, interval, today)
+      gap.end < due and is_whole(gap, flushes, added, schedule, today)
     }
 
     if flush > due { found.push(Gap { due, end: flush, is_open: false }) }
-    due = flush + interval
+    due = schedule.due(flush, today)
   }
 
   if today > due { found.push(Gap { due, end: today, is_open: true }) }
@@ -265,8 +268,11 @@ fn explain(book: Logbook, tap: Tap, gap: Gap) -> Lapse {
 
   past = book.history(tap.id)
 
-  // A short run counts as an attempt if it was made since the flush before this gap.
-  attempts = past.runs.filter(run => gap.due - book.interval < run.day <= gap.end)
+  // A short run counts as an attempt if it was made since the flush before this gap, or if there's
+  // none, within an interval of its date.
+  flushed: Int? = past.last_flush(tap, Day(gap.due))
+  since = flushed else (gap.due - book.schedule.on(gap.due))
+  attempts = past.runs.filter(run => since < run.day <= gap.end)
   Lapse {
     id: tap.id,
     name: tap.name,

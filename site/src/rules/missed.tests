@@ -25,8 +25,7 @@ test "runs may be out of order, on the same day, in the future or older than the
 }
 
 test "each of an outlet's lapses is listed, even with just a day in time between them" {
-  var book = small_logbook(added: 10)
-  book.set_building("Annex", 1)
+  var book = small_logbook(added: 10, interval: 1)
   for day in [11, 13, 15, 15, 17] { book.log_run(sink, day, 63, "") }
   found = lapses(book, 0, 19).filter(lapse => lapse.id == sink).map(lapse => lapse.gap)
   expect found.map(gap => (gap.due, gap.end, gap.is_open))
@@ -34,7 +33,8 @@ test "each of an outlet's lapses is listed, even with just a day in time between
 }
 
 test "a long gap misses several intervals" {
-  expect [1, 7, 8, 14, 15].map(late => Gap { due: 0, end: late, is_open: true }.intervals(7))
+  weekly = Schedule { original: 7 }
+  expect [1, 7, 8, 14, 15].map(late => Gap { due: 0, end: late, is_open: true }.intervals(weekly))
     == [1, 1, 2, 2, 3]
 }
 
@@ -56,6 +56,17 @@ test "a short run is noted only on the lapse that it could have prevented or end
   for day in [1, 10, 11, 15, 20, 21] { book.log_run(sink, day, 62, "") }
   found = lapses(book, 0, 22).filter(lapse => lapse.id == sink)
   expect found.map(lapse => (lapse.gap.end, lapse.short_runs)) == [(20, 3), (10, 2)]
+}
+
+test "a lapse that a shorter interval began notes the short runs since its last flush" {
+  var book = small_logbook()
+  book.log_run(sink, 0, 63, "")
+  book.log_run(sink, 1, 62, "")
+  book.set_building("Annex", 2, 6)
+  book.set_building("Annex", 30, 8)
+  found = lapses(book, 0, 11).filter(lapse => lapse.id == sink)
+  expect found.map(it => (it.gap.due, it.gap.intervals(book.schedule), it.short_runs))
+    == [(6, 3, 1)]
 }
 
 test "a period has the lapses that reach into it" {

@@ -168,7 +168,7 @@ fn take_step(edit book: Logbook, edit model: Model, step: Step) {
     :remove_stub => remove(edit book, edit model, stub)
     :remove_basin => remove(edit book, edit model, basin)
     :set_interval(days) => {
-      book.set_building("Annex", days + 1)
+      book.set_building("Annex", days + 1, today)
       model.settings[model.today] = days + 1
     }
     :wait(days) => model.today += days
@@ -216,7 +216,7 @@ test "the overdue list, the round, the map and the record agree with a plain mod
       == model.taps.filter(tap => tap.is_marked).map(tap => tap.id)
     expect missed.lapses(book, 0, today)
         .map(
-          it => (it.id, (it.gap.due, it.gap.end, it.gap.is_open, it.gap.intervals(book.interval)))
+          it => (it.id, (it.gap.due, it.gap.end, it.gap.is_open, it.gap.intervals(book.schedule)))
         )
         .sorted()
       == model.taps.flat_map(tap => model.lapses(tap).map(lapse => (tap.id, lapse)))

@@ -1,7 +1,8 @@
 // Plans the next flushing round.
-import ./logbook { Interval, Logbook }
+import ./logbook { Logbook }
 import ./measures
 import ./network { Day }
+import ./schedule { Interval }
 import ./status { Status, are_outlets_of }
 
 // `blocked` has the outlets that nobody can get to, which stay listed but aren't part of the walk.
@@ -65,11 +66,11 @@ pub fn plan(book: Logbook, today: Day) -> Round {
   }
 
   // No water is wasted on an outlet that isn't nearly due.
-  claim every stop in result.stops { 3 * (stop.due - result.day) <= book.interval }
+  claim every stop in result.stops { 3 * (stop.due - result.day) <= book.schedule.on(today) }
 
   outlets = status.all(book, today)
   reachable = outlets.filter(outlet => outlet.closure is none)
-  ahead = days_ahead(book.interval)
+  ahead = days_ahead(book.schedule.on(today))
   day = next_day(reachable, today, ahead)
   stops = reachable.filter(outlet => outlet.due <= day + ahead)
 

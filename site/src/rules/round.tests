@@ -33,9 +33,16 @@ test "a round that's under way stays on today, and then moves on" {
 
 test "a daily round doesn't ask twice for the same outlet" {
   var book = flushed_on([1, 1, 1])
-  book.set_building("Annex", 1)
+  book.set_building("Annex", 1, 1)
   book.log_run(shower, 2, 105, "")
   expect names(plan(book, 2).stops) == ["Basin", "Sink"]
+}
+
+test "the round looks ahead by today's interval" {
+  var book = flushed_on([1, 3, 6])
+  book.set_building("Annex", 30, 8)
+  expect names(plan(book, 7).stops) == ["Shower", "Basin"]
+  expect names(plan(book, 8).stops) == ["Shower", "Basin", "Sink"]
 }
 
 test "an inaccessible outlet is overdue, even after a full run, until its mark is lifted" {

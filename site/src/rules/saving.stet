@@ -4,7 +4,9 @@ part of logbook
 // A logbook as it's written down, which may have been edited by hand.
 pub data Saved {
   building: Text = "",
+  // This is the original one, which is all that an older log has.
   interval: Interval = 7,
+  interval_changes: Changes = [],
   network: Network = Network(),
   histories: Map<Id, History> = Map(),
   next_run_id: Int = 1,
@@ -17,7 +19,8 @@ pub Logbook is StandIn {
   fn stand_in(self) -> Saved {
     Saved {
       building: @building,
-      interval: @interval,
+      interval: @schedule.original,
+      interval_changes: @schedule.changes,
       network: @network,
       histories: @histories,
       next_run_id: @next_run_id,
@@ -46,12 +49,14 @@ pub fn Saved.is_sound(self) -> Bool {
 // Earlier versions restored unsound backups, so a browser may have one saved. Its owner keeps all
 // that was logged at an outlet.
 pub fn Saved.mended(take self) -> Logbook {
-  Saved { building, interval, network, histories, next_run_id, is_sample } = take self
+  Saved { building, interval, interval_changes, network, histories, next_run_id, is_sample } =
+    take self
   var kept = histories, next = next_run_id
   kept.retain((id, _) => has_outlet(network, id))
   if not kept.all((id, past) => past.is_routed(id)) { give_routes(edit kept, network) }
   if not has_sound_numbers(kept, next) { next = renumber(edit kept) }
-  Logbook { building, interval, network, histories: kept, next_run_id: next, is_sample }
+  schedule = Schedule { original: interval, changes: interval_changes }
+  Logbook { building, schedule, network, histories: kept, next_run_id: next, is_sample }
 }
 
 // Earlier versions kept no routes, so their runs are taken as logged on the pipework saved with

@@ -77,7 +77,7 @@ view MapCard() {
         <small>"In 2 weeks"</small>
       </label>
     </div>
-    <Legend interval={store.book.interval}/>
+    <Legend interval={store.interval}/>
     <PipeMap book={store.book} day={@day} on.pick={inspector.open(value)}/>
   </section>
 }

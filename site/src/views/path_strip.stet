@@ -28,7 +28,7 @@ view Step(pipe: Pipe, drawn: Int) {
         stretches={@stretches}
         bore={pipe.details.bore}
         day={calendar.today}
-        interval={store.book.interval}
+        interval={store.interval}
       />
       <span class="inflow" data-percent={@percent} style.width="{@percent}%"></span>
     </span>

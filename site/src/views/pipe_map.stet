@@ -40,7 +40,8 @@ pub view PipeMap(book: Logbook, day: Day, on.pick: Id) {
 view Branch(book: Logbook, pipes: [Pipe], pipe: Pipe, day: Day, on.pick: Id) {
   live stretches = water.stretches(book, pipe, day)
   live oldest = @stretches.last()?.refreshed else none
-  live age = water.age_of(@oldest, day, book.interval)
+  live interval = book.schedule.on(calendar.today)
+  live age = water.age_of(@oldest, day, @interval)
   live branches = pipes.filter(other => other.parent() == pipe.id)
   live is_faded = @traced is some(id)
     and book.network.pipes.get(id) is some(end)
@@ -58,7 +59,7 @@ view Branch(book: Logbook, pipes: [Pipe], pipe: Pipe, day: Day, on.pick: Id) {
     >
       <span class="run">
         if not @branches.is_empty() { <span class="pipe-name">{pipe.details.name}</span> }
-        <Water stretches={@stretches} bore={pipe.details.bore} day={day} interval={book.interval}/>
+        <Water stretches={@stretches} bore={pipe.details.bore} day={day} interval={@interval}/>
         <span class="water-age">{words.water_age(@oldest, day)}</span>
       </span>
       if @branches.is_empty() { <Ending book={book} pipe={pipe} day={day}/> }

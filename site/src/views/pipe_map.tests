@@ -33,7 +33,7 @@ test "pointing at an outlet fades every pipe that's off its path" {
 
 test "the colors follow the interval" {
   var book = flushed([7, 4, 3])
-  book.set_building("Annex", 3)
+  book.set_building("Annex", 3, today)
   tab = open_with(book)
   expect [shower, basin, sink].map(id => colors(tab, id))
     == [["very_stale"], ["stale"], ["nearly_stale"]]
@@ -46,7 +46,7 @@ test "the legend follows the interval" {
   expect open_with(flushed([1, 1, 1])).texts(css(".legend li"))
     == ["0–2 days", "3–4 days", "5–7 days", "8–14 days", "Over 14 days", "Never refreshed"]
   var daily = flushed([1, 1, 1])
-  daily.set_building("Annex", 1)
+  daily.set_building("Annex", 1, today)
   expect open_with(daily).texts(css(".legend li"))
     == ["0 days", "1 day", "2 days", "Over 2 days", "Never refreshed"]
 }

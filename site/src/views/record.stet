@@ -5,8 +5,8 @@ import locale
 import time
 import extra/data_table
 import ../calendar
-import ../rules/logbook
 import ../rules/missed { Lapse }
+import ../rules/schedule { Schedule }
 import ../rules/status
 import ../store
 import ../words
@@ -50,7 +50,7 @@ pub view Record() {
     <hgroup>
       <h1>"Record of missed intervals"</h1>
       <p>
-        "{store.book.building} · {words.date(@since)} to {words.date(@today)} · each outlet to be flushed every {words.days(store.book.interval)}"
+        "{store.book.building} · {words.date(@since)} to {words.date(@today)} · each outlet to be flushed {words.intervals(store.book.schedule.terms(@since, @today))}"
       </p>
     </hgroup>
     <Totals lapses={@lapses}/>
@@ -81,7 +81,7 @@ pub view Record() {
       </section>
     }
     <p class="hint">
-      "A flush is one run that draws at least the volume of the pipes from the supply to its outlet. It has to do so both by the pipework and flow that were described when it was logged, and by today's. Volumes are estimates. A lapse that reaches into the period is counted in full."
+      "A flush is one run that draws at least the volume of the pipes from the supply to its outlet. It has to do so both by the pipework and flow that were described when it was logged, and by today's. Volumes are estimates. A lapse that reaches into the period is counted in full, by the interval in force on its due date."
     </p>
     <div class="signatures">
       <span>"Checked by"</span><span>"Signature"</span><span>"Date"</span>
@@ -93,7 +93,7 @@ view Totals(lapses: [Lapse]) {
   <dl class="totals">
     <div>
       <dt>"Intervals missed"</dt>
-      <dd>{lapses.sum(lapse => lapse.gap.intervals(store.book.interval))}</dd>
+      <dd>{lapses.sum(lapse => lapse.gap.intervals(store.book.schedule))}</dd>
     </div>
     <div><dt>"Outlets affected"</dt><dd>{Set.of(lapses.map(lapse => lapse.id)).size}</dd></div>
     <div>
@@ -105,7 +105,7 @@ view Totals(lapses: [Lapse]) {
 }
 
 view LapseTable(lapses: [Lapse]) {
-  live lines = lapses.map(lapse => line_for(lapse, store.book.interval))
+  live lines = lapses.map(lapse => line_for(lapse, store.book.schedule))
   live columns = [
     data_table.column("outlet", "Outlet"),
     data_table.column("due", "Was due", width: 125, cell_class: "date"),
@@ -133,7 +133,7 @@ view LapseTable(lapses: [Lapse]) {
   </data_table.Table>
 }
 
-fn line_for(lapse: Lapse, interval: logbook.Interval) -> Line {
+fn line_for(lapse: Lapse, schedule: Schedule) -> Line {
   gap = lapse.gap
   var notes = lapse.closures.map(closure => words.closure(closure, calendar.today))
   if lapse.short_runs > 0 {
@@ -146,7 +146,7 @@ fn line_for(lapse: Lapse, interval: logbook.Interval) -> Line {
     due: words.to_date(gap.due),
     flushed: if gap.is_open { none } else { words.to_date(gap.end) },
     days_late: gap.days_late(),
-    missed: gap.intervals(interval),
+    missed: gap.intervals(schedule),
     notes: notes.join(". "),
   }
 }

@@ -83,13 +83,26 @@ test "an outlet with two lapses is counted once, and an old lapse starts at the 
 }
 
 test "missed intervals are counted by the building's own interval" {
-  var book = flushed([10, 3, 4])
-  book.set_building("Annex", 3)
-  tab = open_with(book, address: address)
+  tab = open_with(flushed([10, 3, 4], interval: 3), address: address)
   expect tab.texts(css("hgroup p"))
     == ["Annex · Feb 19, 2027 to Mar 1, 2027 · each outlet to be flushed every 3 days"]
   expect rows(tab) == ["Sink|Feb 28, 2027|Not yet|1|1|", "Shower|Feb 22, 2027|Not yet|7|3|"]
   expect tab.texts(css(".totals dd")) == ["4", "2", "7 days", "2"]
+}
+
+test "the record names each interval of its period, and no other" {
+  var book = flushed([50, 1, 1])
+  book.set_building("Annex", 14, today - 40)
+  book.set_building("Annex", 3, today - 10)
+  tab = open_with(book, address: address)
+  expect tab.texts(css("hgroup p")) == [
+    "Annex · Jan 10, 2027 to Mar 1, 2027 · each outlet to be flushed every 7 days until Jan 19, 2027, every 14 days from Jan 20, 2027 until Feb 18, 2027, and every 3 days from Feb 19, 2027",
+  ]
+  tab.type("Period", "Last 4 weeks")
+  expect tab.texts(css("hgroup p")) == [
+    "Annex · Feb 2, 2027 to Mar 1, 2027 · each outlet to be flushed every 14 days until Feb 18, 2027, and every 3 days from Feb 19, 2027",
+  ]
+  expect rows(tab) == ["Shower|Jan 17, 2027|Not yet|43|7|"]
 }
 
 test "an inaccessible outlet is overdue on the record before it has missed an interval" {

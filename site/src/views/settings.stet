@@ -7,7 +7,8 @@ import uploads
 import widgets/dialog
 import widgets/toasts
 import ../calendar
-import ../rules/logbook { Interval, Logbook, Saved }
+import ../rules/logbook { Logbook, Saved }
+import ../rules/schedule { Interval }
 import ../store
 import ../words
 
@@ -38,13 +39,13 @@ view Settings() {
   }
 
   <BuildingForm
-    key={(store.book.building, store.book.interval)}
+    key={(store.book.building, store.interval)}
     name={store.book.building}
-    interval={store.book.interval}
+    interval={store.interval}
     accept="Save"
     on.save={save(value.0, value.1)}
   >
-    "The interval applies to the whole log, so changing it also changes which past intervals count as missed."
+    "A new interval applies from today. A shorter one can bring due dates forward, and a longer one waits for each outlet's next flush."
   </BuildingForm>
   <h3>"Your data"</h3>
   <p class="hint">

@@ -66,7 +66,7 @@ test "a shorter interval brings due dates forward, and one of no days is refused
     tab.click("Save")
   }
 
-  expect standing(tab, shower) == "2 days overdue"
+  expect standing(tab, shower) == "Due today"
 }
 
 test "a backup carries the whole log to another browser" {
