@@ -3,11 +3,12 @@
 //   supply ─ Main (10 m) ┬ Shower (10 m, 6 L/min), 23 days overdue
 //                        ├ Sink (5 m, 6 L/min), due on March 3
 //                        └ Stub (2 m, capped)
-import test_tabs { BrowserTab, css, open_tab }
+import test_tabs { BrowserTab, css, open_tab, wait }
 import ./helpers { open_pipe, standing }
 
 with test_tabs
 
+const main_pipe = 1
 const shower = 2
 const sink = 3
 const stub = 4
@@ -169,4 +170,84 @@ test "a shorter interval adds no missed intervals to the sample" {
   tab = open_tab("/?screen=record")
   set_interval(tab, 3)
   expect tab.texts(css(".totals dd")) == ["9", "7", "14 days", "3"]
+}
+
+fn mark(tab: BrowserTab, id: Int) {
+  open_pipe(tab, id)
+  tab.click("No access")
+  tab.type("What's in the way?", "Locked")
+  tab.click("Mark as inaccessible")
+}
+
+fn remove(tab: BrowserTab, id: Int) {
+  select(tab, id)
+  tab.click("Remove")
+  tab.click("Remove it")
+}
+
+fn without_locked_shower() -> BrowserTab {
+  tab = open_depot()
+  mark(tab, shower)
+  remove(tab, shower)
+  tab
+}
+
+const ended_lapse =
+  "Shower (removed)|Feb 6, 2027|Removed|23|4|Access lost on Mar 1: Locked. 1 run was too short"
+
+test "a removed outlet leaves the map and the round, but keeps its lapse and its runs" {
+  set_time_limit(2m)
+  tab = carried(without_locked_shower(), each(Way.all))
+  tab.click("Round")
+  expect tab.texts(css(".caption b")) == ["Sink", "Stub"] and tab.texts(css(".stop b")) == ["Sink"]
+  expect tab.texts(css(".headline")) == ["No outlet is overdue."]
+
+  expect lapses(tab) == [ended_lapse.replace("on Mar 1", "today")]
+  expect tab.texts(css(".totals dd")) == ["4", "1", "23 days", "0"]
+  expect tab.has_text(css("hgroup p"), "Jan 30, 2027 to Mar 1, 2027")
+  expect tab.name_of(css("[data-outlet='{shower}']")) == "Shower (removed): 1 flush, 1 lapse"
+  expect tab.texts(css(".outlet-dates li")) == [
+    "Sink was added on Feb 24, 2027.",
+    "Shower was added on Jan 30, 2027, and removed on Mar 1, 2027 while inaccessible.",
+  ]
+
+  expect runs(tab).size == 3 and tab.count(css("tbody button")) == 1
+  expect tab.is_visible("Delete the run at Sink on Feb 24, 2027")
+  tab.click("Export CSV")
+  expect (tab.downloads().last() else panic("it was exported")).text().lines()[1..] == [
+    "2027-02-27,Shower (removed),55,5500,6284,Too short,",
+    "2027-02-24,Sink,90,9000,4713,Flushed,",
+    "2027-01-30,Shower (removed),90,9000,6284,Flushed,",
+  ]
+}
+
+test "a removed outlet's lapse outlasts time and edits, and a new one of its name starts afresh" {
+  set_time_limit(3m)
+  first = without_locked_shower()
+  first.hide()
+  wait(7 * 24h)
+  first.show()
+  describe(first, main_pipe, "Pipe length (m)", "50")
+  expect first.is_visible("Saved Main. 1 flush no longer counts.")
+  first.click("Add outlet")
+  first.type("Name", "Shower")
+  first.type("Pipe length (m)", "3")
+  first.click("Add")
+
+  tab = carried(first, each(Way.all))
+  expect lapses(tab) == ["Sink|Feb 24, 2027|Not yet|12|2|1 run was too short", ended_lapse]
+  expect tab.name_of(css("[data-outlet='5']")) == "Shower: 0 flushes, 0 lapses"
+  expect runs(tab)[2] == "Jan 30, 2027|Shower (removed)|1 min 30 s|9.0 L|6.3 L|Flushed"
+}
+
+test "outlets stay on the record when the pipe that feeds them is removed" {
+  set_time_limit(2m)
+  tab = open_depot()
+  remove(tab, main_pipe)
+  expect lapses(tab) == ["Shower (removed)|Feb 6, 2027|Removed|23|4|1 run was too short"]
+  expect tab.texts(css(".outlet-dates li")) == [
+    "Shower was added on Jan 30, 2027, and removed on Mar 1, 2027.",
+    "Sink was added on Feb 24, 2027, and removed on Mar 1, 2027.",
+  ]
+  expect runs(tab).size == 3
 }
