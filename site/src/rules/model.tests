@@ -42,10 +42,14 @@ type Pipework = Map<Int, ModelPipe>
 data ModelTap { id: Int, is_marked: Bool = false }
 data ModelRun { number: Int, tap: Int, day: Int, seconds: Int, pipework: Pipework }
 
+// A lapse's date, its last day, whether it's open, and its missed intervals.
+type ModelLapse = (Int, Int, Bool, Int)
+
 data Model {
   pipework: Pipework,
   taps: List<ModelTap>,
   runs: List<ModelRun> = [],
+  removed_lapses: List<(Int, ModelLapse)> = [],
   logged: Int = 0,
   settings: Map<Int, Int> = Map(),
   today: Int = 10,
@@ -106,10 +110,9 @@ fn Model.due(self, tap: ModelTap, day: Int) -> Int {
   due
 }
 
-// Each lapse as its date, its last day, whether it's open and its missed intervals, found by going
-// through the days.
-fn Model.lapses(self, tap: ModelTap) -> List<(Int, Int, Bool, Int)> {
-  var found = List<(Int, Int, Bool, Int)>()
+// They're found by going through the days.
+fn Model.lapses(self, tap: ModelTap) -> List<ModelLapse> {
+  var found = List<ModelLapse>()
   for day in 1..=@today {
     due = @due(tap, day - 1)
     if due >= day { continue }
@@ -139,7 +142,10 @@ fn take_step(edit book: Logbook, edit model: Model, step: Step) {
         pipework: model.pipework,
       })
     }
-    :delete_last_run => if model.runs.pop() is some(run) { book.delete_run(run.tap, run.number) }
+    :delete_last_run => if model.runs.last() is some(run) and model.pipework.has(run.tap) {
+      book.delete_run(run.tap, run.number)
+      _ = model.runs.pop()
+    }
     :mark(id) => if model.taps.find_where(tap => tap.id == id) is some(at) {
       book.mark_inaccessible(id, today, "")
       model.taps[at].is_marked = true
@@ -185,6 +191,10 @@ fn move(edit book: Logbook, edit model: Model, id: Int, feeder: Int) {
 fn remove(edit book: Logbook, edit model: Model, id: Int) {
   book.remove_pipe(id)
   before = copy model.pipework
+  for tap in model.taps.filter(tap => passes(before, tap.id, id)) {
+    model.removed_lapses.append(model.lapses(tap).map(lapse => (tap.id, lapse)))
+  }
+
   model.pipework.retain((other, _) => not passes(before, other, id))
   model.taps.retain(tap => not passes(before, tap.id, id))
 }
@@ -207,7 +217,10 @@ test "the overdue list, the round, the map and the record agree with a plain mod
     before = late_spells(book, Day(model.today))
     take_step(edit book, edit model, step)
     today = Day(model.today)
-    if step is :set_interval(_) { expect late_spells(book, today) == before }
+    if step is :set_interval(_) | :remove_stub | :remove_basin {
+      expect late_spells(book, today) == before
+    }
+
     expect status.all(book, today).map(it => (it.id, it.due)).sorted()
       == model.taps.map(tap => (tap.id, model.due(tap, today)))
     expect status.overdue(book, today).map(it => it.id).sorted()
@@ -219,7 +232,11 @@ test "the overdue list, the round, the map and the record agree with a plain mod
           it => (it.id, (it.gap.due, it.gap.end, it.gap.is_open, it.gap.intervals(book.schedule)))
         )
         .sorted()
-      == model.taps.flat_map(tap => model.lapses(tap).map(lapse => (tap.id, lapse)))
+      == (
+        model.taps.flat_map(tap => model.lapses(tap).map(lapse => (tap.id, lapse)))
+          + model.removed_lapses
+      ).sorted()
+    expect book.run_count() == model.runs.size
     for id, pipe in book.network.pipes {
       days = water.stretches(book, pipe, today).map(it => it.refreshed.map(day => Int(day)))
       expect days[0] == model.refreshed(id, :near, today)
