@@ -24,7 +24,6 @@ The brief leaves these open, and the page takes the more cautious answer to each
 
 In these, the page may show things as better than they were, or lose something. They need the owner's decision.
 
-- **Should a removed outlet stay on the record?** Its runs, lapses and mark go with it, after a warning, and the printed record doesn't show that it was there. The alternative is to retire it from a date.
 - **Should Undo say what it took back, or have a Redo?** It has neither, so it can lift a mark or drop a run that isn't on the screen.
 - **Should the sample's made-up runs outlast renaming it?** They do, and no printout says that they're made up. The alternative is to keep only its pipework.
 
@@ -68,7 +67,8 @@ All the rest is only tested. That includes the record's totals and notes, the ma
 - A run that stopped partway along a pipe fills the lesser of its two shares of that pipe.
 - Runs shows what a run drew and needed when it was logged, or today's figures if it's only those that make it too short.
 - Runs in an older log or backup are taken as logged under the pipework saved with them.
-- Removing an outlet removes its runs and lapses, after a warning.
+- A removed outlet leaves the map, the round and the overdue list, and frees its name. Its lapses stay on the record as they stood, with an open one ending that day, and count in the totals. Its runs stay in Runs and the CSV, marked "(removed)", and can't be deleted. One with no run, lapse or mark leaves no trace.
+- The record gives the day on which an outlet was added or removed within its period, and says if it was inaccessible when removed.
 - If the log changes while a question about removing or replacing is open, a yes does nothing, and the page says so.
 - A timed run is kept, even through a reload, until it's logged or someone agrees to discard it. Closing the tab loses it.
 - An outlet's dialog closes if another tab removes it, or renames it or the building. If a run was being timed, the time is shown, to be entered by hand.

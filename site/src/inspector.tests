@@ -1,6 +1,6 @@
 import json
 import test_tabs { BrowserTab, css, open_tab, role, wait }
-import ./helpers { flushed, open_pipe, open_with, standing }
+import ./helpers { flushed, open_pipe, open_with, standing, today }
 import ./rules/fixtures { backup, shower, sink }
 import ./rules/logbook { Logbook }
 
@@ -182,7 +182,7 @@ type Stage = typing | marking | timing | stopped | reloaded
 fn other_logs() -> List<Text> {
   annex = json.encode(flushed([9, 9, 9]))
   var without = flushed([9, 9, 9])
-  without.remove_pipe(shower)
+  without.remove_pipe(shower, today)
   var all_pipes = Logbook("Annex")
   for name in ["Main", "Wing", "Shower"] { _ = all_pipes.add_pipe(none, fixtures.pipe(name, 5.0)) }
   [

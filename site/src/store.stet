@@ -107,9 +107,10 @@ pub fn set_building(name: Str, days: Interval) {
 // These two follow a question about what will be lost. The answer only holds for `seen`, which is
 // the log that the question described, so they return false if it has changed since.
 pub fn remove_pipe(pipe: Pipe, seen: Logbook) -> Bool {
+  today = calendar.refresh()
   change("Removed {pipe.details.name}.", it => {
     if it != seen { fail OutOfDate {} }
-    it.remove_pipe(pipe.id)
+    it.remove_pipe(pipe.id, today)
   })
 }
 

@@ -2,7 +2,7 @@
 import locale
 import time
 import ./rules/history { Closure }
-import ./rules/network { Day }
+import ./rules/network { Day, Tap }
 import ./rules/schedule { Term }
 import ./rules/status { Status }
 
@@ -71,6 +71,11 @@ pub fn intervals(terms: [Term]) -> Text {
   }
 
   parts.join(", ")
+}
+
+// A removed outlet's name may have been given to another.
+pub fn tap_name(tap: Tap) -> Text {
+  if tap.removed is none { tap.name } else { "{tap.name} (removed)" }
 }
 
 // A long list of names is cut short.

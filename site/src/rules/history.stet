@@ -80,6 +80,11 @@ pub fn History.add_route(edit self, route: Route) -> Int {
   @routes.size - 1
 }
 
+// Whether there's no run and no mark, past or present.
+pub fn History.is_empty(self) -> Bool {
+  @runs.is_empty() and @closure is none and @past_closures.is_empty()
+}
+
 // The closures that overlap the days from `first` to `last`, oldest first.
 pub fn History.closures_during(self, first: Int, last: Int) -> List<Closure> {
   var found = @past_closures

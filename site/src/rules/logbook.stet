@@ -2,7 +2,7 @@
 import json { Json }
 import ./history { Closure, History, PastClosure, Run }
 import ./measures { Seconds }
-import ./network { Day, Details, Id, Network, Outlet, Pipe, Refusal, Tap }
+import ./network { Day, Details, Id, Network, Outlet, Pipe, Refusal, Route, Tap }
 import ./schedule { Changes, Interval, Schedule }
 
 part saving
@@ -14,12 +14,15 @@ pub type Logbook {
   pub readonly building: Text = "",
   pub readonly schedule: Schedule = Schedule { original: 7 },
   pub readonly network: Network = Network(),
+  removed: Map<Id, Tap> = Map(),
   histories: Map<Id, History> = Map(),
   next_run_id: Int = 1,
   pub readonly is_sample: Bool = false,
 }
-  // Only an outlet has runs or a mark.
-  claim every id, _ in @histories { has_outlet(@network, id) }
+  // No other pipe ever takes a removed outlet's id.
+  claim every id, tap in @removed { is_removed(tap, id, @network) }
+  // Only an outlet, or one that has been removed, has runs or a mark.
+  claim every id, _ in @histories { has_outlet(@network, id) or @removed.has(id) }
   // Every run has the route that it was logged on.
   claim every id, past in @histories { past.is_routed(id) }
   // No two runs have the same number, and the next number is unused.
@@ -43,6 +46,12 @@ pub type Logbook {
   claim every method {
     every id, _ in @network.pipes { has_same_routes(@history(id), (old self).history(id)) }
   }
+  // Nothing changes an outlet once it's removed, or its runs or marks.
+  claim every method {
+    every id, tap in old @removed {
+      @removed.get(id) == tap and identical(@history(id), (old self).history(id))
+    }
+  }
   claim every method except [set_building] { @schedule == old @schedule }
   claim every method except [add_pipe, describe_pipe, move_pipe, remove_pipe] {
     identical(@network, old @network)
@@ -62,6 +71,10 @@ spec fn are_numbered(histories: Map<Id, History>, next: Int) -> Bool {
 
 fn has_outlet(pipework: Network, id: Id) -> Bool {
   pipework.pipes.get(id) is some(pipe) and pipe.details.outlet is not none
+}
+
+fn is_removed(tap: Tap, id: Id, pipework: Network) -> Bool {
+  tap.id == id and tap.removed is not none and pipework.is_spent(id)
 }
 
 spec fn has_same_marks(now: History, before: History) -> Bool {
@@ -89,9 +102,24 @@ const no_history = History {}
 
 pub fn Logbook.history(self, id: Id) -> read History { @histories.get(id) else no_history }
 
-// Every outlet, in walking order.
+// The outlet with this id, whether it's still there or has been removed.
+pub spec fn tap_of(book: Logbook, id: Id) -> Tap? {
+  if book.network.pipes.get(id) is some(pipe) {
+    book.network.tap(pipe)
+  } else {
+    book.removed.get(id)
+  }
+}
+
+// Every outlet in walking order, and then those that have been removed.
 pub fn Logbook.taps(self) -> List<Tap> {
-  @network.in_order().filter_map(pipe => @network.tap(pipe))
+  claim result.all_distinct(tap => tap.id)
+  claim every tap in result { tap_of(self, tap.id) == tap }
+  claim every id: Id {
+    if tap_of(self, id) returns some(tap) { result.has(tap) }
+  }
+
+  @network.taps() + @removed.values()
 }
 
 pub fn Logbook.is_flush(self, run: Run, tap: Tap) -> Bool { @history(tap.id).is_flush(run, tap) }
@@ -116,7 +144,7 @@ pub fn Logbook.due(self, tap: Tap, today: Day) -> Int {
 
 // How many runs that were flushes before an edit to the pipework aren't now.
 pub fn Logbook.flushes_lost_since(self, before: Logbook) -> Int {
-  before.taps().sum(was => {
+  before.network.taps().sum(was => {
     now = @network.tap(@network.pipes[was.id]) else panic("an outlet stays one")
     @history(was.id).runs.count(run => before.is_flush(run, was) and not @is_flush(run, now))
   })
@@ -126,9 +154,9 @@ pub fn Logbook.run_count(self) -> Int { @histories.map((_, past) => past.runs.si
 
 // Whether an outlet had been added or run by the end of this day.
 pub spec fn has_begun(book: Logbook, day: Int) -> Bool {
-  any id, pipe in book.network.pipes {
-    (pipe.details.outlet is some(outlet) and outlet.added <= day)
-      or any run in book.history(id).runs { run.day <= day }
+  any id: Id {
+    tap_of(book, id) is some(tap)
+      and (tap.outlet.added <= day or any run in book.history(id).runs { run.day <= day })
   }
 }
 
@@ -137,9 +165,9 @@ pub fn Logbook.first_day(self, today: Day) -> Day {
   claim result <= today and not has_begun(self, result - 1)
   claim result == today or has_begun(self, result)
 
-  pipes = @network.pipes.values()
-  added = pipes.filter_map(pipe => pipe.details.outlet?.added).min() else today
-  run = pipes.filter_map(pipe => @history(pipe.id).runs.map(it => it.day).min()).min() else today
+  taps = @taps()
+  added = taps.map(tap => tap.outlet.added).min() else today
+  run = taps.filter_map(tap => @history(tap.id).runs.map(it => it.day).min()).min() else today
   min(today, min(added, run))
 }
 
@@ -200,8 +228,13 @@ pub fn Logbook.log_run(edit self, id: Id, day: Day, seconds: Seconds, by: Str) {
 
 pub fn Logbook.delete_run(edit self, id: Id, run_id: Int) {
   claim differs_only_at(self, old self, id)
-  claim @history(id).runs == (old self).history(id).runs.filter(run => run.id != run_id)
+  claim succeeds == has_outlet(@network, id)
+  claim if fails { identical(self, old self) }
+  claim if succeeds {
+    @history(id).runs == (old self).history(id).runs.filter(run => run.id != run_id)
+  }
 
+  _ = @tap(id)
   if edit @histories.get(id) is some(past) { past.runs.retain(run => run.id != run_id) }
 }
 
@@ -224,18 +257,23 @@ pub fn Logbook.mark_inaccessible(edit self, id: Id, today: Day, reason: Str) {
 
 pub fn Logbook.mark_accessible(edit self, id: Id, today: Day) {
   spec before = (old self).history(id)
+  claim succeeds == has_outlet(@network, id)
+  claim if fails { identical(self, old self) }
 
   // It opens that very outlet, and no other.
-  claim @history(id).closure is none and differs_only_at(self, old self, id)
+  claim differs_only_at(self, old self, id) and (fails or @history(id).closure is none)
 
   // The mark is kept for the record.
-  claim @history(id).past_closures
-    == if before.closure is some(closure) {
-      before.past_closures + [PastClosure { closure, reopened: today }]
-    } else {
-      before.past_closures
-    }
+  claim if succeeds {
+    @history(id).past_closures
+      == if before.closure is some(closure) {
+        before.past_closures + [PastClosure { closure, reopened: today }]
+      } else {
+        before.past_closures
+      }
+  }
 
+  _ = @tap(id)
   edit past = @histories.get(id) else return
   closure = past.closure.take() else return
   past.past_closures.push(PastClosure { closure, reopened: today })
@@ -267,8 +305,8 @@ pub fn Logbook.move_pipe(edit self, id: Id, parent: Id?, before: Id?) {
   @network.move(id, parent, before)
 }
 
-// Removes a pipe, everything that it feeds, and their runs.
-pub fn Logbook.remove_pipe(edit self, id: Id) {
+// Removes a pipe and everything that it feeds.
+pub fn Logbook.remove_pipe(edit self, id: Id, today: Day) {
   claim every other, pipe in old @network.pipes {
     if pipe.path().has(id) {
       not @network.pipes.has(other)
@@ -277,6 +315,23 @@ pub fn Logbook.remove_pipe(edit self, id: Id) {
     }
   }
 
+  // Each of its outlets is kept as it stood, unless it has no run, mark or lapse.
+  claim every other, pipe in old @network.pipes {
+    if pipe.draws_through(id) and (old @network).tap(pipe) returns some(tap) {
+      if (old self).history(other).is_empty() and tap.outlet.added >= today {
+        tap_of(self, other) is none
+      } else {
+        tap_of(self, other) == Tap { ..tap, removed: today }
+          and identical(@history(other), (old self).history(other))
+      }
+    }
+  }
+
+  kept = @network.taps().filter(
+    tap => @network.pipes[tap.id].draws_through(id)
+      and (tap.outlet.added < today or not @history(tap.id).is_empty())
+  )
   @network.remove(id)
-  @histories.retain((outlet, _) => @network.pipes.has(outlet))
+  for tap in kept { @removed[tap.id] = Tap { ..tap, removed: today } }
+  @histories.retain((outlet, _) => @network.pipes.has(outlet) or @removed.has(outlet))
 }

@@ -90,11 +90,46 @@ test "a closure is remembered for the days that it lasted" {
   expect past.closures_during(0, 20) == [Closure { since: 5, reason: "Key lost" }]
 }
 
-test "a removed branch takes its runs with it" {
+test "a removed outlet's runs and mark are kept, and nothing can change them" {
   var book = small_logbook()
-  for id in [shower, sink] { book.log_run(id, 5, 200, "") }
-  book.remove_pipe(wing)
-  expect book.histories.keys() == [sink]
+  book.log_run(shower, 5, 200, "")
+  book.mark_inaccessible(shower, 5, "Locked")
+  past = copy book.history(shower)
+  book.remove_pipe(wing, 6)
+  expect book.delete_run(shower, 1) fails :no_such_pipe
+  expect book.mark_accessible(shower, 6) fails :no_such_pipe
+  expect book.log_run(shower, 6, 200, "") fails :no_such_pipe
+  expect book.history(shower) == past
+}
+
+type Trace = nothing | deleted_run | short_run | mark | lifted_mark | lapse
+
+test "a removed outlet is forgotten only if it has no run, mark or lapse" {
+  var book = small_logbook(added: 5)
+  trace = each(Trace.all)
+  if trace is :short_run | :deleted_run { book.log_run(sink, 5, 1, "") }
+  if trace == :deleted_run { book.delete_run(sink, 1) }
+  if trace is :mark | :lifted_mark { book.mark_inaccessible(sink, 5, "") }
+  if trace == :lifted_mark { book.mark_accessible(sink, 5) }
+  book.remove_pipe(sink, if trace == :lapse { 6 } else { 5 })
+  expect book.taps().any(tap => tap.id == sink) == (trace is not :nothing | :deleted_run)
+}
+
+test "a backup is unsound if a removed outlet's id isn't its own, or its runs have no route" {
+  var book = small_logbook()
+  book.log_run(sink, 5, 200, "")
+  book.remove_pipe(sink, 6)
+  text = json.encode(book)
+  expect json.decode_strict<Saved>(text).is_sound()
+  (good, bad) = each(
+    (`"removed":[[5,{"id":5`, `"removed":[[5,{"id":3`),
+    (`"removed":[[5,{"id":5`, `"removed":[[3,{"id":3`),
+    (`"removed":[[5,{"id":5`, `"removed":[[7,{"id":7`),
+    (`,"removed":6`, ""),
+    (`"route":0`, `"route":1`),
+  )
+  expect not json.decode_strict<Saved>(text.replace(good, bad)).is_sound()
+  expect json.decode<Logbook>(text.replace(good, bad)).run_count() == 0
 }
 
 test "an outlet can't shed its mark by being described as a plain pipe" {
@@ -123,6 +158,7 @@ fn written_back() -> Text {
   (to_shower, to_sink) = (`[2,{"from":3142,"to":4713}]`, `[3,{"from":3142,"to":6284}]`)
   backup
     .replace(`"interval":7`, `"interval":7,"interval_changes":[]`)
+    .replace(`"histories"`, `"removed":[],"histories"`)
     .replace(`"by":"Ines"`, `"by":"Ines","route":0`)
     .replace(`"by":""`, `"by":"","route":0`)
     .replace(`"past_closures":[]`, "\"routes\":[[{main},{to_shower}]],\"past_closures\":[]")

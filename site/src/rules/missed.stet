@@ -1,11 +1,11 @@
 // The record of missed intervals, which is worked out afresh from the runs.
 import ./history { Closure, Run }
-import ./logbook { Logbook, has_begun }
-import ./network { Day, Id, Pipe, Tap }
+import ./logbook { Logbook, has_begun, tap_of }
+import ./network { Day, Id, Tap }
 import ./schedule { Schedule, has_run_out }
 
 // An outlet was late from the day after `due` up to `end`. That's the day on which it was flushed,
-// or today if it's still waiting.
+// or if the gap is open, today or the day on which it was removed.
 pub data Gap { due: Int, end: Int, is_open: Bool }
 
 pub fn Gap.days_late(self) -> Int {
@@ -154,20 +154,19 @@ fn gaps_between(flushes: [Day], added: Day, schedule: Schedule, today: Day) -> L
 }
 
 // A gap, with what the log can say about why it happened.
-pub data Lapse { id: Id, name: Text, gap: Gap, short_runs: Int, closures: List<Closure> }
+pub data Lapse { tap: Tap, gap: Gap, short_runs: Int, closures: List<Closure> }
 
 spec fn is_true(lapse: Lapse, book: Logbook, today: Day) -> Bool {
-  book.network.pipes.get(lapse.id) is some(pipe)
-    and book.network.tap(pipe) is some(tap)
-    and lapse.name == pipe.details.name
-    and is_spell(lapse.gap, book, tap, today)
+  tap_of(book, lapse.tap.id) == lapse.tap
+    and is_spell(lapse.gap, book, lapse.tap, lapse.tap.last_day(today))
 }
 
-spec fn is_covered(found: [Lapse], book: Logbook, pipe: Pipe, since: Int, today: Day) -> Bool {
-  tap = book.network.tap(pipe) else return true
+spec fn is_covered(found: [Lapse], book: Logbook, tap: Tap, since: Int, today: Day) -> Bool {
   every day: Int {
-    if since <= day <= today and was_late(book, tap, day) {
-      any lapse in found { lapse.id == pipe.id and lapse.gap.due < day <= lapse.gap.end }
+    if since <= day <= tap.last_day(today) and was_late(book, tap, day) {
+      any lapse in found {
+        lapse.tap.id == tap.id and lapse.gap.due < day <= lapse.gap.end
+      }
     }
   }
 }
@@ -175,7 +174,7 @@ spec fn is_covered(found: [Lapse], book: Logbook, pipe: Pipe, since: Int, today:
 spec fn are_separate(found: [Lapse]) -> Bool {
   every j in 0..found.size {
     every i in 0..j {
-      found[i].id != found[j].id
+      found[i].tap.id != found[j].tap.id
         or found[i].gap.end < found[j].gap.due
         or found[j].gap.end < found[i].gap.due
     }
@@ -199,25 +198,28 @@ pub fn period_start(book: Logbook, days: Int?, today: Day) -> Int {
 
 // Every lapse that was still going on `since` or later, with the newest first.
 pub fn lapses(book: Logbook, since: Int, today: Day) -> List<Lapse> {
-  // Each is one whole spell of late days, at an outlet of this logbook.
+  // Each is one whole spell of late days, at an outlet that this logbook has or had.
   claim every lapse in result { is_true(lapse, book, today) and lapse.gap.end >= since }
 
   // No late day in the period is left off, and none is counted twice.
-  claim every _, pipe in book.network.pipes { is_covered(result, book, pipe, since, today) }
+  claim every id: Id {
+    if tap_of(book, id) returns some(tap) { is_covered(result, book, tap, since, today) }
+  }
+
   claim are_separate(result)
   claim every i in 1..result.size { result[i - 1].gap.due >= result[i].gap.due }
 
-  pipes = book.network.in_order()
+  taps = book.taps()
   var found = List<Lapse>()
-  for at, pipe in pipes {
+  for at, tap in taps {
     invariant every lapse in found { is_true(lapse, book, today) and lapse.gap.end >= since }
     invariant every lapse in found {
-      every k in at..pipes.size { pipes[k].id != lapse.id }
+      every k in at..taps.size { taps[k].id != lapse.tap.id }
     }
 
-    invariant every k in 0..at { is_covered(found, book, pipes[k], since, today) }
+    invariant every k in 0..at { is_covered(found, book, taps[k], since, today) }
 
-    own = lapses_at(book, pipe, since, today)
+    own = lapses_at(book, tap, since, today)
     proof joining(found, own, book, since, today)
     found.append(own)
   }
@@ -228,29 +230,30 @@ pub fn lapses(book: Logbook, since: Int, today: Day) -> List<Lapse> {
   found
 }
 
-fn lapses_at(book: Logbook, pipe: Pipe, since: Int, today: Day) -> List<Lapse> {
-  proved require book.network.pipes.get(pipe.id) == pipe
+fn lapses_at(book: Logbook, tap: Tap, since: Int, today: Day) -> List<Lapse> {
+  proved require tap_of(book, tap.id) == tap
   claim every lapse in result {
-    lapse.id == pipe.id and is_true(lapse, book, today) and lapse.gap.end >= since
+    lapse.tap.id == tap.id and is_true(lapse, book, today) and lapse.gap.end >= since
   }
 
-  claim is_covered(result, book, pipe, since, today)
+  claim is_covered(result, book, tap, since, today)
   claim are_separate(result)
 
-  tap = book.network.tap(pipe) else return []
-  gaps(book, tap, today).filter(gap => gap.end >= since).map(gap => explain(book, tap, gap))
+  gaps(book, tap, tap.last_day(today))
+    .filter(gap => gap.end >= since)
+    .map(gap => explain(book, tap, gap))
 }
 
 proof fn joining(a: [Lapse], b: [Lapse], book: Logbook, since: Int, today: Day) {
   require are_separate(a) and are_separate(b)
   require every x in a {
-    every y in b { x.id != y.id }
+    every y in b { x.tap.id != y.tap.id }
   }
 
   claim are_separate(a + b)
-  claim every pipe: Pipe {
-    if is_covered(a, book, pipe, since, today) or is_covered(b, book, pipe, since, today) {
-      is_covered(a + b, book, pipe, since, today)
+  claim every tap: Tap {
+    if is_covered(a, book, tap, since, today) or is_covered(b, book, tap, since, today) {
+      is_covered(a + b, book, tap, since, today)
     }
   }
 }
@@ -258,13 +261,13 @@ proof fn joining(a: [Lapse], b: [Lapse], book: Logbook, since: Int, today: Day) 
 proof fn reordering(a: [Lapse], b: [Lapse], book: Logbook, since: Int, today: Day) {
   require is_permutation(a, b) and are_separate(a)
   claim are_separate(b)
-  claim every pipe: Pipe {
-    if is_covered(a, book, pipe, since, today) { is_covered(b, book, pipe, since, today) }
+  claim every tap: Tap {
+    if is_covered(a, book, tap, since, today) { is_covered(b, book, tap, since, today) }
   }
 }
 
 fn explain(book: Logbook, tap: Tap, gap: Gap) -> Lapse {
-  claim result.id == tap.id and result.name == tap.name and result.gap == gap
+  claim result.tap == tap and result.gap == gap
 
   past = book.history(tap.id)
 
@@ -274,8 +277,7 @@ fn explain(book: Logbook, tap: Tap, gap: Gap) -> Lapse {
   since = flushed else (gap.due - book.schedule.on(gap.due))
   attempts = past.runs.filter(run => since < run.day <= gap.end)
   Lapse {
-    id: tap.id,
-    name: tap.name,
+    tap,
     gap,
     short_runs: attempts.count(run => not past.is_flush(run, tap)),
     closures: past.closures_during(gap.due, gap.end),

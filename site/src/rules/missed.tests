@@ -3,7 +3,7 @@ import ./fixtures { basin, shower, sink, small_logbook }
 fn sink_gaps(days: [Day], today: Day) -> List<Gap> {
   var book = small_logbook(added: 10)
   for day in days { book.log_run(sink, day, 63, "") }
-  lapses(book, 0, today).filter(lapse => lapse.id == sink).map(lapse => lapse.gap)
+  lapses(book, 0, today).filter(lapse => lapse.tap.id == sink).map(lapse => lapse.gap)
 }
 
 test "a flush on the due date is in time, and one on the next day isn't" {
@@ -27,7 +27,7 @@ test "runs may be out of order, on the same day, in the future or older than the
 test "each of an outlet's lapses is listed, even with just a day in time between them" {
   var book = small_logbook(added: 10, interval: 1)
   for day in [11, 13, 15, 15, 17] { book.log_run(sink, day, 63, "") }
-  found = lapses(book, 0, 19).filter(lapse => lapse.id == sink).map(lapse => lapse.gap)
+  found = lapses(book, 0, 19).filter(lapse => lapse.tap.id == sink).map(lapse => lapse.gap)
   expect found.map(gap => (gap.due, gap.end, gap.is_open))
     == [(18, 19, true), (16, 17, false), (14, 15, false), (12, 13, false), (10, 11, false)]
 }
@@ -46,7 +46,7 @@ test "a lapse says which short runs and closures fell in it" {
   book.mark_accessible(sink, 3)
   book.log_run(sink, 6, 20, "")
   book.mark_inaccessible(sink, 8, "Locked")
-  expect lapses(book, 0, 12).map(it => (it.name, it.short_runs, it.closures))
+  expect lapses(book, 0, 12).map(it => (it.tap.name, it.short_runs, it.closures))
     == [("Sink", 1, [Closure { since: 8, reason: "Locked" }])]
 }
 
@@ -54,7 +54,7 @@ test "a short run is noted only on the lapse that it could have prevented or end
   var book = small_logbook()
   for day in [0, 10, 20] { book.log_run(sink, day, 63, "") }
   for day in [1, 10, 11, 15, 20, 21] { book.log_run(sink, day, 62, "") }
-  found = lapses(book, 0, 22).filter(lapse => lapse.id == sink)
+  found = lapses(book, 0, 22).filter(lapse => lapse.tap.id == sink)
   expect found.map(lapse => (lapse.gap.end, lapse.short_runs)) == [(20, 3), (10, 2)]
 }
 
@@ -64,7 +64,7 @@ test "a lapse that a shorter interval began notes the short runs since its last 
   book.log_run(sink, 1, 62, "")
   book.set_building("Annex", 2, 6)
   book.set_building("Annex", 30, 8)
-  found = lapses(book, 0, 11).filter(lapse => lapse.id == sink)
+  found = lapses(book, 0, 11).filter(lapse => lapse.tap.id == sink)
   expect found.map(it => (it.gap.due, it.gap.intervals(book.schedule), it.short_runs))
     == [(6, 3, 1)]
 }
@@ -73,7 +73,7 @@ test "a period has the lapses that reach into it" {
   var book = small_logbook()
   for id in [shower, basin] { book.log_run(id, 5, 200, "") }
   book.log_run(sink, 4, 200, "")
-  expect lapses(book, 5, 6).map(lapse => lapse.name) == ["Shower", "Basin"]
+  expect lapses(book, 5, 6).map(lapse => lapse.tap.name) == ["Shower", "Basin"]
 }
 
 type Early = Int where 0 <= it <= 40

@@ -125,7 +125,7 @@ fn Model.lapses(self, tap: ModelTap) -> List<ModelLapse> {
 
 // The days that the record shows as late at each outlet.
 fn late_spells(book: Logbook, today: Day) -> List<(Int, Int, Int)> {
-  missed.lapses(book, 0, today).map(it => (it.id, it.gap.due, it.gap.end)).sorted()
+  missed.lapses(book, 0, today).map(it => (it.tap.id, it.gap.due, it.gap.end)).sorted()
 }
 
 fn take_step(edit book: Logbook, edit model: Model, step: Step) {
@@ -150,9 +150,11 @@ fn take_step(edit book: Logbook, edit model: Model, step: Step) {
       book.mark_inaccessible(id, today, "")
       model.taps[at].is_marked = true
     }
-    :open(id) => {
+    :open(id) => if model.taps.find_where(tap => tap.id == id) is some(at) {
       book.mark_accessible(id, today)
-      if model.taps.find_where(tap => tap.id == id) is some(at) { model.taps[at].is_marked = false }
+      model.taps[at].is_marked = false
+    } else {
+      expect book.mark_accessible(id, today) fails :no_such_pipe
     }
     :move(id, feeder) => move(edit book, edit model, id, [main_pipe, wing, stub][Int(feeder)])
     :move_wing(to_stub) => move(edit book, edit model, wing, if to_stub { stub } else { main_pipe })
@@ -189,7 +191,7 @@ fn move(edit book: Logbook, edit model: Model, id: Int, feeder: Int) {
 }
 
 fn remove(edit book: Logbook, edit model: Model, id: Int) {
-  book.remove_pipe(id)
+  book.remove_pipe(id, Day(model.today))
   before = copy model.pipework
   for tap in model.taps.filter(tap => passes(before, tap.id, id)) {
     model.removed_lapses.append(model.lapses(tap).map(lapse => (tap.id, lapse)))
@@ -229,7 +231,10 @@ test "the overdue list, the round, the map and the record agree with a plain mod
       == model.taps.filter(tap => tap.is_marked).map(tap => tap.id)
     expect missed.lapses(book, 0, today)
         .map(
-          it => (it.id, (it.gap.due, it.gap.end, it.gap.is_open, it.gap.intervals(book.schedule)))
+          it => (
+            it.tap.id,
+            (it.gap.due, it.gap.end, it.gap.is_open, it.gap.intervals(book.schedule)),
+          )
         )
         .sorted()
       == (

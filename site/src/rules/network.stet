@@ -49,8 +49,12 @@ pub data Span { from: Int, to: Int } where 0 <= from < to
 // The pipes between the supply and an outlet, with the outlet's own.
 pub type Route = Map<Id, Span>
 
-// An outlet as its runs are judged. `volume` is the milliliters between it and the supply.
-pub data Tap { key id: Id, name: Text, outlet: Outlet, volume: Int }
+// An outlet as its runs are judged, which is as it's described today, or as it was when it was
+// removed. `volume` is the milliliters between it and the supply.
+pub data Tap { key id: Id, name: Text, outlet: Outlet, volume: Int, removed: Day? = none }
+
+// The last day, up to `today`, on which it had to be flushed.
+pub fn Tap.last_day(self, today: Day) -> Day { min(today, @removed else today) }
 
 pub type Refusal = no_such_pipe | ends_in_outlet | feeds_itself | changes_kind
 
@@ -122,6 +126,20 @@ pub fn Network.tap(self, pipe: Pipe) -> Tap? {
   outlet = try pipe.details.outlet
   Tap { id: pipe.id, name: pipe.details.name, outlet, volume: @volume_to_clear(pipe) }
 }
+
+// Every outlet, in walking order.
+pub fn Network.taps(self) -> List<Tap> {
+  claim result.all_distinct(tap => tap.id)
+  claim every tap in result { @pipes.get(tap.id) is some(pipe) and @tap(pipe) == tap }
+  claim every _, pipe in @pipes {
+    if @tap(pipe) returns some(tap) { result.has(tap) }
+  }
+
+  @in_order().filter_map(pipe => @tap(pipe))
+}
+
+// Whether an id belongs to no pipe, and will never be given to one.
+pub fn Network.is_spent(self, id: Id) -> Bool { id < @next_id and not @pipes.has(id) }
 
 // The other claims go by `draws_through` and by these volumes. This ties them to what a person
 // described, which is just the pipe that each one is fed from.

@@ -8,6 +8,7 @@ pub data Saved {
   interval: Interval = 7,
   interval_changes: Changes = [],
   network: Network = Network(),
+  removed: Map<Id, Tap> = Map(),
   histories: Map<Id, History> = Map(),
   next_run_id: Int = 1,
   is_sample: Bool = false,
@@ -22,6 +23,7 @@ pub Logbook is StandIn {
       interval: @schedule.original,
       interval_changes: @schedule.changes,
       network: @network,
+      removed: @removed,
       histories: @histories,
       next_run_id: @next_run_id,
       is_sample: @is_sample,
@@ -40,46 +42,61 @@ pub proof fn reads_back(book: Logbook) {
 pub fn Saved.is_sound(self) -> Bool {
   claim result
     == (are_numbered(@histories, @next_run_id)
-      and every id, _ in @histories { has_outlet(@network, id) })
+      and (every id, tap in @removed { is_removed(tap, id, @network) })
+      and every id, past in @histories { has_owner(past, id, @network, @removed) })
 
   has_sound_numbers(@histories, @next_run_id)
-    and @histories.all((id, _) => has_outlet(@network, id))
+    and @removed.all((id, tap) => is_removed(tap, id, @network))
+    and @histories.all((id, past) => has_owner(past, id, @network, @removed))
+}
+
+// A removed outlet has no pipework from which its runs could be given routes.
+fn has_owner(past: History, id: Id, pipework: Network, removed: Map<Id, Tap>) -> Bool {
+  has_outlet(pipework, id) or (removed.has(id) and past.is_routed(id))
 }
 
 // Earlier versions restored unsound backups, so a browser may have one saved. Its owner keeps all
 // that was logged at an outlet.
 pub fn Saved.mended(take self) -> Logbook {
-  Saved { building, interval, interval_changes, network, histories, next_run_id, is_sample } =
-    take self
-  var kept = histories, next = next_run_id
-  kept.retain((id, _) => has_outlet(network, id))
-  if not kept.all((id, past) => past.is_routed(id)) { give_routes(edit kept, network) }
-  if not has_sound_numbers(kept, next) { next = renumber(edit kept) }
-  schedule = Schedule { original: interval, changes: interval_changes }
-  Logbook { building, schedule, network, histories: kept, next_run_id: next, is_sample }
+  var removed = copy @removed, histories = take @histories, next_run_id = @next_run_id
+  removed.retain((id, tap) => is_removed(tap, id, @network))
+  histories.retain((id, past) => has_owner(past, id, @network, removed))
+  give_routes(edit histories, @network)
+  if not has_sound_numbers(histories, next_run_id) { next_run_id = renumber(edit histories) }
+  Logbook {
+    building: @building,
+    schedule: Schedule { original: @interval, changes: @interval_changes },
+    network: @network,
+    removed,
+    histories,
+    next_run_id,
+    is_sample: @is_sample,
+  }
 }
 
 // Earlier versions kept no routes, so their runs are taken as logged on the pipework saved with
 // them.
 fn give_routes(edit histories: Map<Id, History>, pipework: Network) {
   claim every id, past in histories { (old histories).has(id) and past.is_routed(id) }
+  claim if every id, past in old histories { past.is_routed(id) } { histories == old histories }
 
-  var routed = Map<Id, History>()
-  for id, past in histories {
-    runs = past.runs.map(run => if past.span(run, id) is none {
-      Run { ..run, route: past.routes.size }
-    } else {
-      run
-    })
-
-    routed[id] = History {
-      ..past,
-      runs,
-      routes: past.routes + [pipework.route(pipework.pipes[id])],
+  for id, edit past in histories {
+    if not past.is_routed(id) {
+      past = with_route(past, id, pipework.route(pipework.pipes[id]))
     }
   }
+}
 
-  histories = routed
+fn with_route(past: History, id: Id, route: Route) -> History {
+  claim result.is_routed(id) or not route.has(id)
+
+  runs = past.runs.map(run => if past.span(run, id) is none {
+    Run { ..run, route: past.routes.size }
+  } else {
+    run
+  })
+
+  History { ..past, runs, routes: past.routes + [route] }
 }
 
 // This says what `are_numbered` does, without comparing every pair of runs.

@@ -185,11 +185,10 @@ action ask_to_remove(pipe: Pipe) {
   seen = copy store.book
   lost = seen.network.in_order().filter(other => other.draws_through(pipe.id))
   outlets = lost.count(other => other.details.outlet is not none)
-  runs = lost.sum(other => seen.history(other.id).runs.size)
   detail = if outlets == 0 {
     ""
   } else {
-    "This takes {outlets.with_noun("outlet", "outlets")} and {runs.with_noun("logged run", "logged runs")} off the record, with any missed intervals. Print the record first if you need them."
+    "This takes {outlets.with_noun("outlet", "outlets")} off the map and the round. Any runs, missed intervals and marks of no access stay on the record, and can't be deleted."
   }
 
   if await dialog.confirm(

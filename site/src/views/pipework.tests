@@ -137,7 +137,7 @@ test "removing a branch says what goes with it" {
   tab = open_with(flushed([1, 1, 1]), address: address)
   tab.click(css("[role=treeitem]", showing: "Wing"))
   tab.click("Remove")
-  expect tab.has_text(css("dialog"), "This takes 2 outlets and 2 logged runs off the record")
+  expect tab.has_text(css("dialog"), "This takes 2 outlets off the map and the round.")
   tab.click("Cancel")
   expect tab.count(css("[data-pipe]")) == 6
   tab.click("Remove")
@@ -179,7 +179,7 @@ test "a half-described outlet isn't joined to another pipe than the one it was b
   set_time_limit(2m)
   tab = open_with(flushed([1, 1, 1]), address: address)
   var without = flushed([1, 1, 1])
-  without.remove_pipe(wing)
+  without.remove_pipe(wing, today)
   annex = json.encode(flushed([1, 1, 1]))
   for log in [
     json.encode(without),

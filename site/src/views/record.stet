@@ -6,6 +6,7 @@ import time
 import extra/data_table
 import ../calendar
 import ../rules/missed { Lapse }
+import ../rules/network { Day, Tap }
 import ../rules/schedule { Schedule }
 import ../rules/status
 import ../store
@@ -22,6 +23,7 @@ table Period | label: Str       | days: Int? {
 data Line {
   id: Text,
   outlet: Text,
+  is_removed: Bool,
   due: time.Date,
   flushed: time.Date?,
   days_late: Int,
@@ -80,6 +82,7 @@ pub view Record() {
         </ul>
       </section>
     }
+    <OutletDates since={@since} today={@today}/>
     <p class="hint">
       "A flush is one run that draws at least the volume of the pipes from the supply to its outlet. It has to do so both by the pipework and flow that were described when it was logged, and by today's. Volumes are estimates. A lapse that reaches into the period is counted in full, by the interval in force on its due date."
     </p>
@@ -95,13 +98,38 @@ view Totals(lapses: [Lapse]) {
       <dt>"Intervals missed"</dt>
       <dd>{lapses.sum(lapse => lapse.gap.intervals(store.book.schedule))}</dd>
     </div>
-    <div><dt>"Outlets affected"</dt><dd>{Set.of(lapses.map(lapse => lapse.id)).size}</dd></div>
+    <div><dt>"Outlets affected"</dt><dd>{Set.of(lapses.map(lapse => lapse.tap.id)).size}</dd></div>
     <div>
       <dt>"Longest lapse"</dt>
       <dd>{words.days(lapses.map(lapse => lapse.gap.days_late()).max() else 0)}</dd>
     </div>
     <div><dt>"Overdue now"</dt><dd>{status.overdue(store.book, calendar.today).size}</dd></div>
   </dl>
+}
+
+view OutletDates(since: Int, today: Day) {
+  live lines = store.book.taps().filter_map(tap => (tap, try dates_of(tap, since, today)))
+
+  if not @lines.is_empty() {
+    <section>
+      <h2>"Outlets added or removed"</h2>
+      <ul class="outlet-dates">
+        for (tap, dates) in @lines key tap.id { <li><b>{tap.name}</b>" was {dates}."</li> }
+      </ul>
+    </section>
+  }
+}
+
+// It's none for an outlet that was neither added nor removed in the period.
+fn dates_of(tap: Tap, since: Int, today: Day) -> Text? {
+  var events = List<Text>()
+  if since <= tap.outlet.added <= today { events.push("added on {words.date(tap.outlet.added)}") }
+  if tap.removed is some(day) and since <= day <= today {
+    access = if store.book.history(tap.id).closure is none { "" } else { " while inaccessible" }
+    events.push("removed on {words.date(day)}{access}")
+  }
+
+  if events.is_empty() { none } else { events.join(", and ") }
 }
 
 view LapseTable(lapses: [Lapse]) {
@@ -124,6 +152,8 @@ view LapseTable(lapses: [Lapse]) {
         "due" => "{locale.date(line.due)}"
         "flushed" => if line.flushed is some(day) {
           {locale.date(day)}
+        } else if line.is_removed {
+          "Removed"
         } else {
           <span class="standing overdue">"Not yet"</span>
         }
@@ -141,8 +171,9 @@ fn line_for(lapse: Lapse, schedule: Schedule) -> Line {
   }
 
   Line {
-    id: "{lapse.id} {gap.due}",
-    outlet: lapse.name,
+    id: "{lapse.tap.id} {gap.due}",
+    outlet: words.tap_name(lapse.tap),
+    is_removed: lapse.tap.removed is not none,
     due: words.to_date(gap.due),
     flushed: if gap.is_open { none } else { words.to_date(gap.end) },
     days_late: gap.days_late(),

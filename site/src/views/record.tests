@@ -142,6 +142,23 @@ test "the record doesn't vouch for the months before the log began" {
     == ["Annex · Feb 27, 2027 to Mar 1, 2027 · each outlet to be flushed every 7 days"]
 }
 
+test "an outlet's coming and going are on the record only within its period" {
+  var book = small_logbook(added: today - 40)
+  book.remove_pipe(shower, today - 28)
+  book.remove_pipe(basin, today - 27)
+  tab = open_with(book, address: address)
+  expect tab.texts(css(".outlet-dates li")) == [
+    "Sink was added on Jan 20, 2027.",
+    "Shower was added on Jan 20, 2027, and removed on Feb 1, 2027.",
+    "Basin was added on Jan 20, 2027, and removed on Feb 2, 2027.",
+  ]
+  tab.type("Period", "Last 4 weeks")
+  expect tab.texts(css(".outlet-dates li")) == ["Basin was removed on Feb 2, 2027."]
+  expect tab.texts(css(".timeline .name")) == ["Sink", "Basin (removed)"]
+  expect rows(tab)
+    == ["Sink|Jan 20, 2027|Not yet|40|6|", "Basin (removed)|Jan 20, 2027|Removed|13|2|"]
+}
+
 test "a clean record says so" {
   tab = open_with(flushed([7, 1, 1]), address: address)
   expect tab.is_visible("No interval was missed in this period.")

@@ -21,6 +21,7 @@ data Entry {
   outlet_id: Id,
   day: time.Date,
   outlet: Text,
+  is_removed: Bool,
   seconds: Int,
   drawn: Int,
   needed: Int,
@@ -43,7 +44,8 @@ fn entries(book: Logbook) -> List<Entry> {
         id: run.id,
         outlet_id: tap.id,
         day: words.to_date(run.day),
-        outlet: tap.name,
+        outlet: words.tap_name(tap),
+        is_removed: tap.removed is not none,
         seconds: run.seconds,
         drawn,
         needed,
@@ -101,7 +103,7 @@ view Cell(entry: Entry, field: Str) {
       {entry.outcome}
     </span>
     "by" => "{entry.by}"
-    else => <Delete entry={entry}/>
+    else => if not entry.is_removed { <Delete entry={entry}/> }
   }
 }
 

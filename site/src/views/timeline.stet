@@ -7,8 +7,12 @@ import ../words
 
 pub view Timeline(since: Int, lapses: [Lapse]) {
   <div class="timeline">
-    for outlet in store.book.taps() {
-      <Line outlet={outlet} since={since} lapses={lapses.filter(lapse => lapse.id == outlet.id)}/>
+    for outlet in store.book.taps() if outlet.last_day(calendar.today) >= since {
+      <Line
+        outlet={outlet}
+        since={since}
+        lapses={lapses.filter(lapse => lapse.tap.id == outlet.id)}
+      />
     }
     <div class="axis">
       <span>{words.date(since)}</span>
@@ -24,12 +28,13 @@ pub view Timeline(since: Int, lapses: [Lapse]) {
 
 view Line(outlet: Tap, since: Int, lapses: [Lapse]) {
   today = calendar.today
+  name = words.tap_name(outlet)
   runs = store.book.history(outlet.id).runs.filter(run => since <= run.day <= today)
   flushes = runs.count(run => store.book.is_flush(run, outlet))
   summary = "{flushes.with_noun("flush", "flushes")}, {lapses.size.with_noun("lapse", "lapses")}"
 
-  <span class="name">{outlet.name}</span>
-  <div class="line" role="img" aria-label="{outlet.name}: {summary}" data-outlet={outlet.id}>
+  <span class="name">{name}</span>
+  <div class="line" role="img" aria-label="{name}: {summary}" data-outlet={outlet.id}>
     for lapse in lapses key lapse.gap.due {
       start = percent_at(lapse.gap.due, since, today)
       <i
