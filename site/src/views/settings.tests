@@ -48,14 +48,22 @@ test "nor is a sample that someone has been logging in" {
   expect tab.is_visible("Started Mill Street.")
 }
 
-test "the sample stops being called one once it's renamed" {
+test "a renamed sample is still called one, and its printed record says that it's made up" {
+  set_time_limit(2m)
   tab = open_tab("/")
-  expect tab.is_visible("Start your own")
   tab.click("Settings")
   tab.type("Building", "Mill Street")
   tab.click("Save")
-  expect tab.texts(css("h1")) == ["Mill Street"] and not tab.is_visible("Start your own")
+  tab.reload()
+  expect tab.texts(css("h1")) == ["Mill Street"]
+  expect tab.is_visible("This is a sample building, so try anything you like.")
+  tab.click("Record")
+  tab.set_printing(true)
+  expect tab.is_visible(made_up)
+  expect not open_with(flushed([1, 1, 1]), address: "/?screen=record").is_visible(made_up)
 }
+
+const made_up = "This is a sample building. Its runs are made up, and this isn't a real record."
 
 test "a shorter interval brings due dates forward, and one of no days is refused" {
   tab = open_with(flushed([5, 1, 1]))
