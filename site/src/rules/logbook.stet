@@ -52,6 +52,8 @@ pub type Logbook {
       @removed.get(id) == tap and identical(@history(id), (old self).history(id))
     }
   }
+  // Made-up runs never come to pass for real ones, or real ones for made up.
+  claim every method { @is_sample == old @is_sample }
   claim every method except [set_building] { @schedule == old @schedule }
   claim every method except [add_pipe, describe_pipe, move_pipe, remove_pipe] {
     identical(@network, old @network)
