@@ -25,7 +25,6 @@ The brief leaves these open, and the page takes the more cautious answer to each
 In these, the page may show things as better than they were, or lose something. They need the owner's decision.
 
 - **Should Undo say what it took back, or have a Redo?** It has neither, so it can lift a mark or drop a run that isn't on the screen.
-- **Should the sample's made-up runs outlast renaming it?** They do, and no printout says that they're made up. The alternative is to keep only its pipework.
 
 ## The rules, and what's proved
 The rules are in site/src/rules/, which has no page in it. These are proved for every building and log, for calls that don't overflow a number.
@@ -72,6 +71,7 @@ All the rest is only tested. That includes the record's totals and notes, the ma
 - If the log changes while a question about removing or replacing is open, a yes does nothing, and the page says so.
 - A timed run is kept, even through a reload, until it's logged or someone agrees to discard it. Closing the tab loses it.
 - An outlet's dialog closes if another tab removes it, or renames it or the building. If a run was being timed, the time is shown, to be entered by hand.
+- The sample stays a sample whatever it's called, and its record says that it's made up.
 - If the saved log can't be read, the page shows the sample. Settings can download the unreadable text, even after something else has been saved.
 - A run can't be dated in the future or over ten years back, or be entered as a day or longer.
 - A backup is refused if it has runs or a mark under anything but an outlet, or run numbers that clash. If an earlier version has already restored one, the saved log still opens. Those runs and marks are dropped, and clashing numbers are given out again.

@@ -281,13 +281,11 @@ pub fn Logbook.mark_accessible(edit self, id: Id, today: Day) {
   past.past_closures.push(PastClosure { closure, reopened: today })
 }
 
-// Someone who renames the sample has made it their own.
 pub fn Logbook.set_building(edit self, name: Str, interval: Interval, today: Day) {
   claim every day: Int {
     @schedule.on(day) == if day < today { (old @schedule).on(day) } else { interval }
   }
 
-  @is_sample = @is_sample and name == @building
   @building = name
   @schedule.set(interval, today)
 }

@@ -7,6 +7,8 @@
 .record h2 { margin: 0 0 .6rem; break-after: avoid; }
 .record p { margin: 0; }
 
+.made-up { padding: .6rem .9rem; border: 2px solid; border-radius: var(--radius); font-weight: 700; }
+
 .totals { display: grid; grid-template-columns: repeat(auto-fit, minmax(8rem, 1fr)); gap: .75rem; margin: 0; }
 .totals div { display: block; padding-inline-start: .8rem; border-inline-start: 3px solid var(--border); }
 .totals dt { color: var(--muted-foreground); font-size: .8rem; }

@@ -55,6 +55,11 @@ pub view Record() {
         "{store.book.building} · {words.date(@since)} to {words.date(@today)} · each outlet to be flushed {words.intervals(store.book.schedule.terms(@since, @today))}"
       </p>
     </hgroup>
+    if store.book.is_sample {
+      <p class="made-up">
+        "This is a sample building. Its runs are made up, and this isn't a real record."
+      </p>
+    }
     <Totals lapses={@lapses}/>
     <section>
       <h2>"Each outlet's runs"</h2>
