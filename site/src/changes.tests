@@ -251,3 +251,13 @@ test "outlets stay on the record when the pipe that feeds them is removed" {
   ]
   expect runs(tab).size == 3
 }
+
+test "Undo says that it took back a mark, from a screen that doesn't show marks" {
+  set_time_limit(2m)
+  tab = open_depot()
+  mark(tab, sink)
+  tab.click("Runs")
+  tab.click("Undo last change")
+  expect tab.is_visible("Took back the mark at Sink (no access).")
+  expect standings(tab) == ["23 days overdue", "Due Wed, Mar 3"]
+}
