@@ -4,7 +4,7 @@
 //                        ├ Sink (5 m, 6 L/min), due on March 3
 //                        └ Stub (2 m, capped)
 import test_tabs { BrowserTab, css, open_tab, wait }
-import ./helpers { open_pipe, standing }
+import ./helpers { open_pipe, saved_log, standing }
 
 with test_tabs
 
@@ -260,4 +260,63 @@ test "Undo says that it took back a mark, from a screen that doesn't show marks"
   tab.click("Undo last change")
   expect tab.is_visible("Took back the mark at Sink (no access).")
   expect standings(tab) == ["23 days overdue", "Due Wed, Mar 3"]
+}
+
+table Change   | undone: Str {
+  run          | "the run of 1 min 30 s at Shower"
+  deletion     | "deleting a run at Sink"
+  mark         | "the mark at Shower (no access)"
+  reopening    | "opening Sink again, so it's marked as inaccessible"
+  addition     | "adding Spur"
+  description  | "the changes to Stub"
+  move         | "moving Sink"
+  settings     | "the change of settings"
+  removal      | "removing Shower"
+  new_building | "replacing Depot with Mill Street"
+}
+
+fn make(tab: BrowserTab, change: Change) {
+  match change {
+    :run => log_run(tab, shower, 90)
+    :deletion => {
+      tab.click("Runs")
+      tab.click("Delete the run at Sink on Feb 24, 2027")
+    }
+    :mark => mark(tab, shower)
+    :reopening => tab.click("Sink is open again")
+    :addition => {
+      tab.click("Pipework")
+      tab.click("Add pipe")
+      tab.type("Name", "Spur")
+      tab.type("Pipe length (m)", "3")
+      tab.click("Add")
+    }
+    :description => describe(tab, stub, "Pipe length (m)", "3")
+    :move => {
+      select(tab, sink)
+      tab.type("Fed from", "Stub")
+    }
+    :settings => set_interval(tab, 3)
+    :removal => remove(tab, shower)
+    :new_building => {
+      tab.click("Settings")
+      tab.click("Start a new building")
+      tab.type("Building", "Mill Street")
+      tab.click("Start")
+      tab.click("Replace it")
+    }
+  }
+}
+
+test "each Undo names the change that it took back, whichever button is pressed" {
+  set_time_limit(2m)
+  change = each(Change.all)
+  tab = open_depot()
+  mark(tab, sink)
+  before = saved_log(tab)
+  make(tab, change)
+  tab.click("Undo")
+  expect tab.is_visible("Took back {change.undone}.") and saved_log(tab) == before
+  tab.click("Undo last change")
+  expect tab.is_visible("Took back the mark at Sink (no access).")
 }
