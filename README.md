@@ -22,10 +22,6 @@ The brief leaves these open, and the page takes the more cautious answer to each
 - **Do short runs add up?** Not here. Each run is judged alone, against all the water between the supply and its outlet, even if a neighbor has just cleared the pipes that they share. That uses more water than it might.
 - **Is an inaccessible outlet overdue before its date?** It is here, from the moment that it's marked until someone says that it's open again. The record only counts a missed interval once the date has really passed.
 
-In these, the page may show things as better than they were, or lose something. They need the owner's decision.
-
-- **Should Undo say what it took back, or have a Redo?** It has neither, so it can lift a mark or drop a run that isn't on the screen.
-
 ## The rules, and what's proved
 The rules are in site/src/rules/, which has no page in it. These are proved for every building and log, for calls that don't overflow a number.
 
@@ -77,7 +73,7 @@ All the rest is only tested. That includes the record's totals and notes, the ma
 - A backup is refused if it has runs or a mark under anything but an outlet, or run numbers that clash. If an earlier version has already restored one, the saved log still opens. Those runs and marks are dropped, and clashing numbers are given out again.
 - The form asks for a name that no other pipe or outlet has, but a backup's names aren't compared.
 - Loops, tanks and mixing of hot and cold aren't modeled.
-- The last 20 changes can be undone, until the page is reloaded or another tab changes the log.
+- The last 20 changes can be undone, until the page is reloaded or another tab changes the log. Undo says what it took back, and there's no Redo.
 
 ## Stet's parts
 It uses the look, data_table, tree_view with movable, undo, uploads, icons, dialog, menus and toasts. It leaves out these:

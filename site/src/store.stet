@@ -17,6 +17,9 @@ const undo_steps = 20
 
 const log_key = "logbook"
 
+// A change that can be undone. `name` completes the sentence "Took back …".
+data UndoStep { before: Logbook, name: Text }
+
 // This area outlasts a browser that crashes or is killed, as a phone's often is.
 live slot = storage.slot(
   log_key,
@@ -27,7 +30,7 @@ live slot = storage.slot(
 )
 
 live person_slot = storage.slot("person", "")
-var steps = undo.History<Logbook>.new(max_steps: undo_steps)
+var steps = undo.History<UndoStep>.new(max_steps: undo_steps)
 
 pub live book: Logbook = @slot.value
 pub live interval = @book.schedule.on(calendar.today)
@@ -63,59 +66,76 @@ pub fn log_run(outlet: Status, day: Day, seconds: Seconds) {
   by = @person.trim()
   is_short = measures.volume_drawn(outlet.outlet.flow, seconds) < outlet.volume
   warning = if is_short { " That's too short to reset its due date." } else { "" }
-  summary = "Logged {words.duration(seconds)} at {outlet.name}.{warning}"
-  change(summary, it => it.log_run(outlet.id, day, seconds, by))
+  run = "{words.duration(seconds)} at {outlet.name}"
+  change(
+    "Logged {run}.{warning}",
+    "the run of {run}",
+    it => it.log_run(outlet.id, day, seconds, by),
+  )
 }
 
 pub fn delete_run(outlet: Id, run: Int, name: Str) {
-  change("Deleted a run at {name}.", it => it.delete_run(outlet, run))
+  change("Deleted a run at {name}.", "deleting a run at {name}", it => it.delete_run(outlet, run))
 }
 
 pub fn mark_inaccessible(outlet: Status, reason: Str) {
   today = calendar.refresh()
   change(
     "{outlet.name} is marked as inaccessible.",
+    "the mark at {outlet.name} (no access)",
     it => it.mark_inaccessible(outlet.id, today, reason),
   )
 }
 
 pub fn mark_accessible(outlet: Status) {
   today = calendar.refresh()
-  change("{outlet.name} is open again.", it => it.mark_accessible(outlet.id, today))
+  change(
+    "{outlet.name} is open again.",
+    "opening {outlet.name} again, so it's marked as inaccessible",
+    it => it.mark_accessible(outlet.id, today),
+  )
 }
 
 // Returns the new pipe's id.
 pub fn add_pipe(parent: Id?, details: Details) -> Id? {
-  if not change("Added {details.name}.", it => { _ = it.add_pipe(parent, details) }) { return none }
+  name = details.name
+  if not change("Added {name}.", "adding {name}", it => { _ = it.add_pipe(parent, details) }) {
+    return none
+  }
 
   @book.network.pipes.keys().max()
 }
 
 pub fn describe_pipe(id: Id, details: Details) {
-  change_pipework("Saved {details.name}.", it => it.describe_pipe(id, details))
+  change_pipework(
+    "Saved {details.name}.",
+    "the changes to {details.name}",
+    it => it.describe_pipe(id, details),
+  )
 }
 
 pub fn move_pipe(pipe: Pipe, parent: Id?, before: Id?) {
-  change_pipework("Moved {pipe.details.name}.", it => it.move_pipe(pipe.id, parent, before))
+  name = pipe.details.name
+  change_pipework("Moved {name}.", "moving {name}", it => it.move_pipe(pipe.id, parent, before))
 }
 
 pub fn set_building(name: Str, days: Interval) {
   today = calendar.refresh()
-  change("Saved the settings.", it => it.set_building(name, days, today))
+  change("Saved the settings.", "the change of settings", it => it.set_building(name, days, today))
 }
 
 // These two follow a question about what will be lost. The answer only holds for `seen`, which is
 // the log that the question described, so they return false if it has changed since.
 pub fn remove_pipe(pipe: Pipe, seen: Logbook) -> Bool {
   today = calendar.refresh()
-  change("Removed {pipe.details.name}.", it => {
+  change("Removed {pipe.details.name}.", "removing {pipe.details.name}", it => {
     if it != seen { fail OutOfDate {} }
     it.remove_pipe(pipe.id, today)
   })
 }
 
 pub fn replace_book(other: Logbook, seen: Logbook, summary: Str) -> Bool {
-  change(summary, it => {
+  change(summary, "replacing {seen.building} with {other.building}", it => {
     if it != seen { fail OutOfDate {} }
     it = other
   })
@@ -133,16 +153,17 @@ OutOfDate is Shown {
 // changed the log.
 fn change(
   summary: Str,
+  name: Str,
   make_change: pure fn(edit Logbook) fails Refusal | OutOfDate,
 ) -> ignorable Bool {
-  change_and_say(it => {
+  change_and_say(name, it => {
     make_change(edit it)
     summary
   })
 }
 
-fn change_pipework(summary: Str, make_change: pure fn(edit Logbook) fails Refusal) {
-  change_and_say(it => {
+fn change_pipework(summary: Str, name: Str, make_change: pure fn(edit Logbook) fails Refusal) {
+  change_and_say(name, it => {
     before = copy it
     make_change(edit it)
     match it.flushes_lost_since(before) {
@@ -155,6 +176,7 @@ fn change_pipework(summary: Str, make_change: pure fn(edit Logbook) fails Refusa
 
 // `make_change` returns what to tell the person.
 fn change_and_say(
+  name: Str,
   make_change: pure fn(edit Logbook) -> Text fails Refusal | OutOfDate,
 ) -> ignorable Bool {
   (before, summary) = @slot.change(it => {
@@ -165,7 +187,7 @@ fn change_and_say(
     return false
   }
 
-  @steps.record(before)
+  @steps.record(UndoStep { before, name })
   offer_undo(summary)
   true
 }
@@ -184,10 +206,12 @@ pub fn undo_last() {
 
 fn take_back() {
   @slot.read_again()
-  var earlier = copy @slot.value
+  var step = UndoStep { before: @slot.value, name: "" }
+  if not @steps.undo(edit step) { return }
 
   // After a failed save, this tab doesn't hear of other tabs' saves. `set` would erase them.
-  if @steps.undo(edit earlier) { @slot.change(it => it = copy earlier) }
+  @slot.change(it => it = copy step.before)
+  toasts.show("Took back {step.name}.")
 }
 
 // Going back past another tab's change would erase it.
