@@ -320,3 +320,31 @@ test "each Undo names the change that it took back, whichever button is pressed"
   tab.click("Undo last change")
   expect tab.is_visible("Took back the mark at Sink (no access).")
 }
+
+fn restore(tab: BrowserTab, text: Str) {
+  tab.add_file("edited.json", "application/json", text.bytes)
+  tab.click("Settings")
+  tab.type(css("input[type=file]"), "edited.json")
+}
+
+test "outlets can be ticked off after the last run number has been restored or saved" {
+  set_time_limit(2m)
+  text = older_log.replace(`"next_run_id":4`, `"next_run_id":9223372036854775807`)
+  tab = open_tab("/")
+  if each(true, false) { restore(tab, text) } else { tab.store(:unsent, "logbook", text) }
+  tab.click("Ran Shower for 1 min 30 s")
+  tab.click("Ran Sink for 1 min")
+  expect standings(tab) == ["Due Mon, Mar 8", "Due Mon, Mar 8"] and saved_log(tab).run_count() == 5
+}
+
+test "a backup with two outlets of one name is refused, but such a log still opens" {
+  set_time_limit(2m)
+  text = older_log.replace("Sink", "SHOWER")
+  tab = open_depot()
+  restore(tab, text)
+  expect tab.is_visible("That backup is damaged: two of its pipes or outlets are called SHOWER.")
+  expect tab.stored(:unsent, "logbook") == older_log
+  tab.store(:unsent, "logbook", text)
+  tab.reload()
+  expect tab.texts(css(".caption b")) == ["Shower", "SHOWER", "Stub"]
+}
