@@ -348,3 +348,32 @@ test "a backup with two outlets of one name is refused, but such a log still ope
   tab.reload()
   expect tab.texts(css(".caption b")) == ["Shower", "SHOWER", "Stub"]
 }
+
+test "a backup is refused if it has too few numbers left for new pipes" {
+  set_time_limit(2m)
+  next = Int.max_value() - each(0, 1, 1_000_000)
+  tab = open_depot()
+  restore(tab, older_log.replace(`"next_id":5`, "\"next_id\":{next}"))
+  expect tab.is_visible("That file isn't a Quiet Taps backup, or it's damaged.")
+}
+
+test "a backup is refused for just the names that the pipework form refuses" {
+  set_time_limit(2m)
+  name = each("sink", " Sink ", "MAIN", "CAFE\u{301}", "Cafe", "Sink 2")
+  log = older_log.replace("Shower", "Café")
+  tab = open_tab("/")
+  tab.store(:unsent, "logbook", log)
+  describe(tab, stub, "Name", name)
+  is_taken = tab.is_visible("Something else has that name. Try adding its floor or room.")
+  phone = open_tab("/", browser: "phone")
+  restore(phone, log.replace("Stub", name))
+  expect phone.is_visible("Restored Depot.") == not is_taken
+  expect is_taken == (name is not "Cafe" | "Sink 2")
+}
+
+test "a removed outlet's name doesn't count against a backup" {
+  set_time_limit(2m)
+  first = without_locked_shower()
+  describe(first, sink, "Name", "Shower")
+  expect carried(first, :restored).is_visible("Restored Depot.")
+}
