@@ -71,7 +71,8 @@ All the rest is only tested. That includes the record's totals and notes, the ma
 - If the saved log can't be read, the page shows the sample. Settings can download the unreadable text, even after something else has been saved.
 - A run can't be dated in the future or over ten years back, or be entered as a day or longer.
 - A backup is refused if it has runs or a mark under anything but an outlet, or run numbers that clash. If an earlier version has already restored one, the saved log still opens. Those runs and marks are dropped, and clashing numbers are given out again.
-- The form asks for a name that no other pipe or outlet has, but a backup's names aren't compared.
+- A log whose next run number is the largest possible goes on with numbers that it hasn't used. A backup whose next pipe number is over 2^53 is refused.
+- The form asks for a name that no other pipe or outlet has, whatever its case. A backup with two such names is refused. A log that's already saved with them still opens, and one has to be renamed before its backups can be restored.
 - Loops, tanks and mixing of hot and cold aren't modeled.
 - The last 20 changes can be undone, until the page is reloaded or another tab changes the log. Undo says what it took back, and there's no Redo.
 

@@ -222,10 +222,32 @@ pub fn Logbook.log_run(edit self, id: Id, day: Day, seconds: Seconds, by: Str) {
   }
 
   flow = @tap(id).outlet.flow
+  number = take_number(@histories, edit @next_run_id)
   edit past = @histories.get_or_insert(id, History {})
   route = past.add_route(@network.route(@network.pipes[id]))
-  past.runs.push(Run { id: @next_run_id, day, seconds, flow, by, route })
-  @next_run_id += 1
+  past.runs.push(Run { id: number, day, seconds, flow, by, route })
+}
+
+// A log that was edited by hand may have counted as far as an Int goes. Its runs then get the
+// numbers that it skipped.
+fn take_number(histories: Map<Id, History>, edit next: Int) -> Int {
+  proved require are_numbered(histories, next)
+  claim 0 < result < next and next >= old next
+  claim every _, past in histories {
+    every run in past.runs { run.id != result }
+  }
+
+  if next < Int.max_value() {
+    next += 1
+    return next - 1
+  }
+
+  used = last_places(histories)
+  for number in 1..next {
+    if not used.has(number) { return number }
+  }
+
+  panic("no log holds that many runs")
 }
 
 pub fn Logbook.delete_run(edit self, id: Id, run_id: Int) {

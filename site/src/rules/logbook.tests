@@ -185,5 +185,5 @@ test "runs whose numbers clash get new ones when a saved log is read, and nothin
 test "whatever a saved log's next run number is, it keeps its runs and takes more" (next: Int) {
   var book = json.decode<Logbook>(backup.replace(`"next_run_id":4`, "\"next_run_id\":{next}"))
   for _ in 0..100 { book.log_run(2, 20_878, 90, "") }
-  expect book.run_count() == 103
+  expect book.run_count() == 103 and book.stand_in().is_sound()
 }

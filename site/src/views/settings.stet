@@ -115,7 +115,15 @@ action restore(file: File) {
 
   // Every field has a default, so only a strict reading can tell a backup from other JSON.
   saved = json.decode_strict<Saved>(text) catch _ { return refuse_backup() }
-  if saved.building.is_blank() or not saved.is_sound() { return refuse_backup() }
+  if saved.building.is_blank() or not saved.is_sound() or not saved.network.has_ids_left() {
+    return refuse_backup()
+  }
+
+  if saved.network.repeated_name() is some(name) {
+    why = "That backup is damaged: two of its pipes or outlets are called {name}."
+    return toasts.show(why, kind: :error)
+  }
+
   backup = saved.mended()
   question = "Restore {backup.building}, with {backup.run_count().with_noun("run", "runs")}?"
   if await replace_log(backup, question, "Restored {backup.building}.") { @shown = none }
