@@ -377,3 +377,12 @@ test "a removed outlet's name doesn't count against a backup" {
   describe(first, sink, "Name", "Shower")
   expect carried(first, :restored).is_visible("Restored Depot.")
 }
+
+test "90 in Seconds is refused with what that field takes" {
+  tab = open_depot()
+  open_pipe(tab, shower)
+  tab.type("Seconds", "90")
+  tab.click("Log run")
+  expect tab.is_visible("Seconds takes a whole number from 0 to 59.")
+  expect tab.is_disabled("Undo last change")
+}
