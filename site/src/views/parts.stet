@@ -29,3 +29,9 @@ pub view Standing(outlet: Status, today: Day) {
     {words.standing(outlet, today)}
   </span>
 }
+
+// Holds back the browser's "This isn't valid.", and returns what the form should say instead.
+pub fn explain(invalid: BasicEvent, takes: Str) -> Text {
+  invalid.prevent_default()
+  takes
+}

@@ -4,6 +4,7 @@ import ../rules/measures { Bore, Flow, Meters }
 import ../rules/network { Details, Fixture, Id, Name, Outlet }
 import ../store
 import ../words
+import ./parts { explain }
 
 // What the form starts with. It describes an outlet if `outlet` is given.
 pub data Draft { name: Text = "", length: Meters? = none, bore: Bore, outlet: Outlet? = none }
@@ -55,11 +56,40 @@ pub view PipeForm(id: Id?, parent: Id?, draft: Draft, children: view(), on.save:
           for choice in Fixture.all { <option value={choice.name}>{choice.label}</option> }
         </select>
       </label>
-      <label>"Flow (L/min)" <input inputmode="decimal" value={edit @flow}/></label>
+      <label>
+        "Flow (L/min)"
+        <input
+          inputmode="decimal"
+          value={edit @flow}
+          on.invalid={
+            @problem =
+              explain(event, "Flow takes 0.5 to 200 L/min, with at most one decimal place.")
+          }
+        />
+      </label>
       <p class="hint whole">"To measure the flow, time a 1 L jug and divide 60 by its seconds."</p>
     }
-    <label>"Pipe length (m)" <input inputmode="decimal" value={edit @length}/></label>
-    <label>"Inside diameter (mm)" <input inputmode="numeric" value={edit @bore}/></label>
+    <label>
+      "Pipe length (m)"
+      <input
+        inputmode="decimal"
+        value={edit @length}
+        on.invalid={
+          @problem =
+            explain(event, "Pipe length takes 0.1 to 500 m, with at most one decimal place.")
+        }
+      />
+    </label>
+    <label>
+      "Inside diameter (mm)"
+      <input
+        inputmode="numeric"
+        value={edit @bore}
+        on.invalid={
+          @problem = explain(event, "Inside diameter takes a whole number from 4 to 200 mm.")
+        }
+      />
+    </label>
     <p class="hint whole">
       "Measure from where it branches off, and if in doubt, guess long. Copper sold as 15, 22, 28, 35 or 42 mm is about 14, 20, 26, 33 or 40 mm inside."
     </p>

@@ -8,6 +8,7 @@ import ../rules/network { Pipe }
 import ../rules/status { Status }
 import ../store
 import ../words
+import ./parts { explain }
 import ./path_strip { PathStrip }
 
 // A year that's mistyped would otherwise put decades of missed intervals on the record.
@@ -85,8 +86,24 @@ pub view RunForm(pipe: Pipe, outlet: Status, on.blocked) {
         </button>
       </div>
       <div class="fields">
-        <label>"Minutes" <input inputmode="numeric" placeholder="0" value={edit @minutes}/></label>
-        <label>"Seconds" <input inputmode="numeric" placeholder="0" value={edit @seconds}/></label>
+        <label>
+          "Minutes"
+          <input
+            inputmode="numeric"
+            placeholder="0"
+            value={edit @minutes}
+            on.invalid={@problem = explain(event, "Minutes takes a whole number from 0 to 1439.")}
+          />
+        </label>
+        <label>
+          "Seconds"
+          <input
+            inputmode="numeric"
+            placeholder="0"
+            value={edit @seconds}
+            on.invalid={@problem = explain(event, "Seconds takes a whole number from 0 to 59.")}
+          />
+        </label>
         <label>"Day" <input type="date" value={edit @date}/></label>
         <label>"Run by" <input value={store.person} on.input={store.set_person(value)}/></label>
       </div>

@@ -11,6 +11,7 @@ import ../rules/logbook { Logbook, Saved }
 import ../rules/schedule { Interval }
 import ../store
 import ../words
+import ./parts { explain }
 
 type Panel = settings | new_building
 
@@ -92,11 +93,26 @@ view BuildingForm(
 ) {
   var typed_name: Text = name
   var days: Interval? = interval
+  var problem: Text? = none
 
-  <form on.submit={if @days is some(chosen) { on.save((@typed_name.trim(), chosen)) }}>
+  <form
+    on.submit={if @days is some(chosen) { on.save((@typed_name.trim(), chosen)) }}
+    on.input={@problem = none}
+  >
     <label>"Building" <input value={edit @typed_name}/></label>
-    <label>"Days between flushes" <input inputmode="numeric" required value={edit @days}/></label>
+    <label>
+      "Days between flushes"
+      <input
+        inputmode="numeric"
+        required
+        value={edit @days}
+        on.invalid={
+          @problem = explain(event, "Days between flushes takes a whole number from 1 to 90.")
+        }
+      />
+    </label>
     <p class="hint">children()</p>
+    if @problem is some(message) { <p class="problem" role="alert">{message}</p> }
     <footer>
       <button type="button" on.click={@shown = none}>"Cancel"</button>
       <button class="primary" disabled={@typed_name.is_blank()}>{accept}</button>
