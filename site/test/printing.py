@@ -5,10 +5,10 @@ A page test can't read colors, so this asks Chromium for them.
 """
 import functools, http.server, json, os, shutil, subprocess, sys, tempfile, threading, time
 
-SCREENS = ["record"]
+SCREENS = ["round", "runs", "pipework", "record"]
 
-# Gives the page's background, and each piece of text that shows with its color and what's behind it.
-# A color is how light it is, from 0 to 255, and a canvas reads whichever way it's written.
+# Gives the page's background, and each text but a filled button's, with its color and what's behind
+# it. A color is how light it is, from 0 to 255, and a canvas reads it whichever way it's written.
 READ_COLORS = """(() => {
   const pen = document.createElement("canvas").getContext("2d", { willReadFrequently: true });
   const lightness = layers => {
@@ -21,7 +21,7 @@ READ_COLORS = """(() => {
   const heading = document.querySelector("h1");
   return heading && {
     paper: lightness(behind(heading)),
-    texts: [...document.querySelectorAll("main *:not(button, button *)")]
+    texts: [...document.querySelectorAll("main *:not(button.primary)")]
       .filter(it => own_text(it) && it.checkVisibility())
       .map(it => [own_text(it), lightness([getComputedStyle(it).color]), lightness(behind(it))]),
   };
