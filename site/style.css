@@ -41,6 +41,7 @@
 .screen-title p { margin: 0; color: var(--muted-foreground); }
 
 @media print {
+  :root { color-scheme: light; }
   .shell > header, .toasts { display: none; }
   html, body, .shell { background: white; }
   .screen { display: block; padding: 0; }

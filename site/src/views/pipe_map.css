@@ -107,3 +107,7 @@
   .supply small, .pipe-name, .water-age { position: absolute; width: 1px; overflow: hidden; clip-path: inset(50%); }
   .ending { gap: .4rem; }
 }
+
+@media print {
+  .supply { border: 1px solid; background: none; color: inherit; }
+}
