@@ -70,14 +70,32 @@ pub fn History.last_flush(self, tap: Tap, today: Day) -> Day? {
   @runs.filter(run => run.day <= today and @is_flush(run, tap)).map(run => run.day).max()
 }
 
-// Returns the route's position, for a run that's about to be added.
-pub fn History.add_route(edit self, route: Route) -> Int {
-  claim 0 <= result < @routes.size and @routes[result] == route
-  claim identical(self, old self)
-    or identical(self, History { ..old self, routes: old @routes + [route] })
+pub spec fn has_same_routes(now: History, before: History) -> Bool {
+  every run in before.runs {
+    every pipe: Id { now.span(run, pipe) == before.span(run, pipe) }
+  }
+}
+
+// Adds a run that was made on this route.
+pub fn History.add(edit self, run: Run, route: Route) {
+  proved require every earlier in @runs { 0 <= earlier.route < @routes.size }
+  claim identical(self, History { ..old self, runs: @runs, routes: @routes })
+  claim has_same_routes(self, old self)
+  claim @runs.last() is some(added)
+    and @runs == old @runs + [added]
+    and added == Run { ..run, route: added.route }
+    and every pipe: Id { @span(added, pipe) == route.get(pipe) }
+
+  // Unless it's a flush, it moves no date.
+  claim every tap: Tap {
+    every today: Day {
+      @is_flush(@runs[@runs.size - 1], tap)
+        or @last_flush(tap, today) == (old self).last_flush(tap, today)
+    }
+  }
 
   if @routes.last() != route { @routes.push(route) }
-  @routes.size - 1
+  @runs.push(Run { ..run, route: @routes.size - 1 })
 }
 
 // Whether there's no run and no mark, past or present.

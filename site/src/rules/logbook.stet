@@ -1,10 +1,14 @@
 // A building's pipework with all that has been logged about it, and when each outlet is due.
 import json { Json }
-import ./history { Closure, History, PastClosure, Run }
+import ./history { Closure, History, PastClosure, Run, has_same_routes }
 import ./measures { Seconds }
-import ./network { Day, Details, Id, Network, Outlet, Pipe, Refusal, Route, Tap }
+import ./missed { is_shown_late }
+import ./network {
+  Day, Details, Id, Network, Outlet, Pipe, Refusal, Route, Tap, same_path_same_volume,
+}
 import ./schedule { Changes, Interval, Schedule }
 
+part removal
 part saving
 
 // Only its methods can change a logbook. A claim on `every method` also holds for any that's added
@@ -83,9 +87,10 @@ spec fn has_same_marks(now: History, before: History) -> Bool {
   now.closure == before.closure and now.past_closures == before.past_closures
 }
 
-spec fn has_same_routes(now: History, before: History) -> Bool {
-  every run in before.runs {
-    every pipe: Id { now.span(run, pipe) == before.span(run, pipe) }
+// Whether the record has the same late days for an outlet in two logs, up to `today`.
+spec fn has_same_past(now: Logbook, tap: Tap?, before: Logbook, was: Tap?, today: Day) -> Bool {
+  every day: Int {
+    day > today or is_shown_late(now, tap, day) == is_shown_late(before, was, day)
   }
 }
 
@@ -104,8 +109,9 @@ const no_history = History {}
 
 pub fn Logbook.history(self, id: Id) -> read History { @histories.get(id) else no_history }
 
-// The outlet with this id, whether it's still there or has been removed.
-pub spec fn tap_of(book: Logbook, id: Id) -> Tap? {
+// The outlet with this id, whether it's still there or has been removed. Only claims call it,
+// but as a `spec fn` they couldn't ask whether it returns.
+pub fn tap_of(book: Logbook, id: Id) -> Tap? {
   if book.network.pipes.get(id) is some(pipe) {
     book.network.tap(pipe)
   } else {
@@ -222,10 +228,8 @@ pub fn Logbook.log_run(edit self, id: Id, day: Day, seconds: Seconds, by: Str) {
   }
 
   flow = @tap(id).outlet.flow
-  number = take_number(@histories, edit @next_run_id)
-  edit past = @histories.get_or_insert(id, History {})
-  route = past.add_route(@network.route(@network.pipes[id]))
-  past.runs.push(Run { id: number, day, seconds, flow, by, route })
+  run = Run { id: take_number(@histories, edit @next_run_id), day, seconds, flow, by }
+  @histories.get_or_insert(id, History {}).add(run, @network.route(@network.pipes[id]))
 }
 
 // A log that was edited by hand may have counted as far as an Int goes. Its runs then get the
@@ -304,6 +308,13 @@ pub fn Logbook.mark_accessible(edit self, id: Id, today: Day) {
 }
 
 pub fn Logbook.set_building(edit self, name: Str, interval: Interval, today: Day) {
+  // A new interval changes no day that the record shows as late.
+  claim every other: Id {
+    if tap_of(self, other) returns tap {
+      if tap_of(old self, other) returns was { has_same_past(self, tap, old self, was, today) }
+    }
+  }
+
   claim every day: Int {
     @schedule.on(day) == if day < today { (old @schedule).on(day) } else { interval }
   }
@@ -325,35 +336,4 @@ pub fn Logbook.describe_pipe(edit self, id: Id, details: Details) { @network.des
 
 pub fn Logbook.move_pipe(edit self, id: Id, parent: Id?, before: Id?) {
   @network.move(id, parent, before)
-}
-
-// Removes a pipe and everything that it feeds.
-pub fn Logbook.remove_pipe(edit self, id: Id, today: Day) {
-  claim every other, pipe in old @network.pipes {
-    if pipe.path().has(id) {
-      not @network.pipes.has(other)
-    } else {
-      @network.pipes.get(other) == pipe
-    }
-  }
-
-  // Each of its outlets is kept as it stood, unless it has no run, mark or lapse.
-  claim every other, pipe in old @network.pipes {
-    if pipe.draws_through(id) and (old @network).tap(pipe) returns some(tap) {
-      if (old self).history(other).is_empty() and tap.outlet.added >= today {
-        tap_of(self, other) is none
-      } else {
-        tap_of(self, other) == Tap { ..tap, removed: today }
-          and identical(@history(other), (old self).history(other))
-      }
-    }
-  }
-
-  kept = @network.taps().filter(
-    tap => @network.pipes[tap.id].draws_through(id)
-      and (tap.outlet.added < today or not @history(tap.id).is_empty())
-  )
-  @network.remove(id)
-  for tap in kept { @removed[tap.id] = Tap { ..tap, removed: today } }
-  @histories.retain((outlet, _) => @network.pipes.has(outlet) or @removed.has(outlet))
 }

@@ -60,6 +60,11 @@ spec fn was_late(book: Logbook, tap: Tap, day: Int) -> Bool {
   }
 }
 
+// Whether the record has an outlet as late on a day. It has none that the log doesn't know.
+pub spec fn is_shown_late(book: Logbook, known: Tap?, day: Int) -> Bool {
+  known is some(tap) and day <= (tap.removed else day) and was_late(book, tap, day)
+}
+
 // Whether a gap is one whole spell of late days. It began with the outlet in time, and either
 // ended with a flush, or is open and runs up to today.
 spec fn is_spell(gap: Gap, book: Logbook, tap: Tap, today: Day) -> Bool {
@@ -207,6 +212,13 @@ pub fn lapses(book: Logbook, since: Int, today: Day) -> List<Lapse> {
   }
 
   claim are_separate(result)
+  claim every id: Id {
+    every day in since..=today {
+      is_shown_late(book, tap_of(book, id), day)
+        == any lapse in result { lapse.tap.id == id and lapse.gap.due < day <= lapse.gap.end }
+    }
+  }
+
   claim every i in 1..result.size { result[i - 1].gap.due >= result[i].gap.due }
 
   taps = book.taps()

@@ -174,6 +174,17 @@ pub proof fn paths_follow_feeders(network: Network, id: Id, other: Id) {
   }
 }
 
+// An outlet's volume depends on its own path alone.
+pub proof fn same_path_same_volume(now: Network, before: Network, path: [Id]) {
+  require every id in path {
+    now.pipes.has(id) and before.pipes.get(id) == now.pipes.get(id)
+  }
+
+  claim path.sum(id => now.pipes[id].capacity()) == path.sum(id => before.pipes[id].capacity())
+
+  if path.size > 0 { same_path_same_volume(now, before, path[..path.size - 1]) }
+}
+
 // The pipe in which a run's fresh water ends, or none if it gets all the way to the end of `end`.
 pub fn Network.stops_in(self, end: Pipe, drawn: Int) -> Pipe? {
   // The form never says "Long enough" of a run that won't count.
@@ -273,6 +284,8 @@ pub fn Network.remove(edit self, id: Id) {
   claim every other, pipe in old @pipes {
     if pipe.draws_through(id) { not @pipes.has(other) } else { @pipes.get(other) == pipe }
   }
+
+  claim every other, pipe in @pipes { (old @pipes).get(other) == pipe }
 
   // A pipe that stays keeps all of its feeders.
   prove every _, pipe in @pipes {

@@ -35,7 +35,8 @@ pub Logbook is StandIn {
 
 // Nothing is lost or changed between saving a logbook and reading it back.
 pub proof fn reads_back(book: Logbook) {
-  claim book.stand_in().is_sound() and book.stand_in().mended() == book
+  claim book.stand_in().is_sound()
+  claim book.stand_in().mended() == book
 }
 
 // Whether it keeps a logbook's claims, which a backup has to. An older one has no routes yet.
@@ -55,30 +56,40 @@ fn has_owner(past: History, id: Id, pipework: Network, removed: Map<Id, Tap>) ->
   has_outlet(pipework, id) or (removed.has(id) and past.is_routed(id))
 }
 
-// Earlier versions restored unsound backups, so a browser may have one saved. Its owner keeps all
-// that was logged at an outlet.
+fn Saved.is_routed(self) -> Bool { @histories.all((id, past) => past.is_routed(id)) }
+
 pub fn Saved.mended(take self) -> Logbook {
-  var removed = copy @removed, histories = take @histories, next_run_id = @next_run_id
-  removed.retain((id, tap) => is_removed(tap, id, @network))
-  histories.retain((id, past) => has_owner(past, id, @network, removed))
-  give_routes(edit histories, @network)
-  if not has_sound_numbers(histories, next_run_id) { next_run_id = renumber(edit histories) }
-  Logbook {
-    building: @building,
-    schedule: Schedule { original: @interval, changes: @interval_changes },
-    network: @network,
+  if not (@is_sound() and @is_routed()) { @mend() }
+  Saved {
+    building,
+    interval,
+    interval_changes,
+    network,
     removed,
     histories,
     next_run_id,
-    is_sample: @is_sample,
-  }
+    is_sample,
+  } = take self
+
+  schedule = Schedule { original: interval, changes: interval_changes }
+  Logbook { building, schedule, network, removed, histories, next_run_id, is_sample }
+}
+
+// Earlier versions restored unsound backups, so a browser may have one saved. Its owner keeps all
+// that was logged at an outlet.
+fn Saved.mend(edit self) {
+  claim @is_sound() and @is_routed()
+
+  @removed.retain((id, tap) => is_removed(tap, id, @network))
+  @histories.retain((id, past) => has_owner(past, id, @network, @removed))
+  give_routes(edit @histories, @network)
+  if not has_sound_numbers(@histories, @next_run_id) { @next_run_id = renumber(edit @histories) }
 }
 
 // Earlier versions kept no routes, so their runs are taken as logged on the pipework saved with
 // them.
 fn give_routes(edit histories: Map<Id, History>, pipework: Network) {
   claim every id, past in histories { (old histories).has(id) and past.is_routed(id) }
-  claim if every id, past in old histories { past.is_routed(id) } { histories == old histories }
 
   for id, edit past in histories {
     if not past.is_routed(id) {

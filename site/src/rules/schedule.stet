@@ -18,6 +18,14 @@ fn are_in_order(changes: [Change]) -> Bool {
 pub data Schedule { original: Interval, changes: Changes = [] }
 
 pub fn Schedule.on(self, day: Int) -> Interval {
+  claim if every change in @changes { day < change.day } { result == @original }
+  claim every change in @changes {
+    if change.day <= day
+        and every later in @changes { later.day <= change.day or day < later.day } {
+      result == change.interval
+    }
+  }
+
   @changes.last_where(change => change.day <= day)?.interval else @original
 }
 
@@ -47,7 +55,14 @@ pub fn Schedule.due(self, flush: Day, today: Day) -> Int {
   }
 
   var due = flush + @on(flush)
-  for change in @changes {
+  for at, change in @changes {
+    invariant flush < due <= flush + @on(flush) and (today > flush or due == flush + @on(flush))
+    invariant every day: Int { due >= day or has_run_out(self, flush, day) }
+    invariant every later in @changes[..at] {
+      if flush < later.day <= today { due <= max(later.day, flush + later.interval) }
+    }
+
+    prove @on(change.day) == change.interval
     if flush < change.day <= today { due = min(due, max(change.day, flush + change.interval)) }
   }
 
@@ -59,8 +74,23 @@ pub data Term { first: Int, last: Int, interval: Interval }
 
 // The intervals of a period, in order.
 pub fn Schedule.terms(self, first: Int, last: Int) -> List<Term> {
+  claim every day in first..=last {
+    any term in result { term.first <= day <= term.last }
+  }
+
+  claim every term in result {
+    every day in term.first..=term.last { first <= day <= last and @on(day) == term.interval }
+  }
+
   var found = List<Term>(), from = first
-  for change in @changes {
+  for at, change in @changes {
+    invariant from == first
+      or (first < from <= last and any done in @changes[..at] { done.day == from })
+    invariant every done in @changes[..at] { done.day <= from or done.day > last }
+    invariant every term in found {
+      every day in term.first..=term.last { first <= day <= last and @on(day) == term.interval }
+    }
+
     if first < change.day <= last {
       found.push(Term { first: from, last: change.day - 1, interval: @on(from) })
       from = change.day

@@ -60,7 +60,23 @@ pub fn stretches(book: Logbook, pipe: Pipe, today: Day) -> List<Stretch> {
   }
 
   now = book.network.span(pipe)
-  divide(reaches_in(book, pipe, now, today), now.from, now.to)
+  reaches = reaches_in(book, pipe, now, today)
+
+  // Nothing branches off an outlet, so only its own flushes get to the end of its pipe.
+  prove if book.network.pipes.get(pipe.id) == pipe and book.network.tap(pipe) is some(tap) {
+    (every found in reaches {
+      found.to < now.to or any run in book.history(pipe.id).runs {
+        run.day == found.day and run.day <= today and book.is_flush(run, tap)
+      }
+    })
+      and every run in book.history(pipe.id).runs {
+        if run.day <= today and book.is_flush(run, tap) {
+          any found in reaches { found.day == run.day and found.to >= now.to }
+        }
+      }
+  }
+
+  divide(reaches, now.from, now.to)
 }
 
 // How far a run got along a pipe that lay at `logged` then, and lies at `now` today. It's the
@@ -91,18 +107,50 @@ spec fn covers(parts: [Stretch], start: Int, end: Int) -> Bool {
 }
 
 fn reaches_in(book: Logbook, pipe: Pipe, now: Span, today: Day) -> List<Reach> {
+  claim every id, end in book.network.pipes {
+    every run in book.history(id).runs {
+      if end.draws_through(pipe.id) and reach_of(book, end, run, pipe, now) returns some(found) {
+        run.day > today or result.has(found)
+      }
+    }
+  }
+
+  claim every found in result {
+    found.day <= today and any id, end in book.network.pipes {
+      end.draws_through(pipe.id)
+        and any run in book.history(id).runs { reach_of(book, end, run, pipe, now) == found }
+    }
+  }
+
   book.network.pipes.values()
     .filter(end => end.draws_through(pipe.id))
     .flat_map(end => reaches_from(book, end, pipe, now, today))
 }
 
 fn reaches_from(book: Logbook, end: Pipe, pipe: Pipe, now: Span, today: Day) -> List<Reach> {
-  outlet = end.details.outlet else return []
-  past = book.history(end.id)
-  past.runs.filter_map(run => {
-    if run.day > today { return none }
-    Reach { day: run.day, to: reach(run, try past.span(run, pipe.id), now, outlet) }
-  })
+  claim every run in book.history(end.id).runs {
+    if reach_of(book, end, run, pipe, now) returns some(found) {
+      run.day > today or result.has(found)
+    }
+  }
+
+  claim every found in result {
+    found.day <= today
+      and any run in book.history(end.id).runs { reach_of(book, end, run, pipe, now) == found }
+  }
+
+  var all = List<Reach>()
+  for run in book.history(end.id).runs {
+    if reach_of(book, end, run, pipe, now) is some(found) and run.day <= today { all.push(found) }
+  }
+
+  all
+}
+
+// It's none if the pipe was off the run's path when it was logged.
+fn reach_of(book: Logbook, end: Pipe, run: Run, pipe: Pipe, now: Span) -> Reach? {
+  logged = try book.history(end.id).span(run, pipe.id)
+  Reach { day: run.day, to: reach(run, logged, now, try end.details.outlet) }
 }
 
 fn divide(runs: [Reach], start: Int, end: Int) -> List<Stretch> {
