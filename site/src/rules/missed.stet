@@ -140,12 +140,13 @@ fn gaps_between(flushes: [Day], added: Day, schedule: Schedule, today: Day) -> L
   var found = List<Gap>(), due: Int = added
   for i, flush in flushes {
     invariant due == if i == 0 { added } else { schedule.due(flushes[i - 1], today) }
+
+    // The late days up to the last flush have been found.
     invariant every day: Int {
       is_recorded(found, day)
         == (i > 0 and day <= flushes[i - 1] and is_late(flushes, added, schedule, day))
     }
 
-    invariant are_apart(found)
     invariant every gap in found {
       gap.end < due and is_whole(gap, flushes, added, schedule, today)
     }

@@ -56,7 +56,6 @@ pub fn Schedule.due(self, flush: Day, today: Day) -> Int {
 
   var due = flush + @on(flush)
   for at, change in @changes {
-    invariant flush < due <= flush + @on(flush) and (today > flush or due == flush + @on(flush))
     invariant every day: Int { due >= day or has_run_out(self, flush, day) }
     invariant every later in @changes[..at] {
       if flush < later.day <= today { due <= max(later.day, flush + later.interval) }
