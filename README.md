@@ -7,35 +7,38 @@ A flushing log for buildings where taps and showers go unused. It estimates how 
 - **Runs.** Search the log, delete a mistake, or export it as CSV.
 - **Record.** Print the missed intervals, with room to sign.
 
-The log is kept in this browser alone, which has room for some tens of thousands of runs. Settings has backup and restore. Its figures are estimates from your description, and say nothing about the water's quality.
+The log is kept in this browser alone, which has room for some tens of thousands of runs. Settings has backup and restore. **Two tabs that save at once may lose a change,** since a browser has no lock on its storage, so work in one tab at a time. The page's figures are estimates from your description, and say nothing about the water's quality.
 
     stet run --watch    # serves it at http://127.0.0.1:8080
     stet prove          # proves the claims
-    stet test           # runs the tests, some of them in Chromium
+    stet test           # runs the tests, some of them in Chromium; --scripts adds the printouts' colors
     stet release        # writes the site to site/dist, to serve from any folder
 
 It's written in Stet, whose pages are experimental. It has only been tried in Chromium.
 
 ## Open questions
-The brief leaves these open, and the page takes the more cautious answer to each.
-
-- **Do short runs add up?** Not here. Each run is judged alone, against all the water between the supply and its outlet, even if a neighbor has just cleared the pipes that they share. That uses more water than it might.
-- **Is an inaccessible outlet overdue before its date?** It is here, from the moment that it's marked until someone says that it's open again. The record only counts a missed interval once the date has really passed.
+- **Should a removed outlet's runs still date the pipes that fed it?** They don't, since by today's pipework they reach nothing. So those pipes may look older than they are.
+- **Should there be a way to date a change?** A run that's entered late is judged by the pipework when it's entered, and an interval or a removal counts from the day on which it's saved.
 
 ## The rules, and what's proved
 The rules are in site/src/rules/, which has no page in it. These are proved for every building and log, for calls that don't overflow a number.
 
 | Rule | Where |
 |-|-|
-| **Running a tap refreshes only its own path.** A stretch of pipe is dated by the newest run of an outlet that it leads to which drew enough to reach it, and by nothing else. A dead leg never looks refreshed, and the water at a tap is dated by its last flush. | water.stet |
-| **Logging a short run never moves a due date.** A full one gives its outlet a whole interval. Neither touches another outlet's history. | logbook.stet |
+| **Running a tap refreshes only its own path.** A stretch of pipe is dated by the newest run that reached it, and by nothing else. The pipe has to be on that run's path today, and to have been on it when the run was logged. A run clears a pipe just if it drew enough by the pipework and flow of both times, and gets into one only if it did by both. A dead leg never looks refreshed, and the water at a tap is dated by its last flush. | water.stet |
+| **Logging a short run never moves a due date, however the pipes and flow are described later.** A full one gives its outlet a whole interval. Neither touches another outlet's history. No change to the log alters the path that a run was logged on. | logbook.stet |
+| A run is a flush just if it drew its outlet's whole volume both when it was logged and today. The figures that Runs is given for it agree with that. | history.stet |
+| **Changing the interval or removing an outlet never changes which days the record shows as late,** at any outlet, up to and including that day. | logbook.stet, removal.stet |
+| An interval applies from the day that it's set, and leaves every earlier day's alone. An outlet is late just when it has stood for longer than some interval that has been in force since its last flush, up to the day before. The intervals that are listed for a period cover each of its days with the right one. | schedule.stet |
+| A removed outlet is kept as it stood, with its runs and marks, unless it has no run, mark or lapse. Nothing changes it afterward. | removal.stet, logbook.stet |
+| No change to the log alters whether it's a sample. | logbook.stet |
 | **An inaccessible outlet is listed as overdue.** The only other outlets on that list are those past their dates, and all of those are on it. | status.stet |
-| **A mark of no access stays until that very outlet is opened again,** or is removed by itself or with a pipe that feeds it. No other change to the log lifts it. | logbook.stet |
-| No change to the log moves the day on which an outlet was added, or turns it into a plain pipe. An outlet's runs change only when one is logged or deleted there, or the outlet is removed. | logbook.stet |
-| Only outlets have runs or marks, and no two runs share a number. The check on a backup passes just when both hold, and each run has a number that has already been given out. | logbook.stet, saving.stet |
+| **A mark of no access stays until that very outlet is opened again,** and no other change to the log lifts it. | logbook.stet |
+| No change to the log moves the day on which an outlet was added, or turns it into a plain pipe. An outlet's runs change only when one is logged or deleted there. | logbook.stet |
+| Only outlets, present or removed, have runs or marks. No two runs share a number, and no pipe takes a removed outlet's. A backup passes the check for these just when they hold, each run has a number that has already been given out, and a removed outlet's runs have their paths. | logbook.stet, saving.stet |
 | The round is no later than the first reachable outlet's due date, or is today if that has passed. It has every reachable outlet that's due by then, and each time that it lists is long enough to count. Every inaccessible outlet is listed beside it, and none is a stop. | round.stet |
 | Each line in the list of outlets, the overdue list and the round is an outlet of this log, with its own name, date and mark, and is listed once. | status.stet, round.stet |
-| The record's lapses cover every day of the period on which an outlet was late. Each is one whole spell of late days at a real outlet, so none overlap or are split. A lapse is open until a flush ends it, and counts one missed interval for each that it lasts, or part of one. | missed.stet |
+| The record's lapses cover every day of the period on which an outlet was late. Each is one whole spell of late days at a present or removed outlet, so none overlap or are split. A lapse lasts until a flush or the outlet's removal ends it. It counts one missed interval for each that it lasts, or part of one, by the interval in force on its due date. | missed.stet |
 | The record's period is as long as was asked for, but never begins before the log does. | missed.stet |
 | A pipe's capacity is never underestimated, and a volume drawn is never overestimated, from the sizes and flows that were given. | measures.stet |
 | After any adding, moving or removing, every path leads back to the supply, and nothing branches off an outlet. | network.stet, rejoin.stet |
@@ -45,18 +48,20 @@ The claims in site/src/app.stet cover every handler on the page, and rest on Ste
 **Where the proofs stop**
 - Undo, restoring a backup, starting a new building and another tab's save each put a whole log in this one's place. That log's marks and runs then apply, so undoing a mark lifts it.
 - The rules are proved for what they're given. That a screen passes them the right outlet, day, time and interval, and draws their answers, is only tested.
-- A log is checked at run time whenever it's read from storage or a file. That the page refuses a backup which fails the check, and what it keeps of a saved log that fails it, are only tested.
+- A log is checked at run time whenever it's read from storage or a file. That the page refuses a backup which fails the check, what it keeps of a saved log that fails it, and which paths an older log's runs are given, are only tested. So are the checks on a backup's names and counters.
 
-All the rest is only tested. That includes the record's totals and notes, the marks that the slider shows for earlier days, the order of the round, the stopwatch, today's date, saving and Undo. One test compares the ages with a model that moves the water a milliliter at a time, to check that none is called fresher than it would be. Another compares the overdue list and the record with a plain model, through any series of changes.
+All the rest is only tested. That includes the record's totals, notes and dates of adding and removing, how far a run gets along a pipe that has since changed, the count of flushes that an edit loses, the marks that the slider shows for earlier days, the order of the round, the stopwatch, today's date, saving and Undo. One test compares the ages with a model that moves the water a milliliter at a time, to check that none is called fresher than it would be. Another compares the overdue list, the map and the record with a plain model, through any series of changes. site/test/printing.py checks that each screen's print layout is dark on white in dark mode.
 
 ## What else it does
 - One interval covers the whole building, and is 7 days at first. Time is counted in whole local days, and a flush on the due date is in time.
 - An interval applies from the day that it's set, and only a day's last setting counts. Days before the first change keep the original interval. The record names each interval of its period, with its dates.
 - A flush earns the interval in force on its day. A later, shorter interval brings that due date forward, but not to before the day that it's set. A later, longer one never puts it back.
 - An outlet that has never been flushed is due on the day that it was added, which editing it doesn't change.
+- Short runs don't add up. Each is judged alone, against all the water between the supply and its outlet, even if a neighbor has just cleared the pipes that they share.
+- An inaccessible outlet is overdue from the moment that it's marked, until someone says that it's open again. The record only counts a missed interval once the date has really passed.
 - A planned run is 20% longer than the least that would do, rounded up to 15 seconds.
 - A round also takes in the outlets that fall due within a third of today's interval. The colors go by today's interval too, even on the slider's other days.
-- The log begins when its first outlet was added, or with its earliest run.
+- The log begins when its first outlet was added, or with its earliest run, even if that outlet has been removed.
 - A lapse counts as one missed interval for each interval, or part of one, that it lasts, going by the interval in force on its due date.
 - A run counts as a flush, or as having reached or cleared a pipe, only if it did so both by the pipework and flow when it was logged, and by today's. An edit that stops flushes from counting says how many, and changing it back restores them.
 - A run that stopped partway along a pipe fills the lesser of its two shares of that pipe.
@@ -70,6 +75,7 @@ All the rest is only tested. That includes the record's totals and notes, the ma
 - The sample stays a sample whatever it's called, and its record says that it's made up.
 - If the saved log can't be read, the page shows the sample. Settings can download the unreadable text, even after something else has been saved.
 - A run can't be dated in the future or over ten years back, or be entered as a day or longer.
+- A number that a field doesn't take stops its form, which says what the field takes.
 - A backup is refused if it has runs or a mark under anything but an outlet, or run numbers that clash. If an earlier version has already restored one, the saved log still opens. Those runs and marks are dropped, and clashing numbers are given out again.
 - A log whose next run number is the largest possible goes on with numbers that it hasn't used. A backup whose next pipe number is over 2^53 is refused.
 - The form asks for a name that no other pipe or outlet has, whatever its case. A backup with two such names is refused. A log that's already saved with them still opens, and one has to be renamed before its backups can be restored.

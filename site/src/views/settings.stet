@@ -50,7 +50,7 @@ view Settings() {
   </BuildingForm>
   <h3>"Your data"</h3>
   <p class="hint">
-    "The log is kept in this browser and nowhere else, so download a backup now and then."
+    "The log is kept in this browser and nowhere else, so download a backup now and then. Two tabs that save at once may lose a change."
   </p>
   <div class="row">
     <button on.click={download_backup()}><Icon name={icons.download}/>"Download backup"</button>
