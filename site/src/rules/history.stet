@@ -3,7 +3,7 @@ import ./measures { Flow, Seconds }
 import ./network { Day, Id, Route, Span, Tap }
 
 // A run keeps the flow and the route that its outlet had then, so a later change can't make it look
-// longer. `route` is a position in its history's `routes`, which saves a copy with every run.
+// longer. `route` is a position in its history's `routes`, so that runs can share one.
 pub data Run { key id: Int, day: Day, seconds: Seconds, flow: Flow, by: Text = "", route: Int = 0 }
 
 pub fn Run.volume(self) -> Int {

@@ -124,6 +124,13 @@ pub fn Network.route(self, end: Pipe) -> Route {
 
 // It's none for a pipe that doesn't end in an outlet.
 pub fn Network.tap(self, pipe: Pipe) -> Tap? {
+  claim (result is none) == (pipe.details.outlet is none)
+  claim if result is some(tap) {
+    (tap.id == pipe.id and tap.name == pipe.details.name and pipe.details.outlet == tap.outlet)
+      and tap.volume == @volume_to_clear(pipe)
+      and tap.removed is none
+  }
+
   outlet = try pipe.details.outlet
   Tap { id: pipe.id, name: pipe.details.name, outlet, volume: @volume_to_clear(pipe) }
 }
@@ -174,7 +181,7 @@ pub proof fn paths_follow_feeders(network: Network, id: Id, other: Id) {
   }
 }
 
-// An outlet's volume depends on its own path alone.
+// A path's volume depends on its own pipes alone.
 pub proof fn same_path_same_volume(now: Network, before: Network, path: [Id]) {
   require every id in path {
     now.pipes.has(id) and before.pipes.get(id) == now.pipes.get(id)
