@@ -76,7 +76,18 @@ pub fn stretches(book: Logbook, pipe: Pipe, today: Day) -> List<Stretch> {
       }
   }
 
-  divide(reaches, now.from, now.to)
+  parts = divide(reaches, now.from, now.to)
+
+  // The last stretch is dated by the newest run that got to the end.
+  prove parts.last() is some(at_end)
+    and (every run in reaches {
+      run.to < now.to or (at_end.refreshed is some(day) and run.day <= day)
+    })
+    and if at_end.refreshed is some(day) {
+      any run in reaches { run.day == day and run.to >= now.to }
+    }
+
+  parts
 }
 
 // How far a run got along a pipe that lay at `logged` then, and lies at `now` today. It's the
