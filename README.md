@@ -17,8 +17,7 @@ The log is kept in this browser alone, which has room for some tens of thousands
 It's written in Stet, whose pages are experimental. It has only been tried in Chromium.
 
 ## Open questions
-- **Should a removed outlet's runs still date the pipes that fed it?** They don't, since by today's pipework they reach nothing. So those pipes may look older than they are.
-- **Should there be a way to date a change?** A run that's entered late is judged by the pipework when it's entered, and an interval or a removal counts from the day on which it's saved.
+- **Should a run from an older log get today's credit?** It gets none, even after a later edit. Otherwise one that a longer pipe had already made too short would turn into a flush, and no older run is meant to change its result.
 
 ## The rules, and what's proved
 The rules are in site/src/rules/, which has no page in it. These are proved for every building and log, for calls that don't overflow a number.
@@ -52,23 +51,35 @@ The claims in site/src/app.stet cover every handler on the page, and rest on Ste
 
 All the rest is only tested. That includes the record's totals, notes and dates of adding and removing, how far a run gets along a pipe that has since changed, the count of flushes that an edit loses, the marks that the slider shows for earlier days, the order of the round, the stopwatch, today's date, saving and Undo. One test compares the ages with a model that moves the water a milliliter at a time, to check that none is called fresher than it would be. Another compares the overdue list, the map and the record with a plain model, through any series of changes. site/test/printing.py checks that each screen's print layout is dark on white in dark mode.
 
+## Credit
+**The order of logging stands for the order of running,** so log a day's runs in the order that they were made.
+
+- A flush clears its path for the rest of its day. A run at another outlet, dated that day and logged afterward, gets credit for the pipes that they share, unbroken from the supply. Of several flushes, it takes the one that shares most. Runs entered for a past day go by the same rule.
+- The run's fresh water goes on from there, on the map too. It's a flush if it draws all the rest of its path, and then gives credit in turn. A run that's too short gives none, so short runs don't add up.
+- A run has to be long enough both when it was logged and today, each with its own credit. Today's comes from earlier flushes that still count, for pipes that were on both paths when logged, and still are. So a deletion or an edit can undo a chain of flushes, and each says how many.
+- A removed outlet's runs stay as they stood, and date no pipes. Its flushes go on giving credit along the path that it had, but only to runs logged before it was removed.
+- Runs in an older log or backup get no credit. Their flushes give it to new runs.
+- Each stop's time counts on the flushes already logged for the round's day, and on the stops above it being run. A stop that would take longer without those stops is waiting. It names the first of those that share most with it, and gives the longer time too. Ticking it logs nothing, and opens its dialog.
+- A tick never logs a run that's too short. If its line is out of date, as it may be just after midnight, the page says that nothing was logged.
+- An outlet's dialog shows and counts the pipes that are already cleared on the day that's entered, or today while the stopwatch runs. It never counts on stops that are yet to be run.
+
 ## What else it does
 - One interval covers the whole building, and is 7 days at first. Time is counted in whole local days, and a flush on the due date is in time.
 - An interval applies from the day that it's set, and only a day's last setting counts. Days before the first change keep the original interval. The record names each interval of its period, with its dates.
 - A flush earns the interval in force on its day. A later, shorter interval brings that due date forward, but not to before the day that it's set. A later, longer one never puts it back.
 - An outlet that has never been flushed is due on the day that it was added, which editing it doesn't change.
-- Short runs don't add up. Each is judged alone, against all the water between the supply and its outlet, even if a neighbor has just cleared the pipes that they share.
 - An inaccessible outlet is overdue from the moment that it's marked, until someone says that it's open again. The record only counts a missed interval once the date has really passed.
-- A planned run is 20% longer than the least that would do, rounded up to 15 seconds.
+- A planned run is 20% longer than the least that would draw what's left of its path, rounded up to 15 seconds.
 - A round also takes in the outlets that fall due within a third of today's interval. The colors go by today's interval too, even on the slider's other days.
 - The log begins when its first outlet was added, or with its earliest run, even if that outlet has been removed.
 - A lapse counts as one missed interval for each interval, or part of one, that it lasts, going by the interval in force on its due date.
 - A run counts as a flush, or as having reached or cleared a pipe, only if it did so both by the pipework and flow when it was logged, and by today's. An edit that stops flushes from counting says how many, and changing it back restores them.
 - A run that stopped partway along a pipe fills the lesser of its two shares of that pipe.
-- Runs shows what a run drew and needed when it was logged, or today's figures if it's only those that make it too short.
+- Runs and the CSV show what a run drew, what was left for it to draw and what was already cleared when it was logged, or today's figures if it's only those that make it too short.
+- Changes can't be backdated. A run that's entered late is judged by the pipework when it's entered, and an interval or a removal counts from the day on which it's saved.
 - Runs in an older log or backup are taken as logged under the pipework saved with them.
 - A removed outlet leaves the map, the round and the overdue list, and frees its name. Its lapses stay on the record as they stood, with an open one ending that day, and count in the totals. Its runs stay in Runs and the CSV, marked "(removed)", and can't be deleted. One with no run, lapse or mark leaves no trace.
-- The record gives the day on which an outlet was added or removed within its period, and says if it was inaccessible when removed.
+- The record gives the day on which an outlet was added or removed within its period, and says if it was inaccessible when removed. Outlets added on one day share a line, and a removed one keeps its own.
 - If the log changes while a question about removing or replacing is open, a yes does nothing, and the page says so.
 - A timed run is kept, even through a reload, until it's logged or someone agrees to discard it. Closing the tab loses it.
 - An outlet's dialog closes if another tab removes it, or renames it or the building. If a run was being timed, the time is shown, to be entered by hand.
