@@ -78,6 +78,12 @@ pub fn tap_name(tap: Tap) -> Text {
   if tap.removed is none { tap.name } else { "{tap.name} (removed)" }
 }
 
+// As in "Main, Riser and Floor".
+pub fn list(items: [Text]) -> Text {
+  if items.size < 2 { return items.join("") }
+  "{items[..items.size - 1].join(", ")} and {items[items.size - 1]}"
+}
+
 // A long list of names is cut short.
 pub fn names(outlets: [Status]) -> Text {
   shown = outlets[..min(outlets.size, 5)].map(outlet => outlet.name).join(", ")

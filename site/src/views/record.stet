@@ -6,7 +6,7 @@ import time
 import extra/data_table
 import ../calendar
 import ../rules/missed { Lapse }
-import ../rules/network { Day, Tap }
+import ../rules/network { Day, Id, Tap }
 import ../rules/schedule { Schedule }
 import ../rules/status
 import ../store
@@ -113,16 +113,30 @@ view Totals(lapses: [Lapse]) {
 }
 
 view OutletDates(since: Int, today: Day) {
-  live lines = store.book.taps().filter_map(tap => (tap, try dates_of(tap, since, today)))
+  live lines = dated_outlets(since, today)
 
   if not @lines.is_empty() {
     <section>
       <h2>"Outlets added or removed"</h2>
       <ul class="outlet-dates">
-        for (tap, dates) in @lines key tap.id { <li><b>{tap.name}</b>" was {dates}."</li> }
+        for i, (names, dates) in @lines key i {
+          verb = if names.size == 1 { "was" } else { "were" }
+          <li><b>{words.list(names)}</b>" {verb} {dates}."</li>
+        }
       </ul>
     </section>
   }
+}
+
+// Each line's names and dates. Outlets added on one day share a line, unless they've been removed.
+fn dated_outlets(since: Int, today: Day) -> List<(List<Text>, Text)> {
+  var names = Map<(Text, Id?), List<Text>>()
+  for tap in store.book.taps() {
+    dates = dates_of(tap, since, today) else continue
+    names.get_or_insert((dates, tap.removed.map(_ => tap.id)), []).push(tap.name)
+  }
+
+  names.map((line, sharing) => (sharing, line.0))
 }
 
 // It's none for an outlet that was neither added nor removed in the period.

@@ -1,4 +1,4 @@
-import test_tabs { BoundingBox, BrowserTab, css }
+import test_tabs { BoundingBox, BrowserTab, css, open_tab }
 import ../helpers { flushed, open_with, today }
 import ../rules/fixtures { basin, shower, sink, small_logbook }
 import ../rules/logbook { Logbook }
@@ -157,6 +157,30 @@ test "an outlet's coming and going are on the record only within its period" {
   expect tab.texts(css(".timeline .name")) == ["Sink", "Basin (removed)"]
   expect rows(tab)
     == ["Sink|Jan 20, 2027|Not yet|40|6|", "Basin (removed)|Jan 20, 2027|Removed|13|2|"]
+}
+
+test "outlets that were added on one day share a line, and each removed one has its own" {
+  var book = small_logbook(added: today - 3)
+  for (name, ago) in [("Hose", 2), ("Tap", 3), ("Jet", 1), ("Spout", 1)] {
+    _ = book.add_pipe(none, fixtures.outlet(name, 1.0, :hose, 9.0, added: today - ago))
+  }
+
+  expect open_with(book, address: address).texts(css(".outlet-dates li")) == [
+    "Shower, Basin, Sink and Tap were added on Feb 26, 2027.",
+    "Hose was added on Feb 27, 2027.",
+    "Jet and Spout were added on Feb 28, 2027.",
+  ]
+  book.remove_pipe(fixtures.wing, today)
+  expect open_with(book, address: address).texts(css(".outlet-dates b"))
+    == ["Sink and Tap", "Hose", "Jet and Spout", "Shower", "Basin"]
+}
+
+test "the sample's record has one line for its 11 outlets" {
+  tab = open_tab(address)
+  [line] = tab.texts(css(".outlet-dates li")) else panic("there's one line")
+  expect line.ends_with(" and Executive shower were added on Dec 14, 2026.")
+  expect tab.texts(css(".timeline .name")).count(name => line.contains(name)) == 11
+  expect tab.texts(css(".totals dd"))[0] == "9"
 }
 
 test "a clean record says so" {
