@@ -4,7 +4,9 @@
 //                        ├ Sink (5 m, 6 L/min), due on March 3
 //                        └ Stub (2 m, capped)
 import test_tabs { BrowserTab, css, open_tab, wait }
-import ./helpers { open_pipe, saved_log, standing }
+import ./helpers {
+  Way, carried, describe, log_run, mark, open_pipe, remove, saved_log, select, standing,
+}
 
 with test_tabs
 
@@ -35,41 +37,6 @@ fn open_depot() -> BrowserTab {
   tab.store(:unsent, "logbook", older_log)
   tab.reload()
   tab
-}
-
-// Each case gives the same answers in all three.
-type Way = same_page | reloaded | restored
-
-fn carried(tab: BrowserTab, way: Way) -> BrowserTab {
-  if way == :reloaded { tab.reload() }
-  if way != :restored { return tab }
-  tab.click("Settings")
-  tab.click("Download backup")
-  file = tab.downloads().last() else panic("a backup was downloaded")
-  phone = open_tab("/", browser: "phone")
-  phone.add_file(file.name, "application/json", file.body)
-  phone.click("Settings")
-  phone.type(css("input[type=file]"), file.name)
-  phone
-}
-
-fn select(tab: BrowserTab, id: Int) {
-  tab.click("Pipework")
-  open_pipe(tab, id)
-}
-
-fn describe(tab: BrowserTab, id: Int, field: Str, value: Str) {
-  select(tab, id)
-  tab.type(field, value)
-  tab.click("Save")
-}
-
-fn log_run(tab: BrowserTab, id: Int, seconds: Int) {
-  tab.click("Round")
-  open_pipe(tab, id)
-  tab.type("Minutes", "{seconds / 60}")
-  tab.type("Seconds", "{seconds % 60}")
-  tab.click("Log run")
 }
 
 fn standings(tab: BrowserTab) -> List<Text> {
@@ -170,19 +137,6 @@ test "a shorter interval adds no missed intervals to the sample" {
   tab = open_tab("/?screen=record")
   set_interval(tab, 3)
   expect tab.texts(css(".totals dd")) == ["9", "7", "14 days", "3"]
-}
-
-fn mark(tab: BrowserTab, id: Int) {
-  open_pipe(tab, id)
-  tab.click("No access")
-  tab.type("What's in the way?", "Locked")
-  tab.click("Mark as inaccessible")
-}
-
-fn remove(tab: BrowserTab, id: Int) {
-  select(tab, id)
-  tab.click("Remove")
-  tab.click("Remove it")
 }
 
 fn without_locked_shower() -> BrowserTab {

@@ -42,3 +42,51 @@ pub fn open_pipe(tab: BrowserTab, id: Id) { tab.click(css("[data-pipe='{id}']"))
 pub fn standing(tab: BrowserTab, id: Id) -> Text {
   tab.texts(css("[data-pipe='{id}'] .standing")).join("")
 }
+
+// Each case gives the same answers in all three.
+pub type Way = same_page | reloaded | restored
+
+pub fn carried(tab: BrowserTab, way: Way) -> BrowserTab {
+  if way == :reloaded { tab.reload() }
+  if way != :restored { return tab }
+  tab.click("Settings")
+  tab.click("Download backup")
+  file = tab.downloads().last() else panic("a backup was downloaded")
+  phone = open_tab("/", browser: "phone")
+  phone.add_file(file.name, "application/json", file.body)
+  phone.click("Settings")
+  phone.type(css("input[type=file]"), file.name)
+  phone
+}
+
+pub fn select(tab: BrowserTab, id: Int) {
+  tab.click("Pipework")
+  open_pipe(tab, id)
+}
+
+pub fn describe(tab: BrowserTab, id: Int, field: Str, value: Str) {
+  select(tab, id)
+  tab.type(field, value)
+  tab.click("Save")
+}
+
+pub fn log_run(tab: BrowserTab, id: Int, seconds: Int) {
+  tab.click("Round")
+  open_pipe(tab, id)
+  tab.type("Minutes", "{seconds / 60}")
+  tab.type("Seconds", "{seconds % 60}")
+  tab.click("Log run")
+}
+
+pub fn mark(tab: BrowserTab, id: Int) {
+  open_pipe(tab, id)
+  tab.click("No access")
+  tab.type("What's in the way?", "Locked")
+  tab.click("Mark as inaccessible")
+}
+
+pub fn remove(tab: BrowserTab, id: Int) {
+  select(tab, id)
+  tab.click("Remove")
+  tab.click("Remove it")
+}
