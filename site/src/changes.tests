@@ -51,7 +51,7 @@ fn lapses(tab: BrowserTab) -> List<Text> {
 
 fn runs(tab: BrowserTab) -> List<Text> {
   tab.click("Runs")
-  tab.texts(css("tbody td")).chunks(8).map(cells => cells[..6].join("|"))
+  tab.texts(css("tbody td")).chunks(9).map(cells => cells[..7].join("|"))
 }
 
 const open_lapse = "Shower|Feb 6, 2027|Not yet|23|4|1 run was too short"
@@ -69,8 +69,8 @@ test "a shorter pipe doesn't turn a short run into a flush, but a new run of tha
   log_run(tab, shower, 55)
   expect standings(tab) == ["Due Mon, Mar 8", "Due Wed, Mar 3"]
   expect runs(tab)[..2] == [
-    "Mar 1, 2027|Shower|55 s|5.5 L|5.3 L|Flushed",
-    "Feb 27, 2027|Shower|55 s|5.5 L|6.3 L|Too short",
+    "Mar 1, 2027|Shower|55 s|5.5 L|5.3 L|0.00 L|Flushed",
+    "Feb 27, 2027|Shower|55 s|5.5 L|6.3 L|0.00 L|Too short",
   ]
 }
 
@@ -93,7 +93,7 @@ test "a flush stops counting while its outlet's flow is too low for it" {
   expect first.is_visible("Saved Sink. 1 flush no longer counts.")
   tab = carried(first, each(Way.all))
   expect standings(tab) == ["23 days overdue", "5 days overdue"]
-  expect runs(tab)[1] == "Feb 24, 2027|Sink|1 min 30 s|4.5 L|4.7 L|Too short"
+  expect runs(tab)[1] == "Feb 24, 2027|Sink|1 min 30 s|4.5 L|4.7 L|0.00 L|Too short"
   describe(tab, sink, "Flow (L/min)", "6")
   expect tab.is_visible("Saved Sink.")
   expect standings(tab) == ["23 days overdue", "Due Wed, Mar 3"]
@@ -169,9 +169,9 @@ test "a removed outlet leaves the map and the round, but keeps its lapse and its
   expect tab.is_visible("Delete the run at Sink on Feb 24, 2027")
   tab.click("Export CSV")
   expect (tab.downloads().last() else panic("it was exported")).text().lines()[1..] == [
-    "2027-02-27,Shower (removed),55,5500,6284,Too short,",
-    "2027-02-24,Sink,90,9000,4713,Flushed,",
-    "2027-01-30,Shower (removed),90,9000,6284,Flushed,",
+    "2027-02-27,Shower (removed),55,5500,6284,Too short,,0",
+    "2027-02-24,Sink,90,9000,4713,Flushed,,0",
+    "2027-01-30,Shower (removed),90,9000,6284,Flushed,,0",
   ]
 }
 
@@ -191,7 +191,7 @@ test "a removed outlet's lapse outlasts time and edits, and a new one of its nam
   tab = carried(first, each(Way.all))
   expect lapses(tab) == ["Sink|Feb 24, 2027|Not yet|12|2|1 run was too short", ended_lapse]
   expect tab.name_of(css("[data-outlet='5']")) == "Shower: 0 flushes, 0 lapses"
-  expect runs(tab)[2] == "Jan 30, 2027|Shower (removed)|1 min 30 s|9.0 L|6.3 L|Flushed"
+  expect runs(tab)[2] == "Jan 30, 2027|Shower (removed)|1 min 30 s|9.0 L|6.3 L|0.00 L|Flushed"
 }
 
 test "outlets stay on the record when the pipe that feeds them is removed" {

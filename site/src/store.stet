@@ -64,14 +64,12 @@ pub fn set_person(name: Str) { @person_slot.set(name) }
 
 pub fn log_run(outlet: Status, day: Day, seconds: Seconds) {
   by = @person.trim()
-  is_short = measures.volume_drawn(outlet.outlet.flow, seconds) < outlet.volume
-  warning = if is_short { " That's too short to reset its due date." } else { "" }
   run = "{words.duration(seconds)} at {outlet.name}"
-  change(
-    "Logged {run}.{warning}",
-    "the run of {run}",
-    it => it.log_run(outlet.id, day, seconds, by),
-  )
+  change_and_say("the run of {run}", it => {
+    is_flush = it.log_run(outlet.id, day, seconds, by)
+    warning = if is_flush { "" } else { " That's too short to reset its due date." }
+    "Logged {run}.{warning}"
+  })
 }
 
 pub fn delete_run(outlet: Id, run: Int, name: Str) {

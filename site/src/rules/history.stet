@@ -2,9 +2,35 @@
 import ./measures { Flow, Seconds }
 import ./network { Day, Id, Route, Span, Tap }
 
+// The milliliters of a run's path that earlier flushes had cleared, when it was logged and as
+// things stand today. `turn` is its place in the order of logging, which its number needn't follow.
+pub data Credit { turn: Size, logged: Size, today: Size }
+
+// It's saved without its fields' names, since a browser has little room.
+pub Credit is StandIn {
+  fn stand_in(self) -> (Size, Size, Size) { (@turn, @logged, @today) }
+
+  fn from_stand_in(take saved: (Size, Size, Size)) -> Credit? {
+    Credit { turn: saved.0, logged: saved.1, today: saved.2 }
+  }
+}
+
 // A run keeps the flow and the route that its outlet had then, so a later change can't make it look
-// longer. `route` is a position in its history's `routes`, so that runs can share one.
-pub data Run { key id: Int, day: Day, seconds: Seconds, flow: Flow, by: Text = "", route: Int = 0 }
+// longer. `route` is a position in its history's `routes`, so that runs can share one. A run from
+// an older log has no credit.
+pub data Run {
+  key id: Int,
+  day: Day,
+  seconds: Seconds,
+  flow: Flow,
+  by: Text = "",
+  route: Int = 0,
+  credit: Credit? = none,
+}
+
+pub fn Run.cleared(self) -> Size { @credit?.logged else 0 }
+
+pub fn Run.cleared_today(self) -> Size { @credit?.today else 0 }
 
 pub fn Run.volume(self) -> Int {
   claim result * 60 <= @flow.units * 100 * @seconds < (result + 1) * 60
@@ -35,26 +61,34 @@ pub fn History.is_routed(self, outlet: Id) -> Bool {
 }
 
 // Whether a run drew fresh water all the way to its outlet, both by the pipework and flow when it
-// was logged, and by those of `tap`.
+// was logged, and by those of `tap`, each with its own credit.
 pub fn History.is_flush(self, run: Run, tap: Tap) -> Bool {
   claim result
     == (@span(run, tap.id) is some(logged)
-      and run.flow.units * 100 * run.seconds >= logged.to * 60
-      and tap.outlet.flow.units * 100 * run.seconds >= tap.volume * 60)
+      and run.flow.units * 100 * run.seconds >= (logged.to - run.cleared()) * 60
+      and tap.outlet.flow.units * 100 * run.seconds >= (tap.volume - run.cleared_today()) * 60)
 
   @span(run, tap.id) is some(logged)
-    and run.volume() >= logged.to
-    and measures.volume_drawn(tap.outlet.flow, run.seconds) >= tap.volume
+    and run.volume() + run.cleared() >= logged.to
+    and measures.volume_drawn(tap.outlet.flow, run.seconds) + run.cleared_today() >= tap.volume
 }
 
-// The milliliters that a run drew, and those that it needed. They're as it was logged, unless it's
-// only a change since then that has made it too short.
-pub fn History.figures(self, run: Run, tap: Tap) -> (Int, Int) {
-  claim (result.0 >= result.1) == @is_flush(run, tap)
+// In milliliters. `needed` is what was left of a run's path after the part that was already
+// cleared.
+pub data Figures { drawn: Int, needed: Int, cleared: Int }
+
+// They're as the run was logged, unless it's only a change since then that has made it too short.
+pub fn History.figures(self, run: Run, tap: Tap) -> Figures {
+  claim (result.drawn >= result.needed) == @is_flush(run, tap)
 
   logged = @span(run, tap.id) else panic("every run in a logbook has its route")
-  if run.volume() < logged.to or @is_flush(run, tap) { return (run.volume(), logged.to) }
-  (measures.volume_drawn(tap.outlet.flow, run.seconds), tap.volume)
+  then = Figures { drawn: run.volume(), needed: logged.to - run.cleared(), cleared: run.cleared() }
+  if then.drawn < then.needed or @is_flush(run, tap) { return then }
+  Figures {
+    drawn: measures.volume_drawn(tap.outlet.flow, run.seconds),
+    needed: tap.volume - run.cleared_today(),
+    cleared: run.cleared_today(),
+  }
 }
 
 // The latest day with a flush, up to `today`.

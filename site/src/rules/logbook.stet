@@ -1,6 +1,6 @@
 // A building's pipework with all that has been logged about it, and when each outlet is due.
 import json { Json }
-import ./history { Closure, History, PastClosure, Run, has_same_routes }
+import ./history { Closure, Credit, History, PastClosure, Run, has_same_routes }
 import ./measures { Seconds }
 import ./missed { is_shown_late }
 import ./network {
@@ -8,6 +8,7 @@ import ./network {
 }
 import ./schedule { Changes, Interval, Schedule }
 
+part credit
 part removal
 part saving
 
@@ -21,6 +22,7 @@ pub type Logbook {
   removed: Map<Id, Tap> = Map(),
   histories: Map<Id, History> = Map(),
   next_run_id: Int = 1,
+  last_turn: Size = 0,
   pub readonly is_sample: Bool = false,
 }
   // No other pipe ever takes a removed outlet's id.
@@ -184,13 +186,15 @@ fn Logbook.tap(self, id: Id) -> Tap {
   @network.tap(pipe) else fail Refusal.no_such_pipe
 }
 
-// Whether a run draws less than the pipes hold from the supply to this outlet.
-spec fn is_short(pipework: Network, pipe: Pipe, outlet: Outlet, seconds: Seconds) -> Bool {
+// Whether a run draws less than the pipes hold from the supply to this outlet, beyond those that
+// were already cleared.
+spec fn is_short(pipework: Network, pipe: Pipe, run: Run) -> Bool {
   held = pipe.upstream.sum(id => pipework.pipes[id].capacity()) + pipe.capacity()
-  outlet.flow.units * 100 * seconds < held * 60
+  run.flow.units * 100 * run.seconds < (held - run.cleared()) * 60
 }
 
-pub fn Logbook.log_run(edit self, id: Id, day: Day, seconds: Seconds, by: Str) {
+// Returns whether it's a flush.
+pub fn Logbook.log_run(edit self, id: Id, day: Day, seconds: Seconds, by: Str) -> ignorable Bool {
   claim succeeds == has_outlet(@network, id)
   claim if fails { identical(self, old self) }
 
@@ -210,26 +214,34 @@ pub fn Logbook.log_run(edit self, id: Id, day: Day, seconds: Seconds, by: Str) {
       }
   }
 
+  // It gets credit for just the pipes that were already cleared on its day.
+  claim if succeeds and @history(id).runs.last() is some(run) {
+    run.cleared() == @network.volume_of((old self).cleared(@network.pipes[id], day))
+      and run.cleared_today() == run.cleared()
+      and result == not is_short(@network, @network.pipes[id], run)
+  }
+
   // A run that's too short doesn't move its outlet's due date, as seen from any day, and however
   // its pipes and flow are described later.
-  claim if @network.pipes.get(id) is some(pipe) and pipe.details.outlet is some(outlet) {
-    if is_short(@network, pipe, outlet, seconds) {
-      every tap: Tap {
-        every today: Day { @due(tap, today) == (old self).due(tap, today) }
-      }
+  claim if succeeds and not result {
+    every tap: Tap {
+      every today: Day { @due(tap, today) == (old self).due(tap, today) }
     }
   }
 
   // A run that's long enough gives its outlet a whole interval.
-  claim if @network.pipes.get(id) is some(pipe) and @network.tap(pipe) is some(tap) {
-    if @due(tap, day) returns due {
-      is_short(@network, pipe, tap.outlet, seconds) or due == day + @schedule.on(day)
-    }
+  claim if succeeds and result and @network.tap(@network.pipes[id]) is some(tap) {
+    if @due(tap, day) returns due { due == day + @schedule.on(day) }
   }
 
-  flow = @tap(id).outlet.flow
-  run = Run { id: take_number(@histories, edit @next_run_id), day, seconds, flow, by }
+  tap = @tap(id)
+  flow = tap.outlet.flow
+  cleared = Size(@network.volume_of(@cleared(@network.pipes[id], day)))
+  @last_turn += 1
+  credit = Credit { turn: @last_turn, logged: cleared, today: cleared }
+  run = Run { id: take_number(@histories, edit @next_run_id), day, seconds, flow, by, credit }
   @histories.get_or_insert(id, History {}).add(run, @network.route(@network.pipes[id]))
+  cleared + run.volume() >= tap.volume
 }
 
 // A log that was edited by hand may have counted as far as an Int goes. Its runs then get the

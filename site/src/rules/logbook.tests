@@ -18,8 +18,10 @@ test "a run that's one second short leaves the due date, and a full one resets i
 test "short runs don't add up, even just after a neighbor has cleared the shared pipes" {
   var book = small_logbook()
   book.log_run(basin, 5, 600, "")
-  for _ in 0..10 { book.log_run(shower, 5, 78, "") }
+  for _ in 0..10 { book.log_run(shower, 5, 15, "") }
   expect due_day(book, shower, 5) == 0
+  book.log_run(shower, 5, 16, "")
+  expect due_day(book, shower, 5) == 12
 }
 
 test "a run that's entered late doesn't replace a newer one, and a future one doesn't count yet" {
@@ -46,7 +48,7 @@ test "a run stops counting if its pipes turn out to be longer" {
 test "an edit loses the flushes that it makes too short, whatever others it brings back" {
   var book = small_logbook()
   for seconds in [62, 63, 64, 200] { book.log_run(sink, 5, seconds, "") }
-  book.log_run(shower, 5, 79, "")
+  book.log_run(shower, 4, 79, "")
   first = copy book
   book.describe_pipe(main_pipe, fixtures.pipe("Main", 11.0))
   expect book.flushes_lost_since(first) == 3 and first.flushes_lost_since(book) == 0
@@ -159,6 +161,7 @@ fn written_back() -> Text {
   backup
     .replace(`"interval":7`, `"interval":7,"interval_changes":[]`)
     .replace(`"histories"`, `"removed":[],"histories"`)
+    .replace(`"is_sample"`, `"last_turn":0,"is_sample"`)
     .replace(`"by":"Ines"`, `"by":"Ines","route":0`)
     .replace(`"by":""`, `"by":"","route":0`)
     .replace(`"past_closures":[]`, "\"routes\":[[{main},{to_shower}]],\"past_closures\":[]")

@@ -40,7 +40,10 @@ data ModelPipe { feeder: Int, meters: Int, liters_a_minute: Int = 0 }
 type Pipework = Map<Int, ModelPipe>
 
 data ModelTap { id: Int, is_marked: Bool = false }
-data ModelRun { number: Int, tap: Int, day: Int, seconds: Int, pipework: Pipework }
+
+// A run is judged in two settings, each with its own credit in milliliters.
+data Setting { pipework: Pipework, credit: Int = 0 }
+data ModelRun { number: Int, tap: Int, day: Int, seconds: Int, then: Setting, now: Setting }
 
 // A lapse's date, its last day, whether it's open, and its missed intervals.
 type ModelLapse = (Int, Int, Bool, Int)
@@ -68,9 +71,10 @@ fn held(pipework: Pipework, id: Int) -> Int {
 type End = near | far
 
 // Whether a run's fresh water would get into a pipe, or all the way through it.
-fn gets_to(pipework: Pipework, run: ModelRun, id: Int, end: End) -> Bool {
+fn gets_to(setting: Setting, run: ModelRun, id: Int, end: End) -> Bool {
+  pipework = setting.pipework
   if not passes(pipework, run.tap, id) { return false }
-  drawn = run.seconds * pipework[run.tap].liters_a_minute * 1000 / 60
+  drawn = setting.credit + run.seconds * pipework[run.tap].liters_a_minute * 1000 / 60
   if end == :far {
     drawn >= held(pipework, id)
   } else {
@@ -78,13 +82,39 @@ fn gets_to(pipework: Pipework, run: ModelRun, id: Int, end: End) -> Bool {
   }
 }
 
+fn ModelRun.is_flush(self) -> Bool {
+  gets_to(@then, self, @tap, :far) and gets_to(@now, self, @tap, :far)
+}
+
+// Whether a pipe and all that feed it were on both runs' paths when logged, and still are.
+fn is_shared(run: ModelRun, flush: ModelRun, id: Int) -> Bool {
+  pipe = run.now.pipework.get(id) else return true
+  [run, flush].all(
+    it => passes(it.then.pipework, it.tap, id) and passes(it.now.pipework, it.tap, id)
+  ) and is_shared(run, flush, pipe.feeder)
+}
+
+fn Model.credit(self, run: ModelRun) -> Int {
+  var most = 0
+  for flush in @runs {
+    if flush.number >= run.number or flush.day != run.day or flush.tap == run.tap { continue }
+    if not @pipework.has(flush.tap) or not flush.is_flush() { continue }
+    for id, _ in @pipework {
+      if is_shared(run, flush, id) { most = max(most, held(@pipework, id)) }
+    }
+  }
+
+  most
+}
+
 // The day of the water at one end of a pipe, on the evening of `day`.
 fn Model.refreshed(self, id: Int, end: End, day: Int) -> Int? {
   @runs
     .filter(
       run => run.day <= day
-        and gets_to(run.pipework, run, id, end)
-        and gets_to(@pipework, run, id, end)
+        and @pipework.has(run.tap)
+        and gets_to(run.then, run, id, end)
+        and gets_to(run.now, run, id, end)
     )
     .map(run => run.day)
     .max()
@@ -132,15 +162,21 @@ fn take_step(edit book: Logbook, edit model: Model, step: Step) {
   today = Day(model.today)
   match step {
     :run(id, ago, seconds) => if model.taps.any(tap => tap.id == id) {
-      book.log_run(id, today - ago, seconds, "")
       model.logged += 1
-      model.runs.push(ModelRun {
+      now = Setting { pipework: model.pipework }
+      var run = ModelRun {
         number: model.logged,
         tap: id,
         day: today - ago,
         seconds,
-        pipework: model.pipework,
-      })
+        then: now,
+        now,
+      }
+
+      run.now.credit = model.credit(run)
+      run.then = run.now
+      expect book.log_run(id, today - ago, seconds, "") == run.is_flush()
+      model.runs.push(run)
     }
     :delete_last_run => if model.runs.last() is some(run) and model.pipework.has(run.tap) {
       book.delete_run(run.tap, run.number)
@@ -181,6 +217,10 @@ fn take_step(edit book: Logbook, edit model: Model, step: Step) {
     }
     :wait(days) => model.today += days
     :reload => book = json.decode<Logbook>(json.encode(book))
+  }
+
+  for edit run in model.runs {
+    if model.pipework.has(run.tap) { run.now.pipework = model.pipework }
   }
 }
 

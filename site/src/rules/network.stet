@@ -51,8 +51,16 @@ pub data Span { from: Int, to: Int } where 0 <= from < to
 pub type Route = Map<Id, Span>
 
 // An outlet as its runs are judged, which is as it's described today, or as it was when it was
-// removed. `volume` is the milliliters between it and the supply.
-pub data Tap { key id: Id, name: Text, outlet: Outlet, volume: Int, removed: Day? = none }
+// removed. `volume` is the milliliters between it and the supply. An older log didn't keep the
+// `upstream` of those that it removed.
+pub data Tap {
+  key id: Id,
+  name: Text,
+  outlet: Outlet,
+  volume: Int,
+  upstream: List<Id> = [],
+  removed: Day? = none,
+}
 
 // The last day, up to `today`, on which it had to be flushed.
 pub fn Tap.last_day(self, today: Day) -> Day { min(today, @removed else today) }
@@ -93,11 +101,18 @@ pub fn is_sound(pipes: Map<Id, Pipe>, path: [Id]) -> Bool {
 
 pub fn Network.new() -> Network { Network {} }
 
+// The milliliters that these pipes hold.
+pub fn Network.volume_of(self, ids: [Id]) -> Int {
+  claim result >= 0
+
+  ids.sum(id => @pipes[id].capacity())
+}
+
 // The milliliters between the supply and the start of this pipe.
 pub fn Network.volume_before(self, pipe: Pipe) -> Int {
   claim result >= 0
 
-  pipe.upstream.sum(id => @pipes[id].capacity())
+  @volume_of(pipe.upstream)
 }
 
 // The milliliters that a run has to draw to bring fresh water to the end of this pipe.
@@ -128,11 +143,18 @@ pub fn Network.tap(self, pipe: Pipe) -> Tap? {
   claim if result is some(tap) {
     (tap.id == pipe.id and tap.name == pipe.details.name and pipe.details.outlet == tap.outlet)
       and tap.volume == @volume_to_clear(pipe)
+      and tap.upstream == pipe.upstream
       and tap.removed is none
   }
 
   outlet = try pipe.details.outlet
-  Tap { id: pipe.id, name: pipe.details.name, outlet, volume: @volume_to_clear(pipe) }
+  Tap {
+    id: pipe.id,
+    name: pipe.details.name,
+    outlet,
+    volume: @volume_to_clear(pipe),
+    upstream: pipe.upstream,
+  }
 }
 
 // Every outlet, in walking order.

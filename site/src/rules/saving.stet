@@ -11,6 +11,7 @@ pub data Saved {
   removed: Map<Id, Tap> = Map(),
   histories: Map<Id, History> = Map(),
   next_run_id: Int = 1,
+  last_turn: Size = 0,
   is_sample: Bool = false,
 }
 
@@ -26,6 +27,7 @@ pub Logbook is StandIn {
       removed: @removed,
       histories: @histories,
       next_run_id: @next_run_id,
+      last_turn: @last_turn,
       is_sample: @is_sample,
     }
   }
@@ -68,11 +70,12 @@ pub fn Saved.mended(take self) -> Logbook {
     removed,
     histories,
     next_run_id,
+    last_turn,
     is_sample,
   } = take self
 
   schedule = Schedule { original: interval, changes: interval_changes }
-  Logbook { building, schedule, network, removed, histories, next_run_id, is_sample }
+  Logbook { building, schedule, network, removed, histories, next_run_id, last_turn, is_sample }
 }
 
 // Earlier versions restored unsound backups, so a browser may have one saved. Its owner keeps all

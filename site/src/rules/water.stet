@@ -1,6 +1,6 @@
-// How old the water is along each pipe. A run pushes fresh water along its own path, as far as the
-// volume that it draws will fill. Each run is judged alone, so the water is never called fresher
-// than it is.
+// How old the water is along each pipe. A run pushes fresh water along its own path, from the end
+// of the pipes that were already cleared, as far as the volume that it draws will fill. Short runs
+// don't add up, so the water is never called fresher than it is.
 import ./history { Run }
 import ./logbook { Logbook }
 import ./measures
@@ -93,19 +93,22 @@ pub fn stretches(book: Logbook, pipe: Pipe, today: Day) -> List<Stretch> {
 // How far a run got along a pipe that lay at `logged` then, and lies at `now` today. It's the
 // lesser of the two shares of the pipe.
 fn reach(run: Run, logged: Span, now: Span, outlet: Outlet) -> Int {
-  spec drawn_now = measures.volume_drawn(outlet.flow, run.seconds)
+  spec got_then = run.cleared() + run.volume()
+  spec got_now = run.cleared_today() + measures.volume_drawn(outlet.flow, run.seconds)
 
   // It clears the pipe just if it does so both ways, and gets into it only if it does both ways.
-  claim (result >= now.to) == (run.volume() >= logged.to and drawn_now >= now.to)
-  claim if result > now.from { run.volume() > logged.from and drawn_now > now.from }
-  claim result <= drawn_now
+  claim (result >= now.to) == (got_then >= logged.to and got_now >= now.to)
+  claim if result > now.from { got_then > logged.from and got_now > now.from }
+  claim result <= got_now
 
-  // If nothing has changed, it gets as far as the volume that it drew.
-  claim if logged == now and run.flow == outlet.flow { result == min(run.volume(), now.to) }
+  // If nothing has changed, it gets as far as its credit and the volume that it drew.
+  claim if logged == now and run.flow == outlet.flow and run.cleared() == run.cleared_today() {
+    result == min(got_then, now.to)
+  }
 
-  filled = run.volume().clamp(logged.from, logged.to) - logged.from
+  filled = (run.cleared() + run.volume()).clamp(logged.from, logged.to) - logged.from
   as_logged = now.from + filled * (now.to - now.from) / (logged.to - logged.from)
-  min(as_logged, measures.volume_drawn(outlet.flow, run.seconds))
+  min(as_logged, run.cleared_today() + measures.volume_drawn(outlet.flow, run.seconds))
 }
 
 // Whether the stretches join up, with no gap or overlap, from `start` to `end`.

@@ -56,12 +56,14 @@ type Brief = Int where 1 <= it <= 170
 
 // This model moves the water itself: each pipe is a queue, with a day for each milliliter.
 test "no water is called fresher than it would be if it really flowed" (
-  runs: List<(Fitting, Brief)>,
+  runs: List<(Fitting, Brief, Bool)>,
 ) {
   var book = small_logbook()
   var queues =
     Map.of(book.network.pipes.values(), pipe => (pipe.id, List.filled(pipe.capacity(), -1)))
-  for day, (tap, seconds) in runs[..min(runs.size, 6)] {
+  var day: Day = 0
+  for (tap, seconds, is_next_day) in runs[..min(runs.size, 6)] {
+    if is_next_day { day += 1 }
     book.log_run(tap, day, seconds, "")
     var moving = List.filled(book.history(tap).runs.last()?.volume() else 0, Int(day))
     for id in book.network.pipes[tap].path() {

@@ -89,7 +89,7 @@ pub view Record() {
     }
     <OutletDates since={@since} today={@today}/>
     <p class="hint">
-      "A flush is one run that draws at least the volume of the pipes from the supply to its outlet. It has to do so both by the pipework and flow that were described when it was logged, and by today's, or those on the day that its outlet was removed. Volumes are estimates. A lapse that reaches into the period is counted in full, by the interval in force on its due date."
+      "A flush is one run that draws at least the volume of the pipes from the supply to its outlet, apart from those already cleared by a flush at another outlet that was logged earlier for the same day. It has to do so both by the pipework, flow and earlier flushes as they stood when it was logged, and by today's, or those on the day that its outlet was removed. Volumes are estimates. A lapse that reaches into the period is counted in full, by the interval in force on its due date."
     </p>
     <div class="signatures">
       <span>"Checked by"</span><span>"Signature"</span><span>"Date"</span>

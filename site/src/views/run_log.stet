@@ -9,6 +9,7 @@ import extra/data_table { DataTable }
 import widgets/menus
 import ../calendar
 import ../inspector
+import ../rules/history { Figures }
 import ../rules/logbook { Logbook }
 import ../rules/network { Id }
 import ../rules/status
@@ -25,6 +26,7 @@ data Entry {
   seconds: Int,
   drawn: Int,
   needed: Int,
+  cleared: Int,
   outcome: Text,
   by: Text,
 }
@@ -39,7 +41,7 @@ fn entries(book: Logbook) -> List<Entry> {
   for tap in book.taps() {
     past = book.history(tap.id)
     for run in past.runs {
-      (drawn, needed) = past.figures(run, tap)
+      Figures { drawn, needed, cleared } = past.figures(run, tap)
       found.push(Entry {
         id: run.id,
         outlet_id: tap.id,
@@ -49,6 +51,7 @@ fn entries(book: Logbook) -> List<Entry> {
         seconds: run.seconds,
         drawn,
         needed,
+        cleared,
         outcome: if drawn >= needed { "Flushed" } else { too_short },
         by: run.by,
       })
@@ -66,6 +69,7 @@ pub view RunLog() {
     data_table.column("seconds", "Ran for", searchable: false),
     data_table.column("drawn", "Drawn", searchable: false),
     data_table.column("needed", "Needed", searchable: false),
+    data_table.column("cleared", "Already cleared", searchable: false),
     data_table.column("outcome", "Result", filter: true),
     data_table.column("by", "Run by"),
     data_table.actions_column("Delete"),
@@ -76,7 +80,7 @@ pub view RunLog() {
   <header class="screen-title">
     <h1>"Runs"</h1>
     <p>
-      "A run counts as a flush if it draws all that stands between the supply and its outlet, both by the pipework and flow when it was logged, and by today's."
+      "A run counts as a flush if it draws all that stands between the supply and its outlet, apart from pipes that a flush at another outlet had already cleared that day. It has to do so both as things stood when it was logged, and as they stand today."
     </p>
   </header>
   <section class="card" aria-label="Runs">
@@ -99,6 +103,7 @@ view Cell(entry: Entry, field: Str) {
     "seconds" => "{words.duration(entry.seconds)}"
     "drawn" => "{words.liters(entry.drawn)}"
     "needed" => "{words.liters(entry.needed)}"
+    "cleared" => "{words.liters(entry.cleared)}"
     "outcome" => <span class="badge" class.warning={entry.outcome == too_short}>
       {entry.outcome}
     </span>
@@ -133,7 +138,16 @@ view NewRun() {
 
 fn download(rows: [Entry]) {
   var out = csv.Writer.for_people(',')
-  out.write_row(["Day", "Outlet", "Seconds", "Drawn (mL)", "Needed (mL)", "Result", "Run by"])
+  out.write_row([
+    "Day",
+    "Outlet",
+    "Seconds",
+    "Drawn (mL)",
+    "Needed (mL)",
+    "Result",
+    "Run by",
+    "Already cleared (mL)",
+  ])
   for row in rows {
     out.write_row([
       "{row.day}",
@@ -143,6 +157,7 @@ fn download(rows: [Entry]) {
       "{row.needed}",
       row.outcome,
       row.by,
+      "{row.cleared}",
     ])
   }
 

@@ -7,17 +7,17 @@ with test_tabs
 const address = "/?screen=runs"
 
 fn lines(tab: BrowserTab) -> List<Text> {
-  tab.texts(css("tbody td")).chunks(8).map(cells => cells[..7].join("|"))
+  tab.texts(css("tbody td")).chunks(9).map(cells => cells[..8].join("|"))
 }
 
 test "runs are listed newest first, with what each drew and needed" {
   var book = flushed([9, 3, 5])
   book.log_run(shower, today - 4, 40, "Sam")
   expect lines(open_with(book, address: address)) == [
-    "Feb 26, 2027|Basin|3 min 20 s|10.0 L|7.9 L|Flushed|Ines",
-    "Feb 25, 2027|Shower|40 s|4.0 L|7.9 L|Too short|Sam",
-    "Feb 24, 2027|Sink|3 min 20 s|20.0 L|6.3 L|Flushed|Ines",
-    "Feb 20, 2027|Shower|3 min 20 s|20.0 L|7.9 L|Flushed|Ines",
+    "Feb 26, 2027|Basin|3 min 20 s|10.0 L|7.9 L|0.00 L|Flushed|Ines",
+    "Feb 25, 2027|Shower|40 s|4.0 L|7.9 L|0.00 L|Too short|Sam",
+    "Feb 24, 2027|Sink|3 min 20 s|20.0 L|6.3 L|0.00 L|Flushed|Ines",
+    "Feb 20, 2027|Shower|3 min 20 s|20.0 L|7.9 L|0.00 L|Flushed|Ines",
   ]
 }
 
@@ -31,7 +31,7 @@ test "a run is logged from here, under the name that was given on the round" {
   tab.click(role(:menuitem, "Sink"))
   tab.type("Minutes", "2")
   tab.click("Log run")
-  expect lines(tab) == ["Mar 1, 2027|Sink|2 min|12.0 L|6.3 L|Flushed|Ola"]
+  expect lines(tab) == ["Mar 1, 2027|Sink|2 min|12.0 L|6.3 L|0.00 L|Flushed|Ola"]
 }
 
 test "deleting a run, even by a double click, takes back just that flush" {
@@ -51,7 +51,7 @@ test "the export has the runs that match, and no cell that a spreadsheet would r
   tab.type(css("input[type=search]"), "shower")
   tab.click("Export CSV")
   expect tab.downloads()[0].text().lines()[1..] == [
-    `"2027-03-01","Shower","40","4000","7855","Too short","'=1+1"`,
-    "2027-02-20,Shower,200,20000,7855,Flushed,Ines",
+    `"2027-03-01","Shower","40","4000","7855","Too short","'=1+1","0"`,
+    "2027-02-20,Shower,200,20000,7855,Flushed,Ines,0",
   ]
 }
