@@ -1,8 +1,10 @@
 // What the page shows when runs share pipes. The building is the one in rules/mill.tests, and all
 // its outlets are due today, which is Monday, March 1, 2027.
 import test_tabs { BrowserTab, css }
-import ./helpers { Way, carried, log_run, open_pipe, open_with, standing, today }
-import ./rules/mill { floor, kitchen, shower, sink, yard }
+import ./helpers {
+  Way, carried, describe, log_run, open_pipe, open_with, remove, select, standing, today,
+}
+import ./rules/mill { floor, kitchen, main_pipe, shower, sink, stub, yard }
 
 with test_tabs
 
@@ -64,4 +66,70 @@ test "a short run's water goes on from the cleared pipes, but two such runs don'
   tab.click("Log run")
   expect tab.is_visible("Logged 1 min 3 s at Shower.")
   expect standings(tab) == [next_week, next_week, due_today, due_today]
+}
+
+fn after_round() -> BrowserTab {
+  tab = open_mill()
+  for i, seconds in [330, 90, 30, 45] { log_run(tab, mill.outlets[i], seconds) }
+  tab
+}
+
+fn delete_kitchen_run(tab: BrowserTab) {
+  tab.click("Runs")
+  tab.click("Delete the run at Kitchen on Mar 1, 2027")
+}
+
+const all_done: List<Text> = [next_week, next_week, next_week, next_week]
+
+test "deleting a flush undoes those that rested on it, and Undo brings them back" {
+  set_time_limit(2m)
+  first = after_round()
+  delete_kitchen_run(first)
+  expect first.is_visible("Deleted a run at Kitchen. 2 other flushes no longer count.")
+  first.click("Undo")
+  expect standings(first) == all_done
+  delete_kitchen_run(first)
+  tab = carried(first, each(Way.all))
+  expect standings(tab) == [due_today, due_today, due_today, next_week]
+  expect exported(tab)[..2]
+    == ["Shower,90,9000,31417,Too short,,0", "Sink,30,3000,29846,Too short,,0"]
+}
+
+test "an edit undoes a chain of flushes, and changing it back restores them" {
+  set_time_limit(3m)
+  tab = carried(after_round(), each(Way.all))
+  describe(tab, main_pipe, "Pipe length (m)", "24")
+  expect tab.is_visible("Saved Main.") and standings(tab) == all_done
+  expect exported(tab)[1] == "Shower,90,9000,6284,Flushed,,25133"
+  describe(tab, main_pipe, "Pipe length (m)", "30")
+  expect tab.is_visible("Saved Main. 3 flushes no longer count.")
+  describe(tab, main_pipe, "Pipe length (m)", "20")
+  expect standings(tab) == all_done
+
+  select(tab, sink)
+  tab.type("Fed from", "Stub")
+  expect tab.is_visible("Moved Sink. 1 flush no longer counts.")
+  expect standings(tab) == [next_week, next_week, due_today, next_week]
+  expect helpers.colors(tab, stub) == ["unknown"]
+  expect exported(tab)[2] == "Sink,30,3000,4713,Too short,,28275"
+}
+
+test "removing an outlet leaves the flushes that rested on it, and they keep the main fresh" {
+  set_time_limit(2m)
+  first = after_round()
+  remove(first, kitchen)
+  tab = carried(first, each(Way.all))
+  expect standings(tab) == ["", next_week, next_week, next_week]
+  expect ages(tab, [main_pipe]) == ["fresh today"]
+}
+
+test "a removed outlet's flush outlasts the one that it rested on" {
+  set_time_limit(2m)
+  first = after_round()
+  remove(first, sink)
+  delete_kitchen_run(first)
+  expect first.is_visible("Deleted a run at Kitchen. 1 other flush no longer counts.")
+  tab = carried(first, each(Way.all))
+  expect standings(tab) == [due_today, due_today, "", next_week]
+  expect exported(tab)[1] == "Sink (removed),30,3000,1571,Flushed,,28275"
 }

@@ -73,7 +73,7 @@ pub fn log_run(outlet: Status, day: Day, seconds: Seconds) {
 }
 
 pub fn delete_run(outlet: Id, run: Int, name: Str) {
-  change("Deleted a run at {name}.", "deleting a run at {name}", it => it.delete_run(outlet, run))
+  change_and_count("Deleted a run at {name}.", "deleting a run at {name}", it => it.delete_run(outlet, run), noun: "other flush")
 }
 
 pub fn mark_inaccessible(outlet: Status, reason: Str) {
@@ -105,7 +105,7 @@ pub fn add_pipe(parent: Id?, details: Details) -> Id? {
 }
 
 pub fn describe_pipe(id: Id, details: Details) {
-  change_pipework(
+  change_and_count(
     "Saved {details.name}.",
     "the changes to {details.name}",
     it => it.describe_pipe(id, details),
@@ -114,7 +114,7 @@ pub fn describe_pipe(id: Id, details: Details) {
 
 pub fn move_pipe(pipe: Pipe, parent: Id?, before: Id?) {
   name = pipe.details.name
-  change_pipework("Moved {name}.", "moving {name}", it => it.move_pipe(pipe.id, parent, before))
+  change_and_count("Moved {name}.", "moving {name}", it => it.move_pipe(pipe.id, parent, before))
 }
 
 pub fn set_building(name: Str, days: Interval) {
@@ -160,14 +160,15 @@ fn change(
   })
 }
 
-fn change_pipework(summary: Str, name: Str, make_change: pure fn(edit Logbook) fails Refusal) {
+// This also says how many flushes the change has undone.
+fn change_and_count(summary: Str, name: Str, make_change: pure fn(edit Logbook) fails Refusal, noun: Str = "flush") {
   change_and_say(name, it => {
     before = copy it
     make_change(edit it)
     match it.flushes_lost_since(before) {
       0 => summary
-      1 => "{summary} 1 flush no longer counts."
-      lost => "{summary} {lost.with_commas()} flushes no longer count."
+      1 => "{summary} 1 {noun} no longer counts."
+      lost => "{summary} {lost.with_commas()} {noun}es no longer count."
     }
   })
 }

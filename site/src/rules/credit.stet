@@ -1,8 +1,18 @@
 // The credit that a run gets for pipes which an earlier flush of its day has cleared.
 part of logbook
 
-// A flush, as it gives credit. `pipes` fed its outlet when it was logged, and still do.
-pub data Flush { outlet: Id, pipes: List<Id> }
+// A flush, as it gives credit. `pipes` fed its outlet when it was logged, and still do. If the
+// outlet has been removed, no run after `last_turn` gets any.
+pub data Flush { outlet: Id, pipes: List<Id>, day: Day, turn: Size, last_turn: Size? }
+
+fn flush_of(past: History, run: Run, tap: Tap) -> Flush {
+  pipes = kept_pipes(past, run, tap)
+  Flush { outlet: tap.id, pipes, day: run.day, turn: run.turn(), last_turn: tap.last_turn }
+}
+
+fn Flush.serves(self, run: Run) -> Bool {
+  @day == run.day and @turn < run.turn() <= (@last_turn else run.turn())
+}
 
 // How many of a path's pipes are among the others, unbroken from the supply.
 pub fn shared(path: [Id], others: [Id]) -> Size {
@@ -36,7 +46,7 @@ pub fn Logbook.flushes_on(self, day: Int) -> List<Flush> {
     past = @history(id)
     for run in past.runs {
       if run.day == day and @network.tap(pipe) is some(tap) and past.is_flush(run, tap) {
-        found.push(Flush { outlet: id, pipes: kept_pipes(past, run, tap) })
+        found.push(flush_of(past, run, tap))
       }
     }
   }
@@ -48,3 +58,45 @@ pub fn Logbook.flushes_on(self, day: Int) -> List<Flush> {
 pub fn Logbook.cleared(self, end: Pipe, day: Int) -> List<Id> {
   end.upstream[..most_shared(end.id, end.upstream, @flushes_on(day))]
 }
+
+// Works out today's credit afresh, after a change that may have undone some flushes or brought them
+// back. A new run, a new pipe and a removal can't have.
+pub fn Logbook.recredit(edit self) {
+  credits = @todays_credits()
+  for id, edit past in @histories {
+    if @network.pipes.has(id) {
+      past.runs = past.runs.map(run => run.recredited(credits[run.id]))
+    }
+  }
+}
+
+// They go by the runs' numbers. Each day's runs are judged in turn, so that a chain of flushes
+// stops at the first one that no longer counts.
+fn Logbook.todays_credits(self) -> Map<Int, Size> {
+  taps = Map.of(@taps(), tap => (tap.id, tap))
+  places = last_places(@histories)
+  numbers = places.keys().sorted_by(number => {
+    run = @run_at(places[number])
+    (run.day, run.turn())
+  })
+
+  var credits = Map<Int, Size>(), flushes = List<Flush>()
+  for number in numbers {
+    run = @run_at(places[number])
+    tap = taps[places[number].0]
+    past = @history(tap.id)
+    var credit = run.cleared_today()
+    if run.credit is not none and tap.removed is none {
+      flushes.retain(flush => flush.serves(run))
+      path = tap.upstream[..shared(tap.upstream, kept_pipes(past, run, tap))]
+      credit = Size(@network.volume_of(path[..most_shared(tap.id, path, flushes)]))
+    }
+
+    credits[number] = credit
+    if past.is_flush(run.recredited(credit), tap) { flushes.push(flush_of(past, run, tap)) }
+  }
+
+  credits
+}
+
+fn Logbook.run_at(self, place: (Id, Int)) -> read Run { @history(place.0).runs[place.1] }

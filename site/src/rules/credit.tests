@@ -47,3 +47,73 @@ test "credit is unbroken from the supply" {
   book.move_pipe(floor, book.add_pipe(main_pipe, fixtures.pipe("Riser", 1.0)), none)
   expect cleared_for(book, sink, 10) == [main_pipe]
 }
+
+// Whether the kitchen, the shower, the sink and the yard have a flush on day 10.
+fn flushed(book: Logbook) -> List<Bool> {
+  book.taps().sorted_by(tap => tap.id).map(tap => book.last_flush(tap, 10) == 10)
+}
+
+fn resize_main(edit book: Logbook, length: measures.Meters) {
+  book.describe_pipe(main_pipe, Details { name: "Main", length, bore: 40 })
+}
+
+test "a run that was too short stays so when the flush before it counts again" {
+  var book = mill.due_on(10)
+  book.log_run(kitchen, 10, 330, "")
+  resize_main(edit book, 30.0)
+  book.log_run(shower, 10, 90, "")
+  resize_main(edit book, 20.0)
+  expect flushed(book) == [true, false, false, false]
+}
+
+test "two flushes don't hold each other up once the one that they began from is deleted" {
+  var book = mill.due_on(10)
+  for (id, seconds) in [(kitchen, 330), (shower, 90), (sink, 90), (shower, 90), (kitchen, 90)] {
+    expect book.log_run(id, 10, seconds, "")
+  }
+
+  book.delete_run(kitchen, 5)
+  expect flushed(book) == [false, false, false, false]
+}
+
+test "a removed outlet's flush gives credit along the path that it had" {
+  var book = mill.due_on(10)
+  for (id, seconds) in [(shower, 315), (sink, 30)] { book.log_run(id, 10, seconds, "") }
+  book.remove_pipe(shower, 10)
+  resize_main(edit book, 21.0)
+  expect flushed(book) == [false, true, true, false]
+  book.move_pipe(floor, book.add_pipe(main_pipe, fixtures.pipe("Riser", 0.1)), none)
+  expect flushed(book) == [false, true, false, false]
+}
+
+test "a removed outlet's flush gives no credit to a later run, even after an edit" {
+  var book = mill.due_on(10)
+  book.log_run(shower, 10, 315, "")
+  book.remove_pipe(shower, 10)
+  expect book.log_run(kitchen, 10, 268, "")
+  resize_main(edit book, 21.0)
+  expect flushed(book) == [false, true, false, false]
+}
+
+test "runs are judged in the order of logging, even if they get numbers that were skipped" {
+  text = json.encode(mill.due_on(10))
+  var book =
+    json.decode<Logbook>(text.replace(`"next_run_id":5`, `"next_run_id":9223372036854775807`))
+  book.log_run(kitchen, 10, 330, "")
+  book.delete_run(yard, 4)
+  book.log_run(shower, 10, 90, "")
+  expect book.history(shower).runs.last()?.id == 4
+  resize_main(edit book, 20.0)
+  expect flushed(book) == [true, true, false, false]
+}
+
+test "an older run that a longer pipe had made too short isn't turned into a flush" {
+  var book = mill.due_on(10)
+  for (id, seconds) in [(kitchen, 600), (shower, 315)] { book.log_run(id, 10, seconds, "") }
+  resize_main(edit book, 21.0)
+  expect flushed(book) == [true, true, false, false]
+  book = json.decode<Logbook>(mill.as_older_log(book))
+  expect flushed(book) == [true, false, false, false]
+  resize_main(edit book, 21.0)
+  expect flushed(book) == [true, false, false, false]
+}

@@ -32,6 +32,13 @@ pub fn Run.cleared(self) -> Size { @credit?.logged else 0 }
 
 pub fn Run.cleared_today(self) -> Size { @credit?.today else 0 }
 
+pub fn Run.turn(self) -> Size { @credit?.turn else 0 }
+
+// The same run, with this as today's credit.
+pub fn Run.recredited(self, today: Size) -> Run {
+  Run { ..self, credit: @credit.map(credit => Credit { ..credit, today }) }
+}
+
 pub fn Run.volume(self) -> Int {
   claim result * 60 <= @flow.units * 100 * @seconds < (result + 1) * 60
 

@@ -44,9 +44,11 @@ pub type Logbook {
   claim every method except [mark_inaccessible, mark_accessible] {
     every id, _ in @network.pipes { has_same_marks(@history(id), (old self).history(id)) }
   }
-  // Nothing else adds, changes or drops a run.
+  // Nothing else adds, changes or drops a run, apart from its credit today.
   claim every method except [log_run, delete_run] {
-    every id, _ in @network.pipes { @history(id).runs == (old self).history(id).runs }
+    every id, _ in @network.pipes {
+      are_as_logged(@history(id).runs, (old self).history(id).runs)
+    }
   }
   // Nor does anything change the route that a run was logged on.
   claim every method {
@@ -87,6 +89,12 @@ fn is_removed(tap: Tap, id: Id, pipework: Network) -> Bool {
 
 spec fn has_same_marks(now: History, before: History) -> Bool {
   now.closure == before.closure and now.past_closures == before.past_closures
+}
+
+// Whether they're the same runs, apart from today's credit.
+spec fn are_as_logged(now: [Run], before: [Run]) -> Bool {
+  now.size == before.size
+    and every i, run in now { run == before[i].recredited(run.cleared_today()) }
 }
 
 // Whether the record has the same late days for an outlet in two logs, up to `today`.
@@ -152,11 +160,13 @@ pub fn Logbook.due(self, tap: Tap, today: Day) -> Int {
   @schedule.due(flushed, today)
 }
 
-// How many runs that were flushes before an edit to the pipework aren't now.
+// How many runs that were flushes before a deletion or an edit to the pipework aren't now.
 pub fn Logbook.flushes_lost_since(self, before: Logbook) -> Int {
   before.network.taps().sum(was => {
     now = @network.tap(@network.pipes[was.id]) else panic("an outlet stays one")
-    @history(was.id).runs.count(run => before.is_flush(run, was) and not @is_flush(run, now))
+    flushes = before.history(was.id).runs.filter(run => before.is_flush(run, was))
+    numbers = Set.of(flushes.map(run => run.id))
+    @history(was.id).runs.count(run => numbers.has(run.id) and not @is_flush(run, now))
   })
 }
 
@@ -267,15 +277,19 @@ fn take_number(histories: Map<Id, History>, edit next: Int) -> Int {
 }
 
 pub fn Logbook.delete_run(edit self, id: Id, run_id: Int) {
-  claim differs_only_at(self, old self, id)
+  claim every other: Id {
+    other == id or are_as_logged(@history(other).runs, (old self).history(other).runs)
+  }
+
   claim succeeds == has_outlet(@network, id)
   claim if fails { identical(self, old self) }
   claim if succeeds {
-    @history(id).runs == (old self).history(id).runs.filter(run => run.id != run_id)
+    are_as_logged(@history(id).runs, (old self).history(id).runs.filter(run => run.id != run_id))
   }
 
   _ = @tap(id)
   if edit @histories.get(id) is some(past) { past.runs.retain(run => run.id != run_id) }
+  @recredit()
 }
 
 // Marking an outlet again changes the reason, and keeps the day on which access was lost.
@@ -344,8 +358,12 @@ pub fn Logbook.add_pipe(edit self, parent: Id?, details: Details) -> Id {
   @network.add(parent, details)
 }
 
-pub fn Logbook.describe_pipe(edit self, id: Id, details: Details) { @network.describe(id, details) }
+pub fn Logbook.describe_pipe(edit self, id: Id, details: Details) {
+  @network.describe(id, details)
+  @recredit()
+}
 
 pub fn Logbook.move_pipe(edit self, id: Id, parent: Id?, before: Id?) {
   @network.move(id, parent, before)
+  @recredit()
 }

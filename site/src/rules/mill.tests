@@ -6,6 +6,7 @@
 //          │                            ├ Sink (5 m)
 //          │                            └ Stub (10 m, capped)
 //          └ Yard (10 m)
+import json
 import ./fixtures { outlet, pipe }
 import ./logbook { Logbook }
 import ./network { Day, Details }
@@ -33,4 +34,15 @@ pub fn due_on(day: Day) -> Logbook {
   _ = book.add_pipe(none, outlet("Yard", 10.0, :hose, 6.0, added: added))
   for id in outlets { book.log_run(id, added, 600, "") }
   book
+}
+
+// The log as the version before credit would have saved it.
+pub fn as_older_log(book: Logbook) -> Text {
+  var text = json.encode(book).replace("\"last_turn\":{book.run_count()},", "")
+  for run in book.taps().flat_map(tap => book.history(tap.id).runs) {
+    text = text.replace(",\"credit\":[{run.turn()},{run.cleared()},{run.cleared_today()}]", "")
+  }
+
+  expect not text.contains("credit") and not text.contains("turn")
+  text
 }

@@ -4,7 +4,7 @@ import json
 import ./fixtures { basin, main_pipe, shower, sink, small_logbook, stub, wing }
 import ./logbook { Logbook }
 import ./missed
-import ./measures { Flow, Meters }
+import ./measures { Flow, Meters, Seconds }
 import ./network { Day, Details, Outlet }
 import ./round
 import ./status
@@ -16,10 +16,12 @@ type Feeder = on_main | on_wing | on_stub
 type Times = Int where 1 <= it <= 3
 type Days = Int where 0 <= it <= 9
 type Length = Int where 50 <= it <= 170
+type Brief = Int where 10 <= it <= 70
 
 type Step =
   | run(Tap, Days, Length)
-  | delete_last_run
+  | round(Tap, Tap, Brief, Tap, Brief)
+  | delete_run(Days)
   | mark(Tap)
   | open(Tap)
   | move(Tap, Feeder)
@@ -41,9 +43,19 @@ type Pipework = Map<Int, ModelPipe>
 
 data ModelTap { id: Int, is_marked: Bool = false }
 
-// A run is judged in two settings, each with its own credit in milliliters.
+// A run is judged in two settings, each with its own credit in milliliters. `removed_after` is how
+// many runs had been logged when its tap was removed.
 data Setting { pipework: Pipework, credit: Int = 0 }
-data ModelRun { number: Int, tap: Int, day: Int, seconds: Int, then: Setting, now: Setting }
+
+data ModelRun {
+  number: Int,
+  tap: Int,
+  day: Int,
+  seconds: Int,
+  then: Setting,
+  now: Setting,
+  removed_after: Int? = none,
+}
 
 // A lapse's date, its last day, whether it's open, and its missed intervals.
 type ModelLapse = (Int, Int, Bool, Int)
@@ -98,7 +110,7 @@ fn Model.credit(self, run: ModelRun) -> Int {
   var most = 0
   for flush in @runs {
     if flush.number >= run.number or flush.day != run.day or flush.tap == run.tap { continue }
-    if not @pipework.has(flush.tap) or not flush.is_flush() { continue }
+    if run.number > (flush.removed_after else run.number) or not flush.is_flush() { continue }
     for id, _ in @pipework {
       if is_shared(run, flush, id) { most = max(most, held(@pipework, id)) }
     }
@@ -158,29 +170,29 @@ fn late_spells(book: Logbook, today: Day) -> List<(Int, Int, Int)> {
   missed.lapses(book, 0, today).map(it => (it.tap.id, it.gap.due, it.gap.end)).sorted()
 }
 
+// Each run's number, its credit then and now, and whether it's a flush.
+fn verdicts(book: Logbook) -> List<(Int, Int, Int, Bool)> {
+  book.taps()
+    .flat_map(
+      tap => book.history(tap.id).runs
+        .map(run => (run.id, Int(run.cleared()), Int(run.cleared_today()), book.is_flush(run, tap)))
+    )
+    .sorted()
+}
+
 fn take_step(edit book: Logbook, edit model: Model, step: Step) {
   today = Day(model.today)
   match step {
-    :run(id, ago, seconds) => if model.taps.any(tap => tap.id == id) {
-      model.logged += 1
-      now = Setting { pipework: model.pipework }
-      var run = ModelRun {
-        number: model.logged,
-        tap: id,
-        day: today - ago,
-        seconds,
-        then: now,
-        now,
+    :run(id, ago, seconds) => log(edit book, edit model, id, today - ago, seconds)
+    :round(first, second, second_time, third, third_time) => {
+      for (id, seconds) in [(first, 200), (second, Int(second_time)), (third, Int(third_time))] {
+        log(edit book, edit model, id, today, seconds)
       }
-
-      run.now.credit = model.credit(run)
-      run.then = run.now
-      expect book.log_run(id, today - ago, seconds, "") == run.is_flush()
-      model.runs.push(run)
     }
-    :delete_last_run => if model.runs.last() is some(run) and model.pipework.has(run.tap) {
+    :delete_run(back) => if model.runs.reversed().get(back) is some(run)
+        and model.pipework.has(run.tap) {
       book.delete_run(run.tap, run.number)
-      _ = model.runs.pop()
+      model.runs.retain(other => other.number != run.number)
     }
     :mark(id) => if model.taps.find_where(tap => tap.id == id) is some(at) {
       book.mark_inaccessible(id, today, "")
@@ -219,9 +231,25 @@ fn take_step(edit book: Logbook, edit model: Model, step: Step) {
     :reload => book = json.decode<Logbook>(json.encode(book))
   }
 
-  for edit run in model.runs {
-    if model.pipework.has(run.tap) { run.now.pipework = model.pipework }
+  for i in 0..model.runs.size {
+    if model.pipework.has(model.runs[i].tap) {
+      model.runs[i].now.pipework = model.pipework
+      model.runs[i].now.credit = model.credit(model.runs[i])
+    } else if model.runs[i].removed_after is none {
+      model.runs[i].removed_after = model.logged
+    }
   }
+}
+
+fn log(edit book: Logbook, edit model: Model, id: Int, day: Day, seconds: Seconds) {
+  if not model.pipework.has(id) { return }
+  model.logged += 1
+  now = Setting { pipework: model.pipework }
+  var run = ModelRun { number: model.logged, tap: id, day, seconds, then: now, now }
+  run.now.credit = model.credit(run)
+  run.then = run.now
+  expect book.log_run(id, day, seconds, "") == run.is_flush()
+  model.runs.push(run)
 }
 
 fn move(edit book: Logbook, edit model: Model, id: Int, feeder: Int) {
@@ -257,12 +285,20 @@ test "the overdue list, the round, the map and the record agree with a plain mod
 
   for step in steps {
     before = late_spells(book, Day(model.today))
+    (earlier, flushes) = (copy book, model.runs.filter(it => it.is_flush()).map(it => it.number))
     take_step(edit book, edit model, step)
     today = Day(model.today)
     if step is :set_interval(_) | :remove_stub | :remove_basin {
       expect late_spells(book, today) == before
     }
 
+    if step is not :remove_stub | :remove_basin {
+      expect book.flushes_lost_since(earlier)
+        == model.runs.count(run => flushes.has(run.number) and not run.is_flush())
+    }
+
+    expect verdicts(book)
+      == model.runs.map(run => (run.number, run.then.credit, run.now.credit, run.is_flush()))
     expect status.all(book, today).map(it => (it.id, it.due)).sorted()
       == model.taps.map(tap => (tap.id, model.due(tap, today)))
     expect status.overdue(book, today).map(it => it.id).sorted()

@@ -51,8 +51,9 @@ pub data Span { from: Int, to: Int } where 0 <= from < to
 pub type Route = Map<Id, Span>
 
 // An outlet as its runs are judged, which is as it's described today, or as it was when it was
-// removed. `volume` is the milliliters between it and the supply. An older log didn't keep the
-// `upstream` of those that it removed.
+// removed. `volume` is the milliliters between it and the supply. `last_turn` is that of the last
+// run that was logged anywhere before it was removed. An older log kept neither that nor
+// `upstream`.
 pub data Tap {
   key id: Id,
   name: Text,
@@ -60,6 +61,7 @@ pub data Tap {
   volume: Int,
   upstream: List<Id> = [],
   removed: Day? = none,
+  last_turn: Size? = none,
 }
 
 // The last day, up to `today`, on which it had to be flushed.
