@@ -1,10 +1,11 @@
 // What the page shows when runs share pipes. The building is the one in rules/mill.tests, and all
 // its outlets are due today, which is Monday, March 1, 2027.
-import test_tabs { BrowserTab, css }
+import test_tabs { BrowserTab, css, open_tab, wait }
 import ./helpers {
   Way, carried, describe, log_run, open_pipe, open_with, remove, select, standing, today,
 }
 import ./rules/mill { floor, kitchen, main_pipe, shower, sink, stub, yard }
+import ./rules/network { Day }
 
 with test_tabs
 
@@ -62,7 +63,13 @@ test "a short run's water goes on from the cleared pipes, but two such runs don'
   expect tab.is_visible("Logged 1 min 2 s at Shower. That's too short to reset its due date.")
   open_pipe(tab, shower)
   tab.type("Minutes", "1")
+  tab.type("Seconds", "2")
+  expect tab.texts(css(".verdict.short")) == [
+    "Too short to reset the due date. 6.2 L of 6.3 L only gets fresh water as far as the last pipe. It needs 1 min 3 s.",
+  ]
   tab.type("Seconds", "3")
+  expect tab.texts(css(".verdict.enough"))
+    == ["Long enough. 6.3 L clears the 6.3 L between the cleared pipes and the outlet."]
   tab.click("Log run")
   expect tab.is_visible("Logged 1 min 3 s at Shower.")
   expect standings(tab) == [next_week, next_week, due_today, due_today]
@@ -132,4 +139,56 @@ test "a removed outlet's flush outlasts the one that it rested on" {
   tab = carried(first, each(Way.all))
   expect standings(tab) == [due_today, due_today, "", next_week]
   expect exported(tab)[1] == "Sink (removed),30,3000,1571,Flushed,,28275"
+}
+
+fn with_kitchen_run(day: Int) -> BrowserTab {
+  var book = mill.due_on(today)
+  book.log_run(kitchen, Day(day), 330, "")
+  open_with(book)
+}
+
+test "an outlet's dialog shows and counts the pipes that are cleared on the day that's entered" {
+  set_time_limit(2m)
+  tab = with_kitchen_run(today - 1)
+  open_pipe(tab, shower)
+  for day in ["2027-03-01", "", "2027-02-27"] {
+    tab.type("Day", day)
+    expect tab.is_visible("Use 6 min 30 s") and tab.count(css(".already, .cleared")) == 0
+  }
+
+  tab.type("Day", "2027-02-22")
+  expect tab.is_visible("Already cleared on Feb 22: Main and Floor.") and tab.is_visible("Use 45 s")
+  tab.type("Day", "2027-02-28")
+  expect tab.is_visible("Already cleared yesterday: Main.") and tab.is_visible("Use 1 min 30 s")
+  expect tab.count(css(".cleared")) == 1 and tab.has_text(css(".cleared"), "Main")
+  expect tab.texts(css(".verdict b")) == ["The rest of its path holds 6.3 L."]
+  tab.type("Seconds", "10")
+  expect [1, 2, 3].map(
+    n => tab.attribute(css(".path li:nth-child({n}) .inflow"), "data-percent") else ""
+  ) == ["100", "31", "0"]
+}
+
+test "the stopwatch counts today's cleared pipes, whatever day was entered" {
+  (day, shown, reached) =
+    each((today, "1 min 20 s to go", "Floor"), (today - 1, "6 min 20 s to go", "Main"))
+  tab = with_kitchen_run(day)
+  open_pipe(tab, shower)
+  tab.type("Day", "2027-02-28")
+  tab.click("Start stopwatch")
+  wait(10.5s)
+  expect tab.texts(css(".remaining")) == [shown]
+  expect tab.has_text(css(".verdict"), "Fresh water has reached {reached},")
+}
+
+test "an older log's runs had no credit, but its flushes give some to a new run" {
+  set_time_limit(2m)
+  var book = mill.due_on(today)
+  for (id, seconds) in [(kitchen, 330), (shower, 90)] { book.log_run(id, today, seconds, "") }
+  first = open_tab("/")
+  first.store(:unsent, "logbook", mill.as_older_log(book))
+  tab = carried(first, each(Way.all))
+  expect standings(tab) == [next_week, due_today, due_today, due_today]
+  log_run(tab, shower, 90)
+  expect exported(tab)[1..]
+    == ["Shower,90,9000,31417,Too short,,0", "Shower,90,9000,6284,Flushed,,25133"]
 }

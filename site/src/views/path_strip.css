@@ -22,6 +22,11 @@
   background: repeating-linear-gradient(90deg, #fff0 0 10px, #fff7 14px, #fff0 18px);
 }
 
+/* A pipe that's already cleared is full, with nothing flowing in. */
+.cleared .inflow { background: var(--fresh); box-shadow: none; }
+.cleared .inflow::before { content: none; }
+.cleared b::before { content: "✓ " / ""; color: var(--primary-text); }
+
 @media (prefers-reduced-motion: no-preference) {
   .flowing .inflow::before { animation: flow .6s linear infinite; }
 }

@@ -1,28 +1,31 @@
 // One path from the supply, laid out in a line, with each pipe as wide as its share of the water.
 import ../calendar
 import ../inspector
-import ../rules/network { Pipe }
+import ../rules/network { Id, Pipe }
 import ../rules/water
 import ../store
 import ../words
 import ./pipe_map { Water }
 
-// `drawn` is the milliliters of a run that's being entered or timed, which is shown flowing in.
-pub view PathStrip(end: Pipe, drawn: Int = 0) {
+// `drawn` is the milliliters of a run that's being entered or timed, which is shown flowing in
+// from the end of the `cleared` pipes.
+pub view PathStrip(end: Pipe, cleared: List<Id> = [], drawn: Int = 0) {
+  live reached = store.book.network.volume_of(cleared) + drawn
+
   <ol class="path" class.flowing={inspector.is_timing} aria-label="Path from the supply">
     for id in end.path() {
       pipe = store.book.network.pipes.get(id) else continue
-      <Step pipe={pipe} drawn={drawn}/>
+      <Step pipe={pipe} is_cleared={cleared.has(id)} reached={@reached}/>
     }
   </ol>
 }
 
-view Step(pipe: Pipe, drawn: Int) {
+view Step(pipe: Pipe, is_cleared: Bool, reached: Int) {
   live stretches = water.stretches(store.book, pipe, calendar.today)
   live start = store.book.network.volume_before(pipe)
-  live percent = (drawn - @start).clamp(0, pipe.capacity()) * 100 / pipe.capacity()
+  live percent = (reached - @start).clamp(0, pipe.capacity()) * 100 / pipe.capacity()
 
-  <li style.flex-grow={pipe.capacity()}>
+  <li class.cleared={is_cleared} style.flex-grow={pipe.capacity()}>
     <span class="tube">
       <Water
         stretches={@stretches}

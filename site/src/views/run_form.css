@@ -3,6 +3,8 @@
 .no-access { margin-inline-end: auto; }
 .fields input { width: 100%; min-width: 0; }
 
+.already { margin: 0; color: var(--primary-text); font-size: .88rem; font-weight: 600; overflow-wrap: anywhere; }
+
 /* It has room for two lines, so that the buttons below stay still as the words change. */
 .verdict {
   min-height: 4rem;

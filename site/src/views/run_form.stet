@@ -4,7 +4,7 @@ import time
 import ../calendar
 import ../inspector
 import ../rules/measures { Seconds }
-import ../rules/network { Pipe }
+import ../rules/network { Day, Id, Pipe }
 import ../rules/status { Status }
 import ../store
 import ../words
@@ -30,6 +30,12 @@ pub view RunForm(pipe: Pipe, outlet: Status, on.blocked) {
   }
 
   live drawn = measures.volume_drawn(outlet.outlet.flow, @total)
+
+  // A timed run is logged on the day that it stops, whatever was entered before.
+  live run_day: Day? = if inspector.is_timing { calendar.today } else { @date?.day_number() }
+  live cleared: List<Id> = if @run_day is some(day) { store.book.cleared(pipe, day) } else { [] }
+  live needed = outlet.volume - store.book.network.volume_of(@cleared)
+  live planned = measures.planned_seconds(@needed, outlet.outlet.flow)
 
   task show_stopped_time {
     restart on inspector.stopped
@@ -68,12 +74,16 @@ pub view RunForm(pipe: Pipe, outlet: Status, on.blocked) {
   }
 
   <form class="run-form" on.submit={submit()} on.input={@problem = none}>
-    <PathStrip end={pipe} drawn={@drawn}/>
-    <Verdict pipe={pipe} outlet={outlet} seconds={@total}/>
+    <PathStrip end={pipe} cleared={@cleared} drawn={@drawn}/>
+    if @run_day is some(day) and not @cleared.is_empty() {
+      names = words.list(@cleared.map(id => store.book.network.pipes[id].details.name))
+      <p class="already">"Already cleared {words.on_day(day, calendar.today)}: {names}."</p>
+    }
+    <Verdict pipe={pipe} outlet={outlet} needed={@needed} seconds={@total}/>
     if inspector.is_timing {
       <Stopwatch
         elapsed={inspector.elapsed}
-        planned={outlet.planned_seconds()}
+        planned={@planned}
         on.stop={stop_timing()}
       />
     } else {
@@ -81,8 +91,8 @@ pub view RunForm(pipe: Pipe, outlet: Status, on.blocked) {
         <button type="button" autofocus on.click={inspector.start_stopwatch(outlet.id)}>
           <Icon name={icons.timer}/>"Start stopwatch"
         </button>
-        <button type="button" on.click={fill_in(outlet.planned_seconds())}>
-          "Use {words.duration(outlet.planned_seconds())}"
+        <button type="button" on.click={fill_in(@planned)}>
+          "Use {words.duration(@planned)}"
         </button>
       </div>
       <div class="fields">
@@ -142,16 +152,18 @@ view Stopwatch(elapsed: Int, planned: Int, on.stop) {
   </div>
 }
 
-view Verdict(pipe: Pipe, outlet: Status, seconds: Int) {
+// `needed` is the milliliters of its path that aren't already cleared.
+view Verdict(pipe: Pipe, outlet: Status, needed: Int, seconds: Int) {
+  cleared = outlet.volume - needed
   drawn = measures.volume_drawn(outlet.outlet.flow, seconds)
-  least = words.duration(measures.least_seconds(outlet.volume, outlet.outlet.flow))
-  held = words.liters(outlet.volume)
+  least = words.duration(measures.least_seconds(needed, outlet.outlet.flow))
+  held = words.liters(needed)
 
-  <p class="verdict" class.enough={drawn >= outlet.volume} class.short={0 < drawn < outlet.volume}>
+  <p class="verdict" class.enough={drawn >= needed} class.short={0 < drawn < needed}>
     if seconds == 0 {
-      <b>"Its path holds {held}."</b>
+      <b>"{if cleared == 0 { "Its path" } else { "The rest of its path" }} holds {held}."</b>
       " At {outlet.outlet.flow} L/min, fresh water arrives after {least}. The planned time is a little longer, to be safe."
-    } else if store.book.network.stops_in(pipe, drawn) is some(last) {
+    } else if store.book.network.stops_in(pipe, cleared + drawn) is some(last) {
       // An outlet's own pipe has the outlet's name, and the water hasn't got there yet.
       reached = if last.id == pipe.id { "the last pipe" } else { last.details.name }
       if inspector.is_timing {
@@ -162,8 +174,9 @@ view Verdict(pipe: Pipe, outlet: Status, seconds: Int) {
         " {words.liters(drawn)} of {held} only gets fresh water as far as {reached}. It needs {least}."
       }
     } else {
+      start = if cleared == 0 { "the supply" } else { "the cleared pipes" }
       <b>"Long enough."</b>
-      " {words.liters(drawn)} clears the {held} between the supply and the outlet."
+      " {words.liters(drawn)} clears the {held} between {start} and the outlet."
     }
   </p>
 }
