@@ -24,18 +24,19 @@ The rules are in site/src/rules/, which has no page in it. These are proved for 
 
 | Rule | Where |
 |-|-|
-| **Running a tap refreshes only its own path.** A stretch of pipe is dated by the newest run that reached it, and by nothing else. The pipe has to be on that run's path today, and to have been on it when the run was logged. A run clears a pipe just if it drew enough by the pipework and flow of both times, and gets into one only if it did by both. A dead leg never looks refreshed, and the water at a tap is dated by its last flush. | water.stet |
-| **Logging a short run never moves a due date, however the pipes and flow are described later.** A full one gives its outlet a whole interval. Neither touches another outlet's history. No change to the log alters the path that a run was logged on. | logbook.stet |
-| A run is a flush just if it drew its outlet's whole volume both when it was logged and today. The figures that Runs is given for it agree with that. | history.stet |
+| **Running a tap refreshes only its own path.** A stretch of pipe is dated by the newest run that reached it, and by nothing else. The pipe has to be on that run's path today, and to have been on it when the run was logged. A run clears a pipe just if it drew enough by the pipework, flow and credit of both times, and gets into one only if it did by both. A dead leg never looks refreshed, and the water at a tap is dated by its last flush. | water.stet |
+| **Logging a short run never moves a due date, however the pipes and flow are described later.** A full one gives its outlet a whole interval. Neither touches another outlet's history. No change to the log alters the path, time, flow or credit that a run was logged with, so **nothing done later makes a flush of a run that was too short when logged.** | logbook.stet |
+| **A tick never logs a run that's too short.** Either its outlet has a flush that day afterward, or the log is unchanged. | logbook.stet |
+| A run is a flush just if it drew all of its path beyond its credit, both when it was logged and today. The figures that Runs is given for it agree with that. | history.stet |
 | **Changing the interval or removing an outlet never changes which days the record shows as late,** at any outlet, up to and including that day. | logbook.stet, removal.stet |
 | An interval applies from the day that it's set, and leaves every earlier day's alone. An outlet is late just when it has stood for longer than some interval that has been in force since its last flush, up to the day before. The intervals that are listed for a period cover each of its days with the right one. | schedule.stet |
 | A removed outlet is kept as it stood, with its runs and marks, unless it has no run, mark or lapse. Nothing changes it afterward. | removal.stet, logbook.stet |
 | No change to the log alters whether it's a sample. | logbook.stet |
 | **An inaccessible outlet is listed as overdue.** The only other outlets on that list are those past their dates, and all of those are on it. | status.stet |
 | **A mark of no access stays until that very outlet is opened again,** and no other change to the log lifts it. | logbook.stet |
-| No change to the log moves the day on which an outlet was added, or turns it into a plain pipe. An outlet's runs change only when one is logged or deleted there. | logbook.stet |
+| No change to the log moves the day on which an outlet was added, or turns it into a plain pipe. Apart from today's credit, an outlet's runs change only when one is logged or deleted there. | logbook.stet |
 | Only outlets, present or removed, have runs or marks. No two runs share a number, and no pipe takes a removed outlet's. A backup passes the check for these just when they hold, each run has a number that has already been given out, and a removed outlet's runs have their paths. | logbook.stet, saving.stet |
-| The round is no later than the first reachable outlet's due date, or is today if that has passed. It has every reachable outlet that's due by then, and each time that it lists is long enough to count. Every inaccessible outlet is listed beside it, and none is a stop. | round.stet |
+| The round is no later than the first reachable outlet's due date, or is today if that has passed. It has every reachable outlet that's due by then. Every inaccessible outlet is listed beside it, and none is a stop. | round.stet |
 | Each line in the list of outlets, the overdue list and the round is an outlet of this log, with its own name, date and mark, and is listed once. | status.stet, round.stet |
 | The record's lapses cover every day of the period on which an outlet was late. Each is one whole spell of late days at a present or removed outlet, so none overlap or are split. A lapse lasts until a flush or the outlet's removal ends it. It counts one missed interval for each that it lasts, or part of one, by the interval in force on its due date. | missed.stet |
 | The record's period is as long as was asked for, but never begins before the log does. | missed.stet |
@@ -46,8 +47,10 @@ The claims in site/src/app.stet cover every handler on the page, and rest on Ste
 
 **Where the proofs stop**
 - Undo, restoring a backup, starting a new building and another tab's save each put a whole log in this one's place. That log's marks and runs then apply, so undoing a mark lifts it.
+- Which pipes a run gets credit for, and the round's times, are only tested.
+- Today's credit is saved with each run, and worked out again after a deletion, an edit or a restore. That it's never out of date is only tested, against a plain model. So is that ticking a round in order keeps the times first listed.
 - The rules are proved for what they're given. That a screen passes them the right outlet, day, time and interval, and draws their answers, is only tested.
-- A log is checked at run time whenever it's read from storage or a file. That the page refuses a backup which fails the check, what it keeps of a saved log that fails it, and which paths an older log's runs are given, are only tested. So are the checks on a backup's names and counters.
+- A log is checked at run time whenever it's read from storage or a file. That the page refuses a backup which fails the check, what it keeps of a saved log that fails it, and which paths an older log's runs are given, are only tested. So are the checks on a backup's names, counters and credits.
 
 All the rest is only tested. That includes the record's totals, notes and dates of adding and removing, how far a run gets along a pipe that has since changed, the count of flushes that an edit loses, the marks that the slider shows for earlier days, the order of the round, the stopwatch, today's date, saving and Undo. One test compares the ages with a model that moves the water a milliliter at a time, to check that none is called fresher than it would be. Another compares the overdue list, the map and the record with a plain model, through any series of changes. site/test/printing.py checks that each screen's print layout is dark on white in dark mode.
 
@@ -88,6 +91,7 @@ All the rest is only tested. That includes the record's totals, notes and dates 
 - A run can't be dated in the future or over ten years back, or be entered as a day or longer.
 - A number that a field doesn't take stops its form, which says what the field takes.
 - A backup is refused if it has runs or a mark under anything but an outlet, or run numbers that clash. If an earlier version has already restored one, the saved log still opens. Those runs and marks are dropped, and clashing numbers are given out again.
+- A backup is also refused if a run's credit reaches into its outlet's own pipe, or its place in the order of logging hasn't been given out.
 - A log whose next run number is the largest possible goes on with numbers that it hasn't used. A backup whose next pipe number is over 2^53 is refused.
 - The form asks for a name that no other pipe or outlet has, whatever its case. A backup with two such names is refused. A log that's already saved with them still opens, and one has to be renamed before its backups can be restored.
 - Loops, tanks and mixing of hot and cold aren't modeled.

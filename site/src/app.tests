@@ -38,8 +38,14 @@ test "the round prints as a dated checklist, with the locked outlet on it" {
   expect tab.is_visible(css(".map")) and not tab.is_visible("Mar 1, 2027")
   tab.set_printing(true)
   expect tab.is_visible("Mar 1, 2027") and not tab.is_visible(css(".map"))
-  expect tab.texts(css(".stop .time"))
-    == ["6 min", "4 min 15 s", "6 min 45 s", "4 min 45 s", "4 min 15 s"]
+  expect tab.texts(css(".stop .time")) == ["6 min", "1 min 30 s", "15 s", "1 min 30 s", "15 s"]
+  expect tab.texts(css(".summary")) == ["5 outlets to run · 9 min 30 s · 57.5 L"]
+  expect tab.texts(css(".wait")) == [
+    "Waits for Floor 2 washroom, or else takes 4 min 15 s.",
+    "Waits for Floor 3 tea point, or else takes 6 min 45 s.",
+    "Waits for Floor 3 tea point, or else takes 4 min 45 s.",
+    "Waits for Boardroom pantry, or else takes 4 min 15 s.",
+  ]
   expect tab.texts(css(".blocked li b")) == ["First aid room"]
 }
 

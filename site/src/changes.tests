@@ -287,7 +287,7 @@ test "outlets can be ticked off after the last run number has been restored or s
   tab = open_tab("/")
   if each(true, false) { restore(tab, text) } else { tab.store(:unsent, "logbook", text) }
   tab.click("Ran Shower for 1 min 30 s")
-  tab.click("Ran Sink for 1 min")
+  tab.click("Ran Sink for 30 s")
   expect standings(tab) == ["Due Mon, Mar 8", "Due Mon, Mar 8"] and saved_log(tab).run_count() == 5
 }
 

@@ -1,8 +1,11 @@
 // What the page shows when runs share pipes. The building is the one in rules/mill.tests, and all
 // its outlets are due today, which is Monday, March 1, 2027.
+import json
 import test_tabs { BrowserTab, css, open_tab, wait }
+import time
 import ./helpers {
-  Way, carried, describe, log_run, open_pipe, open_with, remove, select, standing, today,
+  Way, carried, describe, log_run, mark, open_pipe, open_with, remove, saved_log, select, standing,
+  today,
 }
 import ./rules/mill { floor, kitchen, main_pipe, shower, sink, stub, yard }
 import ./rules/network { Day }
@@ -77,7 +80,10 @@ test "a short run's water goes on from the cleared pipes, but two such runs don'
 
 fn after_round() -> BrowserTab {
   tab = open_mill()
-  for i, seconds in [330, 90, 30, 45] { log_run(tab, mill.outlets[i], seconds) }
+  for run in ["Kitchen for 5 min 30 s", "Shower for 1 min 30 s", "Sink for 30 s", "Yard for 45 s"] {
+    tab.click("Ran {run}")
+  }
+
   tab
 }
 
@@ -191,4 +197,154 @@ test "an older log's runs had no credit, but its flushes give some to a new run"
   log_run(tab, shower, 90)
   expect exported(tab)[1..]
     == ["Shower,90,9000,31417,Too short,,0", "Shower,90,9000,6284,Flushed,,25133"]
+}
+
+// Each stop that's yet to be run, with its time and what it waits for.
+fn stops(tab: BrowserTab) -> List<Text> {
+  tab.click("Round")
+  tab.texts(css(".stop:not(.done)"))
+    .map(line => line.replace(" {due_today}", "").replace(" {next_week}", ""))
+}
+
+const whole_round: List<Text> = [
+  "Kitchen 5 min 30 s",
+  "Shower Waits for Kitchen, or else takes 6 min 30 s. 1 min 30 s",
+  "Sink Waits for Shower, or else takes 6 min. 30 s",
+  "Yard 45 s",
+]
+
+const without_kitchen: List<Text> = [
+  "Shower 6 min 30 s",
+  "Sink Waits for Shower, or else takes 6 min. 30 s",
+  "Yard 45 s",
+]
+
+test "each stop's time counts on the stops above it, and says so" {
+  tab = open_mill()
+  expect stops(tab) == whole_round
+  expect tab.texts(css(".summary")) == ["4 outlets to run · 8 min 15 s · 49.5 L"]
+}
+
+test "ticking a round in order flushes every stop, and the next round has the same times" {
+  set_time_limit(3m)
+  tab = carried(after_round(), each(Way.all))
+  expect standings(tab) == all_done
+  expect tab.is_visible("Next round: Mon, Mar 8") and stops(tab) == whole_round
+  expect ages(tab, [main_pipe, floor, kitchen, shower, sink, yard])
+    == List.filled(6, Text("fresh today"))
+  expect helpers.colors(tab, stub) == ["unknown"]
+  expect exported(tab)[1..] == [
+    "Shower,90,9000,6284,Flushed,,25133",
+    "Sink,30,3000,1571,Flushed,,28275",
+    "Yard,45,4500,3142,Flushed,,0",
+  ]
+}
+
+test "ticking a waiting stop opens its dialog, and the others' times follow what's logged there" {
+  set_time_limit(2m)
+  first = open_mill()
+  first.click("Ran Sink for 30 s")
+  expect saved_log(first).run_count() == 4
+  first.click("Use 6 min")
+  first.click("Log run")
+  tab = carried(first, each(Way.all))
+  expect stops(tab) == ["Kitchen 30 s", "Shower 45 s", "Yard 45 s"]
+  expect tab.texts(css(".summary")) == ["3 outlets to run · 2 min · 12.0 L"]
+  expect tab.attribute("Ran Sink for 6 min", "aria-pressed") == "true"
+}
+
+test "no stop counts on one that's inaccessible" {
+  set_time_limit(2m)
+  first = open_mill()
+  mark(first, kitchen)
+  tab = carried(first, each(Way.all))
+  expect stops(tab) == without_kitchen
+  expect tab.texts(css(".headline")) == ["1 of 4 outlets overdue: Kitchen"]
+}
+
+test "nor on the flush of one that has been removed" {
+  set_time_limit(2m)
+  first = with_kitchen_run(today)
+  remove(first, kitchen)
+  expect stops(carried(first, each(Way.all))) == without_kitchen
+}
+
+test "a short run gives no credit, and a later flush doesn't make up for it" {
+  set_time_limit(3m)
+  first = open_mill()
+  log_run(first, kitchen, 260)
+  log_run(first, shower, 90)
+  expect standings(first)[..2] == [due_today, due_today] and ages(first, [floor]) == ["7 days"]
+  log_run(first, kitchen, 268)
+  tab = carried(first, each(Way.all))
+  expect standings(tab)[..2] == [next_week, due_today]
+  expect stops(tab) == [
+    "Shower 1 min 30 s today was too short. 1 min 30 s",
+    "Sink Waits for Shower, or else takes 1 min. 30 s",
+    "Yard 45 s",
+  ]
+}
+
+test "runs that are entered for yesterday get its credit, and give none to today's round" {
+  set_time_limit(2m)
+  first = with_kitchen_run(today - 1)
+  open_pipe(first, shower)
+  first.type("Day", "2027-02-28")
+  first.click("Use 1 min 30 s")
+  first.click("Log run")
+  tab = carried(first, each(Way.all))
+  expect standings(tab)[..2] == ["Due Sun, Mar 7", "Due Sun, Mar 7"]
+  expect stops(tab) == ["Sink 6 min", "Yard 45 s"]
+}
+
+const refused = "That time is no longer enough for a flush, so nothing was logged."
+
+test "a tick logs nothing if its line still counts on a flush from before midnight" {
+  midnight = time.date(Clock.now()).start_of_day() + 24h
+  wait(midnight - 80s - Clock.now())
+  tab = test_tabs.open_blank_tab()
+  tab.set_time_zone("UTC")
+  tab.visit("/")
+  tab.store(:unsent, "logbook", json.encode(mill.due_on(today)))
+  tab.click("Ran Kitchen for 5 min 30 s")
+  wait(midnight + 1s - Clock.now())
+  tab.click("Ran Shower for 1 min 30 s")
+  expect tab.is_visible(refused) and saved_log(tab).run_count() == 5
+  expect stops(tab)[0] == "Shower 1 day overdue 6 min 30 s"
+}
+
+test "or on one that another tab has just taken back" {
+  tab = with_kitchen_run(today)
+  tab.store(:unsent, "logbook", json.encode(mill.due_on(today)), is_heard: false)
+  tab.click("Ran Shower for 1 min 30 s")
+  expect tab.is_visible(refused) and saved_log(tab).run_count() == 4
+  expect stops(tab) == whole_round
+}
+
+// The backup has today's runs at the kitchen and then the shower.
+fn restore_edited(good: Str, bad: Str) -> BrowserTab {
+  var book = mill.due_on(today)
+  for (id, seconds) in [(kitchen, 330), (shower, 90)] { book.log_run(id, today, seconds, "") }
+  tab = open_tab("/")
+  tab.add_file("edited.json", "application/json", json.encode(book).replace(good, bad).bytes)
+  tab.click("Settings")
+  tab.type(css("input[type=file]"), "edited.json")
+  tab
+}
+
+test "a backup is refused if it has a turn or a credit that can't have been given" {
+  set_time_limit(2m)
+  (good, bad) = each(
+    (`"last_turn":6`, `"last_turn":5`),
+    (`"last_turn":6`, `"last_turn":72057594037927936`),
+    ("[6,25133,", "[6,28276,"),
+    ("[6,25133,", "[6,-1,"),
+  )
+  expect restore_edited(good, bad)
+    .is_visible("That file isn't a Quiet Taps backup, or it's damaged.")
+}
+
+test "a restored run keeps no credit from a flush that was edited away" {
+  tab = restore_edited(`"seconds":330`, `"seconds":33`)
+  expect tab.is_visible("Restored Mill.") and standings(tab)[..2] == [due_today, due_today]
 }

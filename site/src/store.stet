@@ -72,8 +72,19 @@ pub fn log_run(outlet: Status, day: Day, seconds: Seconds) {
   })
 }
 
+pub fn tick(outlet: Status, seconds: Seconds) {
+  (today, by) = (calendar.refresh(), @person.trim())
+  run = "{words.duration(seconds)} at {outlet.name}"
+  change("Logged {run}.", "the run of {run}", it => it.tick(outlet.id, today, seconds, by))
+}
+
 pub fn delete_run(outlet: Id, run: Int, name: Str) {
-  change_and_count("Deleted a run at {name}.", "deleting a run at {name}", it => it.delete_run(outlet, run), noun: "other flush")
+  change_and_count(
+    "Deleted a run at {name}.",
+    "deleting a run at {name}",
+    it => it.delete_run(outlet, run),
+    noun: "other flush",
+  )
 }
 
 pub fn mark_inaccessible(outlet: Status, reason: Str) {
@@ -161,7 +172,12 @@ fn change(
 }
 
 // This also says how many flushes the change has undone.
-fn change_and_count(summary: Str, name: Str, make_change: pure fn(edit Logbook) fails Refusal, noun: Str = "flush") {
+fn change_and_count(
+  summary: Str,
+  name: Str,
+  make_change: pure fn(edit Logbook) fails Refusal,
+  noun: Str = "flush",
+) {
   change_and_say(name, it => {
     before = copy it
     make_change(edit it)

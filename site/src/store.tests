@@ -6,8 +6,15 @@ import ./rules/fixtures { backup, basin, shower, sink, wing }
 
 with test_tabs
 
+// The basin has a pipe of its own from the supply, so it never waits for the shower.
+fn unshared() -> Logbook {
+  var log = flushed([9, 9, 9])
+  log.move_pipe(basin, log.add_pipe(none, fixtures.pipe("Second main", 20.0)), none)
+  log
+}
+
 test "Undo in a tab that couldn't save leaves another tab's run in the log" {
-  first = open_with(flushed([9, 9, 9]))
+  first = open_with(unshared())
   first.set_storage_full(true)
   first.click("Ran Shower for 1 min 45 s")
   first.set_storage_full(false)
@@ -19,7 +26,7 @@ test "Undo in a tab that couldn't save leaves another tab's run in the log" {
 }
 
 test "Undo is saved once there's room again" {
-  tab = open_with(flushed([9, 9, 9]))
+  tab = open_with(unshared())
   tab.set_storage_full(true)
   tab.click("Ran Shower for 1 min 45 s")
   tab.click("Ran Basin for 3 min 15 s")
@@ -50,7 +57,7 @@ fn take_step(tab: BrowserTab, turn: Turn, step: Step) {
 
 test "nothing that one tab does changes the runs that another has saved" {
   set_time_limit(2m)
-  tabs = [open_with(flushed([9, 9, 9])), open_tab("/")]
+  tabs = [open_with(unshared()), open_tab("/")]
 
   // A tick in each tab gives both something to lose. Each possible step follows, and six more.
   (first, next, whose) = (each(Step.tick, Step.tick_unsaved), each(Step.all), Turn(each(0..2)))

@@ -111,6 +111,11 @@ pub fn History.last_flush(self, tap: Tap, today: Day) -> Day? {
   @runs.filter(run => run.day <= today and @is_flush(run, tap)).map(run => run.day).max()
 }
 
+// The flush that was logged last for this day.
+pub fn History.flush_on(self, tap: Tap, day: Int) -> Run? {
+  @runs.last_where(run => run.day == day and @is_flush(run, tap))
+}
+
 pub spec fn has_same_routes(now: History, before: History) -> Bool {
   every run in before.runs {
     every pipe: Id { now.span(run, pipe) == before.span(run, pipe) }

@@ -45,7 +45,7 @@ pub type Logbook {
     every id, _ in @network.pipes { has_same_marks(@history(id), (old self).history(id)) }
   }
   // Nothing else adds, changes or drops a run, apart from its credit today.
-  claim every method except [log_run, delete_run] {
+  claim every method except [log_run, tick, delete_run] {
     every id, _ in @network.pipes {
       are_as_logged(@history(id).runs, (old self).history(id).runs)
     }
@@ -252,6 +252,26 @@ pub fn Logbook.log_run(edit self, id: Id, day: Day, seconds: Seconds, by: Str) -
   run = Run { id: take_number(@histories, edit @next_run_id), day, seconds, flow, by, credit }
   @histories.get_or_insert(id, History {}).add(run, @network.route(@network.pipes[id]))
   cleared + run.volume() >= tap.volume
+}
+
+// Logs a time that the round listed, unless the day or the log has since changed so that it's too
+// short.
+pub fn Logbook.tick(edit self, id: Id, day: Day, seconds: Seconds, by: Str) {
+  claim if fails { identical(self, old self) }
+  claim differs_only_at(self, old self, id)
+  claim if succeeds and @network.tap(@network.pipes[id]) is some(tap) {
+    @history(id).runs.last() is some(run)
+      and @history(id).runs == (old self).history(id).runs + [run]
+      and (run.day == day and run.seconds == seconds and @is_flush(run, tap))
+  }
+
+  tap = @tap(id)
+  cleared = @network.volume_of(@cleared(@network.pipes[id], day))
+  if cleared + measures.volume_drawn(tap.outlet.flow, seconds) < tap.volume {
+    fail Refusal.too_short
+  }
+
+  @log_run(id, day, seconds, by)
 }
 
 // A log that was edited by hand may have counted as far as an Int goes. Its runs then get the

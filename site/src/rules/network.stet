@@ -67,7 +67,7 @@ pub data Tap {
 // The last day, up to `today`, on which it had to be flushed.
 pub fn Tap.last_day(self, today: Day) -> Day { min(today, @removed else today) }
 
-pub type Refusal = no_such_pipe | ends_in_outlet | feeds_itself | changes_kind
+pub type Refusal = no_such_pipe | ends_in_outlet | feeds_itself | changes_kind | too_short
 
 pub Refusal is Shown {
   fn text(self) -> LogLine {
@@ -76,6 +76,7 @@ pub Refusal is Shown {
       :ends_in_outlet => "Nothing can branch off an outlet."
       :feeds_itself => "A pipe can't be fed from one of its own branches."
       :changes_kind => "A pipe can't become an outlet, or an outlet a pipe."
+      :too_short => "That time is no longer enough for a flush, so nothing was logged."
     }
   }
 }

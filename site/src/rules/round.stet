@@ -1,18 +1,11 @@
 // Plans the next flushing round.
 import ./logbook { Logbook }
-import ./measures
 import ./network { Day }
 import ./schedule { Interval }
 import ./status { Status, are_outlets_of }
 
 // `blocked` has the outlets that nobody can get to, which stay listed but aren't part of the walk.
 pub data Round { day: Int, stops: List<Status>, blocked: List<Status> }
-
-pub fn Round.seconds(self) -> Int { @stops.sum(stop => stop.planned_seconds()) }
-
-pub fn Round.volume(self) -> Int {
-  @stops.sum(stop => measures.volume_drawn(stop.outlet.flow, stop.planned_seconds()))
-}
 
 // The stops, and in their places the outlets that have already been flushed on the round's day.
 // A line that's ticked off stays put, so a second click can't land on the next outlet.
@@ -35,9 +28,7 @@ pub fn Round.checklist(self, outlets: [Status]) -> List<Status> {
   )
 }
 
-pub fn Round.has_done(self, outlet: Status) -> Bool {
-  outlet.last_flush is some(day) and day == @day
-}
+fn Round.has_done(self, outlet: Status) -> Bool { outlet.last_flush is some(day) and day == @day }
 
 // A round also takes in the outlets that fall due within this many days, to save a second walk.
 pub fn days_ahead(interval: Interval) -> Int { interval / 3 }
@@ -59,11 +50,8 @@ pub fn plan(book: Logbook, today: Day) -> Round {
     }
   }
 
-  // Nobody is sent to a locked door, and each time that's listed is long enough to count.
-  claim every stop in result.stops {
-    stop.closure is none
-      and measures.volume_drawn(stop.outlet.flow, stop.planned_seconds()) >= stop.volume
-  }
+  // Nobody is sent to a locked door.
+  claim every stop in result.stops { stop.closure is none }
 
   // No water is wasted on an outlet that isn't nearly due.
   claim every stop in result.stops { 3 * (stop.due - result.day) <= book.schedule.on(today) }

@@ -1,4 +1,5 @@
 import ./fixtures { basin, shower, sink, small_logbook, wing }
+import ./timing
 
 fn names(outlets: [Status]) -> List<Text> { outlets.map(outlet => outlet.name) }
 
@@ -14,8 +15,8 @@ test "a first round visits every outlet, branch by branch" {
   _ = book.add_pipe(wing, fixtures.outlet("Fountain", 5.0, :fountain, 2.0))
   round = plan(book, 0)
   expect names(round.stops) == ["Shower", "Basin", "Fountain", "Sink"]
-  expect round.stops.map(stop => stop.planned_seconds()) == [105, 195, 285, 90]
-  expect round.seconds() == 675 and round.volume() == 10_500 + 9750 + 9500 + 9000
+  expect timing.times(book, round).map(time => (time.seconds, time.volume))
+    == [(105, 10_500), (45, 2250), (60, 2000), (45, 4500)]
 }
 
 test "the round is on the first due date, and takes in the next two days" {

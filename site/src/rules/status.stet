@@ -1,7 +1,6 @@
 // Where each outlet stands on a given day.
 import ./history { Closure, Run }
 import ./logbook { Logbook }
-import ./measures
 import ./network { Day, Id, Outlet, Pipe }
 
 // `volume` is the milliliters between the supply and the outlet.
@@ -19,8 +18,6 @@ pub data Status {
 
 // Nobody can vouch for an outlet that they can't reach, so it's overdue whatever its date.
 pub fn Status.is_overdue(self, today: Day) -> Bool { @closure is not none or @due < today }
-
-pub fn Status.planned_seconds(self) -> Int { measures.planned_seconds(@volume, @outlet.flow) }
 
 spec fn describes(status: Status, book: Logbook, pipe: Pipe, today: Day) -> Bool {
   status.id == pipe.id

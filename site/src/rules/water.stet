@@ -107,7 +107,12 @@ fn reach(run: Run, logged: Span, now: Span, outlet: Outlet) -> Int {
   }
 
   filled = (run.cleared() + run.volume()).clamp(logged.from, logged.to) - logged.from
-  as_logged = now.from + filled * (now.to - now.from) / (logged.to - logged.from)
+  as_logged = if filled == logged.to - logged.from {
+    now.to
+  } else {
+    now.from + Int(i128(filled) * (now.to - now.from) / (logged.to - logged.from))
+  }
+
   min(as_logged, run.cleared_today() + measures.volume_drawn(outlet.flow, run.seconds))
 }
 

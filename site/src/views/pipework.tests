@@ -105,7 +105,8 @@ test "an outlet is joined on somewhere else, and its running time follows" {
   expect tab.texts(css(".heading option")) == ["Supply", "Main", "Wing", "Stub"]
   tab.type("Fed from", "Wing")
   tab.click("Round")
-  expect tab.texts(css(".stop .time")) == ["1 min 45 s", "2 min"]
+  expect tab.texts(css(".stop .time")) == ["1 min 45 s", "45 s"]
+  expect tab.texts(css(".wait")) == ["Waits for Shower, or else takes 2 min."]
 }
 
 test "a move says how many flushes it has made too short" {

@@ -40,6 +40,7 @@
   color: color-mix(in srgb, var(--input) 55%, transparent);
   transition: background-color .2s, color .2s, border-color .2s;
 }
+.waiting .tick { border-style: dashed; }
 .tick:hover { border-color: var(--fresh); color: var(--fresh); }
 .tick[aria-pressed="true"] { border-color: var(--fresh); background: var(--fresh); color: white; cursor: default; }
 

@@ -5,6 +5,7 @@ import ../inspector
 import ../rules/measures { Seconds }
 import ../rules/round { Round }
 import ../rules/status { Status }
+import ../rules/timing { Time }
 import ../store
 import ../words
 import ./parts { Standing }
@@ -13,6 +14,7 @@ import ./pipe_map { trace_path }
 pub view RoundList(next: Round, outlets: [Status]) {
   live is_today = next.day == calendar.today
   live checklist = next.checklist(outlets)
+  live times = timing.times(store.book, next)
   live done = @checklist.size - next.stops.size
   live flushed_today = outlets.count(outlet => outlet.last_flush == calendar.today)
 
@@ -40,7 +42,7 @@ pub view RoundList(next: Round, outlets: [Status]) {
       <p class="summary">"There's no outlet that can be run."</p>
     } else {
       <p class="summary">
-        "{next.stops.size.with_noun("outlet", "outlets")} to run · {words.duration(next.seconds())} · {words.liters(next.volume())}"
+        "{next.stops.size.with_noun("outlet", "outlets")} to run · {words.duration(@times.sum(time => time.seconds))} · {words.liters(@times.sum(time => time.volume))}"
       </p>
       if @is_today {
         <progress aria-label="Outlets done" max={@checklist.size} value={@done}></progress>
@@ -48,31 +50,46 @@ pub view RoundList(next: Round, outlets: [Status]) {
           "Flushed by"
           <input placeholder="Your name" value={store.person} on.input={store.set_person(value)}/>
         </label>
-        <p class="hint">"Run each one fully open for its time, and then tick it off."</p>
+        <p class="hint">
+          "Go from the top. Run each one fully open for its time, and then tick it off. The times leave out pipes that an earlier flush has cleared that day."
+        </p>
       }
       <ol class="stops">
         for stop in @checklist {
-          <Stop stop={stop} is_today={@is_today} is_done={next.has_done(stop)}/>
+          time = next.stops.find_where(other => other.id == stop.id).map(at => @times[at])
+          <Stop next={next} stop={stop} time={time} is_today={@is_today}/>
         }
       </ol>
     }
   </section>
 }
 
-view Stop(stop: Status, is_today: Bool, is_done: Bool) {
-  live seconds = stop.planned_seconds()
+// How long an outlet that's ticked off was run for.
+fn seconds_run(outlet: Status, day: Int) -> Int {
+  book = store.book
+  tap = book.network.tap(book.network.pipes[outlet.id]) else panic("it's an outlet")
+  book.history(outlet.id).flush_on(tap, day)?.seconds else panic("it was flushed that day")
+}
+
+// One that's done has no time.
+view Stop(next: Round, stop: Status, time: Time?, is_today: Bool) {
+  live is_done = time is none
+  live seconds = time?.seconds else seconds_run(stop, next.day)
+  live wait: timing.Wait? = time?.wait else none
 
   // The second half of a double click is ignored, as it may have been meant for a dialog that the
   // first half closed.
   fn tick_off() {
-    if is_done { return }
+    if @is_done { return }
+    if @wait is not none { return inspector.open(stop.id) }
     planned = Seconds.of(@seconds) else return
-    store.log_run(stop, calendar.refresh(), planned)
+    store.tick(stop, planned)
   }
 
   <li
     class="stop"
-    class.done={is_done}
+    class.done={@is_done}
+    class.waiting={@wait is not none}
     on.pointerenter={trace_path(stop.id)}
     on.pointerleave={trace_path(none)}
   >
@@ -80,7 +97,8 @@ view Stop(stop: Status, is_today: Bool, is_done: Bool) {
       <button
         class="plain tick"
         aria-label="Ran {stop.name} for {words.duration(@seconds)}"
-        aria-pressed={is_done}
+        aria-pressed={@is_done}
+        aria-describedby={if @wait is not none { "wait-{stop.id}" }}
         disabled={Seconds.of(@seconds) is none}
         on.click={if event.click_count < 2 { tick_off() }}
       >
@@ -89,10 +107,15 @@ view Stop(stop: Status, is_today: Bool, is_done: Bool) {
     }
     <div class="what">
       <b>{stop.name}</b>
-      if is_done {
+      if @is_done {
         <span class="standing">"Flushed today"</span>
       } else {
         <Standing outlet={stop} today={calendar.today}/>
+      }
+      if @wait is some(wait) {
+        <small class="wait" id="wait-{stop.id}">
+          "Waits for {next.stops[wait.stop].name}, or else takes {words.duration(wait.seconds)}."
+        </small>
       }
       if stop.short_run is some(run) {
         <small>
@@ -101,7 +124,7 @@ view Stop(stop: Status, is_today: Bool, is_done: Bool) {
       }
     </div>
     <button class="ghost time" aria-label="Open {stop.name}" on.click={inspector.open(stop.id)}>
-      if not is_done { {words.duration(@seconds)} }
+      if not @is_done { {words.duration(@seconds)} }
       <Icon name={icons.chevron_right}/>
     </button>
   </li>

@@ -6,21 +6,23 @@ with test_tabs
 
 test "the round lists what's due, with running times and their totals" {
   tab = open_with(flushed([9, 5, 4]))
-  expect tab.texts(css(".stop"))
-    == ["Shower 2 days overdue 1 min 45 s", "Basin Due Wed, Mar 3 3 min 15 s"]
-  expect tab.texts(css(".summary")) == ["2 outlets to run · 5 min · 20.3 L"]
+  expect tab.texts(css(".stop")) == [
+    "Shower 2 days overdue 1 min 45 s",
+    "Basin Due Wed, Mar 3 Waits for Shower, or else takes 3 min 15 s. 45 s",
+  ]
+  expect tab.texts(css(".summary")) == ["2 outlets to run · 2 min 30 s · 12.8 L"]
   expect tab.texts(css(".headline")) == ["1 of 3 outlets overdue: Shower"]
 }
 
 test "ticking off a stop refreshes its path, and the last one ends the round" {
   tab = open_with(flushed([9, 5, 4]))
   tab.click("Ran Shower for 1 min 45 s")
-  expect tab.texts(css(".stop")) == ["Shower Flushed today", "Basin Due Wed, Mar 3 3 min 15 s"]
+  expect tab.texts(css(".stop")) == ["Shower Flushed today", "Basin Due Wed, Mar 3 45 s"]
   expect [shower, wing, basin].map(id => colors(tab, id))
     == [["fresh"], ["fresh"], ["nearly_stale"]]
   expect tab.texts(css(".headline")) == ["No outlet is overdue."]
 
-  tab.click("Ran Basin for 3 min 15 s")
+  tab.click("Ran Basin for 45 s")
   tab.reload()
   expect tab.is_visible("2 outlets flushed today.")
   expect tab.is_visible("Next round: Thu, Mar 4")
@@ -54,7 +56,7 @@ test "two tabs share a round, and neither can undo past the other's work" {
   first = open_with(flushed([9, 9, 9]))
   second = open_tab("/")
   first.click("Ran Shower for 1 min 45 s")
-  second.click("Ran Sink for 1 min 30 s")
+  second.click("Ran Sink for 45 s")
   expect first.texts(css(".stop.done b")) == ["Shower", "Sink"]
   expect first.is_disabled("Undo last change") and not first.is_visible(css(".toast"))
   second.click("Undo last change")

@@ -81,19 +81,13 @@ pub view RunForm(pipe: Pipe, outlet: Status, on.blocked) {
     }
     <Verdict pipe={pipe} outlet={outlet} needed={@needed} seconds={@total}/>
     if inspector.is_timing {
-      <Stopwatch
-        elapsed={inspector.elapsed}
-        planned={@planned}
-        on.stop={stop_timing()}
-      />
+      <Stopwatch elapsed={inspector.elapsed} planned={@planned} on.stop={stop_timing()}/>
     } else {
       <div class="row">
         <button type="button" autofocus on.click={inspector.start_stopwatch(outlet.id)}>
           <Icon name={icons.timer}/>"Start stopwatch"
         </button>
-        <button type="button" on.click={fill_in(@planned)}>
-          "Use {words.duration(@planned)}"
-        </button>
+        <button type="button" on.click={fill_in(@planned)}>"Use {words.duration(@planned)}"</button>
       </div>
       <div class="fields">
         <label>

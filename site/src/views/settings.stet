@@ -140,7 +140,11 @@ action restore(file: File) {
     return toasts.show(why, kind: :error)
   }
 
-  backup = saved.mended()
+  var backup = saved.mended()
+  if not backup.has_sound_credit() { return refuse_backup() }
+
+  // Its pipes or runs may have been edited since it was saved.
+  backup.recredit()
   question = "Restore {backup.building}, with {backup.run_count().with_noun("run", "runs")}?"
   if await replace_log(backup, question, "Restored {backup.building}.") { @shown = none }
 }
