@@ -26,6 +26,8 @@ The rules are in site/src/rules/, which has no page in it. These are proved for 
 |-|-|
 | **Running a tap refreshes only its own path.** A stretch of pipe is dated by the newest run that reached it, and by nothing else. The pipe has to be on that run's path today, and to have been on it when the run was logged. A run clears a pipe just if it drew enough by the pipework, flow and credit of both times, and gets into one only if it did by both. A dead leg never looks refreshed, and the water at a tap is dated by its last flush. | water.stet |
 | **Logging a short run never moves a due date, however the pipes and flow are described later.** A full one gives its outlet a whole interval. Neither touches another outlet's history. No change to the log alters the path, time, flow or credit that a run was logged with, so **nothing done later makes a flush of a run that was too short when logged.** | logbook.stet |
+| **When a run is logged, it gets credit only for pipes on its own path, unbroken from the supply, that a flush of the same day at another outlet has gone right through.** | credit.stet, logbook.stet |
+| Each time that the round lists is long enough for what's left of its path: as the log stands, or for a waiting stop, once the pipes that it shares with the stop that it names are cleared. A waiting stop's longer time is enough without that. | timing.stet |
 | **A tick never logs a run that's too short.** Either its outlet has a flush that day afterward, or the log is unchanged. | logbook.stet |
 | A run is a flush just if it drew all of its path beyond its credit, both when it was logged and today. The figures that Runs is given for it agree with that. | history.stet |
 | **Changing the interval or removing an outlet never changes which days the record shows as late,** at any outlet, up to and including that day. | logbook.stet, removal.stet |
@@ -47,8 +49,8 @@ The claims in site/src/app.stet cover every handler on the page, and rest on Ste
 
 **Where the proofs stop**
 - Undo, restoring a backup, starting a new building and another tab's save each put a whole log in this one's place. That log's marks and runs then apply, so undoing a mark lifts it.
-- Which pipes a run gets credit for, and the round's times, are only tested.
-- Today's credit is saved with each run, and worked out again after a deletion, an edit or a restore. That it's never out of date is only tested, against a plain model. So is that ticking a round in order keeps the times first listed.
+- That none of a day's flushes is overlooked, that a stop's time is no longer than the margin and rounding make it, and which stop it waits for, are only tested.
+- Today's credit is saved with each run, and worked out again after a deletion, an edit or a restore. Which pipes it covers, and that it's never out of date, are only tested, against a plain model. So is that ticking a round in order keeps the times first listed.
 - The rules are proved for what they're given. That a screen passes them the right outlet, day, time and interval, and draws their answers, is only tested.
 - A log is checked at run time whenever it's read from storage or a file. That the page refuses a backup which fails the check, what it keeps of a saved log that fails it, and which paths an older log's runs are given, are only tested. So are the checks on a backup's names, counters and credits.
 

@@ -24,8 +24,21 @@ pub fn shared(path: [Id], others: [Id]) -> Size {
 
 // The most that the path to an outlet shares with any one flush at another.
 pub fn most_shared(outlet: Id, path: [Id], flushes: [Flush]) -> Size {
+  claim result <= path.size
+  claim result == 0 or any flush in flushes {
+    flush.outlet != outlet and shared(path, flush.pipes) == result
+  }
+
+  claim every flush in flushes {
+    flush.outlet == outlet or shared(path, flush.pipes) <= result
+  }
+
   var most: Size = 0
-  for flush in flushes {
+  for at, flush in flushes {
+    invariant every done in flushes[..at] {
+      done.outlet == outlet or shared(path, done.pipes) <= most
+    }
+
     if most < path.size and flush.outlet != outlet and flush.pipes.has(path[most]) {
       most = max(most, shared(path, flush.pipes))
     }
@@ -36,11 +49,29 @@ pub fn most_shared(outlet: Id, path: [Id], flushes: [Flush]) -> Size {
 
 // The pipes that fed a run's outlet when it was logged, and still do.
 fn kept_pipes(past: History, run: Run, tap: Tap) -> List<Id> {
+  claim every id: Id {
+    result.has(id) == (tap.upstream.has(id) and past.span(run, id) is not none)
+  }
+
   tap.upstream.filter(id => past.span(run, id) is not none)
+}
+
+// Whether an outlet that's still there had a flush on this day, which went through these pipes.
+spec fn was_cleared(book: Logbook, outlet: Id, day: Int, pipes: [Id]) -> Bool {
+  past = book.history(outlet)
+  book.network.pipes.get(outlet) is some(pipe)
+    and book.network.tap(pipe) is some(tap)
+    and any run in past.runs {
+      run.day == day
+        and past.is_flush(run, tap)
+        and every id in pipes { pipe.upstream.has(id) and past.span(run, id) is not none }
+    }
 }
 
 // The flushes that would give credit to a new run on this day. A removed outlet's wouldn't.
 pub fn Logbook.flushes_on(self, day: Int) -> List<Flush> {
+  claim every flush in result { was_cleared(self, flush.outlet, day, flush.pipes) }
+
   var found = List<Flush>()
   for id, pipe in @network.pipes {
     past = @history(id)
@@ -56,6 +87,10 @@ pub fn Logbook.flushes_on(self, day: Int) -> List<Flush> {
 
 // The pipes that a new run at this outlet would get credit for on this day, from the supply on.
 pub fn Logbook.cleared(self, end: Pipe, day: Int) -> List<Id> {
+  claim result.size <= end.upstream.size and result == end.upstream[..result.size]
+  claim result.is_empty()
+    or any other: Id { other != end.id and was_cleared(self, other, day, result) }
+
   end.upstream[..most_shared(end.id, end.upstream, @flushes_on(day))]
 }
 

@@ -14,20 +14,56 @@ pub data Time { seconds: Int, volume: Int, wait: Wait? }
 
 // One for each stop, in order.
 pub fn times(book: Logbook, round: Round) -> List<Time> {
+  claim result.size == round.stops.size
+
+  // A stop that doesn't wait is long enough as the log stands. One that does is long enough once
+  // the stop that it names has been flushed, and its longer time is without that.
+  claim if book.flushes_on(round.day) returns logged {
+    every at, stop in round.stops {
+      is_timed(result[at], book.network, stop, logged, round.stops[..at])
+    }
+  }
+
   flushes = book.flushes_on(round.day)
-  paths = round.stops.map(stop => book.network.pipes[stop.id].upstream)
-  List.filled_by(paths.size, at => {
-    stop = round.stops[at]
-    time_of(book.network, stop, paths[at], most_shared(stop.id, paths[at], flushes), paths[..at])
-  })
+  List.filled_by(
+    round.stops.size,
+    at => time_of(book.network, round.stops[at], flushes, round.stops[..at]),
+  )
 }
 
-// The first `cleared` pipes of its path are clear already. `above` has the earlier stops' paths.
-fn time_of(pipework: Network, stop: Status, path: [Id], cleared: Size, above: [List<Id>]) -> Time {
-  alone = seconds_after(pipework, stop, path[..cleared])
+spec fn is_timed(
+  time: Time,
+  pipework: Network,
+  stop: Status,
+  flushes: [Flush],
+  above: [Status],
+) -> Bool {
+  pipe = pipework.pipes.get(stop.id) else return false
+  path = pipe.upstream
+  cleared = path[..most_shared(stop.id, path, flushes)]
+  wait = time.wait else return is_enough(time.seconds, pipework, stop, cleared)
+  time.seconds < wait.seconds
+    and is_enough(wait.seconds, pipework, stop, cleared)
+    and 0 <= wait.stop < above.size
+    and pipework.pipes.get(above[wait.stop].id) is some(other)
+    and is_enough(time.seconds, pipework, stop, path[..shared(path, other.upstream)])
+}
+
+spec fn is_enough(seconds: Int, pipework: Network, stop: Status, cleared: [Id]) -> Bool {
+  (every id in cleared { pipework.pipes.has(id) })
+    and stop.outlet.flow.units * 100 * seconds
+      >= (stop.volume - cleared.sum(id => pipework.pipes[id].capacity())) * 60
+}
+
+fn time_of(pipework: Network, stop: Status, flushes: [Flush], above: [Status]) -> Time {
+  claim is_timed(result, pipework, stop, flushes, above)
+
+  path = pipework.pipes[stop.id].upstream
+  alone = seconds_after(pipework, stop, path[..most_shared(stop.id, path, flushes)])
   var seconds = alone, wait: Wait? = none
-  if closest(path, above) is some(at) {
-    sooner = seconds_after(pipework, stop, path[..shared(path, above[at])])
+  if closest(pipework, path, above) is some(at) {
+    other = pipework.pipes[above[at].id]
+    sooner = seconds_after(pipework, stop, path[..shared(path, other.upstream)])
     if sooner < alone {
       seconds = sooner
       wait = Wait { stop: at, seconds: alone }
@@ -38,11 +74,13 @@ fn time_of(pipework: Network, stop: Status, path: [Id], cleared: Size, above: [L
 }
 
 fn seconds_after(pipework: Network, stop: Status, cleared: [Id]) -> Int {
+  claim is_enough(result, pipework, stop, cleared)
+
   measures.planned_seconds(stop.volume - pipework.volume_of(cleared), stop.outlet.flow)
 }
 
-// The place of the first of the others that share most with this path.
-fn closest(path: [Id], others: [List<Id>]) -> Int? {
-  counts = others.map(other => shared(path, other))
+// The place of the first of the stops that share most with this path.
+fn closest(pipework: Network, path: [Id], stops: [Status]) -> Int? {
+  counts = stops.map(stop => shared(path, pipework.pipes[stop.id].upstream))
   counts.find(try counts.max())
 }
