@@ -300,14 +300,14 @@ test "runs that are entered for yesterday get its credit, and give none to today
 const refused = "That time is no longer enough for a flush, so nothing was logged."
 
 test "a tick logs nothing if its line still counts on a flush from before midnight" {
-  midnight = time.date(Clock.now()).start_of_day() + 24h
-  wait(midnight - 80s - Clock.now())
-  tab = test_tabs.open_blank_tab()
-  tab.set_time_zone("UTC")
-  tab.visit("/")
-  tab.store(:unsent, "logbook", json.encode(mill.due_on(today)))
+  set_time_limit(2m)
+  tab = open_mill()
   tab.click("Ran Kitchen for 5 min 30 s")
-  wait(midnight + 1s - Clock.now())
+
+  // The page looks at the clock every 30 s from when it loads, and this keeps that off midnight.
+  wait(10s)
+  tab.reload()
+  wait(time.date(Clock.now()).start_of_day() + 24h + 1s - Clock.now())
   tab.click("Ran Shower for 1 min 30 s")
   expect tab.is_visible(refused) and saved_log(tab).run_count() == 5
   expect stops(tab)[0] == "Shower 1 day overdue 6 min 30 s"
