@@ -4,7 +4,7 @@ A flushing log for buildings where taps and showers go unused. It estimates how 
 
 - **Pipework.** Describe the pipes roughly, from the supply out to each outlet.
 - **Round.** Run each outlet for its time and tick it off, or open it to use the stopwatch, enter another time or day, or mark it as inaccessible. The map colors each stretch of pipe by age, and its slider looks back and ahead.
-- **Runs.** Search the log, delete a mistake, or export it as CSV.
+- **Runs.** Search the log, correct or delete a mistake, or export it as CSV.
 - **Record.** Print the missed intervals, with room to sign.
 
 The log is kept in this browser alone, which has room for some tens of thousands of runs. Settings has backup and restore. **Two tabs that save at once may lose a change,** since a browser has no lock on its storage, so work in one tab at a time. The page's figures are estimates from your description, and say nothing about the water's quality.
@@ -17,7 +17,7 @@ The log is kept in this browser alone, which has room for some tens of thousands
 It's written in Stet, whose pages are experimental. It has only been tried in Chromium.
 
 ## Open questions
-- **Should a run from an older log get today's credit?** It gets none, even after a later edit. Otherwise one that a longer pipe had already made too short would turn into a flush, and no older run is meant to change its result.
+- **Should a correction be able to make a flush of a run that was too short when logged?** It's refused, since nothing done later may do that, and the request for corrections didn't lift that rule. So a time that was mistyped as too short still has to be deleted and logged again. No later flush is lost by that, as a short run gave no credit.
 
 ## The rules, and what's proved
 The rules are in site/src/rules/, which has no page in it. These are proved for every building and log, for calls that don't overflow a number.
@@ -61,12 +61,20 @@ All the rest is only tested. That includes the record's totals, notes and dates 
 
 - A flush clears its path for the rest of its day. A run at another outlet, dated that day and logged afterward, gets credit for the pipes that they share, unbroken from the supply. Of several flushes, it takes the one that shares most. Runs entered for a past day go by the same rule.
 - The run's fresh water goes on from there, on the map too. It's a flush if it draws all the rest of its path, and then gives credit in turn. A run that's too short gives none, so short runs don't add up.
-- A run has to be long enough both when it was logged and today, each with its own credit. Today's comes from earlier flushes that still count, for pipes that were on both paths when logged, and still are. So a deletion or an edit can undo a chain of flushes, and each says how many.
+- A run has to be long enough both when it was logged and today, each with its own credit. Today's comes from earlier flushes that still count, for pipes that were on both paths when logged, and still are. So a deletion, a correction or an edit can undo a chain of flushes, and each says how many.
 - A removed outlet's runs stay as they stood, and date no pipes. Its flushes go on giving credit along the path that it had, but only to runs logged before it was removed.
-- Runs in an older log or backup get no credit. Their flushes give it to new runs.
+- A run from an older log or backup never gets credit, even after an edit or a correction. If it's a flush, it gives credit to new runs.
 - Each stop's time counts on the flushes already logged for the round's day, and on the stops above it being run. A stop that would take longer without those stops is waiting. It names the first of those that share most with it, and gives the longer time too. Ticking it logs nothing, and opens its dialog.
 - A tick never logs a run that's too short. If its line is out of date, as it may be just after midnight, the page says that nothing was logged.
 - An outlet's dialog shows and counts the pipes that are already cleared on the day that's entered, or today while the stopwatch runs. It never counts on stops that are yet to be run.
+
+## Corrections
+- **A correction changes the time and name of the chosen run alone, and never adds, drops or reorders runs.** The run keeps its outlet and day, and the pipework, flow and credit that it was logged with. Today's credit follows, for the runs after it.
+- **Correcting only a name changes no result, due date or age.** Nor does it change the name that goes on new runs.
+- A run that was too short when logged can be given any name, and any time that would have been too short as well. A longer one is refused. A run that was long enough can be shortened and lengthened again, so the log keeps its first time, though no screen shows that.
+- The form takes the same times and names as logging does. A removed outlet's runs can't be corrected.
+- The page says how many flushes no longer count, including the corrected one.
+- A correction is refused if its run has been changed or deleted since the form was opened, or if its outlet or the building has been renamed or replaced. Other changes to the log don't stop it.
 
 ## What else it does
 - One interval covers the whole building, and is 7 days at first. Time is counted in whole local days, and a flush on the due date is in time.
