@@ -23,6 +23,7 @@
 .what { flex: 1; display: grid; min-width: 0; line-height: 1.35; overflow-wrap: anywhere; }
 .what b { font-weight: 600; }
 .what small { font-size: .75rem; }
+.longer { white-space: nowrap; }
 .done b { color: var(--muted-foreground); font-weight: 400; }
 
 .time { gap: .2rem; margin-inline-end: -.5rem; padding-inline: .5rem .25rem; font-weight: 600; font-variant-numeric: tabular-nums; white-space: nowrap; }

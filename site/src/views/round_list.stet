@@ -114,7 +114,8 @@ view Stop(next: Round, stop: Status, time: Time?, is_today: Bool) {
       }
       if @wait is some(wait) {
         <small class="wait" id="wait-{stop.id}">
-          "Waits for {next.stops[wait.stop].name}, or else takes {words.duration(wait.seconds)}."
+          "Waits for {next.stops[wait.stop].name}, or else takes "
+          <span class="longer">"{words.duration(wait.seconds)}."</span>
         </small>
       }
       if stop.short_run is some(run) {

@@ -62,3 +62,13 @@ test "two tabs share a round, and neither can undo past the other's work" {
   second.click("Undo last change")
   expect first.texts(css(".stop.done b")) == ["Shower"]
 }
+
+test "a waiting stop's longer time stays on one line, however wide the window is" {
+  set_time_limit(2m)
+  tab = open_tab("/")
+  for width in 320..480 by 10 {
+    tab.resize(width, 740)
+    expect tab.bounding_boxes(css(".longer")).map(box => box.height < 20.0)
+      == [true, true, true, true]
+  }
+}
