@@ -15,7 +15,7 @@
 .totals dd { margin: 0; font-size: 1.6rem; font-weight: 700; line-height: 1.2; }
 
 .no-access { margin: 0; }
-.outlet-dates { columns: 20rem; column-gap: 2.5rem; margin: 0; }
+.outlet-dates { margin: 0; }
 .outlet-dates li { break-inside: avoid; }
 .record .standing { font-size: inherit; }
 .signatures { display: none; }

@@ -183,6 +183,14 @@ test "the sample's record has one line for its 11 outlets" {
   expect tab.texts(css(".totals dd"))[0] == "9"
 }
 
+test "that line has the page's whole width, on screen and on paper" {
+  set_time_limit(2m)
+  tab = open_tab(address)
+  tab.set_printing(each(false, true))
+  expect tab.bounding_box(css(".outlet-dates li")).width
+    > 0.9 * tab.bounding_box(css(".totals")).width
+}
+
 test "a clean record says so" {
   tab = open_with(flushed([7, 1, 1]), address: address)
   expect tab.is_visible("No interval was missed in this period.")
