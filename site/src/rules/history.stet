@@ -17,7 +17,8 @@ pub Credit is StandIn {
 
 // A run keeps the flow and the route that its outlet had then, so a later change can't make it look
 // longer. `route` is a position in its history's `routes`, so that runs can share one. A run from
-// an older log has no credit.
+// an older log has no credit. `first_seconds` is the time that it was logged with, if a correction
+// has changed that.
 pub data Run {
   key id: Int,
   day: Day,
@@ -26,6 +27,7 @@ pub data Run {
   by: Text = "",
   route: Int = 0,
   credit: Credit? = none,
+  first_seconds: Seconds? = none,
 }
 
 pub fn Run.cleared(self) -> Size { @credit?.logged else 0 }
@@ -37,6 +39,14 @@ pub fn Run.turn(self) -> Size { @credit?.turn else 0 }
 // The same run, with this as today's credit.
 pub fn Run.recredited(self, today: Size) -> Run {
   Run { ..self, credit: @credit.map(credit => Credit { ..credit, today }) }
+}
+
+pub fn Run.logged_seconds(self) -> Seconds { @first_seconds else @seconds }
+
+// The same run, with this time and name.
+pub fn Run.corrected(self, seconds: Seconds, by: Str) -> Run {
+  first = @logged_seconds()
+  Run { ..self, seconds, by, first_seconds: if seconds == first { none } else { first } }
 }
 
 pub fn Run.volume(self) -> Int {
@@ -78,6 +88,23 @@ pub fn History.is_flush(self, run: Run, tap: Tap) -> Bool {
   @span(run, tap.id) is some(logged)
     and run.volume() + run.cleared() >= logged.to
     and measures.volume_drawn(tap.outlet.flow, run.seconds) + run.cleared_today() >= tap.volume
+}
+
+// Whether this time would get a run to its outlet, by the pipework, flow and credit that it was
+// logged with.
+fn History.is_enough(self, run: Run, outlet: Id, seconds: Seconds) -> Bool {
+  @span(run, outlet) is some(logged)
+    and measures.volume_drawn(run.flow, seconds) + run.cleared() >= logged.to
+}
+
+// Whether a run was too short when it was logged, and still is.
+pub fn History.was_short(self, run: Run, outlet: Id) -> Bool {
+  not @is_enough(run, outlet, run.logged_seconds()) and not @is_enough(run, outlet, run.seconds)
+}
+
+// Whether a run can be corrected to this time. Nothing makes a flush of one that was too short.
+pub fn History.allows(self, run: Run, outlet: Id, seconds: Seconds) -> Bool {
+  not (@was_short(run, outlet) and @is_enough(run, outlet, seconds))
 }
 
 // In milliliters. `needed` is what was left of a run's path after the part that was already

@@ -8,6 +8,7 @@ import ./network {
 }
 import ./schedule { Changes, Interval, Schedule }
 
+part correction
 part credit
 part removal
 part saving
@@ -45,7 +46,7 @@ pub type Logbook {
     every id, _ in @network.pipes { has_same_marks(@history(id), (old self).history(id)) }
   }
   // Nothing else adds, changes or drops a run, apart from its credit today.
-  claim every method except [log_run, tick, delete_run] {
+  claim every method except [log_run, tick, correct_run, delete_run] {
     every id, _ in @network.pipes {
       are_as_logged(@history(id).runs, (old self).history(id).runs)
     }
@@ -160,7 +161,7 @@ pub fn Logbook.due(self, tap: Tap, today: Day) -> Int {
   @schedule.due(flushed, today)
 }
 
-// How many runs that were flushes before a deletion or an edit to the pipework aren't now.
+// How many runs that were flushes before a correction, a deletion or an edit aren't now.
 pub fn Logbook.flushes_lost_since(self, before: Logbook) -> Int {
   before.network.taps().sum(was => {
     now = @network.tap(@network.pipes[was.id]) else panic("an outlet stays one")

@@ -22,6 +22,9 @@ type Step =
   | run(Tap, Days, Length)
   | round(Tap, Tap, Brief, Tap, Brief)
   | delete_run(Days)
+  | retime(Days, Length)
+  | shorten(Days, Brief)
+  | rename(Days)
   | mark(Tap)
   | open(Tap)
   | move(Tap, Feeder)
@@ -54,6 +57,8 @@ data ModelRun {
   seconds: Int,
   then: Setting,
   now: Setting,
+  was_short: Bool = false,
+  by: Text = "",
   removed_after: Int? = none,
 }
 
@@ -194,6 +199,9 @@ fn take_step(edit book: Logbook, edit model: Model, step: Step) {
       book.delete_run(run.tap, run.number)
       model.runs.retain(other => other.number != run.number)
     }
+    :retime(back, seconds) => correct(edit book, edit model, back, seconds, "")
+    :shorten(back, seconds) => correct(edit book, edit model, back, seconds, "Ola")
+    :rename(back) => correct(edit book, edit model, back, none, "Sam")
     :mark(id) => if model.taps.find_where(tap => tap.id == id) is some(at) {
       book.mark_inaccessible(id, today, "")
       model.taps[at].is_marked = true
@@ -248,8 +256,34 @@ fn log(edit book: Logbook, edit model: Model, id: Int, day: Day, seconds: Second
   var run = ModelRun { number: model.logged, tap: id, day, seconds, then: now, now }
   run.now.credit = model.credit(run)
   run.then = run.now
+  run.was_short = not run.is_flush()
   expect book.log_run(id, day, seconds, "") == run.is_flush()
   model.runs.push(run)
+}
+
+// Corrects the run that was logged `back` before the last. With no `time`, it keeps its own.
+fn correct(edit book: Logbook, edit model: Model, back: Int, time: Seconds?, by: Str) {
+  at = model.runs.size - 1 - back
+  was = model.runs.get(at) else return
+  seconds = time else Seconds(was.seconds)
+  run = ModelRun { ..was, seconds, by }
+  seen = book.history(run.tap).runs.first_where(it => it.id == run.number) else panic("it's kept")
+  if not model.pipework.has(run.tap) {
+    expect book.correct_run(run.tap, seen, seconds, by) fails :no_such_pipe
+  } else if run.was_short and gets_to(run.then, run, run.tap, :far) {
+    expect book.correct_run(run.tap, seen, seconds, by) fails :was_too_short
+  } else {
+    book.correct_run(run.tap, seen, seconds, by)
+    model.runs[at] = run
+  }
+}
+
+// Each run's outlet, day, time and name, in the order of logging.
+fn entries(book: Logbook) -> List<(Int, Int, Int, Text)> {
+  book.taps()
+    .flat_map(tap => book.history(tap.id).runs.map(run => (tap.id, run)))
+    .sorted_by(((_, run)) => run.turn())
+    .map(((id, run)) => (id, Int(run.day), Int(run.seconds), run.by))
 }
 
 fn move(edit book: Logbook, edit model: Model, id: Int, feeder: Int) {
@@ -288,7 +322,7 @@ test "the overdue list, the round, the map and the record agree with a plain mod
     (earlier, flushes) = (copy book, model.runs.filter(it => it.is_flush()).map(it => it.number))
     take_step(edit book, edit model, step)
     today = Day(model.today)
-    if step is :set_interval(_) | :remove_stub | :remove_basin {
+    if step is :set_interval(_) | :rename(_) | :remove_stub | :remove_basin {
       expect late_spells(book, today) == before
     }
 
@@ -297,6 +331,7 @@ test "the overdue list, the round, the map and the record agree with a plain mod
         == model.runs.count(run => flushes.has(run.number) and not run.is_flush())
     }
 
+    expect entries(book) == model.runs.map(run => (run.tap, run.day, run.seconds, run.by))
     expect verdicts(book)
       == model.runs.map(run => (run.number, run.then.credit, run.now.credit, run.is_flush()))
     expect status.all(book, today).map(it => (it.id, it.due)).sorted()

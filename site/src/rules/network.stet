@@ -67,7 +67,15 @@ pub data Tap {
 // The last day, up to `today`, on which it had to be flushed.
 pub fn Tap.last_day(self, today: Day) -> Day { min(today, @removed else today) }
 
-pub type Refusal = no_such_pipe | ends_in_outlet | feeds_itself | changes_kind | too_short
+pub type Refusal =
+  | no_such_pipe
+  | ends_in_outlet
+  | feeds_itself
+  | changes_kind
+  | too_short
+  | run_is_gone
+  | run_has_changed
+  | was_too_short
 
 pub Refusal is Shown {
   fn text(self) -> LogLine {
@@ -77,6 +85,10 @@ pub Refusal is Shown {
       :feeds_itself => "A pipe can't be fed from one of its own branches."
       :changes_kind => "A pipe can't become an outlet, or an outlet a pipe."
       :too_short => "That time is no longer enough for a flush, so nothing was logged."
+      :run_is_gone => "That run is no longer in the log, so nothing was corrected."
+      :run_has_changed =>
+        "That run has just been changed, so nothing was corrected. Check it and try again."
+      :was_too_short => "This run was too short when logged, so a correction can't make it a flush. If it really ran that long, delete it and log it again."
     }
   }
 }
