@@ -1,7 +1,7 @@
 .run-form { display: grid; grid-template-columns: minmax(0, 1fr); gap: .9rem; }
 .fields { display: grid; grid-template-columns: 1fr 1fr 2fr 1.6fr; gap: .6rem; align-items: start; }
 .no-access { margin-inline-end: auto; }
-.fields input { width: 100%; min-width: 0; }
+.fields :global(input) { width: 100%; min-width: 0; }
 
 .already { margin: 0; color: var(--primary-text); font-size: .88rem; font-weight: 600; overflow-wrap: anywhere; }
 

@@ -8,14 +8,11 @@ import ../rules/network { Day, Id, Pipe }
 import ../rules/status { Status }
 import ../store
 import ../words
-import ./parts { explain }
 import ./path_strip { PathStrip }
+import ./time_fields { Minutes, SecondsPart, TimeFields }
 
 // A year that's mistyped would otherwise put decades of missed intervals on the record.
 const most_days_back = 3650
-
-type Minutes = Int where 0 <= it < 24 * 60, "Give a whole number of minutes, under 24 hours."
-type SecondsPart = Int where 0 <= it < 60, "Give a whole number from 0 to 59."
 
 pub view RunForm(pipe: Pipe, outlet: Status, on.blocked) {
   var minutes: Minutes? = none
@@ -90,24 +87,7 @@ pub view RunForm(pipe: Pipe, outlet: Status, on.blocked) {
         <button type="button" on.click={fill_in(@planned)}>"Use {words.duration(@planned)}"</button>
       </div>
       <div class="fields">
-        <label>
-          "Minutes"
-          <input
-            inputmode="numeric"
-            placeholder="0"
-            value={edit @minutes}
-            on.invalid={@problem = explain(event, "Minutes takes a whole number from 0 to 1439.")}
-          />
-        </label>
-        <label>
-          "Seconds"
-          <input
-            inputmode="numeric"
-            placeholder="0"
-            value={edit @seconds}
-            on.invalid={@problem = explain(event, "Seconds takes a whole number from 0 to 59.")}
-          />
-        </label>
+        <TimeFields minutes={edit @minutes} seconds={edit @seconds} on.refuse={refuse(value)}/>
         <label>"Day" <input type="date" value={edit @date}/></label>
         <label>"Run by" <input value={store.person} on.input={store.set_person(value)}/></label>
       </div>
