@@ -4,42 +4,15 @@ import json
 import test_tabs { BrowserTab, css, open_tab, wait }
 import time
 import ./helpers {
-  Way, carried, describe, log_run, mark, open_pipe, open_with, remove, saved_log, select, standing,
-  today,
+  Way, carried, describe, log_run, mark, open_pipe, open_with, remove, saved_log, select, today,
+}
+import ./mill_page {
+  after_round, ages, all_done, due_today, exported, next_week, open_mill, standings, stops,
 }
 import ./rules/mill { floor, kitchen, main_pipe, shower, sink, stub, yard }
 import ./rules/network { Day }
 
 with test_tabs
-
-const due_today = "Due today"
-const next_week = "Due Mon, Mar 8"
-
-fn open_mill() -> BrowserTab { open_with(mill.due_on(today)) }
-
-// For the kitchen, the shower, the sink and the yard.
-fn standings(tab: BrowserTab) -> List<Text> {
-  tab.click("Round")
-  mill.outlets.map(id => standing(tab, id))
-}
-
-fn ages(tab: BrowserTab, pipes: [Int]) -> List<Text> {
-  tab.click("Round")
-  pipes.flat_map(id => tab.texts(css("[data-pipe='{id}'] .water-age")))
-}
-
-// Today's lines of the CSV, in the order that they were logged, without their dates.
-fn exported(tab: BrowserTab) -> List<Text> {
-  tab.click("Runs")
-  tab.click("Export CSV")
-  text = (tab.downloads().last() else panic("it was exported")).text()
-  lines = text.lines()
-  expect lines[0].ends_with("Drawn (mL),Needed (mL),Result,Run by,Already cleared (mL)")
-  lines
-    .filter(line => line.starts_with("2027-03-01,"))
-    .reversed()
-    .map(line => line.replace("2027-03-01,", ""))
-}
 
 test "Runs and the CSV show what was left to draw, and what was already cleared" {
   set_time_limit(2m)
@@ -78,21 +51,10 @@ test "a short run's water goes on from the cleared pipes, but two such runs don'
   expect standings(tab) == [next_week, next_week, due_today, due_today]
 }
 
-fn after_round() -> BrowserTab {
-  tab = open_mill()
-  for run in ["Kitchen for 5 min 30 s", "Shower for 1 min 30 s", "Sink for 30 s", "Yard for 45 s"] {
-    tab.click("Ran {run}")
-  }
-
-  tab
-}
-
 fn delete_kitchen_run(tab: BrowserTab) {
   tab.click("Runs")
   tab.click("Delete the run at Kitchen on Mar 1, 2027")
 }
-
-const all_done: List<Text> = [next_week, next_week, next_week, next_week]
 
 test "deleting a flush undoes those that rested on it, and Undo brings them back" {
   set_time_limit(2m)
@@ -197,13 +159,6 @@ test "an older log's runs had no credit, but its flushes give some to a new run"
   log_run(tab, shower, 90)
   expect exported(tab)[1..]
     == ["Shower,90,9000,31417,Too short,,0", "Shower,90,9000,6284,Flushed,,25133"]
-}
-
-// Each stop that's yet to be run, with its time and what it waits for.
-fn stops(tab: BrowserTab) -> List<Text> {
-  tab.click("Round")
-  tab.texts(css(".stop:not(.done)"))
-    .map(line => line.replace(" {due_today}", "").replace(" {next_week}", ""))
 }
 
 const whole_round: List<Text> = [
