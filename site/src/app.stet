@@ -8,6 +8,7 @@ import widgets/toasts
 import ./rules/logbook { Logbook }
 import ./store
 import ./views/access
+import ./views/correction_form
 import ./views/overview { Overview }
 import ./views/pipe_dialog { PipeDialog }
 import ./views/pipework { Pipework }
@@ -21,6 +22,7 @@ const config = site.Config { base: "./" }
 // A logbook's claims say what each of its methods may change. These say when the page calls the
 // ones that take something off the overdue list or the record.
 claim never uses Logbook.mark_accessible except [access.Reopen]
+claim never uses Logbook.correct_run except [correction_form.CorrectionForm]
 claim never uses Logbook.delete_run except [run_log.Delete]
 claim before Logbook.remove_pipe(_, _) { dialog.confirm returned true }
 claim before store.replace_book(_, _, _) { may_replace returned true }

@@ -165,7 +165,8 @@ test "a removed outlet leaves the map and the round, but keeps its lapse and its
     "Shower was added on Jan 30, 2027, and removed on Mar 1, 2027 while inaccessible.",
   ]
 
-  expect runs(tab).size == 3 and tab.count(css("tbody button")) == 1
+  expect runs(tab).size == 3 and tab.count(css("tbody button")) == 2
+  expect tab.is_visible("Correct the run at Sink on Feb 24, 2027")
   expect tab.is_visible("Delete the run at Sink on Feb 24, 2027")
   tab.click("Export CSV")
   expect (tab.downloads().last() else panic("it was exported")).text().lines()[1..] == [

@@ -10,8 +10,9 @@ pub const all_done: List<Text> = [next_week, next_week, next_week, next_week]
 
 pub fn open_mill() -> BrowserTab { open_with(mill.due_on(today)) }
 
-pub fn after_round() -> BrowserTab {
+pub fn after_round(by: Str = "") -> BrowserTab {
   tab = open_mill()
+  tab.type("Flushed by", by)
   for run in ["Kitchen for 5 min 30 s", "Shower for 1 min 30 s", "Sink for 30 s", "Yard for 45 s"] {
     tab.click("Ran {run}")
   }

@@ -4,6 +4,7 @@ import storage
 import extra/undo
 import widgets/toasts
 import ./calendar
+import ./rules/history { Run }
 import ./rules/logbook { Logbook }
 import ./rules/measures { Seconds }
 import ./rules/network { Day, Details, Id, Pipe, Refusal }
@@ -46,10 +47,12 @@ pub live person: Text = @person_slot.value
 
 // After a restore, a new building or an Undo, an id may belong to something else. So whatever holds
 // on to an id also checks that this is still the same.
-pub fn full_name(id: Id) -> Text? {
-  details = (try @book.network.pipes.get(id)).details
+pub fn full_name(id: Id) -> Text? { full_name_in(@book, id) }
+
+fn full_name_in(log: Logbook, id: Id) -> Text? {
+  details = (try log.network.pipes.get(id)).details
   kind = if details.outlet is none { " (pipe)" } else { "" }
-  "{details.name}{kind} in {@book.building}"
+  "{details.name}{kind} in {log.building}"
 }
 
 // What's saved, whether or not it can be read.
@@ -76,6 +79,16 @@ pub fn tick(outlet: Status, seconds: Seconds) {
   (today, by) = (calendar.refresh(), @person.trim())
   run = "{words.duration(seconds)} at {outlet.name}"
   change("Logged {run}.", "the run of {run}", it => it.tick(outlet.id, today, seconds, by))
+}
+
+// A run as it stood when someone chose to correct it, with its outlet's names.
+pub data SeenRun { outlet: Id, name: Text, full_name: Text?, run: Run }
+
+pub fn correct_run(seen: SeenRun, seconds: Seconds, by: Str) {
+  change_and_count("Corrected a run at {seen.name}.", "correcting a run at {seen.name}", it => {
+    if full_name_in(it, seen.outlet) is some(now) and now != seen.full_name { fail OutOfDate {} }
+    it.correct_run(seen.outlet, seen.run, seconds, by)
+  })
 }
 
 pub fn delete_run(outlet: Id, run: Int, name: Str) {
@@ -175,7 +188,7 @@ fn change(
 fn change_and_count(
   summary: Str,
   name: Str,
-  make_change: pure fn(edit Logbook) fails Refusal,
+  make_change: pure fn(edit Logbook) fails Refusal | OutOfDate,
   noun: Str = "flush",
 ) {
   change_and_say(name, it => {

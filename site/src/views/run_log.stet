@@ -13,8 +13,9 @@ import ../rules/history { Figures }
 import ../rules/logbook { Logbook }
 import ../rules/network { Id }
 import ../rules/status
-import ../store
+import ../store { SeenRun }
 import ../words
+import ./correction_form { CorrectionForm }
 
 // Volumes are in milliliters.
 data Entry {
@@ -62,6 +63,8 @@ fn entries(book: Logbook) -> List<Entry> {
 }
 
 pub view RunLog() {
+  var correcting: SeenRun? = none
+
   live rows = entries(store.book)
   live columns = [
     data_table.column("day", "Day"),
@@ -72,7 +75,7 @@ pub view RunLog() {
     data_table.column("cleared", "Already cleared", searchable: false),
     data_table.column("outcome", "Result", filter: true),
     data_table.column("by", "Run by"),
-    data_table.actions_column("Delete"),
+    data_table.actions_column("Correct or delete", width: 104),
   ]
   live table = data_table.table(@rows, entry => "{entry.id}", @columns)
 
@@ -85,7 +88,9 @@ pub view RunLog() {
   </header>
   <section class="card" aria-label="Runs">
     <DataTable table={@table} label="Runs" empty="No runs have been logged yet.">
-      view cell(entry, field) { <Cell entry={entry} field={field}/> }
+      view cell(entry, field) {
+        <Cell entry={entry} field={field} on.correct={@correcting = seen_run(entry)}/>
+      }
       view buttons() {
         <button disabled={@rows.is_empty()} on.click={download(@table.matching_rows())}>
           <Icon name={icons.download}/>"Export CSV"
@@ -94,9 +99,18 @@ pub view RunLog() {
       }
     </DataTable>
   </section>
+  if @correcting is some(seen) {
+    <CorrectionForm seen={seen} on.close={@correcting = none}/>
+  }
 }
 
-view Cell(entry: Entry, field: Str) {
+fn seen_run(entry: Entry) -> SeenRun? {
+  outlet = entry.outlet_id
+  run = try store.book.history(outlet).runs.first_where(it => it.id == entry.id)
+  SeenRun { outlet, name: entry.outlet, full_name: store.full_name(outlet), run }
+}
+
+view Cell(entry: Entry, field: Str, on.correct) {
   match field {
     "day" => "{locale.date(entry.day)}"
     "outlet" => "{entry.outlet}"
@@ -108,8 +122,24 @@ view Cell(entry: Entry, field: Str) {
       {entry.outcome}
     </span>
     "by" => "{entry.by}"
-    else => if not entry.is_removed { <Delete entry={entry}/> }
+    else => if not entry.is_removed {
+      <div class="actions">
+        <Correct entry={entry} on.click={on.correct()}/><Delete entry={entry}/>
+      </div>
+    }
   }
+}
+
+// The second half of a double click may have been meant for the form that the first half closed.
+view Correct(entry: Entry, on.click) {
+  <button
+    class="ghost small"
+    title="Correct"
+    aria-label="Correct the run at {entry.outlet} on {locale.date(entry.day)}"
+    on.click={if event.click_count < 2 { on.click() }}
+  >
+    <Icon name={icons.pencil}/><span>"Correct"</span>
+  </button>
 }
 
 // The next row moves up under the pointer, so a double click has to count as one.

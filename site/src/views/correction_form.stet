@@ -1,0 +1,45 @@
+// Corrects a run's time and name.
+import widgets/dialog
+import ../rules/measures { Seconds }
+import ../rules/network { Refusal }
+import ../store { SeenRun }
+import ../words
+import ./time_fields { Minutes, SecondsPart, TimeFields }
+
+pub view CorrectionForm(seen: SeenRun, on.close) {
+  var minutes = Minutes.of(seen.run.seconds / 60)
+  var seconds: SecondsPart? = seen.run.seconds % 60
+  var by: Text = seen.run.by
+  var problem: Text? = none
+
+  live title = "Correct the run at {seen.name} on {words.date(seen.run.day)}"
+
+  fn refuse(why: Str) { @problem = why }
+
+  fn submit() {
+    length = Seconds.of((@minutes else 0) * 60 + (@seconds else 0))
+      else return refuse("Say how long it ran.")
+    if not store.book.history(seen.outlet).allows(seen.run, seen.outlet, length) {
+      return refuse("{Refusal.was_too_short}")
+    }
+
+    // If another tab has got there first, the form is out of date, so it closes either way.
+    store.correct_run(seen, length, @by.trim())
+    on.close()
+  }
+
+  <dialog.Dialog class="correction" aria-label="Correct a run" on.close={on.close()}>
+    <h2>{@title}</h2>
+    <form on.submit={submit()} on.input={@problem = none}>
+      <div class="fields">
+        <TimeFields minutes={edit @minutes} seconds={edit @seconds} on.refuse={refuse(value)}/>
+        <label class="by">"Run by" <input value={edit @by}/></label>
+      </div>
+      if @problem is some(message) { <p class="problem" role="alert">{message}</p> }
+      <footer>
+        <button type="button" on.click={on.close()}>"Cancel"</button>
+        <button class="primary">"Save"</button>
+      </footer>
+    </form>
+  </dialog.Dialog>
+}
