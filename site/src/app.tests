@@ -74,7 +74,7 @@ fn tower() -> Logbook {
   book
 }
 
-test "a tower with 15,600 runs is planned, ticked off and recorded" {
+test "a tower with 15,600 runs is planned, ticked off, corrected and recorded" {
   set_time_limit(5m)
   tab = open_with(tower())
   expect tab.count(css(".stop")) == 150
@@ -83,6 +83,10 @@ test "a tower with 15,600 runs is planned, ticked off and recorded" {
   tab.type("Days from today", "1")
   expect tab.count(css(".map .overdue")) == 149
   tab.click("Runs")
+  tab.click("Correct the run at Room 1.1 on Mar 1, 2027")
+  tab.type("Minutes", "9")
+  tab.click("Save")
+  expect tab.is_visible("Corrected a run at Room 1.1.")
   tab.click("Record")
   expect tab.texts(css(".totals dd")) == ["0", "0", "0 days", "0"]
 }
