@@ -25,7 +25,9 @@ The rules are in site/src/rules/, which has no page in it. These are proved for 
 | Rule | Where |
 |-|-|
 | **Running a tap refreshes only its own path.** A stretch of pipe is dated by the newest run that reached it, and by nothing else. The pipe has to be on that run's path today, and to have been on it when the run was logged. A run clears a pipe just if it drew enough by the pipework, flow and credit of both times, and gets into one only if it did by both. A dead leg never looks refreshed, and the water at a tap is dated by its last flush. | water.stet |
-| **Logging a short run never moves a due date, however the pipes and flow are described later.** A full one gives its outlet a whole interval. Neither touches another outlet's history. No change to the log alters the path, time, flow or credit that a run was logged with, so **nothing done later makes a flush of a run that was too short when logged.** | logbook.stet |
+| **Logging a short run never moves a due date, however the pipes and flow are described later.** A full one gives its outlet a whole interval. Neither touches another outlet's history. No change to the log alters the path, flow or credit that a run was logged with. Only a correction alters its time, and never so that a short run would have been long enough. So **nothing done later makes a flush of a run that was too short when logged.** | logbook.stet, correction.stet, history.stet |
+| **A correction gives the chosen run its new time and name, and never adds, drops or reorders runs.** Apart from today's credit, no other run changes, and nor does the pipework, an interval or a mark. It's refused, and changes nothing, just when its run or outlet has gone, the run isn't as it was seen, or the rule above forbids the time. | correction.stet, logbook.stet |
+| **Correcting only a name changes no run's result, no due date, and no age at any point of a pipe.** | correction.stet, water.stet |
 | **When a run is logged, it gets credit only for pipes on its own path, unbroken from the supply, that a flush of the same day at another outlet has gone right through.** | credit.stet, logbook.stet |
 | Each time that the round lists is long enough for what's left of its path: as the log stands, or for a waiting stop, once the pipes that it shares with the stop that it names are cleared. A waiting stop's longer time is enough without that. | timing.stet |
 | **A tick never logs a run that's too short.** Either its outlet has a flush that day afterward, or the log is unchanged. | logbook.stet |
@@ -36,7 +38,7 @@ The rules are in site/src/rules/, which has no page in it. These are proved for 
 | No change to the log alters whether it's a sample. | logbook.stet |
 | **An inaccessible outlet is listed as overdue.** The only other outlets on that list are those past their dates, and all of those are on it. | status.stet |
 | **A mark of no access stays until that very outlet is opened again,** and no other change to the log lifts it. | logbook.stet |
-| No change to the log moves the day on which an outlet was added, or turns it into a plain pipe. Apart from today's credit, an outlet's runs change only when one is logged or deleted there. | logbook.stet |
+| No change to the log moves the day on which an outlet was added, or turns it into a plain pipe. Apart from today's credit, an outlet's runs change only when one is logged, corrected or deleted there. | logbook.stet |
 | Only outlets, present or removed, have runs or marks. No two runs share a number, and no pipe takes a removed outlet's. A backup passes the check for these just when they hold, each run has a number that has already been given out, and a removed outlet's runs have their paths. | logbook.stet, saving.stet |
 | The round is no later than the first reachable outlet's due date, or is today if that has passed. It has every reachable outlet that's due by then. Every inaccessible outlet is listed beside it, and none is a stop. | round.stet |
 | Each line in the list of outlets, the overdue list and the round is an outlet of this log, with its own name, date and mark, and is listed once. | status.stet, round.stet |
@@ -45,16 +47,16 @@ The rules are in site/src/rules/, which has no page in it. These are proved for 
 | A pipe's capacity is never underestimated, and a volume drawn is never overestimated, from the sizes and flows that were given. | measures.stet |
 | After any adding, moving or removing, every path leads back to the supply, and nothing branches off an outlet. | network.stet, rejoin.stet |
 
-The claims in site/src/app.stet cover every handler on the page, and rest on Stet's experimental model of pages. Only the Open again button asks the log to lift a mark, and only the Delete button asks it to delete a run. A pipe is removed only after a yes. A backup or a new building needs one too, unless nothing has been saved yet. That the yes was to the right question, and that the log hasn't changed since, are only tested.
+The claims in site/src/app.stet cover every handler on the page, and rest on Stet's experimental model of pages. Only the Open again button asks the log to lift a mark, only the correction form asks it to correct a run, and only the Delete button asks it to delete one. A pipe is removed only after a yes. A backup or a new building needs one too, unless nothing has been saved yet. That the yes was to the right question, and that the log hasn't changed since, are only tested.
 
 **Where the proofs stop**
 - Undo, restoring a backup, starting a new building and another tab's save each put a whole log in this one's place. That log's marks and runs then apply, so undoing a mark lifts it.
 - That none of a day's flushes is overlooked, that a stop's time is no longer than the margin and rounding make it, and which stop it waits for, are only tested.
-- Today's credit is saved with each run, and worked out again after a deletion, an edit or a restore. Which pipes it covers, and that it's never out of date, are only tested, against a plain model. So is that ticking a round in order keeps the times first listed.
+- Today's credit is saved with each run, and worked out again after a corrected time, a deletion, an edit or a restore. Which pipes it covers, and that it's never out of date, are only tested, against a plain model. So is that ticking a round in order keeps the times first listed.
 - The rules are proved for what they're given. That a screen passes them the right outlet, day, time and interval, and draws their answers, is only tested.
 - A log is checked at run time whenever it's read from storage or a file. That the page refuses a backup which fails the check, what it keeps of a saved log that fails it, and which paths an older log's runs are given, are only tested. So are the checks on a backup's names, counters and credits.
 
-All the rest is only tested. That includes the record's totals, notes and dates of adding and removing, how far a run gets along a pipe that has since changed, the count of flushes that an edit loses, the marks that the slider shows for earlier days, the order of the round, the stopwatch, today's date, saving and Undo. One test compares the ages with a model that moves the water a milliliter at a time, to check that none is called fresher than it would be. Another compares the overdue list, the map and the record with a plain model, through any series of changes. site/test/printing.py checks that each screen's print layout is dark on white in dark mode.
+All the rest is only tested. That includes the record's totals, notes and dates of adding and removing, how far a run gets along a pipe that has since changed, the count of flushes that an edit or a correction loses, refusing a correction after a renaming, the marks that the slider shows for earlier days, the order of the round, the stopwatch, today's date, saving and Undo. One test compares the ages with a model that moves the water a milliliter at a time, to check that none is called fresher than it would be. Another compares the overdue list, the map and the record with a plain model, through any series of changes. site/test/printing.py checks that each screen's print layout is dark on white in dark mode.
 
 ## Credit
 **The order of logging stands for the order of running,** so log a day's runs in the order that they were made.
@@ -70,11 +72,11 @@ All the rest is only tested. That includes the record's totals, notes and dates 
 
 ## Corrections
 - **A correction changes the time and name of the chosen run alone, and never adds, drops or reorders runs.** The run keeps its outlet and day, and the pipework, flow and credit that it was logged with. Today's credit follows, for the runs after it.
-- **Correcting only a name changes no result, due date or age.** Nor does it change the name that goes on new runs.
+- **Correcting only a name changes no result, due date or age.** No correction changes the name that goes on new runs.
 - A run that was too short when logged can be given any name, and any time that would have been too short as well. A longer one is refused. A run that was long enough can be shortened and lengthened again, so the log keeps its first time, though no screen shows that.
-- The form takes the same times and names as logging does. A removed outlet's runs can't be corrected.
+- The form takes the same times and names as logging does, so a run of exactly 24 hours needs a new time. A removed outlet's runs can't be corrected.
 - The page says how many flushes no longer count, including the corrected one.
-- A correction is refused if its run has been changed or deleted since the form was opened, or if its outlet or the building has been renamed or replaced. Other changes to the log don't stop it.
+- A correction is refused if its run has been changed or deleted since the form was opened, or if its outlet or the building has been renamed or replaced. The form then closes, and the page says why. Other changes to the log don't stop it.
 
 ## What else it does
 - One interval covers the whole building, and is 7 days at first. Time is counted in whole local days, and a flush on the due date is in time.

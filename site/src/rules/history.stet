@@ -93,17 +93,29 @@ pub fn History.is_flush(self, run: Run, tap: Tap) -> Bool {
 // Whether this time would get a run to its outlet, by the pipework, flow and credit that it was
 // logged with.
 fn History.is_enough(self, run: Run, outlet: Id, seconds: Seconds) -> Bool {
+  claim result
+    == (@span(run, outlet) is some(logged)
+      and run.flow.units * 100 * seconds >= (logged.to - run.cleared()) * 60)
+
   @span(run, outlet) is some(logged)
     and measures.volume_drawn(run.flow, seconds) + run.cleared() >= logged.to
 }
 
 // Whether a run was too short when it was logged, and still is.
 pub fn History.was_short(self, run: Run, outlet: Id) -> Bool {
+  // No pipework, flow or credit of today's makes it a flush.
+  claim every tap: Tap {
+    if result and tap.id == outlet and @is_flush(run, tap) returns is_one { not is_one }
+  }
+
   not @is_enough(run, outlet, run.logged_seconds()) and not @is_enough(run, outlet, run.seconds)
 }
 
 // Whether a run can be corrected to this time. Nothing makes a flush of one that was too short.
 pub fn History.allows(self, run: Run, outlet: Id, seconds: Seconds) -> Bool {
+  // A run can always keep its time, or go back to its first.
+  claim if seconds == run.seconds or seconds == run.logged_seconds() { result }
+
   not (@was_short(run, outlet) and @is_enough(run, outlet, seconds))
 }
 

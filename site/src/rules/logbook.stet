@@ -230,6 +230,7 @@ pub fn Logbook.log_run(edit self, id: Id, day: Day, seconds: Seconds, by: Str) -
     run.cleared() == @network.volume_of((old self).cleared(@network.pipes[id], day))
       and run.cleared_today() == run.cleared()
       and result == not is_short(@network, @network.pipes[id], run)
+      and @history(id).was_short(run, id) == not result
   }
 
   // A run that's too short doesn't move its outlet's due date, as seen from any day, and however

@@ -2,7 +2,7 @@
 // of the pipes that were already cleared, as far as the volume that it draws will fill. Short runs
 // don't add up, so the water is never called fresher than it is.
 import ./history { Run }
-import ./logbook { Logbook }
+import ./logbook { Logbook, differs_only_in_names }
 import ./measures
 import ./network { Day, Outlet, Pipe, Span }
 
@@ -88,6 +88,59 @@ pub fn stretches(book: Logbook, pipe: Pipe, today: Day) -> List<Stretch> {
     }
 
   parts
+}
+
+// The age of the water at any point of a pipe doesn't depend on who ran an outlet.
+pub proof fn names_change_no_age(now: Logbook, before: Logbook, pipe: Pipe, today: Day) {
+  require differs_only_in_names(now, before)
+  claim if stretches(now, pipe, today) returns parts {
+    if stretches(before, pipe, today) returns earlier {
+      every part in parts {
+        every was in earlier {
+          part.to <= was.from or was.to <= part.from or part.refreshed == was.refreshed
+        }
+      }
+    }
+  }
+
+  names_keep_reaches(now, before, pipe, today)
+  names_keep_reaches(before, now, pipe, today)
+  if stretches(now, pipe, today) returns parts {
+    if stretches(before, pipe, today) returns earlier {
+      if now.network.span(pipe) returns span {
+        if reaches_in(now, pipe, span, today) returns these {
+          if reaches_in(before, pipe, span, today) returns those {
+            prove every part in parts { is_dated_by(part, these) }
+            prove every was in earlier { is_dated_by(was, those) }
+            prove every found in these { those.has(found) }
+            prove every found in those { these.has(found) }
+          }
+        }
+      }
+    }
+  }
+}
+
+// Each run gets just as far along the pipe in the other log.
+proof fn names_keep_reaches(one: Logbook, other: Logbook, pipe: Pipe, today: Day) {
+  require differs_only_in_names(one, other)
+  claim if one.network.span(pipe) returns span {
+    if reaches_in(one, pipe, span, today) returns these {
+      if reaches_in(other, pipe, span, today) returns those {
+        every found in these { those.has(found) }
+      }
+    }
+  }
+
+  if one.network.span(pipe) returns span {
+    prove every id, end in one.network.pipes {
+      every i, run in one.history(id).runs {
+        if reach_of(one, end, run, pipe, span) returns found {
+          reach_of(other, end, other.history(id).runs[i], pipe, span) == found
+        }
+      }
+    }
+  }
 }
 
 // How far a run got along a pipe that lay at `logged` then, and lies at `now` today. It's the
