@@ -35,6 +35,7 @@ pub fn most_shared(outlet: Id, path: [Id], flushes: [Flush]) -> Size {
 
   var most: Size = 0
   for at, flush in flushes {
+    // No flush so far shares more.
     invariant every done in flushes[..at] {
       done.outlet == outlet or shared(path, done.pipes) <= most
     }

@@ -147,6 +147,7 @@ fn gaps_between(flushes: [Day], added: Day, schedule: Schedule, today: Day) -> L
         == (i > 0 and day <= flushes[i - 1] and is_late(flushes, added, schedule, day))
     }
 
+    // Each gap so far is a whole spell, and is over before the next can begin.
     invariant every gap in found {
       gap.end < due and is_whole(gap, flushes, added, schedule, today)
     }

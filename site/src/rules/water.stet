@@ -103,6 +103,7 @@ pub proof fn names_change_no_age(now: Logbook, before: Logbook, pipe: Pipe, toda
     }
   }
 
+  // Both logs have the same reaches, and a stretch is dated by those alone.
   names_keep_reaches(now, before, pipe, today)
   names_keep_reaches(before, now, pipe, today)
   if stretches(now, pipe, today) returns parts {
