@@ -116,6 +116,12 @@ pub fn History.allows(self, run: Run, outlet: Id, seconds: Seconds) -> Bool {
   // A run can always keep its time, or go back to its first.
   claim if seconds == run.seconds or seconds == run.logged_seconds() { result }
 
+  // The only time that's refused is one that's enough, for a run that hasn't been.
+  claim result
+    or (@is_enough(run, outlet, seconds)
+      and not @is_enough(run, outlet, run.seconds)
+      and not @is_enough(run, outlet, run.first_seconds else run.seconds))
+
   not (@was_short(run, outlet) and @is_enough(run, outlet, seconds))
 }
 
