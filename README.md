@@ -20,43 +20,50 @@ It's written in Stet, whose pages are experimental. It has only been tried in Ch
 - **Should a correction be able to make a flush of a run that was too short when logged?** It's refused, since nothing done later may do that, and the request for corrections didn't lift that rule. So a time that was mistyped as too short still has to be deleted and logged again. No later flush is lost by that, as a short run gave no credit.
 
 ## The rules, and what's proved
-The rules are in site/src/rules/, which has no page in it. These are proved for every building and log, for calls that don't overflow a number.
+An outlet's *path* is the pipes from the supply to it. A run's *credit* is the part of its path that an earlier flush has already cleared that day. A *flush* is a run that draws all the rest. A *lapse* is a spell of days on which an outlet was late.
+
+These rules are proved for every building and log. Their files are in site/src/rules/.
 
 | Rule | Where |
 |-|-|
-| **Running a tap refreshes only its own path.** A stretch of pipe is dated by the newest run that reached it, and by nothing else. The pipe has to be on that run's path today, and to have been on it when the run was logged. A run clears a pipe just if it drew enough by the pipework, flow and credit of both times, and gets into one only if it did by both. A dead leg never looks refreshed, and the water at a tap is dated by its last flush. | water.stet |
-| **Logging a short run never moves a due date, however the pipes and flow are described later.** A full one gives its outlet a whole interval. Neither touches another outlet's history. No change to the log alters the path, flow or credit that a run was logged with. Only a correction alters its time, and never so that a short run would have been long enough. So **nothing done later makes a flush of a run that was too short when logged.** | logbook.stet, correction.stet, history.stet |
-| **A correction gives the chosen run its new time and name, and never adds, drops or reorders runs.** Apart from today's credit, no other run changes, and nor does the pipework, an interval or a mark. It's refused, and changes nothing, just when its run or outlet has gone, the run isn't as it was seen, or the rule above forbids the time. | correction.stet, logbook.stet |
-| **Correcting only a name changes no run's result, no due date, and no age at any point of a pipe.** | correction.stet, water.stet |
-| **When a run is logged, it gets credit only for pipes on its own path, unbroken from the supply, that a flush of the same day at another outlet has gone right through.** | credit.stet, logbook.stet |
-| Each time that the round lists is long enough for what's left of its path: as the log stands, or for a waiting stop, once the pipes that it shares with the stop that it names are cleared. A waiting stop's longer time is enough without that. | timing.stet |
-| **A tick never logs a run that's too short.** Either its outlet has a flush that day afterward, or the log is unchanged. | logbook.stet |
-| A run is a flush just if it drew all of its path beyond its credit, both when it was logged and today. The figures that Runs is given for it agree with that. | history.stet |
-| **Changing the interval or removing an outlet never changes which days the record shows as late,** at any outlet, up to and including that day. | logbook.stet, removal.stet |
-| An interval applies from the day that it's set, and leaves every earlier day's alone. An outlet is late just when it has stood for longer than some interval that has been in force since its last flush, up to the day before. The intervals that are listed for a period cover each of its days with the right one. | schedule.stet |
-| A removed outlet is kept as it stood, with its runs and marks, unless it has no run, mark or lapse. Nothing changes it afterward. | removal.stet, logbook.stet |
-| No change to the log alters whether it's a sample. | logbook.stet |
-| **An inaccessible outlet is listed as overdue.** The only other outlets on that list are those past their dates, and all of those are on it. | status.stet |
-| **A mark of no access stays until that very outlet is opened again,** and no other change to the log lifts it. | logbook.stet |
-| No change to the log moves the day on which an outlet was added, or turns it into a plain pipe. Apart from today's credit, an outlet's runs change only when one is logged, corrected or deleted there. | logbook.stet |
-| Only outlets, present or removed, have runs or marks. No two runs share a number, and no pipe takes a removed outlet's. A backup passes the check for these just when they hold, each run has a number that has already been given out, and a removed outlet's runs have their paths. | logbook.stet, saving.stet |
-| The round is no later than the first reachable outlet's due date, or is today if that has passed. It has every reachable outlet that's due by then. Every inaccessible outlet is listed beside it, and none is a stop. | round.stet |
-| Each line in the list of outlets, the overdue list and the round is an outlet of this log, with its own name, date and mark, and is listed once. | status.stet, round.stet |
-| The record's lapses cover every day of the period on which an outlet was late. Each is one whole spell of late days at a present or removed outlet, so none overlap or are split. A lapse lasts until a flush or the outlet's removal ends it. It counts one missed interval for each that it lasts, or part of one, by the interval in force on its due date. | missed.stet |
+| **Running a tap refreshes only its own path.** The pipe has to be on that path both when the run was logged and today. | water.stet |
+| Each stretch of pipe is dated by the newest run that reached it, at an outlet that's still there. A dead leg never looks refreshed, and the water at a tap is dated by its last flush. | water.stet |
+| **A run is judged twice:** by the pipework, flow and credit that it was logged with, and by today's. It's a flush, or clears a pipe, just when it drew enough by both. | history.stet, water.stet |
+| **Logging a short run never moves a due date,** however the pipes and flow are described later. A flush gives its outlet a whole interval. Neither changes another outlet's runs. | logbook.stet |
+| **Nothing done later makes a flush of a run that was too short when logged.** A run keeps the path, flow and credit that it was logged with, and only a correction changes its time. | logbook.stet, correction.stet, history.stet |
+| **A correction changes the time and name of the chosen run alone, and never adds, drops or reorders runs.** Other runs can only gain or lose today's credit. | correction.stet, logbook.stet |
+| The log refuses a correction just when the run or its outlet has gone, the run has changed meanwhile, or a run that was too short when logged would become long enough. Nothing changes then. | correction.stet |
+| **Correcting only a name changes no result, due date or age.** | correction.stet, water.stet |
+| **A new run gets credit only for pipes on its own path that another outlet's flush went right through that day,** unbroken from the supply. | credit.stet, logbook.stet |
+| Each time in the round is long enough for a flush. If a stop waits for another, its time is enough once that one has been flushed, and its longer time is enough without. | timing.stet |
+| **A tick never logs a run that's too short.** It logs a flush or changes nothing. | logbook.stet |
+| **Changing the interval or removing an outlet never changes which days the record shows as late,** up to and including that day. | logbook.stet, removal.stet |
+| An interval applies from the day that it's set. An outlet is late once it has stood for longer than the shortest interval in force between its last flush and yesterday. The record lists the right interval for each day. | schedule.stet |
+| A removed outlet is kept as it stood, and nothing changes it afterward. Only one with no run, lapse or mark of no access is forgotten. | removal.stet, logbook.stet |
+| **An inaccessible outlet is listed as overdue.** So is every outlet that's past its date, and no other. | status.stet |
+| **A mark of no access stays until that very outlet is opened again.** Removing the outlet keeps the mark, but takes it off the overdue list. | logbook.stet, removal.stet |
+| An outlet's runs change only when one is logged, corrected or deleted there, apart from today's credit. An outlet keeps the day on which it was added, and never becomes a plain pipe. A sample stays a sample, and a real log stays real. | logbook.stet |
+| Every run and mark belongs to an outlet, present or removed. No two runs share a number, and no new pipe takes a removed outlet's. The check on a backup catches any that breaks these rules. | logbook.stet, saving.stet |
+| The round comes no later than the first due date of an outlet that can be reached, or today if that has passed. It has every such outlet that's due by then. Inaccessible outlets are all listed beside it, and are never stops. | round.stet |
+| The round, the overdue list and the list of outlets show each outlet at most once, with its own name, date and mark. | status.stet, round.stet |
+| The record has every day of its period on which an outlet was late, in whole lapses that don't overlap. A lapse lasts until a flush or the outlet's removal. It counts one missed interval for each that it lasts, or part of one, by the interval in force on its due date. | missed.stet |
 | The record's period is as long as was asked for, but never begins before the log does. | missed.stet |
-| A pipe's capacity is never underestimated, and a volume drawn is never overestimated, from the sizes and flows that were given. | measures.stet |
+| From the sizes and flows that were given, a pipe's capacity is never underestimated, and a volume drawn is never overestimated. | measures.stet |
 | After any adding, moving or removing, every path leads back to the supply, and nothing branches off an outlet. | network.stet, rejoin.stet |
 
-The claims in site/src/app.stet cover every handler on the page, and rest on Stet's experimental model of pages. Only the Open again button asks the log to lift a mark, only the correction form asks it to correct a run, and only the Delete button asks it to delete one. A pipe is removed only after a yes. A backup or a new building needs one too, unless nothing has been saved yet. That the yes was to the right question, and that the log hasn't changed since, are only tested.
+These are proved of the page itself, in site/src/app.stet, and rest on Stet's experimental model of pages:
+- Only the Open again button lifts a mark, only the correction form corrects a run, and only the Delete button deletes one.
+- Removing a pipe needs a yes, and so does replacing a saved log with a backup or a new building. That the yes was to the right question, and that the log hasn't changed since, are only tested.
 
 **Where the proofs stop**
-- Undo, restoring a backup, starting a new building and another tab's save each put a whole log in this one's place. That log's marks and runs then apply, so undoing a mark lifts it.
-- That none of a day's flushes is overlooked, that a stop's time is no longer than the margin and rounding make it, and which stop it waits for, are only tested.
-- Today's credit is saved with each run, and worked out again after a corrected time, a deletion, an edit or a restore. Which pipes it covers, and that it's never out of date, are only tested, against a plain model. So is that ticking a round in order keeps the times first listed.
-- The rules are proved for what they're given. That a screen passes them the right outlet, day, time and interval, and draws their answers, is only tested.
-- A log is checked at run time whenever it's read from storage or a file. That the page refuses a backup which fails the check, what it keeps of a saved log that fails it, and which paths an older log's runs are given, are only tested. So are the checks on a backup's names, counters and credits.
+- **Undo, a restored backup, a new building and another tab's save each replace the whole log,** and the rules above don't cover that step. So undoing a mark lifts it.
+- **Working out today's credit is only tested.** It's worked out again after a corrected time, a deletion, an edit or a restore, and the proofs take the answer as given. So which later flushes such a change undoes, and the count that the page gives, aren't proved.
+- It's only tested that a new run gets all the credit it's due, that a time in the round is no longer than it should be, and which stop waits for which. The same goes for a tick being accepted when its time is enough, and for a round keeping its times when it's ticked in order.
+- The screens are only tested: that they pass the rules the right outlet, day, time and interval, and draw the answers. That includes the liters in Runs and the CSV, and what the forms refuse, such as a correction after a renaming.
+- Saving and reading a log are only tested. That includes refusing a damaged backup, checking its names and credits, mending a saved log, and opening an older one.
+- A proof says nothing about a call that crashes, as when a number overflows.
 
-All the rest is only tested. That includes the record's totals, notes and dates of adding and removing, how far a run gets along a pipe that has since changed, the count of flushes that an edit or a correction loses, refusing a correction after a renaming, the marks that the slider shows for earlier days, the order of the round, the stopwatch, today's date, saving and Undo. One test compares the ages with a model that moves the water a milliliter at a time, to check that none is called fresher than it would be. Another compares the overdue list, the map and the record with a plain model, through any series of changes. site/test/printing.py checks that each screen's print layout is dark on white in dark mode.
+All the rest is only tested too, such as the record's totals, notes and dates of adding and removing, how far a run gets along a pipe that has since changed, the marks that the slider shows for earlier days, the order of the round, the stopwatch, today's date and Undo. One test moves the water a milliliter at a time, to check that none is called fresher than it would be. Another compares the overdue list, the map, the record and today's credit with a plain model, through random series of changes. site/test/printing.py checks that each screen prints dark on white in dark mode.
 
 ## Credit
 **The order of logging stands for the order of running,** so log a day's runs in the order that they were made.
