@@ -3,27 +3,12 @@
 import test_tabs { BrowserTab, css, open_tab }
 import ./helpers { Way, carried, describe, log_run, open_pipe, today }
 import ./mill_page {
-  after_round, ages, all_done, due_today, exported, next_week, open_mill, standings, stops,
+  after_round, ages, all_done, due_today, exported, next_week, open_form, open_mill, retime,
+  save_time, standings, stops,
 }
 import ./rules/mill { floor, kitchen, main_pipe, shower, yard }
 
 with test_tabs
-
-fn open_form(tab: BrowserTab, outlet: Str, day: Str = "Mar 1") {
-  tab.click("Runs")
-  tab.click("Correct the run at {outlet} on {day}, 2027")
-}
-
-fn save_time(tab: BrowserTab, seconds: Int) {
-  tab.type("Minutes", "{seconds / 60}")
-  tab.type("Seconds", "{seconds % 60}")
-  tab.click("Save")
-}
-
-fn retime(tab: BrowserTab, outlet: Str, seconds: Int) {
-  open_form(tab, outlet)
-  save_time(tab, seconds)
-}
 
 fn whole_export(tab: BrowserTab) -> List<Text> {
   tab.click("Runs")

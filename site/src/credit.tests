@@ -7,7 +7,7 @@ import ./helpers {
   Way, carried, describe, log_run, mark, open_pipe, open_with, remove, saved_log, select, today,
 }
 import ./mill_page {
-  after_round, ages, all_done, due_today, exported, next_week, open_mill, standings, stops,
+  after_round, ages, all_done, due_today, exported, next_week, open_mill, retime, standings, stops,
 }
 import ./rules/mill { floor, kitchen, main_pipe, shower, sink, stub, yard }
 import ./rules/network { Day }
@@ -107,6 +107,50 @@ test "a removed outlet's flush outlasts the one that it rested on" {
   tab = carried(first, each(Way.all))
   expect standings(tab) == [due_today, due_today, "", next_week]
   expect exported(tab)[1] == "Sink (removed),30,3000,1571,Flushed,,28275"
+}
+
+test "credit that a correction or a deletion takes away doesn't pass through a removed outlet" {
+  set_time_limit(3m)
+  first = after_round()
+  remove(first, shower)
+  retime(first, "Kitchen", 10)
+  expect first.is_visible("Corrected a run at Kitchen. 2 flushes no longer count.")
+  tab = carried(first, each(Way.all))
+  expect standings(tab) == [due_today, "", due_today, next_week]
+  expect ages(tab, [main_pipe, floor]) == ["7 days", "7 days"]
+  expect exported(tab)[1..3]
+    == ["Shower (removed),90,9000,6284,Flushed,,25133", "Sink,30,3000,29846,Too short,,0"]
+  retime(tab, "Kitchen", 330)
+  expect standings(tab) == [next_week, "", next_week, next_week]
+  delete_kitchen_run(tab)
+  expect tab.is_visible("Deleted a run at Kitchen. 1 other flush no longer counts.")
+  expect standings(tab) == [due_today, "", due_today, next_week]
+}
+
+test "a removed outlet's flush that drew its whole path needs no other to give credit" {
+  set_time_limit(2m)
+  (seconds, sink_standing) = each((315, next_week), (314, due_today))
+  tab = open_mill()
+  tab.click("Ran Kitchen for 5 min 30 s")
+  log_run(tab, shower, seconds)
+  tab.click("Ran Sink for 30 s")
+  remove(tab, shower)
+  delete_kitchen_run(tab)
+  expect standings(tab)[2] == sink_standing
+  expect exported(tab)[0] == "Shower (removed),{seconds},{seconds}00,6284,Flushed,,25133"
+}
+
+test "credit passes along a chain of removed outlets" {
+  set_time_limit(3m)
+  first = after_round()
+  for id in [kitchen, shower] { remove(first, id) }
+  expect standings(first)[2] == next_week
+  first.click("Runs")
+  first.click("Delete the run at Yard on Mar 1, 2027")
+  expect first.is_visible("Deleted a run at Yard.")
+  tab = carried(first, each(Way.all))
+  expect standings(tab) == ["", "", next_week, due_today]
+  expect ages(tab, [main_pipe, floor]) == ["fresh today", "fresh today"]
 }
 
 fn with_kitchen_run(day: Int) -> BrowserTab {

@@ -20,6 +20,22 @@ pub fn after_round(by: Str = "") -> BrowserTab {
   tab
 }
 
+pub fn open_form(tab: BrowserTab, outlet: Str, day: Str = "Mar 1") {
+  tab.click("Runs")
+  tab.click("Correct the run at {outlet} on {day}, 2027")
+}
+
+pub fn save_time(tab: BrowserTab, seconds: Int) {
+  tab.type("Minutes", "{seconds / 60}")
+  tab.type("Seconds", "{seconds % 60}")
+  tab.click("Save")
+}
+
+pub fn retime(tab: BrowserTab, outlet: Str, seconds: Int) {
+  open_form(tab, outlet)
+  save_time(tab, seconds)
+}
+
 // For the kitchen, the shower, the sink and the yard.
 pub fn standings(tab: BrowserTab) -> List<Text> {
   tab.click("Round")
