@@ -33,10 +33,12 @@ type Step =
   | set_flow(Tap, Times)
   | save(Tap)
   | remove_stub
-  | remove_basin
+  | remove_wing
+  | remove_tap(Tap)
   | set_interval(Days)
   | wait(Days)
   | reload
+  | restore
 
 type Steps = List<Step> where it.size <= 40
 
@@ -47,7 +49,7 @@ type Pipework = Map<Int, ModelPipe>
 data ModelTap { id: Int, is_marked: Bool = false }
 
 // A run is judged in two settings, each with its own credit in milliliters. `removed_after` is how
-// many runs had been logged when its tap was removed.
+// many runs had been logged when its tap was removed, and from then on `now` stays as it was.
 data Setting { pipework: Pipework, credit: Int = 0 }
 
 data ModelRun {
@@ -60,6 +62,7 @@ data ModelRun {
   was_short: Bool = false,
   by: Text = "",
   removed_after: Int? = none,
+  gives_credit: Bool = false,
 }
 
 // A lapse's date, its last day, whether it's open, and its missed intervals.
@@ -115,9 +118,9 @@ fn Model.credit(self, run: ModelRun) -> Int {
   var most = 0
   for flush in @runs {
     if flush.number >= run.number or flush.day != run.day or flush.tap == run.tap { continue }
-    if run.number > (flush.removed_after else run.number) or not flush.is_flush() { continue }
-    for id, _ in @pipework {
-      if is_shared(run, flush, id) { most = max(most, held(@pipework, id)) }
+    if run.number > (flush.removed_after else run.number) or not flush.gives_credit { continue }
+    for id, _ in run.now.pipework {
+      if is_shared(run, flush, id) { most = max(most, held(run.now.pipework, id)) }
     }
   }
 
@@ -230,13 +233,15 @@ fn take_step(edit book: Logbook, edit model: Model, step: Step) {
       book.describe_pipe(id, Details { ..pipe.details, outlet: Outlet { ..outlet, added: today } })
     }
     :remove_stub => remove(edit book, edit model, stub)
-    :remove_basin => remove(edit book, edit model, basin)
+    :remove_wing => remove(edit book, edit model, wing)
+    :remove_tap(id) => remove(edit book, edit model, id)
     :set_interval(days) => {
       book.set_building("Annex", days + 1, today)
       model.settings[model.today] = days + 1
     }
     :wait(days) => model.today += days
     :reload => book = json.decode<Logbook>(json.encode(book))
+    :restore => book.recredit()
   }
 
   for i in 0..model.runs.size {
@@ -246,6 +251,10 @@ fn take_step(edit book: Logbook, edit model: Model, step: Step) {
     } else if model.runs[i].removed_after is none {
       model.runs[i].removed_after = model.logged
     }
+
+    run = copy model.runs[i]
+    still_cleared = Setting { ..run.now, credit: model.credit(run) }
+    model.runs[i].gives_credit = run.is_flush() and gets_to(still_cleared, run, run.tap, :far)
   }
 }
 
@@ -258,6 +267,7 @@ fn log(edit book: Logbook, edit model: Model, id: Int, day: Day, seconds: Second
   run.then = run.now
   run.was_short = not run.is_flush()
   expect book.log_run(id, day, seconds, "") == run.is_flush()
+  run.gives_credit = run.is_flush()
   model.runs.push(run)
 }
 
@@ -304,6 +314,42 @@ fn remove(edit book: Logbook, edit model: Model, id: Int) {
 }
 
 test "the overdue list, the round, the map and the record agree with a plain model" (steps: Steps) {
+  expect_agreement(steps)
+}
+
+// What can change the credit of a round's three runs.
+type Upset =
+  | delete(Place)
+  | shorten(Place)
+  | lengthen(Place)
+  | resize(AnyPipe, Times)
+  | set_flow(Tap, Times)
+  | move(Tap, Feeder)
+  | remove(Tap)
+
+type Place = Int where 0 <= it <= 2
+type Upsets = List<Upset> where it.size <= 4
+
+table step_for(upset: Upset) -> Step {
+  :delete(back)        => :delete_run(back)
+  :shorten(back)       => :shorten(back, 10)
+  :lengthen(back)      => :retime(back, 170)
+  :resize(id, times)   => :resize(id, times)
+  :set_flow(id, times) => :set_flow(id, times)
+  :move(id, feeder)    => :move(id, feeder)
+  :remove(id)          => :remove_tap(id)
+}
+
+// A long random series seldom removes the middle of a chain of credit.
+test "and they do when an outlet that passed credit on is removed" (before: Upsets, after: Upsets) {
+  for seconds in [Brief(48), 70] {
+    chain: List<Step> = [:round(sink, shower, seconds, basin, 40)]
+    removal: List<Step> = [:remove_tap(shower), :restore]
+    expect_agreement(chain + before.map(step_for) + removal + after.map(step_for))
+  }
+}
+
+fn expect_agreement(steps: [Step]) {
   var book = small_logbook(added: 10)
   var model = Model {
     pipework: Map.of_pairs([
@@ -322,11 +368,13 @@ test "the overdue list, the round, the map and the record agree with a plain mod
     (earlier, flushes) = (copy book, model.runs.filter(it => it.is_flush()).map(it => it.number))
     take_step(edit book, edit model, step)
     today = Day(model.today)
-    if step is :set_interval(_) | :rename(_) | :remove_stub | :remove_basin {
+    is_removal = step is :remove_stub | :remove_wing | :remove_tap(_)
+    if is_removal or step is :set_interval(_) | :rename(_) | :restore {
       expect late_spells(book, today) == before
     }
 
-    if step is not :remove_stub | :remove_basin {
+    if is_removal or step is :restore { expect verdicts(book) == verdicts(earlier) }
+    if not is_removal {
       expect book.flushes_lost_since(earlier)
         == model.runs.count(run => flushes.has(run.number) and not run.is_flush())
     }

@@ -54,19 +54,15 @@ test "a week's ages fall into five bands" {
 type Fitting = Int where shower <= it <= sink
 type Brief = Int where 1 <= it <= 170
 
-// This model moves the water itself: each pipe is a queue, with a day for each milliliter.
-test "no water is called fresher than it would be if it really flowed" (
-  runs: List<(Fitting, Brief, Bool)>,
-) {
-  var book = small_logbook()
-  var queues =
-    Map.of(book.network.pipes.values(), pipe => (pipe.id, List.filled(pipe.capacity(), -1)))
-  var day: Day = 0
-  for (tap, seconds, is_next_day) in runs[..min(runs.size, 6)] {
-    if is_next_day { day += 1 }
-    book.log_run(tap, day, seconds, "")
-    var moving = List.filled(book.history(tap).runs.last()?.volume() else 0, Int(day))
-    for id in book.network.pipes[tap].path() {
+// This model moves the water itself: each pipe is a queue, with a day for each milliliter. Every
+// run in the log really took place, even at an outlet that has been removed since.
+fn expect_no_fresher(book: Logbook) {
+  pipes = small_logbook().network.pipes
+  var queues = Map.of(pipes.values(), pipe => (pipe.id, List.filled(pipe.capacity(), -1)))
+  runs = book.taps().flat_map(tap => book.history(tap.id).runs.map(run => (tap.id, run)))
+  for (tap, run) in runs.sorted_by(((_, run)) => run.turn()) {
+    var moving = List.filled(run.volume(), Int(run.day))
+    for id in pipes[tap].path() {
       joined = moving + queues[id]
       size = queues[id].size
       queues[id] = joined[..size]
@@ -82,4 +78,48 @@ test "no water is called fresher than it would be if it really flowed" (
       expect (stretch.refreshed else -1) <= oldest
     }
   }
+}
+
+test "no water is called fresher than it would be if it really flowed" (
+  runs: List<(Fitting, Brief, Bool)>,
+) {
+  var book = small_logbook()
+  var day: Day = 0
+  for (tap, seconds, is_next_day) in runs[..min(runs.size, 6)] {
+    if is_next_day { day += 1 }
+    book.log_run(tap, day, seconds, "")
+  }
+
+  expect_no_fresher(book)
+}
+
+type Afterward = remove(Fitting) | delete(Fitting) | shorten(Fitting)
+
+test "nor once outlets are removed, and the flushes that cleared the way are taken back" (
+  order: (Fitting, Fitting, Fitting),
+  changes: List<Afterward>,
+) {
+  // Each outlet is run for the least time that makes a flush, so it leans on those before it.
+  var book = small_logbook()
+  for id in [order.0, order.1, order.2, shower, basin, sink] {
+    if not book.history(id).runs.is_empty() { continue }
+    end = book.network.pipes[id]
+    left = book.network.volume_to_clear(end) - book.network.volume_of(book.cleared(end, 5))
+    flow = end.details.outlet?.flow else panic("it's an outlet")
+    book.tick(id, 5, measures.Seconds(measures.least_seconds(left, flow)), "")
+  }
+
+  for change in changes[..min(changes.size, 4)] {
+    match change {
+      :remove(id) => book.remove_pipe(id, 5)
+      :delete(id) => if run_at(book, id) is some(run) { book.delete_run(id, run.id) }
+      :shorten(id) => if run_at(book, id) is some(run) { book.correct_run(id, run, 1, "") }
+    }
+
+    expect_no_fresher(book)
+  }
+}
+
+fn run_at(book: Logbook, id: Id) -> Run? {
+  if book.network.pipes.has(id) { book.history(id).runs.first() } else { none }
 }
