@@ -107,7 +107,8 @@ pub fn Logbook.recredit(edit self) {
 }
 
 // They go by the runs' numbers. Each day's runs are judged in turn, so that a chain of flushes
-// stops at the first one that no longer counts.
+// stops at the first one that no longer counts. A removed outlet's run keeps its result, but is
+// judged again as a link in that chain.
 fn Logbook.todays_credits(self) -> Map<Int, Size> {
   taps = Map.of(@taps(), tap => (tap.id, tap))
   places = last_places(@histories)
@@ -121,18 +122,34 @@ fn Logbook.todays_credits(self) -> Map<Int, Size> {
     run = @run_at(places[number])
     tap = taps[places[number].0]
     past = @history(tap.id)
-    var credit = run.cleared_today()
-    if run.credit is not none and tap.removed is none {
+    var cleared = List<Id>()
+    if run.credit is not none {
       flushes.retain(flush => flush.serves(run))
       path = tap.upstream[..shared(tap.upstream, kept_pipes(past, run, tap))]
-      credit = Size(@network.volume_of(path[..most_shared(tap.id, path, flushes)]))
+      cleared = path[..most_shared(tap.id, path, flushes)]
     }
 
-    credits[number] = credit
-    if past.is_flush(run.recredited(credit), tap) { flushes.push(flush_of(past, run, tap)) }
+    gives_credit = if tap.removed is none {
+      credits[number] = Size(@network.volume_of(cleared))
+      past.is_flush(run.recredited(credits[number]), tap)
+    } else {
+      drawn = measures.volume_drawn(tap.outlet.flow, run.seconds)
+      past.is_flush(run, tap) and drawn >= left_when_removed(past, run, tap, cleared)
+    }
+
+    if gives_credit { flushes.push(flush_of(past, run, tap)) }
   }
 
   credits
+}
+
+// The milliliters of a removed outlet's path beyond the cleared pipes, by the sizes that it had
+// when it was removed. Where an older log kept only their total, the run's own route stands in.
+fn left_when_removed(past: History, run: Run, tap: Tap, cleared: [Id]) -> Int {
+  route = tap.last_route else past.routes[run.route]
+  rest = route.keys().filter(id => not cleared.has(id))
+  if cleared.is_empty() or rest.is_empty() { return tap.volume }
+  route[rest[rest.size - 1]].to - route[rest[0]].from
 }
 
 fn Logbook.run_at(self, place: (Id, Int)) -> read Run { @history(place.0).runs[place.1] }

@@ -95,6 +95,47 @@ test "a removed outlet's flush gives no credit to a later run, even after an edi
   expect flushed(book) == [false, true, false, false]
 }
 
+// The shower's flush leaned on the kitchen's for the main, and the sink's leans on the shower's.
+fn chain(shower_seconds: Seconds) -> Logbook {
+  var book = mill.due_on(10)
+  for (id, seconds) in [(kitchen, 600), (shower, shower_seconds), (sink, 30)] {
+    expect book.log_run(id, 10, seconds, "")
+  }
+
+  book
+}
+
+test "a removed outlet's flush is judged by the sizes that its path had when it was removed" {
+  // The shower drew its whole path if the main is 10 m long, and not if it's 20 m.
+  (short, long) = (measures.Meters(10.0), measures.Meters(20.0))
+  (then, later, is_flushed) = each((short, long, true), (long, short, false))
+  var book = chain(300)
+  resize_main(edit book, then)
+  book.remove_pipe(shower, 10)
+  resize_main(edit book, later)
+  book.delete_run(kitchen, 5)
+  expect flushed(book) == [false, true, is_flushed, false]
+}
+
+test "a removed outlet's run that reads as too short never gives credit again" {
+  var book = chain(90)
+  resize_main(edit book, 50.0)
+  book.remove_pipe(shower, 10)
+  resize_main(edit book, 20.0)
+  expect flushed(book) == [true, false, false, false]
+}
+
+test "an outlet that was removed with no note of its sizes passes on only the credit that's left" {
+  var book = chain(90)
+  resize_main(edit book, each(measures.Meters(10.0), 20.0, 24.0))
+  book.remove_pipe(shower, 10)
+  book = json.decode<Logbook>(mill.without_last_routes(book))
+  book.recredit()
+  expect flushed(book) == [true, true, true, false]
+  book.delete_run(kitchen, 5)
+  expect flushed(book) == [false, true, false, false]
+}
+
 test "runs are judged in the order of logging, even if they get numbers that were skipped" {
   text = json.encode(mill.due_on(10))
   var book =

@@ -46,3 +46,12 @@ pub fn as_older_log(book: Logbook) -> Text {
   expect not text.contains("credit") and not text.contains("turn")
   text
 }
+
+// The log as it was saved before a removed outlet kept the sizes of its path.
+pub fn without_last_routes(book: Logbook) -> Text {
+  var saved = book.stand_in()
+  for _, edit tap in saved.removed { tap.last_route = none }
+  text = json.encode(saved)
+  expect not text.contains("last_route")
+  text
+}

@@ -52,8 +52,8 @@ pub type Route = Map<Id, Span>
 
 // An outlet as its runs are judged, which is as it's described today, or as it was when it was
 // removed. `volume` is the milliliters between it and the supply. `last_turn` is that of the last
-// run that was logged anywhere before it was removed. An older log kept neither that nor
-// `upstream`.
+// run that was logged anywhere before it was removed, and `last_route` is how its pipes lay then.
+// An older log may have kept neither of those, nor `upstream`.
 pub data Tap {
   key id: Id,
   name: Text,
@@ -62,6 +62,7 @@ pub data Tap {
   upstream: List<Id> = [],
   removed: Day? = none,
   last_turn: Size? = none,
+  last_route: Route? = none,
 }
 
 // The last day, up to `today`, on which it had to be flushed.

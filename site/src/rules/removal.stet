@@ -24,8 +24,12 @@ pub fn Logbook.remove_pipe(edit self, id: Id, today: Day) {
       if (old self).history(other).is_empty() and tap.outlet.added >= today {
         tap_of(self, other) is none
       } else {
-        tap_of(self, other) == Tap { ..tap, removed: today, last_turn: @last_turn }
-          and identical(@history(other), (old self).history(other))
+        tap_of(self, other) == Tap {
+          ..tap,
+          removed: today,
+          last_turn: @last_turn,
+          last_route: (old @network).route(pipe),
+        } and identical(@history(other), (old self).history(other))
       }
     }
   }
@@ -74,7 +78,7 @@ fn Logbook.trace_of(self, id: Id, removing: Id, today: Day) -> Tap? {
   if not pipe.draws_through(removing) { return none }
   tap = try @network.tap(pipe)
   if tap.outlet.added >= today and @history(id).is_empty() { return none }
-  Tap { ..tap, removed: today, last_turn: @last_turn }
+  Tap { ..tap, removed: today, last_turn: @last_turn, last_route: @network.route(pipe) }
 }
 
 // What `remove_pipe` does to each id.
