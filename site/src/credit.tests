@@ -153,6 +153,24 @@ test "credit passes along a chain of removed outlets" {
   expect ages(tab, [main_pipe, floor]) == ["fresh today", "fresh today"]
 }
 
+test "a log that an earlier version saved with such credit in it loses that when it's opened" {
+  set_time_limit(2m)
+  var book = mill.due_on(today)
+  for (id, seconds) in [(kitchen, 330), (shower, 90), (sink, 30)] {
+    book.tick(id, today, seconds, "")
+  }
+
+  book.remove_pipe(shower, today)
+  tab = open_tab("/")
+  text = mill.without_last_routes(book).replace(`"seconds":330`, `"seconds":10`)
+  tab.store(:unsent, "logbook", text)
+  tab.reload()
+  expect standings(tab) == [due_today, "", due_today, due_today]
+  tab.click("Ran Yard for 45 s")
+  expect saved_log(tab).history(sink).runs.last()?.cleared_today() == 0
+  expect tab.stored_keys(:unsent).filter(key => key.starts_with("logbook")) == ["logbook"]
+}
+
 fn with_kitchen_run(day: Int) -> BrowserTab {
   var book = mill.due_on(today)
   book.log_run(kitchen, Day(day), 330, "")
