@@ -73,7 +73,7 @@ All the rest is only tested too, such as the record's totals, notes and dates of
 - A run has to be long enough both when it was logged and today, each with its own credit. Today's comes from earlier flushes that still count, for pipes that were on both paths when logged, and still are. So a deletion, a correction or an edit can undo a chain of flushes, and each says how many.
 - A removed outlet's runs stay as they stood, and date no pipes. Its flushes can go on giving credit along the path that it had, but only to runs logged before it was removed.
 - **Credit that has been taken away never reaches another run through a removed outlet.** Its flush gives credit only while it drew all of its path that isn't cleared by earlier flushes that still give credit. A run of its that reads as too short never gives any.
-- **The sizes and flow that count for this are those of the moment when the outlet was removed,** whatever is resized or moved later. So removing an outlet never in itself changes another run's result. An earlier version kept only the path's whole volume, so if it removed the outlet, a part of the path is measured as it was when the run was logged.
+- **The sizes and flow that count for this are those of the moment when the outlet was removed,** whatever is resized or moved later. So removing an outlet never in itself changes another run's result. An earlier version kept only the path's whole volume, so if it removed the outlet, a part of the path is measured as it was when the run was logged. Today's credit in such a log is worked out again when it's opened.
 - A run from an older log or backup never gets credit, even after an edit or a correction. If it's a flush, it gives credit to new runs.
 - Each stop's time counts on the flushes already logged for the round's day, and on the stops above it being run. A stop that would take longer without those stops is waiting. It names the first of those that share most with it, and gives the longer time too. Ticking it logs nothing, and opens its dialog.
 - A tick never logs a run that's too short. If its line is out of date, as it may be just after midnight, the page says that nothing was logged.
