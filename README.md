@@ -108,7 +108,9 @@ All the rest is only tested too, such as the record's totals, notes and dates of
 - A timed run is kept, even through a reload, until it's logged or someone agrees to discard it. Closing the tab loses it.
 - An outlet's dialog closes if another tab removes it, or renames it or the building. If a run was being timed, the time is shown, to be entered by hand.
 - The sample stays a sample whatever it's called, and its record says that it's made up.
-- If the saved log can't be read, the page shows the sample. Settings can download the unreadable text, even after something else has been saved.
+- If the saved log can't be read, the page shows the sample. Settings can download the unreadable text, even after something else has been saved, and has a button for each if there are several.
+- **An unreadable log never stops a replacement that was agreed to from being saved.** After a yes to a backup or a new building, that's saved if it fits by itself, and the unreadable text is kept if there's room for both. Otherwise the text is deleted, as the question warns, and Undo doesn't bring it back. It never goes without a yes, or for a replacement that can't be saved anyway.
+- Unreadable text that's kept takes up room, and no ordinary change deletes it. If saves fail for that reason, download a backup and restore it.
 - A run can't be dated in the future or over ten years back, or be entered as a day or longer.
 - A number that a field doesn't take stops its form, which says what the field takes.
 - A backup is refused if it has runs or a mark under anything but an outlet, or run numbers that clash. If an earlier version has already restored one, the saved log still opens. Those runs and marks are dropped, and clashing numbers are given out again.

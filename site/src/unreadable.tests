@@ -62,6 +62,7 @@ test "it's kept through Cancel and a tick in the sample, and beside a new buildi
   backup = large_log()
   damaged = cut_short(backup)
   tab = open_on(damaged)
+  expect tab.has_text(css(".trouble"), "can't be read, so this is the sample building.")
   ask_to_restore(tab, backup)
   tab.click(css("dialog.confirm button", text: "Cancel"))
   tab.press("escape")
@@ -154,6 +155,7 @@ test "unreadable text stays if the browser won't save anything" {
   ask_to_restore(tab, backup_of(50_000))
   tab.click("Replace it")
   expect tab.has_text(css(".trouble"), "couldn't save")
+  expect not tab.has_text(css(".trouble"), "this is the sample building")
   tab.reload()
   expect unreadable_logs(tab).sorted() == damaged.sorted()
 }

@@ -32,7 +32,7 @@ pub view SettingsDialog() {
 }
 
 view Settings() {
-  var unreadable = store.unreadable_text()
+  var unreadable = store.unreadable_texts()
 
   fn save(name: Str, interval: Interval) {
     store.set_building(name, interval)
@@ -62,9 +62,10 @@ view Settings() {
       <Icon name={icons.upload}/>"Restore backup"
     </uploads.FileButton>
     <button on.click={show_new_building()}>"Start a new building"</button>
-    if @unreadable is some(text) {
+    for i, text in @unreadable key i {
       <button on.click={Files.download(File([text], "quiet-taps-unreadable.json"))}>
-        <Icon name={icons.download}/>"Download the unreadable log"
+        <Icon name={icons.download}/>
+        if i == 0 { "Download the unreadable log" } else { "Download unreadable log {i + 1}" }
       </button>
     }
   </div>
@@ -155,24 +156,30 @@ fn refuse_backup() {
 
 fn replace_log(other: Logbook, question: Str, summary: Str) -> Bool {
   seen = copy store.book
-  detail = if store.is_unreadable {
-    "This replaces the saved log that can't be read. Download it from Settings first, in case it can be mended."
+  unreadable = store.unreadable_texts()
+  var detail = if store.is_unreadable {
+    Text("This replaces the saved log that can't be read.")
   } else {
     "This replaces {seen.building} and its {seen.run_count().with_noun("run", "runs")}. Download a backup first if you may need them."
   }
 
-  if not await may_replace(question, detail) { return false }
-  store.replace_book(other, seen, summary)
+  if not unreadable.is_empty() {
+    detail += " If there isn't room to keep the unreadable log too, it will be deleted. Download it from Settings first, in case it can be mended."
+  }
+
+  if not await may_replace(question, detail, unreadable) { return false }
+  store.replace_book(other, seen, unreadable, summary)
 }
 
 // Nothing is asked if only the untouched sample would be lost.
-pub fn may_replace(question: Str, detail: Str) -> Bool {
+pub fn may_replace(question: Str, detail: Str, unreadable: [Text]) -> Bool {
+  claim if result { unreadable.is_empty() or dialog.confirm returned true }
   claim if result { old store.is_default or dialog.confirm returned true }
   claim if result {
     Storage.get(:unsent, "logbook") returned none or dialog.confirm returned true
   }
 
-  if store.is_default and store.saved_text() is none { return true }
+  if store.is_default and store.saved_text() is none and unreadable.is_empty() { return true }
   await dialog.confirm(question, detail: detail, accept: "Replace it", is_destructive: true)
 }
 
@@ -188,7 +195,10 @@ pub view Notices() {
   }
   if store.is_unreadable {
     <div class="notice trouble" role="alert">
-      <p>"The log that's saved in this browser can't be read, so this is the sample building."</p>
+      <p>
+        "The log that's saved in this browser can't be read"
+        if store.book.is_sample { ", so this is the sample building." } else { "." }
+      </p>
       <button class="small" on.click={show_settings()}>"Restore a backup"</button>
     </div>
   } else if store.book.is_sample {
