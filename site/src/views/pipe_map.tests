@@ -1,6 +1,7 @@
-import test_tabs { css }
+import test_tabs { BrowserTab, css }
 import ../helpers { colors, flushed, open_with, today }
 import ../rules/fixtures { basin, main_pipe, shower, sink, stub, wing }
+import ../rules/tower
 
 with test_tabs
 
@@ -49,4 +50,26 @@ test "the legend follows the interval" {
   daily.set_building("Annex", 1, today)
   expect open_with(daily).texts(css(".legend li"))
     == ["0 days", "1 day", "2 days", "Over 2 days", "Never refreshed"]
+}
+
+// Each name and date is whole and inside the window, with no scrolling sideways.
+fn expect_captions_in_sight(tab: BrowserTab, width: Int) {
+  for part in ["html", ".map-frame", ".caption", ".caption > *"] {
+    expect not tab.overflows_horizontally(css(part))
+  }
+
+  expect tab.bounding_boxes(css(".caption > *"))
+    .all(box => box.x >= 0.0 and box.x + box.width <= F64(width))
+}
+
+test "a tower's map has every outlet's whole name and date in sight" {
+  set_time_limit(3m)
+  floors = each(9, 20)
+  tab = open_with(tower.of(floors, [today - 12]), address: "/?screen={each("round", "pipework")}")
+  for width in [1920, 1366, 390] {
+    tab.resize(width, 900)
+    expect tab.texts(css(".caption"))
+      == List.filled_by(6 * floors, i => "{tower.basin_name(i / 6 + 1, i % 6 + 1)} 5 days overdue")
+    expect_captions_in_sight(tab, width)
+  }
 }
