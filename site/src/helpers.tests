@@ -90,3 +90,11 @@ pub fn remove(tab: BrowserTab, id: Int) {
   tab.click("Remove")
   tab.click("Remove it")
 }
+
+// Names of each shape that has to be shown whole: short, long, and with nowhere to break.
+pub const awkward_names: List<Text> = [
+  "Tap",
+  "North wing floor 1 accessible washroom basin 1",
+  "Basin beside the cleaners' store, behind the east stairs on the mezzanine over the loading bay, second from the left as you come in from the goods lift",
+  "HQ_NORTH_WING_LEVEL_01_ACCESSIBLE_WASHROOM_COLD_WATER_BASIN_OUTLET_NUMBER_0001_LEFT_HAND_SIDE",
+]

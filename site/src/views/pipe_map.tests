@@ -1,6 +1,7 @@
-import test_tabs { BrowserTab, css }
-import ../helpers { colors, flushed, open_with, today }
+import test_tabs { BoundingBox, BrowserTab, css }
+import ../helpers { awkward_names, colors, flushed, open_with, today }
 import ../rules/fixtures { basin, main_pipe, shower, sink, stub, wing }
+import ../rules/logbook { Logbook }
 import ../rules/tower
 
 with test_tabs
@@ -71,5 +72,43 @@ test "a tower's map has every outlet's whole name and date in sight" {
     expect tab.texts(css(".caption"))
       == List.filled_by(6 * floors, i => "{tower.basin_name(i / 6 + 1, i % 6 + 1)} 5 days overdue")
     expect_captions_in_sight(tab, width)
+  }
+}
+
+// A row of pipes this long, with outlets of every kind of name at both of its ends, and a dead leg.
+fn chain_of(depth: Int) -> Logbook {
+  var book = Logbook("Chain"), end: Int? = none
+  for n in 1..=depth {
+    end = book.add_pipe(end, fixtures.pipe("Length of pipe {n}", 1.0))
+    if n > 1 and n < depth { continue }
+    for name in awkward_names {
+      _ = book.add_pipe(end, fixtures.outlet("{name} {n}", 1.0, :hose, 9.0, added: today - 400))
+    }
+  }
+
+  _ = book.add_pipe(end, fixtures.pipe("Old {awkward_names[1]}", 1.0))
+  book
+}
+
+test "whatever its depth, its names and the window, the map fits and nothing on it overlaps" {
+  set_time_limit(5m)
+  book = chain_of(each(1, 4, 12, 30, 80))
+  tab = open_with(book, address: "/?screen={each("round", "pipework")}")
+  for width in [390, 600, 700, 900, 1100, 1366, 1920] {
+    tab.resize(width, 900)
+    expect_captions_in_sight(tab, width)
+
+    // Each caption stays in its own row, and each pipe has some length of its own.
+    rows = tab.bounding_boxes(css(".section.last"))
+    for i, box in tab.bounding_boxes(css(".caption")) {
+      expect rows[i].y <= box.y and box.y + box.height <= rows[i].y + rows[i].height
+    }
+
+    parts = tab.bounding_boxes(css(".map :is(.supply, .water, .fitting, .cap, .caption)"))
+    expect tab.count(css(".water")) == book.network.pipes.size
+    for i, box in parts {
+      inner = BoundingBox { ..box, x: box.x + 0.1, width: box.width - 0.2 }
+      expect box.width >= 1.0 and not parts[..i].any(other => other.overlaps(inner))
+    }
   }
 }
