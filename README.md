@@ -91,6 +91,7 @@ All the rest is only tested too, such as the record's totals, notes and dates of
 - One interval covers the whole building, and is 7 days at first. Time is counted in whole local days, and a flush on the due date is in time.
 - An interval applies from the day that it's set, and only a day's last setting counts. Days before the first change keep the original interval. The record names each interval of its period, with its dates.
 - A flush earns the interval in force on its day. A later, shorter interval brings that due date forward, but not to before the day that it's set. A later, longer one never puts it back.
+- The map gives each outlet's whole name and its due date with no scrolling sideways, in windows from 390 px wide. Long names wrap, and the pipes shrink to make room. A pipe that's too narrow for its name and age goes without them, and opening it shows both.
 - An outlet that has never been flushed is due on the day that it was added, which editing it doesn't change.
 - An inaccessible outlet is overdue from the moment that it's marked, until someone says that it's open again. The record only counts a missed interval once the date has really passed.
 - A planned run is 20% longer than the least that would draw what's left of its path, rounded up to 15 seconds.

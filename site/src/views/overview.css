@@ -1,6 +1,7 @@
 .overview { display: grid; grid-template-columns: minmax(0, 1fr) 23rem; gap: 1rem; align-items: start; }
 .overview > header { grid-column: 1 / -1; }
 
+.headline { overflow-wrap: anywhere; }
 .headline strong { color: var(--late-text); }
 
 .map-card { display: grid; grid-template-columns: minmax(0, 1fr); gap: .5rem; }

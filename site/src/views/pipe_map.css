@@ -1,14 +1,14 @@
-.map-frame { container-type: inline-size; overflow-x: auto; }
+.map-frame { container: map / inline-size; }
 
+/* The outlets' names always have their room, and the pipes share whatever is left. */
 .map {
   --supply: 3rem;
   --ending: 11.5rem;
-  --header: 6px;
-  --least-column: 4.75rem;
-  --column: max(var(--least-column), (100cqw - var(--supply) - var(--ending)) / var(--columns));
+  --widest-header: 6px;
+  --column: calc((100cqw - var(--supply) - var(--ending)) / var(--columns));
+  --header: min(var(--widest-header), var(--column) / 2);
   display: flex;
   align-items: center;
-  min-width: calc(var(--supply) + var(--ending) + var(--columns) * var(--column));
 }
 
 .supply {
@@ -46,7 +46,7 @@
   align-items: center;
   gap: 0;
   width: var(--column);
-  height: 3.15rem;
+  min-height: 3.15rem;
   padding: 0;
   border-radius: .4rem;
   text-align: start;
@@ -56,7 +56,7 @@
 .section.last { flex: 1; }
 .faded > .section, .faded .branch::before { opacity: .35; transition-delay: .15s; }
 
-.run { position: relative; flex: 1; min-width: 0; }
+.run { container: run / inline-size; position: relative; flex: 1; min-width: 0; }
 .pipe-name, .water-age {
   position: absolute;
   inset-inline: .5rem .3rem;
@@ -93,19 +93,24 @@
   transition: border-color .4s, background-color .4s;
 }
 .cap { flex: none; width: 2.1rem; height: 1.2rem; border-left: 5px solid var(--muted-foreground); }
-.caption { display: grid; min-width: 0; line-height: 1.3; }
-.caption b { overflow: hidden; font-size: .85rem; font-weight: 600; text-overflow: ellipsis; white-space: nowrap; }
+.caption { display: grid; min-width: 0; padding-block: .3rem; line-height: 1.3; overflow-wrap: anywhere; white-space: normal; }
+.caption b { font-size: .85rem; font-weight: 600; }
 
 .legend { display: flex; flex-wrap: wrap; gap: .3rem 1rem; margin: 0; padding: 0; list-style: none; }
 .legend li { display: flex; align-items: center; gap: .4rem; margin: 0; color: var(--muted-foreground); font-size: .78rem; }
 .swatch { width: 1.4rem; height: .55rem; border-radius: 2px; background: var(--water); }
 
 /* A phone has room for the outlets' names or the pipes', and the outlets matter more. */
-@container (width < 34rem) {
-  .map { --supply: 1.6rem; --ending: 10.25rem; --header: 4px; --least-column: 1.1rem; }
+@container map (width < 34rem) {
+  .map { --supply: 1.6rem; --ending: 10.25rem; --widest-header: 4px; }
   .supply { border-radius: .45rem; }
   .supply small, .pipe-name, .water-age { position: absolute; width: 1px; overflow: hidden; clip-path: inset(50%); }
   .ending { gap: .4rem; }
+}
+
+/* Nor has a tall building's riser room for its labels. */
+@container run (width < 3.25rem) {
+  .pipe-name, .water-age { width: 1px; clip-path: inset(50%); }
 }
 
 @media print {
