@@ -2,6 +2,8 @@ import test_tabs { BoundingBox, BrowserTab, css, open_tab }
 import ../helpers { flushed, open_with, today }
 import ../rules/fixtures { basin, shower, sink, small_logbook }
 import ../rules/logbook { Logbook }
+import ../rules/network { Details }
+import ../rules/tower
 
 with test_tabs
 
@@ -207,4 +209,38 @@ test "the printout has every line and room to sign, and no controls" {
   tab.set_printing(true)
   expect tab.is_visible("Signature") and not tab.is_visible("Print")
   expect tab.count(css("tbody tr"), showing: "Shower") == 150
+}
+
+// A window's width, and whether it's printing. A4 has 718 px between its usual margins.
+const layouts = [(1920, false), (1366, false), (390, false), (718, true)]
+
+// Nothing that these match is cut off, or outside the window.
+fn expect_whole(tab: BrowserTab, selector: Str, width: Int) {
+  expect not tab.overflows_horizontally(css("html"))
+  expect not tab.overflows_horizontally(css(selector))
+  expect tab.bounding_boxes(css(selector))
+    .all(box => box.x >= 0.0 and box.x + box.width <= F64(width))
+}
+
+test "a tower's record gives every name whole, on screen and on paper" {
+  set_time_limit(3m)
+  var book = tower.of(9, [today - 12])
+  var names = book.taps().map(tap => tap.name)
+  for i, tap in book.taps()[..2] {
+    names[i] = "North wing floor 1 accessible washroom basin {i + 1}"
+    book.describe_pipe(tap.id, Details { ..book.network.pipes[tap.id].details, name: names[i] })
+  }
+
+  book.remove_pipe(book.taps()[1].id, today)
+  names[1] += " (removed)"
+  tab = open_with(book, address: address)
+  (width, is_printing) = each(layouts)
+  tab.resize(width, 900)
+  tab.set_printing(is_printing)
+  expect tab.texts(css(".totals dd"))[0] == "54"
+  expect tab.count(css("tbody td:nth-child(2)"), showing: "Feb 24, 2027") == 54
+  for selector in [".timeline .name", "tbody td:first-child"] {
+    expect tab.texts(css(selector)).sorted() == names.sorted()
+    expect_whole(tab, selector, width)
+  }
 }
