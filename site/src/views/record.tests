@@ -1,5 +1,5 @@
 import test_tabs { BoundingBox, BrowserTab, css, open_tab }
-import ../helpers { flushed, open_with, today }
+import ../helpers { awkward_names, flushed, open_with, today }
 import ../rules/fixtures { basin, shower, sink, small_logbook }
 import ../rules/logbook { Logbook }
 import ../rules/network { Details }
@@ -215,11 +215,10 @@ test "the printout has every line and room to sign, and no controls" {
 const layouts = [(1920, false), (1366, false), (390, false), (718, true)]
 
 // Nothing that these match is cut off, or outside the window.
-fn expect_whole(tab: BrowserTab, selector: Str, width: Int) {
+fn expect_whole(tab: BrowserTab, target: Str, width: Int) {
   expect not tab.overflows_horizontally(css("html"))
-  expect not tab.overflows_horizontally(css(selector))
-  expect tab.bounding_boxes(css(selector))
-    .all(box => box.x >= 0.0 and box.x + box.width <= F64(width))
+  expect not tab.overflows_horizontally(target)
+  expect tab.bounding_boxes(target).all(box => box.x >= 0.0 and box.x + box.width <= F64(width))
 }
 
 test "a tower's record gives every name whole, on screen and on paper" {
@@ -241,6 +240,33 @@ test "a tower's record gives every name whole, on screen and on paper" {
   expect tab.count(css("tbody td:nth-child(2)"), showing: "Feb 24, 2027") == 54
   for selector in [".timeline .name", "tbody td:first-child"] {
     expect tab.texts(css(selector)).sorted() == names.sorted()
-    expect_whole(tab, selector, width)
+    expect_whole(tab, css(selector), width)
+  }
+}
+
+// Each name is on an outlet that's late and locked, and on one that has been removed.
+fn awkwardly_named() -> Logbook {
+  var book = Logbook("Annex")
+  for name in awkward_names {
+    for is_removed in [true, false] {
+      id = book.add_pipe(none, fixtures.outlet(name, 1.0, :hose, 9.0, added: today - 20))
+      book.log_run(id, today - 20, 60, "Ines")
+      book.mark_inaccessible(id, today - 9, "Locked, and the tenant has the key")
+      if is_removed { book.remove_pipe(id, today - 1) }
+    }
+  }
+
+  book
+}
+
+test "nothing on the record cuts off a name, whatever its shape and the window's" {
+  set_time_limit(3m)
+  tab = open_with(awkwardly_named(), address: address)
+  (width, is_printing) = each(layouts[..] + [(600, false), (780, false), (900, false)])
+  tab.resize(width, 900)
+  tab.set_printing(is_printing)
+  for name in awkward_names {
+    expect tab.count(css(":is(.name, td)", text: "{name} (removed)")) == 2
+    expect_whole(tab, css(".record *", showing: name), width)
   }
 }
