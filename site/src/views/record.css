@@ -14,6 +14,7 @@
 .totals dt { color: var(--muted-foreground); font-size: .8rem; }
 .totals dd { margin: 0; font-size: 1.6rem; font-weight: 700; line-height: 1.2; }
 
+.record :global(:is(li, td:first-child)) { overflow-wrap: anywhere; }
 .no-access { margin: 0; }
 .outlet-dates { margin: 0; }
 .outlet-dates li { break-inside: avoid; }
@@ -26,6 +27,7 @@
   .record > * + *, .record > p { margin-top: 1.4rem; }
   .record :global(:is(th, th *, td.date)) { white-space: nowrap; }
   .record :global(td:first-child) { min-width: 9rem; }
+  .record :global(.data-table) { margin-inline: 0; padding-inline: 0; }
   .record :global(table) { font-size: .82rem; }
   .signatures { display: grid; grid-template-columns: 2fr 2fr 1fr; gap: 1.5rem; padding-top: 2.5rem; break-inside: avoid; }
   .signatures span { padding-top: .25rem; border-top: 1px solid; font-size: .8rem; }

@@ -154,12 +154,12 @@ fn dates_of(tap: Tap, since: Int, today: Day) -> Text? {
 view LapseTable(lapses: [Lapse]) {
   live lines = lapses.map(lapse => line_for(lapse, store.book.schedule))
   live columns = [
-    data_table.column("outlet", "Outlet"),
+    data_table.column("outlet", "Outlet", cell_class: "wrap"),
     data_table.column("due", "Was due", width: 125, cell_class: "date"),
     data_table.column("flushed", "Flushed", width: 125, cell_class: "date"),
     data_table.column("days_late", "Days late", width: 100),
     data_table.column("missed", "Missed", width: 90),
-    data_table.column("notes", "Notes", sortable: false, width: 290, cell_class: "wrap"),
+    data_table.column("notes", "Notes", sortable: false, cell_class: "wrap"),
   ]
 
   // With pages, only one of them would be printed.

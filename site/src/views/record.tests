@@ -267,6 +267,8 @@ test "nothing on the record cuts off a name, whatever its shape and the window's
   tab.set_printing(is_printing)
   for name in awkward_names {
     expect tab.count(css(":is(.name, td)", text: "{name} (removed)")) == 2
-    expect_whole(tab, css(".record *", showing: name), width)
+
+    // The table's frame reaches past its section, into the card's padding.
+    expect_whole(tab, css(".record :not(section:has(table))", showing: name), width)
   }
 }

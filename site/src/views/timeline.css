@@ -1,5 +1,5 @@
 .timeline { display: grid; grid-template-columns: fit-content(35%) minmax(0, 1fr); gap: .15rem 1rem; align-items: center; padding-inline-end: 5px; }
-.name { overflow: hidden; font-size: .82rem; text-overflow: ellipsis; white-space: nowrap; }
+.name { padding-block: .18rem; font-size: .82rem; line-height: 1.2; overflow-wrap: anywhere; break-inside: avoid; }
 
 .line { position: relative; height: 1.35rem; background: linear-gradient(var(--border), var(--border)) center / 100% 2px no-repeat; }
 .line, i { print-color-adjust: exact; }
