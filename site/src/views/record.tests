@@ -1,7 +1,9 @@
-import test_tabs { BoundingBox, BrowserTab, css, open_tab }
+import test_tabs { BoundingBox, BrowserTab, css, in_row, open_tab }
 import ../helpers { awkward_names, flushed, open_with, today }
 import ../rules/fixtures { basin, shower, sink, small_logbook }
 import ../rules/logbook { Logbook }
+import ../rules/measures { Seconds }
+import ../rules/mill
 import ../rules/network { Details }
 import ../rules/tower
 
@@ -63,6 +65,34 @@ fn days_ago(tab: BrowserTab, id: Int, shape: Str) -> List<(Int, Int)> {
 
 fn day_at(line: BoundingBox, x: F64) -> Int {
   27 - ((x - line.x) / line.width * 27.0).round().to_int_clamped(0, 27)
+}
+
+// Whether the mark that's drawn on top is a flush's, where a day falls on a line of four weeks.
+fn shows_flush(tab: BrowserTab, id: Int, ago: Int) -> Bool {
+  line = tab.bounding_box(css("[data-outlet='{id}']"))
+  x = line.x + line.width * F64(27 - ago) / 27.0
+  marks = tab.bounding_boxes(css("[data-outlet='{id}'] .mark"))
+  top = marks.find_last_where(box => box.x <= x <= box.x + box.width) else panic("it has a mark")
+  tab.count(css("[data-outlet='{id}'] > :nth-child({top + 1} of .mark).short")) == 0
+}
+
+test "a day with a flush shows as flushed, whichever run came first, until the flush is deleted" {
+  set_time_limit(3m)
+  var book = mill.due_on(today)
+  book.log_run(mill.yard, today - 27, 600, "")
+  times = each([330, 10], [10, 330])
+  for seconds in times { book.log_run(mill.kitchen, today, Seconds(seconds), "") }
+  tab = open_with(book, address: address)
+  for is_printing in [true, false] {
+    tab.set_printing(is_printing)
+    expect shows_flush(tab, mill.kitchen, 0)
+  }
+
+  tab.click("Runs")
+  expect tab.count(css("tbody tr", showing: "Mar 1, 2027")) == 2
+  tab.click(in_row("5 min 30 s", "Delete the run at Kitchen on Mar 1, 2027"))
+  tab.click("Record")
+  expect not shows_flush(tab, mill.kitchen, 0)
 }
 
 test "catching up doesn't take a lapse off the record" {
