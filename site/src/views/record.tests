@@ -95,6 +95,43 @@ test "a day with a flush shows as flushed, whichever run came first, until the f
   expect not shows_flush(tab, mill.kitchen, 0)
 }
 
+test "in any order of runs, no short one is drawn over a flush, even from the next day" {
+  set_time_limit(3m)
+
+  // Each outlet has its own series of three runs, on two days that are 2 px apart on a year's line.
+  kinds = [(100, true), (100, false), (101, true), (101, false)]
+  series = List.filled_by(64, n => [n % 4, n / 4 % 4, n / 16].map(kind => kinds[kind]))
+  var book = Logbook("Annex")
+  for n, runs in series {
+    id = book.add_pipe(none, fixtures.outlet("Tap {n}", 10.0, :hose, 6.0, added: today - 364))
+    for (ago, is_flush) in runs {
+      expect book.log_run(id, today - ago, if is_flush { 60 } else { 10 }, "") == is_flush
+    }
+  }
+
+  tab = open_with(book, address: address)
+  tab.type("Period", "Last 12 months")
+  tab.set_printing(each(false, true))
+  for n, runs in series {
+    line = "[data-outlet='{n + 1}']"
+    flushed_days = [100, 101].filter(ago => runs.has((ago, true)))
+    short_days = [100, 101].filter(ago => runs.has((ago, false)) and not flushed_days.has(ago))
+    expect days_of_year(tab, line, ".mark:not(.short)") == flushed_days
+    expect days_of_year(tab, line, ".short") == short_days
+    expect tab.count(css("{line} .mark:not(.short) ~ :is(.short, .late)")) == 0
+  }
+}
+
+// How many days ago each of these marks is, on a line of 365 days.
+fn days_of_year(tab: BrowserTab, line: Str, shape: Str) -> List<Int> {
+  if tab.count(css("{line} {shape}")) == 0 { return [] }
+  whole = tab.bounding_box(css(line))
+  tab.bounding_boxes(css("{line} {shape}"))
+    .map(box => (box.x + box.width / 2.0 - whole.x) / whole.width * 364.0)
+    .map(day => 364 - day.round().to_int_clamped(0, 364))
+    .sorted()
+}
+
 test "catching up doesn't take a lapse off the record" {
   set_time_limit(2m)
   tab = open_with(flushed([9, 1, 1]))
