@@ -105,6 +105,7 @@ All the rest is only tested too, such as the record's totals, notes and dates of
 - Runs in an older log or backup are taken as logged under the pipework saved with them.
 - A removed outlet leaves the map, the round and the overdue list, and frees its name. Its lapses stay on the record as they stood, with an open one ending that day, and count in the totals. Its runs stay in Runs and the CSV, marked "(removed)", and can't be deleted. One with no run, lapse or mark leaves no trace.
 - **The record never cuts off an outlet's name,** or its "(removed)", on screen or on paper.
+- **The record never hides a flush behind a short run.** An outlet's line has one mark for each day on which it was run, and where the marks of nearby days overlap, the flush is on top.
 - The record gives the day on which an outlet was added or removed within its period, and says if it was inaccessible when removed. Outlets added on one day share a line, and a removed one keeps its own.
 - If the log changes while a question about removing or replacing is open, a yes does nothing, and the page says so.
 - A timed run is kept, even through a reload, until it's logged or someone agrees to discard it. Closing the tab loses it.

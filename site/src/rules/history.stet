@@ -161,6 +161,29 @@ pub fn History.flush_on(self, tap: Tap, day: Int) -> Run? {
   @runs.last_where(run => run.day == day and @is_flush(run, tap))
 }
 
+// The days on which an outlet was run, as the record shows them.
+pub data RunDays { flushed: List<Day>, too_short: List<Day> }
+
+pub fn History.run_days(self, tap: Tap, first: Int, last: Int) -> RunDays {
+  claim every day: Day {
+    result.flushed.has(day)
+      == (first <= day <= last and any run in @runs { run.day == day and @is_flush(run, tap) })
+  }
+
+  // A day with a flush is never called too short.
+  claim every day: Day {
+    result.too_short.has(day)
+      == (first <= day <= last
+        and not result.flushed.has(day)
+        and any run in @runs { run.day == day })
+  }
+
+  runs = @runs.filter(run => first <= run.day <= last)
+  flushed = Set.of(runs.filter(run => @is_flush(run, tap)).map(run => run.day))
+  too_short = Set.of(runs.map(run => run.day).filter(day => not flushed.has(day)))
+  RunDays { flushed: flushed.keys(), too_short: too_short.keys() }
+}
+
 pub spec fn has_same_routes(now: History, before: History) -> Bool {
   every run in before.runs {
     every pipe: Id { now.span(run, pipe) == before.span(run, pipe) }

@@ -29,8 +29,9 @@ pub view Timeline(since: Int, lapses: [Lapse]) {
 view Line(outlet: Tap, since: Int, lapses: [Lapse]) {
   today = calendar.today
   name = words.tap_name(outlet)
-  runs = store.book.history(outlet.id).runs.filter(run => since <= run.day <= today)
-  flushes = runs.count(run => store.book.is_flush(run, outlet))
+  past = store.book.history(outlet.id)
+  days = past.run_days(outlet, since, today)
+  flushes = past.runs.count(run => since <= run.day <= today and past.is_flush(run, outlet))
   summary = "{flushes.with_noun("flush", "flushes")}, {lapses.size.with_noun("lapse", "lapses")}"
 
   <span class="name">{name}</span>
@@ -43,12 +44,12 @@ view Line(outlet: Tap, since: Int, lapses: [Lapse]) {
         style.width="{percent_at(lapse.gap.end, since, today) - start}%"
       ></i>
     }
-    for run in runs {
-      <i
-        class="mark"
-        class.short={not store.book.is_flush(run, outlet)}
-        style.left="{percent_at(run.day, since, today)}%"
-      ></i>
+    for day in days.too_short {
+      <i class="mark short" style.left="{percent_at(day, since, today)}%"></i>
+    }
+    // These come last, since in a long period the marks of nearby days overlap.
+    for day in days.flushed {
+      <i class="mark" style.left="{percent_at(day, since, today)}%"></i>
     }
   </div>
 }
