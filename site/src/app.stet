@@ -25,7 +25,10 @@ claim never uses Logbook.mark_accessible except [access.Reopen]
 claim never uses Logbook.correct_run except [correction_form.CorrectionForm]
 claim never uses Logbook.delete_run except [run_log.Delete]
 claim before Logbook.remove_pipe(_, _) { dialog.confirm returned true }
-claim before store.replace_book(_, _, warned_of, _) { may_replace(unreadable: warned_of) returned true }
+
+claim before store.replace_book(_, _, warned_of, _) {
+  may_replace(unreadable: warned_of) returned true
+}
 
 table Screen | label: Str {
   round      | "Round"

@@ -162,7 +162,7 @@ test "a log that an earlier version saved with such credit in it loses that when
 
   book.remove_pipe(shower, today)
   tab = open_tab("/")
-  text = mill.without_last_routes(book).replace(`"seconds":330`, `"seconds":10`)
+  text = mill.without_last_sizes(book).replace(`"seconds":330`, `"seconds":10`)
   tab.store(:unsent, "logbook", text)
   tab.reload()
   expect standings(tab) == [due_today, "", due_today, due_today]

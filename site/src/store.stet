@@ -47,10 +47,10 @@ pub live is_default = @slot.found is none
 // Who is doing the flushing. Their name goes on each run.
 pub live person: Text = @person_slot.value
 
-// A version that kept no `last_route` may have saved credit that had been taken away. If the log
+// A version that kept no `last_sizes` may have saved credit that had been taken away. If the log
 // were mended as it's read, the slot would keep the old text too, and halve the room.
 task mend_older_credit {
-  if @book.taps().all(tap => tap.removed is none or tap.last_route is not none) { return }
+  if @book.taps().all(tap => tap.removed is none or tap.last_sizes is not none) { return }
   var mended = copy @book
   mended.recredit()
   if mended != @book { @slot.change(it => it.recredit()) }

@@ -144,12 +144,17 @@ fn Logbook.todays_credits(self) -> Map<Int, Size> {
 }
 
 // The milliliters of a removed outlet's path beyond the cleared pipes, by the sizes that it had
-// when it was removed. Where an older log kept only their total, the run's own route stands in.
+// when it was removed.
 fn left_when_removed(past: History, run: Run, tap: Tap, cleared: [Id]) -> Int {
-  route = tap.last_route else past.routes[run.route]
+  if tap.last_sizes is some(sizes) {
+    return tap.volume - sizes.filter(size => cleared.has(size.0)).sum(size => Int(size.1))
+  }
+
+  // An older log kept only the whole path's volume, so for a part the run's own route stands in.
+  route = past.routes[run.route]
   rest = route.keys().filter(id => not cleared.has(id))
   if cleared.is_empty() or rest.is_empty() { return tap.volume }
-  route[rest[rest.size - 1]].to - route[rest[0]].from
+  route[tap.id].to - route[rest[0]].from
 }
 
 fn Logbook.run_at(self, place: (Id, Int)) -> read Run { @history(place.0).runs[place.1] }

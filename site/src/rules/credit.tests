@@ -129,7 +129,7 @@ test "an outlet that was removed with no note of its sizes passes on only the cr
   var book = chain(90)
   resize_main(edit book, each(measures.Meters(10.0), 20.0, 24.0))
   book.remove_pipe(shower, 10)
-  book = json.decode<Logbook>(mill.without_last_routes(book))
+  book = json.decode<Logbook>(mill.without_last_sizes(book))
   book.recredit()
   expect flushed(book) == [true, true, true, false]
   book.delete_run(kitchen, 5)

@@ -52,8 +52,8 @@ pub type Route = Map<Id, Span>
 
 // An outlet as its runs are judged, which is as it's described today, or as it was when it was
 // removed. `volume` is the milliliters between it and the supply. `last_turn` is that of the last
-// run that was logged anywhere before it was removed, and `last_route` is how its pipes lay then.
-// An older log may have kept neither of those, nor `upstream`.
+// run that was logged anywhere before it was removed, and `last_sizes` has the milliliters that
+// each pipe upstream held then. An older log may have kept neither of those, nor `upstream`.
 pub data Tap {
   key id: Id,
   name: Text,
@@ -62,7 +62,7 @@ pub data Tap {
   upstream: List<Id> = [],
   removed: Day? = none,
   last_turn: Size? = none,
-  last_route: Route? = none,
+  last_sizes: List<(Id, Size)>? = none,
 }
 
 // The last day, up to `today`, on which it had to be flushed.
@@ -122,6 +122,11 @@ pub fn Network.volume_of(self, ids: [Id]) -> Int {
   claim result >= 0
 
   ids.sum(id => @pipes[id].capacity())
+}
+
+// The milliliters that each pipe upstream of this one holds.
+pub fn Network.sizes_before(self, end: Pipe) -> List<(Id, Size)> {
+  end.upstream.filter_map(id => (id, Size((try @pipes.get(id)).capacity())))
 }
 
 // The milliliters between the supply and the start of this pipe.

@@ -28,7 +28,7 @@ pub fn Logbook.remove_pipe(edit self, id: Id, today: Day) {
           ..tap,
           removed: today,
           last_turn: @last_turn,
-          last_route: (old @network).route(pipe),
+          last_sizes: (old @network).sizes_before(pipe),
         } and identical(@history(other), (old self).history(other))
       }
     }
@@ -78,7 +78,7 @@ fn Logbook.trace_of(self, id: Id, removing: Id, today: Day) -> Tap? {
   if not pipe.draws_through(removing) { return none }
   tap = try @network.tap(pipe)
   if tap.outlet.added >= today and @history(id).is_empty() { return none }
-  Tap { ..tap, removed: today, last_turn: @last_turn, last_route: @network.route(pipe) }
+  Tap { ..tap, removed: today, last_turn: @last_turn, last_sizes: @network.sizes_before(pipe) }
 }
 
 // What `remove_pipe` does to each id.
