@@ -16,9 +16,6 @@ The log is kept in this browser alone, which has room for some tens of thousands
 
 It's written in Stet, whose pages are experimental. It has only been tried in Chromium.
 
-## Open questions
-- **Should a correction be able to make a flush of a run that was too short when logged?** It's refused, since nothing done later may do that, and the request for corrections didn't lift that rule. So a time that was mistyped as too short still has to be deleted and logged again. No later flush is lost by that, as a short run gave no credit.
-
 ## The rules, and what's proved
 An outlet's *path* is the pipes from the supply to it. A run's *credit* is the part of its path that an earlier flush has already cleared that day. A *flush* is a run that draws all the rest. A *lapse* is a spell of days on which an outlet was late.
 
@@ -39,6 +36,7 @@ These rules are proved for every building and log. Their files are in site/src/r
 | **A tick never logs a run that's too short.** It logs a flush or changes nothing. | logbook.stet |
 | **Changing the interval or removing an outlet never changes which days the record shows as late,** up to and including that day. | logbook.stet, removal.stet |
 | An interval applies from the day that it's set. An outlet is late once it has stood for longer than the shortest interval in force between its last flush and yesterday. The record lists the right interval for each day. | schedule.stet |
+| The record's days for an outlet are just those of its runs in the period. A day counts as flushed just when one of its runs is a flush, and otherwise as too short. | history.stet |
 | A removed outlet is kept as it stood, and nothing changes it afterward. Only one with no run, lapse or mark of no access is forgotten. | removal.stet, logbook.stet |
 | **An inaccessible outlet is listed as overdue.** So is every outlet that's past its date, and no other. | status.stet |
 | **A mark of no access stays until that very outlet is opened again.** Removing the outlet keeps the mark, but takes it off the overdue list. | logbook.stet, removal.stet |
@@ -53,17 +51,17 @@ These rules are proved for every building and log. Their files are in site/src/r
 
 These are proved of the page itself, in site/src/app.stet, and rest on Stet's experimental model of pages:
 - Only the Open again button lifts a mark, only the correction form corrects a run, and only the Delete button deletes one.
-- Removing a pipe needs a yes, and so does replacing a saved log with a backup or a new building. That the yes was to the right question, and that the log hasn't changed since, are only tested.
+- Removing a pipe needs a yes, and so does replacing a saved log with a backup or a new building. A replacement that's told it may delete unreadable text needs one too. That the yes was to the right question, that nothing else deletes such text, and that the log hasn't changed since, are only tested.
 
 **Where the proofs stop**
 - **Undo, a restored backup, a new building and another tab's save each replace the whole log,** and the rules above don't cover that step. So undoing a mark lifts it.
-- **Working out today's credit is only tested.** It's worked out again after a corrected time, a deletion, an edit or a restore, and the proofs take the answer as given. So which later flushes such a change undoes, and the count that the page gives, aren't proved.
+- **Working out today's credit is only tested.** It's worked out again after a corrected time, a deletion, an edit or a restore, and the proofs take the answer as given. So which later flushes such a change undoes, the count that the page gives, and what credit a removed outlet passes on aren't proved.
 - It's only tested that a new run gets all the credit it's due, that a time in the round is no longer than it should be, and which stop waits for which. The same goes for a tick being accepted when its time is enough, and for a round keeping its times when it's ticked in order.
-- The screens are only tested: that they pass the rules the right outlet, day, time and interval, and draw the answers. That includes the liters in Runs and the CSV, and what the forms refuse, such as a correction after a renaming.
-- Saving and reading a log are only tested. That includes refusing a damaged backup, checking its names and credits, mending a saved log, and opening an older one.
+- The screens are only tested: that they pass the rules the right outlet, day, time and interval, and draw the answers. That includes the liters in Runs and the CSV, what the forms refuse, such as a correction after a renaming, that names are whole, and which of the record's marks is on top.
+- Saving and reading a log are only tested. That includes refusing a damaged backup, checking its names and credits, mending a saved log, opening an older one, and making room when one can't be read.
 - A proof says nothing about a call that crashes, as when a number overflows.
 
-All the rest is only tested too, such as the record's totals, notes and dates of adding and removing, how far a run gets along a pipe that has since changed, the marks that the slider shows for earlier days, the order of the round, the stopwatch, today's date and Undo. One test moves the water a milliliter at a time, to check that none is called fresher than it would be. Another compares the overdue list, the map, the record and today's credit with a plain model, through random series of changes. site/test/printing.py checks that each screen prints dark on white in dark mode.
+All the rest is only tested too, such as the record's totals, notes and dates of adding and removing, how far a run gets along a pipe that has since changed, the marks that the slider shows for earlier days, the order of the round, the stopwatch, today's date and Undo. One test moves the water a milliliter at a time, to check that none is called fresher than it would be, even after corrections, deletions and removals. Another compares the overdue list, the map, the record and today's credit with a plain model, through random series of changes. site/test/printing.py checks that each screen prints dark on white in dark mode.
 
 ## Credit
 **The order of logging stands for the order of running,** so log a day's runs in the order that they were made.
@@ -72,7 +70,7 @@ All the rest is only tested too, such as the record's totals, notes and dates of
 - The run's fresh water goes on from there, on the map too. It's a flush if it draws all the rest of its path, and then gives credit in turn. A run that's too short gives none, so short runs don't add up.
 - A run has to be long enough both when it was logged and today, each with its own credit. Today's comes from earlier flushes that still count, for pipes that were on both paths when logged, and still are. So a deletion, a correction or an edit can undo a chain of flushes, and each says how many.
 - A removed outlet's runs stay as they stood, and date no pipes. Its flushes can go on giving credit along the path that it had, but only to runs logged before it was removed.
-- **Credit that has been taken away never reaches another run through a removed outlet.** Its flush gives credit only while it drew all of its path that isn't cleared by earlier flushes that still give credit. A run of its that reads as too short never gives any.
+- **Credit that a correction or deletion has taken away never reaches another run through a removed outlet.** Its flush gives credit only while it drew all of its path that isn't cleared by earlier flushes that still give credit. A run of its that reads as too short never gives any.
 - **The sizes and flow that count for this are those of the moment when the outlet was removed,** whatever is resized or moved later. So removing an outlet never in itself changes another run's result. An earlier version kept only the path's whole volume, so if it removed the outlet, a part of the path is measured as it was when the run was logged. Today's credit in such a log is worked out again when it's opened.
 - A run from an older log or backup never gets credit, even after an edit or a correction. If it's a flush, it gives credit to new runs.
 - Each stop's time counts on the flushes already logged for the round's day, and on the stops above it being run. A stop that would take longer without those stops is waiting. It names the first of those that share most with it, and gives the longer time too. Ticking it logs nothing, and opens its dialog.
@@ -82,7 +80,7 @@ All the rest is only tested too, such as the record's totals, notes and dates of
 ## Corrections
 - **A correction changes the time and name of the chosen run alone, and never adds, drops or reorders runs.** The run keeps its outlet and day, and the pipework, flow and credit that it was logged with. Today's credit follows, for the runs after it.
 - **Correcting only a name changes no result, due date or age.** No correction changes the name that goes on new runs.
-- A run that was too short when logged can be given any name, and any time that would have been too short as well. A longer one is refused. A run that was long enough can be shortened and lengthened again, so the log keeps its first time, though no screen shows that.
+- A run that was too short when logged can be given any name, and any time that would have been too short as well. A longer one is refused, since **a correction never makes a flush of a run that was too short when logged.** A time that was mistyped as too short has to be deleted and logged again. A run that was long enough can be shortened and lengthened again, so the log keeps its first time, though no screen shows that.
 - The form takes the same times and names as logging does, so a run of exactly 24 hours needs a new time. A removed outlet's runs can't be corrected.
 - The page says how many flushes no longer count, including the corrected one.
 - A correction is refused if its run has been changed or deleted since the form was opened, or if its outlet or the building has been renamed or replaced. The form then closes, and the page says why. Other changes to the log don't stop it.
@@ -91,7 +89,7 @@ All the rest is only tested too, such as the record's totals, notes and dates of
 - One interval covers the whole building, and is 7 days at first. Time is counted in whole local days, and a flush on the due date is in time.
 - An interval applies from the day that it's set, and only a day's last setting counts. Days before the first change keep the original interval. The record names each interval of its period, with its dates.
 - A flush earns the interval in force on its day. A later, shorter interval brings that due date forward, but not to before the day that it's set. A later, longer one never puts it back.
-- The map gives each outlet's whole name and its due date with no scrolling sideways, in windows from 390 px wide. Long names wrap, and the pipes shrink to make room. A pipe that's too narrow for its name and age goes without them, and opening it shows both.
+- The map gives each outlet's whole name and its due date with no scrolling sideways, in windows from 390 px wide. Long names wrap, and the pipes shrink to make room. A pipe that's too narrow for its name and age goes without them, and opening it in Round shows both.
 - An outlet that has never been flushed is due on the day that it was added, which editing it doesn't change.
 - An inaccessible outlet is overdue from the moment that it's marked, until someone says that it's open again. The record only counts a missed interval once the date has really passed.
 - A planned run is 20% longer than the least that would draw what's left of its path, rounded up to 15 seconds.

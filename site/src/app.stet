@@ -26,6 +26,7 @@ claim never uses Logbook.correct_run except [correction_form.CorrectionForm]
 claim never uses Logbook.delete_run except [run_log.Delete]
 claim before Logbook.remove_pipe(_, _) { dialog.confirm returned true }
 
+// A replacement may delete only the unreadable texts that were part of its question.
 claim before store.replace_book(_, _, warned_of, _) {
   may_replace(unreadable: warned_of) returned true
 }
