@@ -92,7 +92,7 @@ All the rest is only tested too, such as the record's totals, notes and dates of
 - The map gives each outlet's whole name and its due date with no scrolling sideways, in windows from 390 px wide. Long names wrap, and the pipes shrink to make room. A pipe that's too narrow for its name and age goes without them, and opening it in Round shows both.
 - An outlet that has never been flushed is due on the day that it was added, which editing it doesn't change.
 - An inaccessible outlet is overdue from the moment that it's marked, until someone says that it's open again. The record only counts a missed interval once the date has really passed.
-- A planned run is 20% longer than the least that would draw what's left of its path, rounded up to 15 seconds.
+- A planned run is 20% longer than the least that would draw what's left of its path, rounded up to 15 seconds. Pipework's planned run is for the outlet's whole path, so the round's time can be shorter.
 - A round also takes in the outlets that fall due within a third of today's interval. The colors go by today's interval too, even on the slider's other days.
 - The log begins when its first outlet was added, or with its earliest run, even if that outlet has been removed.
 - A lapse counts as one missed interval for each interval, or part of one, that it lasts, going by the interval in force on its due date.
@@ -112,7 +112,7 @@ All the rest is only tested too, such as the record's totals, notes and dates of
 - If the saved log can't be read, the page shows the sample. Settings can download the unreadable text, even after something else has been saved, and has a button for each if there are several.
 - **An unreadable log never stops a replacement that was agreed to from being saved.** After a yes to a backup or a new building, that's saved if it fits by itself, and the unreadable text is kept if there's room for both. Otherwise the text is deleted, as the question warns, and Undo doesn't bring it back. It never goes without a yes, or for a replacement that can't be saved anyway.
 - Unreadable text that's kept takes up room, and no ordinary change deletes it. If saves fail for that reason, download a backup and restore it.
-- A run can't be dated in the future or over ten years back, or be entered as a day or longer.
+- A run can't be dated in the future or over 3,650 days back, or be entered as a day or longer.
 - A number that a field doesn't take stops its form, which says what the field takes.
 - A backup is refused if it has runs or a mark under anything but an outlet, or run numbers that clash. If an earlier version has already restored one, the saved log still opens. Those runs and marks are dropped, and clashing numbers are given out again.
 - A backup is also refused if a run's credit reaches into its outlet's own pipe, or its place in the order of logging hasn't been given out.
