@@ -5,7 +5,8 @@
 //                        └ Stub (2 m, capped)
 import test_tabs { BrowserTab, css, open_tab, wait }
 import ./helpers {
-  Way, carried, describe, log_run, mark, open_pipe, remove, saved_log, select, standing,
+  Way, carried, describe, log_run, mark, open_on, open_pipe, remove, restore, saved_log, select,
+  standing, start_mill_street,
 }
 
 with test_tabs
@@ -32,13 +33,6 @@ const older_log: Text = [
   `"next_run_id":4,"is_sample":false}`,
 ].join("")
 
-fn open_depot() -> BrowserTab {
-  tab = open_tab("/")
-  tab.store(:unsent, "logbook", older_log)
-  tab.reload()
-  tab
-}
-
 fn standings(tab: BrowserTab) -> List<Text> {
   tab.click("Round")
   [shower, sink].map(id => standing(tab, id))
@@ -58,7 +52,7 @@ const open_lapse = "Shower|Feb 6, 2027|Not yet|23|4|1 run was too short"
 
 test "a shorter pipe doesn't turn a short run into a flush, but a new run of that length is one" {
   set_time_limit(2m)
-  first = open_depot()
+  first = open_on(older_log)
   describe(first, shower, "Pipe length (m)", "7")
   tab = carried(first, each(Way.all))
   expect standings(tab) == ["23 days overdue", "Due Wed, Mar 3"]
@@ -76,7 +70,7 @@ test "a shorter pipe doesn't turn a short run into a flush, but a new run of tha
 
 test "an outlet that's moved on to a dead leg refreshes it only with its next run" {
   set_time_limit(2m)
-  first = open_depot()
+  first = open_on(older_log)
   select(first, sink)
   first.type("Fed from", "Stub")
   tab = carried(first, each(Way.all))
@@ -88,7 +82,7 @@ test "an outlet that's moved on to a dead leg refreshes it only with its next ru
 
 test "a flush stops counting while its outlet's flow is too low for it" {
   set_time_limit(2m)
-  first = open_depot()
+  first = open_on(older_log)
   describe(first, sink, "Flow (L/min)", "3")
   expect first.is_visible("Saved Sink. 1 flush no longer counts.")
   tab = carried(first, each(Way.all))
@@ -107,7 +101,7 @@ fn set_interval(tab: BrowserTab, days: Int) {
 
 test "a longer interval leaves earlier lapses and due dates, and applies from the next flush" {
   set_time_limit(2m)
-  first = open_depot()
+  first = open_on(older_log)
   set_interval(first, 30)
   tab = carried(first, each(Way.all))
   expect standings(tab) == ["23 days overdue", "Due Wed, Mar 3"]
@@ -121,7 +115,7 @@ test "a longer interval leaves earlier lapses and due dates, and applies from th
 
 test "a shorter interval brings a due date forward to today, and a day's last setting counts" {
   set_time_limit(2m)
-  first = open_depot()
+  first = open_on(older_log)
   set_interval(first, 3)
   tab = carried(first, each(Way.all))
   expect standings(tab) == ["23 days overdue", "Due today"]
@@ -140,7 +134,7 @@ test "a shorter interval adds no missed intervals to the sample" {
 }
 
 fn without_locked_shower() -> BrowserTab {
-  tab = open_depot()
+  tab = open_on(older_log)
   mark(tab, shower)
   remove(tab, shower)
   tab
@@ -197,7 +191,7 @@ test "a removed outlet's lapse outlasts time and edits, and a new one of its nam
 
 test "outlets stay on the record when the pipe that feeds them is removed" {
   set_time_limit(2m)
-  tab = open_depot()
+  tab = open_on(older_log)
   remove(tab, main_pipe)
   expect lapses(tab) == ["Shower (removed)|Feb 6, 2027|Removed|23|4|1 run was too short"]
   expect tab.texts(css(".outlet-dates li")) == [
@@ -209,7 +203,7 @@ test "outlets stay on the record when the pipe that feeds them is removed" {
 
 test "Undo says that it took back a mark, from a screen that doesn't show marks" {
   set_time_limit(2m)
-  tab = open_depot()
+  tab = open_on(older_log)
   mark(tab, sink)
   tab.click("Runs")
   tab.click("Undo last change")
@@ -254,10 +248,7 @@ fn make(tab: BrowserTab, change: Change) {
     :settings => set_interval(tab, 3)
     :removal => remove(tab, shower)
     :new_building => {
-      tab.click("Settings")
-      tab.click("Start a new building")
-      tab.type("Building", "Mill Street")
-      tab.click("Start")
+      start_mill_street(tab)
       tab.click("Replace it")
     }
   }
@@ -266,7 +257,7 @@ fn make(tab: BrowserTab, change: Change) {
 test "each Undo names the change that it took back, whichever button is pressed" {
   set_time_limit(2m)
   change = each(Change.all)
-  tab = open_depot()
+  tab = open_on(older_log)
   mark(tab, sink)
   before = saved_log(tab)
   make(tab, change)
@@ -274,12 +265,6 @@ test "each Undo names the change that it took back, whichever button is pressed"
   expect tab.is_visible("Took back {change.undone}.") and saved_log(tab) == before
   tab.click("Undo last change")
   expect tab.is_visible("Took back the mark at Sink (no access).")
-}
-
-fn restore(tab: BrowserTab, text: Str) {
-  tab.add_file("edited.json", "application/json", text.bytes)
-  tab.click("Settings")
-  tab.type(css("input[type=file]"), "edited.json")
 }
 
 test "outlets can be ticked off after the last run number has been restored or saved" {
@@ -295,7 +280,7 @@ test "outlets can be ticked off after the last run number has been restored or s
 test "a backup with two outlets of one name is refused, but such a log still opens" {
   set_time_limit(2m)
   text = older_log.replace("Sink", "SHOWER")
-  tab = open_depot()
+  tab = open_on(older_log)
   restore(tab, text)
   expect tab.is_visible("That backup is damaged: two of its pipes or outlets are called SHOWER.")
   expect tab.stored(:unsent, "logbook") == older_log
@@ -307,7 +292,7 @@ test "a backup with two outlets of one name is refused, but such a log still ope
 test "a backup is refused if it has too few numbers left for new pipes" {
   set_time_limit(2m)
   next = Int.max_value() - each(0, 1, 1_000_000)
-  tab = open_depot()
+  tab = open_on(older_log)
   restore(tab, older_log.replace(`"next_id":5`, "\"next_id\":{next}"))
   expect tab.is_visible("That file isn't a Quiet Taps backup, or it's damaged.")
 }
@@ -334,7 +319,7 @@ test "a removed outlet's name doesn't count against a backup" {
 }
 
 test "90 in Seconds is refused with what that field takes" {
-  tab = open_depot()
+  tab = open_on(older_log)
   open_pipe(tab, shower)
   tab.type("Seconds", "90")
   tab.click("Log run")
@@ -380,7 +365,7 @@ const number_fields: List<(Text, Text, Text, Text)> = [
 test "every number field says what it takes, whatever is wrong, and takes what it says" {
   set_time_limit(2m)
   form = each(Form.all)
-  tab = open_depot()
+  tab = open_on(older_log)
   open_form(tab, form)
   shown = number_fields.filter(field => tab.is_visible(field.0))
   expect shown.size == form.fields and tab.count(css("input[inputmode]")) == form.fields

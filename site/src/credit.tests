@@ -4,7 +4,8 @@ import json
 import test_tabs { BrowserTab, css, open_tab, wait }
 import time
 import ./helpers {
-  Way, carried, describe, log_run, mark, open_pipe, open_with, remove, saved_log, select, today,
+  Way, carried, describe, log_run, mark, open_on, open_pipe, open_with, remove, restore, saved_log,
+  select, today,
 }
 import ./mill_page {
   after_round, ages, all_done, due_today, exported, next_week, open_mill, retime, standings, stops,
@@ -161,10 +162,7 @@ test "a log that an earlier version saved with such credit in it loses that when
   }
 
   book.remove_pipe(shower, today)
-  tab = open_tab("/")
-  text = mill.without_last_sizes(book).replace(`"seconds":330`, `"seconds":10`)
-  tab.store(:unsent, "logbook", text)
-  tab.reload()
+  tab = open_on(mill.without_last_sizes(book).replace(`"seconds":330`, `"seconds":10`))
   expect standings(tab) == [due_today, "", due_today, due_today]
   tab.click("Ran Yard for 45 s")
   expect saved_log(tab).history(sink).runs.last()?.cleared_today() == 0
@@ -343,9 +341,7 @@ fn restore_edited(good: Str, bad: Str) -> BrowserTab {
   var book = mill.due_on(today)
   for (id, seconds) in [(kitchen, 330), (shower, 90)] { book.log_run(id, today, seconds, "") }
   tab = open_tab("/")
-  tab.add_file("edited.json", "application/json", json.encode(book).replace(good, bad).bytes)
-  tab.click("Settings")
-  tab.type(css("input[type=file]"), "edited.json")
+  restore(tab, json.encode(book).replace(good, bad))
   tab
 }
 

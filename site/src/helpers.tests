@@ -16,11 +16,30 @@ pub fn flushed(days_ago: [Int], interval: Interval = 7) -> Logbook {
   book
 }
 
-pub fn open_with(book: Logbook, address: Str = "/") -> BrowserTab {
+// Opens the page in a browser that has this text saved as its log.
+pub fn open_on(saved: Str, address: Str = "/") -> BrowserTab {
   tab = open_tab(address)
-  tab.store(:unsent, "logbook", json.encode(book))
+  tab.store(:unsent, "logbook", saved)
   tab.reload()
   tab
+}
+
+pub fn open_with(book: Logbook, address: Str = "/") -> BrowserTab {
+  open_on(json.encode(book), address: address)
+}
+
+// These two leave open any question about replacing the log.
+pub fn restore(tab: BrowserTab, backup: Str) {
+  tab.add_file("backup.json", "application/json", backup.bytes)
+  tab.click("Settings")
+  tab.type(css("input[type=file]"), "backup.json")
+}
+
+pub fn start_mill_street(tab: BrowserTab) {
+  tab.click("Settings")
+  tab.click("Start a new building")
+  tab.type("Building", "Mill Street")
+  tab.click("Start")
 }
 
 // What the next visit would find, whatever this tab shows.
@@ -53,9 +72,7 @@ pub fn carried(tab: BrowserTab, way: Way) -> BrowserTab {
   tab.click("Download backup")
   file = tab.downloads().last() else panic("a backup was downloaded")
   phone = open_tab("/", browser: "phone")
-  phone.add_file(file.name, "application/json", file.body)
-  phone.click("Settings")
-  phone.type(css("input[type=file]"), file.name)
+  restore(phone, file.text())
   phone
 }
 

@@ -1,6 +1,6 @@
 import json
 import test_tabs { BrowserTab, css, open_tab, role, wait }
-import ./helpers { flushed, open_pipe, open_with, standing, today }
+import ./helpers { flushed, open_pipe, open_with, restore, standing, today }
 import ./rules/fixtures { backup, shower, sink }
 import ./rules/logbook { Logbook }
 
@@ -164,9 +164,7 @@ test "a run that was timed at the shower isn't offered to the sink after a resto
   wait(100.5s)
   first.click("Stop")
   second = open_tab("/")
-  second.add_file("annex.json", "application/json", backup.bytes)
-  second.click("Settings")
-  second.type(css("input[type=file]"), "annex.json")
+  restore(second, backup)
   second.click("Replace it")
   expect not first.is_visible("Log run")
   expect first.texts(css("dialog h2")) == ["Shower in Annex"]

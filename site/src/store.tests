@@ -1,7 +1,7 @@
 import json
 import random
 import test_tabs { BrowserTab, css, open_tab }
-import ./helpers { flushed, open_pipe, open_with, saved_log, today }
+import ./helpers { flushed, open_pipe, open_with, restore, saved_log, start_mill_street, today }
 import ./rules/fixtures { backup, basin, shower, sink, wing }
 
 with test_tabs
@@ -86,17 +86,8 @@ fn ask(tab: BrowserTab, question: Question) -> Text {
       tab.click("Remove")
       return "Remove it"
     }
-    :restore => {
-      tab.add_file("annex.json", "application/json", backup.bytes)
-      tab.click("Settings")
-      tab.type(css("input[type=file]"), "annex.json")
-    }
-    :start_again => {
-      tab.click("Settings")
-      tab.click("Start a new building")
-      tab.type("Building", "Mill Street")
-      tab.click("Start")
-    }
+    :restore => restore(tab, backup)
+    :start_again => start_mill_street(tab)
   }
 
   "Replace it"

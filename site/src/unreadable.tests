@@ -1,7 +1,7 @@
 // Replacing a saved log that can't be read. A browser has room for about 5.2 million characters.
 import json
 import test_tabs { BrowserTab, css, open_tab }
-import ./helpers { today }
+import ./helpers { open_on, restore, start_mill_street, today }
 import ./rules/fixtures
 import ./rules/mill
 import ./rules/network { Day }
@@ -12,19 +12,6 @@ with test_tabs
 const warning = "If there isn't room to keep the unreadable log too, it will be deleted."
 
 fn cut_short(text: Str) -> Text { text[..text.size - 5] }
-
-fn open_on(text: Str) -> BrowserTab {
-  tab = open_tab("/")
-  tab.store(:unsent, "logbook", text)
-  tab.reload()
-  tab
-}
-
-fn ask_to_restore(tab: BrowserTab, backup: Str) {
-  tab.add_file("backup.json", "application/json", backup.bytes)
-  tab.click("Settings")
-  tab.type(css("input[type=file]"), "backup.json")
-}
 
 // What Settings offers to download.
 fn unreadable_logs(tab: BrowserTab) -> List<Text> {
@@ -48,7 +35,7 @@ test "a large log that can't be read gives way to its backup" {
   set_time_limit(5m)
   backup = large_log()
   tab = open_on(cut_short(backup))
-  ask_to_restore(tab, backup)
+  restore(tab, backup)
   question = tab.texts(css("dialog.confirm")).join("")
   tab.click("Replace it")
   expect tab.is_visible("Restored Tower.") and tab.count(css(".trouble")) == 0
@@ -63,7 +50,7 @@ test "it's kept through Cancel and a tick in the sample, and beside a new buildi
   damaged = cut_short(backup)
   tab = open_on(damaged)
   expect tab.has_text(css(".trouble"), "can't be read, so this is the sample building.")
-  ask_to_restore(tab, backup)
+  restore(tab, backup)
   tab.click(css("dialog.confirm button", text: "Cancel"))
   tab.press("escape")
   tab.click(css(".stop:first-child .tick"))
@@ -71,10 +58,7 @@ test "it's kept through Cancel and a tick in the sample, and beside a new buildi
   tab.reload()
   expect unreadable_logs(tab) == [damaged]
 
-  tab.click("Settings")
-  tab.click("Start a new building")
-  tab.type("Building", "Mill Street")
-  tab.click("Start")
+  start_mill_street(tab)
   tab.click("Replace it")
   expect tab.is_visible("Started Mill Street.") and tab.count(css(".trouble")) == 0
   tab.visit("/")
@@ -85,7 +69,7 @@ test "a small one is kept beside its backup" {
   set_time_limit(2m)
   backup = json.encode(mill.due_on(today))
   tab = open_on(cut_short(backup))
-  ask_to_restore(tab, backup)
+  restore(tab, backup)
   tab.click("Replace it")
   tab.reload()
   expect tab.texts(css("h1")) == ["Mill"] and unreadable_logs(tab) == [cut_short(backup)]
@@ -129,7 +113,7 @@ test "a replacement is saved if it fits alone, and unreadable text goes only to 
   damaged = crowd(tab, each(Place.all), each(30_000, 70_000))
   backup = backup_of(each(10_000, 50_000, 99_000, 120_000))
   before = tab.stored(:unsent, "logbook")
-  ask_to_restore(tab, backup)
+  restore(tab, backup)
   question = tab.texts(css("dialog.confirm")).join("")
   tab.click("Replace it")
 
@@ -152,7 +136,7 @@ test "unreadable text stays if the browser won't save anything" {
   tab = open_tab("/")
   damaged = crowd(tab, each(Place.all), 70_000)
   tab.set_storage_full(true)
-  ask_to_restore(tab, backup_of(50_000))
+  restore(tab, backup_of(50_000))
   tab.click("Replace it")
   expect tab.has_text(css(".trouble"), "couldn't save")
   expect not tab.has_text(css(".trouble"), "this is the sample building")
@@ -171,7 +155,7 @@ test "a yes doesn't cover what another tab has saved since the question" {
     tab.set_storage_full(false)
   }
 
-  ask_to_restore(tab, backup_of(99_000))
+  restore(tab, backup_of(99_000))
   newer = each(backup_of(20_000), cut_short(backup_of(20_000)))
   tab.store(:unsent, "logbook", newer, is_heard: false)
   tab.click("Replace it")
@@ -183,7 +167,7 @@ test "a replacement that took the unreadable log's room can be added to, and und
   tab = open_tab("/")
   (place, building) = each((Place.in_place, "Harbor House"), (Place.set_aside, "Annex"))
   _ = crowd(tab, place, 70_000)
-  ask_to_restore(tab, backup_of(50_000))
+  restore(tab, backup_of(50_000))
   tab.click("Replace it")
   expect tab.is_visible("Restored Mill.")
   tab.click("Ran Yard for 45 s")

@@ -1,5 +1,5 @@
 import test_tabs { BrowserTab, css, open_tab }
-import ../helpers { flushed, open_with, standing }
+import ../helpers { flushed, open_on, open_with, standing, start_mill_street }
 import ../rules/fixtures { backup, shower, unsound_backups }
 
 with test_tabs
@@ -28,10 +28,7 @@ test "a new building has the interval that was given for it" {
 
 test "a real log isn't replaced without a yes" {
   tab = open_with(flushed([1, 1, 1]))
-  tab.click("Settings")
-  tab.click("Start a new building")
-  tab.type("Building", "Mill Street")
-  tab.click("Start")
+  start_mill_street(tab)
   expect tab.has_text(css("dialog.confirm"), "This replaces Annex and its 3 runs.")
   tab.press("escape")
   tab.reload()
@@ -87,9 +84,7 @@ test "a backup carries the whole log to another browser" {
   expect file.name == "quiet-taps-2027-03-01.json"
 
   phone = open_tab("/", browser: "phone")
-  phone.add_file(file.name, "application/json", file.body)
-  phone.click("Settings")
-  phone.type(css("input[type=file]"), file.name)
+  helpers.restore(phone, file.text())
   expect phone.is_visible("Restored Annex.")
   expect json.try_decode<Logbook>(phone.stored(:unsent, "logbook") else "") == book
 }
@@ -97,9 +92,7 @@ test "a backup carries the whole log to another browser" {
 test "a file that isn't a sound backup changes nothing" {
   text = each("", "\{}", `{"building": "X", "rooms": 4}`, `{"building": "X", "interval": 0}`)
   tab = open_with(flushed([1, 1, 1]))
-  tab.add_file("other.json", "application/json", text.bytes)
-  tab.click("Settings")
-  tab.type(css("input[type=file]"), "other.json")
+  helpers.restore(tab, text)
   expect tab.is_visible("That file isn't a Quiet Taps backup, or it's damaged.")
   expect tab.is_disabled("Undo last change")
 }
@@ -107,17 +100,13 @@ test "a file that isn't a sound backup changes nothing" {
 test "a backup is refused if a run isn't an outlet's, or its number may be another's" {
   set_time_limit(2m)
   tab = open_with(flushed([1, 1, 1]))
-  tab.add_file("edited.json", "application/json", unsound_backups()[each(0..7)].bytes)
-  tab.click("Settings")
-  tab.type(css("input[type=file]"), "edited.json")
+  helpers.restore(tab, unsound_backups()[each(0..7)])
   expect tab.is_visible("That file isn't a Quiet Taps backup, or it's damaged.")
   expect tab.is_disabled("Undo last change")
 }
 
 test "a log that was restored from such a backup still opens, without its stray runs" {
-  tab = open_tab("/")
-  tab.store(:unsent, "logbook", backup.replace(`[2,{"runs"`, `[1,{"runs"`))
-  tab.reload()
+  tab = open_on(backup.replace(`[2,{"runs"`, `[1,{"runs"`))
   expect tab.texts(css("h1")) == ["Annex"] and not tab.is_visible(css(".trouble"))
   expect tab.texts(css(".water-age")) == ["7 days", "unknown", "7 days"]
   expect tab.texts(css(".blocked li b")) == ["Sink"]
@@ -133,31 +122,19 @@ test "the page says when it can't save" {
 }
 
 test "a damaged log is reported, and isn't erased by the next change" {
-  tab = open_tab("/")
-  tab.store(:unsent, "logbook", "\{broken")
-  tab.reload()
+  tab = open_on("\{broken")
   expect tab.has_text(css(".trouble"), "can't be read")
   tab.click(css(".stop:first-child .tick"))
   expect tab.stored(:unsent, "logbook.unread") == "\{broken"
 }
 
 // A real log that has lost its last character.
-fn open_damaged() -> BrowserTab {
-  tab = open_tab("/")
-  tab.store(:unsent, "logbook", damaged)
-  tab.reload()
-  tab
-}
-
 const damaged: Text = backup[..backup.size - 1]
 
 test "a log that can't be read isn't replaced without a yes" {
   set_time_limit(2m)
-  tab = open_damaged()
-  tab.click("Settings")
-  tab.click("Start a new building")
-  tab.type("Building", "Mill Street")
-  tab.click("Start")
+  tab = open_on(damaged)
+  start_mill_street(tab)
   expect tab.stored(:unsent, "logbook") == damaged
   expect tab.has_text(css("dialog.confirm"), "This replaces the saved log that can't be read.")
   tab.click("Replace it")
@@ -165,7 +142,7 @@ test "a log that can't be read isn't replaced without a yes" {
 }
 
 test "a log that can't be read can be downloaded, even after something else has been saved" {
-  tab = open_damaged()
+  tab = open_on(damaged)
   if each(false, true) {
     tab.click(css(".stop:first-child .tick"))
     tab.reload()
