@@ -5,8 +5,8 @@
 //                        └ Stub (2 m, capped)
 import test_tabs { BrowserTab, css, open_tab, wait }
 import ./helpers {
-  Way, carried, describe, log_run, mark, open_on, open_pipe, remove, restore, saved_log, select,
-  standing, start_mill_street,
+  Way, carried, csv_lines, describe, lapse_rows, log_run, mark, open_on, open_pipe, remove, restore,
+  run_rows, saved_log, select, standing, start_mill_street,
 }
 
 with test_tabs
@@ -38,16 +38,6 @@ fn standings(tab: BrowserTab) -> List<Text> {
   [shower, sink].map(id => standing(tab, id))
 }
 
-fn lapses(tab: BrowserTab) -> List<Text> {
-  tab.click("Record")
-  tab.texts(css("tbody td")).chunks(6).map(cells => cells.join("|"))
-}
-
-fn runs(tab: BrowserTab) -> List<Text> {
-  tab.click("Runs")
-  tab.texts(css("tbody td")).chunks(9).map(cells => cells[..7].join("|"))
-}
-
 const open_lapse = "Shower|Feb 6, 2027|Not yet|23|4|1 run was too short"
 
 test "a shorter pipe doesn't turn a short run into a flush, but a new run of that length is one" {
@@ -57,14 +47,14 @@ test "a shorter pipe doesn't turn a short run into a flush, but a new run of tha
   tab = carried(first, each(Way.all))
   expect standings(tab) == ["23 days overdue", "Due Wed, Mar 3"]
   expect tab.texts(css("[data-pipe='{shower}'] .water-age")) == ["30 days"]
-  expect lapses(tab) == [open_lapse]
+  expect lapse_rows(tab) == [open_lapse]
   expect tab.name_of(css("[data-outlet='{shower}']")) == "Shower: 1 flush, 1 lapse"
 
   log_run(tab, shower, 55)
   expect standings(tab) == ["Due Mon, Mar 8", "Due Wed, Mar 3"]
-  expect runs(tab)[..2] == [
-    "Mar 1, 2027|Shower|55 s|5.5 L|5.3 L|0.00 L|Flushed",
-    "Feb 27, 2027|Shower|55 s|5.5 L|6.3 L|0.00 L|Too short",
+  expect run_rows(tab)[..2] == [
+    "Mar 1, 2027|Shower|55 s|5.5 L|5.3 L|0.00 L|Flushed|",
+    "Feb 27, 2027|Shower|55 s|5.5 L|6.3 L|0.00 L|Too short|",
   ]
 }
 
@@ -87,7 +77,7 @@ test "a flush stops counting while its outlet's flow is too low for it" {
   expect first.is_visible("Saved Sink. 1 flush no longer counts.")
   tab = carried(first, each(Way.all))
   expect standings(tab) == ["23 days overdue", "5 days overdue"]
-  expect runs(tab)[1] == "Feb 24, 2027|Sink|1 min 30 s|4.5 L|4.7 L|0.00 L|Too short"
+  expect run_rows(tab)[1] == "Feb 24, 2027|Sink|1 min 30 s|4.5 L|4.7 L|0.00 L|Too short|"
   describe(tab, sink, "Flow (L/min)", "6")
   expect tab.is_visible("Saved Sink.")
   expect standings(tab) == ["23 days overdue", "Due Wed, Mar 3"]
@@ -107,7 +97,7 @@ test "a longer interval leaves earlier lapses and due dates, and applies from th
   expect standings(tab) == ["23 days overdue", "Due Wed, Mar 3"]
   log_run(tab, shower, 90)
   expect standings(tab) == ["Due Wed, Mar 31", "Due Wed, Mar 3"]
-  expect lapses(tab) == ["Shower|Feb 6, 2027|Mar 1, 2027|23|4|1 run was too short"]
+  expect lapse_rows(tab) == ["Shower|Feb 6, 2027|Mar 1, 2027|23|4|1 run was too short"]
   expect tab.texts(css("hgroup p")) == [
     "Depot · Jan 30, 2027 to Mar 1, 2027 · each outlet to be flushed every 7 days until Feb 28, 2027, and every 30 days from Mar 1, 2027",
   ]
@@ -119,7 +109,7 @@ test "a shorter interval brings a due date forward to today, and a day's last se
   set_interval(first, 3)
   tab = carried(first, each(Way.all))
   expect standings(tab) == ["23 days overdue", "Due today"]
-  expect lapses(tab) == [open_lapse]
+  expect lapse_rows(tab) == [open_lapse]
   set_interval(tab, 7)
   expect tab.texts(css("hgroup p"))
     == ["Depot · Jan 30, 2027 to Mar 1, 2027 · each outlet to be flushed every 7 days"]
@@ -150,7 +140,7 @@ test "a removed outlet leaves the map and the round, but keeps its lapse and its
   expect tab.texts(css(".caption b")) == ["Sink", "Stub"] and tab.texts(css(".stop b")) == ["Sink"]
   expect tab.texts(css(".headline")) == ["No outlet is overdue."]
 
-  expect lapses(tab) == [ended_lapse.replace("on Mar 1", "today")]
+  expect lapse_rows(tab) == [ended_lapse.replace("on Mar 1", "today")]
   expect tab.texts(css(".totals dd")) == ["4", "1", "23 days", "0"]
   expect tab.has_text(css("hgroup p"), "Jan 30, 2027 to Mar 1, 2027")
   expect tab.name_of(css("[data-outlet='{shower}']")) == "Shower (removed): 1 flush, 1 lapse"
@@ -159,11 +149,10 @@ test "a removed outlet leaves the map and the round, but keeps its lapse and its
     "Shower was added on Jan 30, 2027, and removed on Mar 1, 2027 while inaccessible.",
   ]
 
-  expect runs(tab).size == 3 and tab.count(css("tbody button")) == 2
+  expect run_rows(tab).size == 3 and tab.count(css("tbody button")) == 2
   expect tab.is_visible("Correct the run at Sink on Feb 24, 2027")
   expect tab.is_visible("Delete the run at Sink on Feb 24, 2027")
-  tab.click("Export CSV")
-  expect (tab.downloads().last() else panic("it was exported")).text().lines()[1..] == [
+  expect csv_lines(tab)[1..] == [
     "2027-02-27,Shower (removed),55,5500,6284,Too short,,0",
     "2027-02-24,Sink,90,9000,4713,Flushed,,0",
     "2027-01-30,Shower (removed),90,9000,6284,Flushed,,0",
@@ -184,21 +173,21 @@ test "a removed outlet's lapse outlasts time and edits, and a new one of its nam
   first.click("Add")
 
   tab = carried(first, each(Way.all))
-  expect lapses(tab) == ["Sink|Feb 24, 2027|Not yet|12|2|1 run was too short", ended_lapse]
+  expect lapse_rows(tab) == ["Sink|Feb 24, 2027|Not yet|12|2|1 run was too short", ended_lapse]
   expect tab.name_of(css("[data-outlet='5']")) == "Shower: 0 flushes, 0 lapses"
-  expect runs(tab)[2] == "Jan 30, 2027|Shower (removed)|1 min 30 s|9.0 L|6.3 L|0.00 L|Flushed"
+  expect run_rows(tab)[2] == "Jan 30, 2027|Shower (removed)|1 min 30 s|9.0 L|6.3 L|0.00 L|Flushed|"
 }
 
 test "outlets stay on the record when the pipe that feeds them is removed" {
   set_time_limit(2m)
   tab = open_on(older_log)
   remove(tab, main_pipe)
-  expect lapses(tab) == ["Shower (removed)|Feb 6, 2027|Removed|23|4|1 run was too short"]
+  expect lapse_rows(tab) == ["Shower (removed)|Feb 6, 2027|Removed|23|4|1 run was too short"]
   expect tab.texts(css(".outlet-dates li")) == [
     "Shower was added on Jan 30, 2027, and removed on Mar 1, 2027.",
     "Sink was added on Feb 24, 2027, and removed on Mar 1, 2027.",
   ]
-  expect runs(tab).size == 3
+  expect run_rows(tab).size == 3
 }
 
 test "Undo says that it took back a mark, from a screen that doesn't show marks" {

@@ -1,20 +1,14 @@
 // Correcting a run from Runs. The building is the one in rules/mill.tests, and all its outlets are
 // due today, which is Monday, March 1, 2027.
 import test_tabs { BrowserTab, css, open_tab }
-import ./helpers { Way, carried, describe, log_run, open_pipe, today }
+import ./helpers { Way, carried, csv_lines, describe, log_run, open_pipe, today }
 import ./mill_page {
-  after_round, ages, all_done, due_today, exported, next_week, open_form, open_mill, retime,
+  after_round, ages, all_done, due_today, exported, next_week, open_correction, open_mill, retime,
   save_time, standings, stops,
 }
 import ./rules/mill { floor, kitchen, main_pipe, shower, yard }
 
 with test_tabs
-
-fn whole_export(tab: BrowserTab) -> List<Text> {
-  tab.click("Runs")
-  tab.click("Export CSV")
-  (tab.downloads().last() else panic("it was exported")).text().lines().map(line => Text(line))
-}
 
 // The days on which a pipe's stretches were refreshed, from the supply's end.
 fn refreshed(tab: BrowserTab, id: Int) -> List<Text> {
@@ -28,8 +22,8 @@ fn refreshed(tab: BrowserTab, id: Int) -> List<Text> {
 test "a run's time and name are corrected in place, and new runs keep their name" {
   set_time_limit(2m)
   first = after_round(by: "Ines")
-  before = whole_export(first)
-  open_form(first, "Kitchen")
+  before = csv_lines(first)
+  open_correction(first, "Kitchen")
   expect first.texts(css("dialog h2")) == ["Correct the run at Kitchen on Mar 1, 2027"]
   expect ["Minutes", "Seconds", "Run by"].map(field => first.value(field)) == ["5", "30", "Ines"]
   first.type("Run by", " Sam ")
@@ -42,7 +36,7 @@ test "a run's time and name are corrected in place, and new runs keep their name
 
   tab = carried(first, each(Way.all))
   expect standings(tab) == all_done and before.size == 9
-  expect whole_export(tab)
+  expect csv_lines(tab)
     == before[..4] + ["2027-03-01,Kitchen,360,36000,26704,Flushed,Sam,0"] + before[5..]
 }
 
@@ -82,7 +76,7 @@ test "a corrected run keeps its credit, and Undo takes the correction back" {
 test "correcting an earlier day's run changes the record and the map" {
   set_time_limit(2m)
   first = open_mill()
-  open_form(first, "Yard", day: "Feb 22")
+  open_correction(first, "Yard", day: "Feb 22")
   save_time(first, 20)
   expect first.is_visible("Corrected a run at Yard. 1 flush no longer counts.")
   tab = carried(first, each(Way.all))
@@ -121,7 +115,7 @@ test "correcting an older log's run gives it no credit" {
   for (id, seconds) in [(kitchen, 330), (shower, 390)] { book.log_run(id, today, seconds, "") }
   first = open_tab("/")
   first.store(:unsent, "logbook", mill.as_older_log(book))
-  open_form(first, "Shower")
+  open_correction(first, "Shower")
   first.type("Run by", "Sam")
   first.click("Save")
   expect exported(first)[1] == "Shower,390,39000,31417,Flushed,Sam,0"

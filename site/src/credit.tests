@@ -5,13 +5,13 @@ import test_tabs { BrowserTab, css, open_tab, wait }
 import time
 import ./helpers {
   Way, carried, describe, log_run, mark, open_on, open_pipe, open_with, remove, restore, saved_log,
-  select, today,
+  select, today, type_time,
 }
 import ./mill_page {
   after_round, ages, all_done, due_today, exported, next_week, open_mill, retime, standings, stops,
+  with_kitchen_run,
 }
 import ./rules/mill { floor, kitchen, main_pipe, shower, sink, stub, yard }
-import ./rules/network { Day }
 
 with test_tabs
 
@@ -39,8 +39,7 @@ test "a short run's water goes on from the cleared pipes, but two such runs don'
   log_run(tab, shower, 62)
   expect tab.is_visible("Logged 1 min 2 s at Shower. That's too short to reset its due date.")
   open_pipe(tab, shower)
-  tab.type("Minutes", "1")
-  tab.type("Seconds", "2")
+  type_time(tab, 62)
   expect tab.texts(css(".verdict.short")) == [
     "Too short to reset the due date. 6.2 L of 6.3 L only gets fresh water as far as the last pipe. It needs 1 min 3 s.",
   ]
@@ -169,15 +168,9 @@ test "a log that an earlier version saved with such credit in it loses that when
   expect tab.stored_keys(:unsent).filter(key => key.starts_with("logbook")) == ["logbook"]
 }
 
-fn with_kitchen_run(day: Int) -> BrowserTab {
-  var book = mill.due_on(today)
-  book.log_run(kitchen, Day(day), 330, "")
-  open_with(book)
-}
-
 test "an outlet's dialog shows and counts the pipes that are cleared on the day that's entered" {
   set_time_limit(2m)
-  tab = with_kitchen_run(today - 1)
+  tab = open_with(with_kitchen_run(day: today - 1))
   open_pipe(tab, shower)
   for day in ["2027-03-01", "", "2027-02-27"] {
     tab.type("Day", day)
@@ -199,7 +192,7 @@ test "an outlet's dialog shows and counts the pipes that are cleared on the day 
 test "the stopwatch counts today's cleared pipes, whatever day was entered" {
   (day, shown, reached) =
     each((today, "1 min 20 s to go", "Floor"), (today - 1, "6 min 20 s to go", "Main"))
-  tab = with_kitchen_run(day)
+  tab = open_with(with_kitchen_run(day: day))
   open_pipe(tab, shower)
   tab.type("Day", "2027-02-28")
   tab.click("Start stopwatch")
@@ -279,7 +272,7 @@ test "no stop counts on one that's inaccessible" {
 
 test "nor on the flush of one that has been removed" {
   set_time_limit(2m)
-  first = with_kitchen_run(today)
+  first = open_with(with_kitchen_run())
   remove(first, kitchen)
   expect stops(carried(first, each(Way.all))) == without_kitchen
 }
@@ -302,7 +295,7 @@ test "a short run gives no credit, and a later flush doesn't make up for it" {
 
 test "runs that are entered for yesterday get its credit, and give none to today's round" {
   set_time_limit(2m)
-  first = with_kitchen_run(today - 1)
+  first = open_with(with_kitchen_run(day: today - 1))
   open_pipe(first, shower)
   first.type("Day", "2027-02-28")
   first.click("Use 1 min 30 s")
@@ -329,7 +322,7 @@ test "a tick logs nothing if its line still counts on a flush from before midnig
 }
 
 test "or on one that another tab has just taken back" {
-  tab = with_kitchen_run(today)
+  tab = open_with(with_kitchen_run())
   tab.store(:unsent, "logbook", json.encode(mill.due_on(today)), is_heard: false)
   tab.click("Ran Shower for 1 min 30 s")
   expect tab.is_visible(refused) and saved_log(tab).run_count() == 4

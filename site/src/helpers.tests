@@ -87,18 +87,26 @@ pub fn describe(tab: BrowserTab, id: Int, field: Str, value: Str) {
   tab.click("Save")
 }
 
+pub fn type_fields(tab: BrowserTab, minutes: Str, seconds: Str) {
+  tab.type("Minutes", minutes)
+  tab.type("Seconds", seconds)
+}
+
+pub fn type_time(tab: BrowserTab, seconds: Int) {
+  type_fields(tab, "{seconds / 60}", "{seconds % 60}")
+}
+
 pub fn log_run(tab: BrowserTab, id: Int, seconds: Int) {
   tab.click("Round")
   open_pipe(tab, id)
-  tab.type("Minutes", "{seconds / 60}")
-  tab.type("Seconds", "{seconds % 60}")
+  type_time(tab, seconds)
   tab.click("Log run")
 }
 
-pub fn mark(tab: BrowserTab, id: Int) {
+pub fn mark(tab: BrowserTab, id: Int, reason: Str = "Locked") {
   open_pipe(tab, id)
   tab.click("No access")
-  tab.type("What's in the way?", "Locked")
+  tab.type("What's in the way?", reason)
   tab.click("Mark as inaccessible")
 }
 
@@ -106,6 +114,24 @@ pub fn remove(tab: BrowserTab, id: Int) {
   select(tab, id)
   tab.click("Remove")
   tab.click("Remove it")
+}
+
+// The rows of the record's table, with "|" between their cells.
+pub fn lapse_rows(tab: BrowserTab) -> List<Text> {
+  tab.click("Record")
+  tab.texts(css("tbody td")).chunks(6).map(cells => cells.join("|"))
+}
+
+// The same for the table in Runs, without its buttons.
+pub fn run_rows(tab: BrowserTab) -> List<Text> {
+  tab.click("Runs")
+  tab.texts(css("tbody td")).chunks(9).map(cells => cells[..8].join("|"))
+}
+
+pub fn csv_lines(tab: BrowserTab) -> List<Text> {
+  tab.click("Runs")
+  tab.click("Export CSV")
+  (tab.downloads().last() else panic("it was exported")).text().lines().map(line => Text(line))
 }
 
 // Names of each shape that has to be shown whole: short, long, and with nowhere to break.

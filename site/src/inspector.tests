@@ -1,6 +1,6 @@
 import json
 import test_tabs { BrowserTab, css, open_tab, role, wait }
-import ./helpers { flushed, open_pipe, open_with, restore, standing, today }
+import ./helpers { flushed, open_pipe, open_with, restore, standing, today, type_time }
 import ./rules/fixtures { backup, shower, sink }
 import ./rules/logbook { Logbook }
 
@@ -46,8 +46,7 @@ test "no run that's too short is said to have got to its outlet, whether it's ti
 
   tab.click("Stop")
   for seconds in 1..79 {
-    tab.type("Minutes", "{seconds / 60}")
-    tab.type("Seconds", "{seconds % 60}")
+    type_time(tab, seconds)
     expect tab.has_text(css(".verdict"), "Too short")
       and not tab.has_text(css(".verdict"), "Shower")
   }

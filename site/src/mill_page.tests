@@ -1,7 +1,10 @@
 // What the page tests of the building in rules/mill.tests share. All its outlets are due today.
 import test_tabs { BrowserTab, css }
-import ./helpers { open_with, standing, today }
+import ./helpers { csv_lines, open_with, standing, today, type_time }
+import ./rules/logbook { Logbook }
+import ./rules/measures { Seconds }
 import ./rules/mill
+import ./rules/network { Day }
 
 pub const due_today = "Due today"
 pub const next_week = "Due Mon, Mar 8"
@@ -9,6 +12,12 @@ pub const next_week = "Due Mon, Mar 8"
 pub const all_done: List<Text> = [next_week, next_week, next_week, next_week]
 
 pub fn open_mill() -> BrowserTab { open_with(mill.due_on(today)) }
+
+pub fn with_kitchen_run(seconds: Seconds = 330, day: Day = today) -> Logbook {
+  var book = mill.due_on(today)
+  book.log_run(mill.kitchen, day, seconds, "Ines")
+  book
+}
 
 pub fn after_round(by: Str = "") -> BrowserTab {
   tab = open_mill()
@@ -20,19 +29,18 @@ pub fn after_round(by: Str = "") -> BrowserTab {
   tab
 }
 
-pub fn open_form(tab: BrowserTab, outlet: Str, day: Str = "Mar 1") {
+pub fn open_correction(tab: BrowserTab, outlet: Str, day: Str = "Mar 1") {
   tab.click("Runs")
   tab.click("Correct the run at {outlet} on {day}, 2027")
 }
 
 pub fn save_time(tab: BrowserTab, seconds: Int) {
-  tab.type("Minutes", "{seconds / 60}")
-  tab.type("Seconds", "{seconds % 60}")
+  type_time(tab, seconds)
   tab.click("Save")
 }
 
 pub fn retime(tab: BrowserTab, outlet: Str, seconds: Int) {
-  open_form(tab, outlet)
+  open_correction(tab, outlet)
   save_time(tab, seconds)
 }
 
@@ -49,10 +57,7 @@ pub fn ages(tab: BrowserTab, pipes: [Int]) -> List<Text> {
 
 // Today's lines of the CSV, in the order that they were logged, without their dates.
 pub fn exported(tab: BrowserTab) -> List<Text> {
-  tab.click("Runs")
-  tab.click("Export CSV")
-  text = (tab.downloads().last() else panic("it was exported")).text()
-  lines = text.lines()
+  lines = csv_lines(tab)
   expect lines[0].ends_with("Drawn (mL),Needed (mL),Result,Run by,Already cleared (mL)")
   lines
     .filter(line => line.starts_with("2027-03-01,"))

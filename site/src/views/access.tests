@@ -1,21 +1,13 @@
 import test_tabs { BrowserTab, css, role }
-import ../helpers { flushed, open_pipe, open_with, standing, today }
+import ../helpers { flushed, mark, open_pipe, open_with, standing, today }
 import ../rules/fixtures { basin, shower, sink, small_logbook, stub }
 import ../rules/logbook { Logbook }
-import ../rules/network { Id }
 
 with test_tabs
 
-fn lock(tab: BrowserTab, id: Id, reason: Str) {
-  open_pipe(tab, id)
-  tab.click("No access")
-  tab.type("What's in the way?", reason)
-  tab.click("Mark as inaccessible")
-}
-
 test "an inaccessible outlet leaves the walk, but stays listed as overdue" {
   tab = open_with(flushed([9, 7, 1]))
-  lock(tab, shower, "Retiling")
+  mark(tab, shower, reason: "Retiling")
   tab.reload()
   expect tab.texts(css(".stop b")) == ["Basin"]
   expect tab.texts(css(".blocked li div"))
@@ -29,7 +21,7 @@ test "an inaccessible outlet leaves the walk, but stays listed as overdue" {
 
 test "a full run doesn't clear an outlet while it's marked" {
   tab = open_with(flushed([1, 1, 1]))
-  lock(tab, sink, "")
+  mark(tab, sink, reason: "")
   open_pipe(tab, sink)
   expect tab.texts(css(".closure b")) == ["Access lost today"]
   tab.click("Use 1 min 30 s")
@@ -42,14 +34,14 @@ test "a full run doesn't clear an outlet while it's marked" {
 
 test "with every outlet locked there's no round, and all are overdue" {
   tab = open_with(flushed([1, 1, 1]))
-  for id in [shower, basin, sink] { lock(tab, id, "Closed") }
+  for id in [shower, basin, sink] { mark(tab, id, reason: "Closed") }
   expect tab.is_visible("There's no outlet that can be run.")
   expect tab.texts(css(".blocked li b")) == ["Shower", "Basin", "Sink"]
 }
 
 test "a flush from long ago is shown with its year" {
   tab = open_with(flushed([370, 1, 1]))
-  lock(tab, shower, "")
+  mark(tab, shower, reason: "")
   expect tab.has_text(css(".blocked li"), "It was last flushed on Feb 24, 2026.")
 }
 

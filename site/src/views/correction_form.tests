@@ -1,72 +1,59 @@
 // When a correction is refused, and how its form fits a phone. The building is the mill.
 import json
 import test_tabs { BrowserTab, css, open_blank_tab, open_tab }
-import ../helpers { Way, carried, open_with, saved_log, today }
+import ../helpers { Way, carried, open_with, saved_log, today, type_fields }
+import ../mill_page { open_correction, save_time, with_kitchen_run }
 import ../rules/logbook { Logbook }
-import ../rules/measures { Seconds }
 import ../rules/mill { kitchen, yard }
 
 with test_tabs
 
 const address = "/?screen=runs"
-const correct_kitchen = "Correct the run at Kitchen on Mar 1, 2027"
 
-fn with_kitchen_run(length: Seconds) -> Logbook {
-  var book = mill.due_on(today)
-  book.log_run(kitchen, today, length, "Ines")
-  book
-}
-
-fn open_form(book: Logbook) -> BrowserTab {
+fn correcting_kitchen(book: Logbook) -> BrowserTab {
   tab = open_with(book, address: address)
-  tab.click(correct_kitchen)
+  open_correction(tab, "Kitchen")
   tab
-}
-
-fn save_time(tab: BrowserTab, whole_minutes: Str, odd_seconds: Str) {
-  tab.type("Minutes", whole_minutes)
-  tab.type("Seconds", odd_seconds)
-  tab.click("Save")
 }
 
 test "a time that couldn't be logged is refused with a reason, and Cancel changes nothing" {
   set_time_limit(2m)
-  book = with_kitchen_run(330)
-  tab = open_form(book)
+  book = with_kitchen_run()
+  tab = correcting_kitchen(book)
   for (whole_minutes, odd_seconds, why) in [
     ("", "", "Say how long it ran."),
     ("5", "60", "Seconds takes a whole number from 0 to 59."),
     ("0", "0", "Say how long it ran."),
     ("1440", "0", "Minutes takes a whole number from 0 to 1439."),
   ] {
-    save_time(tab, whole_minutes, odd_seconds)
+    type_fields(tab, whole_minutes, odd_seconds)
+    tab.click("Save")
     expect tab.texts(css(".problem")) == [why]
   }
 
   tab.click("Cancel")
   expect saved_log(tab) == book and tab.is_disabled("Undo last change")
-  tab.click(correct_kitchen)
+  open_correction(tab, "Kitchen")
   expect tab.value("Minutes") == "5" and tab.count(css(".problem")) == 0
 }
 
 test "a run of a whole day, which only a tick or a backup can give, needs a new time" {
-  tab = open_form(with_kitchen_run(86_400))
+  tab = correcting_kitchen(with_kitchen_run(seconds: 86_400))
   tab.click("Save")
   expect tab.texts(css(".problem")) == ["Say how long it ran."]
-  save_time(tab, "1439", "59")
+  save_time(tab, 86_399)
   expect saved_log(tab).history(kitchen).runs[1].seconds == 86_399
 }
 
 test "a run that was too short when logged can't be corrected into a flush, even in two steps" {
   set_time_limit(2m)
-  first = open_form(with_kitchen_run(260))
-  save_time(first, "4", "27")
+  first = correcting_kitchen(with_kitchen_run(seconds: 260))
+  save_time(first, 267)
   tab = carried(first, each(Way.all))
   before = saved_log(tab)
   expect before.history(kitchen).runs[1].seconds == 267
-  tab.click("Runs")
-  tab.click(correct_kitchen)
-  save_time(tab, "4", "28")
+  open_correction(tab, "Kitchen")
+  save_time(tab, 268)
   expect tab.texts(css(".problem")) == [
     "This run was too short when logged, so a correction can't make it a flush. If it really ran that long, delete it and log it again.",
   ]
@@ -77,25 +64,25 @@ const gone = "That run is no longer in the log, so nothing was corrected."
 const changed = "That run has just been changed, so nothing was corrected. Check it and try again."
 
 test "a run that's deleted in another tab doesn't come back" {
-  tab = open_form(with_kitchen_run(330))
+  tab = correcting_kitchen(with_kitchen_run())
   other = open_tab(address)
   other.click("Delete the run at Kitchen on Mar 1, 2027")
   before = saved_log(other)
-  save_time(tab, "6", "0")
+  save_time(tab, 360)
   expect tab.is_visible(gone) and saved_log(tab) == before and before.run_count() == 4
 }
 
 test "of two tabs that correct one run, the second is told, and can try again" {
-  tab = open_form(with_kitchen_run(330))
+  tab = correcting_kitchen(with_kitchen_run())
   other = open_tab(address)
-  other.click(correct_kitchen)
+  open_correction(other, "Kitchen")
   other.type("Run by", "Sam")
   other.click("Save")
   before = saved_log(other)
-  save_time(tab, "6", "0")
+  save_time(tab, 360)
   expect tab.is_visible(changed) and saved_log(tab) == before
-  tab.click(correct_kitchen)
-  save_time(tab, "6", "0")
+  open_correction(tab, "Kitchen")
+  save_time(tab, 360)
   run = saved_log(other).history(kitchen).runs[1]
   expect run.seconds == 360 and run.by == "Sam"
 }
@@ -104,10 +91,10 @@ type Meanwhile = deleted | number_reused | outlet_removed | other_building
 
 // The log that another tab has saved, and what the page says about it.
 fn after(meanwhile: Meanwhile) -> (Logbook, Text) {
-  var book = with_kitchen_run(330)
+  var book = with_kitchen_run()
   match meanwhile {
     :deleted => (mill.due_on(today), gone)
-    :number_reused => (with_kitchen_run(400), changed)
+    :number_reused => (with_kitchen_run(seconds: 400), changed)
     :outlet_removed => {
       book.remove_pipe(kitchen, today)
       (book, "That pipe or outlet has been removed.")
@@ -121,19 +108,19 @@ fn after(meanwhile: Meanwhile) -> (Logbook, Text) {
 
 test "no other run is corrected in its place, whether or not this tab has heard of the change" {
   set_time_limit(2m)
-  tab = open_form(with_kitchen_run(330))
+  tab = correcting_kitchen(with_kitchen_run())
   (newer, why) = after(each(Meanwhile.all))
   tab.store(:unsent, "logbook", json.encode(newer), is_heard: each(true, false))
-  save_time(tab, "6", "0")
+  save_time(tab, 360)
   expect tab.is_visible(why) and saved_log(tab) == newer
 }
 
 test "another tab's run doesn't stop a correction, and is kept" {
-  var book = with_kitchen_run(330)
-  tab = open_form(book)
+  var book = with_kitchen_run()
+  tab = correcting_kitchen(book)
   book.log_run(yard, today, 45, "Ola")
   tab.store(:unsent, "logbook", json.encode(book), is_heard: each(true, false))
-  save_time(tab, "6", "0")
+  save_time(tab, 360)
   expect saved_log(tab).history(kitchen).runs[1].seconds == 360
   expect saved_log(tab).history(yard) == book.history(yard)
 }

@@ -1,13 +1,8 @@
-import test_tabs { BrowserTab, css, role }
-import ../helpers { colors, flushed, open_pipe, open_with, standing, today }
+import test_tabs { css, role }
+import ../helpers { colors, flushed, open_pipe, open_with, standing, today, type_fields }
 import ../rules/fixtures { basin, shower, sink, stub, wing }
 
 with test_tabs
-
-fn enter(tab: BrowserTab, minutes: Str, seconds: Str) {
-  tab.type("Minutes", minutes)
-  tab.type("Seconds", seconds)
-}
 
 test "the form says how far a run's water gets" {
   tab = open_with(flushed([9, 1, 1]))
@@ -17,7 +12,7 @@ test "the form says how far a run's water gets" {
     "Its path holds 7.9 L. At 6.0 L/min, fresh water arrives after 1 min 19 s. The planned time is a little longer, to be safe.",
   ]
 
-  enter(tab, "", "40")
+  type_fields(tab, "", "40")
   expect tab.has_text(
     css(".verdict"),
     "4.0 L of 7.9 L only gets fresh water as far as Wing. It needs 1 min 19 s.",
@@ -26,14 +21,14 @@ test "the form says how far a run's water gets" {
     n => tab.attribute(css(".path li:nth-child({n}) .inflow"), "data-percent") else ""
   ) == ["100", "27", "0"]
 
-  enter(tab, "1", "19")
+  type_fields(tab, "1", "19")
   expect tab.texts(css(".verdict b")) == ["Long enough."]
 }
 
 test "a run that's one second short is logged, but the outlet stays overdue" {
   tab = open_with(flushed([9, 9, 9]))
   open_pipe(tab, shower)
-  enter(tab, "1", "18")
+  type_fields(tab, "1", "18")
   tab.click("Log run")
   expect tab.is_visible("Logged 1 min 18 s at Shower. That's too short to reset its due date.")
   expect standing(tab, shower) == "2 days overdue"
@@ -56,7 +51,7 @@ test "a run needs a length, and a day that has come" {
   open_pipe(tab, shower)
   tab.click("Log run")
   expect tab.is_visible("Say how long it ran.")
-  enter(tab, "2", "")
+  type_fields(tab, "2", "")
   for (day, problem) in [
     ("", "Say which day it ran."),
     ("2027-03-02", "A run can't be logged before it has happened."),
@@ -71,7 +66,7 @@ test "a run needs a length, and a day that has come" {
   tab.type("Day", "0027-03-01")
   tab.click("Log run")
   tab.type("Day", "2027-03-01")
-  enter(tab, "1.5", "30")
+  type_fields(tab, "1.5", "30")
   tab.click("Log run")
   expect tab.is_visible(role(:dialog)) and tab.is_disabled("Undo last change")
 }
@@ -79,7 +74,7 @@ test "a run needs a length, and a day that has come" {
 test "a half-filled form doesn't carry over to the next outlet" {
   tab = open_with(flushed([9, 9, 9]))
   open_pipe(tab, shower)
-  enter(tab, "5", "5")
+  type_fields(tab, "5", "5")
   tab.click("Cancel")
   open_pipe(tab, sink)
   expect tab.value("Minutes") == "" and standing(tab, shower) == "2 days overdue"
@@ -105,7 +100,7 @@ test "a run that draws exactly the path's volume counts on every screen" {
   book.describe_pipe(shower, fixtures.outlet("Shower", 5.0, :shower, 157.1, added: today))
   tab = open_with(book)
   open_pipe(tab, shower)
-  enter(tab, "", "3")
+  type_fields(tab, "", "3")
   expect tab.texts(css(".verdict.enough b")) == ["Long enough."]
   tab.click("Log run")
   expect tab.is_visible("Logged 3 s at Shower.")

@@ -1,6 +1,6 @@
 import json
 import test_tabs { BrowserTab, css, open_tab, role }
-import ../helpers { flushed, open_pipe, open_with, standing, today }
+import ../helpers { flushed, lapse_rows, open_pipe, open_with, standing, today }
 import ../rules/fixtures { main_pipe, shower, sink, small_logbook, stub, wing }
 import ../rules/logbook { Logbook }
 
@@ -91,8 +91,7 @@ test "saving an outlet that has never been flushed leaves it overdue, and on the
   tab.type("Name", "Kitchen")
   tab.click("Save")
   expect standing(tab, sink) == "10 days overdue"
-  tab.click("Record")
-  expect tab.texts(css("tbody td")).chunks(6).map(cells => cells.join("|")) == [
+  expect lapse_rows(tab) == [
     "Shower|Feb 19, 2027|Not yet|10|2|",
     "Basin|Feb 19, 2027|Not yet|10|2|",
     "Kitchen|Feb 19, 2027|Not yet|10|2|",

@@ -1,5 +1,5 @@
 import test_tabs { BoundingBox, BrowserTab, css, in_row, open_tab }
-import ../helpers { awkward_names, flushed, open_with, today }
+import ../helpers { awkward_names, flushed, lapse_rows, open_with, today }
 import ../rules/fixtures { basin, shower, sink, small_logbook }
 import ../rules/logbook { Logbook }
 import ../rules/measures { Seconds }
@@ -20,13 +20,9 @@ fn troubled() -> Logbook {
   book
 }
 
-fn rows(tab: BrowserTab) -> List<Text> {
-  tab.texts(css("tbody td")).chunks(6).map(cells => cells.join("|"))
-}
-
 test "the record lists each lapse, with what's known about it" {
   tab = open_with(troubled(), address: address)
-  expect rows(tab) == [
+  expect lapse_rows(tab) == [
     "Sink|Feb 27, 2027|Not yet|2|1|1 run was too short",
     "Basin|Feb 20, 2027|Not yet|9|2|Access lost on Feb 19: Locked",
     "Shower|Jan 17, 2027|Jan 20, 2027|3|1|",
@@ -155,7 +151,7 @@ test "missed intervals are counted by the building's own interval" {
   tab = open_with(flushed([10, 3, 4], interval: 3), address: address)
   expect tab.texts(css("hgroup p"))
     == ["Annex · Feb 19, 2027 to Mar 1, 2027 · each outlet to be flushed every 3 days"]
-  expect rows(tab) == ["Sink|Feb 28, 2027|Not yet|1|1|", "Shower|Feb 22, 2027|Not yet|7|3|"]
+  expect lapse_rows(tab) == ["Sink|Feb 28, 2027|Not yet|1|1|", "Shower|Feb 22, 2027|Not yet|7|3|"]
   expect tab.texts(css(".totals dd")) == ["4", "2", "7 days", "2"]
 }
 
@@ -171,7 +167,7 @@ test "the record names each interval of its period, and no other" {
   expect tab.texts(css("hgroup p")) == [
     "Annex · Feb 2, 2027 to Mar 1, 2027 · each outlet to be flushed every 14 days until Feb 18, 2027, and every 3 days from Feb 19, 2027",
   ]
-  expect rows(tab) == ["Shower|Jan 17, 2027|Not yet|43|7|"]
+  expect lapse_rows(tab) == ["Shower|Jan 17, 2027|Not yet|43|7|"]
 }
 
 test "an inaccessible outlet is overdue on the record before it has missed an interval" {
@@ -188,8 +184,7 @@ test "opening an outlet again leaves the reason for its lapse on the record" {
   book.mark_inaccessible(basin, today - 1, "Locked")
   tab = open_with(book)
   tab.click("Basin is open again")
-  tab.click("Record")
-  expect rows(tab) == ["Basin|Feb 27, 2027|Not yet|2|1|Access lost yesterday: Locked"]
+  expect lapse_rows(tab) == ["Basin|Feb 27, 2027|Not yet|2|1|Access lost yesterday: Locked"]
 }
 
 test "the whole log begins when an outlet was added, if that's before any run" {
@@ -224,7 +219,7 @@ test "an outlet's coming and going are on the record only within its period" {
   tab.type("Period", "Last 4 weeks")
   expect tab.texts(css(".outlet-dates li")) == ["Basin was removed on Feb 2, 2027."]
   expect tab.texts(css(".timeline .name")) == ["Sink", "Basin (removed)"]
-  expect rows(tab)
+  expect lapse_rows(tab)
     == ["Sink|Jan 20, 2027|Not yet|40|6|", "Basin (removed)|Jan 20, 2027|Removed|13|2|"]
 }
 

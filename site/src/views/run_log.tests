@@ -1,19 +1,15 @@
-import test_tabs { BrowserTab, css, role }
-import ../helpers { flushed, open_with, standing, today }
+import test_tabs { css, role }
+import ../helpers { flushed, open_with, run_rows, standing, today }
 import ../rules/fixtures { shower, small_logbook }
 
 with test_tabs
 
 const address = "/?screen=runs"
 
-fn lines(tab: BrowserTab) -> List<Text> {
-  tab.texts(css("tbody td")).chunks(9).map(cells => cells[..8].join("|"))
-}
-
 test "runs are listed newest first, with what each drew and needed" {
   var book = flushed([9, 3, 5])
   book.log_run(shower, today - 4, 40, "Sam")
-  expect lines(open_with(book, address: address)) == [
+  expect run_rows(open_with(book, address: address)) == [
     "Feb 26, 2027|Basin|3 min 20 s|10.0 L|7.9 L|0.00 L|Flushed|Ines",
     "Feb 25, 2027|Shower|40 s|4.0 L|7.9 L|0.00 L|Too short|Sam",
     "Feb 24, 2027|Sink|3 min 20 s|20.0 L|6.3 L|0.00 L|Flushed|Ines",
@@ -31,7 +27,7 @@ test "a run is logged from here, under the name that was given on the round" {
   tab.click(role(:menuitem, "Sink"))
   tab.type("Minutes", "2")
   tab.click("Log run")
-  expect lines(tab) == ["Mar 1, 2027|Sink|2 min|12.0 L|6.3 L|0.00 L|Flushed|Ola"]
+  expect run_rows(tab) == ["Mar 1, 2027|Sink|2 min|12.0 L|6.3 L|0.00 L|Flushed|Ola"]
 }
 
 test "deleting a run, even by a double click, takes back just that flush" {
@@ -39,7 +35,7 @@ test "deleting a run, even by a double click, takes back just that flush" {
   book.log_run(shower, today, 100, "")
   tab = open_with(book, address: address)
   tab.double_click("Delete the run at Shower on Mar 1, 2027")
-  expect lines(tab).size == 3
+  expect run_rows(tab).size == 3
   tab.click("Round")
   expect standing(tab, shower) == "2 days overdue"
 }
