@@ -1,7 +1,8 @@
 import test_tabs { css, open_tab }
 import ./helpers { open_with, today }
 import ./rules/fixtures
-import ./rules/logbook { Logbook }
+import ./rules/network { Day }
+import ./rules/tower
 
 with test_tabs
 
@@ -55,38 +56,23 @@ test "random use never breaks the page" {
   tab.run_random_steps(40)
 }
 
-// Ten floors of fifteen outlets, each flushed weekly for two years and now due.
-fn tower() -> Logbook {
-  var book = Logbook("Tower")
-  var riser = book.add_pipe(none, fixtures.pipe("Main", 10.0))
-  for floor in 1..=10 {
-    riser = book.add_pipe(riser, fixtures.pipe("Riser {floor}", 4.0))
-    corridor = book.add_pipe(riser, fixtures.pipe("Floor {floor}", 20.0))
-    for room in 1..=15 {
-      id = book.add_pipe(
-        corridor,
-        fixtures.outlet("Room {floor}.{room}", 5.0, :basin, 6.0, added: today),
-      )
-      for week in reverse 1..=104 { book.log_run(id, today - 7 * week, 400, "Ines") }
-    }
-  }
-
-  book
-}
-
 test "a tower with 15,600 runs is planned, ticked off, corrected and recorded" {
   set_time_limit(5m)
-  tab = open_with(tower())
+
+  // Each basin has been flushed weekly for two years, and is now due.
+  weeks = List.filled_by(104, week => Day(today - 7 * (104 - week)))
+  tab = open_with(tower.of(10, weeks, basins: 15))
+  first = tower.basin_name(1, 1)
   expect tab.count(css(".stop")) == 150
   tab.click(css(".stop:first-child .tick"))
-  expect tab.texts(css(".stop.done b")) == ["Room 1.1"]
+  expect tab.texts(css(".stop.done b")) == [first]
   tab.type("Days from today", "1")
   expect tab.count(css(".map .overdue")) == 149
   tab.click("Runs")
-  tab.click("Correct the run at Room 1.1 on Mar 1, 2027")
+  tab.click("Correct the run at {first} on Mar 1, 2027")
   tab.type("Minutes", "9")
   tab.click("Save")
-  expect tab.is_visible("Corrected a run at Room 1.1.")
+  expect tab.is_visible("Corrected a run at {first}.")
   tab.click("Record")
   expect tab.texts(css(".totals dd")) == ["0", "0", "0 days", "0"]
 }

@@ -1,7 +1,6 @@
 import json
 import test_tabs { css, open_blank_tab, wait }
-import time
-import ./helpers { flushed, open_pipe, open_with, standing }
+import ./helpers { flushed, open_pipe, open_with, standing, wait_for_midnight }
 import ./rules/fixtures { shower }
 
 with test_tabs
@@ -17,12 +16,14 @@ test "today is the person's own date, and not the one in UTC" {
 }
 
 test "a run that's timed across midnight is logged on the new day" {
-  wait(time.date(Clock.now()).start_of_day() + 24h - 80s - Clock.now())
   tab = open_with(flushed([7, 1, 1]))
+  wait_for_midnight(-80s)
   open_pipe(tab, shower)
+  expect tab.value("Day") == "2027-03-01"
   tab.click("Start stopwatch")
   wait(85s)
   tab.click("Stop")
+  expect tab.value("Day") == "2027-03-02"
   tab.click("Log run")
   expect standing(tab, shower) == "Due Tue, Mar 9"
 }

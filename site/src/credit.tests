@@ -2,10 +2,9 @@
 // its outlets are due today, which is Monday, March 1, 2027.
 import json
 import test_tabs { BrowserTab, css, open_tab, wait }
-import time
 import ./helpers {
   Way, carried, describe, log_run, mark, open_on, open_pipe, open_with, remove, restore, saved_log,
-  select, today, type_time,
+  select, today, type_time, wait_for_midnight,
 }
 import ./mill_page {
   after_round, ages, all_done, due_today, exported, next_week, open_mill, retime, standings, stops,
@@ -315,7 +314,7 @@ test "a tick logs nothing if its line still counts on a flush from before midnig
   // The page looks at the clock every 30 s from when it loads, and this keeps that off midnight.
   wait(10s)
   tab.reload()
-  wait(time.date(Clock.now()).start_of_day() + 24h + 1s - Clock.now())
+  wait_for_midnight(1s)
   tab.click("Ran Shower for 1 min 30 s")
   expect tab.is_visible(refused) and saved_log(tab).run_count() == 5
   expect stops(tab)[0] == "Shower 1 day overdue 6 min 30 s"

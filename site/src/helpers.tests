@@ -1,6 +1,7 @@
 // What the page tests share. Their building is the small one in rules/fixtures.tests.
 import json
-import test_tabs { BrowserTab, css, open_tab }
+import test_tabs { BrowserTab, css, open_tab, wait }
+import time
 import ./rules/fixtures { basin, shower, sink, small_logbook }
 import ./rules/logbook { Logbook }
 import ./rules/network { Day, Id }
@@ -8,6 +9,11 @@ import ./rules/schedule { Interval }
 
 // A test's clock starts on Monday, March 1, 2027.
 pub const today: Day = 20_878
+
+// Waits until this long after the coming midnight.
+pub fn wait_for_midnight(offset: Duration) {
+  wait(time.date(Clock.now()).start_of_day() + 24h + offset - Clock.now())
+}
 
 // The shower, the basin and the sink were each flushed once, this many days ago.
 pub fn flushed(days_ago: [Int], interval: Interval = 7) -> Logbook {
