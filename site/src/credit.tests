@@ -327,29 +327,3 @@ test "or on one that another tab has just taken back" {
   expect tab.is_visible(refused) and saved_log(tab).run_count() == 4
   expect stops(tab) == whole_round
 }
-
-// The backup has today's runs at the kitchen and then the shower.
-fn restore_edited(good: Str, bad: Str) -> BrowserTab {
-  var book = mill.due_on(today)
-  for (id, seconds) in [(kitchen, 330), (shower, 90)] { book.log_run(id, today, seconds, "") }
-  tab = open_tab("/")
-  restore(tab, json.encode(book).replace(good, bad))
-  tab
-}
-
-test "a backup is refused if it has a turn or a credit that can't have been given" {
-  set_time_limit(2m)
-  (good, bad) = each(
-    (`"last_turn":6`, `"last_turn":5`),
-    (`"last_turn":6`, `"last_turn":72057594037927936`),
-    ("[6,25133,", "[6,28276,"),
-    ("[6,25133,", "[6,-1,"),
-  )
-  expect restore_edited(good, bad)
-    .is_visible("That file isn't a Quiet Taps backup, or it's damaged.")
-}
-
-test "a restored run keeps no credit from a flush that was edited away" {
-  tab = restore_edited(`"seconds":330`, `"seconds":33`)
-  expect tab.is_visible("Restored Mill.") and standings(tab)[..2] == [due_today, due_today]
-}

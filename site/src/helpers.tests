@@ -122,6 +122,20 @@ pub fn remove(tab: BrowserTab, id: Int) {
   tab.click("Remove it")
 }
 
+pub fn set_interval(tab: BrowserTab, days: Int) {
+  tab.click("Settings")
+  tab.type("Days between flushes", "{days}")
+  tab.click("Save")
+}
+
+pub fn add_spur(tab: BrowserTab) {
+  tab.click("Pipework")
+  tab.click("Add pipe")
+  tab.type("Name", "Spur")
+  tab.type("Pipe length (m)", "3")
+  tab.click("Add")
+}
+
 // The rows of the record's table, with "|" between their cells.
 pub fn lapse_rows(tab: BrowserTab) -> List<Text> {
   tab.click("Record")

@@ -1,4 +1,5 @@
-// Replacing a saved log that can't be read. A browser has room for about 5.2 million characters.
+// Keeping and replacing a saved log that can't be read. A browser has room for
+// about 5.2 million characters.
 import json
 import test_tabs { BrowserTab, css, open_tab }
 import ./helpers { open_on, restore, start_mill_street, today }
@@ -20,6 +21,41 @@ fn unreadable_logs(tab: BrowserTab) -> List<Text> {
   for label in tab.texts(css("dialog button", showing: "unreadable")) { tab.click(label) }
   tab.press("escape")
   tab.downloads()[before..].map(file => file.text())
+}
+
+test "a damaged log is reported, and isn't erased by the next change" {
+  tab = open_on("\{broken")
+  expect tab.has_text(css(".trouble"), "can't be read")
+  tab.click(css(".stop:first-child .tick"))
+  expect tab.stored(:unsent, "logbook.unread") == "\{broken"
+}
+
+// A real log that has lost its last character.
+const damaged_annex: Text = fixtures.backup[..fixtures.backup.size - 1]
+
+test "a log that can't be read isn't replaced without a yes" {
+  set_time_limit(2m)
+  tab = open_on(damaged_annex)
+  start_mill_street(tab)
+  expect tab.stored(:unsent, "logbook") == damaged_annex
+  expect tab.has_text(css("dialog.confirm"), "This replaces the saved log that can't be read.")
+  tab.click("Replace it")
+  expect tab.is_visible("Started Mill Street.")
+}
+
+test "a log that can't be read can be downloaded, even after something else has been saved" {
+  tab = open_on(damaged_annex)
+  if each(false, true) {
+    tab.click(css(".stop:first-child .tick"))
+    tab.reload()
+  }
+
+  tab.click("Settings")
+  tab.click("Download the unreadable log")
+  expect tab.downloads()[0].text() == damaged_annex
+  healthy = open_tab("/", browser: "phone")
+  healthy.click("Settings")
+  expect not healthy.is_visible("Download the unreadable log")
 }
 
 const large_runs = 54 * 545
