@@ -2,13 +2,18 @@
 import json
 import test_tabs { BrowserTab, css, open_tab }
 import ./depot { sink, standings, stub, without_locked_shower }
-import ./helpers { carried, describe, flushed, open_on, open_with, restore, saved_log, today }
+import ./helpers {
+  add_spur, carried, describe, flushed, open_on, open_with, restore, saved_log, today,
+}
 import ./mill_page { due_today }
 import ./rules/fixtures
 import ./rules/logbook { Logbook }
 import ./rules/mill
 
 with test_tabs
+
+const damaged = "That file isn't a Quiet Taps backup, or it's damaged."
+const repeated = "That backup is damaged: two of its pipes or outlets are called SHOWER."
 
 test "a backup carries the whole log to another browser" {
   var book = flushed([9, 1, 1])
@@ -29,7 +34,7 @@ test "a file that isn't a sound backup changes nothing" {
   text = each("", "\{}", `{"building": "X", "rooms": 4}`, `{"building": "X", "interval": 0}`)
   tab = open_with(flushed([1, 1, 1]))
   restore(tab, text)
-  expect tab.is_visible("That file isn't a Quiet Taps backup, or it's damaged.")
+  expect tab.is_visible(damaged)
   expect tab.is_disabled("Undo last change")
 }
 
@@ -37,7 +42,7 @@ test "a backup is refused if a run isn't an outlet's, or its number may be anoth
   set_time_limit(2m)
   tab = open_with(flushed([1, 1, 1]))
   restore(tab, fixtures.unsound_backups()[each(0..7)])
-  expect tab.is_visible("That file isn't a Quiet Taps backup, or it's damaged.")
+  expect tab.is_visible(damaged)
   expect tab.is_disabled("Undo last change")
 }
 
@@ -63,7 +68,7 @@ test "a backup with two outlets of one name is refused, but such a log still ope
   text = depot.log.replace("Sink", "SHOWER")
   tab = open_on(depot.log)
   restore(tab, text)
-  expect tab.is_visible("That backup is damaged: two of its pipes or outlets are called SHOWER.")
+  expect tab.is_visible(repeated)
   expect tab.stored(:unsent, "logbook") == depot.log
   tab.store(:unsent, "logbook", text)
   tab.reload()
@@ -75,7 +80,7 @@ test "a backup is refused if it has too few numbers left for new pipes" {
   next = Int.max_value() - each(0, 1, 1_000_000)
   tab = open_on(depot.log)
   restore(tab, depot.log.replace(`"next_id":5`, "\"next_id\":{next}"))
-  expect tab.is_visible("That file isn't a Quiet Taps backup, or it's damaged.")
+  expect tab.is_visible(damaged)
 }
 
 test "a backup is refused for just the names that the pipework form refuses" {
@@ -119,12 +124,35 @@ test "a backup is refused if it has a turn or a credit that can't have been give
     ("[6,25133,", "[6,28276,"),
     ("[6,25133,", "[6,-1,"),
   )
-  expect restore_edited(good, bad)
-    .is_visible("That file isn't a Quiet Taps backup, or it's damaged.")
+  expect restore_edited(good, bad).is_visible(damaged)
 }
 
 test "a restored run keeps no credit from a flush that was edited away" {
   tab = restore_edited(`"seconds":330`, `"seconds":33`)
   expect tab.is_visible("Restored Mill.")
     and mill_page.standings(tab)[..2] == [due_today, due_today]
+}
+
+test "a repeated name is reported after a run's wrong number, and before a wrong turn" {
+  set_time_limit(2m)
+  (good, bad, why) = each(
+    (`"next_run_id":5`, `"next_run_id":4`, damaged),
+    (`"last_turn":4`, "\"last_turn\":{(1 << 53) + 1}", repeated),
+  )
+  tab = open_tab("/")
+  restore(tab, json.encode(mill.due_on(today)).replace("Sink", "SHOWER").replace(good, bad))
+  expect tab.is_visible(why)
+}
+
+test "a backup's next pipe number can be as high as 2^53, and no higher" {
+  set_time_limit(2m)
+  tab = open_tab("/")
+  text = json.encode(mill.due_on(today))
+  restore(tab, text.replace(`"next_id":8`, "\"next_id\":{(1 << 53) + 1}"))
+  expect tab.is_visible(damaged)
+  tab.reload()
+  restore(tab, text.replace(`"next_id":8`, "\"next_id\":{1 << 53}"))
+  expect tab.is_visible("Restored Mill.")
+  add_spur(tab)
+  expect tab.is_visible("Added Spur.")
 }

@@ -260,6 +260,15 @@ test "ticking a waiting stop opens its dialog, and the others' times follow what
   expect tab.attribute("Ran Sink for 6 min", "aria-pressed") == "true"
 }
 
+test "Pipework plans an outlet's whole path, whatever the round has cleared" {
+  set_time_limit(2m)
+  tab = open_mill()
+  for run in ["Kitchen for 5 min 30 s", "Shower for 1 min 30 s"] { tab.click("Ran {run}") }
+  expect stops(tab) == ["Sink 30 s", "Yard 45 s"]
+  select(tab, sink)
+  expect tab.texts(css(".estimate dd")) == ["1.6 L", "29.8 L", "6 min"]
+}
+
 test "no stop counts on one that's inaccessible" {
   set_time_limit(2m)
   first = open_mill()

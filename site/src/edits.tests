@@ -1,7 +1,9 @@
-// How editing the pipework changes past runs. The building is the one in depot.tests.
+// How editing the pipework changes past runs.
 import test_tabs { css }
 import ./depot { open_lapse, shower, sink, standings, stub }
 import ./helpers { Way, carried, describe, lapse_rows, log_run, open_on, run_rows, select }
+import ./mill_page { open_mill, stops }
+import ./rules/mill
 
 with test_tabs
 
@@ -46,4 +48,16 @@ test "a flush stops counting while its outlet's flow is too low for it" {
   describe(tab, sink, "Flow (L/min)", "6")
   expect tab.is_visible("Saved Sink.")
   expect standings(tab) == ["23 days overdue", "Due Wed, Mar 3"]
+}
+
+test "a stop that would take over a day is listed, but can't be ticked" {
+  set_time_limit(2m)
+  tab = open_mill()
+  select(tab, mill.yard)
+  tab.type("Pipe length (m)", "500")
+  tab.type("Inside diameter (mm)", "200")
+  tab.click("Save")
+  expect tab.is_visible("Saved Yard. 1 flush no longer counts.")
+  expect stops(tab)[3] == "Yard 7 days overdue 10 min on Feb 22 was too short. 52 h 21 min 45 s"
+  expect tab.is_disabled("Ran Yard for 52 h 21 min 45 s")
 }

@@ -1,7 +1,8 @@
-// Changing the interval. The building is the one in depot.tests.
+// Changing the interval.
 import test_tabs { css, open_tab }
 import ./depot { open_lapse, shower, standings }
 import ./helpers { Way, carried, lapse_rows, log_run, open_on, set_interval }
+import ./mill_page { due_today, open_mill }
 
 with test_tabs
 
@@ -37,4 +38,12 @@ test "a shorter interval adds no missed intervals to the sample" {
   tab = open_tab("/?screen=record")
   set_interval(tab, 3)
   expect tab.texts(css(".totals dd")) == ["9", "7", "14 days", "3"]
+}
+
+test "a longer interval applies to the flushes that were logged earlier that day" {
+  set_time_limit(2m)
+  tab = open_mill()
+  for run in ["Kitchen for 5 min 30 s", "Shower for 1 min 30 s"] { tab.click("Ran {run}") }
+  set_interval(tab, 30)
+  expect mill_page.standings(tab) == ["Due Wed, Mar 31", "Due Wed, Mar 31", due_today, due_today]
 }

@@ -5,6 +5,8 @@ import ./helpers {
   add_spur, describe, log_run, mark, open_on, remove, saved_log, select, set_interval,
   start_mill_street,
 }
+import ./mill_page { exported, open_mill }
+import ./rules/mill
 
 with test_tabs
 
@@ -66,4 +68,13 @@ test "each Undo names the change that it took back, whichever button is pressed"
   expect tab.is_visible("Took back {change.undone}.") and saved_log(tab) == before
   tab.click("Undo last change")
   expect tab.is_visible("Took back the mark at Sink (no access).")
+}
+
+test "only the last 20 changes can be undone" {
+  set_time_limit(3m)
+  tab = open_mill()
+  for seconds in 1..=21 { log_run(tab, mill.yard, seconds) }
+  for _ in 0..20 { tab.click("Undo last change") }
+  expect tab.is_visible("Took back the run of 2 s at Yard.") and tab.is_disabled("Undo last change")
+  expect exported(tab) == ["Yard,1,100,3142,Too short,,0"]
 }

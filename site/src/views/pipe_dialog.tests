@@ -1,6 +1,8 @@
 import test_tabs { css, role }
-import ../helpers { colors, flushed, open_pipe, open_with, standing, today, type_fields }
+import ../helpers { colors, flushed, open_pipe, open_with, saved_log, standing, today, type_fields }
+import ../mill_page { open_mill }
 import ../rules/fixtures { basin, shower, sink, stub, wing }
+import ../rules/mill
 
 with test_tabs
 
@@ -69,6 +71,22 @@ test "a run needs a length, and a day that has come" {
   type_fields(tab, "1.5", "30")
   tab.click("Log run")
   expect tab.is_visible(role(:dialog)) and tab.is_disabled("Undo last change")
+}
+
+test "a missing time is reported before a missing day, and a day can be 3,650 days back" {
+  set_time_limit(2m)
+  tab = open_mill()
+  open_pipe(tab, mill.yard)
+  tab.type("Day", "")
+  tab.click("Log run")
+  expect tab.texts(css(".problem")) == ["Say how long it ran."]
+  tab.type("Seconds", "10")
+  tab.type("Day", "2017-03-02")
+  tab.click("Log run")
+  expect tab.texts(css(".problem")) == ["That's over ten years ago. Check the year."]
+  tab.type("Day", "2017-03-03")
+  tab.click("Log run")
+  expect saved_log(tab).history(mill.yard).runs.last()?.day == today - 3650
 }
 
 test "a half-filled form doesn't carry over to the next outlet" {
