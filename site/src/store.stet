@@ -1,5 +1,5 @@
 // The logbook, which is saved in the browser. Until something is saved, it's the sample building.
-// Every change to it goes through here, and can be undone.
+// Every change that a person makes to it goes through here, and can be undone.
 import json
 import storage
 import extra/undo
@@ -14,11 +14,13 @@ import ./rules/status { Status }
 import ./sample
 import ./words
 
+part rescue
+part upgrade
+
 // Each step is a whole copy of the logbook, so only a few are kept.
 const undo_steps = 20
 
 const log_key = "logbook"
-const unread_key = "logbook.unread"
 
 // A change that can be undone. `name` completes the sentence "Took back …".
 data UndoStep { before: Logbook, name: Text }
@@ -47,15 +49,6 @@ pub live is_default = @slot.found is none
 // Who is doing the flushing. Their name goes on each run.
 pub live person: Text = @person_slot.value
 
-// A version that kept no `last_sizes` may have saved credit that had been taken away. If the log
-// were mended as it's read, the slot would keep the old text too, and halve the room.
-task mend_older_credit {
-  if @book.taps().all(tap => tap.removed is none or tap.last_sizes is not none) { return }
-  var mended = copy @book
-  mended.recredit()
-  if mended != @book { @slot.change(it => it.recredit()) }
-}
-
 // After a restore, a new building or an Undo, an id may belong to something else. So whatever holds
 // on to an id also checks that this is still the same.
 pub fn full_name(id: Id) -> Text? { full_name_in(@book, id) }
@@ -64,35 +57,6 @@ fn full_name_in(log: Logbook, id: Id) -> Text? {
   details = (try log.network.pipes.get(id)).details
   kind = if details.outlet is none { " (pipe)" } else { "" }
   "{details.name}{kind} in {log.building}"
-}
-
-// What's saved, whether or not it can be read.
-pub fn saved_text() -> Text? { Storage.get(:unsent, log_key) }
-
-// The texts of saved logs that couldn't be read, starting with any that's still in the log's place.
-pub fn unreadable_texts() -> List<Text> {
-  var texts = Set<Text>()
-  if unreadable_in_place() is some(text) { texts.add(text) }
-  for (key, text) in set_aside() {
-    if key.starts_with(unread_key) { texts.add(text) }
-  }
-
-  texts.keys()
-}
-
-// After a failed save, the slot doesn't hear that another tab has saved a sound log.
-fn unreadable_in_place() -> Text? {
-  if not @is_unreadable { return none }
-  text = try saved_text()
-  if json.try_decode<Logbook>(text) is none { text } else { none }
-}
-
-// The keys and texts that the slot has copied aside, before saving over something that it couldn't
-// read, or not all of.
-fn set_aside() -> List<(Text, Text)> {
-  Storage.keys(:unsent)
-    .filter(key => key.starts_with("{log_key}."))
-    .filter_map(key => (key, try Storage.get(:unsent, key)))
 }
 
 pub fn set_person(name: Str) { @person_slot.set(name) }
@@ -199,39 +163,6 @@ pub fn replace_book(other: Logbook, seen: Logbook, warned_of: [Text], summary: S
 
   if is_replaced and @has_save_failed and not warned_of.is_empty() { save_ahead_of(warned_of) }
   is_replaced
-}
-
-// Saves the log first, and then those of the unreadable texts that there's still room for. If the
-// log can't be saved even by itself, they all stay as they were.
-fn save_ahead_of(unreadable: [Text]) {
-  copies = set_aside()
-
-  // A browser that refuses these now wouldn't take them back.
-  if not copies.all(((key, text)) => Storage.set(:unsent, key, text)) { return }
-  for (key, _) in copies { _ = Storage.set(:unsent, key, none) }
-  if not save_again() {
-    for (key, text) in copies { _ = Storage.set(:unsent, key, text) }
-    return
-  }
-
-  var kept = 0
-  for text in unreadable {
-    key = if kept == 0 { Text(unread_key) } else { "{unread_key}.{kept + 1}" }
-    if Storage.set(:unsent, key, text) { kept += 1 }
-  }
-}
-
-fn save_again() -> Bool {
-  if unreadable_in_place() is none {
-    @slot.change(_ => {})
-    return not @has_save_failed
-  }
-
-  // The slot won't save over unreadable text unless there's room for a second copy of it.
-  log = copy @book
-  if not Storage.set(:unsent, log_key, json.encode(log)) { return false }
-  @slot.set(log)
-  true
 }
 
 type OutOfDate {}
