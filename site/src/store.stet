@@ -22,8 +22,8 @@ const undo_steps = 20
 
 const log_key = "logbook"
 
-// A change that can be undone. `name` completes the sentence "Took back …".
-data UndoStep { before: Logbook, name: Text }
+// A change that can be undone.
+data UndoStep { before: Logbook, took_back: Text }
 
 // This area outlasts a browser that crashes or is killed, as a phone's often is.
 live slot = storage.slot(
@@ -64,101 +64,123 @@ pub fn set_person(name: Str) { @person_slot.set(name) }
 pub fn log_run(outlet: Status, day: Day, seconds: Seconds) {
   by = @person.trim()
   run = "{words.duration(seconds)} at {outlet.name}"
-  change_and_say("the run of {run}", it => {
+  change(it => {
     is_flush = it.log_run(outlet.id, day, seconds, by)
     warning = if is_flush { "" } else { " That's too short to reset its due date." }
-    "Logged {run}.{warning}"
+    Wording { done: "Logged {run}.{warning}", took_back: "the run of {run}" }
   })
 }
 
 pub fn tick(outlet: Status, seconds: Seconds) {
   (today, by) = (calendar.refresh(), @person.trim())
   run = "{words.duration(seconds)} at {outlet.name}"
-  change("Logged {run}.", "the run of {run}", it => it.tick(outlet.id, today, seconds, by))
+  change(it => {
+    it.tick(outlet.id, today, seconds, by)
+    Wording { done: "Logged {run}.", took_back: "the run of {run}" }
+  })
 }
 
 // A run as it stood when someone chose to correct it, with its outlet's names.
 pub data SeenRun { outlet: Id, name: Text, full_name: Text?, run: Run }
 
 pub fn correct_run(seen: SeenRun, seconds: Seconds, by: Str) {
-  change_and_count("Corrected a run at {seen.name}.", "correcting a run at {seen.name}", it => {
+  change(it => {
     if full_name_in(it, seen.outlet) is some(now) and now != seen.full_name { fail OutOfDate {} }
     it.correct_run(seen.outlet, seen.run, seconds, by)
+    Wording {
+      done: "Corrected a run at {seen.name}.",
+      took_back: "correcting a run at {seen.name}",
+      counts_lost: "flush",
+    }
   })
 }
 
 pub fn delete_run(outlet: Id, run: Int, name: Str) {
-  change_and_count(
-    "Deleted a run at {name}.",
-    "deleting a run at {name}",
-    it => it.delete_run(outlet, run),
-    noun: "other flush",
-  )
+  change(it => {
+    it.delete_run(outlet, run)
+    Wording {
+      done: "Deleted a run at {name}.",
+      took_back: "deleting a run at {name}",
+      counts_lost: "other flush",
+    }
+  })
 }
 
 pub fn mark_inaccessible(outlet: Status, reason: Str) {
   today = calendar.refresh()
-  change(
-    "{outlet.name} is marked as inaccessible.",
-    "the mark at {outlet.name} (no access)",
-    it => it.mark_inaccessible(outlet.id, today, reason),
-  )
+  change(it => {
+    it.mark_inaccessible(outlet.id, today, reason)
+    Wording {
+      done: "{outlet.name} is marked as inaccessible.",
+      took_back: "the mark at {outlet.name} (no access)",
+    }
+  })
 }
 
 pub fn mark_accessible(outlet: Status) {
   today = calendar.refresh()
-  change(
-    "{outlet.name} is open again.",
-    "opening {outlet.name} again, so it's marked as inaccessible",
-    it => it.mark_accessible(outlet.id, today),
-  )
+  change(it => {
+    it.mark_accessible(outlet.id, today)
+    Wording {
+      done: "{outlet.name} is open again.",
+      took_back: "opening {outlet.name} again, so it's marked as inaccessible",
+    }
+  })
 }
 
 // Returns the new pipe's id.
 pub fn add_pipe(parent: Id?, details: Details) -> Id? {
-  name = details.name
-  if not change("Added {name}.", "adding {name}", it => { _ = it.add_pipe(parent, details) }) {
-    return none
-  }
+  is_added = change(it => {
+    _ = it.add_pipe(parent, details)
+    Wording { done: "Added {details.name}.", took_back: "adding {details.name}" }
+  })
 
-  @book.network.pipes.keys().max()
+  if is_added { @book.network.pipes.keys().max() } else { none }
 }
 
 pub fn describe_pipe(id: Id, details: Details) {
-  change_and_count(
-    "Saved {details.name}.",
-    "the changes to {details.name}",
-    it => it.describe_pipe(id, details),
-  )
+  name = details.name
+  change(it => {
+    it.describe_pipe(id, details)
+    Wording { done: "Saved {name}.", took_back: "the changes to {name}", counts_lost: "flush" }
+  })
 }
 
 pub fn move_pipe(pipe: Pipe, parent: Id?, before: Id?) {
   name = pipe.details.name
-  change_and_count("Moved {name}.", "moving {name}", it => it.move_pipe(pipe.id, parent, before))
+  change(it => {
+    it.move_pipe(pipe.id, parent, before)
+    Wording { done: "Moved {name}.", took_back: "moving {name}", counts_lost: "flush" }
+  })
 }
 
 pub fn set_building(name: Str, days: Interval) {
   today = calendar.refresh()
-  change("Saved the settings.", "the change of settings", it => it.set_building(name, days, today))
+  change(it => {
+    it.set_building(name, days, today)
+    Wording { done: "Saved the settings.", took_back: "the change of settings" }
+  })
 }
 
 // These two follow a question about what will be lost. The answer only holds for `seen`, which is
 // the log that the question described, so they return false if it has changed since.
 pub fn remove_pipe(pipe: Pipe, seen: Logbook) -> Bool {
   today = calendar.refresh()
-  change("Removed {pipe.details.name}.", "removing {pipe.details.name}", it => {
+  change(it => {
     if it != seen { fail OutOfDate {} }
     it.remove_pipe(pipe.id, today)
+    Wording { done: "Removed {pipe.details.name}.", took_back: "removing {pipe.details.name}" }
   })
 }
 
 // `warned_of` has the unreadable texts that the question said might be deleted.
-pub fn replace_book(other: Logbook, seen: Logbook, warned_of: [Text], summary: Str) -> Bool {
+pub fn replace_book(other: Logbook, seen: Logbook, warned_of: [Text], done: Str) -> Bool {
   @slot.read_again()
   is_as_warned = unreadable_texts() == warned_of
-  is_replaced = change(summary, "replacing {seen.building} with {other.building}", it => {
+  is_replaced = change(it => {
     if it != seen or not is_as_warned { fail OutOfDate {} }
     it = other
+    Wording { done, took_back: "replacing {seen.building} with {other.building}" }
   })
 
   if is_replaced and @has_save_failed and not warned_of.is_empty() { save_ahead_of(warned_of) }
@@ -173,60 +195,46 @@ OutOfDate is Shown {
   }
 }
 
-// Returns false, and says why, if the change is refused. That can happen when another tab has
-// changed the log.
-fn change(
-  summary: Str,
-  name: Str,
-  make_change: pure fn(edit Logbook) fails Refusal | OutOfDate,
-) -> ignorable Bool {
-  change_and_say(name, it => {
-    make_change(edit it)
-    summary
-  })
+// What the page says about a change.
+data Wording {
+  done: Text,
+  // This completes the sentence "Took back …".
+  took_back: Text,
+  // If this is given, the page also says how many flushes no longer count, and calls them this.
+  counts_lost: Text? = none,
 }
 
-// This also says how many flushes the change has undone.
-fn change_and_count(
-  summary: Str,
-  name: Str,
-  make_change: pure fn(edit Logbook) fails Refusal | OutOfDate,
-  noun: Str = "flush",
-) {
-  change_and_say(name, it => {
+fn Wording.message(self, before: Logbook, after: Logbook) -> Text {
+  noun = @counts_lost else return @done
+  match after.flushes_lost_since(before) {
+    0 => @done
+    1 => "{@done} 1 {noun} no longer counts."
+    lost => "{@done} {lost.with_commas()} {noun}es no longer count."
+  }
+}
+
+// Saves a change, says so and offers Undo. It returns false, and says why, if the change is
+// refused. That can happen when another tab has changed the log.
+fn change(make: pure fn(edit Logbook) -> Wording fails Refusal | OutOfDate) -> ignorable Bool {
+  (message, step) = @slot.change(it => {
     before = copy it
-    make_change(edit it)
-    match it.flushes_lost_since(before) {
-      0 => summary
-      1 => "{summary} 1 {noun} no longer counts."
-      lost => "{summary} {lost.with_commas()} {noun}es no longer count."
-    }
-  })
-}
-
-// `make_change` returns what to tell the person.
-fn change_and_say(
-  name: Str,
-  make_change: pure fn(edit Logbook) -> Text fails Refusal | OutOfDate,
-) -> ignorable Bool {
-  (before, summary) = @slot.change(it => {
-    earlier = copy it
-    (earlier, make_change(edit it))
+    wording = make(edit it)
+    (wording.message(before, it), UndoStep { before, took_back: wording.took_back })
   }) catch refusal {
     toasts.show("{refusal}", kind: :error)
     return false
   }
 
-  @steps.record(UndoStep { before, name })
-  offer_undo(summary)
+  @steps.record(step)
+  offer_undo(message)
   true
 }
 
 // Only the latest change has a toast, so its button can't take back a different one.
-action offer_undo(summary: Text) {
+action offer_undo(message: Text) {
   restart if running
 
-  if await toasts.show_with_button(summary, "Undo", duration: 6s) { take_back() }
+  if await toasts.show_with_button(message, "Undo", duration: 6s) { take_back() }
 }
 
 pub fn undo_last() {
@@ -236,12 +244,12 @@ pub fn undo_last() {
 
 fn take_back() {
   @slot.read_again()
-  var step = UndoStep { before: @slot.value, name: "" }
+  var step = UndoStep { before: @slot.value, took_back: "" }
   if not @steps.undo(edit step) { return }
 
   // After a failed save, this tab doesn't hear of other tabs' saves. `set` would erase them.
   @slot.change(it => it = copy step.before)
-  toasts.show("Took back {step.name}.")
+  toasts.show("Took back {step.took_back}.")
 }
 
 // Going back past another tab's change would erase it.

@@ -74,7 +74,8 @@ view Settings() {
 view NewBuilding() {
   fn start(name: Str, interval: Interval) {
     fresh = Logbook(name, interval: interval)
-    if not await replace_log(fresh, "Start again with {name}?", "Started {name}.") { return }
+    prompt = Prompt { question: "Start again with {name}?", done: "Started {name}." }
+    if not await replace_log(fresh, prompt) { return }
     @shown = none
     router.push("?screen=pipework")
   }
@@ -147,14 +148,18 @@ action restore(file: File) {
   // Its pipes or runs may have been edited since it was saved.
   backup.recredit()
   question = "Restore {backup.building}, with {backup.run_count().with_noun("run", "runs")}?"
-  if await replace_log(backup, question, "Restored {backup.building}.") { @shown = none }
+  prompt = Prompt { question, done: "Restored {backup.building}." }
+  if await replace_log(backup, prompt) { @shown = none }
 }
 
 fn refuse_backup() {
   toasts.show("That file isn't a Quiet Taps backup, or it's damaged.", kind: :error)
 }
 
-fn replace_log(other: Logbook, question: Str, summary: Str) -> Bool {
+// What's asked before the log is replaced, and what's said afterward.
+data Prompt { question: Text, done: Text }
+
+fn replace_log(other: Logbook, prompt: Prompt) -> Bool {
   seen = copy store.book
   unreadable = store.unreadable_texts()
   var detail = if store.is_unreadable {
@@ -167,8 +172,8 @@ fn replace_log(other: Logbook, question: Str, summary: Str) -> Bool {
     detail += " If there isn't room to keep the unreadable log too, it will be deleted. Download it from Settings first, in case it can be mended."
   }
 
-  if not await may_replace(question, detail, unreadable) { return false }
-  store.replace_book(other, seen, unreadable, summary)
+  if not await may_replace(prompt.question, detail, unreadable) { return false }
+  store.replace_book(other, seen, unreadable, prompt.done)
 }
 
 // Nothing is asked if only the untouched sample would be lost.
