@@ -158,17 +158,3 @@ fn left_when_removed(past: History, run: Run, tap: Tap, cleared: [Id]) -> Int {
 }
 
 fn Logbook.run_at(self, place: (Id, Int)) -> read Run { @history(place.0).runs[place.1] }
-
-// Whether the log could have given these turns and credits, as a backup's have to be. Nobody logs
-// anywhere near 2^53 runs, so a higher turn has been edited, and may overflow.
-pub fn Logbook.has_sound_credit(self) -> Bool {
-  @last_turn <= 1 << 53 and @taps().all(tap => {
-    past = @history(tap.id)
-    (tap.last_turn else 0) <= @last_turn
-      and past.runs.all(
-        run => run.turn() <= @last_turn
-          and past.span(run, tap.id) is some(own)
-          and run.cleared() <= own.from
-      )
-  })
-}

@@ -2,7 +2,6 @@
 // outlet, and an outlet goes by the id of its pipe.
 import json { Json }
 import time
-import unicode
 import ./measures { Bore, Flow, Meters }
 import ./rejoin { rejoin }
 
@@ -189,21 +188,10 @@ pub fn Network.taps(self) -> List<Tap> {
   @in_order().filter_map(pipe => @tap(pipe))
 }
 
+pub fn Network.upcoming_id(self) -> Id { @next_id }
+
 // Whether an id belongs to no pipe, and will never be given to one.
 pub fn Network.is_spent(self, id: Id) -> Bool { id < @next_id and not @pipes.has(id) }
-
-// Nobody adds anywhere near this many pipes, so a higher number has been edited, and may overflow.
-pub fn Network.has_ids_left(self) -> Bool { @next_id <= 1 << 53 }
-
-// A name that an earlier pipe or outlet also has, as the pipework form compares them.
-pub fn Network.repeated_name(self) -> Text? {
-  var keys = Set<Text>()
-  for _, pipe in @pipes {
-    if not keys.add(unicode.name_key(pipe.details.name)) { return pipe.details.name }
-  }
-
-  none
-}
 
 // The other claims go by `draws_through` and by these volumes. This ties them to what a person
 // described, which is just the pipe that each one is fed from.

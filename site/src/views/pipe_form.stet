@@ -1,6 +1,7 @@
 // The fields that describe a pipe, or an outlet with the pipe that leads to it.
 import unicode
 import ../rules/measures { Bore, Flow, Meters }
+import ../rules/names
 import ../rules/network { Details, Fixture, Id, Name, Outlet }
 import ../store
 import ../words
@@ -26,7 +27,7 @@ pub view PipeForm(id: Id?, parent: Id?, draft: Draft, children: view(), on.save:
 
   fn submit() {
     given_name = Name.of(unicode.trim(@name)) else return refuse("Give it a name.")
-    if is_taken(given_name, id) {
+    if names.is_taken(store.book.network, given_name, id) {
       return refuse("Something else has that name. Try adding its floor or room.")
     }
 
@@ -99,14 +100,6 @@ pub view PipeForm(id: Id?, parent: Id?, draft: Draft, children: view(), on.save:
     if @problem is some(message) { <p class="problem whole" role="alert">{message}</p> }
     <footer class="whole">children()</footer>
   </form>
-}
-
-// The round and the record name outlets and nothing more, so no two may share a name.
-fn is_taken(name: Str, id: Id?) -> Bool {
-  wanted = unicode.name_key(name)
-  store.book.network.pipes.any(
-    (other, pipe) => other != id and unicode.name_key(pipe.details.name) == wanted
-  )
 }
 
 view Estimate(parent: Id?, capacity: Int, flow: Flow?) {

@@ -7,7 +7,8 @@ import uploads
 import widgets/dialog
 import widgets/toasts
 import ../calendar
-import ../rules/logbook { Logbook, Saved }
+import ../rules/backup
+import ../rules/logbook { Logbook }
 import ../rules/schedule { Interval }
 import ../store
 import ../words
@@ -130,30 +131,20 @@ action restore(file: File) {
   queue if running
 
   text = await Files.read_text(file) else ""
-
-  // Every field has a default, so only a strict reading can tell a backup from other JSON.
-  saved = json.decode_strict<Saved>(text) catch _ { return refuse_backup() }
-  if saved.building.is_blank() or not saved.is_sound() or not saved.network.has_ids_left() {
-    return refuse_backup()
+  book = backup.read(text) catch fault { return toasts.show(explain_fault(fault), kind: :error) }
+  prompt = Prompt {
+    question: "Restore {book.building}, with {book.run_count().with_noun("run", "runs")}?",
+    done: "Restored {book.building}.",
   }
 
-  if saved.network.repeated_name() is some(name) {
-    why = "That backup is damaged: two of its pipes or outlets are called {name}."
-    return toasts.show(why, kind: :error)
-  }
-
-  var backup = saved.mended()
-  if not backup.has_sound_credit() { return refuse_backup() }
-
-  // Its pipes or runs may have been edited since it was saved.
-  backup.recredit()
-  question = "Restore {backup.building}, with {backup.run_count().with_noun("run", "runs")}?"
-  prompt = Prompt { question, done: "Restored {backup.building}." }
-  if await replace_log(backup, prompt) { @shown = none }
+  if await replace_log(book, prompt) { @shown = none }
 }
 
-fn refuse_backup() {
-  toasts.show("That file isn't a Quiet Taps backup, or it's damaged.", kind: :error)
+fn explain_fault(fault: backup.Fault) -> Text {
+  match fault {
+    :damaged => "That file isn't a Quiet Taps backup, or it's damaged."
+    :repeated_name(name) => "That backup is damaged: two of its pipes or outlets are called {name}."
+  }
 }
 
 // What's asked before the log is replaced, and what's said afterward.
