@@ -63,9 +63,9 @@ pub fn set_person(name: Str) { @person_slot.set(name) }
 
 pub fn log_run(outlet: Status, day: Day, seconds: Seconds) {
   by = @person.trim()
-  run = "{words.duration(seconds)} at {outlet.name}"
+  run = "{words.duration(seconds)} at {outlet.tap.name}"
   change(it => {
-    is_flush = it.log_run(outlet.id, day, seconds, by)
+    is_flush = it.log_run(outlet.tap.id, day, seconds, by)
     warning = if is_flush { "" } else { " That's too short to reset its due date." }
     Wording { done: "Logged {run}.{warning}", took_back: "the run of {run}" }
   })
@@ -73,9 +73,9 @@ pub fn log_run(outlet: Status, day: Day, seconds: Seconds) {
 
 pub fn tick(outlet: Status, seconds: Seconds) {
   (today, by) = (calendar.refresh(), @person.trim())
-  run = "{words.duration(seconds)} at {outlet.name}"
+  run = "{words.duration(seconds)} at {outlet.tap.name}"
   change(it => {
-    it.tick(outlet.id, today, seconds, by)
+    it.tick(outlet.tap.id, today, seconds, by)
     Wording { done: "Logged {run}.", took_back: "the run of {run}" }
   })
 }
@@ -109,10 +109,10 @@ pub fn delete_run(outlet: Id, run: Int, name: Str) {
 pub fn mark_inaccessible(outlet: Status, reason: Str) {
   today = calendar.refresh()
   change(it => {
-    it.mark_inaccessible(outlet.id, today, reason)
+    it.mark_inaccessible(outlet.tap.id, today, reason)
     Wording {
-      done: "{outlet.name} is marked as inaccessible.",
-      took_back: "the mark at {outlet.name} (no access)",
+      done: "{outlet.tap.name} is marked as inaccessible.",
+      took_back: "the mark at {outlet.tap.name} (no access)",
     }
   })
 }
@@ -120,10 +120,10 @@ pub fn mark_inaccessible(outlet: Status, reason: Str) {
 pub fn mark_accessible(outlet: Status) {
   today = calendar.refresh()
   change(it => {
-    it.mark_accessible(outlet.id, today)
+    it.mark_accessible(outlet.tap.id, today)
     Wording {
-      done: "{outlet.name} is open again.",
-      took_back: "opening {outlet.name} again, so it's marked as inaccessible",
+      done: "{outlet.tap.name} is open again.",
+      took_back: "opening {outlet.tap.name} again, so it's marked as inaccessible",
     }
   })
 }

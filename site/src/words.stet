@@ -86,7 +86,7 @@ pub fn list(items: [Text]) -> Text {
 
 // A long list of names is cut short.
 pub fn names(outlets: [Status]) -> Text {
-  shown = outlets[..min(outlets.size, 5)].map(outlet => outlet.name).join(", ")
+  shown = outlets[..min(outlets.size, 5)].map(outlet => outlet.tap.name).join(", ")
   if outlets.size > 5 { "{shown} and {outlets.size - 5} more" } else { shown }
 }
 

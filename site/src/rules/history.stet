@@ -1,5 +1,5 @@
 // What has happened at one outlet: its runs, and the times when nobody could get to it.
-import ./measures { Flow, Seconds }
+import ./measures { Figures, Flow, Seconds }
 import ./network { Day, Id, Route, Span, Tap }
 
 // The milliliters of a run's path that earlier flushes had cleared, when it was logged and as
@@ -55,6 +55,13 @@ pub fn Run.volume(self) -> Int {
   measures.volume_drawn(@flow, @seconds)
 }
 
+// The run as it was logged, if it had lasted this long. `own` is where its outlet's pipe lay then.
+fn Run.figures_then(self, own: Span, seconds: Seconds) -> Figures {
+  Figures { held: own.to, cleared: @cleared(), drawn: measures.volume_drawn(@flow, seconds) }
+}
+
+fn Run.figures_today(self, tap: Tap) -> Figures { tap.figures(@cleared_today(), @seconds) }
+
 pub data Closure { since: Day, reason: Text }
 pub data PastClosure { closure: Closure, reopened: Day }
 
@@ -85,9 +92,7 @@ pub fn History.is_flush(self, run: Run, tap: Tap) -> Bool {
       and run.flow.units * 100 * run.seconds >= (logged.to - run.cleared()) * 60
       and tap.outlet.flow.units * 100 * run.seconds >= (tap.volume - run.cleared_today()) * 60)
 
-  @span(run, tap.id) is some(logged)
-    and run.volume() + run.cleared() >= logged.to
-    and measures.volume_drawn(tap.outlet.flow, run.seconds) + run.cleared_today() >= tap.volume
+  @is_enough(run, tap.id, run.seconds) and run.figures_today(tap).is_enough()
 }
 
 // Whether this time would get a run to its outlet, by the pipework, flow and credit that it was
@@ -97,8 +102,7 @@ fn History.is_enough(self, run: Run, outlet: Id, seconds: Seconds) -> Bool {
     == (@span(run, outlet) is some(logged)
       and run.flow.units * 100 * seconds >= (logged.to - run.cleared()) * 60)
 
-  @span(run, outlet) is some(logged)
-    and measures.volume_drawn(run.flow, seconds) + run.cleared() >= logged.to
+  @span(run, outlet) is some(logged) and run.figures_then(logged, seconds).is_enough()
 }
 
 // Whether a run was too short when it was logged, and still is.
@@ -125,22 +129,14 @@ pub fn History.allows(self, run: Run, outlet: Id, seconds: Seconds) -> Bool {
   not (@was_short(run, outlet) and @is_enough(run, outlet, seconds))
 }
 
-// In milliliters. `needed` is what was left of a run's path after the part that was already
-// cleared.
-pub data Figures { drawn: Int, needed: Int, cleared: Int }
-
 // They're as the run was logged, unless it's only a change since then that has made it too short.
 pub fn History.figures(self, run: Run, tap: Tap) -> Figures {
-  claim (result.drawn >= result.needed) == @is_flush(run, tap)
+  claim (result.drawn >= result.held - result.cleared) == @is_flush(run, tap)
 
   logged = @span(run, tap.id) else panic("every run in a logbook has its route")
-  then = Figures { drawn: run.volume(), needed: logged.to - run.cleared(), cleared: run.cleared() }
-  if then.drawn < then.needed or @is_flush(run, tap) { return then }
-  Figures {
-    drawn: measures.volume_drawn(tap.outlet.flow, run.seconds),
-    needed: tap.volume - run.cleared_today(),
-    cleared: run.cleared_today(),
-  }
+  then = run.figures_then(logged, run.seconds)
+  today = run.figures_today(tap)
+  if then.is_enough() and not today.is_enough() { today } else { then }
 }
 
 // The latest day with a flush, up to `today`.

@@ -1,7 +1,7 @@
 // A building's pipework with all that has been logged about it, and when each outlet is due.
 import json { Json }
 import ./history { Closure, Credit, History, PastClosure, Run, has_same_routes }
-import ./measures { Seconds }
+import ./measures { Figures, Seconds }
 import ./missed { is_shown_late }
 import ./network {
   Day, Details, Id, Network, Outlet, Pipe, Refusal, Route, Tap, same_path_same_volume,
@@ -204,6 +204,11 @@ spec fn is_short(pipework: Network, pipe: Pipe, run: Run) -> Bool {
   run.flow.units * 100 * run.seconds < (held - run.cleared()) * 60
 }
 
+// The figures that a run would have if it were logged now.
+fn Logbook.figures_if_logged(self, tap: Tap, day: Day, seconds: Seconds) -> Figures {
+  @network.figures(tap, @cleared(@network.pipes[tap.id], day), seconds)
+}
+
 // Returns whether it's a flush.
 pub fn Logbook.log_run(edit self, id: Id, day: Day, seconds: Seconds, by: Str) -> ignorable Bool {
   claim succeeds == has_outlet(@network, id)
@@ -247,13 +252,13 @@ pub fn Logbook.log_run(edit self, id: Id, day: Day, seconds: Seconds, by: Str) -
   }
 
   tap = @tap(id)
-  flow = tap.outlet.flow
-  cleared = Size(@network.volume_of(@cleared(@network.pipes[id], day)))
+  figures = @figures_if_logged(tap, day, seconds)
+  (flow, cleared) = (tap.outlet.flow, Size(figures.cleared))
   @last_turn += 1
   credit = Credit { turn: @last_turn, logged: cleared, today: cleared }
   run = Run { id: take_number(@histories, edit @next_run_id), day, seconds, flow, by, credit }
   @histories.get_or_insert(id, History {}).add(run, @network.route(@network.pipes[id]))
-  cleared + run.volume() >= tap.volume
+  figures.is_enough()
 }
 
 // Logs a time that the round listed, unless the day or the log has since changed so that it's too
@@ -267,12 +272,7 @@ pub fn Logbook.tick(edit self, id: Id, day: Day, seconds: Seconds, by: Str) {
       and (run.day == day and run.seconds == seconds and @is_flush(run, tap))
   }
 
-  tap = @tap(id)
-  cleared = @network.volume_of(@cleared(@network.pipes[id], day))
-  if cleared + measures.volume_drawn(tap.outlet.flow, seconds) < tap.volume {
-    fail Refusal.too_short
-  }
-
+  if not @figures_if_logged(@tap(id), day, seconds).is_enough() { fail Refusal.too_short }
   @log_run(id, day, seconds, by)
 }
 

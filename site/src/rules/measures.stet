@@ -32,6 +32,23 @@ pub fn volume_drawn(flow: Flow, seconds: Int) -> Int {
   flow.units * 100 * seconds / 60
 }
 
+// A run beside its path, in milliliters. `held` is all that the path holds, and `cleared` is the
+// part of it that earlier flushes have cleared.
+pub data Figures { held: Int, cleared: Int, drawn: Int }
+
+// What's left for the run to draw.
+pub fn Figures.needed(self) -> Int { @held - @cleared }
+
+// How far from the supply its fresh water gets.
+pub fn Figures.reached(self) -> Int { @cleared + @drawn }
+
+// Whether it gets all the way to the outlet.
+pub fn Figures.is_enough(self) -> Bool {
+  claim result == (@drawn >= @held - @cleared)
+
+  @reached() >= @held
+}
+
 // The shortest run that draws this many milliliters.
 pub fn least_seconds(volume: Int, flow: Flow) -> Int {
   require volume > 0

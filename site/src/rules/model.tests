@@ -382,11 +382,11 @@ fn expect_agreement(steps: [Step]) {
     expect entries(book) == model.runs.map(run => (run.tap, run.day, run.seconds, run.by))
     expect verdicts(book)
       == model.runs.map(run => (run.number, run.then.credit, run.now.credit, run.is_flush()))
-    expect status.all(book, today).map(it => (it.id, it.due)).sorted()
+    expect status.all(book, today).map(it => (it.tap.id, it.due)).sorted()
       == model.taps.map(tap => (tap.id, model.due(tap, today)))
-    expect status.overdue(book, today).map(it => it.id).sorted()
+    expect status.overdue(book, today).map(it => it.tap.id).sorted()
       == model.taps.filter(tap => tap.is_marked or model.due(tap, today) < today).map(tap => tap.id)
-    expect round.plan(book, today).blocked.map(it => it.id).sorted()
+    expect round.plan(book, today).blocked.map(it => it.tap.id).sorted()
       == model.taps.filter(tap => tap.is_marked).map(tap => tap.id)
     expect missed.lapses(book, 0, today)
         .map(

@@ -2,7 +2,7 @@
 // outlet, and an outlet goes by the id of its pipe.
 import json { Json }
 import time
-import ./measures { Bore, Flow, Meters }
+import ./measures { Bore, Figures, Flow, Meters }
 import ./rejoin { rejoin }
 
 pub type Id = Int
@@ -66,6 +66,11 @@ pub data Tap {
 
 // The last day, up to `today`, on which it had to be flushed.
 pub fn Tap.last_day(self, today: Day) -> Day { min(today, @removed else today) }
+
+// A run of this length here, once this many milliliters of the path have been cleared.
+pub fn Tap.figures(self, cleared: Int, seconds: Int) -> Figures {
+  Figures { held: @volume, cleared, drawn: measures.volume_drawn(@outlet.flow, seconds) }
+}
 
 pub type Refusal =
   | no_such_pipe
@@ -175,6 +180,11 @@ pub fn Network.tap(self, pipe: Pipe) -> Tap? {
     volume: @volume_to_clear(pipe),
     upstream: pipe.upstream,
   }
+}
+
+// A run of this length at an outlet, once these pipes have been cleared.
+pub fn Network.figures(self, tap: Tap, cleared: [Id], seconds: Int) -> Figures {
+  tap.figures(@volume_of(cleared), seconds)
 }
 
 // Every outlet, in walking order.

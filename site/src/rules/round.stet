@@ -16,14 +16,16 @@ pub fn Round.checklist(self, outlets: [Status]) -> List<Status> {
 
   claim every line in result {
     outlets.has(line)
-      and ((any stop in @stops { stop.id == line.id })
+      and ((any stop in @stops { stop.tap.id == line.tap.id })
         or (line.closure is none and line.last_flush is some(day) and day == @day))
   }
 
-  claim if outlets.all_distinct(outlet => outlet.id) { result.all_distinct(line => line.id) }
+  claim if outlets.all_distinct(outlet => outlet.tap.id) {
+    result.all_distinct(line => line.tap.id)
+  }
 
   outlets.filter(
-    outlet => @stops.any(stop => stop.id == outlet.id)
+    outlet => @stops.any(stop => stop.tap.id == outlet.tap.id)
       or (outlet.closure is none and @has_done(outlet))
   )
 }
@@ -63,7 +65,8 @@ pub fn plan(book: Logbook, today: Day) -> Round {
   stops = reachable.filter(outlet => outlet.due <= day + ahead)
 
   // These two steps keep the search for the first claims short.
-  prove reachable.all_distinct(outlet => outlet.id) and stops.all_distinct(outlet => outlet.id)
+  prove reachable.all_distinct(outlet => outlet.tap.id)
+    and stops.all_distinct(outlet => outlet.tap.id)
   prove every stop in stops { outlets.has(stop) }
   Round { day, stops, blocked: outlets.filter(outlet => outlet.closure is not none) }
 }

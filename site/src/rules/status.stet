@@ -1,39 +1,36 @@
 // Where each outlet stands on a given day.
 import ./history { Closure, Run }
 import ./logbook { Logbook }
-import ./network { Day, Id, Outlet, Pipe }
+import ./network { Day, Pipe, Tap }
 
-// `volume` is the milliliters between the supply and the outlet.
 pub data Status {
-  key id: Id,
-  name: Text,
-  outlet: Outlet,
-  volume: Int,
+  tap: Tap,
   last_flush: Day?,
   due: Int,
   closure: Closure?,
   // The latest run since the last flush, which was too short to count.
   short_run: Run?,
-} where volume > 0
+} where tap.volume > 0
 
 // Nobody can vouch for an outlet that they can't reach, so it's overdue whatever its date.
 pub fn Status.is_overdue(self, today: Day) -> Bool { @closure is not none or @due < today }
 
 spec fn describes(status: Status, book: Logbook, pipe: Pipe, today: Day) -> Bool {
-  status.id == pipe.id
-    and status.name == pipe.details.name
-    and pipe.details.outlet == status.outlet
+  status.tap.id == pipe.id
+    and status.tap.name == pipe.details.name
+    and pipe.details.outlet == status.tap.outlet
     and status.closure == book.history(pipe.id).closure
     and book.network.tap(pipe) is some(tap)
+    and status.tap == tap
     and status.last_flush == book.last_flush(tap, today)
     and status.due == book.due(tap, today)
-    and status.volume == book.network.volume_to_clear(pipe)
+    and status.tap.volume == book.network.volume_to_clear(pipe)
 }
 
 // Whether each line is one of this logbook's outlets, as it stands, and no outlet has two.
 pub spec fn are_outlets_of(lines: [Status], book: Logbook, today: Day) -> Bool {
-  lines.all_distinct(line => line.id) and every line in lines {
-    book.network.pipes.get(line.id) is some(pipe) and describes(line, book, pipe, today)
+  lines.all_distinct(line => line.tap.id) and every line in lines {
+    book.network.pipes.get(line.tap.id) is some(pipe) and describes(line, book, pipe, today)
   }
 }
 
@@ -46,10 +43,7 @@ pub fn of(book: Logbook, pipe: Pipe, today: Day) -> Status? {
   last_flush = book.last_flush(tap, today)
   past = book.history(pipe.id)
   Status {
-    id: tap.id,
-    name: tap.name,
-    outlet: tap.outlet,
-    volume: tap.volume,
+    tap,
     last_flush,
     due: book.due(tap, today),
     closure: past.closure,
@@ -75,7 +69,7 @@ fn latest_after(runs: [Run], after: Day?, today: Day) -> Run? {
 pub fn all(book: Logbook, today: Day) -> List<Status> {
   claim are_outlets_of(result, book, today)
   claim every id, pipe in book.network.pipes {
-    pipe.details.outlet is none or any status in result { status.id == id }
+    pipe.details.outlet is none or any status in result { status.tap.id == id }
   }
 
   claim every _, pipe in book.network.pipes {
@@ -91,7 +85,7 @@ pub fn overdue(book: Logbook, today: Day) -> List<Status> {
   // An outlet that's marked as inaccessible is listed, whatever has been logged for it.
   claim every id, pipe in book.network.pipes {
     if pipe.details.outlet is not none and book.history(id).closure is not none {
-      any status in result { status.id == id }
+      any status in result { status.tap.id == id }
     }
   }
 

@@ -13,11 +13,11 @@ pub view BlockedList(outlets: [Status]) {
   <section class="card blocked" aria-labelledby="blocked-title">
     <h2 id="blocked-title"><Icon name={icons.lock}/>"Overdue, no access"</h2>
     <ul>
-      for outlet in outlets {
+      for outlet in outlets key outlet.tap.id {
         closure = outlet.closure else continue
-        <li on.pointerenter={trace_path(outlet.id)} on.pointerleave={trace_path(none)}>
+        <li on.pointerenter={trace_path(outlet.tap.id)} on.pointerleave={trace_path(none)}>
           <div>
-            <b>{outlet.name}</b>
+            <b>{outlet.tap.name}</b>
             <small>{words.closure(closure, calendar.today)}</small>
             <small>"It was {words.last_flushed(outlet, calendar.today)}."</small>
           </div>
@@ -32,7 +32,7 @@ pub view Reopen(outlet: Status) {
   <button
     type="button"
     class="small"
-    aria-label="{outlet.name} is open again"
+    aria-label="{outlet.tap.name} is open again"
     on.click={if event.click_count < 2 { store.mark_accessible(outlet) }}
   >
     "Open again"

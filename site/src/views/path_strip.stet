@@ -7,15 +7,13 @@ import ../store
 import ../words
 import ./pipe_map { Water }
 
-// `drawn` is the milliliters of a run that's being entered or timed, which is shown flowing in
-// from the end of the `cleared` pipes.
-pub view PathStrip(end: Pipe, cleared: List<Id> = [], drawn: Int = 0) {
-  live reached = store.book.network.volume_of(cleared) + drawn
-
+// A run that's being entered or timed is shown flowing in from the end of the `cleared` pipes, to
+// `reached` milliliters from the supply.
+pub view PathStrip(end: Pipe, cleared: List<Id> = [], reached: Int = 0) {
   <ol class="path" class.flowing={inspector.is_timing} aria-label="Path from the supply">
     for id in end.path() {
       pipe = store.book.network.pipes.get(id) else continue
-      <Step pipe={pipe} is_cleared={cleared.has(id)} reached={@reached}/>
+      <Step pipe={pipe} is_cleared={cleared.has(id)} reached={reached}/>
     }
   </ol>
 }

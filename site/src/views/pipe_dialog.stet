@@ -60,7 +60,7 @@ view AboutOutlet(pipe: Pipe, outlet: Status) {
 
   <p class="subtitle">
     <Standing outlet={outlet} today={calendar.today}/>
-    " · {outlet.outlet.fixture.label} · {words.last_flushed(outlet, calendar.today)}"
+    " · {outlet.tap.outlet.fixture.label} · {words.last_flushed(outlet, calendar.today)}"
   </p>
   if outlet.closure is some(closure) { <ClosureNotice outlet={outlet} closure={closure}/> }
   if @is_marking {

@@ -97,12 +97,12 @@ view Ending(book: Logbook, pipe: Pipe, day: Day) {
     if found is some(outlet) {
       <span class="fitting">
         if outlet.closure is none {
-          <FixtureIcon fixture={outlet.outlet.fixture}/>
+          <FixtureIcon fixture={outlet.tap.outlet.fixture}/>
         } else {
           <Icon name={icons.lock}/>
         }
       </span>
-      <span class="caption"><b>{outlet.name}</b><Standing outlet={outlet} today={day}/></span>
+      <span class="caption"><b>{outlet.tap.name}</b><Standing outlet={outlet} today={day}/></span>
     } else {
       <span class="cap"></span>
       <span class="caption">

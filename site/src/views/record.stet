@@ -77,10 +77,10 @@ pub view Record() {
       <section>
         <h2>"Overdue with no access"</h2>
         <ul class="no-access">
-          for outlet in @blocked {
+          for outlet in @blocked key outlet.tap.id {
             closure = outlet.closure else continue
             <li>
-              <b>{outlet.name}</b>
+              <b>{outlet.tap.name}</b>
               ", {words.last_flushed(outlet, @today)}. {words.closure(closure, calendar.today)}"
             </li>
           }

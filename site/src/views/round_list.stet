@@ -55,8 +55,8 @@ pub view RoundList(next: Round, outlets: [Status]) {
         </p>
       }
       <ol class="stops">
-        for stop in @checklist {
-          time = next.stops.find_where(other => other.id == stop.id).map(at => @times[at])
+        for stop in @checklist key stop.tap.id {
+          time = next.stops.find_where(other => other.tap.id == stop.tap.id).map(at => @times[at])
           <Stop next={next} stop={stop} time={time} is_today={@is_today}/>
         }
       </ol>
@@ -66,9 +66,8 @@ pub view RoundList(next: Round, outlets: [Status]) {
 
 // How long an outlet that's ticked off was run for.
 fn seconds_run(outlet: Status, day: Int) -> Int {
-  book = store.book
-  tap = book.network.tap(book.network.pipes[outlet.id]) else panic("it's an outlet")
-  book.history(outlet.id).flush_on(tap, day)?.seconds else panic("it was flushed that day")
+  flush = store.book.history(outlet.tap.id).flush_on(outlet.tap, day)
+  flush?.seconds else panic("it was flushed that day")
 }
 
 // One that's done has no time.
@@ -81,7 +80,7 @@ view Stop(next: Round, stop: Status, time: Time?, is_today: Bool) {
   // first half closed.
   fn tick_off() {
     if @is_done { return }
-    if @wait is not none { return inspector.open(stop.id) }
+    if @wait is not none { return inspector.open(stop.tap.id) }
     planned = Seconds.of(@seconds) else return
     store.tick(stop, planned)
   }
@@ -90,15 +89,15 @@ view Stop(next: Round, stop: Status, time: Time?, is_today: Bool) {
     class="stop"
     class.done={@is_done}
     class.waiting={@wait is not none}
-    on.pointerenter={trace_path(stop.id)}
+    on.pointerenter={trace_path(stop.tap.id)}
     on.pointerleave={trace_path(none)}
   >
     if is_today {
       <button
         class="plain tick"
-        aria-label="Ran {stop.name} for {words.duration(@seconds)}"
+        aria-label="Ran {stop.tap.name} for {words.duration(@seconds)}"
         aria-pressed={@is_done}
-        aria-describedby={if @wait is not none { "wait-{stop.id}" }}
+        aria-describedby={if @wait is not none { "wait-{stop.tap.id}" }}
         disabled={Seconds.of(@seconds) is none}
         on.click={if event.click_count < 2 { tick_off() }}
       >
@@ -106,15 +105,15 @@ view Stop(next: Round, stop: Status, time: Time?, is_today: Bool) {
       </button>
     }
     <div class="what">
-      <b>{stop.name}</b>
+      <b>{stop.tap.name}</b>
       if @is_done {
         <span class="standing">"Flushed today"</span>
       } else {
         <Standing outlet={stop} today={calendar.today}/>
       }
       if @wait is some(wait) {
-        <small class="wait" id="wait-{stop.id}">
-          "Waits for {next.stops[wait.stop].name}, or else takes "
+        <small class="wait" id="wait-{stop.tap.id}">
+          "Waits for {next.stops[wait.stop].tap.name}, or else takes "
           <span class="longer">"{words.duration(wait.seconds)}."</span>
         </small>
       }
@@ -124,7 +123,11 @@ view Stop(next: Round, stop: Status, time: Time?, is_today: Bool) {
         </small>
       }
     </div>
-    <button class="ghost time" aria-label="Open {stop.name}" on.click={inspector.open(stop.id)}>
+    <button
+      class="ghost time"
+      aria-label="Open {stop.tap.name}"
+      on.click={inspector.open(stop.tap.id)}
+    >
       if not @is_done { {words.duration(@seconds)} }
       <Icon name={icons.chevron_right}/>
     </button>

@@ -3,7 +3,7 @@ import icons { Icon }
 import time
 import ../calendar
 import ../inspector
-import ../rules/measures { Seconds }
+import ../rules/measures { Figures, Flow, Seconds }
 import ../rules/network { Day, Id, Pipe }
 import ../rules/status { Status }
 import ../store
@@ -26,13 +26,11 @@ pub view RunForm(pipe: Pipe, outlet: Status, on.blocked) {
     (@minutes else 0) * 60 + (@seconds else 0)
   }
 
-  live drawn = measures.volume_drawn(outlet.outlet.flow, @total)
-
   // A timed run is logged on the day that it stops, whatever was entered before.
   live run_day: Day? = if inspector.is_timing { calendar.today } else { @date?.day_number() }
   live cleared: List<Id> = if @run_day is some(day) { store.book.cleared(pipe, day) } else { [] }
-  live needed = outlet.volume - store.book.network.volume_of(@cleared)
-  live planned = measures.planned_seconds(@needed, outlet.outlet.flow)
+  live figures = store.book.network.figures(outlet.tap, @cleared, @total)
+  live planned = measures.planned_seconds(@figures.needed(), outlet.tap.outlet.flow)
 
   task show_stopped_time {
     restart on inspector.stopped
@@ -71,17 +69,17 @@ pub view RunForm(pipe: Pipe, outlet: Status, on.blocked) {
   }
 
   <form class="run-form" on.submit={submit()} on.input={@problem = none}>
-    <PathStrip end={pipe} cleared={@cleared} drawn={@drawn}/>
+    <PathStrip end={pipe} cleared={@cleared} reached={@figures.reached()}/>
     if @run_day is some(day) and not @cleared.is_empty() {
       names = words.list(@cleared.map(id => store.book.network.pipes[id].details.name))
       <p class="already">"Already cleared {words.on_day(day, calendar.today)}: {names}."</p>
     }
-    <Verdict pipe={pipe} outlet={outlet} needed={@needed} seconds={@total}/>
+    <Verdict pipe={pipe} flow={outlet.tap.outlet.flow} figures={@figures}/>
     if inspector.is_timing {
       <Stopwatch elapsed={inspector.elapsed} planned={@planned} on.stop={stop_timing()}/>
     } else {
       <div class="row">
-        <button type="button" autofocus on.click={inspector.start_stopwatch(outlet.id)}>
+        <button type="button" autofocus on.click={inspector.start_stopwatch(outlet.tap.id)}>
           <Icon name={icons.timer}/>"Start stopwatch"
         </button>
         <button type="button" on.click={fill_in(@planned)}>"Use {words.duration(@planned)}"</button>
@@ -126,31 +124,30 @@ view Stopwatch(elapsed: Int, planned: Int, on.stop) {
   </div>
 }
 
-// `needed` is the milliliters of its path that aren't already cleared.
-view Verdict(pipe: Pipe, outlet: Status, needed: Int, seconds: Int) {
-  cleared = outlet.volume - needed
-  drawn = measures.volume_drawn(outlet.outlet.flow, seconds)
-  least = words.duration(measures.least_seconds(needed, outlet.outlet.flow))
-  held = words.liters(needed)
+view Verdict(pipe: Pipe, flow: Flow, figures: Figures) {
+  is_enough = figures.is_enough()
+  least = words.duration(measures.least_seconds(figures.needed(), flow))
+  (drawn, needed) = (words.liters(figures.drawn), words.liters(figures.needed()))
 
-  <p class="verdict" class.enough={drawn >= needed} class.short={0 < drawn < needed}>
-    if seconds == 0 {
-      <b>"{if cleared == 0 { "Its path" } else { "The rest of its path" }} holds {held}."</b>
-      " At {outlet.outlet.flow} L/min, fresh water arrives after {least}. The planned time is a little longer, to be safe."
-    } else if store.book.network.stops_in(pipe, cleared + drawn) is some(last) {
+  <p class="verdict" class.enough={is_enough} class.short={figures.drawn > 0 and not is_enough}>
+    if figures.drawn == 0 {
+      path = if figures.cleared == 0 { "Its path" } else { "The rest of its path" }
+      <b>"{path} holds {needed}."</b>
+      " At {flow} L/min, fresh water arrives after {least}. The planned time is a little longer, to be safe."
+    } else if store.book.network.stops_in(pipe, figures.reached()) is some(last) {
       // An outlet's own pipe has the outlet's name, and the water hasn't got there yet.
       reached = if last.id == pipe.id { "the last pipe" } else { last.details.name }
       if inspector.is_timing {
         <b>"Keep it running."</b>
-        " Fresh water has reached {reached}, with {words.liters(drawn)} of {held} drawn."
+        " Fresh water has reached {reached}, with {drawn} of {needed} drawn."
       } else {
         <b>"Too short to reset the due date."</b>
-        " {words.liters(drawn)} of {held} only gets fresh water as far as {reached}. It needs {least}."
+        " {drawn} of {needed} only gets fresh water as far as {reached}. It needs {least}."
       }
     } else {
-      start = if cleared == 0 { "the supply" } else { "the cleared pipes" }
+      start = if figures.cleared == 0 { "the supply" } else { "the cleared pipes" }
       <b>"Long enough."</b>
-      " {words.liters(drawn)} clears the {held} between {start} and the outlet."
+      " {drawn} clears the {needed} between {start} and the outlet."
     }
   </p>
 }

@@ -9,7 +9,6 @@ import extra/data_table { DataTable }
 import widgets/menus
 import ../calendar
 import ../inspector
-import ../rules/history { Figures }
 import ../rules/logbook { Logbook }
 import ../rules/network { Id }
 import ../rules/status
@@ -42,7 +41,7 @@ fn entries(book: Logbook) -> List<Entry> {
   for tap in book.taps() {
     past = book.history(tap.id)
     for run in past.runs {
-      Figures { drawn, needed, cleared } = past.figures(run, tap)
+      figures = past.figures(run, tap)
       found.push(Entry {
         id: run.id,
         outlet_id: tap.id,
@@ -50,10 +49,10 @@ fn entries(book: Logbook) -> List<Entry> {
         outlet: words.tap_name(tap),
         is_removed: tap.removed is not none,
         seconds: run.seconds,
-        drawn,
-        needed,
-        cleared,
-        outcome: if drawn >= needed { "Flushed" } else { too_short },
+        drawn: figures.drawn,
+        needed: figures.needed(),
+        cleared: figures.cleared,
+        outcome: if figures.is_enough() { "Flushed" } else { too_short },
         by: run.by,
       })
     }
@@ -160,8 +159,8 @@ view NewRun() {
 
   <menus.Menu class="primary" disabled={@outlets.is_empty()} popup_label="Outlets">
     view label() { <Icon name={icons.plus}/>"Log a run" }
-    for outlet in @outlets {
-      <menus.MenuItem on.click={inspector.open(outlet.id)}>{outlet.name}</menus.MenuItem>
+    for outlet in @outlets key outlet.tap.id {
+      <menus.MenuItem on.click={inspector.open(outlet.tap.id)}>{outlet.tap.name}</menus.MenuItem>
     }
   </menus.Menu>
 }
