@@ -1,14 +1,12 @@
 // Corrects a run's time and name.
 import widgets/dialog
-import ../rules/measures { Seconds }
 import ../rules/network { Refusal }
 import ../store { SeenRun }
 import ../words
-import ./time_fields { Minutes, SecondsPart, TimeFields }
+import ./time_fields { TimeFields, TypedTime }
 
 pub view CorrectionForm(seen: SeenRun, on.close) {
-  var minutes = Minutes.of(seen.run.seconds / 60)
-  var seconds: SecondsPart? = seen.run.seconds % 60
+  var typed = TypedTime.of(seen.run.seconds)
   var by: Text = seen.run.by
   var problem: Text? = none
 
@@ -17,8 +15,7 @@ pub view CorrectionForm(seen: SeenRun, on.close) {
   fn refuse(why: Str) { @problem = why }
 
   fn submit() {
-    length = Seconds.of((@minutes else 0) * 60 + (@seconds else 0))
-      else return refuse("Say how long it ran.")
+    length = @typed.length() catch why { return refuse("{why}") }
     if not store.book.history(seen.outlet).allows(seen.run, seen.outlet, length) {
       return refuse("{Refusal.was_too_short}")
     }
@@ -32,7 +29,7 @@ pub view CorrectionForm(seen: SeenRun, on.close) {
     <h2>{@title}</h2>
     <form on.submit={submit()} on.input={@problem = none}>
       <div class="fields">
-        <TimeFields minutes={edit @minutes} seconds={edit @seconds} on.refuse={refuse(value)}/>
+        <TimeFields typed={edit @typed} on.refuse={refuse(value)}/>
         <label class="by">"Run by" <input value={edit @by}/></label>
       </div>
       if @problem is some(message) { <p class="problem" role="alert">{message}</p> }

@@ -3,28 +3,23 @@ import icons { Icon }
 import time
 import ../calendar
 import ../inspector
-import ../rules/measures { Figures, Flow, Seconds }
+import ../rules/measures { Figures, Flow }
 import ../rules/network { Day, Id, Pipe }
 import ../rules/status { Status }
 import ../store
 import ../words
 import ./path_strip { PathStrip }
-import ./time_fields { Minutes, SecondsPart, TimeFields }
+import ./time_fields { TimeFields, TypedTime }
 
 // A year that's mistyped would otherwise put decades of missed intervals on the record.
 const most_days_back = 3650
 
 pub view RunForm(pipe: Pipe, outlet: Status, on.blocked) {
-  var minutes: Minutes? = none
-  var seconds: SecondsPart? = none
+  var typed = TypedTime {}
   var date: time.Date? = words.to_date(calendar.today)
   var problem: Text? = none
 
-  live total = if inspector.is_timing {
-    inspector.elapsed
-  } else {
-    (@minutes else 0) * 60 + (@seconds else 0)
-  }
+  live total = if inspector.is_timing { inspector.elapsed } else { @typed.total() }
 
   // A timed run is logged on the day that it stops, whatever was entered before.
   live run_day: Day? = if inspector.is_timing { calendar.today } else { @date?.day_number() }
@@ -41,9 +36,12 @@ pub view RunForm(pipe: Pipe, outlet: Status, on.blocked) {
   }
 
   fn fill_in(length: Int) {
-    @minutes = Minutes.of(length / 60)
-    @seconds = if @minutes is none { none } else { length % 60 }
-    @problem = if @minutes is none { "That's over a day, which is too long to log." } else { none }
+    @typed = TypedTime.of(length)
+    @problem = none
+    if @typed.minutes is none {
+      @typed = TypedTime {}
+      refuse("That's over a day, which is too long to log.")
+    }
   }
 
   fn stop_timing() {
@@ -54,7 +52,7 @@ pub view RunForm(pipe: Pipe, outlet: Status, on.blocked) {
   fn refuse(why: Str) { @problem = why }
 
   fn submit() {
-    length = Seconds.of(@total) else return refuse("Say how long it ran.")
+    length = @typed.length() catch why { return refuse("{why}") }
     day = @date?.day_number() else return refuse("Say which day it ran.")
     if day > calendar.refresh() {
       return refuse("A run can't be logged before it has happened.")
@@ -85,7 +83,7 @@ pub view RunForm(pipe: Pipe, outlet: Status, on.blocked) {
         <button type="button" on.click={fill_in(@planned)}>"Use {words.duration(@planned)}"</button>
       </div>
       <div class="fields">
-        <TimeFields minutes={edit @minutes} seconds={edit @seconds} on.refuse={refuse(value)}/>
+        <TimeFields typed={edit @typed} on.refuse={refuse(value)}/>
         <label>"Day" <input type="date" value={edit @date}/></label>
         <label>"Run by" <input value={store.person} on.input={store.set_person(value)}/></label>
       </div>
