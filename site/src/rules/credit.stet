@@ -106,55 +106,78 @@ pub fn Logbook.recredit(edit self) {
   }
 }
 
-// They go by the runs' numbers. Each day's runs are judged in turn, so that a chain of flushes
-// stops at the first one that no longer counts. A removed outlet's run keeps its result, but is
-// judged again as a link in that chain.
+// Today's credit for each run, by its number. Each day's runs are judged in turn, so that a chain
+// of flushes stops at the first one that no longer counts.
 fn Logbook.todays_credits(self) -> Map<Int, Size> {
   taps = Map.of(@taps(), tap => (tap.id, tap))
-  places = last_places(@histories)
-  numbers = places.keys().sorted_by(number => {
-    run = @run_at(places[number])
-    (run.day, run.turn())
-  })
-
   var credits = Map<Int, Size>(), flushes = List<Flush>()
-  for number in numbers {
-    run = @run_at(places[number])
-    tap = taps[places[number].0]
+  for place in @places_in_turn() {
+    tap = taps[place.tap_id]
     past = @history(tap.id)
-    var cleared = List<Id>()
-    if run.credit is not none {
-      flushes.retain(flush => flush.serves(run))
-      path = tap.upstream[..shared(tap.upstream, kept_pipes(past, run, tap))]
-      cleared = path[..most_shared(tap.id, path, flushes)]
-    }
+    run = past.runs[place.index]
+    cleared = cleared_for_run(past, run, tap, edit flushes)
 
-    gives_credit = if tap.removed is none {
-      credits[number] = Size(@network.volume_of(cleared))
-      past.is_flush(run.recredited(credits[number]), tap)
+    // A removed outlet's run keeps the credit that it had, and so its result.
+    credit = if tap.removed is none {
+      Size(@network.volume_of(cleared))
     } else {
-      drawn = measures.volume_drawn(tap.outlet.flow, run.seconds)
-      past.is_flush(run, tap) and drawn >= left_when_removed(past, run, tap, cleared)
+      run.cleared_today()
     }
 
-    if gives_credit { flushes.push(flush_of(past, run, tap)) }
+    credits[run.id] = credit
+    if past.is_flush(run.recredited(credit), tap) and passes_credit_on(past, run, tap, cleared) {
+      flushes.push(flush_of(past, run, tap))
+    }
   }
 
   credits
 }
 
-// The milliliters of a removed outlet's path beyond the cleared pipes, by the sizes that it had
-// when it was removed.
-fn left_when_removed(past: History, run: Run, tap: Tap, cleared: [Id]) -> Int {
+// Where a run is kept: at which outlet, and how far along its runs.
+data RunPlace { tap_id: Id, index: Int }
+
+// Every run's place, day by day and then in the order of logging.
+fn Logbook.places_in_turn(self) -> List<RunPlace> {
+  var places = List<RunPlace>()
+  for tap_id, past in @histories {
+    for index in 0..past.runs.size { places.push(RunPlace { tap_id, index }) }
+  }
+
+  places.sorted_by(place => {
+    run = @history(place.tap_id).runs[place.index]
+    (run.day, run.turn())
+  })
+}
+
+// The pipes that these earlier flushes have cleared for a run. Runs come in turn, so a flush that
+// doesn't serve this one is dropped for good.
+fn cleared_for_run(past: History, run: Run, tap: Tap, edit flushes: List<Flush>) -> List<Id> {
+  // A run from an older log never gets credit.
+  if run.credit is none { return [] }
+  flushes.retain(flush => flush.serves(run))
+  path = tap.upstream[..shared(tap.upstream, kept_pipes(past, run, tap))]
+  path[..most_shared(tap.id, path, flushes)]
+}
+
+// Whether a flush is still a link in its day's chain. A removed outlet's result is fixed, so its
+// flush is judged again here, by the pipes that are cleared for it now.
+fn passes_credit_on(past: History, run: Run, tap: Tap, cleared: [Id]) -> Bool {
+  tap.removed is none or figures_when_removed(past, run, tap, cleared).is_enough()
+}
+
+// A removed outlet's run with these pipes cleared, by the sizes that its path had then.
+fn figures_when_removed(past: History, run: Run, tap: Tap, cleared: [Id]) -> Figures {
+  whole = tap.figures(0, run.seconds)
   if tap.last_sizes is some(sizes) {
-    return tap.volume - sizes.filter(size => cleared.has(size.0)).sum(size => Int(size.1))
+    return Figures {
+      ..whole,
+      cleared: sizes.sum(((id, size)) => if cleared.has(id) { Int(size) } else { 0 }),
+    }
   }
 
   // An older log kept only the whole path's volume, so for a part the run's own route stands in.
   route = past.routes[run.route]
   rest = route.keys().filter(id => not cleared.has(id))
-  if cleared.is_empty() or rest.is_empty() { return tap.volume }
-  route[tap.id].to - route[rest[0]].from
+  if cleared.is_empty() or rest.is_empty() { return whole }
+  Figures { ..whole, held: route[tap.id].to, cleared: route[rest[0]].from }
 }
-
-fn Logbook.run_at(self, place: (Id, Int)) -> read Run { @history(place.0).runs[place.1] }
