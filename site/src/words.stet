@@ -75,7 +75,7 @@ pub fn intervals(terms: [Term]) -> Text {
 
 // A removed outlet's name may have been given to another.
 pub fn tap_name(tap: Tap) -> Text {
-  if tap.removed is none { tap.name } else { "{tap.name} (removed)" }
+  if tap.removal is none { tap.name } else { "{tap.name} (removed)" }
 }
 
 // As in "Main, Riser and Floor".

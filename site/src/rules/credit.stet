@@ -7,7 +7,8 @@ pub data Flush { outlet: Id, pipes: List<Id>, day: Day, turn: Size, last_turn: S
 
 fn flush_of(past: History, run: Run, tap: Tap) -> Flush {
   pipes = kept_pipes(past, run, tap)
-  Flush { outlet: tap.id, pipes, day: run.day, turn: run.turn(), last_turn: tap.last_turn }
+  last_turn = tap.removal?.last_turn else none
+  Flush { outlet: tap.id, pipes, day: run.day, turn: run.turn(), last_turn }
 }
 
 fn Flush.serves(self, run: Run) -> Bool {
@@ -118,7 +119,7 @@ fn Logbook.todays_credits(self) -> Map<Int, Size> {
     cleared = cleared_for_run(past, run, tap, edit flushes)
 
     // A removed outlet's run keeps the credit that it had, and so its result.
-    credit = if tap.removed is none {
+    credit = if tap.removal is none {
       Size(@network.volume_of(cleared))
     } else {
       run.cleared_today()
@@ -160,23 +161,25 @@ fn cleared_for_run(past: History, run: Run, tap: Tap, edit flushes: List<Flush>)
 }
 
 // Whether a flush is still a link in its day's chain. A removed outlet's result is fixed, so its
-// flush is judged again here, by the pipes that are cleared for it now.
+// flush is judged again here, by the pipes that are cleared for it now and the sizes that they had
+// when it was removed.
 fn passes_credit_on(past: History, run: Run, tap: Tap, cleared: [Id]) -> Bool {
-  tap.removed is none or figures_when_removed(past, run, tap, cleared).is_enough()
-}
-
-// A removed outlet's run with these pipes cleared, by the sizes that its path had then.
-fn figures_when_removed(past: History, run: Run, tap: Tap, cleared: [Id]) -> Figures {
-  whole = tap.figures(0, run.seconds)
-  if tap.last_sizes is some(sizes) {
-    return Figures {
-      ..whole,
-      cleared: sizes.sum(((id, size)) => if cleared.has(id) { Int(size) } else { 0 }),
-    }
+  removal = tap.removal else return true
+  figures = match removal.sizes {
+    :each_pipe(sizes) => tap.figures(volume_among(sizes, cleared), run.seconds)
+    :whole_path_only => figures_by_route(past.routes[run.route], run, tap, cleared)
   }
 
-  // An older log kept only the whole path's volume, so for a part the run's own route stands in.
-  route = past.routes[run.route]
+  figures.is_enough()
+}
+
+fn volume_among(sizes: [(Id, Size)], pipes: [Id]) -> Int {
+  sizes.sum(((id, size)) => if pipes.has(id) { Int(size) } else { 0 })
+}
+
+// With only the whole path's volume to go by, a part of it is measured on the run's own route.
+fn figures_by_route(route: Route, run: Run, tap: Tap, cleared: [Id]) -> Figures {
+  whole = tap.figures(0, run.seconds)
   rest = route.keys().filter(id => not cleared.has(id))
   if cleared.is_empty() or rest.is_empty() { return whole }
   Figures { ..whole, held: route[tap.id].to, cleared: route[rest[0]].from }

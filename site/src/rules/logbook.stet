@@ -4,7 +4,8 @@ import ./history { Closure, Credit, History, PastClosure, Run, has_same_routes }
 import ./measures { Figures, Seconds }
 import ./missed { is_shown_late }
 import ./network {
-  Day, Details, Id, Network, Outlet, Pipe, Refusal, Route, Tap, same_path_same_volume,
+  Day, Details, Id, Network, Outlet, PathSizes, Pipe, Refusal, Removal, Route, Tap,
+  same_path_same_volume,
 }
 import ./schedule { Changes, Interval, Schedule }
 
@@ -85,7 +86,7 @@ fn has_outlet(pipework: Network, id: Id) -> Bool {
 }
 
 fn is_removed(tap: Tap, id: Id, pipework: Network) -> Bool {
-  tap.id == id and tap.removed is not none and pipework.is_spent(id)
+  tap.id == id and tap.removal is not none and pipework.is_spent(id)
 }
 
 spec fn has_same_marks(now: History, before: History) -> Bool {

@@ -190,3 +190,22 @@ test "whatever a saved log's next run number is, it keeps its runs and takes mor
   for _ in 0..100 { book.log_run(2, 20_878, 90, "") }
   expect book.run_count() == 103 and book.stand_in().is_sound()
 }
+
+test "a removed outlet is saved with the fields that each version gave it, and no others" {
+  var book = small_logbook()
+  book.log_run(sink, 5, 200, "")
+  book.remove_pipe(sink, 6)
+  text = json.encode(book)
+  newest = `,"last_turn":1,"last_sizes":[[1,3142]]`
+  expect text.contains(
+    [
+      `"removed":[[5,{"id":5,"name":"Sink","outlet":{"fixture":"sink","flow":6.0,"added":0},`,
+      `"volume":6284,"upstream":[1],"removed":6`,
+      newest,
+      `}]]`,
+    ].join("")
+  )
+
+  older = text.replace(newest, each(newest, `,"last_turn":1`, ""))
+  expect json.encode(json.decode<Logbook>(older)) == older
+}

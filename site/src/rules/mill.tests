@@ -50,7 +50,10 @@ pub fn as_older_log(book: Logbook) -> Text {
 // The log as it was saved before a removed outlet kept the sizes of its path.
 pub fn without_last_sizes(book: Logbook) -> Text {
   var saved = book.stand_in()
-  for _, edit tap in saved.removed { tap.last_sizes = none }
+  for _, edit tap in saved.removed {
+    if edit tap.removal is some(removal) { removal.sizes = :whole_path_only }
+  }
+
   text = json.encode(saved)
   expect not text.contains("last_sizes")
   text

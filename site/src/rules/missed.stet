@@ -62,7 +62,7 @@ spec fn was_late(book: Logbook, tap: Tap, day: Int) -> Bool {
 
 // Whether the record has an outlet as late on a day. It has none that the log doesn't know.
 pub spec fn is_shown_late(book: Logbook, known: Tap?, day: Int) -> Bool {
-  known is some(tap) and day <= (tap.removed else day) and was_late(book, tap, day)
+  known is some(tap) and day <= (tap.removal?.day else day) and was_late(book, tap, day)
 }
 
 // Whether a gap is one whole spell of late days. It began with the outlet in time, and either

@@ -50,11 +50,29 @@ pub data Span { from: Int, to: Int } where 0 <= from < to
 pub type Route = Map<Id, Span>
 
 // An outlet as its runs are judged, which is as it's described today, or as it was when it was
-// removed. `volume` is the milliliters between it and the supply. `last_turn` is that of the last
-// run that was logged anywhere before it was removed, and `last_sizes` has the milliliters that
-// each pipe upstream held then. An older log may have kept neither of those, nor `upstream`.
+// removed. `volume` is the milliliters between it and the supply. One that was removed before there
+// was any credit has no `upstream`.
 pub data Tap {
   key id: Id,
+  name: Text,
+  outlet: Outlet,
+  volume: Int,
+  upstream: List<Id> = [],
+  removal: Removal? = none,
+}
+
+// How things stood when an outlet was removed. `last_turn` is that of the last run that had been
+// logged anywhere, and is none if that was before there was any credit.
+pub data Removal { day: Day, last_turn: Size?, sizes: PathSizes }
+
+// The milliliters that each pipe upstream held, or in an older log just the outlet's `volume`.
+// They mustn't be a Map. Two Maps are equal whatever their order, which code can still see, so the
+// proofs of removal couldn't take one outlet for another that's equal to it.
+pub type PathSizes = each_pipe(List<(Id, Size)>) | whole_path_only
+
+// A removal is saved as three fields of its outlet, since each came with a different version.
+pub data SavedTap {
+  id: Id,
   name: Text,
   outlet: Outlet,
   volume: Int,
@@ -64,8 +82,26 @@ pub data Tap {
   last_sizes: List<(Id, Size)>? = none,
 }
 
+pub Tap is StandIn {
+  fn stand_in(self) -> SavedTap {
+    plain = SavedTap { id: @id, name: @name, outlet: @outlet, volume: @volume, upstream: @upstream }
+    removal = @removal else return plain
+    last_sizes = if removal.sizes is :each_pipe(sizes) { some(sizes) } else { none }
+    SavedTap { ..plain, removed: removal.day, last_turn: removal.last_turn, last_sizes }
+  }
+
+  fn from_stand_in(take saved: SavedTap) -> Tap? {
+    SavedTap { id, name, outlet, volume, upstream, removed, last_turn, last_sizes } = take saved
+    sizes: PathSizes = if last_sizes is some(kept) { :each_pipe(kept) } else { :whole_path_only }
+    removal = removed.map(day => Removal { day, last_turn, sizes })
+    Tap { id, name, outlet, volume, upstream, removal }
+  }
+}
+
+pub proof fn tap_reads_back(tap: Tap) { claim Tap.from_stand_in(tap.stand_in()) == tap }
+
 // The last day, up to `today`, on which it had to be flushed.
-pub fn Tap.last_day(self, today: Day) -> Day { min(today, @removed else today) }
+pub fn Tap.last_day(self, today: Day) -> Day { min(today, @removal?.day else today) }
 
 // A run of this length here, once this many milliliters of the path have been cleared.
 pub fn Tap.figures(self, cleared: Int, seconds: Int) -> Figures {
@@ -169,7 +205,7 @@ pub fn Network.tap(self, pipe: Pipe) -> Tap? {
     (tap.id == pipe.id and tap.name == pipe.details.name and pipe.details.outlet == tap.outlet)
       and tap.volume == @volume_to_clear(pipe)
       and tap.upstream == pipe.upstream
-      and tap.removed is none
+      and tap.removal is none
   }
 
   outlet = try pipe.details.outlet

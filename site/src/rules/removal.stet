@@ -26,9 +26,11 @@ pub fn Logbook.remove_pipe(edit self, id: Id, today: Day) {
       } else {
         tap_of(self, other) == Tap {
           ..tap,
-          removed: today,
-          last_turn: @last_turn,
-          last_sizes: (old @network).sizes_before(pipe),
+          removal: Removal {
+            day: today,
+            last_turn: @last_turn,
+            sizes: :each_pipe((old @network).sizes_before(pipe)),
+          },
         } and identical(@history(other), (old self).history(other))
       }
     }
@@ -78,7 +80,13 @@ fn Logbook.trace_of(self, id: Id, removing: Id, today: Day) -> Tap? {
   if not pipe.draws_through(removing) { return none }
   tap = try @network.tap(pipe)
   if tap.outlet.added >= today and @history(id).is_empty() { return none }
-  Tap { ..tap, removed: today, last_turn: @last_turn, last_sizes: @network.sizes_before(pipe) }
+  sizes = PathSizes.each_pipe(@network.sizes_before(pipe))
+  Tap { ..tap, removal: Removal { day: today, last_turn: @last_turn, sizes } }
+}
+
+// Whether any outlet was removed by a version that kept only its whole path's volume.
+pub fn Logbook.has_older_removal(self) -> Bool {
+  @removed.any((_, tap) => tap.removal is some(removal) and removal.sizes is :whole_path_only)
 }
 
 // What `remove_pipe` does to each id.

@@ -133,7 +133,7 @@ fn dated_outlets(since: Int, today: Day) -> List<(List<Text>, Text)> {
   var names = Map<(Text, Id?), List<Text>>()
   for tap in store.book.taps() {
     dates = dates_of(tap, since, today) else continue
-    names.get_or_insert((dates, tap.removed.map(_ => tap.id)), []).push(tap.name)
+    names.get_or_insert((dates, tap.removal.map(_ => tap.id)), []).push(tap.name)
   }
 
   names.map((line, sharing) => (sharing, line.0))
@@ -143,7 +143,7 @@ fn dated_outlets(since: Int, today: Day) -> List<(List<Text>, Text)> {
 fn dates_of(tap: Tap, since: Int, today: Day) -> Text? {
   var events = List<Text>()
   if since <= tap.outlet.added <= today { events.push("added on {words.date(tap.outlet.added)}") }
-  if tap.removed is some(day) and since <= day <= today {
+  if tap.removal?.day is some(day) and since <= day <= today {
     access = if store.book.history(tap.id).closure is none { "" } else { " while inaccessible" }
     events.push("removed on {words.date(day)}{access}")
   }
@@ -192,7 +192,7 @@ fn line_for(lapse: Lapse, schedule: Schedule) -> Line {
   Line {
     id: "{lapse.tap.id} {gap.due}",
     outlet: words.tap_name(lapse.tap),
-    is_removed: lapse.tap.removed is not none,
+    is_removed: lapse.tap.removal is not none,
     due: words.to_date(gap.due),
     flushed: if gap.is_open { none } else { words.to_date(gap.end) },
     days_late: gap.days_late(),

@@ -47,7 +47,7 @@ fn entries(book: Logbook) -> List<Entry> {
         outlet_id: tap.id,
         day: words.to_date(run.day),
         outlet: words.tap_name(tap),
-        is_removed: tap.removed is not none,
+        is_removed: tap.removal is not none,
         seconds: run.seconds,
         drawn: figures.drawn,
         needed: figures.needed(),
