@@ -5,10 +5,10 @@ import ./network { Day, Id, Tap }
 import ./schedule { Schedule, has_run_out }
 
 // An outlet was late from the day after `due` up to `end`. That's the day on which it was flushed,
-// or if the gap is open, today or the day on which it was removed.
-pub data Gap { due: Int, end: Int, is_open: Bool }
+// or if the lapse is open, today or the day on which it was removed.
+pub data Lapse { due: Int, end: Int, is_open: Bool }
 
-pub fn Gap.days_late(self) -> Int {
+pub fn Lapse.days_late(self) -> Int {
   claim @due + result == @end
 
   @end - @due
@@ -16,7 +16,7 @@ pub fn Gap.days_late(self) -> Int {
 
 // Each further interval that goes by without a flush is one more that's missed. They're all as long
 // as the one that was in force on the due date.
-pub fn Gap.intervals(self, schedule: Schedule) -> Int {
+pub fn Lapse.intervals(self, schedule: Schedule) -> Int {
   spec interval = schedule.on(@due)
   claim @due + (result - 1) * interval < @end <= @due + result * interval
 
@@ -29,20 +29,20 @@ spec fn is_late(flushes: [Day], added: Day, schedule: Schedule, day: Int) -> Boo
   every flush in flushes { flush >= day or has_run_out(schedule, flush, day) }
 }
 
-spec fn is_recorded(found: [Gap], day: Int) -> Bool {
-  any gap in found { gap.due < day <= gap.end }
+spec fn is_recorded(found: [Lapse], day: Int) -> Bool {
+  any lapse in found { lapse.due < day <= lapse.end }
 }
 
-// Whether a gap begins and ends where `is_spell` asks, going by the days of the flushes.
-spec fn is_whole(gap: Gap, flushes: [Day], added: Day, schedule: Schedule, today: Day) -> Bool {
-  gap.due < gap.end <= today
-    and not is_late(flushes, added, schedule, gap.due)
-    and gap.is_open == (every flush in flushes { flush != gap.end })
-    and (gap.end == today or not gap.is_open)
+// Whether a lapse begins and ends where `is_spell` asks, going by the days of the flushes.
+spec fn is_whole(lapse: Lapse, flushes: [Day], added: Day, schedule: Schedule, today: Day) -> Bool {
+  lapse.due < lapse.end <= today
+    and not is_late(flushes, added, schedule, lapse.due)
+    and lapse.is_open == (every flush in flushes { flush != lapse.end })
+    and (lapse.end == today or not lapse.is_open)
 }
 
 // Oldest first, with at least a day in time between each and the next.
-spec fn are_apart(found: [Gap]) -> Bool {
+spec fn are_apart(found: [Lapse]) -> Bool {
   every j in 0..found.size {
     every i in 0..j { found[i].end < found[j].due }
   }
@@ -65,34 +65,34 @@ pub spec fn is_shown_late(book: Logbook, known: Tap?, day: Int) -> Bool {
   known is some(tap) and day <= (tap.removal?.day else day) and was_late(book, tap, day)
 }
 
-// Whether a gap is one whole spell of late days. It began with the outlet in time, and either
+// Whether a lapse is one whole spell of late days. It began with the outlet in time, and either
 // ended with a flush, or is open and runs up to today.
-spec fn is_spell(gap: Gap, book: Logbook, tap: Tap, today: Day) -> Bool {
-  gap.due < gap.end <= today
-    and not was_late(book, tap, gap.due)
+spec fn is_spell(lapse: Lapse, book: Logbook, tap: Tap, today: Day) -> Bool {
+  lapse.due < lapse.end <= today
+    and not was_late(book, tap, lapse.due)
     and (every day: Int {
-      if gap.due < day <= gap.end { was_late(book, tap, day) }
+      if lapse.due < day <= lapse.end { was_late(book, tap, day) }
     })
-    and gap.is_open == (every run in book.history(tap.id).runs {
-      run.day != gap.end or not book.is_flush(run, tap)
+    and lapse.is_open == (every run in book.history(tap.id).runs {
+      run.day != lapse.end or not book.is_flush(run, tap)
     })
-    and (gap.end == today or not gap.is_open)
+    and (lapse.end == today or not lapse.is_open)
 }
 
-// The gaps of one outlet, oldest first.
-pub fn gaps(book: Logbook, tap: Tap, today: Day) -> List<Gap> {
+// The lapses of one outlet, oldest first.
+pub fn lapses(book: Logbook, tap: Tap, today: Day) -> List<Lapse> {
   // The record has every day on which the outlet was late, and no other.
   claim every day: Int {
     is_recorded(result, day) == (day <= today and was_late(book, tap, day))
   }
 
   // No two overlap, and none is split in two.
-  claim are_apart(result) and every gap in result { is_spell(gap, book, tap, today) }
+  claim are_apart(result) and every lapse in result { is_spell(lapse, book, tap, today) }
 
-  // The record and the round agree: a gap is open just when the outlet is past its date.
-  claim (any gap in result { gap.is_open }) == (book.due(tap, today) < today)
-  claim every gap in result {
-    if gap.is_open { gap.due == book.due(tap, today) }
+  // The record and the round agree: a lapse is open just when the outlet is past its date.
+  claim (any lapse in result { lapse.is_open }) == (book.due(tap, today) < today)
+  claim every lapse in result {
+    if lapse.is_open { lapse.due == book.due(tap, today) }
   }
 
   flushes = flush_days(book, tap, today)
@@ -104,7 +104,7 @@ pub fn gaps(book: Logbook, tap: Tap, today: Day) -> List<Gap> {
 
   // The due date comes from the last of the same flushes.
   prove book.last_flush(tap, today) == flushes.last()
-  gaps_between(flushes, tap.outlet.added, book.schedule, today)
+  lapses_between(flushes, tap.outlet.added, book.schedule, today)
 }
 
 // The days on which a run cleared the outlet, in order.
@@ -120,7 +120,7 @@ fn flush_days(book: Logbook, tap: Tap, today: Day) -> List<Day> {
   full_runs.map(run => run.day).sorted()
 }
 
-fn gaps_between(flushes: [Day], added: Day, schedule: Schedule, today: Day) -> List<Gap> {
+fn lapses_between(flushes: [Day], added: Day, schedule: Schedule, today: Day) -> List<Lapse> {
   proved require every j in 0..flushes.size {
     flushes[j] <= today and every i in 0..j { flushes[i] <= flushes[j] }
   }
@@ -130,14 +130,14 @@ fn gaps_between(flushes: [Day], added: Day, schedule: Schedule, today: Day) -> L
   }
 
   claim are_apart(result)
-  claim every gap in result { is_whole(gap, flushes, added, schedule, today) }
-  claim every gap in result {
-    if gap.is_open {
-      gap.due == if flushes.last() is some(last) { schedule.due(last, today) } else { added }
+  claim every lapse in result { is_whole(lapse, flushes, added, schedule, today) }
+  claim every lapse in result {
+    if lapse.is_open {
+      lapse.due == if flushes.last() is some(last) { schedule.due(last, today) } else { added }
     }
   }
 
-  var found = List<Gap>(), due: Int = added
+  var found = List<Lapse>(), due: Int = added
   for i, flush in flushes {
     invariant due == if i == 0 { added } else { schedule.due(flushes[i - 1], today) }
 
@@ -147,43 +147,43 @@ fn gaps_between(flushes: [Day], added: Day, schedule: Schedule, today: Day) -> L
         == (i > 0 and day <= flushes[i - 1] and is_late(flushes, added, schedule, day))
     }
 
-    // Each gap so far is a whole spell, and is over before the next can begin.
-    invariant every gap in found {
-      gap.end < due and is_whole(gap, flushes, added, schedule, today)
+    // Each lapse so far is a whole spell, and is over before the next can begin.
+    invariant every lapse in found {
+      lapse.end < due and is_whole(lapse, flushes, added, schedule, today)
     }
 
-    if flush > due { found.push(Gap { due, end: flush, is_open: false }) }
+    if flush > due { found.push(Lapse { due, end: flush, is_open: false }) }
     due = schedule.due(flush, today)
   }
 
-  if today > due { found.push(Gap { due, end: today, is_open: true }) }
+  if today > due { found.push(Lapse { due, end: today, is_open: true }) }
   found
 }
 
-// A gap, with what the log can say about why it happened.
-pub data Lapse { tap: Tap, gap: Gap, short_runs: Int, closures: List<Closure> }
+// A lapse, with what the log can say about why it happened.
+pub data LapseReport { tap: Tap, lapse: Lapse, short_runs: Int, closures: List<Closure> }
 
-spec fn is_true(lapse: Lapse, book: Logbook, today: Day) -> Bool {
-  tap_of(book, lapse.tap.id) == lapse.tap
-    and is_spell(lapse.gap, book, lapse.tap, lapse.tap.last_day(today))
+spec fn is_true(report: LapseReport, book: Logbook, today: Day) -> Bool {
+  tap_of(book, report.tap.id) == report.tap
+    and is_spell(report.lapse, book, report.tap, report.tap.last_day(today))
 }
 
-spec fn is_covered(found: [Lapse], book: Logbook, tap: Tap, since: Int, today: Day) -> Bool {
+spec fn is_covered(found: [LapseReport], book: Logbook, tap: Tap, since: Int, today: Day) -> Bool {
   every day: Int {
     if since <= day <= tap.last_day(today) and was_late(book, tap, day) {
-      any lapse in found {
-        lapse.tap.id == tap.id and lapse.gap.due < day <= lapse.gap.end
+      any report in found {
+        report.tap.id == tap.id and report.lapse.due < day <= report.lapse.end
       }
     }
   }
 }
 
-spec fn are_separate(found: [Lapse]) -> Bool {
+spec fn are_separate(found: [LapseReport]) -> Bool {
   every j in 0..found.size {
     every i in 0..j {
       found[i].tap.id != found[j].tap.id
-        or found[i].gap.end < found[j].gap.due
-        or found[j].gap.end < found[i].gap.due
+        or found[i].lapse.end < found[j].lapse.due
+        or found[j].lapse.end < found[i].lapse.due
     }
   }
 }
@@ -203,10 +203,10 @@ pub fn period_start(book: Logbook, days: Int?, today: Day) -> Int {
   max(today - count + 1, first)
 }
 
-// Every lapse that was still going on `since` or later, with the newest first.
-pub fn lapses(book: Logbook, since: Int, today: Day) -> List<Lapse> {
+// A report on every lapse that was still going on `since` or later, with the newest first.
+pub fn reports(book: Logbook, since: Int, today: Day) -> List<LapseReport> {
   // Each is one whole spell of late days, at an outlet that this logbook has or had.
-  claim every lapse in result { is_true(lapse, book, today) and lapse.gap.end >= since }
+  claim every report in result { is_true(report, book, today) and report.lapse.end >= since }
 
   // No late day in the period is left off, and none is counted twice.
   claim every id: Id {
@@ -216,49 +216,50 @@ pub fn lapses(book: Logbook, since: Int, today: Day) -> List<Lapse> {
   claim are_separate(result)
   claim every id: Id {
     every day in since..=today {
-      is_shown_late(book, tap_of(book, id), day)
-        == any lapse in result { lapse.tap.id == id and lapse.gap.due < day <= lapse.gap.end }
+      is_shown_late(book, tap_of(book, id), day) == any report in result {
+        report.tap.id == id and report.lapse.due < day <= report.lapse.end
+      }
     }
   }
 
-  claim every i in 1..result.size { result[i - 1].gap.due >= result[i].gap.due }
+  claim every i in 1..result.size { result[i - 1].lapse.due >= result[i].lapse.due }
 
   taps = book.taps()
-  var found = List<Lapse>()
+  var found = List<LapseReport>()
   for at, tap in taps {
-    invariant every lapse in found { is_true(lapse, book, today) and lapse.gap.end >= since }
-    invariant every lapse in found {
-      every k in at..taps.size { taps[k].id != lapse.tap.id }
+    invariant every report in found { is_true(report, book, today) and report.lapse.end >= since }
+    invariant every report in found {
+      every k in at..taps.size { taps[k].id != report.tap.id }
     }
 
     invariant every k in 0..at { is_covered(found, book, taps[k], since, today) }
 
-    own = lapses_at(book, tap, since, today)
+    own = reports_at(book, tap, since, today)
     proof joining(found, own, book, since, today)
     found.append(own)
   }
 
   spec unsorted = found
-  found.sort_by(lapse => -lapse.gap.due)
+  found.sort_by(report => -report.lapse.due)
   proof reordering(unsorted, found, book, since, today)
   found
 }
 
-fn lapses_at(book: Logbook, tap: Tap, since: Int, today: Day) -> List<Lapse> {
+fn reports_at(book: Logbook, tap: Tap, since: Int, today: Day) -> List<LapseReport> {
   proved require tap_of(book, tap.id) == tap
-  claim every lapse in result {
-    lapse.tap.id == tap.id and is_true(lapse, book, today) and lapse.gap.end >= since
+  claim every report in result {
+    report.tap.id == tap.id and is_true(report, book, today) and report.lapse.end >= since
   }
 
   claim is_covered(result, book, tap, since, today)
   claim are_separate(result)
 
-  gaps(book, tap, tap.last_day(today))
-    .filter(gap => gap.end >= since)
-    .map(gap => explain(book, tap, gap))
+  lapses(book, tap, tap.last_day(today))
+    .filter(lapse => lapse.end >= since)
+    .map(lapse => explain(book, tap, lapse))
 }
 
-proof fn joining(a: [Lapse], b: [Lapse], book: Logbook, since: Int, today: Day) {
+proof fn joining(a: [LapseReport], b: [LapseReport], book: Logbook, since: Int, today: Day) {
   require are_separate(a) and are_separate(b)
   require every x in a {
     every y in b { x.tap.id != y.tap.id }
@@ -272,7 +273,7 @@ proof fn joining(a: [Lapse], b: [Lapse], book: Logbook, since: Int, today: Day) 
   }
 }
 
-proof fn reordering(a: [Lapse], b: [Lapse], book: Logbook, since: Int, today: Day) {
+proof fn reordering(a: [LapseReport], b: [LapseReport], book: Logbook, since: Int, today: Day) {
   require is_permutation(a, b) and are_separate(a)
   claim are_separate(b)
   claim every tap: Tap {
@@ -280,20 +281,20 @@ proof fn reordering(a: [Lapse], b: [Lapse], book: Logbook, since: Int, today: Da
   }
 }
 
-fn explain(book: Logbook, tap: Tap, gap: Gap) -> Lapse {
-  claim result.tap == tap and result.gap == gap
+fn explain(book: Logbook, tap: Tap, lapse: Lapse) -> LapseReport {
+  claim result.tap == tap and result.lapse == lapse
 
   past = book.history(tap.id)
 
-  // A short run counts as an attempt if it was made since the flush before this gap, or if there's
-  // none, within an interval of its date.
-  flushed: Int? = past.last_flush(tap, Day(gap.due))
-  since = flushed else (gap.due - book.schedule.on(gap.due))
-  attempts = past.runs.filter(run => since < run.day <= gap.end)
-  Lapse {
+  // A short run counts as an attempt if it was made since the flush before this lapse, or if
+  // there's none, within an interval of its date.
+  flushed: Int? = past.last_flush(tap, Day(lapse.due))
+  since = flushed else (lapse.due - book.schedule.on(lapse.due))
+  attempts = past.runs.filter(run => since < run.day <= lapse.end)
+  LapseReport {
     tap,
-    gap,
+    lapse,
     short_runs: attempts.count(run => not past.is_flush(run, tap)),
-    closures: past.closures_during(gap.due, gap.end),
+    closures: past.closures_during(lapse.due, lapse.end),
   }
 }

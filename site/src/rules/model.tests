@@ -175,7 +175,7 @@ fn Model.lapses(self, tap: ModelTap) -> List<ModelLapse> {
 
 // The days that the record shows as late at each outlet.
 fn late_spells(book: Logbook, today: Day) -> List<(Int, Int, Int)> {
-  missed.lapses(book, 0, today).map(it => (it.tap.id, it.gap.due, it.gap.end)).sorted()
+  missed.reports(book, 0, today).map(it => (it.tap.id, it.lapse.due, it.lapse.end)).sorted()
 }
 
 // Each run's number, its credit then and now, and whether it's a flush.
@@ -388,11 +388,11 @@ fn expect_agreement(steps: [Step]) {
       == model.taps.filter(tap => tap.is_marked or model.due(tap, today) < today).map(tap => tap.id)
     expect round.plan(book, today).blocked.map(it => it.tap.id).sorted()
       == model.taps.filter(tap => tap.is_marked).map(tap => tap.id)
-    expect missed.lapses(book, 0, today)
+    expect missed.reports(book, 0, today)
         .map(
           it => (
             it.tap.id,
-            (it.gap.due, it.gap.end, it.gap.is_open, it.gap.intervals(book.schedule)),
+            (it.lapse.due, it.lapse.end, it.lapse.is_open, it.lapse.intervals(book.schedule)),
           )
         )
         .sorted()

@@ -5,7 +5,7 @@ import locale
 import time
 import extra/data_table
 import ../calendar
-import ../rules/missed { Lapse }
+import ../rules/missed { LapseReport }
 import ../rules/network { Day, Id, Tap }
 import ../rules/schedule { Schedule }
 import ../rules/status
@@ -38,7 +38,7 @@ pub view Record() {
 
   live today = calendar.today
   live since = missed.period_start(store.book, @period.days, @today)
-  live lapses = missed.lapses(store.book, @since, @today)
+  live reports = missed.reports(store.book, @since, @today)
   live blocked = status.overdue(store.book, @today).filter(outlet => outlet.closure is not none)
 
   <title>"Missed intervals · Quiet Taps"</title>
@@ -60,17 +60,17 @@ pub view Record() {
         "This is a sample building. Its runs are made up, and this isn't a real record."
       </p>
     }
-    <Totals lapses={@lapses}/>
+    <Totals reports={@reports}/>
     <section>
       <h2>"Each outlet's runs"</h2>
-      <Timeline since={@since} lapses={@lapses}/>
+      <Timeline since={@since} reports={@reports}/>
     </section>
     <section>
       <h2>"Missed intervals"</h2>
-      if @lapses.is_empty() {
+      if @reports.is_empty() {
         <p class="muted">"No interval was missed in this period."</p>
       } else {
-        <LapseTable lapses={@lapses}/>
+        <LapseTable reports={@reports}/>
       }
     </section>
     if not @blocked.is_empty() {
@@ -97,16 +97,18 @@ pub view Record() {
   </article>
 }
 
-view Totals(lapses: [Lapse]) {
+view Totals(reports: [LapseReport]) {
   <dl class="totals">
     <div>
       <dt>"Intervals missed"</dt>
-      <dd>{lapses.sum(lapse => lapse.gap.intervals(store.book.schedule))}</dd>
+      <dd>{reports.sum(report => report.lapse.intervals(store.book.schedule))}</dd>
     </div>
-    <div><dt>"Outlets affected"</dt><dd>{Set.of(lapses.map(lapse => lapse.tap.id)).size}</dd></div>
+    <div>
+      <dt>"Outlets affected"</dt><dd>{Set.of(reports.map(report => report.tap.id)).size}</dd>
+    </div>
     <div>
       <dt>"Longest lapse"</dt>
-      <dd>{words.days(lapses.map(lapse => lapse.gap.days_late()).max() else 0)}</dd>
+      <dd>{words.days(reports.map(report => report.lapse.days_late()).max() else 0)}</dd>
     </div>
     <div><dt>"Overdue now"</dt><dd>{status.overdue(store.book, calendar.today).size}</dd></div>
   </dl>
@@ -151,8 +153,8 @@ fn dates_of(tap: Tap, since: Int, today: Day) -> Text? {
   if events.is_empty() { none } else { events.join(", and ") }
 }
 
-view LapseTable(lapses: [Lapse]) {
-  live lines = lapses.map(lapse => line_for(lapse, store.book.schedule))
+view LapseTable(reports: [LapseReport]) {
+  live lines = reports.map(report => line_for(report, store.book.schedule))
   live columns = [
     data_table.column("outlet", "Outlet", cell_class: "wrap"),
     data_table.column("due", "Was due", width: 125, cell_class: "date"),
@@ -182,21 +184,21 @@ view LapseTable(lapses: [Lapse]) {
   </data_table.Table>
 }
 
-fn line_for(lapse: Lapse, schedule: Schedule) -> Line {
-  gap = lapse.gap
-  var notes = lapse.closures.map(closure => words.closure(closure, calendar.today))
-  if lapse.short_runs > 0 {
-    notes.push("{lapse.short_runs.with_noun("run was", "runs were")} too short")
+fn line_for(report: LapseReport, schedule: Schedule) -> Line {
+  lapse = report.lapse
+  var notes = report.closures.map(closure => words.closure(closure, calendar.today))
+  if report.short_runs > 0 {
+    notes.push("{report.short_runs.with_noun("run was", "runs were")} too short")
   }
 
   Line {
-    id: "{lapse.tap.id} {gap.due}",
-    outlet: words.tap_name(lapse.tap),
-    is_removed: lapse.tap.removal is not none,
-    due: words.to_date(gap.due),
-    flushed: if gap.is_open { none } else { words.to_date(gap.end) },
-    days_late: gap.days_late(),
-    missed: gap.intervals(schedule),
+    id: "{report.tap.id} {lapse.due}",
+    outlet: words.tap_name(report.tap),
+    is_removed: report.tap.removal is not none,
+    due: words.to_date(lapse.due),
+    flushed: if lapse.is_open { none } else { words.to_date(lapse.end) },
+    days_late: lapse.days_late(),
+    missed: lapse.intervals(schedule),
     notes: notes.join(". "),
   }
 }

@@ -1,17 +1,17 @@
 // A line for each outlet across the record's period, with its runs and the days that it was late.
 import ../calendar
-import ../rules/missed { Lapse }
+import ../rules/missed { LapseReport }
 import ../rules/network { Tap }
 import ../store
 import ../words
 
-pub view Timeline(since: Int, lapses: [Lapse]) {
+pub view Timeline(since: Int, reports: [LapseReport]) {
   <div class="timeline">
     for outlet in store.book.taps() if outlet.last_day(calendar.today) >= since {
       <Line
         outlet={outlet}
         since={since}
-        lapses={lapses.filter(lapse => lapse.tap.id == outlet.id)}
+        reports={reports.filter(report => report.tap.id == outlet.id)}
       />
     }
     <div class="axis">
@@ -26,22 +26,22 @@ pub view Timeline(since: Int, lapses: [Lapse]) {
   </p>
 }
 
-view Line(outlet: Tap, since: Int, lapses: [Lapse]) {
+view Line(outlet: Tap, since: Int, reports: [LapseReport]) {
   today = calendar.today
   name = words.tap_name(outlet)
   past = store.book.history(outlet.id)
   days = past.run_days(outlet, since, today)
   flushes = past.runs.count(run => since <= run.day <= today and past.is_flush(run, outlet))
-  summary = "{flushes.with_noun("flush", "flushes")}, {lapses.size.with_noun("lapse", "lapses")}"
+  summary = "{flushes.with_noun("flush", "flushes")}, {reports.size.with_noun("lapse", "lapses")}"
 
   <span class="name">{name}</span>
   <div class="line" role="img" aria-label="{name}: {summary}" data-outlet={outlet.id}>
-    for lapse in lapses key lapse.gap.due {
-      start = percent_at(lapse.gap.due, since, today)
+    for report in reports key report.lapse.due {
+      start = percent_at(report.lapse.due, since, today)
       <i
         class="late"
         style.left="{start}%"
-        style.width="{percent_at(lapse.gap.end, since, today) - start}%"
+        style.width="{percent_at(report.lapse.end, since, today) - start}%"
       ></i>
     }
     for day in days.too_short {
