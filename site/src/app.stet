@@ -21,7 +21,7 @@ const config = site.Config { base: "./" }
 
 // A logbook's claims say what each of its methods may change. These say when the page calls the
 // ones that take something off the overdue list or the record.
-claim never uses Logbook.mark_accessible except [access.Reopen]
+claim never uses Logbook.lift_mark except [access.Reopen]
 claim never uses Logbook.correct_run except [correction_form.CorrectionForm]
 claim never uses Logbook.delete_run except [run_log.Delete]
 claim before Logbook.remove_pipe(_, _) { dialog.confirm returned true }

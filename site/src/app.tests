@@ -47,7 +47,7 @@ test "the round prints as a dated checklist, with the locked outlet on it" {
     "Waits for Floor 3 tea point, or else takes 4 min 45 s.",
     "Waits for Boardroom pantry, or else takes 4 min 15 s.",
   ]
-  expect tab.texts(css(".blocked li b")) == ["First aid room"]
+  expect tab.texts(css(".marked li b")) == ["First aid room"]
 }
 
 test "random use never breaks the page" {

@@ -17,7 +17,7 @@ const repeated = "That backup is damaged: two of its pipes or outlets are called
 
 test "a backup carries the whole log to another browser" {
   var book = flushed([9, 1, 1])
-  book.mark_inaccessible(fixtures.shower, 20_870, "Locked")
+  book.mark_no_access(fixtures.shower, 20_870, "Locked")
   tab = open_with(book)
   tab.click("Settings")
   tab.click("Download backup")
@@ -50,7 +50,7 @@ test "a log that was restored from such a backup still opens, without its stray 
   tab = open_on(fixtures.backup.replace(`[2,{"runs"`, `[1,{"runs"`))
   expect tab.texts(css("h1")) == ["Annex"] and not tab.is_visible(css(".trouble"))
   expect tab.texts(css(".water-age")) == ["7 days", "unknown", "7 days"]
-  expect tab.texts(css(".blocked li b")) == ["Sink"]
+  expect tab.texts(css(".marked li b")) == ["Sink"]
 }
 
 test "outlets can be ticked off after the last run number has been restored or saved" {

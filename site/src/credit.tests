@@ -269,7 +269,7 @@ test "Pipework plans an outlet's whole path, whatever the round has cleared" {
   expect tab.texts(css(".estimate dd")) == ["1.6 L", "29.8 L", "6 min"]
 }
 
-test "no stop counts on one that's inaccessible" {
+test "no stop counts on one with a mark of no access" {
   set_time_limit(2m)
   first = open_mill()
   mark(first, kitchen)

@@ -37,7 +37,7 @@ fn Builder.build_upper_floors(edit self, riser: Id) {
   @flush_weekly(@outlet(third, "Floor 3 washroom", :basin, 6.0), 7, skipped: [7])
   first_aid = @outlet(third, "First aid room", :basin, 9.0)
   @flush_weekly(first_aid, 21)
-  @book.mark_inaccessible(first_aid, @today - 14, "Locked, and the tenant has the key")
+  @book.mark_no_access(first_aid, @today - 14, "Locked, and the tenant has the key")
 
   fourth = @pipe(riser, "Floor 4", 24.0, 20)
   @flush_weekly(@outlet(fourth, "Boardroom pantry", :sink, 6.0), 10)

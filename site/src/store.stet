@@ -106,10 +106,10 @@ pub fn delete_run(outlet: Id, run: Int, name: Str) {
   })
 }
 
-pub fn mark_inaccessible(outlet: Status, reason: Str) {
+pub fn mark_no_access(outlet: Status, reason: Str) {
   today = calendar.refresh()
   change(it => {
-    it.mark_inaccessible(outlet.tap.id, today, reason)
+    it.mark_no_access(outlet.tap.id, today, reason)
     Wording {
       done: "{outlet.tap.name} is marked as inaccessible.",
       took_back: "the mark at {outlet.tap.name} (no access)",
@@ -117,10 +117,10 @@ pub fn mark_inaccessible(outlet: Status, reason: Str) {
   })
 }
 
-pub fn mark_accessible(outlet: Status) {
+pub fn lift_mark(outlet: Status) {
   today = calendar.refresh()
   change(it => {
-    it.mark_accessible(outlet.tap.id, today)
+    it.lift_mark(outlet.tap.id, today)
     Wording {
       done: "{outlet.tap.name} is open again.",
       took_back: "opening {outlet.tap.name} again, so it's marked as inaccessible",

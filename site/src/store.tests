@@ -98,7 +98,7 @@ type Meanwhile = run | mark | move | new_outlet | other_log
 fn changed(take log: Logbook, meanwhile: Meanwhile) -> Logbook {
   match meanwhile {
     :run => log.log_run(shower, today, 200, "Sam")
-    :mark => log.mark_inaccessible(basin, today, "Locked")
+    :mark => log.mark_no_access(basin, today, "Locked")
     :move => log.move_pipe(sink, wing, none)
     :new_outlet => _ = log.add_pipe(wing, fixtures.outlet("Tap", 1.0, :hose, 9.0))
     :other_log => return json.decode<Logbook>(backup.replace("Annex", "Depot"))

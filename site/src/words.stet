@@ -1,7 +1,7 @@
 // How figures and dates are put into words.
 import locale
 import time
-import ./rules/history { Closure }
+import ./rules/history { Mark }
 import ./rules/network { Day, Tap }
 import ./rules/schedule { Term }
 import ./rules/status { Status }
@@ -45,7 +45,7 @@ pub fn on_day(day: Int, today: Day) -> Text {
 }
 
 pub fn standing(outlet: Status, today: Day) -> Text {
-  if outlet.closure is not none { return "Overdue, no access" }
+  if outlet.mark is not none { return "Overdue, no access" }
   if outlet.is_overdue(today) { return "{days(today - outlet.due)} overdue" }
   "Due {when(outlet.due, today)}"
 }
@@ -55,7 +55,7 @@ pub fn last_flushed(outlet: Status, today: Day) -> Text {
   "last flushed {on_day(day, today)}"
 }
 
-pub fn closure(mark: Closure, today: Day) -> Text {
+pub fn mark(mark: Mark, today: Day) -> Text {
   lost = "Access lost {on_day(mark.since, today)}"
   if mark.reason.is_empty() { lost } else { "{lost}: {mark.reason}" }
 }

@@ -1,4 +1,5 @@
 // What has happened at one outlet: its runs, and the times when nobody could get to it.
+import json { Json }
 import ./measures { Figures, Flow, Seconds }
 import ./network { Day, Id, Route, Span, Tap }
 
@@ -62,16 +63,26 @@ fn Run.figures_then(self, own: Span, seconds: Seconds) -> Figures {
 
 fn Run.figures_today(self, tap: Tap) -> Figures { tap.figures(@cleared_today(), @seconds) }
 
-pub data Closure { since: Day, reason: Text }
-pub data PastClosure { closure: Closure, reopened: Day }
+// A mark of no access. The page says that its outlet is "inaccessible", or "open again" once the
+// mark is lifted.
+pub data Mark { since: Day, reason: Text }
+pub data PastMark { mark: Mark, reopened: Day }
 
 // Runs are in the order that they were logged, which needn't be the order of their days.
 pub data History {
   runs: List<Run> = [],
   routes: List<Route> = [],
-  closure: Closure? = none,
-  past_closures: List<PastClosure> = [],
+  mark: Mark? = none,
+  past_marks: List<PastMark> = [],
 }
+
+// Logs have always saved a mark as a "closure".
+pub History is Json {
+  mark as "closure"
+  past_marks as "past_closures"
+}
+
+pub PastMark is Json { mark as "closure" }
 
 // Where a pipe lay when a run was logged. It's none if the pipe was off the run's path then.
 pub fn History.span(self, run: Run, pipe: Id) -> Span? {
@@ -210,14 +221,14 @@ pub fn History.add(edit self, run: Run, route: Route) {
 
 // Whether there's no run and no mark, past or present.
 pub fn History.is_empty(self) -> Bool {
-  @runs.is_empty() and @closure is none and @past_closures.is_empty()
+  @runs.is_empty() and @mark is none and @past_marks.is_empty()
 }
 
-// The closures that overlap the days from `first` to `last`, oldest first.
-pub fn History.closures_during(self, first: Int, last: Int) -> List<Closure> {
-  var found = @past_closures
-    .filter(past => past.closure.since <= last and first < past.reopened)
-    .map(past => past.closure)
-  if @closure is some(closure) and closure.since <= last { found.push(closure) }
+// The marks that overlap the days from `first` to `last`, oldest first.
+pub fn History.marks_during(self, first: Int, last: Int) -> List<Mark> {
+  var found = @past_marks
+    .filter(past => past.mark.since <= last and first < past.reopened)
+    .map(past => past.mark)
+  if @mark is some(mark) and mark.since <= last { found.push(mark) }
   found
 }

@@ -1,6 +1,6 @@
 // A building's pipework with all that has been logged about it, and when each outlet is due.
 import json { Json }
-import ./history { Closure, Credit, History, PastClosure, Run, has_same_routes }
+import ./history { Credit, History, Mark, PastMark, Run, has_same_routes }
 import ./measures { Figures, Seconds }
 import ./missed { is_shown_late }
 import ./network {
@@ -43,7 +43,7 @@ pub type Logbook {
     }
   }
   // Nothing else makes, changes or lifts a mark of no access.
-  claim every method except [mark_inaccessible, mark_accessible] {
+  claim every method except [mark_no_access, lift_mark] {
     every id, _ in @network.pipes { has_same_marks(@history(id), (old self).history(id)) }
   }
   // Nothing else adds, changes or drops a run, apart from its credit today.
@@ -90,7 +90,7 @@ fn is_removed(tap: Tap, id: Id, pipework: Network) -> Bool {
 }
 
 spec fn has_same_marks(now: History, before: History) -> Bool {
-  now.closure == before.closure and now.past_closures == before.past_closures
+  now.mark == before.mark and now.past_marks == before.past_marks
 }
 
 // Whether they're the same runs, apart from today's credit.
@@ -316,44 +316,44 @@ pub fn Logbook.delete_run(edit self, id: Id, run_id: Int) {
 }
 
 // Marking an outlet again changes the reason, and keeps the day on which access was lost.
-pub fn Logbook.mark_inaccessible(edit self, id: Id, today: Day, reason: Str) {
+pub fn Logbook.mark_no_access(edit self, id: Id, today: Day, reason: Str) {
   spec before = (old self).history(id)
   claim succeeds == has_outlet(@network, id)
   claim if fails { identical(self, old self) }
-  claim differs_only_at(self, old self, id) and @history(id).past_closures == before.past_closures
+  claim differs_only_at(self, old self, id) and @history(id).past_marks == before.past_marks
   claim if succeeds {
-    @history(id).closure is some(mark)
-      and mark.since == (before.closure?.since else today)
+    @history(id).mark is some(mark)
+      and mark.since == (before.mark?.since else today)
       and mark.reason == reason
   }
 
   _ = @tap(id)
   edit past = @histories.get_or_insert(id, History {})
-  past.closure = Closure { since: past.closure?.since else today, reason }
+  past.mark = Mark { since: past.mark?.since else today, reason }
 }
 
-pub fn Logbook.mark_accessible(edit self, id: Id, today: Day) {
+pub fn Logbook.lift_mark(edit self, id: Id, today: Day) {
   spec before = (old self).history(id)
   claim succeeds == has_outlet(@network, id)
   claim if fails { identical(self, old self) }
 
   // It opens that very outlet, and no other.
-  claim differs_only_at(self, old self, id) and (fails or @history(id).closure is none)
+  claim differs_only_at(self, old self, id) and (fails or @history(id).mark is none)
 
   // The mark is kept for the record.
   claim if succeeds {
-    @history(id).past_closures
-      == if before.closure is some(closure) {
-        before.past_closures + [PastClosure { closure, reopened: today }]
+    @history(id).past_marks
+      == if before.mark is some(mark) {
+        before.past_marks + [PastMark { mark, reopened: today }]
       } else {
-        before.past_closures
+        before.past_marks
       }
   }
 
   _ = @tap(id)
   edit past = @histories.get(id) else return
-  closure = past.closure.take() else return
-  past.past_closures.push(PastClosure { closure, reopened: today })
+  mark = past.mark.take() else return
+  past.past_marks.push(PastMark { mark, reopened: today })
 }
 
 pub fn Logbook.set_building(edit self, name: Str, interval: Interval, today: Day) {

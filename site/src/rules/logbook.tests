@@ -78,28 +78,28 @@ test "deleting a run puts the due date back" {
 test "only an outlet can be run or marked" {
   var book = small_logbook()
   expect book.log_run(wing, 5, 60, "") fails :no_such_pipe
-  expect book.mark_inaccessible(99, 5, "Locked") fails :no_such_pipe
+  expect book.mark_no_access(99, 5, "Locked") fails :no_such_pipe
 }
 
-test "a closure is remembered for the days that it lasted" {
+test "a mark is remembered for the days that it lasted" {
   var book = small_logbook()
-  book.mark_inaccessible(sink, 5, "Locked")
-  book.mark_inaccessible(sink, 7, "Key lost")
-  book.mark_accessible(sink, 9)
+  book.mark_no_access(sink, 5, "Locked")
+  book.mark_no_access(sink, 7, "Key lost")
+  book.lift_mark(sink, 9)
   past = book.history(sink)
-  expect [4, 5, 6, 7, 8, 9].filter(day => not past.closures_during(day, day).is_empty())
+  expect [4, 5, 6, 7, 8, 9].filter(day => not past.marks_during(day, day).is_empty())
     == [5, 6, 7, 8]
-  expect past.closures_during(0, 20) == [Closure { since: 5, reason: "Key lost" }]
+  expect past.marks_during(0, 20) == [Mark { since: 5, reason: "Key lost" }]
 }
 
 test "a removed outlet's runs and mark are kept, and nothing can change them" {
   var book = small_logbook()
   book.log_run(shower, 5, 200, "")
-  book.mark_inaccessible(shower, 5, "Locked")
+  book.mark_no_access(shower, 5, "Locked")
   past = copy book.history(shower)
   book.remove_pipe(wing, 6)
   expect book.delete_run(shower, 1) fails :no_such_pipe
-  expect book.mark_accessible(shower, 6) fails :no_such_pipe
+  expect book.lift_mark(shower, 6) fails :no_such_pipe
   expect book.log_run(shower, 6, 200, "") fails :no_such_pipe
   expect book.history(shower) == past
 }
@@ -111,8 +111,8 @@ test "a removed outlet is forgotten only if it has no run, mark or lapse" {
   trace = each(Trace.all)
   if trace is :short_run | :deleted_run { book.log_run(sink, 5, 1, "") }
   if trace == :deleted_run { book.delete_run(sink, 1) }
-  if trace is :mark | :lifted_mark { book.mark_inaccessible(sink, 5, "") }
-  if trace == :lifted_mark { book.mark_accessible(sink, 5) }
+  if trace is :mark | :lifted_mark { book.mark_no_access(sink, 5, "") }
+  if trace == :lifted_mark { book.lift_mark(sink, 5) }
   book.remove_pipe(sink, if trace == :lapse { 6 } else { 5 })
   expect book.taps().any(tap => tap.id == sink) == (trace is not :nothing | :deleted_run)
 }
@@ -136,7 +136,7 @@ test "a backup is unsound if a removed outlet's id isn't its own, or its runs ha
 
 test "an outlet can't shed its mark by being described as a plain pipe" {
   var book = small_logbook()
-  book.mark_inaccessible(sink, 5, "Locked")
+  book.mark_no_access(sink, 5, "Locked")
   before = copy book
   expect book.describe_pipe(sink, fixtures.pipe("Sink", 10.0)) fails :changes_kind
   expect book.describe_pipe(stub, fixtures.outlet("Stub", 5.0, :hose, 9.0)) fails :changes_kind

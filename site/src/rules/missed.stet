@@ -1,5 +1,5 @@
 // The record of missed intervals, which is worked out afresh from the runs.
-import ./history { Closure, Run }
+import ./history { Mark, Run }
 import ./logbook { Logbook, has_begun, tap_of }
 import ./network { Day, Id, Tap }
 import ./schedule { Schedule, has_run_out }
@@ -161,7 +161,7 @@ fn lapses_between(flushes: [Day], added: Day, schedule: Schedule, today: Day) ->
 }
 
 // A lapse, with what the log can say about why it happened.
-pub data LapseReport { tap: Tap, lapse: Lapse, short_runs: Int, closures: List<Closure> }
+pub data LapseReport { tap: Tap, lapse: Lapse, short_runs: Int, marks: List<Mark> }
 
 spec fn is_true(report: LapseReport, book: Logbook, today: Day) -> Bool {
   tap_of(book, report.tap.id) == report.tap
@@ -295,6 +295,6 @@ fn explain(book: Logbook, tap: Tap, lapse: Lapse) -> LapseReport {
     tap,
     lapse,
     short_runs: attempts.count(run => not past.is_flush(run, tap)),
-    closures: past.closures_during(lapse.due, lapse.end),
+    marks: past.marks_during(lapse.due, lapse.end),
   }
 }

@@ -38,16 +38,16 @@ test "a long lapse misses several intervals" {
     == [1, 1, 2, 2, 3]
 }
 
-test "a lapse says which short runs and closures fell in it" {
+test "a lapse says which short runs and marks fell in it" {
   var book = small_logbook()
   for id in [shower, basin, sink] { book.log_run(id, 0, 200, "") }
   for id in [shower, basin] { book.log_run(id, 7, 200, "") }
-  book.mark_inaccessible(sink, 1, "Painting")
-  book.mark_accessible(sink, 3)
+  book.mark_no_access(sink, 1, "Painting")
+  book.lift_mark(sink, 3)
   book.log_run(sink, 6, 20, "")
-  book.mark_inaccessible(sink, 8, "Locked")
-  expect reports(book, 0, 12).map(it => (it.tap.name, it.short_runs, it.closures))
-    == [("Sink", 1, [Closure { since: 8, reason: "Locked" }])]
+  book.mark_no_access(sink, 8, "Locked")
+  expect reports(book, 0, 12).map(it => (it.tap.name, it.short_runs, it.marks))
+    == [("Sink", 1, [Mark { since: 8, reason: "Locked" }])]
 }
 
 test "a short run is noted only on the lapse that it could have prevented or ended" {

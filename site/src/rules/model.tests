@@ -206,14 +206,14 @@ fn take_step(edit book: Logbook, edit model: Model, step: Step) {
     :shorten(back, seconds) => correct(edit book, edit model, back, seconds, "Ola")
     :rename(back) => correct(edit book, edit model, back, none, "Sam")
     :mark(id) => if model.taps.find_where(tap => tap.id == id) is some(at) {
-      book.mark_inaccessible(id, today, "")
+      book.mark_no_access(id, today, "")
       model.taps[at].is_marked = true
     }
     :open(id) => if model.taps.find_where(tap => tap.id == id) is some(at) {
-      book.mark_accessible(id, today)
+      book.lift_mark(id, today)
       model.taps[at].is_marked = false
     } else {
-      expect book.mark_accessible(id, today) fails :no_such_pipe
+      expect book.lift_mark(id, today) fails :no_such_pipe
     }
     :move(id, feeder) => move(edit book, edit model, id, [main_pipe, wing, stub][Int(feeder)])
     :move_wing(to_stub) => move(edit book, edit model, wing, if to_stub { stub } else { main_pipe })
@@ -386,7 +386,7 @@ fn expect_agreement(steps: [Step]) {
       == model.taps.map(tap => (tap.id, model.due(tap, today)))
     expect status.overdue(book, today).map(it => it.tap.id).sorted()
       == model.taps.filter(tap => tap.is_marked or model.due(tap, today) < today).map(tap => tap.id)
-    expect round.plan(book, today).blocked.map(it => it.tap.id).sorted()
+    expect round.plan(book, today).marked.map(it => it.tap.id).sorted()
       == model.taps.filter(tap => tap.is_marked).map(tap => tap.id)
     expect missed.reports(book, 0, today)
         .map(

@@ -4,8 +4,8 @@ import ./network { Day }
 import ./schedule { Interval }
 import ./status { Status, are_outlets_of }
 
-// `blocked` has the outlets that nobody can get to, which stay listed but aren't part of the walk.
-pub data Round { day: Int, stops: List<Status>, blocked: List<Status> }
+// `marked` has the outlets with a mark of no access, which stay listed but aren't part of the walk.
+pub data Round { day: Int, stops: List<Status>, marked: List<Status> }
 
 // The stops, and in their places the outlets that have already been flushed on the round's day.
 // A line that's ticked off stays put, so a second click can't land on the next outlet.
@@ -17,7 +17,7 @@ pub fn Round.checklist(self, outlets: [Status]) -> List<Status> {
   claim every line in result {
     outlets.has(line)
       and ((any stop in @stops { stop.tap.id == line.tap.id })
-        or (line.closure is none and line.last_flush is some(day) and day == @day))
+        or (line.mark is none and line.last_flush is some(day) and day == @day))
   }
 
   claim if outlets.all_distinct(outlet => outlet.tap.id) {
@@ -26,7 +26,7 @@ pub fn Round.checklist(self, outlets: [Status]) -> List<Status> {
 
   outlets.filter(
     outlet => @stops.any(stop => stop.tap.id == outlet.tap.id)
-      or (outlet.closure is none and @has_done(outlet))
+      or (outlet.mark is none and @has_done(outlet))
   )
 }
 
@@ -37,29 +37,29 @@ pub fn days_ahead(interval: Interval) -> Int { interval / 3 }
 
 pub fn plan(book: Logbook, today: Day) -> Round {
   claim result.day >= today
-  claim are_outlets_of(result.stops, book, today) and are_outlets_of(result.blocked, book, today)
-  claim every outlet in result.blocked { outlet.closure is not none }
+  claim are_outlets_of(result.stops, book, today) and are_outlets_of(result.marked, book, today)
+  claim every outlet in result.marked { outlet.mark is not none }
 
   // It's on a later day only if that's when an outlet falls due.
   claim result.day == today or any stop in result.stops { stop.due == result.day }
 
   // Following the plan lets no outlet go past its date, and leaves none out that's due by then.
   claim every outlet in status.all(book, today) {
-    if outlet.closure is none {
+    if outlet.mark is none {
       result.day <= max(outlet.due, today) and (outlet.due > result.day or result.stops.has(outlet))
     } else {
-      result.blocked.has(outlet)
+      result.marked.has(outlet)
     }
   }
 
   // Nobody is sent to a locked door.
-  claim every stop in result.stops { stop.closure is none }
+  claim every stop in result.stops { stop.mark is none }
 
   // No water is wasted on an outlet that isn't nearly due.
   claim every stop in result.stops { 3 * (stop.due - result.day) <= book.schedule.on(today) }
 
   outlets = status.all(book, today)
-  reachable = outlets.filter(outlet => outlet.closure is none)
+  reachable = outlets.filter(outlet => outlet.mark is none)
   ahead = days_ahead(book.schedule.on(today))
   day = next_day(reachable, today, ahead)
   stops = reachable.filter(outlet => outlet.due <= day + ahead)
@@ -68,7 +68,7 @@ pub fn plan(book: Logbook, today: Day) -> Round {
   prove reachable.all_distinct(outlet => outlet.tap.id)
     and stops.all_distinct(outlet => outlet.tap.id)
   prove every stop in stops { outlets.has(stop) }
-  Round { day, stops, blocked: outlets.filter(outlet => outlet.closure is not none) }
+  Round { day, stops, marked: outlets.filter(outlet => outlet.mark is not none) }
 }
 
 // A round that was begun today stays today's until the last of its stops is done.

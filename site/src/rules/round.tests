@@ -46,14 +46,14 @@ test "the round looks ahead by today's interval" {
   expect names(plan(book, 8).stops) == ["Shower", "Basin", "Sink"]
 }
 
-test "an inaccessible outlet is overdue, even after a full run, until its mark is lifted" {
+test "a marked outlet is overdue, even after a full run, until its mark is lifted" {
   var book = flushed_on([5, 5, 5])
-  book.mark_inaccessible(basin, 5, "Locked")
+  book.mark_no_access(basin, 5, "Locked")
   book.log_run(basin, 6, 600, "")
   expect names(status.overdue(book, 6)) == ["Basin"]
-  expect names(plan(book, 6).blocked) == ["Basin"]
+  expect names(plan(book, 6).marked) == ["Basin"]
   expect names(plan(book, 6).stops) == ["Shower", "Sink"]
-  book.mark_accessible(basin, 6)
+  book.lift_mark(basin, 6)
   expect status.overdue(book, 6).is_empty()
 }
 
@@ -63,5 +63,5 @@ test "an outlet is overdue from the day after it's due" {
 }
 
 test "a building with no outlets has an empty round" {
-  expect plan(Logbook("Annex"), 4) == Round { day: 4, stops: [], blocked: [] }
+  expect plan(Logbook("Annex"), 4) == Round { day: 4, stops: [], marked: [] }
 }

@@ -1,5 +1,5 @@
 // Where each outlet stands on a given day.
-import ./history { Closure, Run }
+import ./history { Mark, Run }
 import ./logbook { Logbook }
 import ./network { Day, Pipe, Tap }
 
@@ -7,19 +7,19 @@ pub data Status {
   tap: Tap,
   last_flush: Day?,
   due: Int,
-  closure: Closure?,
+  mark: Mark?,
   // The latest run since the last flush, which was too short to count.
   short_run: Run?,
 } where tap.volume > 0
 
 // Nobody can vouch for an outlet that they can't reach, so it's overdue whatever its date.
-pub fn Status.is_overdue(self, today: Day) -> Bool { @closure is not none or @due < today }
+pub fn Status.is_overdue(self, today: Day) -> Bool { @mark is not none or @due < today }
 
 spec fn describes(status: Status, book: Logbook, pipe: Pipe, today: Day) -> Bool {
   status.tap.id == pipe.id
     and status.tap.name == pipe.details.name
     and pipe.details.outlet == status.tap.outlet
-    and status.closure == book.history(pipe.id).closure
+    and status.mark == book.history(pipe.id).mark
     and book.network.tap(pipe) is some(tap)
     and status.tap == tap
     and status.last_flush == book.last_flush(tap, today)
@@ -46,17 +46,14 @@ pub fn of(book: Logbook, pipe: Pipe, today: Day) -> Status? {
     tap,
     last_flush,
     due: book.due(tap, today),
-    closure: past.closure,
+    mark: past.mark,
     short_run: latest_after(past.runs, last_flush, today),
   }
 }
 
 // The same for an earlier day, with the mark of no access that the outlet had then.
 pub fn back_on(book: Logbook, pipe: Pipe, day: Day) -> Status? {
-  Status {
-    ..try of(book, pipe, day),
-    closure: book.history(pipe.id).closures_during(day, day).last(),
-  }
+  Status { ..try of(book, pipe, day), mark: book.history(pipe.id).marks_during(day, day).last() }
 }
 
 fn latest_after(runs: [Run], after: Day?, today: Day) -> Run? {
@@ -82,9 +79,9 @@ pub fn all(book: Logbook, today: Day) -> List<Status> {
 pub fn overdue(book: Logbook, today: Day) -> List<Status> {
   claim are_outlets_of(result, book, today)
 
-  // An outlet that's marked as inaccessible is listed, whatever has been logged for it.
+  // An outlet with a mark of no access is listed, whatever has been logged for it.
   claim every id, pipe in book.network.pipes {
-    if pipe.details.outlet is not none and book.history(id).closure is not none {
+    if pipe.details.outlet is not none and book.history(id).mark is not none {
       any status in result { status.tap.id == id }
     }
   }
@@ -94,7 +91,7 @@ pub fn overdue(book: Logbook, today: Day) -> List<Status> {
     if of(book, pipe, today) returns some(status) { status.due >= today or result.has(status) }
   }
 
-  claim every status in result { status.closure is not none or status.due < today }
+  claim every status in result { status.mark is not none or status.due < today }
 
   all(book, today).filter(status => status.is_overdue(today))
 }

@@ -36,7 +36,7 @@ test "a round that's run in order flushes every stop in the times first listed" 
   for step in steps {
     match step {
       :run(at, seconds) => _ = book.log_run(mill.outlets[at], 10, seconds, "")
-      :mark(at) => book.mark_inaccessible(mill.outlets[at], 10, "")
+      :mark(at) => book.mark_no_access(mill.outlets[at], 10, "")
       :move(at, to) => book.move_pipe(mill.outlets[at], feeders[to], kitchen)
       :add(to, tenths) => _ = book.add_pipe(
         feeders[to],

@@ -1,14 +1,14 @@
-.blocked { border-color: color-mix(in srgb, var(--very-stale) 35%, var(--border)); break-inside: avoid; }
-.blocked h2 { display: flex; align-items: center; gap: .45rem; margin: 0; color: var(--late-text); }
-.blocked ul { margin: 0; padding: 0; list-style: none; }
+.marked { border-color: color-mix(in srgb, var(--very-stale) 35%, var(--border)); break-inside: avoid; }
+.marked h2 { display: flex; align-items: center; gap: .45rem; margin: 0; color: var(--late-text); }
+.marked ul { margin: 0; padding: 0; list-style: none; }
 
-.blocked li, .closure { display: flex; align-items: center; gap: .7rem; }
-.blocked li { margin: .6rem 0 0; }
-.blocked li > div, .closure > div { flex: 1; display: grid; line-height: 1.35; overflow-wrap: anywhere; }
+.marked li, .mark-notice { display: flex; align-items: center; gap: .7rem; }
+.marked li { margin: .6rem 0 0; }
+.marked li > div, .mark-notice > div { flex: 1; display: grid; line-height: 1.35; overflow-wrap: anywhere; }
 b { font-weight: 600; }
 small { color: var(--muted-foreground); font-size: .78rem; }
 
-.closure {
+.mark-notice {
   margin-bottom: 1rem;
   padding: .65rem .8rem;
   border-radius: var(--radius);

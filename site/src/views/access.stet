@@ -1,24 +1,24 @@
-// Outlets that nobody can get to.
+// Marks of no access, for outlets that nobody can get to.
 import icons { Icon }
 import ../calendar
 import ../inspector
-import ../rules/history { Closure }
+import ../rules/history { Mark }
 import ../rules/status { Status }
 import ../store
 import ../words
 import ./pipe_map { trace_path }
 
 // They're listed beside every round until their marks are lifted.
-pub view BlockedList(outlets: [Status]) {
-  <section class="card blocked" aria-labelledby="blocked-title">
-    <h2 id="blocked-title"><Icon name={icons.lock}/>"Overdue, no access"</h2>
+pub view MarkedList(outlets: [Status]) {
+  <section class="card marked" aria-labelledby="marked-title">
+    <h2 id="marked-title"><Icon name={icons.lock}/>"Overdue, no access"</h2>
     <ul>
       for outlet in outlets key outlet.tap.id {
-        closure = outlet.closure else continue
+        mark = outlet.mark else continue
         <li on.pointerenter={trace_path(outlet.tap.id)} on.pointerleave={trace_path(none)}>
           <div>
             <b>{outlet.tap.name}</b>
-            <small>{words.closure(closure, calendar.today)}</small>
+            <small>{words.mark(mark, calendar.today)}</small>
             <small>"It was {words.last_flushed(outlet, calendar.today)}."</small>
           </div>
           <Reopen outlet={outlet}/>
@@ -33,27 +33,27 @@ pub view Reopen(outlet: Status) {
     type="button"
     class="small"
     aria-label="{outlet.tap.name} is open again"
-    on.click={if event.click_count < 2 { store.mark_accessible(outlet) }}
+    on.click={if event.click_count < 2 { store.lift_mark(outlet) }}
   >
     "Open again"
   </button>
 }
 
-pub view ClosureNotice(outlet: Status, closure: Closure) {
-  <div class="closure">
+pub view MarkNotice(outlet: Status, mark: Mark) {
+  <div class="mark-notice">
     <div>
-      <b>{words.closure(closure, calendar.today)}</b>
+      <b>{words.mark(mark, calendar.today)}</b>
       <small>"It stays overdue until it's open again, even if you log a run."</small>
     </div>
     <Reopen outlet={outlet}/>
   </div>
 }
 
-pub view ClosureForm(outlet: Status, on.back) {
+pub view MarkForm(outlet: Status, on.back) {
   var reason = ""
 
   fn submit() {
-    store.mark_inaccessible(outlet, @reason.trim())
+    store.mark_no_access(outlet, @reason.trim())
 
     // Someone who keeps a timed run has its form to go back to.
     on.back()

@@ -5,25 +5,25 @@ import ../rules/logbook { Logbook }
 
 with test_tabs
 
-test "an inaccessible outlet leaves the walk, but stays listed as overdue" {
+test "a marked outlet leaves the walk, but stays listed as overdue" {
   tab = open_with(flushed([9, 7, 1]))
   mark(tab, shower, reason: "Retiling")
   tab.reload()
   expect tab.texts(css(".stop b")) == ["Basin"]
-  expect tab.texts(css(".blocked li div"))
+  expect tab.texts(css(".marked li div"))
     == ["Shower Access lost today: Retiling It was last flushed on Feb 20."]
   expect tab.texts(css(".headline")) == ["1 of 3 outlets overdue: Shower"]
 
   tab.click("Shower is open again")
   expect tab.texts(css(".stop b")) == ["Shower", "Basin"]
-  expect standing(tab, shower) == "2 days overdue" and not tab.is_visible(css(".blocked"))
+  expect standing(tab, shower) == "2 days overdue" and not tab.is_visible(css(".marked"))
 }
 
 test "a full run doesn't clear an outlet while it's marked" {
   tab = open_with(flushed([1, 1, 1]))
   mark(tab, sink, reason: "")
   open_pipe(tab, sink)
-  expect tab.texts(css(".closure b")) == ["Access lost today"]
+  expect tab.texts(css(".mark-notice b")) == ["Access lost today"]
   tab.click("Use 1 min 30 s")
   tab.click("Log run")
   expect standing(tab, sink) == "Overdue, no access"
@@ -36,13 +36,13 @@ test "with every outlet locked there's no round, and all are overdue" {
   tab = open_with(flushed([1, 1, 1]))
   for id in [shower, basin, sink] { mark(tab, id, reason: "Closed") }
   expect tab.is_visible("There's no outlet that can be run.")
-  expect tab.texts(css(".blocked li b")) == ["Shower", "Basin", "Sink"]
+  expect tab.texts(css(".marked li b")) == ["Shower", "Basin", "Sink"]
 }
 
 test "a flush from long ago is shown with its year" {
   tab = open_with(flushed([370, 1, 1]))
   mark(tab, shower, reason: "")
-  expect tab.has_text(css(".blocked li"), "It was last flushed on Feb 24, 2026.")
+  expect tab.has_text(css(".marked li"), "It was last flushed on Feb 24, 2026.")
 }
 
 test "backing out of the form marks nothing" {
@@ -59,13 +59,13 @@ test "backing out of the form marks nothing" {
 fn two_locked() -> Logbook {
   var book = small_logbook(added: today)
   book.log_run(shower, today, 200, "")
-  for id in [shower, sink] { book.mark_inaccessible(id, today, "Locked") }
+  for id in [shower, sink] { book.mark_no_access(id, today, "Locked") }
   book
 }
 
 fn listed(tab: BrowserTab) -> List<Text> {
   tab.click("Round")
-  tab.texts(css(".blocked li b"))
+  tab.texts(css(".marked li b"))
 }
 
 test "opening one outlet leaves the others marked" {

@@ -5,7 +5,7 @@ import ../rules/round
 import ../rules/status
 import ../store
 import ../words
-import ./access { BlockedList }
+import ./access { MarkedList }
 import ./pipe_map { Legend, PipeMap }
 import ./round_list { RoundList }
 
@@ -44,7 +44,7 @@ view Building() {
     <MapCard/>
     <div class="side-column">
       <RoundList next={@next} outlets={@outlets}/>
-      if not @next.blocked.is_empty() { <BlockedList outlets={@next.blocked}/> }
+      if not @next.marked.is_empty() { <MarkedList outlets={@next.marked}/> }
     </div>
   </div>
 }

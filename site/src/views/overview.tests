@@ -6,9 +6,9 @@ with test_tabs
 
 test "the slider shows the water and the marks of an earlier day" {
   var book = flushed([12, 12, 1])
-  book.mark_inaccessible(basin, today - 11, "Painting")
-  book.mark_accessible(basin, today - 5)
-  book.mark_inaccessible(shower, today - 2, "Locked")
+  book.mark_no_access(basin, today - 11, "Painting")
+  book.lift_mark(basin, today - 5)
+  book.mark_no_access(shower, today - 2, "Locked")
   tab = open_with(book)
   tab.type("Days from today", "-10")
   expect tab.texts(css(".map-heading h2")) == ["Water age on Feb 19"]
@@ -33,7 +33,7 @@ test "looking ahead changes only the map, which returns to today when a run is l
 
 test "the map doesn't stay faded after the row that was pointed at has gone" {
   var book = flushed([1, 1, 1])
-  book.mark_inaccessible(shower, today, "Locked")
+  book.mark_no_access(shower, today, "Locked")
   tab = open_with(book)
   tab.hover("Shower is open again")
   expect tab.count(css(".faded")) == 3

@@ -8,7 +8,7 @@ import ../rules/status { Status }
 import ../rules/water
 import ../store
 import ../words
-import ./access { ClosureForm, ClosureNotice }
+import ./access { MarkForm, MarkNotice }
 import ./parts { Standing }
 import ./path_strip { PathStrip }
 import ./run_form { RunForm }
@@ -62,11 +62,11 @@ view AboutOutlet(pipe: Pipe, outlet: Status) {
     <Standing outlet={outlet} today={calendar.today}/>
     " · {outlet.tap.outlet.fixture.label} · {words.last_flushed(outlet, calendar.today)}"
   </p>
-  if outlet.closure is some(closure) { <ClosureNotice outlet={outlet} closure={closure}/> }
+  if outlet.mark is some(mark) { <MarkNotice outlet={outlet} mark={mark}/> }
   if @is_marking {
-    <ClosureForm outlet={outlet} on.back={@is_marking = false}/>
+    <MarkForm outlet={outlet} on.back={@is_marking = false}/>
   } else {
-    <RunForm pipe={pipe} outlet={outlet} on.blocked={@is_marking = true}/>
+    <RunForm pipe={pipe} outlet={outlet} on.mark={@is_marking = true}/>
   }
 }
 

@@ -96,7 +96,7 @@ view Ending(book: Logbook, pipe: Pipe, day: Day) {
   <span class="ending">
     if found is some(outlet) {
       <span class="fitting">
-        if outlet.closure is none {
+        if outlet.mark is none {
           <FixtureIcon fixture={outlet.tap.outlet.fixture}/>
         } else {
           <Icon name={icons.lock}/>

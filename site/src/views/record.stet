@@ -39,7 +39,7 @@ pub view Record() {
   live today = calendar.today
   live since = missed.period_start(store.book, @period.days, @today)
   live reports = missed.reports(store.book, @since, @today)
-  live blocked = status.overdue(store.book, @today).filter(outlet => outlet.closure is not none)
+  live marked = status.overdue(store.book, @today).filter(outlet => outlet.mark is not none)
 
   <title>"Missed intervals · Quiet Taps"</title>
   <div class="record-tools">
@@ -73,15 +73,15 @@ pub view Record() {
         <LapseTable reports={@reports}/>
       }
     </section>
-    if not @blocked.is_empty() {
+    if not @marked.is_empty() {
       <section>
         <h2>"Overdue with no access"</h2>
         <ul class="no-access">
-          for outlet in @blocked key outlet.tap.id {
-            closure = outlet.closure else continue
+          for outlet in @marked key outlet.tap.id {
+            mark = outlet.mark else continue
             <li>
               <b>{outlet.tap.name}</b>
-              ", {words.last_flushed(outlet, @today)}. {words.closure(closure, calendar.today)}"
+              ", {words.last_flushed(outlet, @today)}. {words.mark(mark, calendar.today)}"
             </li>
           }
         </ul>
@@ -146,7 +146,7 @@ fn dates_of(tap: Tap, since: Int, today: Day) -> Text? {
   var events = List<Text>()
   if since <= tap.outlet.added <= today { events.push("added on {words.date(tap.outlet.added)}") }
   if tap.removal?.day is some(day) and since <= day <= today {
-    access = if store.book.history(tap.id).closure is none { "" } else { " while inaccessible" }
+    access = if store.book.history(tap.id).mark is none { "" } else { " while inaccessible" }
     events.push("removed on {words.date(day)}{access}")
   }
 
@@ -186,7 +186,7 @@ view LapseTable(reports: [LapseReport]) {
 
 fn line_for(report: LapseReport, schedule: Schedule) -> Line {
   lapse = report.lapse
-  var notes = report.closures.map(closure => words.closure(closure, calendar.today))
+  var notes = report.marks.map(mark => words.mark(mark, calendar.today))
   if report.short_runs > 0 {
     notes.push("{report.short_runs.with_noun("run was", "runs were")} too short")
   }

@@ -15,7 +15,7 @@ const address = "/?screen=record"
 fn troubled() -> Logbook {
   var book = flushed([50, 16, 9])
   for days_ago in [40, 33, 26, 19, 12, 5] { book.log_run(shower, today - days_ago, 100, "") }
-  book.mark_inaccessible(basin, today - 10, "Locked")
+  book.mark_no_access(basin, today - 10, "Locked")
   book.log_run(sink, today - 2, 30, "")
   book
 }
@@ -47,7 +47,7 @@ test "the timeline puts each run and lapse on its day" {
   tab.type("Period", "Last 4 weeks")
   expect tab.name_of(css("[data-outlet='{shower}']")) == "Shower: 4 flushes, 0 lapses"
   expect tab.name_of(css("[data-outlet='{sink}']")) == "Sink: 1 flush, 1 lapse"
-  expect days_ago(tab, shower, ".mark") == [(26, 26), (19, 19), (12, 12), (5, 5)]
+  expect days_ago(tab, shower, ".dot") == [(26, 26), (19, 19), (12, 12), (5, 5)]
   expect days_ago(tab, basin, ".late") == [(9, 0)]
   expect days_ago(tab, sink, ".short") == [(2, 2)]
 }
@@ -63,13 +63,13 @@ fn day_at(line: BoundingBox, x: F64) -> Int {
   27 - ((x - line.x) / line.width * 27.0).round().to_int_clamped(0, 27)
 }
 
-// Whether the mark that's drawn on top is a flush's, where a day falls on a line of four weeks.
+// Whether the dot that's drawn on top is a flush's, where a day falls on a line of four weeks.
 fn shows_flush(tab: BrowserTab, id: Int, ago: Int) -> Bool {
   line = tab.bounding_box(css("[data-outlet='{id}']"))
   x = line.x + line.width * F64(27 - ago) / 27.0
-  marks = tab.bounding_boxes(css("[data-outlet='{id}'] .mark"))
-  top = marks.find_last_where(box => box.x <= x <= box.x + box.width) else panic("it has a mark")
-  tab.count(css("[data-outlet='{id}'] > :nth-child({top + 1} of .mark).short")) == 0
+  dots = tab.bounding_boxes(css("[data-outlet='{id}'] .dot"))
+  top = dots.find_last_where(box => box.x <= x <= box.x + box.width) else panic("it has a dot")
+  tab.count(css("[data-outlet='{id}'] > :nth-child({top + 1} of .dot).short")) == 0
 }
 
 test "a day with a flush shows as flushed, whichever run came first, until the flush is deleted" {
@@ -112,13 +112,13 @@ test "in any order of runs, no short one is drawn over a flush, even from the ne
     line = "[data-outlet='{n + 1}']"
     flushed_days = [100, 101].filter(ago => runs.has((ago, true)))
     short_days = [100, 101].filter(ago => runs.has((ago, false)) and not flushed_days.has(ago))
-    expect days_of_year(tab, line, ".mark:not(.short)") == flushed_days
+    expect days_of_year(tab, line, ".dot:not(.short)") == flushed_days
     expect days_of_year(tab, line, ".short") == short_days
-    expect tab.count(css("{line} .mark:not(.short) ~ :is(.short, .late)")) == 0
+    expect tab.count(css("{line} .dot:not(.short) ~ :is(.short, .late)")) == 0
   }
 }
 
-// How many days ago each of these marks is, on a line of 365 days.
+// How many days ago each of these dots is, on a line of 365 days.
 fn days_of_year(tab: BrowserTab, line: Str, shape: Str) -> List<Int> {
   if tab.count(css("{line} {shape}")) == 0 { return [] }
   whole = tab.bounding_box(css(line))
@@ -170,9 +170,9 @@ test "the record names each interval of its period, and no other" {
   expect lapse_rows(tab) == ["Shower|Jan 17, 2027|Not yet|43|7|"]
 }
 
-test "an inaccessible outlet is overdue on the record before it has missed an interval" {
+test "a marked outlet is overdue on the record before it has missed an interval" {
   var book = flushed([1, 1, 1])
-  book.mark_inaccessible(basin, today, "Locked")
+  book.mark_no_access(basin, today, "Locked")
   tab = open_with(book, address: address)
   expect tab.texts(css(".no-access li"))
     == ["Basin, last flushed yesterday. Access lost today: Locked"]
@@ -181,7 +181,7 @@ test "an inaccessible outlet is overdue on the record before it has missed an in
 
 test "opening an outlet again leaves the reason for its lapse on the record" {
   var book = flushed([1, 9, 1])
-  book.mark_inaccessible(basin, today - 1, "Locked")
+  book.mark_no_access(basin, today - 1, "Locked")
   tab = open_with(book)
   tab.click("Basin is open again")
   expect lapse_rows(tab) == ["Basin|Feb 27, 2027|Not yet|2|1|Access lost yesterday: Locked"]
@@ -313,7 +313,7 @@ fn awkwardly_named() -> Logbook {
     for is_removed in [true, false] {
       id = book.add_pipe(none, fixtures.outlet(name, 1.0, :hose, 9.0, added: today - 20))
       book.log_run(id, today - 20, 60, "Ines")
-      book.mark_inaccessible(id, today - 9, "Locked, and the tenant has the key")
+      book.mark_no_access(id, today - 9, "Locked, and the tenant has the key")
       if is_removed { book.remove_pipe(id, today - 1) }
     }
   }

@@ -14,7 +14,7 @@ import ./time_fields { TimeFields, TypedTime }
 // A year that's mistyped would otherwise put decades of missed intervals on the record.
 const most_days_back = 3650
 
-pub view RunForm(pipe: Pipe, outlet: Status, on.blocked) {
+pub view RunForm(pipe: Pipe, outlet: Status, on.mark) {
   var typed = TypedTime {}
   var date: time.Date? = words.to_date(calendar.today)
   var problem: Text? = none
@@ -89,8 +89,8 @@ pub view RunForm(pipe: Pipe, outlet: Status, on.blocked) {
       </div>
       if @problem is some(message) { <p class="problem" role="alert">{message}</p> }
       <footer>
-        if outlet.closure is none {
-          <button type="button" class="ghost no-access" on.click={on.blocked()}>
+        if outlet.mark is none {
+          <button type="button" class="ghost no-access" on.click={on.mark()}>
             <Icon name={icons.lock}/>"No access"
           </button>
         }

@@ -4,10 +4,10 @@
 .line { position: relative; height: 1.35rem; background: linear-gradient(var(--border), var(--border)) center / 100% 2px no-repeat; }
 .line, i { print-color-adjust: exact; }
 .line i { position: absolute; top: 50%; translate: 0 -50%; }
-.line .mark { translate: -50% -50%; }
+.line .dot { translate: -50% -50%; }
 
-.mark { width: 9px; height: 9px; border: 2px solid var(--fresh); border-radius: 50%; background: var(--fresh); }
-.mark.short { border-color: var(--foreground); background: var(--card); }
+.dot { width: 9px; height: 9px; border: 2px solid var(--fresh); border-radius: 50%; background: var(--fresh); }
+.dot.short { border-color: var(--foreground); background: var(--card); }
 .late { height: 11px; border-radius: 3px; background: repeating-linear-gradient(120deg, #fff0 0 6px, #fff5 6px 9px) var(--stale); }
 
 .axis, .key { display: flex; color: var(--muted-foreground); font-size: .75rem; }

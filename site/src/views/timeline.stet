@@ -20,8 +20,8 @@ pub view Timeline(since: Int, reports: [LapseReport]) {
     </div>
   </div>
   <p class="key">
-    <span><i class="mark"></i>"Flushed"</span>
-    <span><i class="mark short"></i>"Too short"</span>
+    <span><i class="dot"></i>"Flushed"</span>
+    <span><i class="dot short"></i>"Too short"</span>
     <span><i class="late"></i>"Late"</span>
   </p>
 }
@@ -45,11 +45,11 @@ view Line(outlet: Tap, since: Int, reports: [LapseReport]) {
       ></i>
     }
     for day in days.too_short {
-      <i class="mark short" style.left="{percent_at(day, since, today)}%"></i>
+      <i class="dot short" style.left="{percent_at(day, since, today)}%"></i>
     }
-    // These come last, since in a long period the marks of nearby days overlap.
+    // These come last, since in a long period the dots of nearby days overlap.
     for day in days.flushed {
-      <i class="mark" style.left="{percent_at(day, since, today)}%"></i>
+      <i class="dot" style.left="{percent_at(day, since, today)}%"></i>
     }
   </div>
 }
