@@ -8,9 +8,10 @@ import ./store
 // The stopwatch is saved as the moments that it started and stopped, so it keeps time while a phone
 // is locked, and comes back with its dialog if the page is reloaded. One that an earlier version
 // saved has no name.
-data Stopwatch { outlet: Id, full_name: Text? = none, started: Moment, stopped: Moment? = none }
+data Stopwatch { outlet_id: Id, full_name: Text? = none, started: Moment, stopped: Moment? = none }
 data Timing { stopwatch: Stopwatch? = none }
 Timing is Json
+Stopwatch is Json { outlet_id as "outlet" }
 
 data Choice { id: Id, full_name: Text? }
 
@@ -23,7 +24,7 @@ pub live stopped: Moment? = @stopwatch?.stopped else none
 pub live is_timing = @stopwatch is not none and @stopped is none
 
 pub live opened: Pipe? = if @stopwatch is some(watch) {
-  find(Choice { id: watch.outlet, full_name: watch.full_name })
+  find(Choice { id: watch.outlet_id, full_name: watch.full_name })
 } else {
   find(@chosen)
 }
@@ -68,12 +69,12 @@ pub action ask_to_close() {
   if await may_discard("Close without logging this run?") { close() }
 }
 
-pub action start_stopwatch(outlet: Id) {
+pub action start_stopwatch(outlet_id: Id) {
   skip if running
 
-  full_name = store.full_name(outlet)
+  full_name = store.full_name(outlet_id)
   if await may_discard("Start again without logging this run?") {
-    @timing.set(Timing { stopwatch: Stopwatch { outlet, full_name, started: Clock.now() } })
+    @timing.set(Timing { stopwatch: Stopwatch { outlet_id, full_name, started: Clock.now() } })
   }
 }
 

@@ -29,9 +29,9 @@ pub fn after_round(by: Str = "") -> BrowserTab {
   tab
 }
 
-pub fn open_correction(tab: BrowserTab, outlet: Str, day: Str = "Mar 1") {
+pub fn open_correction(tab: BrowserTab, name: Str, day: Str = "Mar 1") {
   tab.click("Runs")
-  tab.click("Correct the run at {outlet} on {day}, 2027")
+  tab.click("Correct the run at {name} on {day}, 2027")
 }
 
 pub fn save_time(tab: BrowserTab, seconds: Int) {
@@ -39,8 +39,8 @@ pub fn save_time(tab: BrowserTab, seconds: Int) {
   tab.click("Save")
 }
 
-pub fn retime(tab: BrowserTab, outlet: Str, seconds: Int) {
-  open_correction(tab, outlet)
+pub fn retime(tab: BrowserTab, name: Str, seconds: Int) {
+  open_correction(tab, name)
   save_time(tab, seconds)
 }
 

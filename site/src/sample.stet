@@ -2,7 +2,7 @@
 // trouble: a missed week, a run that was cut short, a locked room and a dead leg.
 import ./rules/logbook { Logbook }
 import ./rules/measures { Bore, Meters, Seconds }
-import ./rules/network { Day, Details, Fixture, Id, Outlet }
+import ./rules/network { Day, Details, Fitting, Fixture, Id }
 
 const days_logged = 84
 
@@ -51,14 +51,14 @@ fn Builder.pipe(edit self, parent: Id?, name: Str, length: Meters, bore: Bore) -
 }
 
 fn Builder.outlet(edit self, parent: Id, name: Str, fixture: Fixture, length: Meters) -> Id {
-  outlet = Outlet { fixture, flow: fixture.usual_flow, added: @today - days_logged + 7 }
-  @book.add_pipe(parent, Details { name, length, bore: 14, outlet })
+  fitting = Fitting { fixture, flow: fixture.usual_flow, added: @today - days_logged + 7 }
+  @book.add_pipe(parent, Details { name, length, bore: 14, fitting })
 }
 
 // Logs a full run every week up to `days_ago`. Weeks are counted back from that one.
 fn Builder.flush_weekly(edit self, id: Id, days_ago: Int, skipped: List<Int> = []) {
   pipe = @book.network.pipes[id]
-  flow = pipe.details.outlet?.flow else panic("only outlets are flushed")
+  flow = pipe.details.fitting?.flow else panic("only outlets are flushed")
   seconds = Seconds(measures.planned_seconds(@book.network.volume_to_clear(pipe), flow))
   for week in reverse 0..=(days_logged - days_ago) / 7 {
     if skipped.has(week) { continue }

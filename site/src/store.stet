@@ -8,9 +8,8 @@ import ./calendar
 import ./rules/history { Run }
 import ./rules/logbook { Logbook }
 import ./rules/measures { Seconds }
-import ./rules/network { Day, Details, Id, Pipe, Refusal }
+import ./rules/network { Day, Details, Id, Pipe, Refusal, Tap }
 import ./rules/schedule { Interval }
-import ./rules/status { Status }
 import ./sample
 import ./words
 
@@ -55,38 +54,38 @@ pub fn full_name(id: Id) -> Text? { full_name_in(@book, id) }
 
 fn full_name_in(log: Logbook, id: Id) -> Text? {
   details = (try log.network.pipes.get(id)).details
-  kind = if details.outlet is none { " (pipe)" } else { "" }
+  kind = if details.fitting is none { " (pipe)" } else { "" }
   "{details.name}{kind} in {log.building}"
 }
 
 pub fn set_person(name: Str) { @person_slot.set(name) }
 
-pub fn log_run(outlet: Status, day: Day, seconds: Seconds) {
+pub fn log_run(tap: Tap, day: Day, seconds: Seconds) {
   by = @person.trim()
-  run = "{words.duration(seconds)} at {outlet.tap.name}"
+  run = "{words.duration(seconds)} at {tap.name}"
   change(it => {
-    is_flush = it.log_run(outlet.tap.id, day, seconds, by)
+    is_flush = it.log_run(tap.id, day, seconds, by)
     warning = if is_flush { "" } else { " That's too short to reset its due date." }
     Wording { done: "Logged {run}.{warning}", took_back: "the run of {run}" }
   })
 }
 
-pub fn tick(outlet: Status, seconds: Seconds) {
+pub fn tick(tap: Tap, seconds: Seconds) {
   (today, by) = (calendar.refresh(), @person.trim())
-  run = "{words.duration(seconds)} at {outlet.tap.name}"
+  run = "{words.duration(seconds)} at {tap.name}"
   change(it => {
-    it.tick(outlet.tap.id, today, seconds, by)
+    it.tick(tap.id, today, seconds, by)
     Wording { done: "Logged {run}.", took_back: "the run of {run}" }
   })
 }
 
 // A run as it stood when someone chose to correct it, with its outlet's names.
-pub data SeenRun { outlet: Id, name: Text, full_name: Text?, run: Run }
+pub data SeenRun { outlet_id: Id, name: Text, full_name: Text?, run: Run }
 
 pub fn correct_run(seen: SeenRun, seconds: Seconds, by: Str) {
   change(it => {
-    if full_name_in(it, seen.outlet) is some(now) and now != seen.full_name { fail OutOfDate {} }
-    it.correct_run(seen.outlet, seen.run, seconds, by)
+    if full_name_in(it, seen.outlet_id) is some(now) and now != seen.full_name { fail OutOfDate {} }
+    it.correct_run(seen.outlet_id, seen.run, seconds, by)
     Wording {
       done: "Corrected a run at {seen.name}.",
       took_back: "correcting a run at {seen.name}",
@@ -95,9 +94,9 @@ pub fn correct_run(seen: SeenRun, seconds: Seconds, by: Str) {
   })
 }
 
-pub fn delete_run(outlet: Id, run: Int, name: Str) {
+pub fn delete_run(outlet_id: Id, run_id: Int, name: Str) {
   change(it => {
-    it.delete_run(outlet, run)
+    it.delete_run(outlet_id, run_id)
     Wording {
       done: "Deleted a run at {name}.",
       took_back: "deleting a run at {name}",
@@ -106,24 +105,24 @@ pub fn delete_run(outlet: Id, run: Int, name: Str) {
   })
 }
 
-pub fn mark_no_access(outlet: Status, reason: Str) {
+pub fn mark_no_access(tap: Tap, reason: Str) {
   today = calendar.refresh()
   change(it => {
-    it.mark_no_access(outlet.tap.id, today, reason)
+    it.mark_no_access(tap.id, today, reason)
     Wording {
-      done: "{outlet.tap.name} is marked as inaccessible.",
-      took_back: "the mark at {outlet.tap.name} (no access)",
+      done: "{tap.name} is marked as inaccessible.",
+      took_back: "the mark at {tap.name} (no access)",
     }
   })
 }
 
-pub fn lift_mark(outlet: Status) {
+pub fn lift_mark(tap: Tap) {
   today = calendar.refresh()
   change(it => {
-    it.lift_mark(outlet.tap.id, today)
+    it.lift_mark(tap.id, today)
     Wording {
-      done: "{outlet.tap.name} is open again.",
-      took_back: "opening {outlet.tap.name} again, so it's marked as inaccessible",
+      done: "{tap.name} is open again.",
+      took_back: "opening {tap.name} again, so it's marked as inaccessible",
     }
   })
 }

@@ -44,14 +44,14 @@ pub fn on_day(day: Int, today: Day) -> Text {
   if (day - today).abs() <= 1 { when(day, today) } else { "on {short_date(day, today)}" }
 }
 
-pub fn standing(outlet: Status, today: Day) -> Text {
-  if outlet.mark is not none { return "Overdue, no access" }
-  if outlet.is_overdue(today) { return "{days(today - outlet.due)} overdue" }
-  "Due {when(outlet.due, today)}"
+pub fn standing(status: Status, today: Day) -> Text {
+  if status.mark is not none { return "Overdue, no access" }
+  if status.is_overdue(today) { return "{days(today - status.due)} overdue" }
+  "Due {when(status.due, today)}"
 }
 
-pub fn last_flushed(outlet: Status, today: Day) -> Text {
-  day = outlet.last_flush else return "never flushed"
+pub fn last_flushed(status: Status, today: Day) -> Text {
+  day = status.last_flush else return "never flushed"
   "last flushed {on_day(day, today)}"
 }
 
@@ -85,9 +85,9 @@ pub fn list(items: [Text]) -> Text {
 }
 
 // A long list of names is cut short.
-pub fn names(outlets: [Status]) -> Text {
-  shown = outlets[..min(outlets.size, 5)].map(outlet => outlet.tap.name).join(", ")
-  if outlets.size > 5 { "{shown} and {outlets.size - 5} more" } else { shown }
+pub fn names(statuses: [Status]) -> Text {
+  shown = statuses[..min(statuses.size, 5)].map(status => status.tap.name).join(", ")
+  if statuses.size > 5 { "{shown} and {statuses.size - 5} more" } else { shown }
 }
 
 pub fn water_age(refreshed: Day?, today: Day) -> Text {

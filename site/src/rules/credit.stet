@@ -3,12 +3,12 @@ part of logbook
 
 // A flush, as it gives credit. `pipes` fed its outlet when it was logged, and still do. If the
 // outlet has been removed, no run after `last_turn` gets any.
-pub data Flush { outlet: Id, pipes: List<Id>, day: Day, turn: Size, last_turn: Size? }
+pub data Flush { outlet_id: Id, pipes: List<Id>, day: Day, turn: Size, last_turn: Size? }
 
 fn flush_of(past: History, run: Run, tap: Tap) -> Flush {
   pipes = kept_pipes(past, run, tap)
   last_turn = tap.removal?.last_turn else none
-  Flush { outlet: tap.id, pipes, day: run.day, turn: run.turn(), last_turn }
+  Flush { outlet_id: tap.id, pipes, day: run.day, turn: run.turn(), last_turn }
 }
 
 fn Flush.serves(self, run: Run) -> Bool {
@@ -24,24 +24,24 @@ pub fn shared(path: [Id], others: [Id]) -> Size {
 }
 
 // The most that the path to an outlet shares with any one flush at another.
-pub fn most_shared(outlet: Id, path: [Id], flushes: [Flush]) -> Size {
+pub fn most_shared(outlet_id: Id, path: [Id], flushes: [Flush]) -> Size {
   claim result <= path.size
   claim result == 0 or any flush in flushes {
-    flush.outlet != outlet and shared(path, flush.pipes) == result
+    flush.outlet_id != outlet_id and shared(path, flush.pipes) == result
   }
 
   claim every flush in flushes {
-    flush.outlet == outlet or shared(path, flush.pipes) <= result
+    flush.outlet_id == outlet_id or shared(path, flush.pipes) <= result
   }
 
   var most: Size = 0
   for at, flush in flushes {
     // No flush so far shares more.
     invariant every done in flushes[..at] {
-      done.outlet == outlet or shared(path, done.pipes) <= most
+      done.outlet_id == outlet_id or shared(path, done.pipes) <= most
     }
 
-    if most < path.size and flush.outlet != outlet and flush.pipes.has(path[most]) {
+    if most < path.size and flush.outlet_id != outlet_id and flush.pipes.has(path[most]) {
       most = max(most, shared(path, flush.pipes))
     }
   }
@@ -59,9 +59,9 @@ fn kept_pipes(past: History, run: Run, tap: Tap) -> List<Id> {
 }
 
 // Whether an outlet that's still there had a flush on this day, which went through these pipes.
-spec fn was_cleared(book: Logbook, outlet: Id, day: Int, pipes: [Id]) -> Bool {
-  past = book.history(outlet)
-  book.network.pipes.get(outlet) is some(pipe)
+spec fn was_cleared(book: Logbook, outlet_id: Id, day: Int, pipes: [Id]) -> Bool {
+  past = book.history(outlet_id)
+  book.network.pipes.get(outlet_id) is some(pipe)
     and book.network.tap(pipe) is some(tap)
     and any run in past.runs {
       run.day == day
@@ -72,7 +72,7 @@ spec fn was_cleared(book: Logbook, outlet: Id, day: Int, pipes: [Id]) -> Bool {
 
 // The flushes that would give credit to a new run on this day. A removed outlet's wouldn't.
 pub fn Logbook.flushes_on(self, day: Int) -> List<Flush> {
-  claim every flush in result { was_cleared(self, flush.outlet, day, flush.pipes) }
+  claim every flush in result { was_cleared(self, flush.outlet_id, day, flush.pipes) }
 
   var found = List<Flush>()
   for id, pipe in @network.pipes {

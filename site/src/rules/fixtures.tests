@@ -6,7 +6,7 @@
 //                        └ Stub (5 m, capped)
 import ./logbook { Logbook }
 import ./measures { Flow, Meters }
-import ./network { Day, Details, Fixture, Network, Outlet }
+import ./network { Day, Details, Fitting, Fixture, Network }
 import ./schedule { Interval }
 
 pub const main_pipe = 1
@@ -19,7 +19,7 @@ pub const stub = 6
 pub fn pipe(name: Str, length: Meters) -> Details { Details { name, length, bore: 20 } }
 
 pub fn outlet(name: Str, length: Meters, fixture: Fixture, flow: Flow, added: Day = 0) -> Details {
-  Details { ..pipe(name, length), outlet: Outlet { fixture, flow, added } }
+  Details { ..pipe(name, length), fitting: Fitting { fixture, flow, added } }
 }
 
 // The shower takes 79 s to clear, the basin 158 s and the sink 63 s.

@@ -91,8 +91,8 @@ pub fn History.span(self, run: Run, pipe: Id) -> Span? {
 }
 
 // Whether every run has a route that leads to this outlet.
-pub fn History.is_routed(self, outlet: Id) -> Bool {
-  @runs.all(run => @span(run, outlet) is not none)
+pub fn History.is_routed(self, outlet_id: Id) -> Bool {
+  @runs.all(run => @span(run, outlet_id) is not none)
 }
 
 // Whether a run drew fresh water all the way to its outlet, both by the pipework and flow when it
@@ -101,43 +101,44 @@ pub fn History.is_flush(self, run: Run, tap: Tap) -> Bool {
   claim result
     == (@span(run, tap.id) is some(logged)
       and run.flow.units * 100 * run.seconds >= (logged.to - run.cleared()) * 60
-      and tap.outlet.flow.units * 100 * run.seconds >= (tap.volume - run.cleared_today()) * 60)
+      and tap.fitting.flow.units * 100 * run.seconds >= (tap.volume - run.cleared_today()) * 60)
 
   @is_enough(run, tap.id, run.seconds) and run.figures_today(tap).is_enough()
 }
 
 // Whether this time would get a run to its outlet, by the pipework, flow and credit that it was
 // logged with.
-fn History.is_enough(self, run: Run, outlet: Id, seconds: Seconds) -> Bool {
+fn History.is_enough(self, run: Run, outlet_id: Id, seconds: Seconds) -> Bool {
   claim result
-    == (@span(run, outlet) is some(logged)
+    == (@span(run, outlet_id) is some(logged)
       and run.flow.units * 100 * seconds >= (logged.to - run.cleared()) * 60)
 
-  @span(run, outlet) is some(logged) and run.figures_then(logged, seconds).is_enough()
+  @span(run, outlet_id) is some(logged) and run.figures_then(logged, seconds).is_enough()
 }
 
 // Whether a run was too short when it was logged, and still is.
-pub fn History.was_short(self, run: Run, outlet: Id) -> Bool {
+pub fn History.was_short(self, run: Run, outlet_id: Id) -> Bool {
   // No pipework, flow or credit of today's makes it a flush.
   claim every tap: Tap {
-    if result and tap.id == outlet and @is_flush(run, tap) returns is_one { not is_one }
+    if result and tap.id == outlet_id and @is_flush(run, tap) returns is_one { not is_one }
   }
 
-  not @is_enough(run, outlet, run.logged_seconds()) and not @is_enough(run, outlet, run.seconds)
+  not @is_enough(run, outlet_id, run.logged_seconds())
+    and not @is_enough(run, outlet_id, run.seconds)
 }
 
 // Whether a run can be corrected to this time. Nothing makes a flush of one that was too short.
-pub fn History.allows(self, run: Run, outlet: Id, seconds: Seconds) -> Bool {
+pub fn History.allows(self, run: Run, outlet_id: Id, seconds: Seconds) -> Bool {
   // A run can always keep its time, or go back to its first.
   claim if seconds == run.seconds or seconds == run.logged_seconds() { result }
 
   // The only time that's refused is one that's enough, for a run that hasn't been.
   claim result
-    or (@is_enough(run, outlet, seconds)
-      and not @is_enough(run, outlet, run.seconds)
-      and not @is_enough(run, outlet, run.first_seconds else run.seconds))
+    or (@is_enough(run, outlet_id, seconds)
+      and not @is_enough(run, outlet_id, run.seconds)
+      and not @is_enough(run, outlet_id, run.first_seconds else run.seconds))
 
-  not (@was_short(run, outlet) and @is_enough(run, outlet, seconds))
+  not (@was_short(run, outlet_id) and @is_enough(run, outlet_id, seconds))
 }
 
 // They're as the run was logged, unless it's only a change since then that has made it too short.

@@ -4,7 +4,7 @@ import ./history { Credit, History, Mark, PastMark, Run, has_same_routes }
 import ./measures { Figures, Seconds }
 import ./missed { is_shown_late }
 import ./network {
-  Day, Details, Id, Network, Outlet, PathSizes, Pipe, Refusal, Removal, Route, Tap,
+  Day, Details, Fitting, Id, Network, PathSizes, Pipe, Refusal, Removal, Route, Tap,
   same_path_same_volume,
 }
 import ./schedule { Changes, Interval, Schedule }
@@ -39,7 +39,7 @@ pub type Logbook {
   claim every method except [remove_pipe] {
     every id, pipe in old @network.pipes {
       @network.pipes.get(id) is some(now)
-        and now.details.outlet?.added == pipe.details.outlet?.added
+        and now.details.fitting?.added == pipe.details.fitting?.added
     }
   }
   // Nothing else makes, changes or lifts a mark of no access.
@@ -82,7 +82,7 @@ spec fn are_numbered(histories: Map<Id, History>, next: Int) -> Bool {
 }
 
 fn has_outlet(pipework: Network, id: Id) -> Bool {
-  pipework.pipes.get(id) is some(pipe) and pipe.details.outlet is not none
+  pipework.pipes.get(id) is some(pipe) and pipe.details.fitting is not none
 }
 
 fn is_removed(tap: Tap, id: Id, pipework: Network) -> Bool {
@@ -155,10 +155,10 @@ pub fn Logbook.due(self, tap: Tap, today: Day) -> Int {
     == if @last_flush(tap, today) is some(day) {
       @schedule.due(day, today)
     } else {
-      tap.outlet.added
+      tap.fitting.added
     }
 
-  flushed = @last_flush(tap, today) else return tap.outlet.added
+  flushed = @last_flush(tap, today) else return tap.fitting.added
   @schedule.due(flushed, today)
 }
 
@@ -178,7 +178,7 @@ pub fn Logbook.run_count(self) -> Int { @histories.map((_, past) => past.runs.si
 pub spec fn has_begun(book: Logbook, day: Int) -> Bool {
   any id: Id {
     tap_of(book, id) is some(tap)
-      and (tap.outlet.added <= day or any run in book.history(id).runs { run.day <= day })
+      and (tap.fitting.added <= day or any run in book.history(id).runs { run.day <= day })
   }
 }
 
@@ -188,7 +188,7 @@ pub fn Logbook.first_day(self, today: Day) -> Day {
   claim result == today or has_begun(self, result)
 
   taps = @taps()
-  added = taps.map(tap => tap.outlet.added).min() else today
+  added = taps.map(tap => tap.fitting.added).min() else today
   run = taps.filter_map(tap => @history(tap.id).runs.map(it => it.day).min()).min() else today
   min(today, min(added, run))
 }
@@ -217,10 +217,10 @@ pub fn Logbook.log_run(edit self, id: Id, day: Day, seconds: Seconds, by: Str) -
 
   // The run is kept as it was given, under its own outlet and no other.
   claim differs_only_at(self, old self, id)
-  claim if @network.pipes.get(id) is some(pipe) and pipe.details.outlet is some(outlet) {
+  claim if @network.pipes.get(id) is some(pipe) and pipe.details.fitting is some(fitting) {
     @history(id).runs.last() is some(run)
       and @history(id).runs == (old self).history(id).runs + [run]
-      and (run.day == day and run.seconds == seconds and run.flow == outlet.flow and run.by == by)
+      and (run.day == day and run.seconds == seconds and run.flow == fitting.flow and run.by == by)
       and every other: Id {
         @history(id).span(run, other)
           == if pipe.draws_through(other) {
@@ -254,7 +254,7 @@ pub fn Logbook.log_run(edit self, id: Id, day: Day, seconds: Seconds, by: Str) -
 
   tap = @tap(id)
   figures = @figures_if_logged(tap, day, seconds)
-  (flow, cleared) = (tap.outlet.flow, Size(figures.cleared))
+  (flow, cleared) = (tap.fitting.flow, Size(figures.cleared))
   @last_turn += 1
   credit = Credit { turn: @last_turn, logged: cleared, today: cleared }
   run = Run { id: take_number(@histories, edit @next_run_id), day, seconds, flow, by, credit }

@@ -52,7 +52,7 @@ spec fn are_apart(found: [Lapse]) -> Bool {
 spec fn was_late(book: Logbook, tap: Tap, day: Int) -> Bool {
   runs = book.history(tap.id).runs
   if every run in runs { run.day >= day or not book.is_flush(run, tap) } {
-    return tap.outlet.added < day
+    return tap.fitting.added < day
   }
 
   every run in runs {
@@ -98,13 +98,13 @@ pub fn lapses(book: Logbook, tap: Tap, today: Day) -> List<Lapse> {
   flushes = flush_days(book, tap, today)
   prove every day: Int {
     if day <= today {
-      is_late(flushes, tap.outlet.added, book.schedule, day) == was_late(book, tap, day)
+      is_late(flushes, tap.fitting.added, book.schedule, day) == was_late(book, tap, day)
     }
   }
 
   // The due date comes from the last of the same flushes.
   prove book.last_flush(tap, today) == flushes.last()
-  lapses_between(flushes, tap.outlet.added, book.schedule, today)
+  lapses_between(flushes, tap.fitting.added, book.schedule, today)
 }
 
 // The days on which a run cleared the outlet, in order.

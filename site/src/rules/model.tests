@@ -5,7 +5,7 @@ import ./fixtures { basin, main_pipe, shower, sink, small_logbook, stub, wing }
 import ./logbook { Logbook }
 import ./missed
 import ./measures { Flow, Meters, Seconds }
-import ./network { Day, Details, Outlet }
+import ./network { Day, Details, Fitting }
 import ./round
 import ./status
 import ./water
@@ -225,12 +225,15 @@ fn take_step(edit book: Logbook, edit model: Model, step: Step) {
     :set_flow(id, times) => if edit model.pipework.get(id) is some(pipe) {
       pipe.liters_a_minute = 3 * times
       var details = copy book.network.pipes[id].details
-      if edit details.outlet is some(outlet) { outlet.flow = Flow.units(30 * times) }
+      if edit details.fitting is some(fitting) { fitting.flow = Flow.units(30 * times) }
       book.describe_pipe(id, details)
     }
     :save(id) => if book.network.pipes.get(id) is some(pipe)
-        and pipe.details.outlet is some(outlet) {
-      book.describe_pipe(id, Details { ..pipe.details, outlet: Outlet { ..outlet, added: today } })
+        and pipe.details.fitting is some(fitting) {
+      book.describe_pipe(id, Details {
+        ..pipe.details,
+        fitting: Fitting { ..fitting, added: today },
+      })
     }
     :remove_stub => remove(edit book, edit model, stub)
     :remove_wing => remove(edit book, edit model, wing)

@@ -18,11 +18,16 @@ pub table Fixture | label: Str          | usual_flow: Flow {
   hose            | "Hose tap"          | 15.0
 }
 
-// An outlet that has never been flushed is due on the day that it was added.
-pub data Outlet { fixture: Fixture, flow: Flow, added: Day }
+// What's at the end of an outlet's pipe. An outlet that has never been flushed is due on the day
+// that it was added.
+pub data Fitting { fixture: Fixture, flow: Flow, added: Day }
 
 // What a person says about a pipe.
-pub data Details { name: Name, length: Meters, bore: Bore, outlet: Outlet? = none }
+pub data Details { name: Name, length: Meters, bore: Bore, fitting: Fitting? = none }
+
+// Logs have always saved a fitting as "outlet".
+pub Details is Json { fitting as "outlet" }
+pub SavedTap is Json { fitting as "outlet" }
 
 // `upstream` lists the pipes that water passes through to get here, from the supply on.
 pub data Pipe { key id: Id, upstream: List<Id>, details: Details }
@@ -55,7 +60,7 @@ pub type Route = Map<Id, Span>
 pub data Tap {
   key id: Id,
   name: Text,
-  outlet: Outlet,
+  fitting: Fitting,
   volume: Int,
   upstream: List<Id> = [],
   removal: Removal? = none,
@@ -74,7 +79,7 @@ pub type PathSizes = each_pipe(List<(Id, Size)>) | whole_path_only
 pub data SavedTap {
   id: Id,
   name: Text,
-  outlet: Outlet,
+  fitting: Fitting,
   volume: Int,
   upstream: List<Id> = [],
   removed: Day? = none,
@@ -84,17 +89,24 @@ pub data SavedTap {
 
 pub Tap is StandIn {
   fn stand_in(self) -> SavedTap {
-    plain = SavedTap { id: @id, name: @name, outlet: @outlet, volume: @volume, upstream: @upstream }
+    plain = SavedTap {
+      id: @id,
+      name: @name,
+      fitting: @fitting,
+      volume: @volume,
+      upstream: @upstream,
+    }
+
     removal = @removal else return plain
     last_sizes = if removal.sizes is :each_pipe(sizes) { some(sizes) } else { none }
     SavedTap { ..plain, removed: removal.day, last_turn: removal.last_turn, last_sizes }
   }
 
   fn from_stand_in(take saved: SavedTap) -> Tap? {
-    SavedTap { id, name, outlet, volume, upstream, removed, last_turn, last_sizes } = take saved
+    SavedTap { id, name, fitting, volume, upstream, removed, last_turn, last_sizes } = take saved
     sizes: PathSizes = if last_sizes is some(kept) { :each_pipe(kept) } else { :whole_path_only }
     removal = removed.map(day => Removal { day, last_turn, sizes })
-    Tap { id, name, outlet, volume, upstream, removal }
+    Tap { id, name, fitting, volume, upstream, removal }
   }
 }
 
@@ -105,7 +117,7 @@ pub fn Tap.last_day(self, today: Day) -> Day { min(today, @removal?.day else tod
 
 // A run of this length here, once this many milliliters of the path have been cleared.
 pub fn Tap.figures(self, cleared: Int, seconds: Int) -> Figures {
-  Figures { held: @volume, cleared, drawn: measures.volume_drawn(@outlet.flow, seconds) }
+  Figures { held: @volume, cleared, drawn: measures.volume_drawn(@fitting.flow, seconds) }
 }
 
 pub type Refusal =
@@ -150,7 +162,7 @@ pub Network is Json
 pub fn is_sound(pipes: Map<Id, Pipe>, path: [Id]) -> Bool {
   every step, id in path {
     pipes.get(id) is some(feeder)
-      and feeder.details.outlet is none
+      and feeder.details.fitting is none
       and feeder.upstream == path[..step]
   }
 }
@@ -200,19 +212,19 @@ pub fn Network.route(self, end: Pipe) -> Route {
 
 // It's none for a pipe that doesn't end in an outlet.
 pub fn Network.tap(self, pipe: Pipe) -> Tap? {
-  claim (result is none) == (pipe.details.outlet is none)
+  claim (result is none) == (pipe.details.fitting is none)
   claim if result is some(tap) {
-    (tap.id == pipe.id and tap.name == pipe.details.name and pipe.details.outlet == tap.outlet)
+    (tap.id == pipe.id and tap.name == pipe.details.name and pipe.details.fitting == tap.fitting)
       and tap.volume == @volume_to_clear(pipe)
       and tap.upstream == pipe.upstream
       and tap.removal is none
   }
 
-  outlet = try pipe.details.outlet
+  fitting = try pipe.details.fitting
   Tap {
     id: pipe.id,
     name: pipe.details.name,
-    outlet,
+    fitting,
     volume: @volume_to_clear(pipe),
     upstream: pipe.upstream,
   }
@@ -247,7 +259,7 @@ pub proof fn paths_follow_feeders(network: Network, id: Id, other: Id) {
   spec pipe = network.pipes[id]
   claim if pipe.parent() is some(parent) {
     network.pipes.get(parent) is some(feeder)
-      and feeder.details.outlet is none
+      and feeder.details.fitting is none
       and feeder.upstream.size < pipe.upstream.size
       and pipe.draws_through(other) == (other == id or feeder.draws_through(other))
       and if network.volume_before(pipe) returns before {
@@ -290,14 +302,14 @@ pub fn Network.in_order(self) -> List<Pipe> {
 
 // A dead leg leads to no outlet, so no run can ever refresh it.
 pub fn Network.is_dead_leg(self, id: Id) -> Bool {
-  not @pipes.any((_, pipe) => pipe.details.outlet is not none and pipe.draws_through(id))
+  not @pipes.any((_, pipe) => pipe.details.fitting is not none and pipe.draws_through(id))
 }
 
 // The `upstream` of a pipe that's joined on to `parent`.
 fn Network.path_through(self, parent: Id?) -> List<Id> {
   id = parent else return []
   pipe = @pipes.get(id) else fail Refusal.no_such_pipe
-  if pipe.details.outlet is not none { fail Refusal.ends_in_outlet }
+  if pipe.details.fitting is not none { fail Refusal.ends_in_outlet }
   pipe.path()
 }
 
@@ -321,26 +333,26 @@ pub fn Network.add(edit self, parent: Id?, details: Details) -> Id {
 pub fn Network.describe(edit self, id: Id, details: Details) {
   claim succeeds
     == ((old @pipes).get(id) is some(was)
-      and (was.details.outlet is none) == (details.outlet is none))
+      and (was.details.fitting is none) == (details.fitting is none))
   claim if fails { identical(self, old self) }
   claim every other: Id { other == id or @pipes.get(other) == (old @pipes).get(other) }
   claim if succeeds {
     @pipes[id].upstream == (old @pipes)[id].upstream
-      and @pipes[id].details == Details { ..details, outlet: @pipes[id].details.outlet }
-      and @pipes[id].details.outlet?.fixture == details.outlet?.fixture
-      and @pipes[id].details.outlet?.flow == details.outlet?.flow
-      and @pipes[id].details.outlet?.added == (old @pipes)[id].details.outlet?.added
+      and @pipes[id].details == Details { ..details, fitting: @pipes[id].details.fitting }
+      and @pipes[id].details.fitting?.fixture == details.fitting?.fixture
+      and @pipes[id].details.fitting?.flow == details.fitting?.flow
+      and @pipes[id].details.fitting?.added == (old @pipes)[id].details.fitting?.added
   }
 
   pipe = @pipes.get(id) else fail Refusal.no_such_pipe
-  if details.outlet is not none and @pipes.any((_, other) => other.upstream.has(id)) {
+  if details.fitting is not none and @pipes.any((_, other) => other.upstream.has(id)) {
     fail Refusal.ends_in_outlet
   }
 
-  if (details.outlet is none) != (pipe.details.outlet is none) { fail Refusal.changes_kind }
+  if (details.fitting is none) != (pipe.details.fitting is none) { fail Refusal.changes_kind }
   var saved = copy details
-  if pipe.details.outlet is some(before) and edit saved.outlet is some(outlet) {
-    outlet.added = before.added
+  if pipe.details.fitting is some(before) and edit saved.fitting is some(fitting) {
+    fitting.added = before.added
   }
 
   @pipes[id].details = saved

@@ -21,7 +21,7 @@ pub fn Logbook.remove_pipe(edit self, id: Id, today: Day) {
   // Each of its outlets is kept as it stood, unless it has no run, mark or lapse.
   claim every other, pipe in old @network.pipes {
     if pipe.draws_through(id) and (old @network).tap(pipe) returns some(tap) {
-      if (old self).history(other).is_empty() and tap.outlet.added >= today {
+      if (old self).history(other).is_empty() and tap.fitting.added >= today {
         tap_of(self, other) is none
       } else {
         tap_of(self, other) == Tap {
@@ -38,7 +38,7 @@ pub fn Logbook.remove_pipe(edit self, id: Id, today: Day) {
 
   @removed = @removed_with(id, today)
   @network.remove(id)
-  @histories.retain((outlet, _) => @network.pipes.has(outlet) or @removed.has(outlet))
+  @histories.retain((other, _) => @network.pipes.has(other) or @removed.has(other))
 
   prove every other, tap in @removed { is_removed(tap, other, @network) }
   prove every other, _ in @histories { has_outlet(@network, other) or @removed.has(other) }
@@ -79,7 +79,7 @@ fn Logbook.trace_of(self, id: Id, removing: Id, today: Day) -> Tap? {
   pipe = try @network.pipes.get(id)
   if not pipe.draws_through(removing) { return none }
   tap = try @network.tap(pipe)
-  if tap.outlet.added >= today and @history(id).is_empty() { return none }
+  if tap.fitting.added >= today and @history(id).is_empty() { return none }
   sizes = PathSizes.each_pipe(@network.sizes_before(pipe))
   Tap { ..tap, removal: Removal { day: today, last_turn: @last_turn, sizes } }
 }

@@ -9,28 +9,28 @@ pub data Round { day: Int, stops: List<Status>, marked: List<Status> }
 
 // The stops, and in their places the outlets that have already been flushed on the round's day.
 // A line that's ticked off stays put, so a second click can't land on the next outlet.
-pub fn Round.checklist(self, outlets: [Status]) -> List<Status> {
-  claim every outlet in outlets {
-    if @stops.has(outlet) { result.has(outlet) }
+pub fn Round.checklist(self, statuses: [Status]) -> List<Status> {
+  claim every status in statuses {
+    if @stops.has(status) { result.has(status) }
   }
 
   claim every line in result {
-    outlets.has(line)
+    statuses.has(line)
       and ((any stop in @stops { stop.tap.id == line.tap.id })
         or (line.mark is none and line.last_flush is some(day) and day == @day))
   }
 
-  claim if outlets.all_distinct(outlet => outlet.tap.id) {
+  claim if statuses.all_distinct(status => status.tap.id) {
     result.all_distinct(line => line.tap.id)
   }
 
-  outlets.filter(
-    outlet => @stops.any(stop => stop.tap.id == outlet.tap.id)
-      or (outlet.mark is none and @has_done(outlet))
+  statuses.filter(
+    status => @stops.any(stop => stop.tap.id == status.tap.id)
+      or (status.mark is none and @has_done(status))
   )
 }
 
-fn Round.has_done(self, outlet: Status) -> Bool { outlet.last_flush is some(day) and day == @day }
+fn Round.has_done(self, status: Status) -> Bool { status.last_flush is some(day) and day == @day }
 
 // A round also takes in the outlets that fall due within this many days, to save a second walk.
 pub fn days_ahead(interval: Interval) -> Int { interval / 3 }
@@ -38,17 +38,17 @@ pub fn days_ahead(interval: Interval) -> Int { interval / 3 }
 pub fn plan(book: Logbook, today: Day) -> Round {
   claim result.day >= today
   claim are_outlets_of(result.stops, book, today) and are_outlets_of(result.marked, book, today)
-  claim every outlet in result.marked { outlet.mark is not none }
+  claim every status in result.marked { status.mark is not none }
 
   // It's on a later day only if that's when an outlet falls due.
   claim result.day == today or any stop in result.stops { stop.due == result.day }
 
   // Following the plan lets no outlet go past its date, and leaves none out that's due by then.
-  claim every outlet in status.all(book, today) {
-    if outlet.mark is none {
-      result.day <= max(outlet.due, today) and (outlet.due > result.day or result.stops.has(outlet))
+  claim every line in status.all(book, today) {
+    if line.mark is none {
+      result.day <= max(line.due, today) and (line.due > result.day or result.stops.has(line))
     } else {
-      result.marked.has(outlet)
+      result.marked.has(line)
     }
   }
 
@@ -58,25 +58,25 @@ pub fn plan(book: Logbook, today: Day) -> Round {
   // No water is wasted on an outlet that isn't nearly due.
   claim every stop in result.stops { 3 * (stop.due - result.day) <= book.schedule.on(today) }
 
-  outlets = status.all(book, today)
-  reachable = outlets.filter(outlet => outlet.mark is none)
+  statuses = status.all(book, today)
+  reachable = statuses.filter(status => status.mark is none)
   ahead = days_ahead(book.schedule.on(today))
   day = next_day(reachable, today, ahead)
-  stops = reachable.filter(outlet => outlet.due <= day + ahead)
+  stops = reachable.filter(status => status.due <= day + ahead)
 
   // These two steps keep the search for the first claims short.
-  prove reachable.all_distinct(outlet => outlet.tap.id)
-    and stops.all_distinct(outlet => outlet.tap.id)
-  prove every stop in stops { outlets.has(stop) }
-  Round { day, stops, marked: outlets.filter(outlet => outlet.mark is not none) }
+  prove reachable.all_distinct(status => status.tap.id)
+    and stops.all_distinct(status => status.tap.id)
+  prove every stop in stops { statuses.has(stop) }
+  Round { day, stops, marked: statuses.filter(status => status.mark is not none) }
 }
 
 // A round that was begun today stays today's until the last of its stops is done.
-fn next_day(outlets: [Status], today: Day, ahead: Int) -> Int {
-  claim result >= today and every outlet in outlets { result <= max(outlet.due, today) }
-  claim result == today or any outlet in outlets { outlet.due == result }
+fn next_day(statuses: [Status], today: Day, ahead: Int) -> Int {
+  claim result >= today and every status in statuses { result <= max(status.due, today) }
+  claim result == today or any status in statuses { status.due == result }
 
-  first_due = outlets.map(outlet => outlet.due).min() else return today
-  is_under_way = outlets.any(outlet => outlet.last_flush == today)
+  first_due = statuses.map(status => status.due).min() else return today
+  is_under_way = statuses.any(status => status.last_flush == today)
   if is_under_way and first_due <= today + ahead { today } else { max(first_due, today) }
 }

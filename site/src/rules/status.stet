@@ -18,7 +18,7 @@ pub fn Status.is_overdue(self, today: Day) -> Bool { @mark is not none or @due <
 spec fn describes(status: Status, book: Logbook, pipe: Pipe, today: Day) -> Bool {
   status.tap.id == pipe.id
     and status.tap.name == pipe.details.name
-    and pipe.details.outlet == status.tap.outlet
+    and pipe.details.fitting == status.tap.fitting
     and status.mark == book.history(pipe.id).mark
     and book.network.tap(pipe) is some(tap)
     and status.tap == tap
@@ -36,7 +36,7 @@ pub spec fn are_outlets_of(lines: [Status], book: Logbook, today: Day) -> Bool {
 
 // It's none for a pipe that doesn't end in an outlet.
 pub fn of(book: Logbook, pipe: Pipe, today: Day) -> Status? {
-  claim (result is none) == (pipe.details.outlet is none)
+  claim (result is none) == (pipe.details.fitting is none)
   claim if result is some(status) { describes(status, book, pipe, today) }
 
   tap = try book.network.tap(pipe)
@@ -66,7 +66,7 @@ fn latest_after(runs: [Run], after: Day?, today: Day) -> Run? {
 pub fn all(book: Logbook, today: Day) -> List<Status> {
   claim are_outlets_of(result, book, today)
   claim every id, pipe in book.network.pipes {
-    pipe.details.outlet is none or any status in result { status.tap.id == id }
+    pipe.details.fitting is none or any status in result { status.tap.id == id }
   }
 
   claim every _, pipe in book.network.pipes {
@@ -81,7 +81,7 @@ pub fn overdue(book: Logbook, today: Day) -> List<Status> {
 
   // An outlet with a mark of no access is listed, whatever has been logged for it.
   claim every id, pipe in book.network.pipes {
-    if pipe.details.outlet is not none and book.history(id).mark is not none {
+    if pipe.details.fitting is not none and book.history(id).mark is not none {
       any status in result { status.tap.id == id }
     }
   }

@@ -51,7 +51,7 @@ spec fn is_timed(
 
 spec fn is_enough(seconds: Int, pipework: Network, stop: Status, cleared: [Id]) -> Bool {
   (every id in cleared { pipework.pipes.has(id) })
-    and stop.tap.outlet.flow.units * 100 * seconds
+    and stop.tap.fitting.flow.units * 100 * seconds
       >= (stop.tap.volume - cleared.sum(id => pipework.pipes[id].capacity())) * 60
 }
 
@@ -70,13 +70,13 @@ fn time_of(pipework: Network, stop: Status, flushes: [Flush], above: [Status]) -
     }
   }
 
-  Time { seconds, volume: measures.volume_drawn(stop.tap.outlet.flow, seconds), wait }
+  Time { seconds, volume: measures.volume_drawn(stop.tap.fitting.flow, seconds), wait }
 }
 
 fn seconds_after(pipework: Network, stop: Status, cleared: [Id]) -> Int {
   claim is_enough(result, pipework, stop, cleared)
 
-  measures.planned_seconds(stop.tap.volume - pipework.volume_of(cleared), stop.tap.outlet.flow)
+  measures.planned_seconds(stop.tap.volume - pipework.volume_of(cleared), stop.tap.fitting.flow)
 }
 
 // The place of the first of the stops that share most with this path.

@@ -4,7 +4,7 @@
 import ./history { Run }
 import ./logbook { Logbook, differs_only_in_names }
 import ./measures
-import ./network { Day, Outlet, Pipe, Span }
+import ./network { Day, Fitting, Pipe, Span }
 
 // A stretch of pipe that was last refreshed on one day, or never. `from` and `to` are the
 // milliliters between it and the supply.
@@ -22,12 +22,12 @@ pub fn stretches(book: Logbook, pipe: Pipe, today: Day) -> List<Stretch> {
   claim every stretch in result {
     if stretch.refreshed is some(day) {
       day <= today and any id, end in book.network.pipes {
-        end.details.outlet is some(outlet)
+        end.details.fitting is some(fitting)
           and end.draws_through(pipe.id)
           and any run in book.history(id).runs {
             run.day == day
               and book.history(id).span(run, pipe.id) is some(logged)
-              and reach(run, logged, span, outlet) >= stretch.to
+              and reach(run, logged, span, fitting) >= stretch.to
           }
       }
     }
@@ -37,11 +37,11 @@ pub fn stretches(book: Logbook, pipe: Pipe, today: Day) -> List<Stretch> {
   claim every stretch in result {
     every id, end in book.network.pipes {
       every run in book.history(id).runs {
-        if end.details.outlet is some(outlet)
+        if end.details.fitting is some(fitting)
             and end.draws_through(pipe.id)
             and run.day <= today
             and book.history(id).span(run, pipe.id) is some(logged)
-            and reach(run, logged, span, outlet) > stretch.from {
+            and reach(run, logged, span, fitting) > stretch.from {
           stretch.refreshed is some(day) and day >= run.day
         }
       }
@@ -146,9 +146,9 @@ proof fn names_keep_reaches(one: Logbook, other: Logbook, pipe: Pipe, today: Day
 
 // How far a run got along a pipe that lay at `logged` then, and lies at `now` today. It's the
 // lesser of the two shares of the pipe.
-fn reach(run: Run, logged: Span, now: Span, outlet: Outlet) -> Int {
+fn reach(run: Run, logged: Span, now: Span, fitting: Fitting) -> Int {
   spec got_then = run.cleared() + run.volume()
-  spec got_now = run.cleared_today() + measures.volume_drawn(outlet.flow, run.seconds)
+  spec got_now = run.cleared_today() + measures.volume_drawn(fitting.flow, run.seconds)
 
   // It clears the pipe just if it does so both ways, and gets into it only if it does both ways.
   claim (result >= now.to) == (got_then >= logged.to and got_now >= now.to)
@@ -156,7 +156,7 @@ fn reach(run: Run, logged: Span, now: Span, outlet: Outlet) -> Int {
   claim result <= got_now
 
   // If nothing has changed, it gets as far as its credit and the volume that it drew.
-  claim if logged == now and run.flow == outlet.flow and run.cleared() == run.cleared_today() {
+  claim if logged == now and run.flow == fitting.flow and run.cleared() == run.cleared_today() {
     result == min(got_then, now.to)
   }
 
@@ -167,7 +167,7 @@ fn reach(run: Run, logged: Span, now: Span, outlet: Outlet) -> Int {
     now.from + Int(i128(filled) * (now.to - now.from) / (logged.to - logged.from))
   }
 
-  min(as_logged, run.cleared_today() + measures.volume_drawn(outlet.flow, run.seconds))
+  min(as_logged, run.cleared_today() + measures.volume_drawn(fitting.flow, run.seconds))
 }
 
 // Whether the stretches join up, with no gap or overlap, from `start` to `end`.
@@ -223,7 +223,7 @@ fn reaches_from(book: Logbook, end: Pipe, pipe: Pipe, now: Span, today: Day) -> 
 // It's none if the pipe was off the run's path when it was logged.
 fn reach_of(book: Logbook, end: Pipe, run: Run, pipe: Pipe, now: Span) -> Reach? {
   logged = try book.history(end.id).span(run, pipe.id)
-  Reach { day: run.day, to: reach(run, logged, now, try end.details.outlet) }
+  Reach { day: run.day, to: reach(run, logged, now, try end.details.fitting) }
 }
 
 fn divide(runs: [Reach], start: Int, end: Int) -> List<Stretch> {

@@ -51,7 +51,7 @@ test "a week's ages fall into five bands" {
     == [:fresh, :fresh, :aging, :aging, :nearly_stale, :nearly_stale, :stale, :stale, :very_stale]
 }
 
-type Fitting = Int where shower <= it <= sink
+type AnyOutlet = Int where shower <= it <= sink
 type Brief = Int where 1 <= it <= 170
 
 // This model moves the water itself: each pipe is a queue, with a day for each milliliter. Every
@@ -81,7 +81,7 @@ fn expect_no_fresher(book: Logbook) {
 }
 
 test "no water is called fresher than it would be if it really flowed" (
-  runs: List<(Fitting, Brief, Bool)>,
+  runs: List<(AnyOutlet, Brief, Bool)>,
 ) {
   var book = small_logbook()
   var day: Day = 0
@@ -93,10 +93,10 @@ test "no water is called fresher than it would be if it really flowed" (
   expect_no_fresher(book)
 }
 
-type Afterward = remove(Fitting) | delete(Fitting) | shorten(Fitting)
+type Afterward = remove(AnyOutlet) | delete(AnyOutlet) | shorten(AnyOutlet)
 
 test "nor once outlets are removed, and the flushes that cleared the way are taken back" (
-  order: (Fitting, Fitting, Fitting),
+  order: (AnyOutlet, AnyOutlet, AnyOutlet),
   changes: List<Afterward>,
 ) {
   // Each outlet is run for the least time that makes a flush, so it leans on those before it.
@@ -105,7 +105,7 @@ test "nor once outlets are removed, and the flushes that cleared the way are tak
     if not book.history(id).runs.is_empty() { continue }
     end = book.network.pipes[id]
     left = book.network.volume_to_clear(end) - book.network.volume_of(book.cleared(end, 5))
-    flow = end.details.outlet?.flow else panic("it's an outlet")
+    flow = end.details.fitting?.flow else panic("it's an outlet")
     book.tick(id, 5, measures.Seconds(measures.least_seconds(left, flow)), "")
   }
 

@@ -3,57 +3,58 @@ import icons { Icon }
 import ../calendar
 import ../inspector
 import ../rules/history { Mark }
+import ../rules/network { Tap }
 import ../rules/status { Status }
 import ../store
 import ../words
 import ./pipe_map { trace_path }
 
 // They're listed beside every round until their marks are lifted.
-pub view MarkedList(outlets: [Status]) {
+pub view MarkedList(statuses: [Status]) {
   <section class="card marked" aria-labelledby="marked-title">
     <h2 id="marked-title"><Icon name={icons.lock}/>"Overdue, no access"</h2>
     <ul>
-      for outlet in outlets key outlet.tap.id {
-        mark = outlet.mark else continue
-        <li on.pointerenter={trace_path(outlet.tap.id)} on.pointerleave={trace_path(none)}>
+      for status in statuses key status.tap.id {
+        mark = status.mark else continue
+        <li on.pointerenter={trace_path(status.tap.id)} on.pointerleave={trace_path(none)}>
           <div>
-            <b>{outlet.tap.name}</b>
+            <b>{status.tap.name}</b>
             <small>{words.mark(mark, calendar.today)}</small>
-            <small>"It was {words.last_flushed(outlet, calendar.today)}."</small>
+            <small>"It was {words.last_flushed(status, calendar.today)}."</small>
           </div>
-          <Reopen outlet={outlet}/>
+          <Reopen tap={status.tap}/>
         </li>
       }
     </ul>
   </section>
 }
 
-pub view Reopen(outlet: Status) {
+pub view Reopen(tap: Tap) {
   <button
     type="button"
     class="small"
-    aria-label="{outlet.tap.name} is open again"
-    on.click={if event.click_count < 2 { store.lift_mark(outlet) }}
+    aria-label="{tap.name} is open again"
+    on.click={if event.click_count < 2 { store.lift_mark(tap) }}
   >
     "Open again"
   </button>
 }
 
-pub view MarkNotice(outlet: Status, mark: Mark) {
+pub view MarkNotice(tap: Tap, mark: Mark) {
   <div class="mark-notice">
     <div>
       <b>{words.mark(mark, calendar.today)}</b>
       <small>"It stays overdue until it's open again, even if you log a run."</small>
     </div>
-    <Reopen outlet={outlet}/>
+    <Reopen tap={tap}/>
   </div>
 }
 
-pub view MarkForm(outlet: Status, on.back) {
+pub view MarkForm(tap: Tap, on.back) {
   var reason = ""
 
   fn submit() {
-    store.mark_no_access(outlet, @reason.trim())
+    store.mark_no_access(tap, @reason.trim())
 
     // Someone who keeps a timed run has its form to go back to.
     on.back()

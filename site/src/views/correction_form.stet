@@ -16,7 +16,7 @@ pub view CorrectionForm(seen: SeenRun, on.close) {
 
   fn submit() {
     length = @typed.length() catch why { return refuse("{why}") }
-    if not store.book.history(seen.outlet).allows(seen.run, seen.outlet, length) {
+    if not store.book.history(seen.outlet_id).allows(seen.run, seen.outlet_id, length) {
       return refuse("{Refusal.was_too_short}")
     }
 

@@ -23,7 +23,7 @@ pub view Overview() {
 }
 
 view Building() {
-  live outlets = status.all(store.book, calendar.today)
+  live statuses = status.all(store.book, calendar.today)
   live overdue = status.overdue(store.book, calendar.today)
   live next = round.plan(store.book, calendar.today)
 
@@ -35,7 +35,7 @@ view Building() {
           "No outlet is overdue."
         } else {
           <strong>
-            "{@overdue.size} of {@outlets.size.with_noun("outlet", "outlets")} overdue"
+            "{@overdue.size} of {@statuses.size.with_noun("outlet", "outlets")} overdue"
           </strong>
           ": {words.names(@overdue)}"
         }
@@ -43,8 +43,8 @@ view Building() {
     </header>
     <MapCard/>
     <div class="side-column">
-      <RoundList next={@next} outlets={@outlets}/>
-      if not @next.marked.is_empty() { <MarkedList outlets={@next.marked}/> }
+      <RoundList next={@next} statuses={@statuses}/>
+      if not @next.marked.is_empty() { <MarkedList statuses={@next.marked}/> }
     </div>
   </div>
 }

@@ -18,15 +18,15 @@ pub view FixtureIcon(fixture: Fixture) {
 }
 
 // When an outlet is due, or how late it is.
-pub view Standing(outlet: Status, today: Day) {
-  is_overdue = outlet.is_overdue(today)
+pub view Standing(status: Status, today: Day) {
+  is_overdue = status.is_overdue(today)
 
   <span
     class="standing"
     class.overdue={is_overdue}
-    class.due={not is_overdue and outlet.due == today}
+    class.due={not is_overdue and status.due == today}
   >
-    {words.standing(outlet, today)}
+    {words.standing(status, today)}
   </span>
 }
 

@@ -32,8 +32,8 @@ pub view PipeDialog() {
           <Icon name={icons.x}/>
         </button>
       </div>
-      if status.of(store.book, pipe, calendar.today) is some(outlet) {
-        <AboutOutlet pipe={pipe} outlet={outlet}/>
+      if status.of(store.book, pipe, calendar.today) is some(found) {
+        <AboutOutlet pipe={pipe} status={found}/>
       } else {
         <AboutPipe pipe={pipe}/>
       }
@@ -55,18 +55,18 @@ view MissingOutlet(name: Str) {
   </dialog.Dialog>
 }
 
-view AboutOutlet(pipe: Pipe, outlet: Status) {
+view AboutOutlet(pipe: Pipe, status: Status) {
   var is_marking = false
 
   <p class="subtitle">
-    <Standing outlet={outlet} today={calendar.today}/>
-    " · {outlet.tap.outlet.fixture.label} · {words.last_flushed(outlet, calendar.today)}"
+    <Standing status={status} today={calendar.today}/>
+    " · {status.tap.fitting.fixture.label} · {words.last_flushed(status, calendar.today)}"
   </p>
-  if outlet.mark is some(mark) { <MarkNotice outlet={outlet} mark={mark}/> }
+  if status.mark is some(mark) { <MarkNotice tap={status.tap} mark={mark}/> }
   if @is_marking {
-    <MarkForm outlet={outlet} on.back={@is_marking = false}/>
+    <MarkForm tap={status.tap} on.back={@is_marking = false}/>
   } else {
-    <RunForm pipe={pipe} outlet={outlet} on.mark={@is_marking = true}/>
+    <RunForm pipe={pipe} status={status} on.mark={@is_marking = true}/>
   }
 }
 

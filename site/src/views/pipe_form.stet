@@ -2,16 +2,16 @@
 import unicode
 import ../rules/measures { Bore, Flow, Meters }
 import ../rules/names
-import ../rules/network { Details, Fixture, Id, Name, Outlet }
+import ../rules/network { Details, Fitting, Fixture, Id, Name }
 import ../store
 import ../words
 import ./parts { explain }
 
-// What the form starts with. It describes an outlet if `outlet` is given.
-pub data Draft { name: Text = "", length: Meters? = none, bore: Bore, outlet: Outlet? = none }
+// What the form starts with. It describes an outlet if `fitting` is given.
+pub data Draft { name: Text = "", length: Meters? = none, bore: Bore, fitting: Fitting? = none }
 
 pub fn draft_of(details: Details) -> Draft {
-  Draft { name: details.name, length: details.length, bore: details.bore, outlet: details.outlet }
+  Draft { name: details.name, length: details.length, bore: details.bore, fitting: details.fitting }
 }
 
 // `id` is none for a new pipe. The children are the form's buttons.
@@ -19,8 +19,8 @@ pub view PipeForm(id: Id?, parent: Id?, draft: Draft, children: view(), on.save:
   var name = draft.name
   var length: Meters? = draft.length
   var bore: Bore? = draft.bore
-  var fixture = draft.outlet?.fixture else Fixture.basin
-  var flow: Flow? = draft.outlet?.flow
+  var fixture = draft.fitting?.fixture else Fixture.basin
+  var flow: Flow? = draft.fitting?.flow
   var problem: Text? = none
 
   fn refuse(why: Str) { @problem = why }
@@ -34,9 +34,9 @@ pub view PipeForm(id: Id?, parent: Id?, draft: Draft, children: view(), on.save:
     meters = @length else return refuse("Say roughly how long the pipe is.")
     millimeters = @bore else return refuse("Say how wide the pipe is inside.")
     var details = Details { name: given_name, length: meters, bore: millimeters }
-    if draft.outlet is some(outlet) {
+    if draft.fitting is some(fitting) {
       rate = @flow else return refuse("Say how fast the water runs.")
-      details.outlet = Outlet { ..outlet, fixture: @fixture, flow: rate }
+      details.fitting = Fitting { ..fitting, fixture: @fixture, flow: rate }
     }
 
     on.save(details)
@@ -50,7 +50,7 @@ pub view PipeForm(id: Id?, parent: Id?, draft: Draft, children: view(), on.save:
 
   <form class="pipe-form" on.submit={submit()} on.input={@problem = none}>
     <label class="whole">"Name" <input autofocus={id is none} value={edit @name}/></label>
-    if draft.outlet is not none {
+    if draft.fitting is not none {
       <label>
         "Kind"
         <select value={@fixture} on.change={choose(value)}>

@@ -94,15 +94,15 @@ view Ending(book: Logbook, pipe: Pipe, day: Day) {
   }
 
   <span class="ending">
-    if found is some(outlet) {
+    if found is some(status) {
       <span class="fitting">
-        if outlet.mark is none {
-          <FixtureIcon fixture={outlet.tap.outlet.fixture}/>
+        if status.mark is none {
+          <FixtureIcon fixture={status.tap.fitting.fixture}/>
         } else {
           <Icon name={icons.lock}/>
         }
       </span>
-      <span class="caption"><b>{outlet.tap.name}</b><Standing outlet={outlet} today={day}/></span>
+      <span class="caption"><b>{status.tap.name}</b><Standing status={status} today={day}/></span>
     } else {
       <span class="cap"></span>
       <span class="caption">

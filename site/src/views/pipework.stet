@@ -5,7 +5,7 @@ import extra/tree_view/movable
 import extra/viewers/trees
 import widgets/dialog
 import ../calendar
-import ../rules/network { Details, Fixture, Id, Outlet, Pipe }
+import ../rules/network { Details, Fitting, Fixture, Id, Pipe }
 import ../store
 import ./parts { FixtureIcon }
 import ./pipe_form { Draft, PipeForm, draft_of }
@@ -29,7 +29,7 @@ live feeder: Pipe? = feeder_for(@selected)
 
 fn feeder_for(chosen: Pipe?) -> Pipe? {
   pipe = try chosen
-  if pipe.details.outlet is none { pipe } else { store.book.network.pipes.get(try pipe.parent()) }
+  if pipe.details.fitting is none { pipe } else { store.book.network.pipes.get(try pipe.parent()) }
 }
 
 fn select(id: Id?) {
@@ -129,14 +129,18 @@ fn item_of(pipe: Pipe) -> trees.Item {
 view RowText(row: tree_view.Row) {
   pipe = store.book.network.pipes.get(row.id.to_int() else return) else return
 
-  if pipe.details.outlet is some(outlet) { <FixtureIcon fixture={outlet.fixture}/> }
+  if pipe.details.fitting is some(fitting) { <FixtureIcon fixture={fitting.fixture}/> }
   <tree_view.Label row={row}/>
   if store.book.network.is_dead_leg(pipe.id) { <span class="badge warning">"No outlet"</span> }
 }
 
 view NewPipe(kind: Kind) {
-  live outlet = Outlet { fixture: :basin, flow: Fixture.basin.usual_flow, added: calendar.today }
-  live draft = if kind == :pipe { Draft { bore: 20 } } else { Draft { bore: 14, outlet: @outlet } }
+  live fitting = Fitting { fixture: :basin, flow: Fixture.basin.usual_flow, added: calendar.today }
+  live draft = if kind == :pipe {
+    Draft { bore: 20 }
+  } else {
+    Draft { bore: 14, fitting: @fitting }
+  }
 
   fn add(details: Details) {
     if store.add_pipe(@feeder?.id, details) is some(id) { select(id) }
@@ -151,7 +155,7 @@ view NewPipe(kind: Kind) {
 
 view EditPipe(pipe: Pipe) {
   live feeders = store.book.network.in_order()
-    .filter(other => other.details.outlet is none and not other.draws_through(pipe.id))
+    .filter(other => other.details.fitting is none and not other.draws_through(pipe.id))
 
   <div class="heading">
     <h2>{pipe.details.name}</h2>
@@ -184,7 +188,7 @@ action ask_to_remove(pipe: Pipe) {
 
   seen = copy store.book
   lost = seen.network.in_order().filter(other => other.draws_through(pipe.id))
-  outlets = lost.count(other => other.details.outlet is not none)
+  outlets = lost.count(other => other.details.fitting is not none)
   detail = if outlets == 0 {
     ""
   } else {

@@ -22,7 +22,7 @@ table Period | label: Str       | days: Int? {
 
 data Line {
   id: Text,
-  outlet: Text,
+  name: Text,
   is_removed: Bool,
   due: time.Date,
   flushed: time.Date?,
@@ -39,7 +39,7 @@ pub view Record() {
   live today = calendar.today
   live since = missed.period_start(store.book, @period.days, @today)
   live reports = missed.reports(store.book, @since, @today)
-  live marked = status.overdue(store.book, @today).filter(outlet => outlet.mark is not none)
+  live marked = status.overdue(store.book, @today).filter(it => it.mark is not none)
 
   <title>"Missed intervals · Quiet Taps"</title>
   <div class="record-tools">
@@ -77,11 +77,11 @@ pub view Record() {
       <section>
         <h2>"Overdue with no access"</h2>
         <ul class="no-access">
-          for outlet in @marked key outlet.tap.id {
-            mark = outlet.mark else continue
+          for status in @marked key status.tap.id {
+            mark = status.mark else continue
             <li>
-              <b>{outlet.tap.name}</b>
-              ", {words.last_flushed(outlet, @today)}. {words.mark(mark, calendar.today)}"
+              <b>{status.tap.name}</b>
+              ", {words.last_flushed(status, @today)}. {words.mark(mark, calendar.today)}"
             </li>
           }
         </ul>
@@ -144,7 +144,7 @@ fn dated_outlets(since: Int, today: Day) -> List<(List<Text>, Text)> {
 // It's none for an outlet that was neither added nor removed in the period.
 fn dates_of(tap: Tap, since: Int, today: Day) -> Text? {
   var events = List<Text>()
-  if since <= tap.outlet.added <= today { events.push("added on {words.date(tap.outlet.added)}") }
+  if since <= tap.fitting.added <= today { events.push("added on {words.date(tap.fitting.added)}") }
   if tap.removal?.day is some(day) and since <= day <= today {
     access = if store.book.history(tap.id).mark is none { "" } else { " while inaccessible" }
     events.push("removed on {words.date(day)}{access}")
@@ -156,7 +156,7 @@ fn dates_of(tap: Tap, since: Int, today: Day) -> Text? {
 view LapseTable(reports: [LapseReport]) {
   live lines = reports.map(report => line_for(report, store.book.schedule))
   live columns = [
-    data_table.column("outlet", "Outlet", cell_class: "wrap"),
+    data_table.column("name", "Outlet", cell_class: "wrap"),
     data_table.column("due", "Was due", width: 125, cell_class: "date"),
     data_table.column("flushed", "Flushed", width: 125, cell_class: "date"),
     data_table.column("days_late", "Days late", width: 100),
@@ -193,7 +193,7 @@ fn line_for(report: LapseReport, schedule: Schedule) -> Line {
 
   Line {
     id: "{report.tap.id} {lapse.due}",
-    outlet: words.tap_name(report.tap),
+    name: words.tap_name(report.tap),
     is_removed: report.tap.removal is not none,
     due: words.to_date(lapse.due),
     flushed: if lapse.is_open { none } else { words.to_date(lapse.end) },

@@ -11,12 +11,12 @@ import ../words
 import ./parts { Standing }
 import ./pipe_map { trace_path }
 
-pub view RoundList(next: Round, outlets: [Status]) {
+pub view RoundList(next: Round, statuses: [Status]) {
   live is_today = next.day == calendar.today
-  live checklist = next.checklist(outlets)
+  live checklist = next.checklist(statuses)
   live times = timing.times(store.book, next)
   live done = @checklist.size - next.stops.size
-  live flushed_today = outlets.count(outlet => outlet.last_flush == calendar.today)
+  live flushed_today = statuses.count(status => status.last_flush == calendar.today)
 
   <section class="card round" aria-labelledby="round-title" tabindex="-1">
     if not @is_today and @flushed_today > 0 {
@@ -65,8 +65,8 @@ pub view RoundList(next: Round, outlets: [Status]) {
 }
 
 // How long an outlet that's ticked off was run for.
-fn seconds_run(outlet: Status, day: Int) -> Int {
-  flush = store.book.history(outlet.tap.id).flush_on(outlet.tap, day)
+fn seconds_run(status: Status, day: Int) -> Int {
+  flush = store.book.history(status.tap.id).flush_on(status.tap, day)
   flush?.seconds else panic("it was flushed that day")
 }
 
@@ -82,7 +82,7 @@ view Stop(next: Round, stop: Status, time: Time?, is_today: Bool) {
     if @is_done { return }
     if @wait is not none { return inspector.open(stop.tap.id) }
     planned = Seconds.of(@seconds) else return
-    store.tick(stop, planned)
+    store.tick(stop.tap, planned)
   }
 
   <li
@@ -109,7 +109,7 @@ view Stop(next: Round, stop: Status, time: Time?, is_today: Bool) {
       if @is_done {
         <span class="standing">"Flushed today"</span>
       } else {
-        <Standing outlet={stop} today={calendar.today}/>
+        <Standing status={stop} today={calendar.today}/>
       }
       if @wait is some(wait) {
         <small class="wait" id="wait-{stop.tap.id}">

@@ -14,7 +14,7 @@ import ./time_fields { TimeFields, TypedTime }
 // A year that's mistyped would otherwise put decades of missed intervals on the record.
 const most_days_back = 3650
 
-pub view RunForm(pipe: Pipe, outlet: Status, on.mark) {
+pub view RunForm(pipe: Pipe, status: Status, on.mark) {
   var typed = TypedTime {}
   var date: time.Date? = words.to_date(calendar.today)
   var problem: Text? = none
@@ -24,8 +24,8 @@ pub view RunForm(pipe: Pipe, outlet: Status, on.mark) {
   // A timed run is logged on the day that it stops, whatever was entered before.
   live run_day: Day? = if inspector.is_timing { calendar.today } else { @date?.day_number() }
   live cleared: List<Id> = if @run_day is some(day) { store.book.cleared(pipe, day) } else { [] }
-  live figures = store.book.network.figures(outlet.tap, @cleared, @total)
-  live planned = measures.planned_seconds(@figures.needed(), outlet.tap.outlet.flow)
+  live figures = store.book.network.figures(status.tap, @cleared, @total)
+  live planned = measures.planned_seconds(@figures.needed(), status.tap.fitting.flow)
 
   task show_stopped_time {
     restart on inspector.stopped
@@ -62,7 +62,7 @@ pub view RunForm(pipe: Pipe, outlet: Status, on.mark) {
       return refuse("That's over ten years ago. Check the year.")
     }
 
-    store.log_run(outlet, day, length)
+    store.log_run(status.tap, day, length)
     inspector.close()
   }
 
@@ -72,12 +72,12 @@ pub view RunForm(pipe: Pipe, outlet: Status, on.mark) {
       names = words.list(@cleared.map(id => store.book.network.pipes[id].details.name))
       <p class="already">"Already cleared {words.on_day(day, calendar.today)}: {names}."</p>
     }
-    <Verdict pipe={pipe} flow={outlet.tap.outlet.flow} figures={@figures}/>
+    <Verdict pipe={pipe} flow={status.tap.fitting.flow} figures={@figures}/>
     if inspector.is_timing {
       <Stopwatch elapsed={inspector.elapsed} planned={@planned} on.stop={stop_timing()}/>
     } else {
       <div class="row">
-        <button type="button" autofocus on.click={inspector.start_stopwatch(outlet.tap.id)}>
+        <button type="button" autofocus on.click={inspector.start_stopwatch(status.tap.id)}>
           <Icon name={icons.timer}/>"Start stopwatch"
         </button>
         <button type="button" on.click={fill_in(@planned)}>"Use {words.duration(@planned)}"</button>
@@ -89,7 +89,7 @@ pub view RunForm(pipe: Pipe, outlet: Status, on.mark) {
       </div>
       if @problem is some(message) { <p class="problem" role="alert">{message}</p> }
       <footer>
-        if outlet.mark is none {
+        if status.mark is none {
           <button type="button" class="ghost no-access" on.click={on.mark()}>
             <Icon name={icons.lock}/>"No access"
           </button>

@@ -11,7 +11,6 @@ import ../calendar
 import ../inspector
 import ../rules/logbook { Logbook }
 import ../rules/network { Id }
-import ../rules/status
 import ../store { SeenRun }
 import ../words
 import ./correction_form { CorrectionForm }
@@ -21,7 +20,7 @@ data Entry {
   id: Int,
   outlet_id: Id,
   day: time.Date,
-  outlet: Text,
+  name: Text,
   is_removed: Bool,
   seconds: Int,
   drawn: Int,
@@ -46,7 +45,7 @@ fn entries(book: Logbook) -> List<Entry> {
         id: run.id,
         outlet_id: tap.id,
         day: words.to_date(run.day),
-        outlet: words.tap_name(tap),
+        name: words.tap_name(tap),
         is_removed: tap.removal is not none,
         seconds: run.seconds,
         drawn: figures.drawn,
@@ -67,7 +66,7 @@ pub view RunLog() {
   live rows = entries(store.book)
   live columns = [
     data_table.column("day", "Day"),
-    data_table.column("outlet", "Outlet", filter: true),
+    data_table.column("name", "Outlet", filter: true),
     data_table.column("seconds", "Ran for", searchable: false),
     data_table.column("drawn", "Drawn", searchable: false),
     data_table.column("needed", "Needed", searchable: false),
@@ -104,15 +103,15 @@ pub view RunLog() {
 }
 
 fn seen_run(entry: Entry) -> SeenRun? {
-  outlet = entry.outlet_id
-  run = try store.book.history(outlet).runs.first_where(it => it.id == entry.id)
-  SeenRun { outlet, name: entry.outlet, full_name: store.full_name(outlet), run }
+  outlet_id = entry.outlet_id
+  run = try store.book.history(outlet_id).runs.first_where(it => it.id == entry.id)
+  SeenRun { outlet_id, name: entry.name, full_name: store.full_name(outlet_id), run }
 }
 
 view Cell(entry: Entry, field: Str, on.correct) {
   match field {
     "day" => "{locale.date(entry.day)}"
-    "outlet" => "{entry.outlet}"
+    "name" => "{entry.name}"
     "seconds" => "{words.duration(entry.seconds)}"
     "drawn" => "{words.liters(entry.drawn)}"
     "needed" => "{words.liters(entry.needed)}"
@@ -134,7 +133,7 @@ view Correct(entry: Entry, on.click) {
   <button
     class="ghost small"
     title="Correct"
-    aria-label="Correct the run at {entry.outlet} on {locale.date(entry.day)}"
+    aria-label="Correct the run at {entry.name} on {locale.date(entry.day)}"
     on.click={if event.click_count < 2 { on.click() }}
   >
     <Icon name={icons.pencil}/><span>"Correct"</span>
@@ -145,22 +144,20 @@ view Correct(entry: Entry, on.click) {
 pub view Delete(entry: Entry) {
   <button
     class="ghost icon small"
-    aria-label="Delete the run at {entry.outlet} on {locale.date(entry.day)}"
-    on.click={
-      if event.click_count < 2 { store.delete_run(entry.outlet_id, entry.id, entry.outlet) }
-    }
+    aria-label="Delete the run at {entry.name} on {locale.date(entry.day)}"
+    on.click={if event.click_count < 2 { store.delete_run(entry.outlet_id, entry.id, entry.name) }}
   >
     <Icon name={icons.trash_2}/>
   </button>
 }
 
 view NewRun() {
-  live outlets = status.all(store.book, calendar.today)
+  live taps = store.book.network.taps()
 
-  <menus.Menu class="primary" disabled={@outlets.is_empty()} popup_label="Outlets">
+  <menus.Menu class="primary" disabled={@taps.is_empty()} popup_label="Outlets">
     view label() { <Icon name={icons.plus}/>"Log a run" }
-    for outlet in @outlets key outlet.tap.id {
-      <menus.MenuItem on.click={inspector.open(outlet.tap.id)}>{outlet.tap.name}</menus.MenuItem>
+    for tap in @taps {
+      <menus.MenuItem on.click={inspector.open(tap.id)}>{tap.name}</menus.MenuItem>
     }
   </menus.Menu>
 }
@@ -180,7 +177,7 @@ fn download(rows: [Entry]) {
   for row in rows {
     out.write_row([
       "{row.day}",
-      row.outlet,
+      row.name,
       "{row.seconds}",
       "{row.drawn}",
       "{row.needed}",

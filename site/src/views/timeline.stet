@@ -7,12 +7,8 @@ import ../words
 
 pub view Timeline(since: Int, reports: [LapseReport]) {
   <div class="timeline">
-    for outlet in store.book.taps() if outlet.last_day(calendar.today) >= since {
-      <Line
-        outlet={outlet}
-        since={since}
-        reports={reports.filter(report => report.tap.id == outlet.id)}
-      />
+    for tap in store.book.taps() if tap.last_day(calendar.today) >= since {
+      <Line tap={tap} since={since} reports={reports.filter(report => report.tap.id == tap.id)}/>
     }
     <div class="axis">
       <span>{words.date(since)}</span>
@@ -26,16 +22,16 @@ pub view Timeline(since: Int, reports: [LapseReport]) {
   </p>
 }
 
-view Line(outlet: Tap, since: Int, reports: [LapseReport]) {
+view Line(tap: Tap, since: Int, reports: [LapseReport]) {
   today = calendar.today
-  name = words.tap_name(outlet)
-  past = store.book.history(outlet.id)
-  days = past.run_days(outlet, since, today)
-  flushes = past.runs.count(run => since <= run.day <= today and past.is_flush(run, outlet))
+  name = words.tap_name(tap)
+  past = store.book.history(tap.id)
+  days = past.run_days(tap, since, today)
+  flushes = past.runs.count(run => since <= run.day <= today and past.is_flush(run, tap))
   summary = "{flushes.with_noun("flush", "flushes")}, {reports.size.with_noun("lapse", "lapses")}"
 
   <span class="name">{name}</span>
-  <div class="line" role="img" aria-label="{name}: {summary}" data-outlet={outlet.id}>
+  <div class="line" role="img" aria-label="{name}: {summary}" data-outlet={tap.id}>
     for report in reports key report.lapse.due {
       start = percent_at(report.lapse.due, since, today)
       <i
