@@ -8,7 +8,7 @@ import ./calendar
 import ./rules/history { Run }
 import ./rules/logbook { Logbook }
 import ./rules/measures { Seconds }
-import ./rules/network { Day, Details, Id, Pipe, Refusal, Tap }
+import ./rules/network { Day, Details, Id, Outlet, Pipe, Refusal }
 import ./rules/schedule { Interval }
 import ./sample
 import ./words
@@ -60,21 +60,21 @@ fn full_name_in(log: Logbook, id: Id) -> Text? {
 
 pub fn set_person(name: Str) { @person_slot.set(name) }
 
-pub fn log_run(tap: Tap, day: Day, seconds: Seconds) {
+pub fn log_run(outlet: Outlet, day: Day, seconds: Seconds) {
   by = @person.trim()
-  run = "{words.duration(seconds)} at {tap.name}"
+  run = "{words.duration(seconds)} at {outlet.name}"
   change(it => {
-    is_flush = it.log_run(tap.id, day, seconds, by)
+    is_flush = it.log_run(outlet.id, day, seconds, by)
     warning = if is_flush { "" } else { " That's too short to reset its due date." }
     Wording { done: "Logged {run}.{warning}", took_back: "the run of {run}" }
   })
 }
 
-pub fn tick(tap: Tap, seconds: Seconds) {
+pub fn tick(outlet: Outlet, seconds: Seconds) {
   (today, by) = (calendar.refresh(), @person.trim())
-  run = "{words.duration(seconds)} at {tap.name}"
+  run = "{words.duration(seconds)} at {outlet.name}"
   change(it => {
-    it.tick(tap.id, today, seconds, by)
+    it.tick(outlet.id, today, seconds, by)
     Wording { done: "Logged {run}.", took_back: "the run of {run}" }
   })
 }
@@ -105,24 +105,24 @@ pub fn delete_run(outlet_id: Id, run_id: Int, name: Str) {
   })
 }
 
-pub fn mark_no_access(tap: Tap, reason: Str) {
+pub fn mark_no_access(outlet: Outlet, reason: Str) {
   today = calendar.refresh()
   change(it => {
-    it.mark_no_access(tap.id, today, reason)
+    it.mark_no_access(outlet.id, today, reason)
     Wording {
-      done: "{tap.name} is marked as inaccessible.",
-      took_back: "the mark at {tap.name} (no access)",
+      done: "{outlet.name} is marked as inaccessible.",
+      took_back: "the mark at {outlet.name} (no access)",
     }
   })
 }
 
-pub fn lift_mark(tap: Tap) {
+pub fn lift_mark(outlet: Outlet) {
   today = calendar.refresh()
   change(it => {
-    it.lift_mark(tap.id, today)
+    it.lift_mark(outlet.id, today)
     Wording {
-      done: "{tap.name} is open again.",
-      took_back: "opening {tap.name} again, so it's marked as inaccessible",
+      done: "{outlet.name} is open again.",
+      took_back: "opening {outlet.name} again, so it's marked as inaccessible",
     }
   })
 }

@@ -2,7 +2,7 @@
 import locale
 import time
 import ./rules/history { Mark }
-import ./rules/network { Day, Tap }
+import ./rules/network { Day, Outlet }
 import ./rules/schedule { Term }
 import ./rules/status { Status }
 
@@ -74,8 +74,8 @@ pub fn intervals(terms: [Term]) -> Text {
 }
 
 // A removed outlet's name may have been given to another.
-pub fn tap_name(tap: Tap) -> Text {
-  if tap.removal is none { tap.name } else { "{tap.name} (removed)" }
+pub fn outlet_name(outlet: Outlet) -> Text {
+  if outlet.removal is none { outlet.name } else { "{outlet.name} (removed)" }
 }
 
 // As in "Main, Riser and Floor".
@@ -86,7 +86,7 @@ pub fn list(items: [Text]) -> Text {
 
 // A long list of names is cut short.
 pub fn names(statuses: [Status]) -> Text {
-  shown = statuses[..min(statuses.size, 5)].map(status => status.tap.name).join(", ")
+  shown = statuses[..min(statuses.size, 5)].map(status => status.outlet.name).join(", ")
   if statuses.size > 5 { "{shown} and {statuses.size - 5} more" } else { shown }
 }
 

@@ -30,12 +30,12 @@ pub fn read(text: Str) -> Logbook fails Fault {
 
 // Whether every turn has been given out, and no run's credit reaches into its outlet's own pipe.
 fn has_sound_credit(book: Logbook, last_turn: Size) -> Bool {
-  book.taps().all(tap => {
-    past = book.history(tap.id)
-    ((tap.removal?.last_turn else none) else 0) <= last_turn
+  book.outlets().all(outlet => {
+    past = book.history(outlet.id)
+    ((outlet.removal?.last_turn else none) else 0) <= last_turn
       and past.runs.all(
         run => run.turn() <= last_turn
-          and past.span(run, tap.id) is some(own)
+          and past.span(run, outlet.id) is some(own)
           and run.cleared() <= own.from
       )
   })

@@ -38,7 +38,7 @@ pub fn Logbook.correct_run(edit self, id: Id, seen: Run, seconds: Seconds, by: S
   // If the time stays, only a name changes, and the lemmas on names apply.
   claim if seconds == seen.seconds { differs_only_in_names(self, old self) }
 
-  _ = @tap(id)
+  _ = @outlet(id)
   past = @history(id)
   at = past.runs.find_where(run => run.id == seen.id) else fail Refusal.run_is_gone
   run = past.runs[at]
@@ -63,15 +63,15 @@ spec fn is_renamed(run: Run, was: Run) -> Bool {
 }
 
 // No result or due date depends on who ran an outlet. water.stet has the same for ages.
-pub proof fn names_move_no_date(now: Logbook, before: Logbook, tap: Tap, today: Day) {
+pub proof fn names_move_no_date(now: Logbook, before: Logbook, outlet: Outlet, today: Day) {
   require differs_only_in_names(now, before)
-  claim every i, was in before.history(tap.id).runs {
-    if now.is_flush(now.history(tap.id).runs[i], tap) returns is_one {
-      if before.is_flush(was, tap) returns was_one { is_one == was_one }
+  claim every i, was in before.history(outlet.id).runs {
+    if now.is_flush(now.history(outlet.id).runs[i], outlet) returns is_one {
+      if before.is_flush(was, outlet) returns was_one { is_one == was_one }
     }
   }
 
-  claim if now.due(tap, today) returns due {
-    if before.due(tap, today) returns was { due == was }
+  claim if now.due(outlet, today) returns due {
+    if before.due(outlet, today) returns was { due == was }
   }
 }

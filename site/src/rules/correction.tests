@@ -8,7 +8,7 @@ fn retime(edit book: Logbook, id: Id, seconds: Seconds) {
 
 // The outlets that have a flush on day 10.
 fn done(book: Logbook) -> List<Id> {
-  book.taps().filter(tap => book.last_flush(tap, 10) == 10).map(tap => tap.id)
+  book.outlets().filter(outlet => book.last_flush(outlet, 10) == 10).map(outlet => outlet.id)
 }
 
 fn after_round() -> Logbook {

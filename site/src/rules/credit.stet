@@ -5,10 +5,10 @@ part of logbook
 // outlet has been removed, no run after `last_turn` gets any.
 pub data Flush { outlet_id: Id, pipes: List<Id>, day: Day, turn: Size, last_turn: Size? }
 
-fn flush_of(past: History, run: Run, tap: Tap) -> Flush {
-  pipes = kept_pipes(past, run, tap)
-  last_turn = tap.removal?.last_turn else none
-  Flush { outlet_id: tap.id, pipes, day: run.day, turn: run.turn(), last_turn }
+fn flush_of(past: History, run: Run, outlet: Outlet) -> Flush {
+  pipes = kept_pipes(past, run, outlet)
+  last_turn = outlet.removal?.last_turn else none
+  Flush { outlet_id: outlet.id, pipes, day: run.day, turn: run.turn(), last_turn }
 }
 
 fn Flush.serves(self, run: Run) -> Bool {
@@ -50,22 +50,22 @@ pub fn most_shared(outlet_id: Id, path: [Id], flushes: [Flush]) -> Size {
 }
 
 // The pipes that fed a run's outlet when it was logged, and still do.
-fn kept_pipes(past: History, run: Run, tap: Tap) -> List<Id> {
+fn kept_pipes(past: History, run: Run, outlet: Outlet) -> List<Id> {
   claim every id: Id {
-    result.has(id) == (tap.upstream.has(id) and past.span(run, id) is not none)
+    result.has(id) == (outlet.upstream.has(id) and past.span(run, id) is not none)
   }
 
-  tap.upstream.filter(id => past.span(run, id) is not none)
+  outlet.upstream.filter(id => past.span(run, id) is not none)
 }
 
 // Whether an outlet that's still there had a flush on this day, which went through these pipes.
 spec fn was_cleared(book: Logbook, outlet_id: Id, day: Int, pipes: [Id]) -> Bool {
   past = book.history(outlet_id)
   book.network.pipes.get(outlet_id) is some(pipe)
-    and book.network.tap(pipe) is some(tap)
+    and book.network.outlet(pipe) is some(outlet)
     and any run in past.runs {
       run.day == day
-        and past.is_flush(run, tap)
+        and past.is_flush(run, outlet)
         and every id in pipes { pipe.upstream.has(id) and past.span(run, id) is not none }
     }
 }
@@ -78,8 +78,8 @@ pub fn Logbook.flushes_on(self, day: Int) -> List<Flush> {
   for id, pipe in @network.pipes {
     past = @history(id)
     for run in past.runs {
-      if run.day == day and @network.tap(pipe) is some(tap) and past.is_flush(run, tap) {
-        found.push(flush_of(past, run, tap))
+      if run.day == day and @network.outlet(pipe) is some(outlet) and past.is_flush(run, outlet) {
+        found.push(flush_of(past, run, outlet))
       }
     }
   }
@@ -110,24 +110,25 @@ pub fn Logbook.recredit(edit self) {
 // Today's credit for each run, by its number. Each day's runs are judged in turn, so that a chain
 // of flushes stops at the first one that no longer counts.
 fn Logbook.todays_credits(self) -> Map<Int, Size> {
-  taps = Map.of(@taps(), tap => (tap.id, tap))
+  outlets = Map.of(@outlets(), outlet => (outlet.id, outlet))
   var credits = Map<Int, Size>(), flushes = List<Flush>()
   for place in @places_in_turn() {
-    tap = taps[place.tap_id]
-    past = @history(tap.id)
+    outlet = outlets[place.outlet_id]
+    past = @history(outlet.id)
     run = past.runs[place.index]
-    cleared = cleared_for_run(past, run, tap, edit flushes)
+    cleared = cleared_for_run(past, run, outlet, edit flushes)
 
     // A removed outlet's run keeps the credit that it had, and so its result.
-    credit = if tap.removal is none {
+    credit = if outlet.removal is none {
       Size(@network.volume_of(cleared))
     } else {
       run.cleared_today()
     }
 
     credits[run.id] = credit
-    if past.is_flush(run.recredited(credit), tap) and passes_credit_on(past, run, tap, cleared) {
-      flushes.push(flush_of(past, run, tap))
+    if past.is_flush(run.recredited(credit), outlet)
+        and passes_credit_on(past, run, outlet, cleared) {
+      flushes.push(flush_of(past, run, outlet))
     }
   }
 
@@ -135,39 +136,39 @@ fn Logbook.todays_credits(self) -> Map<Int, Size> {
 }
 
 // Where a run is kept: at which outlet, and how far along its runs.
-data RunPlace { tap_id: Id, index: Int }
+data RunPlace { outlet_id: Id, index: Int }
 
 // Every run's place, day by day and then in the order of logging.
 fn Logbook.places_in_turn(self) -> List<RunPlace> {
   var places = List<RunPlace>()
-  for tap_id, past in @histories {
-    for index in 0..past.runs.size { places.push(RunPlace { tap_id, index }) }
+  for outlet_id, past in @histories {
+    for index in 0..past.runs.size { places.push(RunPlace { outlet_id, index }) }
   }
 
   places.sorted_by(place => {
-    run = @history(place.tap_id).runs[place.index]
+    run = @history(place.outlet_id).runs[place.index]
     (run.day, run.turn())
   })
 }
 
 // The pipes that these earlier flushes have cleared for a run. Runs come in turn, so a flush that
 // doesn't serve this one is dropped for good.
-fn cleared_for_run(past: History, run: Run, tap: Tap, edit flushes: List<Flush>) -> List<Id> {
+fn cleared_for_run(past: History, run: Run, outlet: Outlet, edit flushes: List<Flush>) -> List<Id> {
   // A run from an older log never gets credit.
   if run.credit is none { return [] }
   flushes.retain(flush => flush.serves(run))
-  path = tap.upstream[..shared(tap.upstream, kept_pipes(past, run, tap))]
-  path[..most_shared(tap.id, path, flushes)]
+  path = outlet.upstream[..shared(outlet.upstream, kept_pipes(past, run, outlet))]
+  path[..most_shared(outlet.id, path, flushes)]
 }
 
 // Whether a flush is still a link in its day's chain. A removed outlet's result is fixed, so its
 // flush is judged again here, by the pipes that are cleared for it now and the sizes that they had
 // when it was removed.
-fn passes_credit_on(past: History, run: Run, tap: Tap, cleared: [Id]) -> Bool {
-  removal = tap.removal else return true
+fn passes_credit_on(past: History, run: Run, outlet: Outlet, cleared: [Id]) -> Bool {
+  removal = outlet.removal else return true
   figures = match removal.sizes {
-    :each_pipe(sizes) => tap.figures(volume_among(sizes, cleared), run.seconds)
-    :whole_path_only => figures_by_route(past.routes[run.route], run, tap, cleared)
+    :each_pipe(sizes) => outlet.figures(volume_among(sizes, cleared), run.seconds)
+    :whole_path_only => figures_by_route(past.routes[run.route], run, outlet, cleared)
   }
 
   figures.is_enough()
@@ -178,9 +179,9 @@ fn volume_among(sizes: [(Id, Size)], pipes: [Id]) -> Int {
 }
 
 // With only the whole path's volume to go by, a part of it is measured on the run's own route.
-fn figures_by_route(route: Route, run: Run, tap: Tap, cleared: [Id]) -> Figures {
-  whole = tap.figures(0, run.seconds)
+fn figures_by_route(route: Route, run: Run, outlet: Outlet, cleared: [Id]) -> Figures {
+  whole = outlet.figures(0, run.seconds)
   rest = route.keys().filter(id => not cleared.has(id))
   if cleared.is_empty() or rest.is_empty() { return whole }
-  Figures { ..whole, held: route[tap.id].to, cleared: route[rest[0]].from }
+  Figures { ..whole, held: route[outlet.id].to, cleared: route[rest[0]].from }
 }

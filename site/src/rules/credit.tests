@@ -30,7 +30,7 @@ test "a flush gives nothing to a run that was logged before it" {
   var book = mill.due_on(10)
   book.log_run(shower, 10, 90, "")
   book.log_run(kitchen, 10, 330, "")
-  expect book.due(book.tap(shower), 10) == 10
+  expect book.due(book.outlet(shower), 10) == 10
 }
 
 test "a flush gives no credit for a pipe that its outlet has since been moved on to, or off" {
@@ -50,7 +50,7 @@ test "credit is unbroken from the supply" {
 
 // Whether the kitchen, the shower, the sink and the yard have a flush on day 10.
 fn flushed(book: Logbook) -> List<Bool> {
-  book.taps().sorted_by(tap => tap.id).map(tap => book.last_flush(tap, 10) == 10)
+  book.outlets().sorted_by(outlet => outlet.id).map(outlet => book.last_flush(outlet, 10) == 10)
 }
 
 fn resize_main(edit book: Logbook, length: measures.Meters) {

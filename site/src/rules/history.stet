@@ -1,7 +1,7 @@
 // What has happened at one outlet: its runs, and the times when nobody could get to it.
 import json { Json }
 import ./measures { Figures, Flow, Seconds }
-import ./network { Day, Id, Route, Span, Tap }
+import ./network { Day, Id, Outlet, Route, Span }
 
 // The milliliters of a run's path that earlier flushes had cleared, when it was logged and as
 // things stand today. `turn` is its place in the order of logging, which its number needn't follow.
@@ -61,7 +61,7 @@ fn Run.figures_then(self, own: Span, seconds: Seconds) -> Figures {
   Figures { held: own.to, cleared: @cleared(), drawn: measures.volume_drawn(@flow, seconds) }
 }
 
-fn Run.figures_today(self, tap: Tap) -> Figures { tap.figures(@cleared_today(), @seconds) }
+fn Run.figures_today(self, outlet: Outlet) -> Figures { outlet.figures(@cleared_today(), @seconds) }
 
 // A mark of no access. The page says that its outlet is "inaccessible", or "open again" once the
 // mark is lifted.
@@ -96,14 +96,15 @@ pub fn History.is_routed(self, outlet_id: Id) -> Bool {
 }
 
 // Whether a run drew fresh water all the way to its outlet, both by the pipework and flow when it
-// was logged, and by those of `tap`, each with its own credit.
-pub fn History.is_flush(self, run: Run, tap: Tap) -> Bool {
+// was logged, and by those of `outlet`, each with its own credit.
+pub fn History.is_flush(self, run: Run, outlet: Outlet) -> Bool {
   claim result
-    == (@span(run, tap.id) is some(logged)
+    == (@span(run, outlet.id) is some(logged)
       and run.flow.units * 100 * run.seconds >= (logged.to - run.cleared()) * 60
-      and tap.fitting.flow.units * 100 * run.seconds >= (tap.volume - run.cleared_today()) * 60)
+      and outlet.fitting.flow.units * 100 * run.seconds
+        >= (outlet.volume - run.cleared_today()) * 60)
 
-  @is_enough(run, tap.id, run.seconds) and run.figures_today(tap).is_enough()
+  @is_enough(run, outlet.id, run.seconds) and run.figures_today(outlet).is_enough()
 }
 
 // Whether this time would get a run to its outlet, by the pipework, flow and credit that it was
@@ -119,8 +120,8 @@ fn History.is_enough(self, run: Run, outlet_id: Id, seconds: Seconds) -> Bool {
 // Whether a run was too short when it was logged, and still is.
 pub fn History.was_short(self, run: Run, outlet_id: Id) -> Bool {
   // No pipework, flow or credit of today's makes it a flush.
-  claim every tap: Tap {
-    if result and tap.id == outlet_id and @is_flush(run, tap) returns is_one { not is_one }
+  claim every outlet: Outlet {
+    if result and outlet.id == outlet_id and @is_flush(run, outlet) returns is_one { not is_one }
   }
 
   not @is_enough(run, outlet_id, run.logged_seconds())
@@ -142,40 +143,40 @@ pub fn History.allows(self, run: Run, outlet_id: Id, seconds: Seconds) -> Bool {
 }
 
 // They're as the run was logged, unless it's only a change since then that has made it too short.
-pub fn History.figures(self, run: Run, tap: Tap) -> Figures {
-  claim (result.drawn >= result.held - result.cleared) == @is_flush(run, tap)
+pub fn History.figures(self, run: Run, outlet: Outlet) -> Figures {
+  claim (result.drawn >= result.held - result.cleared) == @is_flush(run, outlet)
 
-  logged = @span(run, tap.id) else panic("every run in a logbook has its route")
+  logged = @span(run, outlet.id) else panic("every run in a logbook has its route")
   then = run.figures_then(logged, run.seconds)
-  today = run.figures_today(tap)
+  today = run.figures_today(outlet)
   if then.is_enough() and not today.is_enough() { today } else { then }
 }
 
 // The latest day with a flush, up to `today`.
-pub fn History.last_flush(self, tap: Tap, today: Day) -> Day? {
+pub fn History.last_flush(self, outlet: Outlet, today: Day) -> Day? {
   claim every run in @runs {
-    if run.day <= today and @is_flush(run, tap) { result is some(day) and run.day <= day }
+    if run.day <= today and @is_flush(run, outlet) { result is some(day) and run.day <= day }
   }
 
   claim if result is some(day) {
-    day <= today and any run in @runs { run.day == day and @is_flush(run, tap) }
+    day <= today and any run in @runs { run.day == day and @is_flush(run, outlet) }
   }
 
-  @runs.filter(run => run.day <= today and @is_flush(run, tap)).map(run => run.day).max()
+  @runs.filter(run => run.day <= today and @is_flush(run, outlet)).map(run => run.day).max()
 }
 
 // The flush that was logged last for this day.
-pub fn History.flush_on(self, tap: Tap, day: Int) -> Run? {
-  @runs.last_where(run => run.day == day and @is_flush(run, tap))
+pub fn History.flush_on(self, outlet: Outlet, day: Int) -> Run? {
+  @runs.last_where(run => run.day == day and @is_flush(run, outlet))
 }
 
 // The days on which an outlet was run, as the record shows them.
 pub data RunDays { flushed: List<Day>, too_short: List<Day> }
 
-pub fn History.run_days(self, tap: Tap, first: Int, last: Int) -> RunDays {
+pub fn History.run_days(self, outlet: Outlet, first: Int, last: Int) -> RunDays {
   claim every day: Day {
     result.flushed.has(day)
-      == (first <= day <= last and any run in @runs { run.day == day and @is_flush(run, tap) })
+      == (first <= day <= last and any run in @runs { run.day == day and @is_flush(run, outlet) })
   }
 
   // A day with a flush is never called too short.
@@ -187,7 +188,7 @@ pub fn History.run_days(self, tap: Tap, first: Int, last: Int) -> RunDays {
   }
 
   runs = @runs.filter(run => first <= run.day <= last)
-  flushed = Set.of(runs.filter(run => @is_flush(run, tap)).map(run => run.day))
+  flushed = Set.of(runs.filter(run => @is_flush(run, outlet)).map(run => run.day))
   too_short = Set.of(runs.map(run => run.day).filter(day => not flushed.has(day)))
   RunDays { flushed: flushed.keys(), too_short: too_short.keys() }
 }
@@ -209,10 +210,10 @@ pub fn History.add(edit self, run: Run, route: Route) {
     and every pipe: Id { @span(added, pipe) == route.get(pipe) }
 
   // Unless it's a flush, it moves no date.
-  claim every tap: Tap {
+  claim every outlet: Outlet {
     every today: Day {
-      @is_flush(@runs[@runs.size - 1], tap)
-        or @last_flush(tap, today) == (old self).last_flush(tap, today)
+      @is_flush(@runs[@runs.size - 1], outlet)
+        or @last_flush(outlet, today) == (old self).last_flush(outlet, today)
     }
   }
 

@@ -4,7 +4,7 @@ import ./history { Credit, History, Mark, PastMark, Run, has_same_routes }
 import ./measures { Figures, Seconds }
 import ./missed { is_shown_late }
 import ./network {
-  Day, Details, Fitting, Id, Network, PathSizes, Pipe, Refusal, Removal, Route, Tap,
+  Day, Details, Fitting, Id, Network, Outlet, PathSizes, Pipe, Refusal, Removal, Route,
   same_path_same_volume,
 }
 import ./schedule { Changes, Interval, Schedule }
@@ -21,14 +21,14 @@ pub type Logbook {
   pub readonly building: Text = "",
   pub readonly schedule: Schedule = Schedule { original: 7 },
   pub readonly network: Network = Network(),
-  removed: Map<Id, Tap> = Map(),
+  removed: Map<Id, Outlet> = Map(),
   histories: Map<Id, History> = Map(),
   next_run_id: Int = 1,
   last_turn: Size = 0,
   pub readonly is_sample: Bool = false,
 }
   // No other pipe ever takes a removed outlet's id.
-  claim every id, tap in @removed { is_removed(tap, id, @network) }
+  claim every id, outlet in @removed { is_removed(outlet, id, @network) }
   // Only an outlet, or one that has been removed, has runs or a mark.
   claim every id, _ in @histories { has_outlet(@network, id) or @removed.has(id) }
   // Every run has the route that it was logged on.
@@ -58,8 +58,8 @@ pub type Logbook {
   }
   // Nothing changes an outlet once it's removed, or its runs or marks.
   claim every method {
-    every id, tap in old @removed {
-      @removed.get(id) == tap and identical(@history(id), (old self).history(id))
+    every id, outlet in old @removed {
+      @removed.get(id) == outlet and identical(@history(id), (old self).history(id))
     }
   }
   // Made-up runs never come to pass for real ones, or real ones for made up.
@@ -85,8 +85,8 @@ fn has_outlet(pipework: Network, id: Id) -> Bool {
   pipework.pipes.get(id) is some(pipe) and pipe.details.fitting is not none
 }
 
-fn is_removed(tap: Tap, id: Id, pipework: Network) -> Bool {
-  tap.id == id and tap.removal is not none and pipework.is_spent(id)
+fn is_removed(outlet: Outlet, id: Id, pipework: Network) -> Bool {
+  outlet.id == id and outlet.removal is not none and pipework.is_spent(id)
 }
 
 spec fn has_same_marks(now: History, before: History) -> Bool {
@@ -100,9 +100,15 @@ spec fn are_as_logged(now: [Run], before: [Run]) -> Bool {
 }
 
 // Whether the record has the same late days for an outlet in two logs, up to `today`.
-spec fn has_same_past(now: Logbook, tap: Tap?, before: Logbook, was: Tap?, today: Day) -> Bool {
+spec fn has_same_past(
+  now: Logbook,
+  outlet: Outlet?,
+  before: Logbook,
+  was: Outlet?,
+  today: Day,
+) -> Bool {
   every day: Int {
-    day > today or is_shown_late(now, tap, day) == is_shown_late(before, was, day)
+    day > today or is_shown_late(now, outlet, day) == is_shown_late(before, was, day)
   }
 }
 
@@ -123,49 +129,51 @@ pub fn Logbook.history(self, id: Id) -> read History { @histories.get(id) else n
 
 // The outlet with this id, whether it's still there or has been removed. Only claims call it,
 // but as a `spec fn` they couldn't ask whether it returns.
-pub fn tap_of(book: Logbook, id: Id) -> Tap? {
+pub fn outlet_of(book: Logbook, id: Id) -> Outlet? {
   if book.network.pipes.get(id) is some(pipe) {
-    book.network.tap(pipe)
+    book.network.outlet(pipe)
   } else {
     book.removed.get(id)
   }
 }
 
 // Every outlet in walking order, and then those that have been removed.
-pub fn Logbook.taps(self) -> List<Tap> {
-  claim result.all_distinct(tap => tap.id)
-  claim every tap in result { tap_of(self, tap.id) == tap }
+pub fn Logbook.outlets(self) -> List<Outlet> {
+  claim result.all_distinct(outlet => outlet.id)
+  claim every outlet in result { outlet_of(self, outlet.id) == outlet }
   claim every id: Id {
-    if tap_of(self, id) returns some(tap) { result.has(tap) }
+    if outlet_of(self, id) returns some(outlet) { result.has(outlet) }
   }
 
-  @network.taps() + @removed.values()
+  @network.outlets() + @removed.values()
 }
 
-pub fn Logbook.is_flush(self, run: Run, tap: Tap) -> Bool { @history(tap.id).is_flush(run, tap) }
+pub fn Logbook.is_flush(self, run: Run, outlet: Outlet) -> Bool {
+  @history(outlet.id).is_flush(run, outlet)
+}
 
 // The latest day, up to `today`, on which a run drew fresh water all the way to this outlet.
-pub fn Logbook.last_flush(self, tap: Tap, today: Day) -> Day? {
-  @history(tap.id).last_flush(tap, today)
+pub fn Logbook.last_flush(self, outlet: Outlet, today: Day) -> Day? {
+  @history(outlet.id).last_flush(outlet, today)
 }
 
 // The last day on which this outlet can be flushed in time, as things stand on `today`.
-pub fn Logbook.due(self, tap: Tap, today: Day) -> Int {
+pub fn Logbook.due(self, outlet: Outlet, today: Day) -> Int {
   claim result
-    == if @last_flush(tap, today) is some(day) {
+    == if @last_flush(outlet, today) is some(day) {
       @schedule.due(day, today)
     } else {
-      tap.fitting.added
+      outlet.fitting.added
     }
 
-  flushed = @last_flush(tap, today) else return tap.fitting.added
+  flushed = @last_flush(outlet, today) else return outlet.fitting.added
   @schedule.due(flushed, today)
 }
 
 // How many runs that were flushes before a correction, a deletion or an edit aren't now.
 pub fn Logbook.flushes_lost_since(self, before: Logbook) -> Int {
-  before.network.taps().sum(was => {
-    now = @network.tap(@network.pipes[was.id]) else panic("an outlet stays one")
+  before.network.outlets().sum(was => {
+    now = @network.outlet(@network.pipes[was.id]) else panic("an outlet stays one")
     flushes = before.history(was.id).runs.filter(run => before.is_flush(run, was))
     numbers = Set.of(flushes.map(run => run.id))
     @history(was.id).runs.count(run => numbers.has(run.id) and not @is_flush(run, now))
@@ -177,8 +185,8 @@ pub fn Logbook.run_count(self) -> Int { @histories.map((_, past) => past.runs.si
 // Whether an outlet had been added or run by the end of this day.
 pub spec fn has_begun(book: Logbook, day: Int) -> Bool {
   any id: Id {
-    tap_of(book, id) is some(tap)
-      and (tap.fitting.added <= day or any run in book.history(id).runs { run.day <= day })
+    outlet_of(book, id) is some(outlet)
+      and (outlet.fitting.added <= day or any run in book.history(id).runs { run.day <= day })
   }
 }
 
@@ -187,15 +195,16 @@ pub fn Logbook.first_day(self, today: Day) -> Day {
   claim result <= today and not has_begun(self, result - 1)
   claim result == today or has_begun(self, result)
 
-  taps = @taps()
-  added = taps.map(tap => tap.fitting.added).min() else today
-  run = taps.filter_map(tap => @history(tap.id).runs.map(it => it.day).min()).min() else today
+  outlets = @outlets()
+  added = outlets.map(outlet => outlet.fitting.added).min() else today
+  run = outlets.filter_map(outlet => @history(outlet.id).runs.map(it => it.day).min()).min()
+    else today
   min(today, min(added, run))
 }
 
-fn Logbook.tap(self, id: Id) -> Tap {
+fn Logbook.outlet(self, id: Id) -> Outlet {
   pipe = @network.pipes.get(id) else fail Refusal.no_such_pipe
-  @network.tap(pipe) else fail Refusal.no_such_pipe
+  @network.outlet(pipe) else fail Refusal.no_such_pipe
 }
 
 // Whether a run draws less than the pipes hold from the supply to this outlet, beyond those that
@@ -206,8 +215,8 @@ spec fn is_short(pipework: Network, pipe: Pipe, run: Run) -> Bool {
 }
 
 // The figures that a run would have if it were logged now.
-fn Logbook.figures_if_logged(self, tap: Tap, day: Day, seconds: Seconds) -> Figures {
-  @network.figures(tap, @cleared(@network.pipes[tap.id], day), seconds)
+fn Logbook.figures_if_logged(self, outlet: Outlet, day: Day, seconds: Seconds) -> Figures {
+  @network.figures(outlet, @cleared(@network.pipes[outlet.id], day), seconds)
 }
 
 // Returns whether it's a flush.
@@ -242,19 +251,19 @@ pub fn Logbook.log_run(edit self, id: Id, day: Day, seconds: Seconds, by: Str) -
   // A run that's too short doesn't move its outlet's due date, as seen from any day, and however
   // its pipes and flow are described later.
   claim if succeeds and not result {
-    every tap: Tap {
-      every today: Day { @due(tap, today) == (old self).due(tap, today) }
+    every outlet: Outlet {
+      every today: Day { @due(outlet, today) == (old self).due(outlet, today) }
     }
   }
 
   // A run that's long enough gives its outlet a whole interval.
-  claim if succeeds and result and @network.tap(@network.pipes[id]) is some(tap) {
-    if @due(tap, day) returns due { due == day + @schedule.on(day) }
+  claim if succeeds and result and @network.outlet(@network.pipes[id]) is some(outlet) {
+    if @due(outlet, day) returns due { due == day + @schedule.on(day) }
   }
 
-  tap = @tap(id)
-  figures = @figures_if_logged(tap, day, seconds)
-  (flow, cleared) = (tap.fitting.flow, Size(figures.cleared))
+  outlet = @outlet(id)
+  figures = @figures_if_logged(outlet, day, seconds)
+  (flow, cleared) = (outlet.fitting.flow, Size(figures.cleared))
   @last_turn += 1
   credit = Credit { turn: @last_turn, logged: cleared, today: cleared }
   run = Run { id: take_number(@histories, edit @next_run_id), day, seconds, flow, by, credit }
@@ -267,13 +276,13 @@ pub fn Logbook.log_run(edit self, id: Id, day: Day, seconds: Seconds, by: Str) -
 pub fn Logbook.tick(edit self, id: Id, day: Day, seconds: Seconds, by: Str) {
   claim if fails { identical(self, old self) }
   claim differs_only_at(self, old self, id)
-  claim if succeeds and @network.tap(@network.pipes[id]) is some(tap) {
+  claim if succeeds and @network.outlet(@network.pipes[id]) is some(outlet) {
     @history(id).runs.last() is some(run)
       and @history(id).runs == (old self).history(id).runs + [run]
-      and (run.day == day and run.seconds == seconds and @is_flush(run, tap))
+      and (run.day == day and run.seconds == seconds and @is_flush(run, outlet))
   }
 
-  if not @figures_if_logged(@tap(id), day, seconds).is_enough() { fail Refusal.too_short }
+  if not @figures_if_logged(@outlet(id), day, seconds).is_enough() { fail Refusal.too_short }
   @log_run(id, day, seconds, by)
 }
 
@@ -310,7 +319,7 @@ pub fn Logbook.delete_run(edit self, id: Id, run_id: Int) {
     are_as_logged(@history(id).runs, (old self).history(id).runs.filter(run => run.id != run_id))
   }
 
-  _ = @tap(id)
+  _ = @outlet(id)
   if edit @histories.get(id) is some(past) { past.runs.retain(run => run.id != run_id) }
   @recredit()
 }
@@ -327,7 +336,7 @@ pub fn Logbook.mark_no_access(edit self, id: Id, today: Day, reason: Str) {
       and mark.reason == reason
   }
 
-  _ = @tap(id)
+  _ = @outlet(id)
   edit past = @histories.get_or_insert(id, History {})
   past.mark = Mark { since: past.mark?.since else today, reason }
 }
@@ -350,7 +359,7 @@ pub fn Logbook.lift_mark(edit self, id: Id, today: Day) {
       }
   }
 
-  _ = @tap(id)
+  _ = @outlet(id)
   edit past = @histories.get(id) else return
   mark = past.mark.take() else return
   past.past_marks.push(PastMark { mark, reopened: today })
@@ -359,8 +368,10 @@ pub fn Logbook.lift_mark(edit self, id: Id, today: Day) {
 pub fn Logbook.set_building(edit self, name: Str, interval: Interval, today: Day) {
   // A new interval changes no day that the record shows as late.
   claim every other: Id {
-    if tap_of(self, other) returns tap {
-      if tap_of(old self, other) returns was { has_same_past(self, tap, old self, was, today) }
+    if outlet_of(self, other) returns outlet {
+      if outlet_of(old self, other) returns was {
+        has_same_past(self, outlet, old self, was, today)
+      }
     }
   }
 

@@ -1,6 +1,6 @@
 import ./fixtures { backup, basin, main_pipe, shower, sink, small_logbook, stub, wing }
 
-fn due_day(book: Logbook, id: Id, today: Day) -> Int { book.due(book.tap(id), today) }
+fn due_day(book: Logbook, id: Id, today: Day) -> Int { book.due(book.outlet(id), today) }
 
 test "an outlet that has never been flushed is due on the day that it was added" {
   expect due_day(small_logbook(added: 3), shower, 10) == 3
@@ -114,7 +114,7 @@ test "a removed outlet is forgotten only if it has no run, mark or lapse" {
   if trace is :mark | :lifted_mark { book.mark_no_access(sink, 5, "") }
   if trace == :lifted_mark { book.lift_mark(sink, 5) }
   book.remove_pipe(sink, if trace == :lapse { 6 } else { 5 })
-  expect book.taps().any(tap => tap.id == sink) == (trace is not :nothing | :deleted_run)
+  expect book.outlets().any(outlet => outlet.id == sink) == (trace is not :nothing | :deleted_run)
 }
 
 test "a backup is unsound if a removed outlet's id isn't its own, or its runs have no route" {

@@ -39,7 +39,7 @@ pub fn due_on(day: Day) -> Logbook {
 // The log as the version before credit would have saved it.
 pub fn as_older_log(book: Logbook) -> Text {
   var text = json.encode(book).replace("\"last_turn\":{book.run_count()},", "")
-  for run in book.taps().flat_map(tap => book.history(tap.id).runs) {
+  for run in book.outlets().flat_map(outlet => book.history(outlet.id).runs) {
     text = text.replace(",\"credit\":[{run.turn()},{run.cleared()},{run.cleared_today()}]", "")
   }
 
@@ -50,8 +50,8 @@ pub fn as_older_log(book: Logbook) -> Text {
 // The log as it was saved before a removed outlet kept the sizes of its path.
 pub fn without_last_sizes(book: Logbook) -> Text {
   var saved = book.stand_in()
-  for _, edit tap in saved.removed {
-    if edit tap.removal is some(removal) { removal.sizes = :whole_path_only }
+  for _, edit outlet in saved.removed {
+    if edit outlet.removal is some(removal) { removal.sizes = :whole_path_only }
   }
 
   text = json.encode(saved)

@@ -1,7 +1,7 @@
 // The record of missed intervals, which is worked out afresh from the runs.
 import ./history { Mark, Run }
-import ./logbook { Logbook, has_begun, tap_of }
-import ./network { Day, Id, Tap }
+import ./logbook { Logbook, has_begun, outlet_of }
+import ./network { Day, Id, Outlet }
 import ./schedule { Schedule, has_run_out }
 
 // An outlet was late from the day after `due` up to `end`. That's the day on which it was flushed,
@@ -49,74 +49,75 @@ spec fn are_apart(found: [Lapse]) -> Bool {
 }
 
 // Whether an outlet was past its date when `day` began, going by its runs.
-spec fn was_late(book: Logbook, tap: Tap, day: Int) -> Bool {
-  runs = book.history(tap.id).runs
-  if every run in runs { run.day >= day or not book.is_flush(run, tap) } {
-    return tap.fitting.added < day
+spec fn was_late(book: Logbook, outlet: Outlet, day: Int) -> Bool {
+  runs = book.history(outlet.id).runs
+  if every run in runs { run.day >= day or not book.is_flush(run, outlet) } {
+    return outlet.fitting.added < day
   }
 
   every run in runs {
-    run.day >= day or not book.is_flush(run, tap) or has_run_out(book.schedule, run.day, day)
+    run.day >= day or not book.is_flush(run, outlet) or has_run_out(book.schedule, run.day, day)
   }
 }
 
 // Whether the record has an outlet as late on a day. It has none that the log doesn't know.
-pub spec fn is_shown_late(book: Logbook, known: Tap?, day: Int) -> Bool {
-  known is some(tap) and day <= (tap.removal?.day else day) and was_late(book, tap, day)
+pub spec fn is_shown_late(book: Logbook, known: Outlet?, day: Int) -> Bool {
+  known is some(outlet) and day <= (outlet.removal?.day else day) and was_late(book, outlet, day)
 }
 
 // Whether a lapse is one whole spell of late days. It began with the outlet in time, and either
 // ended with a flush, or is open and runs up to today.
-spec fn is_spell(lapse: Lapse, book: Logbook, tap: Tap, today: Day) -> Bool {
+spec fn is_spell(lapse: Lapse, book: Logbook, outlet: Outlet, today: Day) -> Bool {
   lapse.due < lapse.end <= today
-    and not was_late(book, tap, lapse.due)
+    and not was_late(book, outlet, lapse.due)
     and (every day: Int {
-      if lapse.due < day <= lapse.end { was_late(book, tap, day) }
+      if lapse.due < day <= lapse.end { was_late(book, outlet, day) }
     })
-    and lapse.is_open == (every run in book.history(tap.id).runs {
-      run.day != lapse.end or not book.is_flush(run, tap)
+    and lapse.is_open == (every run in book.history(outlet.id).runs {
+      run.day != lapse.end or not book.is_flush(run, outlet)
     })
     and (lapse.end == today or not lapse.is_open)
 }
 
 // The lapses of one outlet, oldest first.
-pub fn lapses(book: Logbook, tap: Tap, today: Day) -> List<Lapse> {
+pub fn lapses(book: Logbook, outlet: Outlet, today: Day) -> List<Lapse> {
   // The record has every day on which the outlet was late, and no other.
   claim every day: Int {
-    is_recorded(result, day) == (day <= today and was_late(book, tap, day))
+    is_recorded(result, day) == (day <= today and was_late(book, outlet, day))
   }
 
   // No two overlap, and none is split in two.
-  claim are_apart(result) and every lapse in result { is_spell(lapse, book, tap, today) }
+  claim are_apart(result) and every lapse in result { is_spell(lapse, book, outlet, today) }
 
   // The record and the round agree: a lapse is open just when the outlet is past its date.
-  claim (any lapse in result { lapse.is_open }) == (book.due(tap, today) < today)
+  claim (any lapse in result { lapse.is_open }) == (book.due(outlet, today) < today)
   claim every lapse in result {
-    if lapse.is_open { lapse.due == book.due(tap, today) }
+    if lapse.is_open { lapse.due == book.due(outlet, today) }
   }
 
-  flushes = flush_days(book, tap, today)
+  flushes = flush_days(book, outlet, today)
   prove every day: Int {
     if day <= today {
-      is_late(flushes, tap.fitting.added, book.schedule, day) == was_late(book, tap, day)
+      is_late(flushes, outlet.fitting.added, book.schedule, day) == was_late(book, outlet, day)
     }
   }
 
   // The due date comes from the last of the same flushes.
-  prove book.last_flush(tap, today) == flushes.last()
-  lapses_between(flushes, tap.fitting.added, book.schedule, today)
+  prove book.last_flush(outlet, today) == flushes.last()
+  lapses_between(flushes, outlet.fitting.added, book.schedule, today)
 }
 
 // The days on which a run cleared the outlet, in order.
-fn flush_days(book: Logbook, tap: Tap, today: Day) -> List<Day> {
+fn flush_days(book: Logbook, outlet: Outlet, today: Day) -> List<Day> {
   claim every day: Day {
     result.has(day)
-      == (day <= today
-        and any run in book.history(tap.id).runs { run.day == day and book.is_flush(run, tap) })
+      == (day <= today and any run in book.history(outlet.id).runs {
+        run.day == day and book.is_flush(run, outlet)
+      })
   }
 
-  past = book.history(tap.id)
-  full_runs = past.runs.filter(run => run.day <= today and past.is_flush(run, tap))
+  past = book.history(outlet.id)
+  full_runs = past.runs.filter(run => run.day <= today and past.is_flush(run, outlet))
   full_runs.map(run => run.day).sorted()
 }
 
@@ -161,18 +162,24 @@ fn lapses_between(flushes: [Day], added: Day, schedule: Schedule, today: Day) ->
 }
 
 // A lapse, with what the log can say about why it happened.
-pub data LapseReport { tap: Tap, lapse: Lapse, short_runs: Int, marks: List<Mark> }
+pub data LapseReport { outlet: Outlet, lapse: Lapse, short_runs: Int, marks: List<Mark> }
 
 spec fn is_true(report: LapseReport, book: Logbook, today: Day) -> Bool {
-  tap_of(book, report.tap.id) == report.tap
-    and is_spell(report.lapse, book, report.tap, report.tap.last_day(today))
+  outlet_of(book, report.outlet.id) == report.outlet
+    and is_spell(report.lapse, book, report.outlet, report.outlet.last_day(today))
 }
 
-spec fn is_covered(found: [LapseReport], book: Logbook, tap: Tap, since: Int, today: Day) -> Bool {
+spec fn is_covered(
+  found: [LapseReport],
+  book: Logbook,
+  outlet: Outlet,
+  since: Int,
+  today: Day,
+) -> Bool {
   every day: Int {
-    if since <= day <= tap.last_day(today) and was_late(book, tap, day) {
+    if since <= day <= outlet.last_day(today) and was_late(book, outlet, day) {
       any report in found {
-        report.tap.id == tap.id and report.lapse.due < day <= report.lapse.end
+        report.outlet.id == outlet.id and report.lapse.due < day <= report.lapse.end
       }
     }
   }
@@ -181,7 +188,7 @@ spec fn is_covered(found: [LapseReport], book: Logbook, tap: Tap, since: Int, to
 spec fn are_separate(found: [LapseReport]) -> Bool {
   every j in 0..found.size {
     every i in 0..j {
-      found[i].tap.id != found[j].tap.id
+      found[i].outlet.id != found[j].outlet.id
         or found[i].lapse.end < found[j].lapse.due
         or found[j].lapse.end < found[i].lapse.due
     }
@@ -210,31 +217,31 @@ pub fn reports(book: Logbook, since: Int, today: Day) -> List<LapseReport> {
 
   // No late day in the period is left off, and none is counted twice.
   claim every id: Id {
-    if tap_of(book, id) returns some(tap) { is_covered(result, book, tap, since, today) }
+    if outlet_of(book, id) returns some(outlet) { is_covered(result, book, outlet, since, today) }
   }
 
   claim are_separate(result)
   claim every id: Id {
     every day in since..=today {
-      is_shown_late(book, tap_of(book, id), day) == any report in result {
-        report.tap.id == id and report.lapse.due < day <= report.lapse.end
+      is_shown_late(book, outlet_of(book, id), day) == any report in result {
+        report.outlet.id == id and report.lapse.due < day <= report.lapse.end
       }
     }
   }
 
   claim every i in 1..result.size { result[i - 1].lapse.due >= result[i].lapse.due }
 
-  taps = book.taps()
+  outlets = book.outlets()
   var found = List<LapseReport>()
-  for at, tap in taps {
+  for at, outlet in outlets {
     invariant every report in found { is_true(report, book, today) and report.lapse.end >= since }
     invariant every report in found {
-      every k in at..taps.size { taps[k].id != report.tap.id }
+      every k in at..outlets.size { outlets[k].id != report.outlet.id }
     }
 
-    invariant every k in 0..at { is_covered(found, book, taps[k], since, today) }
+    invariant every k in 0..at { is_covered(found, book, outlets[k], since, today) }
 
-    own = reports_at(book, tap, since, today)
+    own = reports_at(book, outlet, since, today)
     proof joining(found, own, book, since, today)
     found.append(own)
   }
@@ -245,30 +252,30 @@ pub fn reports(book: Logbook, since: Int, today: Day) -> List<LapseReport> {
   found
 }
 
-fn reports_at(book: Logbook, tap: Tap, since: Int, today: Day) -> List<LapseReport> {
-  proved require tap_of(book, tap.id) == tap
+fn reports_at(book: Logbook, outlet: Outlet, since: Int, today: Day) -> List<LapseReport> {
+  proved require outlet_of(book, outlet.id) == outlet
   claim every report in result {
-    report.tap.id == tap.id and is_true(report, book, today) and report.lapse.end >= since
+    report.outlet.id == outlet.id and is_true(report, book, today) and report.lapse.end >= since
   }
 
-  claim is_covered(result, book, tap, since, today)
+  claim is_covered(result, book, outlet, since, today)
   claim are_separate(result)
 
-  lapses(book, tap, tap.last_day(today))
+  lapses(book, outlet, outlet.last_day(today))
     .filter(lapse => lapse.end >= since)
-    .map(lapse => explain(book, tap, lapse))
+    .map(lapse => explain(book, outlet, lapse))
 }
 
 proof fn joining(a: [LapseReport], b: [LapseReport], book: Logbook, since: Int, today: Day) {
   require are_separate(a) and are_separate(b)
   require every x in a {
-    every y in b { x.tap.id != y.tap.id }
+    every y in b { x.outlet.id != y.outlet.id }
   }
 
   claim are_separate(a + b)
-  claim every tap: Tap {
-    if is_covered(a, book, tap, since, today) or is_covered(b, book, tap, since, today) {
-      is_covered(a + b, book, tap, since, today)
+  claim every outlet: Outlet {
+    if is_covered(a, book, outlet, since, today) or is_covered(b, book, outlet, since, today) {
+      is_covered(a + b, book, outlet, since, today)
     }
   }
 }
@@ -276,25 +283,25 @@ proof fn joining(a: [LapseReport], b: [LapseReport], book: Logbook, since: Int, 
 proof fn reordering(a: [LapseReport], b: [LapseReport], book: Logbook, since: Int, today: Day) {
   require is_permutation(a, b) and are_separate(a)
   claim are_separate(b)
-  claim every tap: Tap {
-    if is_covered(a, book, tap, since, today) { is_covered(b, book, tap, since, today) }
+  claim every outlet: Outlet {
+    if is_covered(a, book, outlet, since, today) { is_covered(b, book, outlet, since, today) }
   }
 }
 
-fn explain(book: Logbook, tap: Tap, lapse: Lapse) -> LapseReport {
-  claim result.tap == tap and result.lapse == lapse
+fn explain(book: Logbook, outlet: Outlet, lapse: Lapse) -> LapseReport {
+  claim result.outlet == outlet and result.lapse == lapse
 
-  past = book.history(tap.id)
+  past = book.history(outlet.id)
 
   // A short run counts as an attempt if it was made since the flush before this lapse, or if
   // there's none, within an interval of its date.
-  flushed: Int? = past.last_flush(tap, Day(lapse.due))
+  flushed: Int? = past.last_flush(outlet, Day(lapse.due))
   since = flushed else (lapse.due - book.schedule.on(lapse.due))
   attempts = past.runs.filter(run => since < run.day <= lapse.end)
   LapseReport {
-    tap,
+    outlet,
     lapse,
-    short_runs: attempts.count(run => not past.is_flush(run, tap)),
+    short_runs: attempts.count(run => not past.is_flush(run, outlet)),
     marks: past.marks_during(lapse.due, lapse.end),
   }
 }

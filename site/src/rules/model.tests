@@ -10,7 +10,7 @@ import ./round
 import ./status
 import ./water
 
-type Tap = Int where shower <= it <= sink
+type AnyOutlet = Int where shower <= it <= sink
 type AnyPipe = Int where main_pipe <= it <= stub
 type Feeder = on_main | on_wing | on_stub
 type Times = Int where 1 <= it <= 3
@@ -19,22 +19,22 @@ type Length = Int where 50 <= it <= 170
 type Brief = Int where 10 <= it <= 70
 
 type Step =
-  | run(Tap, Days, Length)
-  | round(Tap, Tap, Brief, Tap, Brief)
+  | run(AnyOutlet, Days, Length)
+  | round(AnyOutlet, AnyOutlet, Brief, AnyOutlet, Brief)
   | delete_run(Days)
   | retime(Days, Length)
   | shorten(Days, Brief)
   | rename(Days)
-  | mark(Tap)
-  | open(Tap)
-  | move(Tap, Feeder)
+  | mark(AnyOutlet)
+  | open(AnyOutlet)
+  | move(AnyOutlet, Feeder)
   | move_wing(Bool)
   | resize(AnyPipe, Times)
-  | set_flow(Tap, Times)
-  | save(Tap)
+  | set_flow(AnyOutlet, Times)
+  | save(AnyOutlet)
   | remove_stub
   | remove_wing
-  | remove_tap(Tap)
+  | remove_outlet(AnyOutlet)
   | set_interval(Days)
   | wait(Days)
   | reload
@@ -42,19 +42,19 @@ type Step =
 
 type Steps = List<Step> where it.size <= 40
 
-// Only a tap has a flow. The main is fed from 0.
+// Only an outlet has a flow. The main is fed from 0.
 data ModelPipe { feeder: Int, meters: Int, liters_a_minute: Int = 0 }
 type Pipework = Map<Int, ModelPipe>
 
-data ModelTap { id: Int, is_marked: Bool = false }
+data ModelOutlet { id: Int, is_marked: Bool = false }
 
 // A run is judged in two settings, each with its own credit in milliliters. `removed_after` is how
-// many runs had been logged when its tap was removed, and from then on `now` stays as it was.
+// many runs had been logged when its outlet was removed, and from then on `now` stays as it was.
 data Setting { pipework: Pipework, credit: Int = 0 }
 
 data ModelRun {
   number: Int,
-  tap: Int,
+  outlet_id: Int,
   day: Int,
   seconds: Int,
   then: Setting,
@@ -70,7 +70,7 @@ type ModelLapse = (Int, Int, Bool, Int)
 
 data Model {
   pipework: Pipework,
-  taps: List<ModelTap>,
+  outlets: List<ModelOutlet>,
   runs: List<ModelRun> = [],
   removed_lapses: List<(Int, ModelLapse)> = [],
   logged: Int = 0,
@@ -78,8 +78,8 @@ data Model {
   today: Int = 10,
 }
 
-fn passes(pipework: Pipework, tap: Int, id: Int) -> Bool {
-  tap == id or (pipework.get(tap) is some(pipe) and passes(pipework, pipe.feeder, id))
+fn passes(pipework: Pipework, end: Int, id: Int) -> Bool {
+  end == id or (pipework.get(end) is some(pipe) and passes(pipework, pipe.feeder, id))
 }
 
 // The milliliters from the supply to the end of a pipe, as fixtures.tests gives them.
@@ -93,8 +93,8 @@ type End = near | far
 // Whether a run's fresh water would get into a pipe, or all the way through it.
 fn gets_to(setting: Setting, run: ModelRun, id: Int, end: End) -> Bool {
   pipework = setting.pipework
-  if not passes(pipework, run.tap, id) { return false }
-  drawn = setting.credit + run.seconds * pipework[run.tap].liters_a_minute * 1000 / 60
+  if not passes(pipework, run.outlet_id, id) { return false }
+  drawn = setting.credit + run.seconds * pipework[run.outlet_id].liters_a_minute * 1000 / 60
   if end == :far {
     drawn >= held(pipework, id)
   } else {
@@ -103,21 +103,24 @@ fn gets_to(setting: Setting, run: ModelRun, id: Int, end: End) -> Bool {
 }
 
 fn ModelRun.is_flush(self) -> Bool {
-  gets_to(@then, self, @tap, :far) and gets_to(@now, self, @tap, :far)
+  gets_to(@then, self, @outlet_id, :far) and gets_to(@now, self, @outlet_id, :far)
 }
 
 // Whether a pipe and all that feed it were on both runs' paths when logged, and still are.
 fn is_shared(run: ModelRun, flush: ModelRun, id: Int) -> Bool {
   pipe = run.now.pipework.get(id) else return true
   [run, flush].all(
-    it => passes(it.then.pipework, it.tap, id) and passes(it.now.pipework, it.tap, id)
+    it => passes(it.then.pipework, it.outlet_id, id) and passes(it.now.pipework, it.outlet_id, id)
   ) and is_shared(run, flush, pipe.feeder)
 }
 
 fn Model.credit(self, run: ModelRun) -> Int {
   var most = 0
   for flush in @runs {
-    if flush.number >= run.number or flush.day != run.day or flush.tap == run.tap { continue }
+    if flush.number >= run.number or flush.day != run.day or flush.outlet_id == run.outlet_id {
+      continue
+    }
+
     if run.number > (flush.removed_after else run.number) or not flush.gives_credit { continue }
     for id, _ in run.now.pipework {
       if is_shared(run, flush, id) { most = max(most, held(run.now.pipework, id)) }
@@ -132,7 +135,7 @@ fn Model.refreshed(self, id: Int, end: End, day: Int) -> Int? {
   @runs
     .filter(
       run => run.day <= day
-        and @pipework.has(run.tap)
+        and @pipework.has(run.outlet_id)
         and gets_to(run.then, run, id, end)
         and gets_to(run.now, run, id, end)
     )
@@ -149,9 +152,9 @@ fn Model.interval(self, day: Int) -> Int {
   7
 }
 
-// The date by which a tap had to be flushed, on the evening of `day`.
-fn Model.due(self, tap: ModelTap, day: Int) -> Int {
-  flushed = @refreshed(tap.id, :far, day) else return 10
+// The date by which an outlet had to be flushed, on the evening of `day`.
+fn Model.due(self, outlet: ModelOutlet, day: Int) -> Int {
+  flushed = @refreshed(outlet.id, :far, day) else return 10
   var due = flushed + @interval(flushed)
   for later in flushed + 1..=day {
     if @settings.get(later) is some(days) { due = min(due, max(later, flushed + days)) }
@@ -161,13 +164,13 @@ fn Model.due(self, tap: ModelTap, day: Int) -> Int {
 }
 
 // They're found by going through the days.
-fn Model.lapses(self, tap: ModelTap) -> List<ModelLapse> {
+fn Model.lapses(self, outlet: ModelOutlet) -> List<ModelLapse> {
   var found = List<ModelLapse>()
   for day in 1..=@today {
-    due = @due(tap, day - 1)
+    due = @due(outlet, day - 1)
     if due >= day { continue }
     if due < day - 1 { _ = found.pop() }
-    found.push((due, day, @due(tap, day) < day, 1 + (day - due - 1) / @interval(due)))
+    found.push((due, day, @due(outlet, day) < day, 1 + (day - due - 1) / @interval(due)))
   }
 
   found
@@ -175,15 +178,16 @@ fn Model.lapses(self, tap: ModelTap) -> List<ModelLapse> {
 
 // The days that the record shows as late at each outlet.
 fn late_spells(book: Logbook, today: Day) -> List<(Int, Int, Int)> {
-  missed.reports(book, 0, today).map(it => (it.tap.id, it.lapse.due, it.lapse.end)).sorted()
+  missed.reports(book, 0, today).map(it => (it.outlet.id, it.lapse.due, it.lapse.end)).sorted()
 }
 
 // Each run's number, its credit then and now, and whether it's a flush.
 fn verdicts(book: Logbook) -> List<(Int, Int, Int, Bool)> {
-  book.taps()
+  book.outlets()
     .flat_map(
-      tap => book.history(tap.id).runs
-        .map(run => (run.id, Int(run.cleared()), Int(run.cleared_today()), book.is_flush(run, tap)))
+      outlet => book.history(outlet.id).runs.map(
+        run => (run.id, Int(run.cleared()), Int(run.cleared_today()), book.is_flush(run, outlet))
+      )
     )
     .sorted()
 }
@@ -198,20 +202,20 @@ fn take_step(edit book: Logbook, edit model: Model, step: Step) {
       }
     }
     :delete_run(back) => if model.runs.reversed().get(back) is some(run)
-        and model.pipework.has(run.tap) {
-      book.delete_run(run.tap, run.number)
+        and model.pipework.has(run.outlet_id) {
+      book.delete_run(run.outlet_id, run.number)
       model.runs.retain(other => other.number != run.number)
     }
     :retime(back, seconds) => correct(edit book, edit model, back, seconds, "")
     :shorten(back, seconds) => correct(edit book, edit model, back, seconds, "Ola")
     :rename(back) => correct(edit book, edit model, back, none, "Sam")
-    :mark(id) => if model.taps.find_where(tap => tap.id == id) is some(at) {
+    :mark(id) => if model.outlets.find_where(outlet => outlet.id == id) is some(at) {
       book.mark_no_access(id, today, "")
-      model.taps[at].is_marked = true
+      model.outlets[at].is_marked = true
     }
-    :open(id) => if model.taps.find_where(tap => tap.id == id) is some(at) {
+    :open(id) => if model.outlets.find_where(outlet => outlet.id == id) is some(at) {
       book.lift_mark(id, today)
-      model.taps[at].is_marked = false
+      model.outlets[at].is_marked = false
     } else {
       expect book.lift_mark(id, today) fails :no_such_pipe
     }
@@ -237,7 +241,7 @@ fn take_step(edit book: Logbook, edit model: Model, step: Step) {
     }
     :remove_stub => remove(edit book, edit model, stub)
     :remove_wing => remove(edit book, edit model, wing)
-    :remove_tap(id) => remove(edit book, edit model, id)
+    :remove_outlet(id) => remove(edit book, edit model, id)
     :set_interval(days) => {
       book.set_building("Annex", days + 1, today)
       model.settings[model.today] = days + 1
@@ -248,7 +252,7 @@ fn take_step(edit book: Logbook, edit model: Model, step: Step) {
   }
 
   for i in 0..model.runs.size {
-    if model.pipework.has(model.runs[i].tap) {
+    if model.pipework.has(model.runs[i].outlet_id) {
       model.runs[i].now.pipework = model.pipework
       model.runs[i].now.credit = model.credit(model.runs[i])
     } else if model.runs[i].removed_after is none {
@@ -257,7 +261,7 @@ fn take_step(edit book: Logbook, edit model: Model, step: Step) {
 
     run = copy model.runs[i]
     still_cleared = Setting { ..run.now, credit: model.credit(run) }
-    model.runs[i].gives_credit = run.is_flush() and gets_to(still_cleared, run, run.tap, :far)
+    model.runs[i].gives_credit = run.is_flush() and gets_to(still_cleared, run, run.outlet_id, :far)
   }
 }
 
@@ -265,7 +269,7 @@ fn log(edit book: Logbook, edit model: Model, id: Int, day: Day, seconds: Second
   if not model.pipework.has(id) { return }
   model.logged += 1
   now = Setting { pipework: model.pipework }
-  var run = ModelRun { number: model.logged, tap: id, day, seconds, then: now, now }
+  var run = ModelRun { number: model.logged, outlet_id: id, day, seconds, then: now, now }
   run.now.credit = model.credit(run)
   run.then = run.now
   run.was_short = not run.is_flush()
@@ -280,21 +284,22 @@ fn correct(edit book: Logbook, edit model: Model, back: Int, time: Seconds?, by:
   was = model.runs.get(at) else return
   seconds = time else Seconds(was.seconds)
   run = ModelRun { ..was, seconds, by }
-  seen = book.history(run.tap).runs.first_where(it => it.id == run.number) else panic("it's kept")
-  if not model.pipework.has(run.tap) {
-    expect book.correct_run(run.tap, seen, seconds, by) fails :no_such_pipe
-  } else if run.was_short and gets_to(run.then, run, run.tap, :far) {
-    expect book.correct_run(run.tap, seen, seconds, by) fails :was_too_short
+  seen =
+    book.history(run.outlet_id).runs.first_where(it => it.id == run.number) else panic("it's kept")
+  if not model.pipework.has(run.outlet_id) {
+    expect book.correct_run(run.outlet_id, seen, seconds, by) fails :no_such_pipe
+  } else if run.was_short and gets_to(run.then, run, run.outlet_id, :far) {
+    expect book.correct_run(run.outlet_id, seen, seconds, by) fails :was_too_short
   } else {
-    book.correct_run(run.tap, seen, seconds, by)
+    book.correct_run(run.outlet_id, seen, seconds, by)
     model.runs[at] = run
   }
 }
 
 // Each run's outlet, day, time and name, in the order of logging.
 fn entries(book: Logbook) -> List<(Int, Int, Int, Text)> {
-  book.taps()
-    .flat_map(tap => book.history(tap.id).runs.map(run => (tap.id, run)))
+  book.outlets()
+    .flat_map(outlet => book.history(outlet.id).runs.map(run => (outlet.id, run)))
     .sorted_by(((_, run)) => run.turn())
     .map(((id, run)) => (id, Int(run.day), Int(run.seconds), run.by))
 }
@@ -308,12 +313,12 @@ fn move(edit book: Logbook, edit model: Model, id: Int, feeder: Int) {
 fn remove(edit book: Logbook, edit model: Model, id: Int) {
   book.remove_pipe(id, Day(model.today))
   before = copy model.pipework
-  for tap in model.taps.filter(tap => passes(before, tap.id, id)) {
-    model.removed_lapses.append(model.lapses(tap).map(lapse => (tap.id, lapse)))
+  for outlet in model.outlets.filter(outlet => passes(before, outlet.id, id)) {
+    model.removed_lapses.append(model.lapses(outlet).map(lapse => (outlet.id, lapse)))
   }
 
   model.pipework.retain((other, _) => not passes(before, other, id))
-  model.taps.retain(tap => not passes(before, tap.id, id))
+  model.outlets.retain(outlet => not passes(before, outlet.id, id))
 }
 
 test "the overdue list, the round, the map and the record agree with a plain model" (steps: Steps) {
@@ -326,9 +331,9 @@ type Upset =
   | shorten(Place)
   | lengthen(Place)
   | resize(AnyPipe, Times)
-  | set_flow(Tap, Times)
-  | move(Tap, Feeder)
-  | remove(Tap)
+  | set_flow(AnyOutlet, Times)
+  | move(AnyOutlet, Feeder)
+  | remove(AnyOutlet)
 
 type Place = Int where 0 <= it <= 2
 type Upsets = List<Upset> where it.size <= 4
@@ -340,14 +345,14 @@ table step_for(upset: Upset) -> Step {
   :resize(id, times)   => :resize(id, times)
   :set_flow(id, times) => :set_flow(id, times)
   :move(id, feeder)    => :move(id, feeder)
-  :remove(id)          => :remove_tap(id)
+  :remove(id)          => :remove_outlet(id)
 }
 
 // A long random series seldom removes the middle of a chain of credit.
 test "and they do when an outlet that passed credit on is removed" (before: Upsets, after: Upsets) {
   for seconds in [Brief(48), 70] {
     chain: List<Step> = [:round(sink, shower, seconds, basin, 40)]
-    removal: List<Step> = [:remove_tap(shower), :restore]
+    removal: List<Step> = [:remove_outlet(shower), :restore]
     expect_agreement(chain + before.map(step_for) + removal + after.map(step_for))
   }
 }
@@ -363,7 +368,7 @@ fn expect_agreement(steps: [Step]) {
       (sink, ModelPipe { feeder: main_pipe, meters: 10, liters_a_minute: 6 }),
       (stub, ModelPipe { feeder: main_pipe, meters: 5 }),
     ]),
-    taps: [shower, basin, sink].map(id => ModelTap { id }),
+    outlets: [shower, basin, sink].map(id => ModelOutlet { id }),
   }
 
   for step in steps {
@@ -371,7 +376,7 @@ fn expect_agreement(steps: [Step]) {
     (earlier, flushes) = (copy book, model.runs.filter(it => it.is_flush()).map(it => it.number))
     take_step(edit book, edit model, step)
     today = Day(model.today)
-    is_removal = step is :remove_stub | :remove_wing | :remove_tap(_)
+    is_removal = step is :remove_stub | :remove_wing | :remove_outlet(_)
     if is_removal or step is :set_interval(_) | :rename(_) | :restore {
       expect late_spells(book, today) == before
     }
@@ -382,25 +387,27 @@ fn expect_agreement(steps: [Step]) {
         == model.runs.count(run => flushes.has(run.number) and not run.is_flush())
     }
 
-    expect entries(book) == model.runs.map(run => (run.tap, run.day, run.seconds, run.by))
+    expect entries(book) == model.runs.map(run => (run.outlet_id, run.day, run.seconds, run.by))
     expect verdicts(book)
       == model.runs.map(run => (run.number, run.then.credit, run.now.credit, run.is_flush()))
-    expect status.all(book, today).map(it => (it.tap.id, it.due)).sorted()
-      == model.taps.map(tap => (tap.id, model.due(tap, today)))
-    expect status.overdue(book, today).map(it => it.tap.id).sorted()
-      == model.taps.filter(tap => tap.is_marked or model.due(tap, today) < today).map(tap => tap.id)
-    expect round.plan(book, today).marked.map(it => it.tap.id).sorted()
-      == model.taps.filter(tap => tap.is_marked).map(tap => tap.id)
+    expect status.all(book, today).map(it => (it.outlet.id, it.due)).sorted()
+      == model.outlets.map(outlet => (outlet.id, model.due(outlet, today)))
+    expect status.overdue(book, today).map(it => it.outlet.id).sorted()
+      == model.outlets
+        .filter(outlet => outlet.is_marked or model.due(outlet, today) < today)
+        .map(outlet => outlet.id)
+    expect round.plan(book, today).marked.map(it => it.outlet.id).sorted()
+      == model.outlets.filter(outlet => outlet.is_marked).map(outlet => outlet.id)
     expect missed.reports(book, 0, today)
         .map(
           it => (
-            it.tap.id,
+            it.outlet.id,
             (it.lapse.due, it.lapse.end, it.lapse.is_open, it.lapse.intervals(book.schedule)),
           )
         )
         .sorted()
       == (
-        model.taps.flat_map(tap => model.lapses(tap).map(lapse => (tap.id, lapse)))
+        model.outlets.flat_map(outlet => model.lapses(outlet).map(lapse => (outlet.id, lapse)))
           + model.removed_lapses
       ).sorted()
     expect book.run_count() == model.runs.size

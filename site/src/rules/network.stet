@@ -27,7 +27,7 @@ pub data Details { name: Name, length: Meters, bore: Bore, fitting: Fitting? = n
 
 // Logs have always saved a fitting as "outlet".
 pub Details is Json { fitting as "outlet" }
-pub SavedTap is Json { fitting as "outlet" }
+pub SavedOutlet is Json { fitting as "outlet" }
 
 // `upstream` lists the pipes that water passes through to get here, from the supply on.
 pub data Pipe { key id: Id, upstream: List<Id>, details: Details }
@@ -57,7 +57,7 @@ pub type Route = Map<Id, Span>
 // An outlet as its runs are judged, which is as it's described today, or as it was when it was
 // removed. `volume` is the milliliters between it and the supply. One that was removed before there
 // was any credit has no `upstream`.
-pub data Tap {
+pub data Outlet {
   key id: Id,
   name: Text,
   fitting: Fitting,
@@ -76,7 +76,7 @@ pub data Removal { day: Day, last_turn: Size?, sizes: PathSizes }
 pub type PathSizes = each_pipe(List<(Id, Size)>) | whole_path_only
 
 // A removal is saved as three fields of its outlet, since each came with a different version.
-pub data SavedTap {
+pub data SavedOutlet {
   id: Id,
   name: Text,
   fitting: Fitting,
@@ -87,9 +87,9 @@ pub data SavedTap {
   last_sizes: List<(Id, Size)>? = none,
 }
 
-pub Tap is StandIn {
-  fn stand_in(self) -> SavedTap {
-    plain = SavedTap {
+pub Outlet is StandIn {
+  fn stand_in(self) -> SavedOutlet {
+    plain = SavedOutlet {
       id: @id,
       name: @name,
       fitting: @fitting,
@@ -99,24 +99,26 @@ pub Tap is StandIn {
 
     removal = @removal else return plain
     last_sizes = if removal.sizes is :each_pipe(sizes) { some(sizes) } else { none }
-    SavedTap { ..plain, removed: removal.day, last_turn: removal.last_turn, last_sizes }
+    SavedOutlet { ..plain, removed: removal.day, last_turn: removal.last_turn, last_sizes }
   }
 
-  fn from_stand_in(take saved: SavedTap) -> Tap? {
-    SavedTap { id, name, fitting, volume, upstream, removed, last_turn, last_sizes } = take saved
+  fn from_stand_in(take saved: SavedOutlet) -> Outlet? {
+    SavedOutlet { id, name, fitting, volume, upstream, removed, last_turn, last_sizes } = take saved
     sizes: PathSizes = if last_sizes is some(kept) { :each_pipe(kept) } else { :whole_path_only }
     removal = removed.map(day => Removal { day, last_turn, sizes })
-    Tap { id, name, fitting, volume, upstream, removal }
+    Outlet { id, name, fitting, volume, upstream, removal }
   }
 }
 
-pub proof fn tap_reads_back(tap: Tap) { claim Tap.from_stand_in(tap.stand_in()) == tap }
+pub proof fn outlet_reads_back(outlet: Outlet) {
+  claim Outlet.from_stand_in(outlet.stand_in()) == outlet
+}
 
 // The last day, up to `today`, on which it had to be flushed.
-pub fn Tap.last_day(self, today: Day) -> Day { min(today, @removal?.day else today) }
+pub fn Outlet.last_day(self, today: Day) -> Day { min(today, @removal?.day else today) }
 
 // A run of this length here, once this many milliliters of the path have been cleared.
-pub fn Tap.figures(self, cleared: Int, seconds: Int) -> Figures {
+pub fn Outlet.figures(self, cleared: Int, seconds: Int) -> Figures {
   Figures { held: @volume, cleared, drawn: measures.volume_drawn(@fitting.flow, seconds) }
 }
 
@@ -211,17 +213,19 @@ pub fn Network.route(self, end: Pipe) -> Route {
 }
 
 // It's none for a pipe that doesn't end in an outlet.
-pub fn Network.tap(self, pipe: Pipe) -> Tap? {
+pub fn Network.outlet(self, pipe: Pipe) -> Outlet? {
   claim (result is none) == (pipe.details.fitting is none)
-  claim if result is some(tap) {
-    (tap.id == pipe.id and tap.name == pipe.details.name and pipe.details.fitting == tap.fitting)
-      and tap.volume == @volume_to_clear(pipe)
-      and tap.upstream == pipe.upstream
-      and tap.removal is none
+  claim if result is some(outlet) {
+    (outlet.id == pipe.id
+        and outlet.name == pipe.details.name
+        and pipe.details.fitting == outlet.fitting)
+      and outlet.volume == @volume_to_clear(pipe)
+      and outlet.upstream == pipe.upstream
+      and outlet.removal is none
   }
 
   fitting = try pipe.details.fitting
-  Tap {
+  Outlet {
     id: pipe.id,
     name: pipe.details.name,
     fitting,
@@ -231,19 +235,22 @@ pub fn Network.tap(self, pipe: Pipe) -> Tap? {
 }
 
 // A run of this length at an outlet, once these pipes have been cleared.
-pub fn Network.figures(self, tap: Tap, cleared: [Id], seconds: Int) -> Figures {
-  tap.figures(@volume_of(cleared), seconds)
+pub fn Network.figures(self, outlet: Outlet, cleared: [Id], seconds: Int) -> Figures {
+  outlet.figures(@volume_of(cleared), seconds)
 }
 
 // Every outlet, in walking order.
-pub fn Network.taps(self) -> List<Tap> {
-  claim result.all_distinct(tap => tap.id)
-  claim every tap in result { @pipes.get(tap.id) is some(pipe) and @tap(pipe) == tap }
-  claim every _, pipe in @pipes {
-    if @tap(pipe) returns some(tap) { result.has(tap) }
+pub fn Network.outlets(self) -> List<Outlet> {
+  claim result.all_distinct(outlet => outlet.id)
+  claim every outlet in result {
+    @pipes.get(outlet.id) is some(pipe) and @outlet(pipe) == outlet
   }
 
-  @in_order().filter_map(pipe => @tap(pipe))
+  claim every _, pipe in @pipes {
+    if @outlet(pipe) returns some(outlet) { result.has(outlet) }
+  }
+
+  @in_order().filter_map(pipe => @outlet(pipe))
 }
 
 pub fn Network.upcoming_id(self) -> Id { @next_id }

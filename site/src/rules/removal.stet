@@ -5,8 +5,10 @@ part of logbook
 pub fn Logbook.remove_pipe(edit self, id: Id, today: Day) {
   // It changes no day that the record shows as late, at any outlet.
   claim every other: Id {
-    if tap_of(self, other) returns tap {
-      if tap_of(old self, other) returns was { has_same_past(self, tap, old self, was, today) }
+    if outlet_of(self, other) returns outlet {
+      if outlet_of(old self, other) returns was {
+        has_same_past(self, outlet, old self, was, today)
+      }
     }
   }
 
@@ -20,12 +22,12 @@ pub fn Logbook.remove_pipe(edit self, id: Id, today: Day) {
 
   // Each of its outlets is kept as it stood, unless it has no run, mark or lapse.
   claim every other, pipe in old @network.pipes {
-    if pipe.draws_through(id) and (old @network).tap(pipe) returns some(tap) {
-      if (old self).history(other).is_empty() and tap.fitting.added >= today {
-        tap_of(self, other) is none
+    if pipe.draws_through(id) and (old @network).outlet(pipe) returns some(outlet) {
+      if (old self).history(other).is_empty() and outlet.fitting.added >= today {
+        outlet_of(self, other) is none
       } else {
-        tap_of(self, other) == Tap {
-          ..tap,
+        outlet_of(self, other) == Outlet {
+          ..outlet,
           removal: Removal {
             day: today,
             last_turn: @last_turn,
@@ -40,11 +42,13 @@ pub fn Logbook.remove_pipe(edit self, id: Id, today: Day) {
   @network.remove(id)
   @histories.retain((other, _) => @network.pipes.has(other) or @removed.has(other))
 
-  prove every other, tap in @removed { is_removed(tap, other, @network) }
+  prove every other, outlet in @removed { is_removed(outlet, other, @network) }
   prove every other, _ in @histories { has_outlet(@network, other) or @removed.has(other) }
   prove every other: Id {
-    if tap_of(self, other) returns tap {
-      if tap_of(old self, other) returns was { has_same_past(self, tap, old self, was, today) }
+    if outlet_of(self, other) returns outlet {
+      if outlet_of(old self, other) returns was {
+        has_same_past(self, outlet, old self, was, today)
+      }
     }
   } by {
     past_is_kept(self, old self, id, other, today)
@@ -52,7 +56,7 @@ pub fn Logbook.remove_pipe(edit self, id: Id, today: Day) {
 }
 
 // The outlets that will have been removed once the pipe `id` is.
-fn Logbook.removed_with(self, id: Id, today: Day) -> Map<Id, Tap> {
+fn Logbook.removed_with(self, id: Id, today: Day) -> Map<Id, Outlet> {
   claim every other: Id {
     result.get(other) == (@trace_of(other, id, today) else @removed.get(other))
   }
@@ -68,25 +72,25 @@ fn Logbook.removed_with(self, id: Id, today: Day) -> Map<Id, Tap> {
         }
     }
 
-    if @trace_of(other, id, today) is some(tap) { removed[other] = tap }
+    if @trace_of(other, id, today) is some(outlet) { removed[other] = outlet }
   }
 
   removed
 }
 
 // What's kept of an outlet if the pipe `removing` is removed.
-fn Logbook.trace_of(self, id: Id, removing: Id, today: Day) -> Tap? {
+fn Logbook.trace_of(self, id: Id, removing: Id, today: Day) -> Outlet? {
   pipe = try @network.pipes.get(id)
   if not pipe.draws_through(removing) { return none }
-  tap = try @network.tap(pipe)
-  if tap.fitting.added >= today and @history(id).is_empty() { return none }
+  outlet = try @network.outlet(pipe)
+  if outlet.fitting.added >= today and @history(id).is_empty() { return none }
   sizes = PathSizes.each_pipe(@network.sizes_before(pipe))
-  Tap { ..tap, removal: Removal { day: today, last_turn: @last_turn, sizes } }
+  Outlet { ..outlet, removal: Removal { day: today, last_turn: @last_turn, sizes } }
 }
 
 // Whether any outlet was removed by a version that kept only its whole path's volume.
 pub fn Logbook.has_older_removal(self) -> Bool {
-  @removed.any((_, tap) => tap.removal is some(removal) and removal.sizes is :whole_path_only)
+  @removed.any((_, outlet) => outlet.removal is some(removal) and removal.sizes is :whole_path_only)
 }
 
 // What `remove_pipe` does to each id.
@@ -106,14 +110,14 @@ spec fn is_after_removal(now: Logbook, before: Logbook, removing: Id, id: Id, to
 proof fn past_is_kept(now: Logbook, before: Logbook, removing: Id, id: Id, today: Day) {
   require now.schedule == before.schedule and is_after_removal(now, before, removing, id, today)
   require every other, pipe in now.network.pipes { before.network.pipes.get(other) == pipe }
-  claim if tap_of(now, id) returns tap {
-    if tap_of(before, id) returns was { has_same_past(now, tap, before, was, today) }
+  claim if outlet_of(now, id) returns outlet {
+    if outlet_of(before, id) returns was { has_same_past(now, outlet, before, was, today) }
   }
 
   if now.network.pipes.get(id) is some(pipe) {
     same_path_same_volume(now.network, before.network, pipe.upstream)
-    prove if now.network.tap(pipe) returns tap {
-      if before.network.tap(pipe) returns was { tap == was }
+    prove if now.network.outlet(pipe) returns outlet {
+      if before.network.outlet(pipe) returns was { outlet == was }
     }
   }
 }

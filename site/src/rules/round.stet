@@ -16,16 +16,16 @@ pub fn Round.checklist(self, statuses: [Status]) -> List<Status> {
 
   claim every line in result {
     statuses.has(line)
-      and ((any stop in @stops { stop.tap.id == line.tap.id })
+      and ((any stop in @stops { stop.outlet.id == line.outlet.id })
         or (line.mark is none and line.last_flush is some(day) and day == @day))
   }
 
-  claim if statuses.all_distinct(status => status.tap.id) {
-    result.all_distinct(line => line.tap.id)
+  claim if statuses.all_distinct(status => status.outlet.id) {
+    result.all_distinct(line => line.outlet.id)
   }
 
   statuses.filter(
-    status => @stops.any(stop => stop.tap.id == status.tap.id)
+    status => @stops.any(stop => stop.outlet.id == status.outlet.id)
       or (status.mark is none and @has_done(status))
   )
 }
@@ -65,8 +65,8 @@ pub fn plan(book: Logbook, today: Day) -> Round {
   stops = reachable.filter(status => status.due <= day + ahead)
 
   // These two steps keep the search for the first claims short.
-  prove reachable.all_distinct(status => status.tap.id)
-    and stops.all_distinct(status => status.tap.id)
+  prove reachable.all_distinct(status => status.outlet.id)
+    and stops.all_distinct(status => status.outlet.id)
   prove every stop in stops { statuses.has(stop) }
   Round { day, stops, marked: statuses.filter(status => status.mark is not none) }
 }

@@ -1,7 +1,7 @@
 import ./fixtures { basin, shower, sink, small_logbook, wing }
 import ./timing
 
-fn names(statuses: [Status]) -> List<Text> { statuses.map(status => status.tap.name) }
+fn names(statuses: [Status]) -> List<Text> { statuses.map(status => status.outlet.name) }
 
 // The shower, the basin and the sink were last flushed on these days.
 fn flushed_on(days: [Day]) -> Logbook {

@@ -8,7 +8,7 @@ pub data Saved {
   interval: Interval = 7,
   interval_changes: Changes = [],
   network: Network = Network(),
-  removed: Map<Id, Tap> = Map(),
+  removed: Map<Id, Outlet> = Map(),
   histories: Map<Id, History> = Map(),
   next_run_id: Int = 1,
   last_turn: Size = 0,
@@ -45,16 +45,16 @@ pub proof fn reads_back(book: Logbook) {
 pub fn Saved.is_sound(self) -> Bool {
   claim result
     == (are_numbered(@histories, @next_run_id)
-      and (every id, tap in @removed { is_removed(tap, id, @network) })
+      and (every id, outlet in @removed { is_removed(outlet, id, @network) })
       and every id, past in @histories { has_owner(past, id, @network, @removed) })
 
   has_sound_numbers(@histories, @next_run_id)
-    and @removed.all((id, tap) => is_removed(tap, id, @network))
+    and @removed.all((id, outlet) => is_removed(outlet, id, @network))
     and @histories.all((id, past) => has_owner(past, id, @network, @removed))
 }
 
 // A removed outlet has no pipework from which its runs could be given routes.
-fn has_owner(past: History, id: Id, pipework: Network, removed: Map<Id, Tap>) -> Bool {
+fn has_owner(past: History, id: Id, pipework: Network, removed: Map<Id, Outlet>) -> Bool {
   has_outlet(pipework, id) or (removed.has(id) and past.is_routed(id))
 }
 
@@ -83,7 +83,7 @@ pub fn Saved.mended(take self) -> Logbook {
 fn Saved.mend(edit self) {
   claim @is_sound() and @is_routed()
 
-  @removed.retain((id, tap) => is_removed(tap, id, @network))
+  @removed.retain((id, outlet) => is_removed(outlet, id, @network))
   @histories.retain((id, past) => has_owner(past, id, @network, @removed))
   give_routes(edit @histories, @network)
   if not has_sound_numbers(@histories, @next_run_id) { @next_run_id = renumber(edit @histories) }

@@ -1,36 +1,36 @@
 // Where each outlet stands on a given day.
 import ./history { Mark, Run }
 import ./logbook { Logbook }
-import ./network { Day, Pipe, Tap }
+import ./network { Day, Outlet, Pipe }
 
 pub data Status {
-  tap: Tap,
+  outlet: Outlet,
   last_flush: Day?,
   due: Int,
   mark: Mark?,
   // The latest run since the last flush, which was too short to count.
   short_run: Run?,
-} where tap.volume > 0
+} where outlet.volume > 0
 
 // Nobody can vouch for an outlet that they can't reach, so it's overdue whatever its date.
 pub fn Status.is_overdue(self, today: Day) -> Bool { @mark is not none or @due < today }
 
 spec fn describes(status: Status, book: Logbook, pipe: Pipe, today: Day) -> Bool {
-  status.tap.id == pipe.id
-    and status.tap.name == pipe.details.name
-    and pipe.details.fitting == status.tap.fitting
+  status.outlet.id == pipe.id
+    and status.outlet.name == pipe.details.name
+    and pipe.details.fitting == status.outlet.fitting
     and status.mark == book.history(pipe.id).mark
-    and book.network.tap(pipe) is some(tap)
-    and status.tap == tap
-    and status.last_flush == book.last_flush(tap, today)
-    and status.due == book.due(tap, today)
-    and status.tap.volume == book.network.volume_to_clear(pipe)
+    and book.network.outlet(pipe) is some(outlet)
+    and status.outlet == outlet
+    and status.last_flush == book.last_flush(outlet, today)
+    and status.due == book.due(outlet, today)
+    and status.outlet.volume == book.network.volume_to_clear(pipe)
 }
 
 // Whether each line is one of this logbook's outlets, as it stands, and no outlet has two.
 pub spec fn are_outlets_of(lines: [Status], book: Logbook, today: Day) -> Bool {
-  lines.all_distinct(line => line.tap.id) and every line in lines {
-    book.network.pipes.get(line.tap.id) is some(pipe) and describes(line, book, pipe, today)
+  lines.all_distinct(line => line.outlet.id) and every line in lines {
+    book.network.pipes.get(line.outlet.id) is some(pipe) and describes(line, book, pipe, today)
   }
 }
 
@@ -39,13 +39,13 @@ pub fn of(book: Logbook, pipe: Pipe, today: Day) -> Status? {
   claim (result is none) == (pipe.details.fitting is none)
   claim if result is some(status) { describes(status, book, pipe, today) }
 
-  tap = try book.network.tap(pipe)
-  last_flush = book.last_flush(tap, today)
+  outlet = try book.network.outlet(pipe)
+  last_flush = book.last_flush(outlet, today)
   past = book.history(pipe.id)
   Status {
-    tap,
+    outlet,
     last_flush,
-    due: book.due(tap, today),
+    due: book.due(outlet, today),
     mark: past.mark,
     short_run: latest_after(past.runs, last_flush, today),
   }
@@ -66,7 +66,7 @@ fn latest_after(runs: [Run], after: Day?, today: Day) -> Run? {
 pub fn all(book: Logbook, today: Day) -> List<Status> {
   claim are_outlets_of(result, book, today)
   claim every id, pipe in book.network.pipes {
-    pipe.details.fitting is none or any status in result { status.tap.id == id }
+    pipe.details.fitting is none or any status in result { status.outlet.id == id }
   }
 
   claim every _, pipe in book.network.pipes {
@@ -82,7 +82,7 @@ pub fn overdue(book: Logbook, today: Day) -> List<Status> {
   // An outlet with a mark of no access is listed, whatever has been logged for it.
   claim every id, pipe in book.network.pipes {
     if pipe.details.fitting is not none and book.history(id).mark is not none {
-      any status in result { status.tap.id == id }
+      any status in result { status.outlet.id == id }
     }
   }
 

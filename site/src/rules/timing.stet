@@ -38,31 +38,31 @@ spec fn is_timed(
   flushes: [Flush],
   above: [Status],
 ) -> Bool {
-  pipe = pipework.pipes.get(stop.tap.id) else return false
+  pipe = pipework.pipes.get(stop.outlet.id) else return false
   path = pipe.upstream
-  cleared = path[..most_shared(stop.tap.id, path, flushes)]
+  cleared = path[..most_shared(stop.outlet.id, path, flushes)]
   wait = time.wait else return is_enough(time.seconds, pipework, stop, cleared)
   time.seconds < wait.seconds
     and is_enough(wait.seconds, pipework, stop, cleared)
     and 0 <= wait.stop < above.size
-    and pipework.pipes.get(above[wait.stop].tap.id) is some(other)
+    and pipework.pipes.get(above[wait.stop].outlet.id) is some(other)
     and is_enough(time.seconds, pipework, stop, path[..shared(path, other.upstream)])
 }
 
 spec fn is_enough(seconds: Int, pipework: Network, stop: Status, cleared: [Id]) -> Bool {
   (every id in cleared { pipework.pipes.has(id) })
-    and stop.tap.fitting.flow.units * 100 * seconds
-      >= (stop.tap.volume - cleared.sum(id => pipework.pipes[id].capacity())) * 60
+    and stop.outlet.fitting.flow.units * 100 * seconds
+      >= (stop.outlet.volume - cleared.sum(id => pipework.pipes[id].capacity())) * 60
 }
 
 fn time_of(pipework: Network, stop: Status, flushes: [Flush], above: [Status]) -> Time {
   claim is_timed(result, pipework, stop, flushes, above)
 
-  path = pipework.pipes[stop.tap.id].upstream
-  alone = seconds_after(pipework, stop, path[..most_shared(stop.tap.id, path, flushes)])
+  path = pipework.pipes[stop.outlet.id].upstream
+  alone = seconds_after(pipework, stop, path[..most_shared(stop.outlet.id, path, flushes)])
   var seconds = alone, wait: Wait? = none
   if closest(pipework, path, above) is some(at) {
-    other = pipework.pipes[above[at].tap.id]
+    other = pipework.pipes[above[at].outlet.id]
     sooner = seconds_after(pipework, stop, path[..shared(path, other.upstream)])
     if sooner < alone {
       seconds = sooner
@@ -70,17 +70,20 @@ fn time_of(pipework: Network, stop: Status, flushes: [Flush], above: [Status]) -
     }
   }
 
-  Time { seconds, volume: measures.volume_drawn(stop.tap.fitting.flow, seconds), wait }
+  Time { seconds, volume: measures.volume_drawn(stop.outlet.fitting.flow, seconds), wait }
 }
 
 fn seconds_after(pipework: Network, stop: Status, cleared: [Id]) -> Int {
   claim is_enough(result, pipework, stop, cleared)
 
-  measures.planned_seconds(stop.tap.volume - pipework.volume_of(cleared), stop.tap.fitting.flow)
+  measures.planned_seconds(
+    stop.outlet.volume - pipework.volume_of(cleared),
+    stop.outlet.fitting.flow,
+  )
 }
 
 // The place of the first of the stops that share most with this path.
 fn closest(pipework: Network, path: [Id], stops: [Status]) -> Int? {
-  counts = stops.map(stop => shared(path, pipework.pipes[stop.tap.id].upstream))
+  counts = stops.map(stop => shared(path, pipework.pipes[stop.outlet.id].upstream))
   counts.find(try counts.max())
 }

@@ -51,6 +51,6 @@ test "a round that's run in order flushes every stop in the times first listed" 
   for at, stop in first.stops {
     left = times(book, round.plan(book, day))
     expect left.map(time => time.seconds) == listed[at..] and left[0].wait is none
-    expect book.log_run(stop.tap.id, day, Seconds(listed[at]), "")
+    expect book.log_run(stop.outlet.id, day, Seconds(listed[at]), "")
   }
 }

@@ -50,27 +50,28 @@ pub fn stretches(book: Logbook, pipe: Pipe, today: Day) -> List<Stretch> {
 
   claim covers(result, book.network.volume_before(pipe), book.network.volume_to_clear(pipe))
 
-  // A dead leg never looks refreshed, and the water at a tap is never newer than its last flush.
+  // A dead leg never looks refreshed, and the water at an outlet is never newer than its last
+  // flush.
   claim if book.network.is_dead_leg(pipe.id) {
     every stretch in result { stretch.refreshed is none }
   }
 
-  claim if book.network.pipes.get(pipe.id) == pipe and book.network.tap(pipe) is some(tap) {
-    result.last() is some(at_tap) and at_tap.refreshed == book.last_flush(tap, today)
+  claim if book.network.pipes.get(pipe.id) == pipe and book.network.outlet(pipe) is some(outlet) {
+    result.last() is some(at_outlet) and at_outlet.refreshed == book.last_flush(outlet, today)
   }
 
   now = book.network.span(pipe)
   reaches = reaches_in(book, pipe, now, today)
 
   // Nothing branches off an outlet, so only its own flushes get to the end of its pipe.
-  prove if book.network.pipes.get(pipe.id) == pipe and book.network.tap(pipe) is some(tap) {
+  prove if book.network.pipes.get(pipe.id) == pipe and book.network.outlet(pipe) is some(outlet) {
     (every found in reaches {
       found.to < now.to or any run in book.history(pipe.id).runs {
-        run.day == found.day and run.day <= today and book.is_flush(run, tap)
+        run.day == found.day and run.day <= today and book.is_flush(run, outlet)
       }
     })
       and every run in book.history(pipe.id).runs {
-        if run.day <= today and book.is_flush(run, tap) {
+        if run.day <= today and book.is_flush(run, outlet) {
           any found in reaches { found.day == run.day and found.to >= now.to }
         }
       }

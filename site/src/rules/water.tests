@@ -59,10 +59,11 @@ type Brief = Int where 1 <= it <= 170
 fn expect_no_fresher(book: Logbook) {
   pipes = small_logbook().network.pipes
   var queues = Map.of(pipes.values(), pipe => (pipe.id, List.filled(pipe.capacity(), -1)))
-  runs = book.taps().flat_map(tap => book.history(tap.id).runs.map(run => (tap.id, run)))
-  for (tap, run) in runs.sorted_by(((_, run)) => run.turn()) {
+  runs =
+    book.outlets().flat_map(outlet => book.history(outlet.id).runs.map(run => (outlet.id, run)))
+  for (end, run) in runs.sorted_by(((_, run)) => run.turn()) {
     var moving = List.filled(run.volume(), Int(run.day))
-    for id in pipes[tap].path() {
+    for id in pipes[end].path() {
       joined = moving + queues[id]
       size = queues[id].size
       queues[id] = joined[..size]
@@ -85,9 +86,9 @@ test "no water is called fresher than it would be if it really flowed" (
 ) {
   var book = small_logbook()
   var day: Day = 0
-  for (tap, seconds, is_next_day) in runs[..min(runs.size, 6)] {
+  for (id, seconds, is_next_day) in runs[..min(runs.size, 6)] {
     if is_next_day { day += 1 }
-    book.log_run(tap, day, seconds, "")
+    book.log_run(id, day, seconds, "")
   }
 
   expect_no_fresher(book)

@@ -3,7 +3,7 @@ import icons { Icon }
 import ../calendar
 import ../inspector
 import ../rules/history { Mark }
-import ../rules/network { Tap }
+import ../rules/network { Outlet }
 import ../rules/status { Status }
 import ../store
 import ../words
@@ -14,47 +14,47 @@ pub view MarkedList(statuses: [Status]) {
   <section class="card marked" aria-labelledby="marked-title">
     <h2 id="marked-title"><Icon name={icons.lock}/>"Overdue, no access"</h2>
     <ul>
-      for status in statuses key status.tap.id {
+      for status in statuses key status.outlet.id {
         mark = status.mark else continue
-        <li on.pointerenter={trace_path(status.tap.id)} on.pointerleave={trace_path(none)}>
+        <li on.pointerenter={trace_path(status.outlet.id)} on.pointerleave={trace_path(none)}>
           <div>
-            <b>{status.tap.name}</b>
+            <b>{status.outlet.name}</b>
             <small>{words.mark(mark, calendar.today)}</small>
             <small>"It was {words.last_flushed(status, calendar.today)}."</small>
           </div>
-          <Reopen tap={status.tap}/>
+          <Reopen outlet={status.outlet}/>
         </li>
       }
     </ul>
   </section>
 }
 
-pub view Reopen(tap: Tap) {
+pub view Reopen(outlet: Outlet) {
   <button
     type="button"
     class="small"
-    aria-label="{tap.name} is open again"
-    on.click={if event.click_count < 2 { store.lift_mark(tap) }}
+    aria-label="{outlet.name} is open again"
+    on.click={if event.click_count < 2 { store.lift_mark(outlet) }}
   >
     "Open again"
   </button>
 }
 
-pub view MarkNotice(tap: Tap, mark: Mark) {
+pub view MarkNotice(outlet: Outlet, mark: Mark) {
   <div class="mark-notice">
     <div>
       <b>{words.mark(mark, calendar.today)}</b>
       <small>"It stays overdue until it's open again, even if you log a run."</small>
     </div>
-    <Reopen tap={tap}/>
+    <Reopen outlet={outlet}/>
   </div>
 }
 
-pub view MarkForm(tap: Tap, on.back) {
+pub view MarkForm(outlet: Outlet, on.back) {
   var reason = ""
 
   fn submit() {
-    store.mark_no_access(tap, @reason.trim())
+    store.mark_no_access(outlet, @reason.trim())
 
     // Someone who keeps a timed run has its form to go back to.
     on.back()

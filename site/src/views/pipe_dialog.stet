@@ -60,11 +60,11 @@ view AboutOutlet(pipe: Pipe, status: Status) {
 
   <p class="subtitle">
     <Standing status={status} today={calendar.today}/>
-    " · {status.tap.fitting.fixture.label} · {words.last_flushed(status, calendar.today)}"
+    " · {status.outlet.fitting.fixture.label} · {words.last_flushed(status, calendar.today)}"
   </p>
-  if status.mark is some(mark) { <MarkNotice tap={status.tap} mark={mark}/> }
+  if status.mark is some(mark) { <MarkNotice outlet={status.outlet} mark={mark}/> }
   if @is_marking {
-    <MarkForm tap={status.tap} on.back={@is_marking = false}/>
+    <MarkForm outlet={status.outlet} on.back={@is_marking = false}/>
   } else {
     <RunForm pipe={pipe} status={status} on.mark={@is_marking = true}/>
   }

@@ -97,12 +97,14 @@ view Ending(book: Logbook, pipe: Pipe, day: Day) {
     if found is some(status) {
       <span class="fitting">
         if status.mark is none {
-          <FixtureIcon fixture={status.tap.fitting.fixture}/>
+          <FixtureIcon fixture={status.outlet.fitting.fixture}/>
         } else {
           <Icon name={icons.lock}/>
         }
       </span>
-      <span class="caption"><b>{status.tap.name}</b><Standing status={status} today={day}/></span>
+      <span class="caption">
+        <b>{status.outlet.name}</b><Standing status={status} today={day}/>
+      </span>
     } else {
       <span class="cap"></span>
       <span class="caption">

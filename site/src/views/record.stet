@@ -6,7 +6,7 @@ import time
 import extra/data_table
 import ../calendar
 import ../rules/missed { LapseReport }
-import ../rules/network { Day, Id, Tap }
+import ../rules/network { Day, Id, Outlet }
 import ../rules/schedule { Schedule }
 import ../rules/status
 import ../store
@@ -77,10 +77,10 @@ pub view Record() {
       <section>
         <h2>"Overdue with no access"</h2>
         <ul class="no-access">
-          for status in @marked key status.tap.id {
+          for status in @marked key status.outlet.id {
             mark = status.mark else continue
             <li>
-              <b>{status.tap.name}</b>
+              <b>{status.outlet.name}</b>
               ", {words.last_flushed(status, @today)}. {words.mark(mark, calendar.today)}"
             </li>
           }
@@ -104,7 +104,7 @@ view Totals(reports: [LapseReport]) {
       <dd>{reports.sum(report => report.lapse.intervals(store.book.schedule))}</dd>
     </div>
     <div>
-      <dt>"Outlets affected"</dt><dd>{Set.of(reports.map(report => report.tap.id)).size}</dd>
+      <dt>"Outlets affected"</dt><dd>{Set.of(reports.map(report => report.outlet.id)).size}</dd>
     </div>
     <div>
       <dt>"Longest lapse"</dt>
@@ -133,20 +133,23 @@ view OutletDates(since: Int, today: Day) {
 // Each line's names and dates. Outlets added on one day share a line, unless they've been removed.
 fn dated_outlets(since: Int, today: Day) -> List<(List<Text>, Text)> {
   var names = Map<(Text, Id?), List<Text>>()
-  for tap in store.book.taps() {
-    dates = dates_of(tap, since, today) else continue
-    names.get_or_insert((dates, tap.removal.map(_ => tap.id)), []).push(tap.name)
+  for outlet in store.book.outlets() {
+    dates = dates_of(outlet, since, today) else continue
+    names.get_or_insert((dates, outlet.removal.map(_ => outlet.id)), []).push(outlet.name)
   }
 
   names.map((line, sharing) => (sharing, line.0))
 }
 
 // It's none for an outlet that was neither added nor removed in the period.
-fn dates_of(tap: Tap, since: Int, today: Day) -> Text? {
+fn dates_of(outlet: Outlet, since: Int, today: Day) -> Text? {
   var events = List<Text>()
-  if since <= tap.fitting.added <= today { events.push("added on {words.date(tap.fitting.added)}") }
-  if tap.removal?.day is some(day) and since <= day <= today {
-    access = if store.book.history(tap.id).mark is none { "" } else { " while inaccessible" }
+  if since <= outlet.fitting.added <= today {
+    events.push("added on {words.date(outlet.fitting.added)}")
+  }
+
+  if outlet.removal?.day is some(day) and since <= day <= today {
+    access = if store.book.history(outlet.id).mark is none { "" } else { " while inaccessible" }
     events.push("removed on {words.date(day)}{access}")
   }
 
@@ -192,9 +195,9 @@ fn line_for(report: LapseReport, schedule: Schedule) -> Line {
   }
 
   Line {
-    id: "{report.tap.id} {lapse.due}",
-    name: words.tap_name(report.tap),
-    is_removed: report.tap.removal is not none,
+    id: "{report.outlet.id} {lapse.due}",
+    name: words.outlet_name(report.outlet),
+    is_removed: report.outlet.removal is not none,
     due: words.to_date(lapse.due),
     flushed: if lapse.is_open { none } else { words.to_date(lapse.end) },
     days_late: lapse.days_late(),

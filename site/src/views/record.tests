@@ -286,13 +286,16 @@ fn expect_whole(tab: BrowserTab, target: Str, width: Int) {
 test "a tower's record gives every name whole, on screen and on paper" {
   set_time_limit(3m)
   var book = tower.of(9, [today - 12])
-  var names = book.taps().map(tap => tap.name)
-  for i, tap in book.taps()[..2] {
+  var names = book.outlets().map(outlet => outlet.name)
+  for i, outlet in book.outlets()[..2] {
     names[i] = "North wing floor 1 accessible washroom basin {i + 1}"
-    book.describe_pipe(tap.id, Details { ..book.network.pipes[tap.id].details, name: names[i] })
+    book.describe_pipe(outlet.id, Details {
+      ..book.network.pipes[outlet.id].details,
+      name: names[i],
+    })
   }
 
-  book.remove_pipe(book.taps()[1].id, today)
+  book.remove_pipe(book.outlets()[1].id, today)
   names[1] += " (removed)"
   tab = open_with(book, address: address)
   (width, is_printing) = each(layouts)

@@ -55,8 +55,9 @@ pub view RoundList(next: Round, statuses: [Status]) {
         </p>
       }
       <ol class="stops">
-        for stop in @checklist key stop.tap.id {
-          time = next.stops.find_where(other => other.tap.id == stop.tap.id).map(at => @times[at])
+        for stop in @checklist key stop.outlet.id {
+          time =
+            next.stops.find_where(other => other.outlet.id == stop.outlet.id).map(at => @times[at])
           <Stop next={next} stop={stop} time={time} is_today={@is_today}/>
         }
       </ol>
@@ -66,7 +67,7 @@ pub view RoundList(next: Round, statuses: [Status]) {
 
 // How long an outlet that's ticked off was run for.
 fn seconds_run(status: Status, day: Int) -> Int {
-  flush = store.book.history(status.tap.id).flush_on(status.tap, day)
+  flush = store.book.history(status.outlet.id).flush_on(status.outlet, day)
   flush?.seconds else panic("it was flushed that day")
 }
 
@@ -80,24 +81,24 @@ view Stop(next: Round, stop: Status, time: Time?, is_today: Bool) {
   // first half closed.
   fn tick_off() {
     if @is_done { return }
-    if @wait is not none { return inspector.open(stop.tap.id) }
+    if @wait is not none { return inspector.open(stop.outlet.id) }
     planned = Seconds.of(@seconds) else return
-    store.tick(stop.tap, planned)
+    store.tick(stop.outlet, planned)
   }
 
   <li
     class="stop"
     class.done={@is_done}
     class.waiting={@wait is not none}
-    on.pointerenter={trace_path(stop.tap.id)}
+    on.pointerenter={trace_path(stop.outlet.id)}
     on.pointerleave={trace_path(none)}
   >
     if is_today {
       <button
         class="plain tick"
-        aria-label="Ran {stop.tap.name} for {words.duration(@seconds)}"
+        aria-label="Ran {stop.outlet.name} for {words.duration(@seconds)}"
         aria-pressed={@is_done}
-        aria-describedby={if @wait is not none { "wait-{stop.tap.id}" }}
+        aria-describedby={if @wait is not none { "wait-{stop.outlet.id}" }}
         disabled={Seconds.of(@seconds) is none}
         on.click={if event.click_count < 2 { tick_off() }}
       >
@@ -105,15 +106,15 @@ view Stop(next: Round, stop: Status, time: Time?, is_today: Bool) {
       </button>
     }
     <div class="what">
-      <b>{stop.tap.name}</b>
+      <b>{stop.outlet.name}</b>
       if @is_done {
         <span class="standing">"Flushed today"</span>
       } else {
         <Standing status={stop} today={calendar.today}/>
       }
       if @wait is some(wait) {
-        <small class="wait" id="wait-{stop.tap.id}">
-          "Waits for {next.stops[wait.stop].tap.name}, or else takes "
+        <small class="wait" id="wait-{stop.outlet.id}">
+          "Waits for {next.stops[wait.stop].outlet.name}, or else takes "
           <span class="longer">"{words.duration(wait.seconds)}."</span>
         </small>
       }
@@ -125,8 +126,8 @@ view Stop(next: Round, stop: Status, time: Time?, is_today: Bool) {
     </div>
     <button
       class="ghost time"
-      aria-label="Open {stop.tap.name}"
-      on.click={inspector.open(stop.tap.id)}
+      aria-label="Open {stop.outlet.name}"
+      on.click={inspector.open(stop.outlet.id)}
     >
       if not @is_done { {words.duration(@seconds)} }
       <Icon name={icons.chevron_right}/>

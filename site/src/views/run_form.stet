@@ -24,8 +24,8 @@ pub view RunForm(pipe: Pipe, status: Status, on.mark) {
   // A timed run is logged on the day that it stops, whatever was entered before.
   live run_day: Day? = if inspector.is_timing { calendar.today } else { @date?.day_number() }
   live cleared: List<Id> = if @run_day is some(day) { store.book.cleared(pipe, day) } else { [] }
-  live figures = store.book.network.figures(status.tap, @cleared, @total)
-  live planned = measures.planned_seconds(@figures.needed(), status.tap.fitting.flow)
+  live figures = store.book.network.figures(status.outlet, @cleared, @total)
+  live planned = measures.planned_seconds(@figures.needed(), status.outlet.fitting.flow)
 
   task show_stopped_time {
     restart on inspector.stopped
@@ -62,7 +62,7 @@ pub view RunForm(pipe: Pipe, status: Status, on.mark) {
       return refuse("That's over ten years ago. Check the year.")
     }
 
-    store.log_run(status.tap, day, length)
+    store.log_run(status.outlet, day, length)
     inspector.close()
   }
 
@@ -72,12 +72,12 @@ pub view RunForm(pipe: Pipe, status: Status, on.mark) {
       names = words.list(@cleared.map(id => store.book.network.pipes[id].details.name))
       <p class="already">"Already cleared {words.on_day(day, calendar.today)}: {names}."</p>
     }
-    <Verdict pipe={pipe} flow={status.tap.fitting.flow} figures={@figures}/>
+    <Verdict pipe={pipe} flow={status.outlet.fitting.flow} figures={@figures}/>
     if inspector.is_timing {
       <Stopwatch elapsed={inspector.elapsed} planned={@planned} on.stop={stop_timing()}/>
     } else {
       <div class="row">
-        <button type="button" autofocus on.click={inspector.start_stopwatch(status.tap.id)}>
+        <button type="button" autofocus on.click={inspector.start_stopwatch(status.outlet.id)}>
           <Icon name={icons.timer}/>"Start stopwatch"
         </button>
         <button type="button" on.click={fill_in(@planned)}>"Use {words.duration(@planned)}"</button>

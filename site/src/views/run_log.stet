@@ -37,16 +37,16 @@ const too_short = "Too short"
 // The newest come first.
 fn entries(book: Logbook) -> List<Entry> {
   var found = List<Entry>()
-  for tap in book.taps() {
-    past = book.history(tap.id)
+  for outlet in book.outlets() {
+    past = book.history(outlet.id)
     for run in past.runs {
-      figures = past.figures(run, tap)
+      figures = past.figures(run, outlet)
       found.push(Entry {
         id: run.id,
-        outlet_id: tap.id,
+        outlet_id: outlet.id,
         day: words.to_date(run.day),
-        name: words.tap_name(tap),
-        is_removed: tap.removal is not none,
+        name: words.outlet_name(outlet),
+        is_removed: outlet.removal is not none,
         seconds: run.seconds,
         drawn: figures.drawn,
         needed: figures.needed(),
@@ -152,12 +152,12 @@ pub view Delete(entry: Entry) {
 }
 
 view NewRun() {
-  live taps = store.book.network.taps()
+  live outlets = store.book.network.outlets()
 
-  <menus.Menu class="primary" disabled={@taps.is_empty()} popup_label="Outlets">
+  <menus.Menu class="primary" disabled={@outlets.is_empty()} popup_label="Outlets">
     view label() { <Icon name={icons.plus}/>"Log a run" }
-    for tap in @taps {
-      <menus.MenuItem on.click={inspector.open(tap.id)}>{tap.name}</menus.MenuItem>
+    for outlet in @outlets {
+      <menus.MenuItem on.click={inspector.open(outlet.id)}>{outlet.name}</menus.MenuItem>
     }
   </menus.Menu>
 }

@@ -1,14 +1,18 @@
 // A line for each outlet across the record's period, with its runs and the days that it was late.
 import ../calendar
 import ../rules/missed { LapseReport }
-import ../rules/network { Tap }
+import ../rules/network { Outlet }
 import ../store
 import ../words
 
 pub view Timeline(since: Int, reports: [LapseReport]) {
   <div class="timeline">
-    for tap in store.book.taps() if tap.last_day(calendar.today) >= since {
-      <Line tap={tap} since={since} reports={reports.filter(report => report.tap.id == tap.id)}/>
+    for outlet in store.book.outlets() if outlet.last_day(calendar.today) >= since {
+      <Line
+        outlet={outlet}
+        since={since}
+        reports={reports.filter(report => report.outlet.id == outlet.id)}
+      />
     }
     <div class="axis">
       <span>{words.date(since)}</span>
@@ -22,16 +26,16 @@ pub view Timeline(since: Int, reports: [LapseReport]) {
   </p>
 }
 
-view Line(tap: Tap, since: Int, reports: [LapseReport]) {
+view Line(outlet: Outlet, since: Int, reports: [LapseReport]) {
   today = calendar.today
-  name = words.tap_name(tap)
-  past = store.book.history(tap.id)
-  days = past.run_days(tap, since, today)
-  flushes = past.runs.count(run => since <= run.day <= today and past.is_flush(run, tap))
+  name = words.outlet_name(outlet)
+  past = store.book.history(outlet.id)
+  days = past.run_days(outlet, since, today)
+  flushes = past.runs.count(run => since <= run.day <= today and past.is_flush(run, outlet))
   summary = "{flushes.with_noun("flush", "flushes")}, {reports.size.with_noun("lapse", "lapses")}"
 
   <span class="name">{name}</span>
-  <div class="line" role="img" aria-label="{name}: {summary}" data-outlet={tap.id}>
+  <div class="line" role="img" aria-label="{name}: {summary}" data-outlet={outlet.id}>
     for report in reports key report.lapse.due {
       start = percent_at(report.lapse.due, since, today)
       <i
