@@ -11,6 +11,8 @@ import ./store
 data Stopwatch { outlet_id: Id, full_name: Text? = none, started: Moment, stopped: Moment? = none }
 data Timing { stopwatch: Stopwatch? = none }
 Timing is Json
+
+// Earlier versions saved it under this name.
 Stopwatch is Json { outlet_id as "outlet" }
 
 data Choice { id: Id, full_name: Text? }

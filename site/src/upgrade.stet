@@ -2,8 +2,8 @@
 // take it back.
 part of store
 
-// A log with an older removal may hold credit that had been taken away. If the log were
-// mended as it's read, the slot would keep the old text too, and halve the room.
+// A log with an older removal may hold credit that had been taken away. If it were mended as
+// it's read, the slot would keep the old text too, and halve the room.
 task mend_older_credit {
   if not @book.has_older_removal() { return }
   var mended = copy @book

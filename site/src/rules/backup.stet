@@ -32,7 +32,7 @@ pub fn read(text: Str) -> Logbook fails Fault {
 fn has_sound_credit(book: Logbook, last_turn: Size) -> Bool {
   book.outlets().all(outlet => {
     past = book.history(outlet.id)
-    ((outlet.removal?.last_turn else none) else 0) <= last_turn
+    (outlet.last_turn() else 0) <= last_turn
       and past.runs.all(
         run => run.turn() <= last_turn
           and past.span(run, outlet.id) is some(own)

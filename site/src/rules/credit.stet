@@ -7,7 +7,7 @@ pub data Flush { outlet_id: Id, pipes: List<Id>, day: Day, turn: Size, last_turn
 
 fn flush_of(past: History, run: Run, outlet: Outlet) -> Flush {
   pipes = kept_pipes(past, run, outlet)
-  last_turn = outlet.removal?.last_turn else none
+  last_turn = outlet.last_turn()
   Flush { outlet_id: outlet.id, pipes, day: run.day, turn: run.turn(), last_turn }
 }
 

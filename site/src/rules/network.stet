@@ -117,6 +117,9 @@ pub proof fn outlet_reads_back(outlet: Outlet) {
 // The last day, up to `today`, on which it had to be flushed.
 pub fn Outlet.last_day(self, today: Day) -> Day { min(today, @removal?.day else today) }
 
+// If it has been removed, its flushes give no credit to a run after this turn.
+pub fn Outlet.last_turn(self) -> Size? { (try @removal).last_turn }
+
 // A run of this length here, once this many milliliters of the path have been cleared.
 pub fn Outlet.figures(self, cleared: Int, seconds: Int) -> Figures {
   Figures { held: @volume, cleared, drawn: measures.volume_drawn(@fitting.flow, seconds) }

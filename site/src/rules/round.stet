@@ -59,16 +59,16 @@ pub fn plan(book: Logbook, today: Day) -> Round {
   claim every stop in result.stops { 3 * (stop.due - result.day) <= book.schedule.on(today) }
 
   statuses = status.all(book, today)
-  reachable = statuses.filter(status => status.mark is none)
+  reachable = statuses.filter(line => line.mark is none)
   ahead = days_ahead(book.schedule.on(today))
   day = next_day(reachable, today, ahead)
-  stops = reachable.filter(status => status.due <= day + ahead)
+  stops = reachable.filter(line => line.due <= day + ahead)
 
   // These two steps keep the search for the first claims short.
-  prove reachable.all_distinct(status => status.outlet.id)
-    and stops.all_distinct(status => status.outlet.id)
+  prove reachable.all_distinct(line => line.outlet.id)
+    and stops.all_distinct(line => line.outlet.id)
   prove every stop in stops { statuses.has(stop) }
-  Round { day, stops, marked: statuses.filter(status => status.mark is not none) }
+  Round { day, stops, marked: statuses.filter(line => line.mark is not none) }
 }
 
 // A round that was begun today stays today's until the last of its stops is done.
